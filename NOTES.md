@@ -1,0 +1,43 @@
+# Notes
+
+## Open questions
+The brief leaves these open. Each says what the app does until the owner decides otherwise.
+
+- **Does a fitted part's warranty pay for the labor of replacing it again?** No. It covers the part, and only the sale's labor warranty covers labor.
+- **Is the anniversary covered?** Yes. Twelve months from March 1 run through the next March 1, and 90 days through the 90th day after the fitting. If the last month is too short, cover runs through its last day.
+- **Does a part that was replaced for free start a warranty too?** Yes, every time, so a part that keeps failing stays covered.
+- **Does a quote with nothing to pay need accepting?** Yes. It's still the owner's appliance.
+- **May the desk accept for an owner who phones, or backdate a report?** No. An owner with no email address can't use the desk.
+- **Tax and payment** are left to the dealer's till. Prices are what the owner pays.
+
+## Rules that must always hold
+### Who may see and do what
+| | Owner | Technician | Clerk | Manager |
+|-|-|-|-|-|
+| See appliances and repairs, report a fault, write a message | Their own | All | All | All |
+| Accept or decline a quote | Their own | Their own | Their own | Their own |
+| Cancel an open repair | Their own, until they accept | All | All | All |
+| Record or correct a sale | | | Yes | Yes |
+| Write a quote, complete a repair, keep the parts list | | Yes | | Yes |
+| Give roles, change the settings | | | | Yes |
+
+An owner learns nothing about anyone else's appliances, and a visitor sees nothing at all.
+
+### Cover
+- Cover is judged on the day that the fault was reported, however long the repair takes. Nobody can choose or change that day.
+- A part is free if the sale's parts warranty was running on that day, or the warranty from an earlier fitting of the same part. Labor is free if the sale's labor warranty was.
+- Nobody is charged for a covered line.
+- Every fitted part starts a warranty of its own, on the day that its repair is completed.
+- Replacing a part never shortens its cover, or any other part's.
+
+### Quotes
+- Only the owner can accept or decline, and their answer applies only to the quote that they saw.
+- Any change makes a new version of the quote, which needs a fresh acceptance. Earlier versions are kept as they were.
+- No repair is completed unless its latest quote has been accepted.
+- A repair that's completed or canceled never changes again.
+
+## Other rules that a user would notice
+- An appliance belongs to the email address on its sale. Whoever confirms that address sees it, whether they join before the sale or years after.
+- Days are the dealer's, in the time zone in the settings. That's UTC until a manager chooses one.
+- A sale can't be dated in the future, and the same model and serial number can't be recorded twice.
+- A warranty of 0 months is no warranty, even on the day of the sale.
