@@ -1,0 +1,66 @@
+// The form in which a clerk records a sale.
+import editing { Draft }
+import router
+import widgets/toasts
+import ../../share/sale { Kind, Sale }
+import ../../src/sales
+import ./layout { Field, Shell }
+
+view NewSaleScreen() at "/appliances/new" in Shell {
+  var draft = Draft<Sale>.blank()
+
+  <title>"Record a sale"</title>
+  <h1>"Record a sale"</h1>
+  <form
+    class="card sheet"
+    edits={edit @draft}
+    key={1}
+    on.submit={
+      _ = await Server.sales.record(form)
+      toasts.show("The sale is recorded.", kind: :success)
+      router.push("/")
+    }
+  >
+    <SaleFields sale={edit @draft}/>
+    <footer>
+      <button class="primary">"Record the sale"</button>
+      <button type="button" on.click={router.push("/")}>"Cancel"</button>
+    </footer>
+  </form>
+}
+
+view SaleFields(edit sale: Draft<Sale>) {
+  <h2>"Owner"</h2>
+  <div class="pair">
+    <Field label="Owner's name" value={edit @sale.owner_name} required autocomplete="off"/>
+    <Field
+      label="Owner's email"
+      type="email"
+      value={edit @sale.owner_email}
+      required
+      autocomplete="off"
+    />
+  </div>
+  <p class="muted">
+    "Whoever signs in with this address sees the appliance, and answers its quotes."
+  </p>
+
+  <h2>"Appliance"</h2>
+  <div class="pair">
+    <label>
+      "Kind"
+      <select value={edit @sale.kind}>
+        for kind in Kind.all { <option value={kind.name}>{kind.label}</option> }
+      </select>
+    </label>
+    <Field label="Make and model" value={edit @sale.model} required/>
+    <Field label="Serial number" value={edit @sale.serial} required autocomplete="off"/>
+    <Field label="Sold on" type="date" value={edit @sale.sold_on} required/>
+  </div>
+
+  <h2>"Warranty"</h2>
+  <div class="pair">
+    <Field label="Months for parts" inputmode="numeric" value={edit @sale.parts_months} required/>
+    <Field label="Months for labor" inputmode="numeric" value={edit @sale.labor_months} required/>
+  </div>
+}

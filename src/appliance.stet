@@ -1,0 +1,21 @@
+// An appliance, as it's saved.
+import unicode
+import server/private_rows { Private }
+import server/store
+import ../share/sale { Sale }
+
+pub data Appliance { sale: Sale }
+
+pub data ApplianceIndexes { owner: store.Index<Text>, plate: store.Index<(Text, Text)> }
+
+pub ApplianceIndexes is store.Indexes<Text, Private<Appliance>> {
+  fn add_keys(edit self, _id: Text, stored: Private<Appliance>) {
+    @owner.add(stored.owner)
+    @plate.add_unique(plate(stored.read_for_index(@plate).sale))
+  }
+}
+
+// Tells one machine from another. Two makers may use the same serial number.
+pub fn plate(sale: Sale) -> (Text, Text) {
+  (unicode.name_key(sale.model), unicode.name_key(sale.serial))
+}

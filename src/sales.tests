@@ -1,0 +1,47 @@
+import test_tabs
+import server/scenarios
+import ../share/sale { washer_for }
+import ./account { joined }
+import ./appliances
+import ./main { play }
+import ./people { invited }
+
+with scenarios
+
+test "a clerk records a sale, which its owner finds when they join later" with test_tabs {
+  play(() => {
+    tab = invited("cleo", :clerk).0.open_tab("/")
+    tab.click("Record a sale")
+    tab.type("Owner's name", "ann")
+    tab.type("Owner's email", "ANN@example.com")
+    tab.type("Make and model", "Norda W8")
+    tab.type("Serial number", "W-ann")
+    tab.type("Sold on", "2027-03-02")
+    tab.click("Record the sale")
+    expect tab.is_visible("A sale can't be dated in the future.")
+    tab.type("Sold on", "2027-03-01")
+    tab.click("Record the sale")
+
+    expect joined("Ann").send(Server.appliances.mine()).map(it => it.sale)
+      == [washer_for("ann", "2027-03-01")]
+    expect joined("bo").send(Server.appliances.mine()).is_empty()
+  })
+}
+
+test "the same machine isn't recorded twice, however it's typed" {
+  play(() => {
+    (clerk, _) = invited("cleo", :clerk)
+    _ = clerk.send(Server.sales.record(washer_for("ann")))
+    again = Sale { ..washer_for("bo"), serial: " w-ANN " }
+    expect clerk.send(Server.sales.record(again)) fails e and e.message.contains("already recorded")
+    _ = clerk.send(Server.sales.record(Sale { ..again, model: "Halden 7" }))
+  })
+}
+
+test "an owner or a technician can't record a sale" {
+  play(() => {
+    (user, _) = invited("ann", each(:owner, :technician))
+    expect user.send(Server.sales.record(washer_for("ann"))) fails e
+      and e.message == "Only a clerk or a manager can do that."
+  })
+}
