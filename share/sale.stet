@@ -24,6 +24,6 @@ pub data Sale {
   model: Name,
   serial: Name,
   sold_on: Date,
-  parts_months: Months = 24,
-  labor_months: Months = 12,
+  parts_months: Months,
+  labor_months: Months,
 }

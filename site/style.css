@@ -9,6 +9,7 @@
 /* Forms */
 .sheet { max-width: 44rem }
 .sheet h2:not(:first-child) { margin-top: 0.75rem }
+.field { display: grid; gap: 0.375rem }
 .pair { display: grid; grid-template-columns: repeat(auto-fit, minmax(min(15rem, 100%), 1fr)); gap: 1rem; align-items: start }
 
 /* Signing in */

@@ -11,13 +11,14 @@ pub type UserName = state.UserName
 
 pub fn name_of(db: State, user_id: Str) -> Text { db.names.get(user_id) else "" }
 
-pub data Me { name: Text, email: Text, duties: List<Duty> }
+pub data Me { name: Text, email: Text, duties: List<Duty>, dealer_name: Text }
 
 export query me(user: User, db: State) -> Me {
   Me {
     name: name_of(db, user.id),
     email: db.address_of(user.id) else "",
     duties: access.duties(user),
+    dealer_name: db.dealer.name,
   }
 }
 

@@ -1,6 +1,7 @@
 // The server's routes.
 import server/backend
 import server/http
+import ./setup
 import ./sales
 import ./appliances
 import ./account
@@ -23,6 +24,7 @@ pub fn add(edit router: backend.Router) {
   reset.add_routes(edit router)
   appliances.add_routes(edit router)
   sales.add_routes(edit router)
+  setup.add_routes(edit router)
   backend.add_sign_out(edit router, database)
   router.background(() => account_mail.send_codes(database))
   router.background(() => account_mail.send_links(database))

@@ -1,18 +1,30 @@
 // Recording a sale.
 import calls
 import time
-import server/backend { Tx, User }
+import server/backend { Now, Tx, User }
 import server/private_rows { Private }
-import ../share/sale { Sale }
+import ../share/sale { Months, Sale }
 import ./access
 import ./appliance { Appliance, plate }
 import ./state { State }
+
+// What the form for a new sale starts with.
+pub data Terms { today: time.Date, parts_months: Months, labor_months: Months }
+
+export query usual_terms(user: User, db: State, now: Now) -> Terms {
+  access.permit(user, :sell)
+  Terms {
+    today: db.dealer.day_at(now),
+    parts_months: db.dealer.parts_months,
+    labor_months: db.dealer.labor_months,
+  }
+}
 
 // Returns the new appliance's id.
 export mutation record(user: User, edit db: State, edit tx: Tx, sale: Sale) -> Text {
   access.permit(user, :sell)
   id = tx.new_id()
-  check_sale(db, id, sale, time.date(tx.now))
+  check_sale(db, id, sale, db.dealer.day_at(tx.now))
   db.appliances.insert(id, Private("{sale.owner_email}", Appliance { sale }))
   id
 }

@@ -4,6 +4,7 @@ import server/members
 import server/private_rows { Private }
 import server/saved_state
 import server/store
+import ./dealer { Dealer }
 import ./appliance { Appliance, ApplianceIndexes }
 import ./roles { Role }
 
@@ -12,6 +13,7 @@ pub type UserName = Text
 
 // A private row's owner is an email address, so that a sale can be recorded before its buyer joins.
 pub type State {
+  pub dealer: Dealer = Dealer {},
   pub names: store.Table<Text, UserName> = store.Table(),  // by user id
   addresses: store.Table<Text, Text> = store.Table(),      // by user id
   pub appliances: store.Table<Text, Private<Appliance>, store.InMemory, ApplianceIndexes> =
@@ -52,7 +54,7 @@ pub State is saved_state.Stored {
   // This runs after every change, and nothing is saved if a rule is broken. Each `proved require`
   // also has the prover show that no mutation could break its rule.
   fn rules(before: State, after: State, edit tx: saved_state.Tx) {
-    State { names, addresses, appliances } = after
+    State { dealer, names, addresses, appliances } = after
 
     only_own_account = names.all_changes(before.names, (id, _, _) => id == tx.user_id)
       and addresses.all_changes(before.addresses, (id, was, _) => id == tx.user_id and was is none)
@@ -60,6 +62,12 @@ pub State is saved_state.Stored {
       "only a manager can set up someone else's account",
       only_own_account or roles.may(tx.role, :manage),
     )
+
+    kept_settings = tx.keeps_rule(
+      "only a manager changes the settings",
+      dealer == before.dealer or roles.may(tx.role, :manage),
+    )
+    proved require kept_settings
 
     no_sales = appliances.all_changes(before.appliances, (_, _, _) => false)
     kept_sales = tx.keeps_rule(

@@ -36,3 +36,9 @@ test "only a clerk or a manager records a sale" {
   broken = broken_rule(State {}, user_id, db => db.appliances.put("washer", washer))
   expect (broken is none) == (user_id is "cleo" | "meg")
 }
+
+test "only a manager changes the settings" {
+  user_id = each("ann", "tom", "cleo", "meg")
+  broken = broken_rule(State {}, user_id, db => { db.dealer.time_zone = "Asia/Tokyo" })
+  expect (broken is none) == (user_id == "meg")
+}

@@ -30,11 +30,12 @@ pub view Shell(children: view()) in Layout {
 
   <div class="shell">
     <header>
-      <a class="brand" href="/"><Icon name={icons.shield_check}/>"Still Covered"</a>
+      <a class="brand" href="/"><Icon name={icons.shield_check}/>{@me.dealer_name}</a>
       <nav>
         <NavLink section="" icon={icons.house} label="Home"/>
         if @me.duties.has(:manage) {
           <NavLink section="people" icon={icons.users} label="People"/>
+          <NavLink section="settings" icon={icons.settings} label="Settings"/>
         }
       </nav>
       <div class="row">

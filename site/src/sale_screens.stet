@@ -7,7 +7,12 @@ import ../../src/sales
 import ./layout { Field, Shell }
 
 view NewSaleScreen() at "/appliances/new" in Shell {
-  var draft = Draft<Sale>.blank()
+  live usual = await Server.sales.usual_terms()
+  var draft = Draft<Sale>.blank().preset((edit sale) => {
+    sale.sold_on.set(@usual.today)
+    sale.parts_months.set(@usual.parts_months)
+    sale.labor_months.set(@usual.labor_months)
+  })
 
   <title>"Record a sale"</title>
   <h1>"Record a sale"</h1>
