@@ -1,0 +1,99 @@
+// Which warranty applies to what. The server judges quotes by this, and the page previews them.
+import time { Date }
+import ./sale { Months, Name, Sale }
+
+pub type Days = Int where 1 <= it <= 730, "Enter a number of days, from 1 to 730."
+
+// A part that a repair has put in. `part_id` is its id in the parts list.
+pub data Fitting { part_id: Text, name: Name, fitted_on: Date, warranty_days: Days }
+
+pub type Source = sale_parts | sale_labor | fitting
+
+pub data Warranty { source: Source, first_day: Date, last_day: Date }
+
+const end_of_calendar = Date { year: 9999, month: 12, day: 31 }
+
+// A warranty includes its last day. No fault is judged by one that began after it was reported.
+pub fn covers(warranty: Warranty?, day: Date) -> Bool {
+  warranty is some(running) and day <= running.last_day
+}
+
+fn from_sale(source: Source, sold_on: Date, months: Months) -> Warranty? {
+  if months == 0 { return none }
+  Warranty {
+    source,
+    first_day: sold_on,
+    last_day: sold_on.plus_months(months) else end_of_calendar,
+  }
+}
+
+// This covers every part, whether or not it's been replaced.
+pub fn for_all_parts(sale: Sale) -> Warranty? {
+  claim every day: Date {
+    covers(result, day) == is_within_months(day, sale.sold_on, sale.parts_months)
+  }
+
+  from_sale(:sale_parts, sale.sold_on, sale.parts_months)
+}
+
+pub fn for_labor(sale: Sale) -> Warranty? {
+  claim every day: Date {
+    covers(result, day) == is_within_months(day, sale.sold_on, sale.labor_months)
+  }
+
+  from_sale(:sale_labor, sale.sold_on, sale.labor_months)
+}
+
+pub fn Fitting.warranty(self) -> Warranty {
+  last_day = @fitted_on.plus_days(@warranty_days) else end_of_calendar
+  Warranty { source: :fitting, first_day: @fitted_on, last_day }
+}
+
+// Returns whichever of the part's warranties ends last, which needn't be the newest.
+pub fn for_part(sale: Sale, fittings: [Fitting], part_id: Str) -> Warranty? {
+  claim every day: Date {
+    covers(result, day) == is_part_covered(sale, fittings, part_id, day)
+  }
+
+  var longest = for_all_parts(sale)
+  for done, fitting in fittings {
+    invariant every day: Date {
+      covers(longest, day) == is_part_covered(sale, fittings[..done], part_id, day)
+    }
+
+    own = fitting.warranty()
+    if fitting.part_id == part_id and not covers(longest, own.last_day) { longest = own }
+  }
+
+  longest
+}
+
+// ## The rules as the brief gives them, for the claims above
+
+pub spec fn is_within_months(day: Date, start: Date, months: Months) -> Bool {
+  months > 0 and (if start.plus_months(months) is some(end) { day <= end } else { true })
+}
+
+spec fn is_within_days(day: Date, start: Date, days: Days) -> Bool {
+  if start.plus_days(days) is some(end) { day <= end } else { true }
+}
+
+pub spec fn is_part_covered(sale: Sale, fittings: [Fitting], part_id: Str, day: Date) -> Bool {
+  is_within_months(day, sale.sold_on, sale.parts_months) or any fitting in fittings {
+    fitting.part_id == part_id and is_within_days(day, fitting.fitted_on, fitting.warranty_days)
+  }
+}
+
+// Whatever is fitted, each part stays covered on every day that it would have been.
+pub proof fn replacing_never_shortens_cover(
+  sale: Sale,
+  fittings: [Fitting],
+  count_before: Size,
+  part_id: Str,
+  day: Date,
+) {
+  require count_before <= fittings.size
+  claim if covers(for_part(sale, fittings[..count_before], part_id), day) {
+    covers(for_part(sale, fittings, part_id), day)
+  }
+}
