@@ -6,6 +6,28 @@
 
 .account { display: flex; align-items: center; gap: 0.5rem; color: inherit; text-decoration: none }
 
+/* Headings and cards */
+.titled { display: flex; align-items: center; gap: 0.875rem; margin-inline-end: auto; min-width: 0; overflow-wrap: anywhere }
+.kind-icon {
+  display: grid; place-items: center; flex: none; width: 3rem; height: 3rem; border-radius: var(--radius);
+  color: var(--primary-text); background: color-mix(in oklab, var(--primary) 12%, var(--card));
+}
+.kind-icon svg { width: 1.625rem; height: 1.625rem }
+.cards { display: grid; grid-template-columns: repeat(auto-fill, minmax(min(24rem, 100%), 1fr)); gap: 1rem }
+.cards > * { align-content: start }
+.card:has(.whole-card) { position: relative }
+.card:has(.whole-card):hover { border-color: var(--primary) }
+.whole-card { color: inherit; text-decoration: none }
+.whole-card::after { content: ""; position: absolute; inset: 0 }
+
+/* Names and values, side by side or one to a line */
+.facts { display: flex; flex-wrap: wrap; gap: 0.75rem 2.5rem }
+.facts dt { color: var(--muted-foreground); font-size: 0.8125rem; font-weight: 400 }
+.facts dd { margin: 0; overflow-wrap: anywhere }
+.ledger { display: grid; grid-template-columns: 1fr; gap: 0.5rem }
+.ledger > div { display: flex; flex-wrap: wrap; justify-content: space-between; gap: 0 1rem }
+.ledger dd { margin: 0; font-variant-numeric: tabular-nums }
+
 /* Forms */
 .sheet { max-width: 44rem }
 .sheet h2:not(:first-child) { margin-top: 0.75rem }

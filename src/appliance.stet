@@ -2,9 +2,11 @@
 import unicode
 import server/private_rows { Private }
 import server/store
+import ../share/cover { Fitting }
 import ../share/sale { Sale }
 
-pub data Appliance { sale: Sale }
+// `fittings` are in the order that they were fitted.
+pub data Appliance { sale: Sale, fittings: List<Fitting> = [] }
 
 pub data ApplianceIndexes { owner: store.Index<Text>, plate: store.Index<(Text, Text)> }
 

@@ -1,14 +1,23 @@
 // What people are shown of appliances.
-import server/backend { User }
+import time { Date }
+import server/backend { Now, User }
+import ../share/cover { Fitting }
 import ../share/sale { Sale }
 import ./access
 import ./state { State }
 
-pub data OwnAppliance { key id: Text, sale: Sale }
+pub data ShownAppliance { key id: Text, sale: Sale, fittings: List<Fitting>, today: Date }
+
+fn shown(db: State, user: User, id: Str, now: Moment) -> ShownAppliance {
+  saved = access.appliance(db, user, id)
+  ShownAppliance { id, sale: saved.sale, fittings: saved.fittings, today: db.dealer.day_at(now) }
+}
+
+export query one(user: User, db: State, now: Now, id: Text) -> ShownAppliance {
+  shown(db, user, id, now)
+}
 
 // The user's own appliances, with the latest to be recorded first.
-export query mine(user: User, db: State) -> List<OwnAppliance> {
-  access.own_appliance_ids(db, user)
-    .reversed()
-    .map(id => OwnAppliance { id, sale: access.appliance(db, user, id).sale })
+export query mine(user: User, db: State, now: Now) -> List<ShownAppliance> {
+  access.own_appliance_ids(db, user).reversed().map(id => shown(db, user, id, now))
 }

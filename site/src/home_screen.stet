@@ -1,5 +1,6 @@
 // The first screen.
 import icons { Icon }
+import ./appliance_card { ApplianceCard }
 import ../../src/account
 import ../../src/appliances
 import ./layout { Shell }
@@ -14,7 +15,12 @@ view HomeScreen() at "/" in Shell {
       <a class="button primary" href="/appliances/new"><Icon name={icons.plus}/>"Record a sale"</a>
     }
   </header>
-  <ul class="list">
-    for appliance in @own { <li>{appliance.sale.model}</li> }
-  </ul>
+  if @own.is_empty() {
+    <p class="empty">
+      "No sale is recorded for {@me.email}. If you gave the shop another address, sign in with that one, or ask them to correct it."
+    </p>
+  }
+  <div class="cards">
+    for appliance in @own { <ApplianceCard appliance={appliance}/> }
+  </div>
 }

@@ -21,9 +21,9 @@ view NewSaleScreen() at "/appliances/new" in Shell {
     edits={edit @draft}
     key={1}
     on.submit={
-      _ = await Server.sales.record(form)
+      id = await Server.sales.record(form)
       toasts.show("The sale is recorded.", kind: :success)
-      router.push("/")
+      router.push("/appliances/{id}")
     }
   >
     <SaleFields sale={edit @draft}/>

@@ -1,0 +1,29 @@
+// One appliance, and what's still covered in it.
+import locale
+import ../../src/appliances
+import ./appliance_card { KindIcon }
+import ./cover_chart { CoverChart }
+import ./layout { Shell }
+
+view ApplianceScreen(id: Text) at "/appliances/{id}" in Shell {
+  live appliance = await Server.appliances.one(id)
+  live sale = @appliance.sale
+
+  <title>{@sale.model}</title>
+  <header>
+    <div class="titled">
+      <KindIcon kind={@sale.kind}/>
+      <hgroup><h1>{@sale.model}</h1><p>{@sale.kind.label}</p></hgroup>
+    </div>
+  </header>
+  <dl class="facts">
+    <div><dt>"Owner"</dt><dd>{@sale.owner_name}</dd></div>
+    <div><dt>"Email"</dt><dd>"{@sale.owner_email}"</dd></div>
+    <div><dt>"Serial number"</dt><dd>{@sale.serial}</dd></div>
+    <div><dt>"Sold on"</dt><dd>{locale.date(@sale.sold_on)}</dd></div>
+  </dl>
+  <div class="card stack">
+    <h2>"What's still covered"</h2>
+    <CoverChart sale={@sale} fittings={@appliance.fittings} today={@appliance.today}/>
+  </div>
+}

@@ -1,0 +1,32 @@
+.chart { display: grid; grid-template-columns: fit-content(16rem) 1fr auto; column-gap: 1.5rem }
+.track { display: grid; grid-column: 1 / -1; grid-template-columns: subgrid; align-items: center }
+.track-name { display: grid; padding-block: 0.5rem; overflow-wrap: anywhere }
+.track-name small, .axis, .legend { color: var(--muted-foreground); font-size: 0.8125rem }
+
+.lane { position: relative; align-self: stretch; min-height: 1.75rem }
+.lane::before, .bar { position: absolute; top: 50%; translate: 0 -50%; border-radius: 0.25rem }
+.lane::before { content: ""; inset-inline: 0; height: 1px; background: var(--border) }
+.bar { height: 0.625rem; min-width: 4px }
+.bar.own { height: 1.125rem; outline: 2px solid var(--card) }
+.bar, .swatch { --hue: var(--primary); background: var(--hue) }
+.own { --hue: light-dark(#d9820b, #f0a63c) }
+.ended { background: color-mix(in oklab, var(--hue) 28%, var(--card)) }
+
+.today { position: absolute; inset-block: 0; border-left: 2px solid var(--foreground); translate: -1px }
+.axis { position: relative; grid-column: 2; height: 1.5rem }
+.axis span { position: absolute; translate: -50% }
+.today-label { color: var(--foreground); font-weight: 600 }
+.year::before { content: ""; display: block; width: 1px; height: 0.3rem; margin-inline: auto; background: currentColor }
+
+.legend { grid-column: 1 / -1; display: flex; flex-wrap: wrap; gap: 0.25rem 1.25rem; margin-top: 0.5rem }
+.swatch { display: inline-block; width: 1rem; height: 0.5rem; margin-right: 0.375rem; border-radius: 0.25rem }
+
+@media (width < 48rem) {
+  .chart { grid-template-columns: 1fr }
+  .track { padding-bottom: 0.5rem }
+  .track-name { padding-bottom: 0 }
+  .lane { order: 1 }
+  .axis { grid-column: 1 }
+  .axis:first-child { order: 1 }
+  .legend { order: 2 }
+}
