@@ -33,7 +33,9 @@ test "an owner can't tell what another's email address is" with scenarios {
   })
 }
 
-const only_for_staff: List<Text> = ["/_calls/people/*", "/_calls/sales/*", "/_calls/setup/*"]
+const only_for_staff: List<Text> = [
+  "/_calls/people/*", "/_calls/sales/*", "/_calls/setup/*", "/_calls/parts/*",
+]
 
 // This is called for each of two owners, on one server.
 fn set_up_users(name: Str) -> Customer {
@@ -49,7 +51,7 @@ fn set_up_users(name: Str) -> Customer {
     staff_only: only_for_staff,
     refused: [
       (signed_out, "/_calls/account/me"),
-      (clerk, "/_calls/people/* /_calls/setup/*"),
+      (clerk, "/_calls/people/* /_calls/parts/* /_calls/setup/*"),
       (technician, "/_calls/people/* /_calls/setup/* /_calls/sales/*"),
     ],
     leavers: [(leaver, manager.new_call(Server.people.set_disabled(leaver_id, true)))],

@@ -1,6 +1,7 @@
 // Joining, signing in, and a user's own account.
 import calls
 import server/backend { Password, Session, User }
+import ../share/money { Currency }
 import ../share/joining { anyone_may_join }
 import ./account_mail
 import ./access
@@ -11,7 +12,7 @@ pub type UserName = state.UserName
 
 pub fn name_of(db: State, user_id: Str) -> Text { db.names.get(user_id) else "" }
 
-pub data Me { name: Text, email: Text, duties: List<Duty>, dealer_name: Text }
+pub data Me { name: Text, email: Text, duties: List<Duty>, dealer_name: Text, currency: Currency }
 
 export query me(user: User, db: State) -> Me {
   Me {
@@ -19,6 +20,7 @@ export query me(user: User, db: State) -> Me {
     email: db.address_of(user.id) else "",
     duties: access.duties(user),
     dealer_name: db.dealer.name,
+    currency: db.dealer.currency,
   }
 }
 

@@ -1,7 +1,7 @@
 // An appliance, as it's saved.
-import unicode
 import server/private_rows { Private }
 import server/store
+import ./spelling
 import ../share/cover { Fitting }
 import ../share/sale { Sale }
 
@@ -18,6 +18,4 @@ pub ApplianceIndexes is store.Indexes<Text, Private<Appliance>> {
 }
 
 // Tells one machine from another. Two makers may use the same serial number.
-pub fn plate(sale: Sale) -> (Text, Text) {
-  (unicode.name_key(sale.model), unicode.name_key(sale.serial))
-}
+pub fn plate(sale: Sale) -> (Text, Text) { (spelling.key(sale.model), spelling.key(sale.serial)) }

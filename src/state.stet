@@ -4,6 +4,8 @@ import server/members
 import server/private_rows { Private }
 import server/saved_state
 import server/store
+import ./spelling
+import ../share/part { Part }
 import ./dealer { Dealer }
 import ./appliance { Appliance, ApplianceIndexes }
 import ./roles { Role }
@@ -16,11 +18,21 @@ pub type State {
   pub dealer: Dealer = Dealer {},
   pub names: store.Table<Text, UserName> = store.Table(),  // by user id
   addresses: store.Table<Text, Text> = store.Table(),      // by user id
+  pub parts: store.Table<Text, Part, store.InMemory, PartIndexes> = store.Table(),
   pub appliances: store.Table<Text, Private<Appliance>, store.InMemory, ApplianceIndexes> =
     store.Table(),
 }
 
 pub State is store.Tables
+
+pub data PartIndexes { name: store.Index<(Text, Text)> }
+
+pub PartIndexes is store.Indexes<Text, Part> {
+  fn add_keys(edit self, _id: Text, part: Part) { @name.add_unique(part_key(part)) }
+}
+
+// Two entries for the same part would split its cover between them.
+pub fn part_key(part: Part) -> (Text, Text) { (part.kind.name, spelling.key(part.name)) }
 
 // Nobody can sign in to an account without having read a mail that was sent to its address.
 pub fn State.add_person(edit self, id: Str, name: UserName, address: Str) {
@@ -54,7 +66,7 @@ pub State is saved_state.Stored {
   // This runs after every change, and nothing is saved if a rule is broken. Each `proved require`
   // also has the prover show that no mutation could break its rule.
   fn rules(before: State, after: State, edit tx: saved_state.Tx) {
-    State { dealer, names, addresses, appliances } = after
+    State { dealer, names, addresses, parts, appliances } = after
 
     only_own_account = names.all_changes(before.names, (id, _, _) => id == tx.user_id)
       and addresses.all_changes(before.addresses, (id, was, _) => id == tx.user_id and was is none)
@@ -68,6 +80,13 @@ pub State is saved_state.Stored {
       dealer == before.dealer or roles.may(tx.role, :manage),
     )
     proved require kept_settings
+
+    same_parts = parts.all_changes(before.parts, (_, _, _) => false)
+    kept_parts = tx.keeps_rule(
+      "only a technician or a manager keeps the parts list",
+      same_parts or roles.may(tx.role, :repair),
+    )
+    proved require kept_parts
 
     no_sales = appliances.all_changes(before.appliances, (_, _, _) => false)
     kept_sales = tx.keeps_rule(

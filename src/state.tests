@@ -42,3 +42,10 @@ test "only a manager changes the settings" {
   broken = broken_rule(State {}, user_id, db => { db.dealer.time_zone = "Asia/Tokyo" })
   expect (broken is none) == (user_id == "meg")
 }
+
+test "only a technician or a manager keeps the parts list" {
+  user_id = each("ann", "tom", "cleo", "meg")
+  pump = Part { kind: :washer, name: "Pump", price: 64 }
+  broken = broken_rule(State {}, user_id, db => db.parts.put("pump", pump))
+  expect (broken is none) == (user_id is "tom" | "meg")
+}

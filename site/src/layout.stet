@@ -33,6 +33,9 @@ pub view Shell(children: view()) in Layout {
       <a class="brand" href="/"><Icon name={icons.shield_check}/>{@me.dealer_name}</a>
       <nav>
         <NavLink section="" icon={icons.house} label="Home"/>
+        if @me.duties.has(:repair) {
+          <NavLink section="parts" icon={icons.package} label="Parts"/>
+        }
         if @me.duties.has(:manage) {
           <NavLink section="people" icon={icons.users} label="People"/>
           <NavLink section="settings" icon={icons.settings} label="Settings"/>
@@ -56,7 +59,3 @@ view NavLink(section: Str, icon: icons.Drawing, label: Str) {
     {label}
   </a>
 }
-
-// An input and its label. If what's typed is refused, Stet puts the reason after the label, inside
-// the div.
-pub view Field(label: Str, ...input) {<div><label>{label} <input .../></label></div>}

@@ -4,7 +4,8 @@ import router
 import widgets/toasts
 import ../../share/sale { Kind, Sale }
 import ../../src/sales
-import ./layout { Field, Shell }
+import ./form_fields { Field, KindField }
+import ./layout { Shell }
 
 view NewSaleScreen() at "/appliances/new" in Shell {
   live usual = await Server.sales.usual_terms()
@@ -52,12 +53,7 @@ view SaleFields(edit sale: Draft<Sale>) {
 
   <h2>"Appliance"</h2>
   <div class="pair">
-    <label>
-      "Kind"
-      <select value={edit @sale.kind}>
-        for kind in Kind.all { <option value={kind.name}>{kind.label}</option> }
-      </select>
-    </label>
+    <KindField kind={edit @sale.kind}/>
     <Field label="Make and model" value={edit @sale.model} required/>
     <Field label="Serial number" value={edit @sale.serial} required autocomplete="off"/>
     <Field label="Sold on" type="date" value={edit @sale.sold_on} required/>

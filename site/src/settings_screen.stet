@@ -5,7 +5,8 @@ import widgets/combobox
 import widgets/toasts
 import ../../share/money { Currency }
 import ../../src/setup
-import ./layout { Field, Shell }
+import ./form_fields { Field }
+import ./layout { Shell }
 
 view SettingsScreen() at "/settings" in Shell {
   live current = await Server.setup.current()

@@ -1,0 +1,47 @@
+// The parts list, which technicians keep.
+import calls { Edit }
+import server/backend { Tx, User }
+import ../share/part { Part }
+import ./access
+import ./common_parts
+import ./state { State, part_key }
+
+pub data ListedPart { key id: Text, part: Part }
+
+export query list(user: User, db: State) -> List<ListedPart> {
+  access.permit(user, :repair)
+  db.parts.all_by(it => it.name).map(row => ListedPart { id: row.key(), part: row.value() })
+}
+
+// allow(mass-assignment): a technician may choose all of a part's fields.
+export mutation add(user: User, edit db: State, edit tx: Tx, part: Part) -> ListedPart {
+  access.permit(user, :repair)
+  id = tx.new_id()
+  save(edit db, id, part)
+  ListedPart { id, part }
+}
+
+// allow(mass-assignment): the kind, which is the one field that's fixed, comes from the saved row.
+export mutation change(user: User, edit db: State, id: Text, part: Edit<Part>) -> Part {
+  access.permit(user, :repair)
+  saved = db.parts.get(id) else fail calls.not_found("That part has been removed from the list.")
+  changed = Part { ..part.over(saved), kind: saved.kind }
+  save(edit db, id, changed)
+  changed
+}
+
+// Adds those that aren't listed yet.
+export mutation add_common(user: User, edit db: State, edit tx: Tx) {
+  access.permit(user, :repair)
+  for part in common_parts.all() {
+    if db.parts.find(it => it.name, part_key(part)) is none { db.parts.insert(tx.new_id(), part) }
+  }
+}
+
+fn save(edit db: State, id: Str, part: Part) {
+  if db.parts.find(it => it.name, part_key(part)) is some((other_id, _)) and other_id != id {
+    fail calls.invalid("That part is already listed for this kind of appliance.", field: "name")
+  }
+
+  db.parts.put(id, part)
+}

@@ -1,0 +1,51 @@
+import test_tabs { css }
+import server/scenarios
+import ./main { play }
+import ./people { invited }
+
+with scenarios
+
+test "a technician lists a part, and changes it" with test_tabs {
+  play(() => {
+    tab = invited("tom", :technician).0.open_tab("/parts")
+    tab.click("New part")
+    tab.type("Kind of appliance", "Oven")
+    tab.type("Part name", "Hinge")
+    tab.type("Usual price", "-1")
+    tab.click("Add to the list")
+    expect tab.is_visible("Enter an amount from 0 to 1,000,000.")
+    tab.type("Usual price", "18.5")
+    tab.click("Add to the list")
+    tab.click("Edit Hinge (Oven)")
+    tab.type("Its own warranty, in days", "180")
+    tab.click("Save")
+    expect tab.texts(css("tbody td")) == ["Hinge", "Oven", "$18.50", "180 days", "Edit"]
+  })
+}
+
+test "a part is listed only once for each kind of appliance" {
+  play(() => {
+    (tom, _) = invited("tom", :technician)
+    pump = tom.send(Server.parts.add(Part { kind: :washer, name: "drain  PUMP", price: 1 }))
+    tom.send(Server.parts.add_common())
+    listed = tom.send(Server.parts.list())
+    expect listed.size == common_parts.all().size and listed.has(pump)
+
+    motor = Part { ..pump.part, name: "motor" }
+    expect tom.send(Server.parts.add(motor)) fails e and e.message.contains("already listed")
+    expect tom.send(Server.parts.change(pump.id, Edit.of(pump.part, motor))) fails e
+      and e.message.contains("already listed")
+  })
+}
+
+test "an owner or a clerk can't keep the parts list" {
+  play(() => {
+    pump = invited("tom", :technician).0
+      .send(Server.parts.add(Part { kind: :washer, name: "Pump", price: 1 }))
+    (user, _) = invited("ann", each(:owner, :clerk))
+    expect user.send(Server.parts.add(pump.part)) fails e and e.kind is :forbidden
+    expect user.send(Server.parts.add_common()) fails e and e.kind is :forbidden
+    expect user.send(Server.parts.change(pump.id, Edit.of(pump.part, pump.part))) fails e
+      and e.kind is :forbidden
+  })
+}
