@@ -1,0 +1,101 @@
+// A quote: the work that a technician lists, split into covered and payable lines.
+import time { Date }
+import ./cover { Days, Fitting, Warranty }
+import ./money { Currency, Money, Price }
+import ./sale { Name, Sale }
+
+pub type Note = Text where it.char_count() <= 2_000, "Keep this to 2,000 characters."
+
+pub type Hundredths = Decimal(2)
+pub type Hours = Hundredths where 0 < it <= 100, "Enter up to 100 hours, such as 1.5."
+
+pub data Replacement { key part_id: Text, name: Name, price: Price, warranty_days: Days }
+
+// The id only tells a quote's lines apart.
+pub data Labor { key id: Int, description: Name, hours: Hours, rate: Price }
+
+// What a technician writes. It says nothing about cover, which isn't theirs to decide.
+pub data Work { findings: Note = "", parts: List<Replacement> = [], labor: List<Labor> = [] }
+
+pub type Item = part(Replacement) | labor(Labor)
+
+pub fn Item.name(self) -> Text {
+  match self {
+    :part(part) => part.name
+    :labor(labor) => labor.description
+  }
+}
+
+pub fn Item.price(self) -> Money {
+  match self {
+    :part(part) => part.price
+    :labor(labor) => labor.price()
+  }
+}
+
+fn Labor.price(self) -> Money {
+  // It's the rate times the hours, to the nearest cent.
+  claim -50 < result.units * 100 - @rate.units * @hours.units <= 50
+
+  Money.units((@rate.units * @hours.units + 50) / 100)
+}
+
+// `warranty` is the one that covers the item, or else the last that did.
+pub data Line { item: Item, warranty: Warranty?, is_covered: Bool }
+
+pub fn Line.charge(self) -> Money {
+  if @is_covered { 0 } else { @item.price() }
+}
+
+pub data Quote { findings: Note, lines: List<Line>, currency: Currency }
+
+pub fn Quote.to_pay(self) -> Money { @lines.sum(line => line.charge()) }
+
+pub fn Quote.covered(self) -> Money { @lines.sum(line => line.item.price() - line.charge()) }
+
+pub fn Quote.parts(self) -> List<Replacement> {
+  @lines.filter_map(line => if line.item is :part(part) { some(copy part) } else { none })
+}
+
+// What the technician wrote to get this quote.
+pub fn Quote.work(self) -> Work {
+  labor = @lines.filter_map(line => if line.item is :labor(job) { some(copy job) } else { none })
+  Work { findings: @findings, parts: @parts(), labor }
+}
+
+// All that a fault's cover is judged by: the sale, the day that the fault was reported, and the
+// parts that had been fitted by then.
+pub data Basis { sale: Sale, day: Date, fittings: List<Fitting> }
+
+pub fn Basis.judge(self, item: Item) -> Line {
+  claim result.item == item and result.is_covered == @is_free(item)
+  claim result.is_covered == cover.covers(result.warranty, @day)
+
+  warranty = match item {
+    :part(part) => cover.for_part(@sale, @fittings, part.part_id)
+    :labor(_) => cover.for_labor(@sale)
+  }
+
+  Line { item, warranty, is_covered: cover.covers(warranty, @day) }
+}
+
+spec fn Basis.is_free(self, item: Item) -> Bool {
+  match item {
+    :part(part) => cover.is_part_covered(@sale, @fittings, part.part_id, @day)
+    :labor(_) => cover.is_within_months(@day, @sale.sold_on, @sale.labor_months)
+  }
+}
+
+pub fn Basis.quote(self, work: Work, currency: Currency) -> Quote {
+  claim every line in result.lines { line == @judge(line.item) }
+
+  items = work.parts.map(part => Item.part(part)) + work.labor.map(labor => Item.labor(labor))
+  Quote { findings: work.findings, lines: items.map(item => @judge(item)), currency }
+}
+
+pub proof fn nobody_pays_for_a_covered_line(quote: Quote) {
+  claim quote.to_pay()
+    == quote.lines.sum(line => if line.is_covered { Money.units(0) } else { line.item.price() })
+  claim quote.to_pay() >= 0 and quote.covered() >= 0
+  claim quote.to_pay() + quote.covered() == quote.lines.sum(line => line.item.price())
+}
