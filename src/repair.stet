@@ -1,0 +1,106 @@
+// A repair as it's saved, and the steps that it can take. access.stet says who may take them.
+import calls { Seen }
+import time { Date }
+import ../share/quote { Quote }
+import ../share/stage { Stage }
+
+// Who did something and when, and what they said about it.
+pub data Stamp { user_id: Text, at: Moment, note: Text = "" }
+
+// `day` is on the dealer's calendar, and the appliance had had `fitting_count` parts fitted then.
+pub data Report { appliance_id: Text, fault: Text, day: Date, fitting_count: Size, made: Stamp }
+
+// An answer is kept with the quote that it was given to, so it can't carry over to another.
+pub data Version { quote: Quote, sent: Stamp, declined: Stamp? = none, accepted: Stamp? = none }
+
+pub type Ending = completed(Stamp) | canceled(Stamp)
+
+pub data Repair {
+  report: Report,
+  earlier: List<Version> = [],
+  latest: Version? = none,
+  ending: Ending? = none,
+}
+
+// The latest quote's number, or 0 before the first.
+pub fn Repair.version(self) -> Int {
+  if @latest is none { 0 } else { @earlier.size + 1 }
+}
+
+pub fn Repair.is_accepted(self) -> Bool { @latest is some(latest) and latest.accepted is not none }
+
+pub fn Repair.stage(self) -> Stage {
+  if @ending is some(:completed(_)) { return :completed }
+  if @ending is some(:canceled(_)) { return :canceled }
+  latest = @latest else return :reported
+  if latest.accepted is not none { return :accepted }
+  if latest.declined is not none { :declined } else { :quoted }
+}
+
+pub fn Repair.check_open(self) {
+  match @ending {
+    some(:completed(_)) => fail calls.invalid("This repair has already been completed.")
+    some(:canceled(_)) => fail calls.invalid("This repair has been canceled.")
+    none => {}
+  }
+}
+
+// Makes `quote` the latest version, which nobody has answered.
+pub fn Repair.offer(edit self, quote: Quote, sent: Stamp) {
+  claim succeeds == (old @ending is none)
+  claim if succeeds {
+    @stage() is :quoted and @latest?.quote == quote and @version() > old @version()
+  }
+
+  @check_open()
+  if @latest is some(replaced) { @earlier.push(replaced) }
+  @latest = Version { quote, sent }
+}
+
+// Returns the latest quote, as long as it's the one that the person was looking at.
+fn Repair.version_seen(self, seen: Seen<Int>) -> Version {
+  @check_open()
+  latest = @latest else fail calls.invalid("There's no quote yet.")
+  seen.check_unchanged(
+    @version(),
+    message: "The quote has changed since you saw it. Read the new one first.",
+  )
+  latest
+}
+
+pub fn Repair.accept(edit self, seen: Seen<Int>, stamp: Stamp) {
+  claim succeeds == (old @stage() is :quoted | :declined and seen.value == old @version())
+  claim if succeeds {
+    @stage() is :accepted and @latest?.quote == old @latest?.quote
+  }
+
+  version = @version_seen(seen)
+  if version.accepted is not none { fail calls.invalid("You've already accepted this quote.") }
+  @latest = Version { ..version, accepted: stamp }
+}
+
+pub fn Repair.decline(edit self, seen: Seen<Int>, stamp: Stamp) {
+  claim succeeds == (old @stage() is :quoted and seen.value == old @version())
+  claim if succeeds { @stage() is :declined }
+
+  version = @version_seen(seen)
+  if version.accepted is not none { fail calls.invalid("You've already accepted this quote.") }
+  if version.declined is not none { fail calls.invalid("You've already declined this quote.") }
+  @latest = Version { ..version, declined: stamp }
+}
+
+// Returns the quote whose work has been done.
+pub fn Repair.complete(edit self, seen: Seen<Int>, stamp: Stamp) -> Quote {
+  claim succeeds == (old @stage() is :accepted and seen.value == old @version())
+  claim if succeeds { @stage() is :completed and @latest?.quote == result }
+
+  version = @version_seen(seen)
+  if version.accepted is none { fail calls.invalid("The owner hasn't accepted this quote.") }
+  @ending = :completed(stamp)
+  version.quote
+}
+
+pub fn Repair.cancel(edit self, stamp: Stamp) {
+  @check_open()
+  @ending = :canceled(stamp)
+}
