@@ -6,6 +6,12 @@
 
 .account { display: flex; align-items: center; gap: 0.5rem; color: inherit; text-decoration: none }
 
+/* What someone has written keeps its line breaks. */
+.typed { white-space: pre-wrap; overflow-wrap: anywhere }
+
+.with-aside { display: grid; grid-template-columns: minmax(0, 1fr); gap: 1rem; align-items: start }
+@media (width >= 62rem) { .with-aside { grid-template-columns: minmax(0, 1fr) 21rem } }
+
 /* Headings and cards */
 .titled { display: flex; align-items: center; gap: 0.875rem; margin-inline-end: auto; min-width: 0; overflow-wrap: anywhere }
 .kind-icon {

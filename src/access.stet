@@ -3,6 +3,7 @@
 import calls
 import server/backend { User }
 import server/private_rows { Private }
+import ./repair { Repair }
 import ./appliance { Appliance }
 import ./roles { Duty }
 import ./state { State }
@@ -45,4 +46,14 @@ pub fn appliance(db: State, user: User, id: Str) -> Appliance {
 pub fn own_appliance_ids(db: State, user: User) -> List<Text> {
   address = db.address_of(user.id) else return []
   db.appliances.all_with_key(it => it.owner, address).keys()
+}
+
+// ## Repairs
+
+pub fn repair(db: State, user: User, id: Str) -> Repair {
+  if db.repairs.get(id) is some(stored) and look_inside(db, user, stored) is some(found) {
+    return found
+  }
+
+  fail calls.not_found("We can't find that repair.")
 }

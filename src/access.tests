@@ -6,6 +6,7 @@ import ./account { joined, signed_in }
 import ./main { play }
 import ./people { invited }
 import ./sales
+import ./repairs
 
 // This fails if a user can see or change what's another's, or use what's only for staff. It finds
 // each export by itself.
@@ -44,7 +45,8 @@ fn set_up_users(name: Str) -> Customer {
   (clerk, _) = invited("clerk-{name}", :clerk)
   (technician, _) = invited("technician-{name}", :technician)
   (leaver, leaver_id) = invited("left-{name}", :clerk)
-  _ = clerk.send(Server.sales.record(washer_for(name)))
+  washer = clerk.send(Server.sales.record(washer_for(name)))
+  _ = owner.send(Server.repairs.report(washer, "{name} says that it leaks."))
   Customer {
     people: [owner],
     staff: [copy manager, copy clerk, copy technician],

@@ -12,7 +12,14 @@ pub type UserName = state.UserName
 
 pub fn name_of(db: State, user_id: Str) -> Text { db.names.get(user_id) else "" }
 
-pub data Me { name: Text, email: Text, duties: List<Duty>, dealer_name: Text, currency: Currency }
+pub data Me {
+  name: Text,
+  email: Text,
+  duties: List<Duty>,
+  dealer_name: Text,
+  currency: Currency,
+  time_zone: Text,
+}
 
 export query me(user: User, db: State) -> Me {
   Me {
@@ -21,6 +28,7 @@ export query me(user: User, db: State) -> Me {
     duties: access.duties(user),
     dealer_name: db.dealer.name,
     currency: db.dealer.currency,
+    time_zone: db.dealer.time_zone,
   }
 }
 

@@ -1,12 +1,22 @@
 // An appliance, as it's saved.
 import server/private_rows { Private }
 import server/store
+import ../share/quote { Basis }
+import ./repair { Report }
 import ./spelling
 import ../share/cover { Fitting }
 import ../share/sale { Sale }
 
 // `fittings` are in the order that they were fitted.
 pub data Appliance { sale: Sale, fittings: List<Fitting> = [] }
+
+// A part that was fitted after a fault was reported has no bearing on that fault's cover.
+pub fn Appliance.basis_for(self, report: Report) -> Basis {
+  claim result.day == report.day and result.sale == @sale
+  claim result.fittings == @fittings[..report.fitting_count]
+
+  Basis { sale: @sale, day: report.day, fittings: @fittings[..report.fitting_count] }
+}
 
 pub data ApplianceIndexes { owner: store.Index<Text>, plate: store.Index<(Text, Text)> }
 

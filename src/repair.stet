@@ -1,11 +1,18 @@
 // A repair as it's saved, and the steps that it can take. access.stet says who may take them.
 import calls { Seen }
 import time { Date }
+import server/private_rows { Private }
+import server/saved_state { Tx }
+import server/store
 import ../share/quote { Quote }
 import ../share/stage { Stage }
 
 // Who did something and when, and what they said about it.
 pub data Stamp { user_id: Text, at: Moment, note: Text = "" }
+
+pub fn Stamp.new(tx: Tx, note: Str = "") -> Stamp {
+  Stamp { user_id: tx.user_id, at: tx.now, note }
+}
 
 // `day` is on the dealer's calendar, and the appliance had had `fitting_count` parts fitted then.
 pub data Report { appliance_id: Text, fault: Text, day: Date, fitting_count: Size, made: Stamp }
@@ -20,6 +27,18 @@ pub data Repair {
   earlier: List<Version> = [],
   latest: Version? = none,
   ending: Ending? = none,
+}
+
+pub data RepairIndexes { appliance: store.Index<Text> }
+
+pub RepairIndexes is store.Indexes<Text, Private<Repair>> {
+  fn add_keys(edit self, _id: Text, stored: Private<Repair>) {
+    @appliance.add(stored.read_for_index(@appliance).report.appliance_id)
+  }
+}
+
+pub fn Repair.versions(self) -> List<Version> {
+  if @latest is some(latest) { @earlier + [latest] } else { [] }
 }
 
 // The latest quote's number, or 0 before the first.

@@ -2,7 +2,6 @@
 import calls
 import time
 import server/backend { Now, Tx, User }
-import server/private_rows { Private }
 import ../share/sale { Months, Sale }
 import ./access
 import ./appliance { Appliance, plate }
@@ -25,7 +24,7 @@ export mutation record(user: User, edit db: State, edit tx: Tx, sale: Sale) -> T
   access.permit(user, :sell)
   id = tx.new_id()
   check_sale(db, id, sale, db.dealer.day_at(tx.now))
-  db.appliances.insert(id, Private("{sale.owner_email}", Appliance { sale }))
+  db.put_appliance(id, Appliance { sale })
   id
 }
 

@@ -4,6 +4,8 @@ import server/members
 import server/private_rows { Private }
 import server/saved_state
 import server/store
+import ./repair { Repair, RepairIndexes, Report }
+import ./rules
 import ./spelling
 import ../share/part { Part }
 import ./dealer { Dealer }
@@ -21,6 +23,7 @@ pub type State {
   pub parts: store.Table<Text, Part, store.InMemory, PartIndexes> = store.Table(),
   pub appliances: store.Table<Text, Private<Appliance>, store.InMemory, ApplianceIndexes> =
     store.Table(),
+  pub repairs: store.Table<Text, Private<Repair>, store.InMemory, RepairIndexes> = store.Table(),
 }
 
 pub State is store.Tables
@@ -47,6 +50,23 @@ pub fn State.remove_person(edit self, id: Str) {
 
 pub fn State.address_of(self, user_id: Str) -> Text? { @addresses.get(user_id) }
 
+pub fn State.put_appliance(edit self, id: Str, appliance: Appliance) {
+  @appliances.put(id, Private("{appliance.sale.owner_email}", appliance))
+}
+
+pub fn State.add_repair(edit self, id: Str, report: Report) {
+  @repairs.insert(id, Private(@owner_for(report), Repair { report }))
+}
+
+pub fn State.put_repair(edit self, id: Str, repair: Repair) {
+  @repairs.put(id, Private(@owner_for(repair.report), repair))
+}
+
+// A repair belongs to whoever its appliance does.
+fn State.owner_for(self, report: Report) -> Text {
+  @appliances.get(report.appliance_id)?.owner else panic("no appliance is ever removed")
+}
+
 pub const database = saved_state.Database<State>.new()
 
 // Users sign in with an email address that they've shown is theirs. Their session is in a cookie.
@@ -66,7 +86,7 @@ pub State is saved_state.Stored {
   // This runs after every change, and nothing is saved if a rule is broken. Each `proved require`
   // also has the prover show that no mutation could break its rule.
   fn rules(before: State, after: State, edit tx: saved_state.Tx) {
-    State { dealer, names, addresses, parts, appliances } = after
+    State { dealer, names, addresses, parts, appliances, repairs: _ } = after
 
     only_own_account = names.all_changes(before.names, (id, _, _) => id == tx.user_id)
       and addresses.all_changes(before.addresses, (id, was, _) => id == tx.user_id and was is none)
@@ -94,5 +114,21 @@ pub State is saved_state.Stored {
       no_sales or roles.may(tx.role, :sell),
     )
     proved require kept_sales
+
+    kept_apart = tx.keeps_rule(
+      "only its owner and the staff can touch a repair",
+      rules.only_owner_or_staff_edits(before, after, tx),
+    )
+    proved require kept_apart
+
+    kept_days = tx.keeps_rule(
+      "nobody chooses the day of a report",
+      rules.reports_are_dated_today(before, after, tx),
+    )
+    proved require kept_days
+
+    kept_reports =
+      tx.keeps_rule("a report is never changed or removed", rules.reports_are_kept(before, after))
+    proved require kept_reports
   }
 }

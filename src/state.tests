@@ -9,8 +9,17 @@ table role_of(user_id: Str) -> Role {
   else   => :owner
 }
 
+pub fn state_with_people() -> State {
+  var db = State {}
+  for name in ["ann", "bo", "tom", "cleo", "meg"] {
+    db.add_person(name, "Someone", "{name}@example.com")
+  }
+
+  db
+}
+
 // Returns the name of the rule that stops `user_id` from making this edit, if one does.
-fn broken_rule(before: State, user_id: Str, make_edit: fn(edit State)) -> Text? {
+pub fn broken_rule(before: State, user_id: Str, make_edit: fn(edit State)) -> Text? {
   var after = copy before
   var tx = saved_state.fake_tx(user_id, Moment.epoch(), role_of(user_id).rank())
   make_edit(edit after)
@@ -32,8 +41,8 @@ test "nobody can swap their address for another" {
 
 test "only a clerk or a manager records a sale" {
   user_id = each("ann", "tom", "cleo", "meg")
-  washer = Private("ann@example.com", Appliance { sale: washer_for("ann") })
-  broken = broken_rule(State {}, user_id, db => db.appliances.put("washer", washer))
+  washer = Appliance { sale: washer_for("ann") }
+  broken = broken_rule(State {}, user_id, db => db.put_appliance("washer", washer))
   expect (broken is none) == (user_id is "cleo" | "meg")
 }
 

@@ -1,5 +1,6 @@
 // One appliance, and what's still covered in it.
 import locale
+import ./report_dialog { ReportDialog }
 import ../../src/appliances
 import ./appliance_card { KindIcon }
 import ./cover_chart { CoverChart }
@@ -8,6 +9,7 @@ import ./layout { Shell }
 view ApplianceScreen(id: Text) at "/appliances/{id}" in Shell {
   live appliance = await Server.appliances.one(id)
   live sale = @appliance.sale
+  var is_reporting = false
 
   <title>{@sale.model}</title>
   <header>
@@ -15,7 +17,11 @@ view ApplianceScreen(id: Text) at "/appliances/{id}" in Shell {
       <KindIcon kind={@sale.kind}/>
       <hgroup><h1>{@sale.model}</h1><p>{@sale.kind.label}</p></hgroup>
     </div>
+    <button class="primary" on.click={@is_reporting = true}>"Report a fault"</button>
   </header>
+  if @is_reporting {
+    <ReportDialog appliance_id={id} on.close={@is_reporting = false}/>
+  }
   <dl class="facts">
     <div><dt>"Owner"</dt><dd>{@sale.owner_name}</dd></div>
     <div><dt>"Email"</dt><dd>"{@sale.owner_email}"</dd></div>

@@ -1,0 +1,41 @@
+// One repair: its fault, its quote and its history.
+import locale
+import ../../src/account
+import ../../src/repairs
+import ./appliance_card { KindIcon }
+import ./history_list { HistoryList }
+import ./layout { Shell }
+
+view RepairScreen(id: Text) at "/repairs/{id}" in Shell {
+  live me = await Server.account.me()
+  live repair = await Server.repairs.one(id)
+  live sale = @repair.basis.sale
+
+  <title>"Repair of {@sale.model}"</title>
+  <header>
+    <div class="titled">
+      <KindIcon kind={@sale.kind}/>
+      <hgroup>
+        <h1>"Repair of " <a href="/appliances/{@repair.appliance_id}">{@sale.model}</a></h1>
+        <p>"{@sale.owner_name} · {@sale.kind.label} · {@sale.serial}"</p>
+      </hgroup>
+    </div>
+  </header>
+  <div class="with-aside">
+    <div class="stack">
+      <div class="card stack">
+        <hgroup>
+          <h2>"The fault"</h2>
+          <p>
+            "Reported on {locale.date(@repair.basis.day)}. Cover is judged on that day, however long the repair takes."
+          </p>
+        </hgroup>
+        <p class="typed">{@repair.fault}</p>
+      </div>
+    </div>
+    <aside class="card stack">
+      <h2>"History"</h2>
+      <HistoryList events={@repair.events} time_zone={@me.time_zone}/>
+    </aside>
+  </div>
+}

@@ -1,0 +1,56 @@
+// Reporting a fault, and what people are shown of a repair.
+import server/backend { Tx, User }
+import ../share/quote { Basis }
+import ../share/stage { Stage }
+import ./access
+import ./history { Event }
+import ./repair { Repair, Report, Stamp }
+import ./state { State }
+
+pub type Remark = Text
+  where not it.is_blank() and it.char_count() <= 2_000,
+    "Write something, in up to 2,000 characters."
+
+pub data ShownRepair {
+  id: Text,
+  appliance_id: Text,
+  fault: Text,
+  basis: Basis,
+  stage: Stage,
+  events: List<Event>,
+}
+
+export query one(user: User, db: State, id: Text) -> ShownRepair {
+  repair = access.repair(db, user, id)
+  report = repair.report
+  ShownRepair {
+    id,
+    appliance_id: report.appliance_id,
+    fault: report.fault,
+    basis: access.appliance(db, user, report.appliance_id).basis_for(report),
+    stage: repair.stage(),
+    events: history.of(db, repair),
+  }
+}
+
+// Returns the new repair's id.
+export mutation report(
+  user: User,
+  edit db: State,
+  edit tx: Tx,
+  appliance_id: Text,
+  fault: Remark,
+) -> Text {
+  appliance = access.appliance(db, user, appliance_id)
+  id = tx.new_id()
+  new_report = Report {
+    appliance_id,
+    fault,
+    day: db.dealer.day_at(tx.now),
+    fitting_count: appliance.fittings.size,
+    made: Stamp(tx),
+  }
+
+  db.add_repair(id, new_report)
+  id
+}

@@ -1,0 +1,50 @@
+import calls { Edit }
+import test_tabs { css }
+import server/scenarios { anonymous, wait }
+import ../share/sale { day }
+import ./account { joined, signed_in }
+import ./cast { Cast }
+import ./dealer { Dealer }
+import ./main { play }
+import ./setup
+
+with scenarios
+
+test "an owner reports a fault" with test_tabs {
+  play(() => {
+    tab = Cast().ann.open_tab("/")
+    tab.click("Norda W8")
+    tab.click("Report a fault")
+    tab.type("What's wrong?", " ")
+    tab.click("Send the report")
+    expect tab.is_visible("Write something, in up to 2,000 characters.")
+    tab.type("What's wrong?", "It leaks.")
+    tab.click("Send the report")
+    expect tab.is_visible("It leaks.") and tab.has_text(css("main"), "Reported on Mar 1, 2027.")
+    expect tab.texts(css(".history span")) == ["ann reported the fault"]
+  })
+}
+
+test "a fault is dated by the dealer's calendar" {
+  play(() => {
+    cast = Cast()
+    _ = signed_in("admin")
+      .send(Server.setup.change(Edit.of(Dealer {}, Dealer { time_zone: "America/Los_Angeles" })))
+    wait(22h)  // It's now 23:00 on March 1 there, though it's March 2 in UTC.
+    expect cast.ann.send(Server.repairs.one(cast.report())).basis.day == day("2027-03-01")
+    wait(1h)
+    expect cast.ann.send(Server.repairs.one(cast.report())).basis.day == day("2027-03-02")
+  })
+}
+
+test "a clerk can report a fault for an owner, but a stranger can neither report nor see one" {
+  play(() => {
+    (cast, bo) = (Cast(), joined("bo"))
+    reporting = Server.repairs.report(cast.washer, "She phoned.")
+    reading = Server.repairs.one(cast.cleo.send(reporting))
+    expect cast.ann.send(reading).events[0].who == "cleo"
+    expect bo.send(reporting) fails e and e.kind is :not_found
+    expect bo.send(reading) fails e and e.kind is :not_found
+    expect anonymous().send(reading) fails e and e.kind is :signed_out
+  })
+}

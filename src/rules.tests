@@ -1,0 +1,38 @@
+// These break each rule about repairs on purpose, as state.tests does for the other tables.
+import ../share/quote { basis_on }
+import ../share/sale { day }
+import ./repair { Repair, Report, reported_repair }
+import ./state { broken_rule, state_with_people }
+
+// Ann has a washer, with this repair.
+fn state_with(repair: Repair) -> State {
+  var db = state_with_people()
+  basis = basis_on("2027-07-01")
+  db.put_appliance("washer", Appliance { sale: basis.sale, fittings: basis.fittings })
+  db.put_repair("repair", repair)
+  db
+}
+
+fn rule_against(user_id: Str, was: Repair, now: Repair) -> Text? {
+  broken_rule(state_with(was), user_id, db => db.put_repair("repair", now))
+}
+
+test "a fault is reported by its owner or the staff, as of today" {
+  before = state_with(reported_repair())
+  honest = Report { ..reported_repair().report, day: day("1970-01-01") }
+  expect broken_rule(before, each("ann", "cleo"), db => db.add_repair("new", honest)) is none
+  expect broken_rule(before, "bo", db => db.add_repair("new", honest))
+    == "only its owner and the staff can touch a repair"
+
+  report = each(Report { ..honest, day: day("1969-12-31") }, Report { ..honest, fitting_count: 0 })
+  expect broken_rule(before, "meg", db => db.add_repair("new", report))
+    == "nobody chooses the day of a report"
+}
+
+test "a report is never changed or removed" {
+  var moved = reported_repair()
+  moved.report.day = day("1970-01-01")
+  expect rule_against("meg", reported_repair(), moved) == "a report is never changed or removed"
+  expect broken_rule(state_with(moved), "meg", db => db.repairs.remove("repair"))
+    == "a report is never changed or removed"
+}
