@@ -53,6 +53,8 @@ pub fn Quote.to_pay(self) -> Money { @lines.sum(line => line.charge()) }
 
 pub fn Quote.covered(self) -> Money { @lines.sum(line => line.item.price() - line.charge()) }
 
+pub fn Quote.items(self) -> List<Item> { @lines.map(line => line.item) }
+
 pub fn Quote.parts(self) -> List<Replacement> {
   @lines.filter_map(line => if line.item is :part(part) { some(copy part) } else { none })
 }

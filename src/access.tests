@@ -35,7 +35,7 @@ test "an owner can't tell what another's email address is" with scenarios {
 }
 
 const only_for_staff: List<Text> = [
-  "/_calls/people/*", "/_calls/sales/*", "/_calls/setup/*", "/_calls/parts/*",
+  "/_calls/people/*", "/_calls/sales/*", "/_calls/setup/*", "/_calls/parts/*", "/_calls/workshop/*",
 ]
 
 // This is called for each of two owners, on one server.
@@ -53,7 +53,7 @@ fn set_up_users(name: Str) -> Customer {
     staff_only: only_for_staff,
     refused: [
       (signed_out, "/_calls/account/me"),
-      (clerk, "/_calls/people/* /_calls/parts/* /_calls/setup/*"),
+      (clerk, "/_calls/people/* /_calls/workshop/* /_calls/parts/* /_calls/setup/*"),
       (technician, "/_calls/people/* /_calls/setup/* /_calls/sales/*"),
     ],
     leavers: [(leaver, manager.new_call(Server.people.set_disabled(leaver_id, true)))],

@@ -1,5 +1,10 @@
 // The people and the washer that most scenes begin with.
+import calls { Edit }
 import server/scenarios { TestClient }
+import ../share/money { Money }
+import ../share/quote { Replacement, Work, fitting_work }
+import ./parts
+import ./workshop
 import ../share/sale { washer_for }
 import ./account { joined }
 import ./people { invited }
@@ -13,7 +18,29 @@ pub data Cast { ann: TestClient, tom: TestClient, cleo: TestClient, washer: Text
 pub fn Cast.new(sold_on: Str = "2025-06-15") -> Cast {
   (cleo, _) = invited("cleo", :clerk)
   washer = cleo.send(Server.sales.record(washer_for("ann", sold_on)))
-  Cast { ann: joined("ann"), tom: invited("tom", :technician).0, cleo, washer }
+  (tom, _) = invited("tom", :technician)
+  tom.send(Server.parts.add_common())
+  Cast { ann: joined("ann"), tom, cleo, washer }
 }
 
 pub fn Cast.report(self) -> Text { @ann.send(Server.repairs.report(@washer, "It won't drain.")) }
+
+// These parts on their usual terms, and $120 of labor.
+pub fn Cast.work(self, part_names: [Str]) -> Work {
+  listed = @tom.send(Server.parts.list()).filter(it => it.part.kind is :washer)
+  chosen = part_names.map(name => {
+    found = listed.first_where(it => it.part.name == name) else panic("that part isn't listed")
+    found.part.as_replacement(found.id)
+  })
+
+  Work { parts: chosen, labor: [fitting_work] }
+}
+
+pub fn Cast.quote(self, id: Str, part_names: [Str]) {
+  change = Edit.of(@tom.send(Server.workshop.worksheet(id)).work, @work(part_names))
+  _ = @tom.send(Server.workshop.send_quote(id, change))
+}
+
+pub fn Cast.to_pay(self, id: Str) -> Money? {
+  @cleo.send(Server.repairs.one(id)).quotes.last()?.to_pay()
+}

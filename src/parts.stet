@@ -8,9 +8,13 @@ import ./state { State, part_key }
 
 pub data ListedPart { key id: Text, part: Part }
 
+pub fn listed(db: State) -> List<ListedPart> {
+  db.parts.all_by(it => it.name).map(row => ListedPart { id: row.key(), part: row.value() })
+}
+
 export query list(user: User, db: State) -> List<ListedPart> {
   access.permit(user, :repair)
-  db.parts.all_by(it => it.name).map(row => ListedPart { id: row.key(), part: row.value() })
+  listed(db)
 }
 
 // allow(mass-assignment): a technician may choose all of a part's fields.

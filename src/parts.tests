@@ -28,8 +28,8 @@ test "a part is listed only once for each kind of appliance" {
     (tom, _) = invited("tom", :technician)
     pump = tom.send(Server.parts.add(Part { kind: :washer, name: "drain  PUMP", price: 1 }))
     tom.send(Server.parts.add_common())
-    listed = tom.send(Server.parts.list())
-    expect listed.size == common_parts.all().size and listed.has(pump)
+    all = tom.send(Server.parts.list())
+    expect all.size == common_parts.all().size and all.has(pump)
 
     motor = Part { ..pump.part, name: "motor" }
     expect tom.send(Server.parts.add(motor)) fails e and e.message.contains("already listed")

@@ -4,7 +4,7 @@ import time { Date }
 import server/private_rows { Private }
 import server/saved_state { Tx }
 import server/store
-import ../share/quote { Quote }
+import ../share/quote { Quote, Work }
 import ../share/stage { Stage }
 
 // Who did something and when, and what they said about it.
@@ -38,13 +38,15 @@ pub RepairIndexes is store.Indexes<Text, Private<Repair>> {
 }
 
 pub fn Repair.versions(self) -> List<Version> {
-  if @latest is some(latest) { @earlier + [latest] } else { [] }
+  if @latest is some(latest) { @earlier + [latest] } else { @earlier }
 }
 
 // The latest quote's number, or 0 before the first.
 pub fn Repair.version(self) -> Int {
   if @latest is none { 0 } else { @earlier.size + 1 }
 }
+
+pub fn Repair.work(self) -> Work { @latest?.quote.work() else Work {} }
 
 pub fn Repair.is_accepted(self) -> Bool { @latest is some(latest) and latest.accepted is not none }
 

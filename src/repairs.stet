@@ -1,6 +1,6 @@
 // Reporting a fault, and what people are shown of a repair.
 import server/backend { Tx, User }
-import ../share/quote { Basis }
+import ../share/quote { Basis, Quote }
 import ../share/stage { Stage }
 import ./access
 import ./history { Event }
@@ -17,6 +17,7 @@ pub data ShownRepair {
   fault: Text,
   basis: Basis,
   stage: Stage,
+  quotes: List<Quote>,  // Every version, from the first to the latest.
   events: List<Event>,
 }
 
@@ -29,6 +30,7 @@ export query one(user: User, db: State, id: Text) -> ShownRepair {
     fault: report.fault,
     basis: access.appliance(db, user, report.appliance_id).basis_for(report),
     stage: repair.stage(),
+    quotes: repair.versions().map(version => version.quote),
     events: history.of(db, repair),
   }
 }

@@ -1,6 +1,7 @@
 // The server's routes.
 import server/backend
 import server/http
+import ./workshop
 import ./repairs
 import ./parts
 import ./setup
@@ -29,6 +30,7 @@ pub fn add(edit router: backend.Router) {
   setup.add_routes(edit router)
   parts.add_routes(edit router)
   repairs.add_routes(edit router)
+  workshop.add_routes(edit router)
   backend.add_sign_out(edit router, database)
   router.background(() => account_mail.send_codes(database))
   router.background(() => account_mail.send_links(database))

@@ -1,6 +1,7 @@
 // The tests behind `State.rules`. Each compares the saved data before a change and after it.
 import server/private_rows { Private }
 import server/saved_state { Tx }
+import ./repair { Repair }
 import ./appliance { Appliance }
 import ./roles
 import ./state { State }
@@ -13,6 +14,20 @@ fn opened<T>(stored: Private<T>) -> read T {
 }
 
 fn appliance_in(state: State, id: Str) -> Appliance? { copy opened(try state.appliances.get(id)) }
+
+// Tests each repair that was added or edited. A new one is compared with its bare report.
+fn all_steps(before: State, after: State, is_allowed: fn(Repair, Repair) -> Bool) -> Bool {
+  after.repairs.all_changes(before.repairs, (_, was, now) => {
+    new_row = now else return true
+    repair = opened(new_row)
+    match was {
+      some(old_row) => is_allowed(opened(old_row), repair)
+      none => is_allowed(Repair { report: repair.report }, repair)
+    }
+  })
+}
+
+// ## Reports
 
 pub fn only_owner_or_staff_edits(before: State, after: State, tx: Tx) -> Bool {
   roles.may(tx.role, :serve) or after.repairs.all_changes(before.repairs, (_, was, now) => {
@@ -37,5 +52,38 @@ pub fn reports_are_kept(before: State, after: State) -> Bool {
   after.repairs.all_changes(before.repairs, (_, was, now) => {
     old_row = was else return true
     now is some(new_row) and opened(new_row).report == opened(old_row).report
+  })
+}
+
+// ## Quotes
+
+pub fn only_technicians_list_work(before: State, after: State, tx: Tx) -> Bool {
+  roles.may(tx.role, :repair)
+    or all_steps(
+      before,
+      after,
+      (was, now) => now.latest?.quote.items() == was.latest?.quote.items(),
+    )
+}
+
+pub fn quotes_follow_the_cover(before: State, after: State) -> Bool {
+  all_steps(
+    before,
+    after,
+    (was, now) => now.latest?.quote == was.latest?.quote or is_judged_rightly(after, now),
+  )
+}
+
+fn is_judged_rightly(state: State, repair: Repair) -> Bool {
+  latest = repair.latest else return true
+  appliance = appliance_in(state, repair.report.appliance_id) else return false
+  basis = appliance.basis_for(repair.report)
+  latest.quote.lines.all(line => line == basis.judge(line.item))
+}
+
+pub fn versions_are_kept(before: State, after: State) -> Bool {
+  all_steps(before, after, (was, now) => {
+    is_same_version = now.earlier == was.earlier and now.latest?.quote == was.latest?.quote
+    is_same_version or (now.earlier == was.versions() and now.latest is not none)
   })
 }

@@ -1,7 +1,7 @@
 // These break each rule about repairs on purpose, as state.tests does for the other tables.
-import ../share/quote { basis_on }
+import ../share/quote { basis_on, quote_on }
 import ../share/sale { day }
-import ./repair { Repair, Report, reported_repair }
+import ./repair { Repair, Report, Version, quoted_repair, reported_repair, stamp_by }
 import ./state { broken_rule, state_with_people }
 
 // Ann has a washer, with this repair.
@@ -35,4 +35,23 @@ test "a report is never changed or removed" {
   expect rule_against("meg", reported_repair(), moved) == "a report is never changed or removed"
   expect broken_rule(state_with(moved), "meg", db => db.repairs.remove("repair"))
     == "a report is never changed or removed"
+}
+
+test "only a technician or a manager lists work" {
+  expect rule_against(each("tom", "meg"), reported_repair(), quoted_repair()) is none
+  expect rule_against(each("ann", "cleo"), reported_repair(), quoted_repair())
+    == "only a technician or a manager lists work"
+}
+
+test "cover is judged on the day of the report" {
+  var misjudged = reported_repair()
+  misjudged.offer(quote_on(each("2027-06-15", "2027-08-31")), stamp_by("tom"))
+  expect rule_against("tom", reported_repair(), misjudged)
+    == "cover is judged on the day of the report"
+}
+
+test "a changed quote is a new version" {
+  var changed = quoted_repair()
+  if edit changed.latest is some(latest) { latest.quote.lines.truncate(1) }
+  expect rule_against("tom", quoted_repair(), changed) == "a changed quote is a new version"
 }

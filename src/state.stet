@@ -130,5 +130,21 @@ pub State is saved_state.Stored {
     kept_reports =
       tx.keeps_rule("a report is never changed or removed", rules.reports_are_kept(before, after))
     proved require kept_reports
+
+    kept_work = tx.keeps_rule(
+      "only a technician or a manager lists work",
+      rules.only_technicians_list_work(before, after, tx),
+    )
+    proved require kept_work
+
+    kept_cover = tx.keeps_rule(
+      "cover is judged on the day of the report",
+      rules.quotes_follow_the_cover(before, after),
+    )
+    proved require kept_cover
+
+    kept_versions =
+      tx.keeps_rule("a changed quote is a new version", rules.versions_are_kept(before, after))
+    proved require kept_versions
   }
 }

@@ -1,0 +1,74 @@
+// What a technician does to a repair.
+import calls { Edit }
+import server/backend { Tx, User }
+import ../share/money { Currency, Price }
+import ../share/quote { Basis, Replacement, Work }
+import ../share/sale { Kind }
+import ./access
+import ./parts { ListedPart }
+import ./repair { Stamp }
+import ./state { State }
+
+// What a quote is written from. `parts` are those that fit this kind of appliance.
+pub data Worksheet { work: Work, parts: List<ListedPart>, hourly_rate: Price, currency: Currency }
+
+export query worksheet(user: User, db: State, id: Text) -> Worksheet {
+  access.permit(user, :repair)
+  repair = access.repair(db, user, id)
+  kind = access.appliance(db, user, repair.report.appliance_id).sale.kind
+  Worksheet {
+    work: repair.work(),
+    parts: parts.listed(db).filter(it => it.part.kind == kind),
+    hourly_rate: db.dealer.hourly_rate,
+    currency: db.dealer.currency,
+  }
+}
+
+export mutation send_quote(
+  user: User,
+  edit db: State,
+  edit tx: Tx,
+  id: Text,
+  work: Edit<Work>,
+) -> Work {
+  access.permit(user, :repair)
+  var repair = access.repair(db, user, id)
+  repair.check_open()
+  appliance = access.appliance(db, user, repair.report.appliance_id)
+  new_work = checked(db, work.over(repair.work()), appliance.sale.kind)
+  new_quote = appliance.basis_for(repair.report).quote(new_work, db.dealer.currency)
+
+  // Sending the same quote again mustn't cost the owner's answer.
+  if repair.latest?.quote != new_quote {
+    repair.offer(new_quote, Stamp(tx))
+    db.put_repair(id, repair)
+  }
+
+  new_work
+}
+
+const max_lines = 50
+
+fn checked(db: State, work: Work, kind: Kind) -> Work {
+  line_count = work.parts.size + work.labor.size
+  if line_count == 0 { fail calls.invalid("Add a part or some labor first.") }
+  if line_count > max_lines {
+    fail calls.invalid("A quote can have up to {max_lines} lines.")
+  }
+
+  (part_ids, labor_ids) = (work.parts.map(it => it.part_id), work.labor.map(it => it.id))
+  if Set.of(part_ids).size + Set.of(labor_ids).size < line_count {
+    fail calls.invalid("The same line is on this quote twice.")
+  }
+
+  Work { ..work, parts: work.parts.map(part => with_listed_name(db, part, kind)) }
+}
+
+// The name comes from the list, so that a quote can't show one part and be judged as another.
+fn with_listed_name(db: State, part: Replacement, kind: Kind) -> Replacement {
+  if db.parts.get(part.part_id) is some(listed) and listed.kind == kind {
+    return Replacement { ..part, name: listed.name }
+  }
+
+  fail calls.invalid("{part.name} isn't listed for this kind of appliance.")
+}

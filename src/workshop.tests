@@ -1,0 +1,77 @@
+import tasks
+import server/scenarios { wait }
+import ../share/quote { Labor, fitting_work }
+import ./cast { Cast }
+import ./main { play }
+import ./repairs
+
+with scenarios
+
+test "a fault that's reported on the last day is covered, though it's quoted weeks later" {
+  play(() => {
+    cast = Cast(sold_on: "2025-03-01")
+    in_time = cast.report()
+    wait(24h)
+    too_late = cast.report()
+    wait(24h * 20)
+    for id in [copy in_time, copy too_late] { cast.quote(id, ["Drain pump"]) }
+    expect cast.to_pay(in_time) == 120 and cast.to_pay(too_late) == 184
+  })
+}
+
+test "an owner or a clerk can't write a quote" {
+  play(() => {
+    cast = Cast()
+    (id, work) = (cast.report(), cast.work(["Motor"]))
+    for user in [copy cast.ann, copy cast.cleo] {
+      expect user.send(Server.workshop.worksheet(id)) fails e and e.kind is :forbidden
+      expect user.send(Server.workshop.send_quote(id, Edit.of(Work {}, work))) fails e
+        and e.kind is :forbidden
+    }
+  })
+}
+
+test "a quote that makes no sense is refused, with the reason" {
+  play(() => {
+    cast = Cast()
+    (id, motor) = (cast.report(), cast.work(["Motor"]).parts[0])
+    dishwasher_part = cast.tom.send(Server.parts.list())[0].id
+    mistakes: List<(Work, Text)> = [
+      (Work {}, "Add a part or some labor first."),
+      (Work { parts: [motor, motor] }, "The same line is on this quote twice."),
+      (Work { labor: List.filled_by(51, i => Labor { ..fitting_work, id: i }) }, "up to 50 lines"),
+      (Work { parts: [Replacement { ..motor, part_id: "unknown" }] }, "Motor isn't listed"),
+      (Work { parts: [Replacement { ..motor, part_id: dishwasher_part }] }, "Motor isn't listed"),
+    ]
+
+    for (work, reason) in mistakes {
+      expect cast.tom.send(Server.workshop.send_quote(id, Edit.of(Work {}, work))) fails e
+        and e.message.contains(reason)
+    }
+  })
+}
+
+test "a part can't be passed off as another" {
+  play(() => {
+    cast = Cast()
+    var work = cast.work(["Motor"])
+    work.parts[0].name = "Drain pump"
+    saved = cast.tom.send(Server.workshop.send_quote(cast.report(), Edit.of(Work {}, work)))
+    expect saved.parts[0].name == "Motor"
+  })
+}
+
+test "of three quotes that are sent at once, one is saved" {
+  play(() => {
+    cast = Cast()
+    id = cast.report()
+    drafts = ["Motor", "Drain pump", "Door seal"].map(name => Edit.of(Work {}, cast.work([name])))
+    simulate(only: [], () => {
+      replies =
+        tasks.map_index(3, i => cast.tom.post_call(Server.workshop.send_quote(id, drafts[i])))
+      expect replies.count(reply => reply.status() == 200) == 1
+    })
+
+    expect cast.ann.send(Server.repairs.one(id)).quotes.size == 1
+  })
+}
