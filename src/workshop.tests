@@ -1,4 +1,5 @@
 import tasks
+import test_tabs { css }
 import server/scenarios { wait }
 import ../share/quote { Labor, fitting_work }
 import ./cast { Cast }
@@ -73,5 +74,31 @@ test "of three quotes that are sent at once, one is saved" {
     })
 
     expect cast.ann.send(Server.repairs.one(id)).quotes.size == 1
+  })
+}
+
+// ## Through the page
+
+test "the owner sees the quote split and explained, and can look back at the last one"
+    with test_tabs {
+  play(() => {
+    cast = Cast()
+    id = cast.report()
+    cast.quote(id, ["Drain pump"])
+    cast.quote(id, ["Drain pump", "Door seal"])
+    tab = cast.ann.open_tab("/repairs/{id}")
+    expect tab.texts(css(".covered strong")) == ["Drain pump", "Door seal"]
+    expect tab.texts(css(".payable strong")) == ["Fit and test"]
+    expect tab.texts(css(".charge")) == ["$64.00 Free", "$58.00 Free", "$120.00"]
+    expect tab.texts(css(".totals dd")) == ["$242.00", "$122.00", "$120.00"]
+    expect tab.texts(css(".reason"))[1..] == [
+      "The sale's parts warranty covers faults reported through Jun 15, 2027.",
+      "The sale's labor warranty ended on Jun 15, 2026, 259 days before this fault was reported.",
+    ]
+    expect tab.texts(css(".changes li"))
+      == ["Added Door seal: $58.00 covered (new part with a 90-day warranty)."]
+
+    tab.click("Quote 1")
+    expect tab.texts(css(".totals dd")) == ["$184.00", "$64.00", "$120.00"]
   })
 }

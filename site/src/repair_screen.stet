@@ -1,5 +1,6 @@
 // One repair: its fault, its quote and its history.
 import locale
+import ./quote_versions { QuoteVersions }
 import ../../src/account
 import ../../src/repairs
 import ./appliance_card { KindIcon }
@@ -32,6 +33,9 @@ view RepairScreen(id: Text) at "/repairs/{id}" in Shell {
         </hgroup>
         <p class="typed">{@repair.fault}</p>
       </div>
+      if not @repair.quotes.is_empty() {
+        <div class="card stack"><QuoteVersions key={@repair.quotes.size} repair={@repair}/></div>
+      }
     </div>
     <aside class="card stack">
       <h2>"History"</h2>

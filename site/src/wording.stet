@@ -1,0 +1,80 @@
+// The sentences that explain a quote.
+import locale
+import time { Date }
+import ../../share/cover { Warranty }
+import ../../share/money { Currency, Money }
+import ../../share/quote { Item, Line, Quote }
+
+pub fn amount(value: Money, currency: Currency) -> Text { locale.money(value, currency.code) }
+
+pub fn terms(item: Item, currency: Currency) -> Text {
+  match item {
+    :part(part) => "new part with a {part.warranty_days}-day warranty"
+    :labor(labor) => "{locale.number(labor.hours)} h of labor at {amount(labor.rate, currency)}"
+  }
+}
+
+// Says which warranty covers a line, or why none does.
+pub fn reason(line: Line, reported_on: Date) -> Text {
+  warranty = line.warranty else {
+    return "The sale included no {if line.item is :part(_) { "parts" } else { "labor" }} warranty."
+  }
+
+  last_day = locale.date(warranty.last_day)
+  if line.is_covered {
+    return "{subject(warranty)} covers faults reported through {last_day}."
+  }
+
+  days_late = time.days_between(warranty.last_day, reported_on).with_noun("day", "days")
+  "{subject(warranty)} ended on {last_day}, {days_late} before this fault was reported."
+}
+
+fn subject(warranty: Warranty) -> Text {
+  match warranty.source {
+    :sale_parts => "The sale's parts warranty"
+    :sale_labor => "The sale's labor warranty"
+    :fitting => "This part was replaced on {locale.date(warranty.first_day)}. Its own warranty"
+  }
+}
+
+// Lists each way in which `now` differs from `was`.
+pub fn changes(was: Quote, now: Quote) -> List<Text> {
+  var found = List<Text>()
+  for line in now.lines {
+    summary = summarize(line, now.currency)
+    old_line = was.lines.first_where(it => is_same_item(it.item, line.item)) else {
+      found.push("Added {line.item.name()}: {summary}.")
+      continue
+    }
+
+    old_summary = summarize(old_line, was.currency)
+    if old_summary != summary {
+      found.push("{line.item.name()} was {old_summary}, and is now {summary}.")
+    } else if old_line.warranty != line.warranty {
+      found.push("{line.item.name()} costs you the same, but its warranty's dates have changed.")
+    }
+  }
+
+  for line in was.lines {
+    if not now.lines.any(it => is_same_item(it.item, line.item)) {
+      found.push("Removed {line.item.name()}.")
+    }
+  }
+
+  if was.findings != now.findings { found.push("The technician's findings have changed.") }
+  found
+}
+
+fn summarize(line: Line, currency: Currency) -> Text {
+  verdict = if line.is_covered { "covered" } else { "to pay" }
+  "{amount(line.item.price(), currency)} {verdict} ({terms(line.item, currency)})"
+}
+
+// An item that's been renamed counts as a new one.
+fn is_same_item(first: Item, second: Item) -> Bool {
+  first.name() == second.name() and match (first, second) {
+    (:part(a), :part(b)) => a.part_id == b.part_id
+    (:labor(a), :labor(b)) => a.id == b.id
+    else => false
+  }
+}

@@ -1,0 +1,49 @@
+import messages
+import ../../share/quote { Labor, Replacement, Work, basis_on, belt, fitting_work, pump, quote_on }
+import ../../share/sale { day }
+
+with Intl = messages.English {}
+
+test "each line says which warranty applies, or when the last one ended" {
+  expect quote_on("2027-06-16").lines.map(line => reason(line, day("2027-06-16"))) == [
+    "This part was replaced on Jun 1, 2027. Its own warranty covers faults reported through Aug 30, 2027.",
+    "The sale's parts warranty ended on Jun 15, 2027, 1 day before this fault was reported.",
+    "The sale's labor warranty ended on Jun 15, 2026, 366 days before this fault was reported.",
+  ]
+  expect reason(quote_on("2027-09-01").lines[0], day("2027-09-01"))
+    == "This part was replaced on Jun 1, 2027. Its own warranty ended on Aug 30, 2027, 2 days before this fault was reported."
+
+  never_covered = Line { item: :labor(fitting_work), warranty: none, is_covered: false }
+  expect reason(never_covered, day("2027-09-01")) == "The sale included no labor warranty."
+}
+
+fn changes_between(was: Work, now: Work) -> List<Text> {
+  basis = basis_on("2027-07-01")
+  changes(basis.quote(was, :usd), basis.quote(now, :usd))
+}
+
+test "a revision lists what was added, changed and removed" {
+  was = Work { parts: [pump], labor: [fitting_work] }
+  now = Work {
+    findings: "It's the belt.",
+    parts: [belt],
+    labor: [Labor { ..fitting_work, hours: 2 }],
+  }
+
+  expect changes_between(was, was).is_empty()
+  expect changes_between(was, now) == [
+    "Added Drive belt: $22.50 to pay (new part with a 30-day warranty).",
+    "Fit and test was $120.00 to pay (1.5 h of labor at $80.00), and is now $160.00 to pay (2 h of labor at $80.00).",
+    "Removed Drain pump.",
+    "The technician's findings have changed.",
+  ]
+}
+
+test "no change to a part goes unmentioned, even if it's free" {
+  changed = each(
+    Replacement { ..pump, warranty_days: 30 },
+    Replacement { ..pump, price: 65 },
+    Replacement { ..pump, name: "Used pump" },
+  )
+  expect not changes_between(Work { parts: [pump] }, Work { parts: [changed] }).is_empty()
+}
