@@ -9,8 +9,24 @@
 /* What someone has written keeps its line breaks. */
 .typed { white-space: pre-wrap; overflow-wrap: anywhere }
 
-.with-aside { display: grid; grid-template-columns: minmax(0, 1fr); gap: 1rem; align-items: start }
-@media (width >= 62rem) { .with-aside { grid-template-columns: minmax(0, 1fr) 21rem } }
+.with-aside, .halves { display: grid; grid-template-columns: minmax(0, 1fr); gap: 1rem; align-items: start }
+@media (width >= 62rem) {
+  .with-aside { grid-template-columns: minmax(0, 1fr) 21rem }
+  .halves { grid-template-columns: repeat(2, minmax(0, 1fr)) }
+}
+
+/* Each stage of a repair has a color. */
+.stage-reported { --stage: var(--primary-text) }
+.stage-quoted { --stage: light-dark(#b86a00, #f0b35c) }
+.stage-accepted, .stage-completed { --stage: light-dark(#1a8049, #6fd39a) }
+.stage-declined { --stage: light-dark(#b3372f, #f08a82) }
+.stage-canceled { --stage: var(--muted-foreground) }
+
+.next-step {
+  display: flex; flex-wrap: wrap; align-items: center; justify-content: space-between; gap: 0.75rem 1.5rem;
+  padding: 1rem 1.25rem; border: 1px solid color-mix(in oklab, var(--stage) 35%, var(--card));
+  border-radius: calc(var(--radius) * 1.5); background: color-mix(in oklab, var(--stage) 8%, var(--card));
+}
 
 /* Headings and cards */
 .titled { display: flex; align-items: center; gap: 0.875rem; margin-inline-end: auto; min-width: 0; overflow-wrap: anywhere }
@@ -39,6 +55,14 @@
 .sheet h2:not(:first-child) { margin-top: 0.75rem }
 .field { display: grid; gap: 0.375rem }
 .pair { display: grid; grid-template-columns: repeat(auto-fit, minmax(min(15rem, 100%), 1fr)); gap: 1rem; align-items: start }
+.picker { display: grid; grid-template-columns: 1fr auto; gap: 0.5rem }
+.work-row { display: grid; grid-template-columns: minmax(0, 1fr) 6.5rem 6.5rem auto; gap: 0.5rem; align-items: start }
+.work-row > strong { align-self: end; padding-block: 0.375rem; overflow-wrap: anywhere }
+.work-row > button { margin-top: 1.625rem }
+@media (width < 40rem) {
+  .work-row { grid-template-columns: 1fr 1fr auto }
+  .work-row > :first-child { grid-column: 1 / -1 }
+}
 
 /* Signing in */
 .sign-in { width: 100%; max-width: 24rem; margin-inline: auto }

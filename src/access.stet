@@ -57,3 +57,13 @@ pub fn repair(db: State, user: User, id: Str) -> Repair {
 
   fail calls.not_found("We can't find that repair.")
 }
+
+pub type Step = | quote
+
+// The steps that the page offers this user.
+pub fn steps(user: User, saved: Repair) -> List<Step> {
+  stage = saved.stage()
+  Step.all.filter(step => match step {
+    :quote => stage.is_open and roles.may(user.role, :repair)
+  })
+}

@@ -19,6 +19,7 @@ pub data ShownRepair {
   stage: Stage,
   quotes: List<Quote>,  // Every version, from the first to the latest.
   events: List<Event>,
+  steps: List<access.Step>,
 }
 
 export query one(user: User, db: State, id: Text) -> ShownRepair {
@@ -32,6 +33,7 @@ export query one(user: User, db: State, id: Text) -> ShownRepair {
     stage: repair.stage(),
     quotes: repair.versions().map(version => version.quote),
     events: history.of(db, repair),
+    steps: access.steps(user, repair),
   }
 }
 

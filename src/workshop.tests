@@ -102,3 +102,43 @@ test "the owner sees the quote split and explained, and can look back at the las
     expect tab.texts(css(".totals dd")) == ["$184.00", "$64.00", "$120.00"]
   })
 }
+
+test "a technician writes a quote, and sees its split as they type" with test_tabs {
+  play(() => {
+    cast = Cast()
+    id = cast.report()
+    tab = cast.tom.open_tab("/repairs/{id}")
+    tab.click("Write a quote")
+    for search in ["motor", "pump"] {
+      tab.type("Add a part", search)
+      tab.press("enter")
+    }
+
+    tab.click("Remove Motor")
+    tab.type("Price of Drain pump", "70")
+    tab.click("Add labor")
+    tab.type("Task 1", "Swap the pump")
+    tab.type("Hours for task 1", "0")
+    tab.click("Send the quote")
+    expect tab.is_visible("Enter up to 100 hours, such as 1.5.")
+    tab.type("Hours for task 1", "0.75")
+    expect tab.texts(css(".totals dd")) == ["$130.00", "$70.00", "$60.00"]
+
+    tab.click("Send the quote")
+    expect tab.is_visible("Waiting for an answer") and cast.to_pay(id) == 60
+    expect not cast.cleo.open_tab("/repairs/{id}").is_visible("Revise the quote")
+  })
+}
+
+test "a technician lists a missing part without leaving the quote" with test_tabs {
+  play(() => {
+    cast = Cast()
+    tab = cast.tom.open_tab("/repairs/{cast.report()}/quote")
+    tab.click("Not listed?")
+    tab.type("Part name", "Soap drawer")
+    tab.type("Usual price", "15")
+    tab.click("Add to the list")
+    tab.click("Send the quote")
+    expect tab.is_visible("Quote 1") and tab.texts(css(".covered strong")) == ["Soap drawer"]
+  })
+}

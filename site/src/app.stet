@@ -2,6 +2,7 @@
 // import that file here.
 import calls { CallError }
 import site
+import ./quote_editor
 import ./repair_screen
 import ./parts_screen
 import ./appliance_screen

@@ -6,13 +6,14 @@ import ../../share/sale { Kind }
 import ../../src/parts { ListedPart }
 import ./form_fields { Field, KindField }
 
-pub view NewPartDialog(kind: Kind, on.add: ListedPart, on.close) {
-  var draft = Draft<Part>.blank().preset((edit part) => part.kind.set(kind))
+// The person chooses the kind of appliance, unless it's given.
+pub view NewPartDialog(kind: Kind? = none, on.add: ListedPart, on.close) {
+  var draft = Draft<Part>.blank().preset((edit part) => part.kind.set(kind else :washer))
 
   <dialog.Dialog aria-label="List a new part" on.close={on.close()}>
     <form edits={edit @draft} key={1} on.submit={await on.add(await Server.parts.add(form))}>
       <h2>"List a new part"</h2>
-      <KindField kind={edit @draft.kind}/>
+      if kind is none { <KindField kind={edit @draft.kind}/> }
       <PartFields part={edit @draft}/>
       <footer>
         <button class="primary">"Add to the list"</button>

@@ -53,7 +53,7 @@ view PartsScreen() at "/parts" in Shell {
   }
 
   if @is_adding {
-    <NewPartDialog kind={:washer} on.add={@is_adding = false} on.close={@is_adding = false}/>
+    <NewPartDialog on.add={@is_adding = false} on.close={@is_adding = false}/>
   }
   if @listed.first_where(it => it.id == @edited_id) is some(edited) {
     <EditPartDialog listed={edited} on.close={@edited_id = none}/>

@@ -1,5 +1,6 @@
 // One repair: its fault, its quote and its history.
 import locale
+import ./next_step { NextStep }
 import ./quote_versions { QuoteVersions }
 import ../../src/account
 import ../../src/repairs
@@ -22,6 +23,7 @@ view RepairScreen(id: Text) at "/repairs/{id}" in Shell {
       </hgroup>
     </div>
   </header>
+  <NextStep repair={@repair}/>
   <div class="with-aside">
     <div class="stack">
       <div class="card stack">
