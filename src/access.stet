@@ -58,12 +58,24 @@ pub fn repair(db: State, user: User, id: Str) -> Repair {
   fail calls.not_found("We can't find that repair.")
 }
 
-pub type Step = | quote
+fn owns_repair(db: State, user: User, id: Str) -> Bool {
+  db.repairs.get(id) is some(stored) and db.address_of(user.id) == stored.owner
+}
+
+pub fn repair_to_answer(db: State, user: User, id: Str) -> Repair {
+  found = repair(db, user, id)
+  if not owns_repair(db, user, id) { fail calls.forbidden("Only the owner can answer a quote.") }
+  found
+}
+
+pub type Step = quote | accept | decline
 
 // The steps that the page offers this user.
-pub fn steps(user: User, saved: Repair) -> List<Step> {
-  stage = saved.stage()
+pub fn steps(db: State, user: User, id: Str) -> List<Step> {
+  (stage, is_owner) = (repair(db, user, id).stage(), owns_repair(db, user, id))
   Step.all.filter(step => match step {
     :quote => stage.is_open and roles.may(user.role, :repair)
+    :accept => is_owner and stage is :quoted | :declined
+    :decline => is_owner and stage is :quoted
   })
 }

@@ -1,12 +1,16 @@
+import calls { Seen }
 import server/access_test { Customer }
 import server/scenarios { anonymous }
 import server/two_worlds
+import ./answers
+import ./cast { Cast }
 import ../share/sale { washer_for }
 import ./account { joined, signed_in }
 import ./main { play }
 import ./people { invited }
 import ./sales
 import ./repairs
+import ./parts
 
 // This fails if a user can see or change what's another's, or use what's only for staff. It finds
 // each export by itself.
@@ -46,7 +50,8 @@ fn set_up_users(name: Str) -> Customer {
   (technician, _) = invited("technician-{name}", :technician)
   (leaver, leaver_id) = invited("left-{name}", :clerk)
   washer = clerk.send(Server.sales.record(washer_for(name)))
-  _ = owner.send(Server.repairs.report(washer, "{name} says that it leaks."))
+  technician.send(Server.parts.add_common())
+  take_each_step(Cast { ann: owner, tom: technician, cleo: clerk, washer }, name)
   Customer {
     people: [owner],
     staff: [copy manager, copy clerk, copy technician],
@@ -58,4 +63,11 @@ fn set_up_users(name: Str) -> Customer {
     ],
     leavers: [(leaver, manager.new_call(Server.people.set_disabled(leaver_id, true)))],
   }
+}
+
+// This leaves a repair at each stage, for the other owner to try.
+fn take_each_step(cast: Cast, name: Str) {
+  _ = cast.ann.send(Server.repairs.report(cast.washer, "{name} says that it leaks."))
+  _ = (cast.quoted(["Motor"]), cast.accepted(["Motor"]))
+  cast.ann.send(Server.answers.decline(cast.quoted(["Motor"]), Seen.of(1), "{name} says no."))
 }

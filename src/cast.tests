@@ -1,6 +1,8 @@
 // The people and the washer that most scenes begin with.
-import calls { Edit }
+import calls { Edit, Seen }
 import server/scenarios { TestClient }
+import ./answers
+import ../share/stage { Stage }
 import ../share/money { Money }
 import ../share/quote { Replacement, Work, fitting_work }
 import ./parts
@@ -43,4 +45,20 @@ pub fn Cast.quote(self, id: Str, part_names: [Str]) {
 
 pub fn Cast.to_pay(self, id: Str) -> Money? {
   @cleo.send(Server.repairs.one(id)).quotes.last()?.to_pay()
+}
+
+pub fn Cast.stage(self, id: Str) -> Stage { @cleo.send(Server.repairs.one(id)).stage }
+
+// Each of these takes a new repair as far as its name says, and returns its id.
+
+pub fn Cast.quoted(self, part_names: [Str]) -> Text {
+  id = @report()
+  @quote(id, part_names)
+  id
+}
+
+pub fn Cast.accepted(self, part_names: [Str]) -> Text {
+  id = @quoted(part_names)
+  @ann.send(Server.answers.accept(id, Seen.of(1)))
+  id
 }

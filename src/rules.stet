@@ -81,9 +81,29 @@ fn is_judged_rightly(state: State, repair: Repair) -> Bool {
   latest.quote.lines.all(line => line == basis.judge(line.item))
 }
 
+fn is_same_version(was: Repair, now: Repair) -> Bool {
+  now.earlier == was.earlier and now.latest?.quote == was.latest?.quote
+}
+
 pub fn versions_are_kept(before: State, after: State) -> Bool {
   all_steps(before, after, (was, now) => {
-    is_same_version = now.earlier == was.earlier and now.latest?.quote == was.latest?.quote
-    is_same_version or (now.earlier == was.versions() and now.latest is not none)
+    is_same_version(was, now) or (now.earlier == was.versions() and now.latest is not none)
+  })
+}
+
+// ## Answers
+
+pub fn new_versions_are_unanswered(before: State, after: State) -> Bool {
+  all_steps(before, after, (was, now) => {
+    is_same_version(was, now) or (now.latest?.accepted is none and now.latest?.declined is none)
+  })
+}
+
+pub fn only_the_owner_answers(before: State, after: State, tx: Tx) -> Bool {
+  after.repairs.all_changes(before.repairs, (_, old_row, new_row) => {
+    (some(old_stored), some(new_stored)) = (old_row, new_row) else return true
+    (was, now) = (opened(old_stored), opened(new_stored))
+    is_answer = is_same_version(was, now) and now.latest != was.latest
+    not is_answer or before.address_of(tx.user_id) == old_stored.owner
   })
 }

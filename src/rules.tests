@@ -55,3 +55,21 @@ test "a changed quote is a new version" {
   if edit changed.latest is some(latest) { latest.quote.lines.truncate(1) }
   expect rule_against("tom", quoted_repair(), changed) == "a changed quote is a new version"
 }
+
+fn accepted_repair() -> Repair {
+  var repair = quoted_repair()
+  if edit repair.latest is some(latest) { latest.accepted = stamp_by("ann") }
+  repair
+}
+
+test "a new version needs a fresh acceptance" {
+  was = each(reported_repair(), accepted_repair())
+  carried_over = Repair { ..accepted_repair(), earlier: was.versions() }
+  expect rule_against("tom", was, carried_over) == "a new version needs a fresh acceptance"
+}
+
+test "only the owner answers a quote" {
+  expect rule_against("ann", quoted_repair(), accepted_repair()) is none
+  expect rule_against(each("tom", "cleo", "meg"), quoted_repair(), accepted_repair())
+    == "only the owner answers a quote"
+}

@@ -146,5 +146,17 @@ pub State is saved_state.Stored {
     kept_versions =
       tx.keeps_rule("a changed quote is a new version", rules.versions_are_kept(before, after))
     proved require kept_versions
+
+    kept_fresh = tx.keeps_rule(
+      "a new version needs a fresh acceptance",
+      rules.new_versions_are_unanswered(before, after),
+    )
+    proved require kept_fresh
+
+    kept_answers = tx.keeps_rule(
+      "only the owner answers a quote",
+      rules.only_the_owner_answers(before, after, tx),
+    )
+    proved require kept_answers
   }
 }

@@ -1,19 +1,35 @@
 // Where a repair stands, and the buttons that move it on.
+import calls
+import ../../src/answers
+import ./note_dialog { NoteDialog }
+import ./wording { amount }
 import ../../src/repairs { ShownRepair }
 
 fn guidance(repair: ShownRepair) -> Text {
-  (owner, version) = (repair.basis.sale.owner_name, repair.quotes.size)
+  version = repair.quotes.size
+  acceptance: Text = if repair.steps.has(:accept) {
+    "you accept"
+  } else {
+    "{repair.basis.sale.owner_name} accepts"
+  }
+
+  price = repair.quotes.last().map(quote => amount(quote.to_pay(), quote.currency)) else ""
   match repair.stage {
     :reported => "A technician lists the parts and the work next."
-    :quoted => "Nothing is repaired until {owner} accepts quote {version}."
-    :accepted => "Quote {version} is accepted, so a technician can do the work."
+    :quoted => "Quote {version} leaves {price} to pay. No work starts until {acceptance} it."
+    :accepted =>
+      "Quote {version} is accepted, with {price} to pay. A technician can now do the work."
     :declined => "Quote {version} can still be accepted or revised, until the repair is canceled."
-    :completed => "The work in quote {version} is done."
+    :completed => "The work in quote {version} is done, and its price is {price}."
     :canceled => "No work was done, and there's nothing to pay."
   }
 }
 
-pub view NextStep(repair: ShownRepair) {
+// Nothing can be decided while an earlier quote is on the screen in place of the latest.
+pub view NextStep(repair: ShownRepair, is_looking_back: Bool) {
+  live decision = calls.deciding_on(Int(repair.quotes.size))
+  var is_declining = false
+
   <div class="next-step stage-{repair.stage.name}">
     <hgroup role="status"><h2>{repair.stage.label}</h2><p>{guidance(repair)}</p></hgroup>
     <div class="row">
@@ -26,6 +42,30 @@ pub view NextStep(repair: ShownRepair) {
           if repair.quotes.is_empty() { "Write a quote" } else { "Revise the quote" }
         </a>
       }
+      if repair.steps.has(:decline) {
+        <button disabled={is_looking_back} on.click={@is_declining = true}>"Decline"</button>
+      }
+      if repair.steps.has(:accept) {
+        <button
+          class="primary"
+          disabled={is_looking_back}
+          on.click={await Server.answers.accept(repair.id, @decision.seen)}
+        >
+          "Accept the quote"
+        </button>
+      }
     </div>
   </div>
+
+  if @is_declining {
+    <NoteDialog
+      title="Decline this quote?"
+      label="Your reason (optional)"
+      accept="Decline the quote"
+      on.accept={await Server.answers.decline(repair.id, @decision.seen, value)}
+      on.close={@is_declining = false}
+    >
+      <p>"No work will be done, even what's covered. A technician may send you another quote."</p>
+    </NoteDialog>
+  }
 }

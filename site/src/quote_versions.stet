@@ -4,10 +4,10 @@ import ../../src/repairs { ShownRepair }
 import ./quote_sheet { QuoteSheet }
 import ./wording
 
-// The caller gives this a new key for each version, so that a new one comes to the front.
-pub view QuoteVersions(repair: ShownRepair) {
+// `earlier` is the version that the person has turned back to, if they have.
+pub view QuoteVersions(repair: ShownRepair, edit earlier: Int?) {
   live latest = repair.quotes.size
-  var shown: Int = repair.quotes.size
+  live shown = @earlier else @latest
 
   if @latest == 1 {
     <h2>"Quote 1"</h2>
@@ -18,7 +18,7 @@ pub view QuoteVersions(repair: ShownRepair) {
       aria-label="Versions of the quote"
       items={List.filled_by(@latest, i => Int(@latest - i))}
       selected={@shown}
-      on.select={@shown = value}
+      on.select={@earlier = if value < @latest { value } else { none }}
     >
       view label(version) { "Quote {version}" }
     </tabs.Tabs>

@@ -12,6 +12,7 @@ view RepairScreen(id: Text) at "/repairs/{id}" in Shell {
   live me = await Server.account.me()
   live repair = await Server.repairs.one(id)
   live sale = @repair.basis.sale
+  var earlier_version: Int? = none
 
   <title>"Repair of {@sale.model}"</title>
   <header>
@@ -23,7 +24,7 @@ view RepairScreen(id: Text) at "/repairs/{id}" in Shell {
       </hgroup>
     </div>
   </header>
-  <NextStep repair={@repair}/>
+  <NextStep repair={@repair} is_looking_back={@earlier_version is not none}/>
   <div class="with-aside">
     <div class="stack">
       <div class="card stack">
@@ -36,7 +37,9 @@ view RepairScreen(id: Text) at "/repairs/{id}" in Shell {
         <p class="typed">{@repair.fault}</p>
       </div>
       if not @repair.quotes.is_empty() {
-        <div class="card stack"><QuoteVersions key={@repair.quotes.size} repair={@repair}/></div>
+        <div class="card stack">
+          <QuoteVersions repair={@repair} earlier={edit @earlier_version}/>
+        </div>
       }
     </div>
     <aside class="card stack">
