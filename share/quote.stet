@@ -59,6 +59,23 @@ pub fn Quote.parts(self) -> List<Replacement> {
   @lines.filter_map(line => if line.item is :part(part) { some(copy part) } else { none })
 }
 
+// The warranties that start if the work is completed on this day.
+pub fn Quote.fittings(self, fitted_on: Date) -> List<Fitting> {
+  claim every line in @lines {
+    if line.item is :part(part) { result.has(part.fitting(fitted_on)) }
+  }
+
+  @parts().map(part => part.fitting(fitted_on))
+}
+
+fn Replacement.fitting(self, fitted_on: Date) -> Fitting {
+  claim result.part_id == @part_id
+    and result.fitted_on == fitted_on
+    and result.warranty_days == @warranty_days
+
+  Fitting { part_id: @part_id, name: @name, fitted_on, warranty_days: @warranty_days }
+}
+
 // What the technician wrote to get this quote.
 pub fn Quote.work(self) -> Work {
   labor = @lines.filter_map(line => if line.item is :labor(job) { some(copy job) } else { none })

@@ -68,7 +68,7 @@ pub fn repair_to_answer(db: State, user: User, id: Str) -> Repair {
   found
 }
 
-pub type Step = quote | accept | decline
+pub type Step = quote | accept | decline | complete
 
 // The steps that the page offers this user.
 pub fn steps(db: State, user: User, id: Str) -> List<Step> {
@@ -77,5 +77,6 @@ pub fn steps(db: State, user: User, id: Str) -> List<Step> {
     :quote => stage.is_open and roles.may(user.role, :repair)
     :accept => is_owner and stage is :quoted | :declined
     :decline => is_owner and stage is :quoted
+    :complete => stage is :accepted and roles.may(user.role, :repair)
   })
 }

@@ -62,3 +62,9 @@ pub fn Cast.accepted(self, part_names: [Str]) -> Text {
   @ann.send(Server.answers.accept(id, Seen.of(1)))
   id
 }
+
+pub fn Cast.completed(self, part_names: [Str]) -> Text {
+  id = @accepted(part_names)
+  @tom.send(Server.workshop.complete(id, Seen.of(1), ""))
+  id
+}

@@ -48,8 +48,6 @@ pub fn Repair.version(self) -> Int {
 
 pub fn Repair.work(self) -> Work { @latest?.quote.work() else Work {} }
 
-pub fn Repair.is_accepted(self) -> Bool { @latest is some(latest) and latest.accepted is not none }
-
 pub fn Repair.stage(self) -> Stage {
   if @ending is some(:completed(_)) { return :completed }
   if @ending is some(:canceled(_)) { return :canceled }

@@ -27,6 +27,26 @@ fn all_steps(before: State, after: State, is_allowed: fn(Repair, Repair) -> Bool
   })
 }
 
+// ## Appliances
+
+pub fn only_clerks_record_sales(before: State, after: State, tx: Tx) -> Bool {
+  after.appliances.all_new_values(
+    before.appliances,
+    stored => opened(stored).sale,
+    _ => roles.may(tx.role, :sell),
+  )
+}
+
+// With cover.replacing_never_shortens_cover, this means that no repair can take any cover away.
+pub fn fittings_are_kept(before: State, after: State) -> Bool {
+  after.appliances.all_changes(before.appliances, (_, was, now) => {
+    old_row = was else return true
+    new_row = now else return false
+    (kept, all) = (opened(old_row).fittings, opened(new_row).fittings)
+    kept.size <= all.size and all[..kept.size] == kept
+  })
+}
+
 // ## Reports
 
 pub fn only_owner_or_staff_edits(before: State, after: State, tx: Tx) -> Bool {
@@ -106,4 +126,35 @@ pub fn only_the_owner_answers(before: State, after: State, tx: Tx) -> Bool {
     is_answer = is_same_version(was, now) and now.latest != was.latest
     not is_answer or before.address_of(tx.user_id) == old_stored.owner
   })
+}
+
+// ## Endings
+
+fn is_completion(was: Repair, now: Repair) -> Bool {
+  was.ending is none and now.ending is some(:completed(_))
+}
+
+pub fn only_accepted_work_is_completed(before: State, after: State, tx: Tx) -> Bool {
+  all_steps(before, after, (was, now) => {
+    not is_completion(was, now)
+      or (roles.may(tx.role, :repair)
+        and was.latest?.accepted is not none
+        and now.latest == was.latest)
+  })
+}
+
+pub fn fitted_parts_get_warranties(before: State, after: State, tx: Tx) -> Bool {
+  all_steps(before, after, (was, now) => {
+    if not is_completion(was, now) { return true }
+    latest = now.latest else return false
+    old_appliance = appliance_in(before, now.report.appliance_id) else return false
+    new_appliance = appliance_in(after, now.report.appliance_id) else return false
+    fitted = latest.quote.fittings(before.dealer.day_at(tx.now))
+    new_appliance.sale == old_appliance.sale
+      and new_appliance.fittings == old_appliance.fittings + fitted
+  })
+}
+
+pub fn endings_are_final(before: State, after: State) -> Bool {
+  all_steps(before, after, (was, now) => was.ending is none or now == was)
 }

@@ -73,3 +73,40 @@ test "only the owner answers a quote" {
   expect rule_against(each("tom", "cleo", "meg"), quoted_repair(), accepted_repair())
     == "only the owner answers a quote"
 }
+
+// Completes the repair without any checks, and adds the first `part_count` of its parts.
+fn force_completion(edit db: State, repair: Repair, part_count: Size) {
+  var washer = appliance_in(db, "washer") else never
+  washer.fittings.extend(quote_on("2027-07-01").fittings(day("1970-01-01"))[..part_count])
+  db.put_appliance("washer", washer)
+  db.put_repair("repair", Repair { ..repair, ending: :completed(stamp_by("tom")) })
+}
+
+test "only accepted work is completed, and by a technician" {
+  (quoted, accepted) = (quoted_repair(), accepted_repair())
+  rule = "only accepted work is completed, and by a technician"
+  expect broken_rule(state_with(accepted), "tom", db => force_completion(edit db, accepted, 2))
+    is none
+  expect broken_rule(state_with(accepted), "ann", db => force_completion(edit db, accepted, 2))
+    == rule
+  expect broken_rule(state_with(quoted), "tom", db => force_completion(edit db, quoted, 2)) == rule
+}
+
+test "every fitted part starts a warranty" {
+  accepted = accepted_repair()
+  expect broken_rule(state_with(accepted), "tom", db => force_completion(edit db, accepted, 1))
+    == "every fitted part starts a warranty"
+}
+
+test "a fitted part's warranty is never changed or removed" {
+  before = state_with(reported_repair())
+  var washer = appliance_in(before, "washer") else never
+  if each(true, false) { washer.fittings.clear() } else { washer.fittings[0].warranty_days = 30 }
+  expect broken_rule(before, "meg", db => db.put_appliance("washer", washer))
+    == "a fitted part's warranty is never changed or removed"
+}
+
+test "a repair that has ended never changes" {
+  canceled = Repair { ..quoted_repair(), ending: :canceled(stamp_by("ann")) }
+  expect rule_against("meg", canceled, quoted_repair()) == "a repair that has ended never changes"
+}

@@ -86,7 +86,7 @@ pub State is saved_state.Stored {
   // This runs after every change, and nothing is saved if a rule is broken. Each `proved require`
   // also has the prover show that no mutation could break its rule.
   fn rules(before: State, after: State, edit tx: saved_state.Tx) {
-    State { dealer, names, addresses, parts, appliances, repairs: _ } = after
+    State { dealer, names, addresses, parts, appliances: _, repairs: _ } = after
 
     only_own_account = names.all_changes(before.names, (id, _, _) => id == tx.user_id)
       and addresses.all_changes(before.addresses, (id, was, _) => id == tx.user_id and was is none)
@@ -108,12 +108,17 @@ pub State is saved_state.Stored {
     )
     proved require kept_parts
 
-    no_sales = appliances.all_changes(before.appliances, (_, _, _) => false)
     kept_sales = tx.keeps_rule(
       "only a clerk or a manager records a sale",
-      no_sales or roles.may(tx.role, :sell),
+      rules.only_clerks_record_sales(before, after, tx),
     )
     proved require kept_sales
+
+    kept_fittings = tx.keeps_rule(
+      "a fitted part's warranty is never changed or removed",
+      rules.fittings_are_kept(before, after),
+    )
+    proved require kept_fittings
 
     kept_apart = tx.keeps_rule(
       "only its owner and the staff can touch a repair",
@@ -158,5 +163,21 @@ pub State is saved_state.Stored {
       rules.only_the_owner_answers(before, after, tx),
     )
     proved require kept_answers
+
+    kept_consent = tx.keeps_rule(
+      "only accepted work is completed, and by a technician",
+      rules.only_accepted_work_is_completed(before, after, tx),
+    )
+    proved require kept_consent
+
+    kept_warranties = tx.keeps_rule(
+      "every fitted part starts a warranty",
+      rules.fitted_parts_get_warranties(before, after, tx),
+    )
+    proved require kept_warranties
+
+    kept_endings =
+      tx.keeps_rule("a repair that has ended never changes", rules.endings_are_final(before, after))
+    proved require kept_endings
   }
 }

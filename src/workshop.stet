@@ -1,8 +1,8 @@
 // What a technician does to a repair.
-import calls { Edit }
+import calls { Edit, Seen }
 import server/backend { Tx, User }
 import ../share/money { Currency, Price }
-import ../share/quote { Basis, Replacement, Work }
+import ../share/quote { Basis, Note, Replacement, Work }
 import ../share/sale { Kind }
 import ./access
 import ./parts { ListedPart }
@@ -45,6 +45,24 @@ export mutation send_quote(
   }
 
   new_work
+}
+
+// `version` is the quote that the technician has worked from.
+export mutation complete(
+  user: User,
+  edit db: State,
+  edit tx: Tx,
+  id: Text,
+  version: Seen<Int>,
+  note: Note,
+) {
+  access.permit(user, :repair)
+  var repair = access.repair(db, user, id)
+  var appliance = access.appliance(db, user, repair.report.appliance_id)
+  done = repair.complete(version, Stamp(tx, note))
+  appliance.fittings.append(done.fittings(db.dealer.day_at(tx.now)))
+  db.put_appliance(repair.report.appliance_id, appliance)
+  db.put_repair(id, repair)
 }
 
 const max_lines = 50

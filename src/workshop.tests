@@ -5,6 +5,8 @@ import ../share/quote { Labor, fitting_work }
 import ./cast { Cast }
 import ./main { play }
 import ./repairs
+import ./answers
+import ./appliances
 
 with scenarios
 
@@ -77,6 +79,26 @@ test "of three quotes that are sent at once, one is saved" {
   })
 }
 
+test "a repair is only completed by a technician, from the quote that the owner accepted" {
+  play(() => {
+    cast = Cast()
+    id = cast.accepted(["Drain pump"])
+    (first, second) =
+      (Server.workshop.complete(id, Seen.of(1), ""), Server.workshop.complete(id, Seen.of(2), ""))
+    expect cast.ann.send(first) fails e and e.kind is :forbidden
+    expect cast.cleo.send(first) fails e and e.kind is :forbidden
+
+    cast.quote(id, ["Motor"])
+    expect cast.tom.send(second) fails e and e.message == "The owner hasn't accepted this quote."
+    cast.ann.send(Server.answers.accept(id, Seen.of(2)))
+    expect cast.tom.send(first) fails e and e.message.contains("The quote has changed")
+    cast.tom.send(second)
+    expect cast.ann.send(Server.appliances.one(cast.washer)).fittings.map(it => it.name)
+      == ["Motor"]
+    expect cast.quote(id, ["Door seal"]) fails e and e.message.contains("already been completed")
+  })
+}
+
 // ## Through the page
 
 test "the owner sees the quote split and explained, and can look back at the last one"
@@ -140,5 +162,21 @@ test "a technician lists a missing part without leaving the quote" with test_tab
     tab.click("Add to the list")
     tab.click("Send the quote")
     expect tab.is_visible("Quote 1") and tab.texts(css(".covered strong")) == ["Soap drawer"]
+  })
+}
+
+test "a technician can complete a repair as soon as its owner accepts" with test_tabs {
+  play(() => {
+    cast = Cast()
+    id = cast.quoted(["Drain pump"])
+    tab = cast.tom.open_tab("/repairs/{id}")
+    expect tab.is_visible("Quote 1 leaves $120.00 to pay. No work starts until ann accepts it.")
+    expect not tab.is_visible("Complete the repair")
+    cast.ann.send(Server.answers.accept(id, Seen.of(1)))
+    expect scenarios.becomes_true(15s, () => tab.is_visible("Complete the repair"))
+    tab.click("Complete the repair")
+    expect tab.is_visible("Drain pump starts its 90-day warranty today.")
+    tab.click("Yes, it's done")
+    expect tab.is_visible("Completed") and not tab.is_visible("Revise the quote")
   })
 }

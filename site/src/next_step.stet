@@ -1,5 +1,7 @@
 // Where a repair stands, and the buttons that move it on.
 import calls
+import ../../src/access { Step }
+import ../../src/workshop
 import ../../src/answers
 import ./note_dialog { NoteDialog }
 import ./wording { amount }
@@ -28,7 +30,7 @@ fn guidance(repair: ShownRepair) -> Text {
 // Nothing can be decided while an earlier quote is on the screen in place of the latest.
 pub view NextStep(repair: ShownRepair, is_looking_back: Bool) {
   live decision = calls.deciding_on(Int(repair.quotes.size))
-  var is_declining = false
+  var asking: Step? = none
 
   <div class="next-step stage-{repair.stage.name}">
     <hgroup role="status"><h2>{repair.stage.label}</h2><p>{guidance(repair)}</p></hgroup>
@@ -43,7 +45,7 @@ pub view NextStep(repair: ShownRepair, is_looking_back: Bool) {
         </a>
       }
       if repair.steps.has(:decline) {
-        <button disabled={is_looking_back} on.click={@is_declining = true}>"Decline"</button>
+        <button disabled={is_looking_back} on.click={@asking = :decline}>"Decline"</button>
       }
       if repair.steps.has(:accept) {
         <button
@@ -54,18 +56,40 @@ pub view NextStep(repair: ShownRepair, is_looking_back: Bool) {
           "Accept the quote"
         </button>
       }
+      if repair.steps.has(:complete) {
+        <button class="primary" disabled={is_looking_back} on.click={@asking = :complete}>
+          "Complete the repair"
+        </button>
+      }
     </div>
   </div>
 
-  if @is_declining {
+  if @asking == :decline {
     <NoteDialog
       title="Decline this quote?"
       label="Your reason (optional)"
       accept="Decline the quote"
       on.accept={await Server.answers.decline(repair.id, @decision.seen, value)}
-      on.close={@is_declining = false}
+      on.close={@asking = none}
     >
       <p>"No work will be done, even what's covered. A technician may send you another quote."</p>
+    </NoteDialog>
+  }
+
+  if @asking == :complete {
+    <NoteDialog
+      title="Is all the work in quote {repair.quotes.size} done?"
+      label="A note for the owner (optional)"
+      accept="Yes, it's done"
+      on.accept={await Server.workshop.complete(repair.id, @decision.seen, value)}
+      on.close={@asking = none}
+    >
+      <p>"This can't be undone. If the work turned out differently, revise the quote first."</p>
+      <ul>
+        for part in repair.quotes.last()?.parts() else [] {
+          <li>"{part.name} starts its {part.warranty_days}-day warranty today."</li>
+        }
+      </ul>
     </NoteDialog>
   }
 }

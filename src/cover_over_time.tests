@@ -1,0 +1,76 @@
+// Scenes that follow a part for months, through several repairs.
+import calls { Seen }
+import test_tabs { css }
+import server/scenarios { kill, start, wait }
+import ./account { signed_in }
+import ./appliances
+import ./cast { Cast }
+import ./main { play }
+import ./workshop
+
+with scenarios
+
+// The server is restarted, and everyone has to sign in again.
+fn let_days_pass(edit cast: Cast, days: Int) {
+  kill()
+  wait(24h * days)
+  start([])
+  (cast.ann, cast.tom, cast.cleo) = (signed_in("ann"), signed_in("tom"), signed_in("cleo"))
+}
+
+test "a fitted part is covered from the day of the repair, after the machine isn't" with test_tabs {
+  play(() => {
+    // The sale covers parts through March 20. The pump goes in on March 11, for 90 days.
+    var cast = Cast(sold_on: "2025-03-20")
+    first = cast.accepted(["Drain pump"])
+    let_days_pass(edit cast, 10)
+    cast.tom.send(Server.workshop.complete(first, Seen.of(1), ""))
+
+    let_days_pass(edit cast, 90)
+    tab = cast.ann.open_tab("/repairs/{cast.quoted(["Drain pump", "Door seal"])}")
+    expect tab.texts(css(".totals dd")) == ["$242.00", "$64.00", "$178.00"]
+    expect tab.texts(css(".covered .reason")) == [
+      "This part was replaced on Mar 11, 2027. Its own warranty covers faults reported through Jun 9, 2027.",
+    ]
+    tab.click("Norda W8")
+    expect tab.texts(css(".track strong")) == ["Labor", "Original parts", "Drain pump"]
+    expect tab.texts(css(".track .status"))
+      == ["Ended Mar 20, 2026", "Ended Mar 20, 2027", "Covered through Jun 9, 2027"]
+    tab.close()
+
+    let_days_pass(edit cast, 1)
+    expect cast.to_pay(cast.quoted(["Drain pump"])) == 184
+  })
+}
+
+test "a part that's replaced early is still covered once its own warranty has ended" {
+  play(() => {
+    var cast = Cast(sold_on: "2027-02-01")
+    _ = cast.completed(["Drain pump"])
+    let_days_pass(edit cast, 400)
+    expect cast.to_pay(cast.quoted(["Drain pump"])) == 120
+  })
+}
+
+test "a part that's fitted after a fault was reported doesn't cover that fault" {
+  play(() => {
+    cast = Cast(sold_on: "2020-01-01")
+    earlier = cast.report()
+    _ = cast.completed(["Drain pump"])
+    cast.quote(earlier, ["Drain pump"])
+    expect cast.to_pay(earlier) == 184 and cast.to_pay(cast.quoted(["Drain pump"])) == 120
+  })
+}
+
+test "a part is fitted once, even if the server crashes or its disk fails" {
+  play(() => {
+    cast = Cast()
+    completing = Server.workshop.complete(cast.accepted(["Drain pump"]), Seen.of(1), "")
+    same_call = cast.tom.with_header("idempotency-key", "first-try")
+    _ = simulate(() => same_call.post_call(completing))
+    same_call.send(completing)
+    expect cast.tom.send(completing) fails e
+      and e.message == "This repair has already been completed."
+    expect cast.ann.send(Server.appliances.one(cast.washer)).fittings.size == 1
+  })
+}
