@@ -21,23 +21,19 @@ table who_may(duty: Duty) -> Str {
   :manage => "Only a manager can do that."
 }
 
-// This is the only way for a query or a mutation to look inside a private row.
-pub fn look_inside<T>(db: State, user: User, stored: Private<T>) -> read T? {
-  from stored
-
-  claim (result is not none)
-    == (roles.may(user.role, :serve) or db.address_of(user.id) == stored.owner)
-
-  if not roles.may(user.role, :serve) and db.address_of(user.id) != stored.owner { return none }
-  stored.read(private_rows.read_as(stored.owner))
+fn may_see(db: State, user: User, appliance_id: Str) -> Bool {
+  roles.may(user.role, :serve) or db.owns(user.id, appliance_id)
 }
 
 // ## Appliances
 
 // Someone else's appliance gets the same refusal as one that doesn't exist.
 pub fn appliance(db: State, user: User, id: Str) -> Appliance {
-  if db.appliances.get(id) is some(stored) and look_inside(db, user, stored) is some(found) {
-    return found
+  claim succeeds
+    == (db.appliances.has(id) and (roles.may(user.role, :serve) or db.owns(user.id, id)))
+
+  if db.appliances.get(id) is some(stored) and may_see(db, user, id) {
+    return stored.read(private_rows.read_as(stored.owner)) else never
   }
 
   fail calls.not_found("We can't find that appliance.")
@@ -51,28 +47,32 @@ pub fn own_appliance_ids(db: State, user: User) -> List<Text> {
 // ## Repairs
 
 pub fn repair(db: State, user: User, id: Str) -> Repair {
-  if db.repairs.get(id) is some(stored) and look_inside(db, user, stored) is some(found) {
-    return found
+  claim if succeeds {
+    roles.may(user.role, :serve) or db.owns(user.id, result.report.appliance_id)
+  }
+
+  if db.repairs.get(id) is some(stored) {
+    found = stored.read(private_rows.read_as(stored.owner)) else never
+    if may_see(db, user, found.report.appliance_id) { return found }
   }
 
   fail calls.not_found("We can't find that repair.")
 }
 
-fn owns_repair(db: State, user: User, id: Str) -> Bool {
-  db.repairs.get(id) is some(stored) and db.address_of(user.id) == stored.owner
-}
-
 pub fn repair_to_answer(db: State, user: User, id: Str) -> Repair {
   found = repair(db, user, id)
-  if not owns_repair(db, user, id) { fail calls.forbidden("Only the owner can answer a quote.") }
+  if not db.owns(user.id, found.report.appliance_id) {
+    fail calls.forbidden("Only the owner can answer a quote.")
+  }
+
   found
 }
 
 pub type Step = quote | accept | decline | complete
 
 // The steps that the page offers this user.
-pub fn steps(db: State, user: User, id: Str) -> List<Step> {
-  (stage, is_owner) = (repair(db, user, id).stage(), owns_repair(db, user, id))
+pub fn steps(db: State, user: User, saved: Repair) -> List<Step> {
+  (stage, is_owner) = (saved.stage(), db.owns(user.id, saved.report.appliance_id))
   Step.all.filter(step => match step {
     :quote => stage.is_open and roles.may(user.role, :repair)
     :accept => is_owner and stage is :quoted | :declined

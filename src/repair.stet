@@ -32,9 +32,7 @@ pub data Repair {
 pub data RepairIndexes { appliance: store.Index<Text> }
 
 pub RepairIndexes is store.Indexes<Text, Private<Repair>> {
-  fn add_keys(edit self, _id: Text, stored: Private<Repair>) {
-    @appliance.add(stored.read_for_index(@appliance).report.appliance_id)
-  }
+  fn add_keys(edit self, _id: Text, stored: Private<Repair>) { @appliance.add(stored.owner) }
 }
 
 pub fn Repair.versions(self) -> List<Version> {

@@ -33,7 +33,7 @@ export query one(user: User, db: State, id: Text) -> ShownRepair {
     stage: repair.stage(),
     quotes: repair.versions().map(version => version.quote),
     events: history.of(db, repair),
-    steps: access.steps(db, user, id),
+    steps: access.steps(db, user, repair),
   }
 }
 

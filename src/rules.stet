@@ -50,10 +50,8 @@ pub fn fittings_are_kept(before: State, after: State) -> Bool {
 // ## Reports
 
 pub fn only_owner_or_staff_edits(before: State, after: State, tx: Tx) -> Bool {
-  roles.may(tx.role, :serve) or after.repairs.all_changes(before.repairs, (_, was, now) => {
-    address = before.address_of(tx.user_id)
-    (was is none or was?.owner == address) and now?.owner == address
-  })
+  roles.may(tx.role, :serve)
+    or all_steps(before, after, (was, _) => before.owns(tx.user_id, was.report.appliance_id))
 }
 
 pub fn reports_are_dated_today(before: State, after: State, tx: Tx) -> Bool {
@@ -120,11 +118,9 @@ pub fn new_versions_are_unanswered(before: State, after: State) -> Bool {
 }
 
 pub fn only_the_owner_answers(before: State, after: State, tx: Tx) -> Bool {
-  after.repairs.all_changes(before.repairs, (_, old_row, new_row) => {
-    (some(old_stored), some(new_stored)) = (old_row, new_row) else return true
-    (was, now) = (opened(old_stored), opened(new_stored))
+  all_steps(before, after, (was, now) => {
     is_answer = is_same_version(was, now) and now.latest != was.latest
-    not is_answer or before.address_of(tx.user_id) == old_stored.owner
+    not is_answer or before.owns(tx.user_id, was.report.appliance_id)
   })
 }
 

@@ -24,7 +24,7 @@ export mutation record(user: User, edit db: State, edit tx: Tx, sale: Sale) -> T
   access.permit(user, :sell)
   id = tx.new_id()
   check_sale(db, id, sale, db.dealer.day_at(tx.now))
-  db.put_appliance(id, Appliance { sale })
+  db.add_appliance(id, sale)
   id
 }
 

@@ -4,6 +4,7 @@ import server/members
 import server/private_rows { Private }
 import server/saved_state
 import server/store
+import ../share/sale { Sale }
 import ./repair { Repair, RepairIndexes, Report }
 import ./rules
 import ./spelling
@@ -15,7 +16,8 @@ import ./roles { Role }
 pub type UserName = Text
   where not it.is_blank() and it.char_count() <= 100, "Enter a name of up to 100 characters."
 
-// A private row's owner is an email address, so that a sale can be recorded before its buyer joins.
+// An appliance belongs to an email address, so that a sale can be recorded before its buyer joins.
+// A repair belongs to its appliance.
 pub type State {
   pub dealer: Dealer = Dealer {},
   pub names: store.Table<Text, UserName> = store.Table(),  // by user id
@@ -50,21 +52,29 @@ pub fn State.remove_person(edit self, id: Str) {
 
 pub fn State.address_of(self, user_id: Str) -> Text? { @addresses.get(user_id) }
 
+pub fn State.owns(self, user_id: Str, appliance_id: Str) -> Bool {
+  // The rules and access.stet both call this, so only this claim would notice a mistake in it.
+  claim result
+    == (@addresses.row(user_id) is some(address)
+      and @appliances.row(appliance_id)?.owner == address)
+
+  @appliances.get(appliance_id) is some(stored) and @address_of(user_id) == stored.owner
+}
+
+pub fn State.add_appliance(edit self, id: Str, sale: Sale) {
+  @appliances.insert(id, Private("{sale.owner_email}", Appliance { sale }))
+}
+
 pub fn State.put_appliance(edit self, id: Str, appliance: Appliance) {
   @appliances.put(id, Private("{appliance.sale.owner_email}", appliance))
 }
 
 pub fn State.add_repair(edit self, id: Str, report: Report) {
-  @repairs.insert(id, Private(@owner_for(report), Repair { report }))
+  @repairs.insert(id, Private(report.appliance_id, Repair { report }))
 }
 
 pub fn State.put_repair(edit self, id: Str, repair: Repair) {
-  @repairs.put(id, Private(@owner_for(repair.report), repair))
-}
-
-// A repair belongs to whoever its appliance does.
-fn State.owner_for(self, report: Report) -> Text {
-  @appliances.get(report.appliance_id)?.owner else panic("no appliance is ever removed")
+  @repairs.put(id, Private(repair.report.appliance_id, repair))
 }
 
 pub const database = saved_state.Database<State>.new()

@@ -15,7 +15,12 @@ fn guidance(repair: ShownRepair) -> Text {
     "{repair.basis.sale.owner_name} accepts"
   }
 
-  price = repair.quotes.last().map(quote => amount(quote.to_pay(), quote.currency)) else ""
+  price = if repair.quotes.last() is some(quote) {
+    amount(quote.to_pay(), quote.currency)
+  } else {
+    ""
+  }
+
   match repair.stage {
     :reported => "A technician lists the parts and the work next."
     :quoted => "Quote {version} leaves {price} to pay. No work starts until {acceptance} it."
