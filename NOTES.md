@@ -41,3 +41,9 @@ An owner learns nothing about anyone else's appliances, and a visitor sees nothi
 - Days are the dealer's, in the time zone in the settings. That's UTC until a manager chooses one.
 - A sale can't be dated in the future, and the same model and serial number can't be recorded twice.
 - A warranty of 0 months is no warranty, even on the day of the sale.
+- An appliance can have several open repairs. A part that's fitted after a fault was reported doesn't cover that fault.
+- A part is the same part if it's the same entry in the parts list. It appears once on a quote, so an oven's two elements are two entries.
+- A quote has 1 to 50 lines. A technician sets each price and each part's warranty, of 1 to 730 days, but never what's covered. Labor is rounded to the nearest cent.
+- Sending an identical quote again keeps the owner's answer. A change to the findings alone is still a change.
+- A quote keeps the currency that it was sent in.
+- An owner who has declined can still accept, until the repair is canceled or the quote is revised. An acceptance can't be taken back, except by asking the staff to cancel.

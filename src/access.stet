@@ -3,6 +3,7 @@
 import calls
 import server/backend { User }
 import server/private_rows { Private }
+import ../share/stage { Stage }
 import ./repair { Repair }
 import ./appliance { Appliance }
 import ./roles { Duty }
@@ -68,7 +69,21 @@ pub fn repair_to_answer(db: State, user: User, id: Str) -> Repair {
   found
 }
 
-pub type Step = quote | accept | decline | complete
+// Once an owner has accepted, a technician may have ordered parts or begun.
+fn may_cancel(user: User, stage: Stage) -> Bool {
+  roles.may(user.role, :serve) or stage is not :accepted
+}
+
+pub fn repair_to_cancel(db: State, user: User, id: Str) -> Repair {
+  found = repair(db, user, id)
+  if not may_cancel(user, found.stage()) {
+    fail calls.forbidden("You've accepted this quote, so only the dealer can cancel it now.")
+  }
+
+  found
+}
+
+pub type Step = quote | accept | decline | complete | cancel
 
 // The steps that the page offers this user.
 pub fn steps(db: State, user: User, saved: Repair) -> List<Step> {
@@ -77,6 +92,7 @@ pub fn steps(db: State, user: User, saved: Repair) -> List<Step> {
     :quote => stage.is_open and roles.may(user.role, :repair)
     :accept => is_owner and stage is :quoted | :declined
     :decline => is_owner and stage is :quoted
+    :cancel => stage.is_open and may_cancel(user, stage)
     :complete => stage is :accepted and roles.may(user.role, :repair)
   })
 }

@@ -2,6 +2,7 @@ import calls { Seen }
 import server/access_test { Customer }
 import server/scenarios { anonymous }
 import server/two_worlds
+import ../share/stage { Stage }
 import ./answers
 import ./cast { Cast }
 import ../share/sale { washer_for }
@@ -70,4 +71,5 @@ fn take_each_step(cast: Cast, name: Str) {
   _ = cast.ann.send(Server.repairs.report(cast.washer, "{name} says that it leaks."))
   _ = (cast.quoted(["Motor"]), cast.accepted(["Motor"]))
   cast.ann.send(Server.answers.decline(cast.quoted(["Motor"]), Seen.of(1), "{name} says no."))
+  cast.ann.send(Server.repairs.cancel(cast.report(), Seen.of(Stage.reported), "{name} fixed it."))
 }

@@ -1,6 +1,7 @@
 // Reporting a fault, and what people are shown of a repair.
+import calls { Seen }
 import server/backend { Tx, User }
-import ../share/quote { Basis, Quote }
+import ../share/quote { Basis, Note, Quote }
 import ../share/stage { Stage }
 import ./access
 import ./history { Event }
@@ -57,4 +58,19 @@ export mutation report(
 
   db.add_repair(id, new_report)
   id
+}
+
+// `stage` keeps a clerk who is tidying up from canceling what the owner has just accepted.
+export mutation cancel(
+  user: User,
+  edit db: State,
+  edit tx: Tx,
+  id: Text,
+  stage: Seen<Stage>,
+  reason: Note,
+) {
+  var repair = access.repair_to_cancel(db, user, id)
+  stage.check_unchanged(repair.stage(), message: "This repair has moved on since you saw it.")
+  repair.cancel(Stamp(tx, reason))
+  db.put_repair(id, repair)
 }

@@ -1,6 +1,8 @@
 import calls { Edit }
 import test_tabs { css }
 import server/scenarios { anonymous, wait }
+import ./answers
+import ./appliances
 import ../share/sale { day }
 import ./account { joined, signed_in }
 import ./cast { Cast }
@@ -46,5 +48,36 @@ test "a clerk can report a fault for an owner, but a stranger can neither report
     expect bo.send(reporting) fails e and e.kind is :not_found
     expect bo.send(reading) fails e and e.kind is :not_found
     expect anonymous().send(reading) fails e and e.kind is :signed_out
+  })
+}
+
+test "an owner cancels a repair, and nothing is fitted" with test_tabs {
+  play(() => {
+    cast = Cast()
+    id = cast.quoted(["Drain pump"])
+    tab = cast.ann.open_tab("/repairs/{id}")
+    tab.click("Cancel the repair")
+    tab.type("The reason (optional)", "It was a sock.")
+    tab.click("Yes, cancel it")
+    expect tab.is_visible("Canceled") and tab.is_visible("It was a sock.")
+    expect not tab.is_visible("Accept the quote")
+    expect cast.ann.send(Server.answers.accept(id, Seen.of(1))) fails e
+      and e.message == "This repair has been canceled."
+    expect cast.ann.send(Server.appliances.one(cast.washer)).fittings.is_empty()
+  })
+}
+
+test "an accepted repair is only canceled by staff who know that it's accepted" {
+  play(() => {
+    cast = Cast()
+    id = cast.accepted(["Drain pump"])
+    canceling = Server.repairs.cancel(id, Seen.of(Stage.accepted), "")
+    expect cast.ann.send(Server.repairs.one(id)).steps.is_empty()
+    expect cast.ann.send(canceling) fails e and e.kind is :forbidden
+    expect joined("bo").send(canceling) fails e and e.kind is :not_found
+    expect cast.cleo.send(Server.repairs.cancel(id, Seen.of(Stage.quoted), "")) fails e
+      and e.message.contains("moved on")
+    cast.cleo.send(canceling)
+    expect cast.stage(id) is :canceled
   })
 }

@@ -35,11 +35,15 @@ fn guidance(repair: ShownRepair) -> Text {
 // Nothing can be decided while an earlier quote is on the screen in place of the latest.
 pub view NextStep(repair: ShownRepair, is_looking_back: Bool) {
   live decision = calls.deciding_on(Int(repair.quotes.size))
+  live cancellation = calls.deciding_on(repair.stage)
   var asking: Step? = none
 
   <div class="next-step stage-{repair.stage.name}">
     <hgroup role="status"><h2>{repair.stage.label}</h2><p>{guidance(repair)}</p></hgroup>
     <div class="row">
+      if repair.steps.has(:cancel) {
+        <button class="ghost" on.click={@asking = :cancel}>"Cancel the repair"</button>
+      }
       if repair.steps.has(:quote) {
         <a
           class="button"
@@ -78,6 +82,20 @@ pub view NextStep(repair: ShownRepair, is_looking_back: Bool) {
       on.close={@asking = none}
     >
       <p>"No work will be done, even what's covered. A technician may send you another quote."</p>
+    </NoteDialog>
+  }
+
+  if @asking == :cancel {
+    <NoteDialog
+      title="Cancel this repair?"
+      label="The reason (optional)"
+      accept="Yes, cancel it"
+      on.accept={await Server.repairs.cancel(repair.id, @cancellation.seen, value)}
+      on.close={@asking = none}
+    >
+      <p>
+        "It can't be reopened. If the fault is reported again, its cover will be judged on that later day."
+      </p>
     </NoteDialog>
   }
 
