@@ -4,7 +4,14 @@ import ./repair { Repair, Stamp }
 import ./state { State }
 
 // The numbers are those of a quote's versions.
-pub type Happening = reported | quoted(Int) | accepted(Int) | declined(Int) | completed | canceled
+pub type Happening =
+  | reported
+  | quoted(Int)
+  | accepted(Int)
+  | declined(Int)
+  | completed
+  | canceled
+  | wrote
 
 pub data Event { what: Happening, who: Text, at: Moment, note: Text }
 
@@ -27,5 +34,6 @@ fn stamps(repair: Repair) -> List<(Happening, Stamp)> {
 
   if repair.ending is some(:completed(stamp)) { found.push((:completed, stamp)) }
   if repair.ending is some(:canceled(stamp)) { found.push((:canceled, stamp)) }
-  found
+  for message in repair.messages { found.push((:wrote, message)) }
+  found.sorted_by(((_, stamp)) => stamp.at)
 }

@@ -27,6 +27,7 @@ pub data Repair {
   earlier: List<Version> = [],
   latest: Version? = none,
   ending: Ending? = none,
+  messages: List<Stamp> = [],
 }
 
 pub data RepairIndexes { appliance: store.Index<Text> }
@@ -120,4 +121,16 @@ pub fn Repair.complete(edit self, seen: Seen<Int>, stamp: Stamp) -> Quote {
 pub fn Repair.cancel(edit self, stamp: Stamp) {
   @check_open()
   @ending = :canceled(stamp)
+}
+
+// Each message saves the whole repair again, so there has to be a limit.
+const max_messages = 200
+
+pub fn Repair.add_message(edit self, message: Stamp) {
+  @check_open()
+  if @messages.size >= max_messages {
+    fail calls.invalid("This repair has no room for more messages.")
+  }
+
+  @messages.push(message)
 }

@@ -56,3 +56,10 @@ test "a canceled repair takes no more steps" {
   expect repair.offer(quote_on("2028-01-01"), stamp_by("tom")) fails _
   expect repair.cancel(stamp_by("tom")) fails _
 }
+
+test "a repair that's full of messages can still be accepted" {
+  var repair = quoted_repair()
+  for _ in 0..200 { repair.add_message(stamp_by("ann")) }
+  expect repair.add_message(stamp_by("ann")) fails e and e.message.contains("no room")
+  repair.accept(Seen.of(1), stamp_by("ann"))
+}

@@ -74,3 +74,9 @@ export mutation cancel(
   repair.cancel(Stamp(tx, reason))
   db.put_repair(id, repair)
 }
+
+export mutation send_message(user: User, edit db: State, edit tx: Tx, id: Text, text: Remark) {
+  var repair = access.repair(db, user, id)
+  repair.add_message(Stamp(tx, text))
+  db.put_repair(id, repair)
+}

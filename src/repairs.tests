@@ -81,3 +81,26 @@ test "an accepted repair is only canceled by staff who know that it's accepted" 
     expect cast.stage(id) is :canceled
   })
 }
+
+test "messages take their place in the history, until the repair ends" with test_tabs {
+  play(() => {
+    cast = Cast()
+    id = cast.report()
+    cast.tom.send(Server.repairs.send_message(id, "Is Tuesday good?"))
+    tab = cast.ann.open_tab("/repairs/{id}")
+    tab.type("Message", "After ten.")
+    tab.click("Send")
+    wait(1m)
+    cast.quote(id, ["Motor"])
+    cast.cleo.send(Server.repairs.cancel(id, Seen.of(Stage.quoted), ""))
+    wait(15s)
+    expect tab.texts(css(".history span"))[1..]
+      == ["tom wrote", "ann wrote", "tom sent quote 1", "cleo canceled the repair"]
+    expect tab.texts(css(".history p")) == ["Is Tuesday good?", "After ten."]
+
+    writing = Server.repairs.send_message(id, "Hello?")
+    expect not tab.is_visible("Send")
+    expect cast.ann.send(writing) fails e and e.message == "This repair has been canceled."
+    expect joined("bo").send(writing) fails e and e.kind is :not_found
+  })
+}

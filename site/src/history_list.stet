@@ -1,5 +1,6 @@
 // What has happened to a repair, and who did it.
 import locale
+import ../../src/repairs
 import ../../src/history { Event, Happening }
 
 fn describe(what: Happening) -> Text {
@@ -10,6 +11,7 @@ fn describe(what: Happening) -> Text {
     :declined(version) => "declined quote {version}"
     :completed => "completed the repair"
     :canceled => "canceled the repair"
+    :wrote => "wrote"
   }
 }
 
@@ -24,4 +26,24 @@ pub view HistoryList(events: [Event], time_zone: Str) {
       </li>
     }
   </ol>
+}
+
+pub view MessageForm(repair_id: Text) {
+  <form
+    class="message-form"
+    key={repair_id}
+    on.submit={
+      await Server.repairs.send_message(repair_id, form)
+      form.reset()
+    }
+  >
+    <div>
+      <label>
+        "Message"
+        <textarea name="text" aria-label="Message" rows="2" required></textarea>
+        <small>"The owner and the staff can all read this."</small>
+      </label>
+    </div>
+    <button>"Send"</button>
+  </form>
 }

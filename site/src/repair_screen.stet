@@ -5,7 +5,7 @@ import ./quote_versions { QuoteVersions }
 import ../../src/account
 import ../../src/repairs
 import ./appliance_card { KindIcon }
-import ./history_list { HistoryList }
+import ./history_list { HistoryList, MessageForm }
 import ./layout { Shell }
 
 view RepairScreen(id: Text) at "/repairs/{id}" in Shell {
@@ -45,6 +45,7 @@ view RepairScreen(id: Text) at "/repairs/{id}" in Shell {
     <aside class="card stack">
       <h2>"History"</h2>
       <HistoryList events={@repair.events} time_zone={@me.time_zone}/>
+      if @repair.stage.is_open { <MessageForm repair_id={id}/> }
     </aside>
   </div>
 }
