@@ -8,6 +8,7 @@
 
 /* What someone has written keeps its line breaks. */
 .typed { white-space: pre-wrap; overflow-wrap: anywhere }
+.excerpt { display: -webkit-box; -webkit-box-orient: vertical; -webkit-line-clamp: 2; overflow: hidden; overflow-wrap: anywhere }
 
 .with-aside, .halves { display: grid; grid-template-columns: minmax(0, 1fr); gap: 1rem; align-items: start }
 @media (width >= 62rem) {
@@ -21,6 +22,7 @@
 .stage-accepted, .stage-completed { --stage: light-dark(#1a8049, #6fd39a) }
 .stage-declined { --stage: light-dark(#b3372f, #f08a82) }
 .stage-canceled { --stage: var(--muted-foreground) }
+.badge.stage { color: color-mix(in oklab, var(--stage) 80%, var(--foreground)); background: color-mix(in oklab, var(--stage) 13%, var(--card)) }
 
 .next-step {
   display: flex; flex-wrap: wrap; align-items: center; justify-content: space-between; gap: 0.75rem 1.5rem;

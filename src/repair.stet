@@ -30,10 +30,14 @@ pub data Repair {
   messages: List<Stamp> = [],
 }
 
-pub data RepairIndexes { appliance: store.Index<Text> }
+pub data RepairIndexes { appliance: store.Index<Text>, open_since: store.Index<Date> }
 
 pub RepairIndexes is store.Indexes<Text, Private<Repair>> {
-  fn add_keys(edit self, _id: Text, stored: Private<Repair>) { @appliance.add(stored.owner) }
+  fn add_keys(edit self, _id: Text, stored: Private<Repair>) {
+    @appliance.add(stored.owner)
+    repair = stored.read_for_index(@open_since)
+    if repair.ending is none { @open_since.add(repair.report.day) }
+  }
 }
 
 pub fn Repair.versions(self) -> List<Version> {

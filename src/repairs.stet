@@ -1,6 +1,7 @@
 // Reporting a fault, and what people are shown of a repair.
 import calls { Seen }
 import server/backend { Tx, User }
+import ./summary { RepairSummary }
 import ../share/quote { Basis, Note, Quote }
 import ../share/stage { Stage }
 import ./access
@@ -36,6 +37,20 @@ export query one(user: User, db: State, id: Text) -> ShownRepair {
     events: history.of(db, repair),
     steps: access.steps(db, user, repair),
   }
+}
+
+export query of_appliance(user: User, db: State, id: Text) -> List<RepairSummary> {
+  _ = access.appliance(db, user, id)
+  newest_first(db, user, db.repair_ids(id))
+}
+
+export query mine_open(user: User, db: State) -> List<RepairSummary> {
+  ids = access.own_appliance_ids(db, user).flat_map(id => db.repair_ids(id))
+  newest_first(db, user, ids).filter(repair => repair.stage.is_open)
+}
+
+fn newest_first(db: State, user: User, ids: [Text]) -> List<RepairSummary> {
+  ids.sorted().reversed().map(id => RepairSummary(db, user, id))
 }
 
 // Returns the new repair's id.

@@ -1,6 +1,7 @@
 // The server's routes.
 import server/backend
 import server/http
+import ./desk
 import ./answers
 import ./workshop
 import ./repairs
@@ -33,6 +34,7 @@ pub fn add(edit router: backend.Router) {
   repairs.add_routes(edit router)
   workshop.add_routes(edit router)
   answers.add_routes(edit router)
+  desk.add_routes(edit router)
   backend.add_sign_out(edit router, database)
   router.background(() => account_mail.send_codes(database))
   router.background(() => account_mail.send_links(database))

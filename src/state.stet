@@ -69,6 +69,11 @@ pub fn State.put_appliance(edit self, id: Str, appliance: Appliance) {
   @appliances.put(id, Private("{appliance.sale.owner_email}", appliance))
 }
 
+// The oldest comes first.
+pub fn State.repair_ids(self, appliance_id: Str) -> List<Text> {
+  @repairs.all_with_key(it => it.appliance, appliance_id).keys()
+}
+
 pub fn State.add_repair(edit self, id: Str, report: Report) {
   @repairs.insert(id, Private(report.appliance_id, Repair { report }))
 }

@@ -1,5 +1,7 @@
 // One appliance, and what's still covered in it.
 import locale
+import ../../src/repairs
+import ./repair_list { RepairList }
 import ./report_dialog { ReportDialog }
 import ../../src/appliances
 import ./appliance_card { KindIcon }
@@ -8,6 +10,7 @@ import ./layout { Shell }
 
 view ApplianceScreen(id: Text) at "/appliances/{id}" in Shell {
   live appliance = await Server.appliances.one(id)
+  live history = await Server.repairs.of_appliance(id)
   live sale = @appliance.sale
   var is_reporting = false
 
@@ -31,5 +34,13 @@ view ApplianceScreen(id: Text) at "/appliances/{id}" in Shell {
   <div class="card stack">
     <h2>"What's still covered"</h2>
     <CoverChart sale={@sale} fittings={@appliance.fittings} today={@appliance.today}/>
+  </div>
+  <div class="card stack">
+    <h2>"Repairs"</h2>
+    if @history.is_empty() {
+      <p class="muted">"No fault has been reported."</p>
+    } else {
+      <RepairList repairs={@history}/>
+    }
   </div>
 }

@@ -1,0 +1,56 @@
+import calls { Seen }
+import test_tabs { css }
+import server/scenarios { wait }
+import ../share/sale { Sale, washer_for }
+import ../share/stage { Stage }
+import ./account { joined }
+import ./cast { Cast }
+import ./main { play }
+import ./repairs
+import ./sales
+
+with scenarios
+
+// Ann has one repair completed, one canceled and three open. Bo's newer machine has one accepted.
+fn busy_desk() -> Cast {
+  cast = Cast()
+  _ = (cast.completed(["Motor"]), cast.report())
+  cast.ann.send(Server.repairs.cancel(cast.quoted(["Motor"]), Seen.of(Stage.quoted), ""))
+  wait(48h)
+  _ = (cast.report(), cast.quoted(["Drain pump"]))
+
+  bo = joined("bo")
+  machine = cast.cleo.send(Server.sales.record(Sale {
+    ..washer_for("bo", "2027-01-05"),
+    model: "Halden 7",
+  }))
+
+  _ = Cast { ..cast, ann: bo, washer: machine }.accepted(["Door seal"])
+  cast
+}
+
+test "the board has each open repair under its stage, oldest first" with test_tabs {
+  play(() => {
+    tab = busy_desk().tom.open_tab("/")
+    expect tab.texts(css(".count")) == ["2", "1", "1", "0"]
+    expect tab.texts(css(".stage-reported .age")) == ["2 days ago", "Today"]
+    expect tab.texts(css(".stage-quoted strong")) == ["$120.00 to pay"]
+    expect tab.texts(css(".stage-accepted strong")) == ["Nothing to pay"]
+    tab.click("Halden 7")
+    expect tab.is_visible("Complete the repair")
+  })
+}
+
+test "an owner's first screen has their open repairs, and an appliance has all of its own"
+    with test_tabs {
+  play(() => {
+    cast = busy_desk()
+    tab = cast.ann.open_tab("/")
+    expect tab.texts(css(".stage"))
+      == ["Waiting for an answer", "Waiting for a quote", "Waiting for a quote"]
+    tab.click("Norda W8")
+    expect tab.texts(css(".stage"))[2..] == ["Canceled", "Waiting for a quote", "Completed"]
+    expect tab.texts(css(".repairs .number")) == ["$120.00", "$120.00"]
+    expect cast.ann.send(Server.desk.board()) fails e and e.kind is :forbidden
+  })
+}
