@@ -51,6 +51,8 @@
 .ledger { display: grid; grid-template-columns: 1fr; gap: 0.5rem }
 .ledger > div { display: flex; flex-wrap: wrap; justify-content: space-between; gap: 0 1rem }
 .ledger dd { margin: 0; font-variant-numeric: tabular-nums }
+.two-lines { display: grid }
+.two-lines small { color: var(--muted-foreground); font-weight: 400 }
 
 /* Forms */
 .sheet { max-width: 44rem }

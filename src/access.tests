@@ -40,8 +40,8 @@ test "an owner can't tell what another's email address is" with scenarios {
 }
 
 const only_for_staff: List<Text> = [
-  "/_calls/people/*", "/_calls/sales/*", "/_calls/setup/*", "/_calls/parts/*", "/_calls/desk/*",
-  "/_calls/workshop/*",
+  "/_calls/people/*", "/_calls/sales/*", "/_calls/setup/*", "/_calls/parts/*", "/_calls/search/*",
+  "/_calls/desk/*", "/_calls/workshop/*",
 ]
 
 // This is called for each of two owners, on one server.

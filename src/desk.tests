@@ -12,7 +12,7 @@ import ./sales
 with scenarios
 
 // Ann has one repair completed, one canceled and three open. Bo's newer machine has one accepted.
-fn busy_desk() -> Cast {
+pub fn busy_desk() -> Cast {
   cast = Cast()
   _ = (cast.completed(["Motor"]), cast.report())
   cast.ann.send(Server.repairs.cancel(cast.quoted(["Motor"]), Seen.of(Stage.quoted), ""))

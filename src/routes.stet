@@ -1,6 +1,7 @@
 // The server's routes.
 import server/backend
 import server/http
+import ./search
 import ./desk
 import ./answers
 import ./workshop
@@ -35,6 +36,7 @@ pub fn add(edit router: backend.Router) {
   workshop.add_routes(edit router)
   answers.add_routes(edit router)
   desk.add_routes(edit router)
+  search.add_routes(edit router)
   backend.add_sign_out(edit router, database)
   router.background(() => account_mail.send_codes(database))
   router.background(() => account_mail.send_links(database))

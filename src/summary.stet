@@ -1,4 +1,5 @@
 // A repair in brief, for lists.
+import fields
 import time { Date }
 import server/backend { User }
 import ../share/money { Currency, Money }
@@ -19,6 +20,8 @@ pub data RepairSummary {
   to_pay: Money?,
   currency: Currency,
 }
+
+pub RepairSummary is fields.Fields
 
 pub fn RepairSummary.new(db: State, user: User, id: Str) -> RepairSummary {
   repair = access.repair(db, user, id)

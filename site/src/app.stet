@@ -2,6 +2,8 @@
 // import that file here.
 import calls { CallError }
 import site
+import ./all_appliances_screen
+import ./all_repairs_screen
 import ./quote_editor
 import ./repair_screen
 import ./parts_screen

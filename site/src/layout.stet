@@ -33,6 +33,10 @@ pub view Shell(children: view()) in Layout {
       <a class="brand" href="/"><Icon name={icons.shield_check}/>{@me.dealer_name}</a>
       <nav>
         <NavLink section="" icon={icons.house} label="Home"/>
+        if @me.duties.has(:serve) {
+          <NavLink section="repairs" icon={icons.wrench} label="Repairs"/>
+          <NavLink section="appliances" icon={icons.washing_machine} label="Appliances"/>
+        }
         if @me.duties.has(:repair) {
           <NavLink section="parts" icon={icons.package} label="Parts"/>
         }

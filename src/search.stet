@@ -1,0 +1,91 @@
+// The staff's tables of every appliance and every repair, which are sent a page at a time.
+import fields
+import text_search
+import time { Date }
+import extra/data_table { Query, ServerPage }
+import extra/text_order
+import server/backend { Now, User }
+import ../share/cover
+import ./access
+import ./state { State }
+import ./summary { RepairSummary }
+
+// `parts_until` and `labor_until` are none unless that warranty is still running.
+pub data ApplianceRow {
+  id: Text,
+  model: Text,
+  serial: Text,
+  owner: Text,
+  email: Text,
+  sold_on: Date,
+  parts_until: Date?,
+  labor_until: Date?,
+  covered_replacements: Int,
+}
+
+pub ApplianceRow is fields.Fields
+
+fn appliance_row(db: State, user: User, id: Str, today: Date) -> ApplianceRow {
+  appliance = access.appliance(db, user, id)
+  sale = appliance.sale
+  replaced = Set.of(appliance.fittings.map(fitting => fitting.part_id))
+  ApplianceRow {
+    id,
+    model: sale.model,
+    serial: sale.serial,
+    owner: sale.owner_name,
+    email: "{sale.owner_email}",
+    sold_on: sale.sold_on,
+    parts_until: running_until(cover.for_all_parts(sale), today),
+    labor_until: running_until(cover.for_labor(sale), today),
+    covered_replacements: replaced.count(
+      part_id => cover.covers(cover.for_part(sale, appliance.fittings, part_id), today)
+    ),
+  }
+}
+
+fn running_until(warranty: cover.Warranty?, today: Date) -> Date? {
+  if cover.covers(warranty, today) { warranty?.last_day } else { none }
+}
+
+export query appliances(user: User, db: State, now: Now, query: Query) -> ServerPage<ApplianceRow> {
+  access.permit(user, :serve)
+  (today, words) = (db.dealer.day_at(now), query.search_words())
+  var rows = db.appliances.all().keys().map(id => appliance_row(db, user, id, today))
+  rows.retain(row => has_words("{row.model} {row.serial} {row.owner} {row.email}", words))
+
+  order = query.order("-sold_on")
+  match order.field {
+    "model" => text_order.sort_by(edit rows, row => row.model)
+    "owner" => text_order.sort_by(edit rows, row => row.owner)
+    else => rows.sort_by(row => row.sold_on)
+  }
+
+  if order.is_descending { rows.reverse() }
+  query.page_of(rows)
+}
+
+export query repairs(user: User, db: State, query: Query) -> ServerPage<RepairSummary> {
+  access.permit(user, :serve)
+  (stages, words) = (query.filter_values("stage"), query.search_words())
+  var rows = db.repairs.all().keys().map(id => RepairSummary(db, user, id))
+  rows.retain(row => stages.is_empty() or stages.has(row.stage.name))
+  rows.retain(row => has_words("{row.model} {row.serial} {row.owner} {row.fault}", words))
+
+  order = query.order("-reported_on")
+  match order.field {
+    "model" => text_order.sort_by(edit rows, row => row.model)
+    "owner" => text_order.sort_by(edit rows, row => row.owner)
+    "stage" => rows.sort_by(row => Int(row.stage))
+    "covered" => rows.sort_by(row => row.covered else 0)
+    "to_pay" => rows.sort_by(row => row.to_pay else 0)
+    else => rows.sort_by(row => row.reported_on)
+  }
+
+  if order.is_descending { rows.reverse() }
+  query.page_of(rows)
+}
+
+fn has_words(text: Str, words: [Text]) -> Bool {
+  words.all(word => text_search.contains(text, word))
+}
