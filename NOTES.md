@@ -47,3 +47,7 @@ An owner learns nothing about anyone else's appliances, and a visitor sees nothi
 - Sending an identical quote again keeps the owner's answer. A change to the findings alone is still a change.
 - A quote keeps the currency that it was sent in.
 - An owner who has declined can still accept, until the repair is canceled or the quote is revised. An acceptance can't be taken back, except by asking the staff to cancel.
+- A clerk can correct a sale at any time, and the owner sees who changed what. An open quote whose lines or owner change becomes a new version. Completed repairs aren't judged again.
+- A correction can't date a sale after one of its faults, or change its kind once parts are quoted. Canceled repairs don't count there.
+- Correcting the address moves the appliance with all its history. Nobody can move one to their own address.
+- A repair takes up to 200 messages while it's open. The owner and all the staff can read them.

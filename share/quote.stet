@@ -112,6 +112,13 @@ pub fn Basis.quote(self, work: Work, currency: Currency) -> Quote {
   Quote { findings: work.findings, lines: items.map(item => @judge(item)), currency }
 }
 
+pub fn Basis.judge_again(self, quote: Quote) -> Quote {
+  claim every line in result.lines { line == @judge(line.item) }
+  claim result.items() == quote.items()
+
+  Quote { ..quote, lines: quote.lines.map(line => @judge(line.item)) }
+}
+
 pub proof fn nobody_pays_for_a_covered_line(quote: Quote) {
   claim quote.to_pay()
     == quote.lines.sum(line => if line.is_covered { Money.units(0) } else { line.item.price() })

@@ -40,6 +40,13 @@ pub fn appliance(db: State, user: User, id: Str) -> Appliance {
   fail calls.not_found("We can't find that appliance.")
 }
 
+// Whoever an appliance is moved to can answer its quotes.
+pub fn permit_move(db: State, user: User, new_address: Str) {
+  if db.address_of(user.id) == new_address {
+    fail calls.forbidden("You can't move an appliance to your own address. Ask a colleague to.")
+  }
+}
+
 pub fn own_appliance_ids(db: State, user: User) -> List<Text> {
   address = db.address_of(user.id) else return []
   db.appliances.all_with_key(it => it.owner, address).keys()

@@ -40,8 +40,8 @@ test "an owner can't tell what another's email address is" with scenarios {
 }
 
 const only_for_staff: List<Text> = [
-  "/_calls/people/*", "/_calls/sales/*", "/_calls/setup/*", "/_calls/parts/*", "/_calls/search/*",
-  "/_calls/desk/*", "/_calls/workshop/*",
+  "/_calls/people/*", "/_calls/sales/*", "/_calls/setup/*", "/_calls/parts/*",
+  "/_calls/corrections/*", "/_calls/search/*", "/_calls/desk/*", "/_calls/workshop/*",
 ]
 
 // This is called for each of two owners, on one server.
@@ -61,7 +61,7 @@ fn set_up_users(name: Str) -> Customer {
     refused: [
       (signed_out, "/_calls/account/me"),
       (clerk, "/_calls/people/* /_calls/workshop/* /_calls/parts/* /_calls/setup/*"),
-      (technician, "/_calls/people/* /_calls/setup/* /_calls/sales/*"),
+      (technician, "/_calls/people/* /_calls/setup/* /_calls/sales/* /_calls/corrections/*"),
     ],
     leavers: [(leaver, manager.new_call(Server.people.set_disabled(leaver_id, true)))],
   }

@@ -2,13 +2,15 @@
 import server/private_rows { Private }
 import server/store
 import ../share/quote { Basis }
-import ./repair { Report }
+import ./repair { Report, Stamp }
 import ./spelling
 import ../share/cover { Fitting }
 import ../share/sale { Sale }
 
-// `fittings` are in the order that they were fitted.
-pub data Appliance { sale: Sale, fittings: List<Fitting> = [] }
+pub data Correction { was: Sale, made: Stamp }
+
+// Both lists begin with the oldest.
+pub data Appliance { sale: Sale, fittings: List<Fitting> = [], corrections: List<Correction> = [] }
 
 // A part that was fitted after a fault was reported has no bearing on that fault's cover.
 pub fn Appliance.basis_for(self, report: Report) -> Basis {

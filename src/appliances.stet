@@ -1,16 +1,29 @@
 // What people are shown of appliances.
 import time { Date }
 import server/backend { Now, User }
+import ./history { SaleChange }
 import ../share/cover { Fitting }
 import ../share/sale { Sale }
 import ./access
 import ./state { State }
 
-pub data ShownAppliance { key id: Text, sale: Sale, fittings: List<Fitting>, today: Date }
+pub data ShownAppliance {
+  key id: Text,
+  sale: Sale,
+  fittings: List<Fitting>,
+  corrections: List<SaleChange>,
+  today: Date,
+}
 
 fn shown(db: State, user: User, id: Str, now: Moment) -> ShownAppliance {
   saved = access.appliance(db, user, id)
-  ShownAppliance { id, sale: saved.sale, fittings: saved.fittings, today: db.dealer.day_at(now) }
+  ShownAppliance {
+    id,
+    sale: saved.sale,
+    fittings: saved.fittings,
+    corrections: history.of_sale(db, saved),
+    today: db.dealer.day_at(now),
+  }
 }
 
 export query one(user: User, db: State, now: Now, id: Text) -> ShownAppliance {

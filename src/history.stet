@@ -1,4 +1,6 @@
-// A repair's story, in the order that it happened.
+// What has been done to a repair or to a sale, in the order that it happened.
+import ../share/sale { Sale }
+import ./appliance { Appliance }
 import ./account
 import ./repair { Repair, Stamp }
 import ./state { State }
@@ -15,7 +17,7 @@ pub type Happening =
 
 pub data Event { what: Happening, who: Text, at: Moment, note: Text }
 
-pub fn of(db: State, repair: Repair) -> List<Event> {
+pub fn of_repair(db: State, repair: Repair) -> List<Event> {
   stamps(repair).map(((what, stamp)) => Event {
     what,
     who: account.name_of(db, stamp.user_id),
@@ -36,4 +38,44 @@ fn stamps(repair: Repair) -> List<(Happening, Stamp)> {
   if repair.ending is some(:canceled(stamp)) { found.push((:canceled, stamp)) }
   for message in repair.messages { found.push((:wrote, message)) }
   found.sorted_by(((_, stamp)) => stamp.at)
+}
+
+pub data SaleChange { who: Text, at: Moment, changes: List<Text> }
+
+pub fn of_sale(db: State, appliance: Appliance) -> List<SaleChange> {
+  var found = List<SaleChange>()
+  for i, correction in appliance.corrections {
+    next = appliance.corrections.get(i + 1)?.was else appliance.sale
+    who = account.name_of(db, correction.made.user_id)
+    found.push(SaleChange {
+      who,
+      at: correction.made.at,
+      changes: differences(correction.was, next),
+    })
+  }
+
+  found
+}
+
+// An earlier owner's name and address are left out, since they may be someone else's.
+fn differences(was: Sale, now: Sale) -> List<Text> {
+  var found = List<Text>()
+  if was.owner_name != now.owner_name { found.push("the owner's name") }
+  if was.owner_email != now.owner_email { found.push("the owner's email") }
+  if was.kind != now.kind { found.push("the kind of appliance") }
+  if was.model != now.model { found.push("the model from {was.model} to {now.model}") }
+  if was.serial != now.serial {
+    found.push("the serial number from {was.serial} to {now.serial}")
+  }
+
+  if was.sold_on != now.sold_on { found.push("the date from {was.sold_on} to {now.sold_on}") }
+  if was.parts_months != now.parts_months {
+    found.push("the parts warranty from {was.parts_months} to {now.parts_months} months")
+  }
+
+  if was.labor_months != now.labor_months {
+    found.push("the labor warranty from {was.labor_months} to {now.labor_months} months")
+  }
+
+  found
 }

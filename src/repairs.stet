@@ -34,7 +34,7 @@ export query one(user: User, db: State, id: Text) -> ShownRepair {
     basis: access.appliance(db, user, report.appliance_id).basis_for(report),
     stage: repair.stage(),
     quotes: repair.versions().map(version => version.quote),
-    events: history.of(db, repair),
+    events: history.of_repair(db, repair),
     steps: access.steps(db, user, repair),
   }
 }

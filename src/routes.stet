@@ -1,6 +1,7 @@
 // The server's routes.
 import server/backend
 import server/http
+import ./corrections
 import ./search
 import ./desk
 import ./answers
@@ -37,6 +38,7 @@ pub fn add(edit router: backend.Router) {
   answers.add_routes(edit router)
   desk.add_routes(edit router)
   search.add_routes(edit router)
+  corrections.add_routes(edit router)
   backend.add_sign_out(edit router, database)
   router.background(() => account_mail.send_codes(database))
   router.background(() => account_mail.send_links(database))

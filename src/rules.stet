@@ -92,6 +92,16 @@ pub fn quotes_follow_the_cover(before: State, after: State) -> Bool {
   )
 }
 
+pub fn open_quotes_follow_the_sale(before: State, after: State) -> Bool {
+  after.appliances.all_changes(before.appliances, (id, was, now) => {
+    after.repairs.all_with_key(it => it.appliance, id).values().all(stored => {
+      repair = opened(stored)
+      has_anothers_answer = was?.owner != now?.owner and repair.stage() is :accepted | :declined
+      repair.ending is not none or (is_judged_rightly(after, repair) and not has_anothers_answer)
+    })
+  })
+}
+
 fn is_judged_rightly(state: State, repair: Repair) -> Bool {
   latest = repair.latest else return true
   appliance = appliance_in(state, repair.report.appliance_id) else return false

@@ -1,6 +1,6 @@
 // These break each rule about repairs on purpose, as state.tests does for the other tables.
 import ../share/quote { basis_on, quote_on }
-import ../share/sale { day }
+import ../share/sale { day, washer_for }
 import ./repair { Repair, Report, Version, quoted_repair, reported_repair, stamp_by }
 import ./state { broken_rule, state_with_people }
 
@@ -109,4 +109,12 @@ test "a fitted part's warranty is never changed or removed" {
 test "a repair that has ended never changes" {
   canceled = Repair { ..quoted_repair(), ending: :canceled(stamp_by("ann")) }
   expect rule_against("meg", canceled, quoted_repair()) == "a repair that has ended never changes"
+}
+
+test "open quotes follow a corrected sale" {
+  before = state_with(accepted_repair())
+  var washer = appliance_in(before, "washer") else never
+  washer.sale = each(washer_for("ann", "2027-01-01"), washer_for("bo"))
+  expect broken_rule(before, "cleo", db => db.put_appliance("washer", washer))
+    == "open quotes follow a corrected sale"
 }

@@ -28,7 +28,7 @@ export mutation record(user: User, edit db: State, edit tx: Tx, sale: Sale) -> T
   id
 }
 
-fn check_sale(db: State, id: Str, sale: Sale, today: time.Date) {
+pub fn check_sale(db: State, id: Str, sale: Sale, today: time.Date) {
   if sale.sold_on > today {
     fail calls.invalid("A sale can't be dated in the future.", field: "sold_on")
   }

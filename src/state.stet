@@ -163,6 +163,11 @@ pub State is saved_state.Stored {
     )
     proved require kept_cover
 
+    tx.guard_rule(
+      "open quotes follow a corrected sale",
+      rules.open_quotes_follow_the_sale(before, after),
+    )
+
     kept_versions =
       tx.keeps_rule("a changed quote is a new version", rules.versions_are_kept(before, after))
     proved require kept_versions

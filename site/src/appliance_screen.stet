@@ -1,5 +1,7 @@
 // One appliance, and what's still covered in it.
 import locale
+import ../../src/account
+import ../../src/history { SaleChange }
 import ../../src/repairs
 import ./repair_list { RepairList }
 import ./report_dialog { ReportDialog }
@@ -9,8 +11,9 @@ import ./cover_chart { CoverChart }
 import ./layout { Shell }
 
 view ApplianceScreen(id: Text) at "/appliances/{id}" in Shell {
+  live me = await Server.account.me()
   live appliance = await Server.appliances.one(id)
-  live history = await Server.repairs.of_appliance(id)
+  live reported = await Server.repairs.of_appliance(id)
   live sale = @appliance.sale
   var is_reporting = false
 
@@ -20,6 +23,9 @@ view ApplianceScreen(id: Text) at "/appliances/{id}" in Shell {
       <KindIcon kind={@sale.kind}/>
       <hgroup><h1>{@sale.model}</h1><p>{@sale.kind.label}</p></hgroup>
     </div>
+    if @me.duties.has(:sell) {
+      <a class="button" href="/appliances/{id}/correct">"Correct the sale"</a>
+    }
     <button class="primary" on.click={@is_reporting = true}>"Report a fault"</button>
   </header>
   if @is_reporting {
@@ -37,10 +43,29 @@ view ApplianceScreen(id: Text) at "/appliances/{id}" in Shell {
   </div>
   <div class="card stack">
     <h2>"Repairs"</h2>
-    if @history.is_empty() {
+    if @reported.is_empty() {
       <p class="muted">"No fault has been reported."</p>
     } else {
-      <RepairList repairs={@history}/>
+      <RepairList repairs={@reported}/>
     }
+  </div>
+  if not @appliance.corrections.is_empty() {
+    <Corrections corrections={@appliance.corrections} time_zone={@me.time_zone}/>
+  }
+}
+
+view Corrections(corrections: [SaleChange], time_zone: Str) {
+  <div class="card stack">
+    <h2>"Corrections to the sale"</h2>
+    <ul class="list corrections">
+      for i, correction in corrections key i {
+        <li>
+          <div>
+            <span>"{correction.who} changed {locale.list(correction.changes)}."</span>
+            <small>{locale.date_time(correction.at, zone: time_zone)}</small>
+          </div>
+        </li>
+      }
+    </ul>
   </div>
 }

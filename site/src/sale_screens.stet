@@ -1,7 +1,9 @@
-// The form in which a clerk records a sale.
+// The forms in which a clerk records a sale, and corrects one.
 import editing { Draft }
 import router
 import widgets/toasts
+import ../../src/appliances
+import ../../src/corrections
 import ../../share/sale { Kind, Sale }
 import ../../src/sales
 import ./form_fields { Field, KindField }
@@ -31,6 +33,32 @@ view NewSaleScreen() at "/appliances/new" in Shell {
     <footer>
       <button class="primary">"Record the sale"</button>
       <button type="button" on.click={router.push("/")}>"Cancel"</button>
+    </footer>
+  </form>
+}
+
+view CorrectSaleScreen(id: Text) at "/appliances/{id}/correct" in Shell {
+  live appliance = await Server.appliances.one(id)
+  var draft = Draft.of(@appliance.sale)
+
+  <title>"Correct a sale"</title>
+  <h1>"Correct a sale"</h1>
+  <form
+    class="card sheet"
+    edits={edit @draft}
+    key={id}
+    on.submit={
+      await Server.corrections.correct_sale(id, form)
+      router.push("/appliances/{id}")
+    }
+  >
+    <SaleFields sale={edit @draft}/>
+    <p class="alert">
+      "The owner will see what you've changed. If it alters an open quote, they'll have to accept that again. Completed repairs stay as they were."
+    </p>
+    <footer>
+      <button class="primary">"Save the correction"</button>
+      <button type="button" on.click={router.push("/appliances/{id}")}>"Cancel"</button>
     </footer>
   </form>
 }

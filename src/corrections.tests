@@ -1,0 +1,79 @@
+import calls { Seen }
+import test_tabs { css }
+import server/scenarios
+import ../share/sale { day, washer_for }
+import ./account { joined }
+import ./answers
+import ./appliances
+import ./cast { Cast }
+import ./main { play }
+import ./repairs
+
+with scenarios
+
+fn correct(cast: Cast, to: Sale) {
+  _ = cast.cleo.send(Server.corrections.correct_sale(cast.washer, Edit.of(washer_for("ann"), to)))
+}
+
+test "a corrected warranty reopens an accepted quote, and leaves a completed one alone"
+    with test_tabs {
+  play(() => {
+    cast = Cast()
+    (done, open) = (cast.completed(["Motor"]), cast.accepted(["Drain pump"]))
+    tab = cast.cleo.open_tab("/appliances/{cast.washer}")
+    tab.click("Correct the sale")
+    tab.type("Months for labor", "24")
+    tab.click("Save the correction")
+    expect tab.texts(css(".corrections span"))
+      == ["cleo changed the labor warranty from 12 to 24 months."]
+    expect cast.stage(open) is :quoted and cast.to_pay(open) == 0
+    expect cast.stage(done) is :completed and cast.to_pay(done) == 120
+  })
+}
+
+test "a correction that changes no line keeps the acceptance" {
+  play(() => {
+    cast = Cast()
+    id = cast.accepted(["Drain pump"])
+    correct(cast, Sale { ..washer_for("ann"), serial: "W-2" })
+    expect cast.stage(id) is :accepted
+  })
+}
+
+test "a corrected address moves the appliance and its repairs, but not the acceptance" {
+  play(() => {
+    (cast, bo) = (Cast(), joined("bo"))
+    id = cast.accepted(["Drain pump"])
+    correct(cast, washer_for("bo"))
+    expect cast.ann.send(Server.appliances.mine()).is_empty()
+    expect cast.ann.send(Server.repairs.one(id)) fails e and e.kind is :not_found
+    expect not bo.post_call(Server.appliances.one(cast.washer)).contains("ann@example.com")
+    expect cast.stage(id) is :quoted
+    bo.send(Server.answers.accept(id, Seen.of(2)))
+  })
+}
+
+test "a correction can't contradict a repair, or give the appliance to its clerk" {
+  play(() => {
+    cast = Cast()
+    _ = cast.quoted(["Drain pump"])
+    scenarios.wait(24h)
+    expect correct(cast, Sale { ..washer_for("ann"), kind: :oven }) fails e
+      and e.message.contains("kind can't change")
+    expect correct(cast, washer_for("ann", "2027-03-02")) fails e
+      and e.message.contains("reported before")
+    expect correct(cast, washer_for("ann", "2027-03-03")) fails e and e.message.contains("future")
+    expect correct(cast, washer_for("cleo")) fails e and e.kind is :forbidden
+  })
+}
+
+test "an owner or a technician can't lengthen a warranty" {
+  play(() => {
+    cast = Cast()
+    longer = Edit.of(washer_for("ann"), Sale { ..washer_for("ann"), labor_months: 120 })
+    for user in [copy cast.ann, copy cast.tom] {
+      expect user.send(Server.corrections.correct_sale(cast.washer, longer)) fails e
+        and e.kind is :forbidden
+    }
+  })
+}
