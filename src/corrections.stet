@@ -2,6 +2,7 @@
 // quotes are judged again.
 import calls { Edit }
 import server/backend { Tx, User }
+import ./notices
 import ../share/sale { Sale }
 import ./access
 import ./appliance { Appliance, Correction }
@@ -31,6 +32,7 @@ export mutation correct_sale(
   appliance.corrections.push(Correction { was: appliance.sale, made: Stamp(tx) })
   appliance.sale = corrected
   db.put_appliance(id, appliance)
+  if has_new_owner { notices.tell_owner(db, edit tx, :sale, id) }
   reissue_quotes(user, edit db, edit tx, id, has_new_owner)
   corrected
 }
@@ -58,5 +60,6 @@ fn reissue_quotes(user: User, edit db: State, edit tx: Tx, appliance_id: Str, ha
 
     repair.offer(judged, Stamp(tx, "The sale's record was corrected."))
     db.put_repair(id, repair)
+    notices.tell_owner(db, edit tx, :quote, id)
   }
 }

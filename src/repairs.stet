@@ -1,6 +1,7 @@
 // Reporting a fault, and what people are shown of a repair.
 import calls { Seen }
 import server/backend { Tx, User }
+import ./notices
 import ./summary { RepairSummary }
 import ../share/quote { Basis, Note, Quote }
 import ../share/stage { Stage }
@@ -88,10 +89,12 @@ export mutation cancel(
   stage.check_unchanged(repair.stage(), message: "This repair has moved on since you saw it.")
   repair.cancel(Stamp(tx, reason))
   db.put_repair(id, repair)
+  notices.tell_owner(db, edit tx, :cancellation, id)
 }
 
 export mutation send_message(user: User, edit db: State, edit tx: Tx, id: Text, text: Remark) {
   var repair = access.repair(db, user, id)
   repair.add_message(Stamp(tx, text))
   db.put_repair(id, repair)
+  notices.tell_owner(db, edit tx, :message, id)
 }

@@ -1,6 +1,7 @@
 // The server's routes.
 import server/backend
 import server/http
+import ./notices
 import ./corrections
 import ./search
 import ./desk
@@ -42,6 +43,7 @@ pub fn add(edit router: backend.Router) {
   backend.add_sign_out(edit router, database)
   router.background(() => account_mail.send_codes(database))
   router.background(() => account_mail.send_links(database))
+  router.background(() => notices.send_all())
 }
 
 // Says who sent each request.

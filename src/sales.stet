@@ -2,6 +2,7 @@
 import calls
 import time
 import server/backend { Now, Tx, User }
+import ./notices
 import ../share/sale { Months, Sale }
 import ./access
 import ./appliance { Appliance, plate }
@@ -25,6 +26,7 @@ export mutation record(user: User, edit db: State, edit tx: Tx, sale: Sale) -> T
   id = tx.new_id()
   check_sale(db, id, sale, db.dealer.day_at(tx.now))
   db.add_appliance(id, sale)
+  notices.tell_owner(db, edit tx, :sale, id)
   id
 }
 

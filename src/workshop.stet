@@ -1,6 +1,7 @@
 // What a technician does to a repair.
 import calls { Edit, Seen }
 import server/backend { Tx, User }
+import ./notices
 import ../share/money { Currency, Price }
 import ../share/quote { Basis, Note, Replacement, Work }
 import ../share/sale { Kind }
@@ -42,6 +43,7 @@ export mutation send_quote(
   if repair.latest?.quote != new_quote {
     repair.offer(new_quote, Stamp(tx))
     db.put_repair(id, repair)
+    notices.tell_owner(db, edit tx, :quote, id)
   }
 
   new_work
@@ -63,6 +65,7 @@ export mutation complete(
   appliance.fittings.append(done.fittings(db.dealer.day_at(tx.now)))
   db.put_appliance(repair.report.appliance_id, appliance)
   db.put_repair(id, repair)
+  notices.tell_owner(db, edit tx, :completion, id)
 }
 
 const max_lines = 50
