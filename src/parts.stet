@@ -1,5 +1,5 @@
 // The parts list, which technicians keep.
-import calls { Edit }
+import calls { Edit, Seen }
 import server/backend { Tx, User }
 import ../share/part { Part }
 import ./access
@@ -32,6 +32,22 @@ export mutation change(user: User, edit db: State, id: Text, part: Edit<Part>) -
   changed = Part { ..part.over(saved), kind: saved.kind }
   save(edit db, id, changed)
   changed
+}
+
+// A part that was removed and listed again would lose its cover, so one that's in use has to stay.
+// allow(mass-assignment): what was seen is only compared.
+export mutation remove(user: User, edit db: State, seen: Seen<ListedPart>) {
+  access.permit(user, :repair)
+  id = seen.value.id
+  saved = db.parts.get(id) else return
+  seen.check_unchanged(ListedPart { id, part: saved })
+  for repair_id in db.repairs.all().keys() {
+    if access.repair(db, user, repair_id).work().parts.any(part => part.part_id == id) {
+      fail calls.invalid("This part is on a quote, so it has to stay in the list.")
+    }
+  }
+
+  db.parts.remove(id)
 }
 
 // Adds those that aren't listed yet.

@@ -1,5 +1,6 @@
 import test_tabs { css }
 import server/scenarios
+import ./cast { Cast }
 import ./main { play }
 import ./people { invited }
 
@@ -44,8 +45,23 @@ test "an owner or a clerk can't keep the parts list" {
       .send(Server.parts.add(Part { kind: :washer, name: "Pump", price: 1 }))
     (user, _) = invited("ann", each(:owner, :clerk))
     expect user.send(Server.parts.add(pump.part)) fails e and e.kind is :forbidden
+    expect user.send(Server.parts.remove(Seen.of(pump))) fails e and e.kind is :forbidden
     expect user.send(Server.parts.add_common()) fails e and e.kind is :forbidden
     expect user.send(Server.parts.change(pump.id, Edit.of(pump.part, pump.part))) fails e
       and e.kind is :forbidden
+  })
+}
+
+test "a part can be removed, unless it's on a quote" with test_tabs {
+  play(() => {
+    cast = Cast()
+    _ = cast.completed(["Motor"])
+    tab = cast.tom.open_tab("/parts")
+    tab.click("Edit Magnetron (Microwave)")
+    tab.click("Remove")
+    expect not tab.is_visible("Magnetron")
+    tab.click("Edit Motor (Washing machine)")
+    tab.click("Remove")
+    expect tab.is_visible("This part is on a quote, so it has to stay in the list.")
   })
 }

@@ -1,4 +1,5 @@
 // The forms that add a part to the list, and change one.
+import calls
 import editing { Draft }
 import widgets/dialog
 import ../../share/part { Part }
@@ -25,6 +26,7 @@ pub view NewPartDialog(kind: Kind? = none, on.add: ListedPart, on.close) {
 
 pub view EditPartDialog(listed: ListedPart, on.close) {
   var draft = Draft.of(listed.part)
+  live decision = calls.deciding_on(listed)
 
   <dialog.Dialog aria-label="Edit a part" on.close={on.close()}>
     <form
@@ -42,6 +44,13 @@ pub view EditPartDialog(listed: ListedPart, on.close) {
       </p>
       <footer>
         <button class="primary">"Save"</button>
+        <button
+          type="button"
+          class="ghost danger"
+          on.click={await Server.parts.remove(@decision.seen)}
+        >
+          "Remove"
+        </button>
         <button type="button" on.click={on.close()}>"Cancel"</button>
       </footer>
     </form>
