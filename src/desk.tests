@@ -54,3 +54,16 @@ test "an owner's first screen has their open repairs, and an appliance has all o
     expect cast.ann.send(Server.desk.board()) fails e and e.kind is :forbidden
   })
 }
+
+test "the board flags an owner's message until the staff reply" with test_tabs {
+  play(() => {
+    cast = Cast()
+    (id, tab) = (cast.report(), cast.tom.open_tab("/"))
+    cast.ann.send(Server.repairs.send_message(id, "Any news?"))
+    wait(15s)
+    expect tab.is_visible("Message to answer")
+    cast.cleo.send(Server.repairs.send_message(id, "Tomorrow."))
+    wait(15s)
+    expect not tab.is_visible("Message to answer")
+  })
+}

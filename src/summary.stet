@@ -19,6 +19,7 @@ pub data RepairSummary {
   covered: Money?,
   to_pay: Money?,
   currency: Currency,
+  owner_wrote_last: Bool,
 }
 
 pub RepairSummary is fields.Fields
@@ -38,5 +39,7 @@ pub fn RepairSummary.new(db: State, user: User, id: Str) -> RepairSummary {
     covered: quote?.covered(),
     to_pay: quote?.to_pay(),
     currency: quote?.currency else db.dealer.currency,
+    owner_wrote_last: repair.messages.last() is some(message)
+      and db.owns(message.user_id, repair.report.appliance_id),
   }
 }

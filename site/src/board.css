@@ -11,3 +11,4 @@ h2 { display: flex; justify-content: space-between; font-size: 0.875rem }
 .ticket p { margin-block: 0.5rem }
 small { color: var(--muted-foreground) }
 .foot { display: flex; align-items: baseline; justify-content: space-between; gap: 0.5rem }
+.badge { justify-self: start; margin-bottom: 0.5rem }

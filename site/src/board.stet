@@ -29,6 +29,7 @@ view Ticket(repair: RepairSummary, today: Date) {
     <h3><a class="whole-card" href="/repairs/{repair.id}">{repair.model}</a></h3>
     <small>{repair.owner}</small>
     <p class="excerpt">{repair.fault}</p>
+    if repair.owner_wrote_last { <span class="badge warning">"Message to answer"</span> }
     <div class="foot">
       <small class="age">
         if @days <= 0 { "Today" } else { "{@days.with_noun("day", "days")} ago" }
