@@ -29,6 +29,20 @@
   padding: 1rem 1.25rem; border: 1px solid color-mix(in oklab, var(--stage) 35%, var(--card));
   border-radius: calc(var(--radius) * 1.5); background: color-mix(in oklab, var(--stage) 8%, var(--card));
 }
+.next-step .row > :not(.primary, .ghost) { border: 1px solid var(--border); background: var(--card) }
+
+.repairs .stage { justify-content: center; min-width: 9.5rem }
+.repairs .excerpt { font-weight: 500; text-decoration: none }
+
+@media (width < 40rem) {
+  .next-step .row { flex-direction: column-reverse; align-items: stretch; width: 100% }
+  .repairs > li { flex-wrap: wrap; justify-content: space-between }
+  .repairs > li > div { flex-basis: 100% }
+}
+
+@media print {
+  .next-step .row, .message-form { display: none }
+}
 
 /* Headings and cards */
 .titled { display: flex; align-items: center; gap: 0.875rem; margin-inline-end: auto; min-width: 0; overflow-wrap: anywhere }
@@ -38,28 +52,33 @@
 }
 .kind-icon svg { width: 1.625rem; height: 1.625rem }
 .cards { display: grid; grid-template-columns: repeat(auto-fill, minmax(min(24rem, 100%), 1fr)); gap: 1rem }
-.cards > * { align-content: start }
+.appliance-card { display: flex; flex-direction: column }
+.appliance-card > button { position: relative; align-self: start; margin-top: auto }
 .card:has(.whole-card) { position: relative }
 .card:has(.whole-card):hover { border-color: var(--primary) }
 .whole-card { color: inherit; text-decoration: none }
 .whole-card::after { content: ""; position: absolute; inset: 0 }
 
 /* Names and values, side by side or one to a line */
-.facts { display: flex; flex-wrap: wrap; gap: 0.75rem 2.5rem }
+.facts { display: flex; flex-wrap: wrap; gap: 0.75rem 2.5rem; margin-bottom: 1.25rem }
 .facts dt { color: var(--muted-foreground); font-size: 0.8125rem; font-weight: 400 }
 .facts dd { margin: 0; overflow-wrap: anywhere }
 .ledger { display: grid; grid-template-columns: 1fr; gap: 0.5rem }
-.ledger > div { display: flex; flex-wrap: wrap; justify-content: space-between; gap: 0 1rem }
-.ledger dd { margin: 0; font-variant-numeric: tabular-nums }
+.ledger > div { display: flex; align-items: center; flex-wrap: wrap; justify-content: space-between; gap: 0 1rem }
+.ledger dt { font-size: inherit }
+.ledger dd { display: flex; margin: 0; font-variant-numeric: tabular-nums }
 .two-lines { display: grid }
 .two-lines small { color: var(--muted-foreground); font-weight: 400 }
 
 /* Forms */
 .sheet { max-width: 44rem }
+.sheet > .muted { margin-block: -0.5rem 0 }
 .sheet h2:not(:first-child) { margin-top: 0.75rem }
 .field { display: grid; gap: 0.375rem }
 .pair { display: grid; grid-template-columns: repeat(auto-fit, minmax(min(15rem, 100%), 1fr)); gap: 1rem; align-items: start }
-.picker { display: grid; grid-template-columns: 1fr auto; gap: 0.5rem }
+.picker { display: flex; gap: 0.25rem }
+.picker > input { flex: 1; min-width: 0 }
+.picker > button { flex: none }
 .work-row { display: grid; grid-template-columns: minmax(0, 1fr) 6.5rem 6.5rem auto; gap: 0.5rem; align-items: start }
 .work-row > strong { align-self: end; padding-block: 0.375rem; overflow-wrap: anywhere }
 .work-row > button { margin-top: 1.625rem }

@@ -1,6 +1,7 @@
 // Joining, signing in, and a user's own account.
 import calls
 import server/backend { Password, Session, User }
+import ./dealer { Dealer }
 import ../share/money { Currency }
 import ../share/joining { anyone_may_join }
 import ./account_mail
@@ -19,6 +20,7 @@ pub data Me {
   dealer_name: Text,
   currency: Currency,
   time_zone: Text,
+  is_new_desk: Bool,
 }
 
 export query me(user: User, db: State) -> Me {
@@ -29,6 +31,7 @@ export query me(user: User, db: State) -> Me {
     dealer_name: db.dealer.name,
     currency: db.dealer.currency,
     time_zone: db.dealer.time_zone,
+    is_new_desk: db.dealer == Dealer {},
   }
 }
 

@@ -15,8 +15,13 @@ with scenarios
 test "an owner reports a fault" with test_tabs {
   play(() => {
     tab = Cast().ann.open_tab("/")
-    tab.click("Norda W8")
-    tab.click("Report a fault")
+    if each(true, false) {
+      tab.click("Report a fault in Norda W8")
+    } else {
+      tab.click("Norda W8")
+      tab.click("Report a fault")
+    }
+
     tab.type("What's wrong?", " ")
     tab.click("Send the report")
     expect tab.is_visible("Write something, in up to 2,000 characters.")

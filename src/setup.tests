@@ -8,7 +8,8 @@ with scenarios
 
 test "a manager's settings fill in a new sale, and decide what day it is" with test_tabs {
   play(() => {
-    tab = signed_in("admin").open_tab("/settings")
+    tab = signed_in("admin").open_tab("/")
+    tab.click("the settings")
     tab.type("Usual months for parts", "36")
     tab.type("Time zone", "pago pago")
     tab.click("Save")

@@ -64,6 +64,7 @@ view AllAppliances(
           <a class="row-link" href="/appliances/{row.id}">{row.model}</a><small>{row.serial}</small>
         </div>
         "owner" => <div class="two-lines">{row.owner}<small>{row.email}</small></div>
+        "sold_on" => "{locale.date(row.sold_on)}"
         "parts_until" => <Until last_day={row.parts_until}/>
         "labor_until" => <Until last_day={row.labor_until}/>
         else => "{@table.cell_text(row, field)}"

@@ -1,4 +1,5 @@
 // Every repair, open or not.
+import locale
 import extra/data_table { DataTable, FilterOption, Query }
 import ../../share/money { Currency, Money }
 import ../../share/stage { Stage }
@@ -65,6 +66,7 @@ view AllRepairs(
           <a class="row-link" href="/repairs/{row.id}">{row.model}</a>
           <small class="excerpt">{row.fault}</small>
         </div>
+        "reported_on" => "{locale.date(row.reported_on)}"
         "stage" => <StageBadge stage={row.stage}/>
         "covered" => "{amount_if_any(row.covered, row.currency)}"
         "to_pay" => "{amount_if_any(row.to_pay, row.currency)}"

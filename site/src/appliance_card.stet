@@ -1,6 +1,7 @@
 // An appliance in brief, for its owner's first screen.
 import icons { Icon }
 import locale
+import ./report_dialog { ReportDialog }
 import ../../share/sale { Kind }
 import ../../src/appliances { ShownAppliance }
 import ./cover_chart { CoverStatus, tracks }
@@ -21,6 +22,7 @@ pub view KindIcon(kind: Kind) {
 
 pub view ApplianceCard(appliance: ShownAppliance) {
   live sale = appliance.sale
+  var is_reporting = false
 
   <article class="card stack appliance-card">
     <div class="titled">
@@ -38,5 +40,11 @@ pub view ApplianceCard(appliance: ShownAppliance) {
         </div>
       }
     </dl>
+    <button aria-label="Report a fault in {@sale.model}" on.click={@is_reporting = true}>
+      "Report a fault"
+    </button>
   </article>
+  if @is_reporting {
+    <ReportDialog appliance_id={appliance.id} model={@sale.model} on.close={@is_reporting = false}/>
+  }
 }

@@ -29,7 +29,7 @@ view ApplianceScreen(id: Text) at "/appliances/{id}" in Shell {
     <button class="primary" on.click={@is_reporting = true}>"Report a fault"</button>
   </header>
   if @is_reporting {
-    <ReportDialog appliance_id={id} on.close={@is_reporting = false}/>
+    <ReportDialog appliance_id={id} model={@sale.model} on.close={@is_reporting = false}/>
   }
   <dl class="facts">
     <div><dt>"Owner"</dt><dd>{@sale.owner_name}</dd></div>

@@ -8,6 +8,7 @@ h2 { display: flex; justify-content: space-between; font-size: 0.875rem }
 .count { color: var(--stage) }
 
 .ticket { display: grid; padding: 0.75rem; overflow-wrap: anywhere }
+.ticket > h3, .ticket > small, .foot { margin-block: 0 }
 .ticket p { margin-block: 0.5rem }
 small { color: var(--muted-foreground) }
 .foot { display: flex; align-items: baseline; justify-content: space-between; gap: 0.5rem }

@@ -24,12 +24,20 @@ view HomeScreen() at "/" in Shell {
         </a>
       }
     </header>
+    if @me.duties.has(:manage) and @me.is_new_desk {
+      <p class="alert">
+        <span>
+          "Before you begin, choose your name, time zone and currency in "
+          <a href="/settings">"the settings"</a> "."
+        </span>
+      </p>
+    }
     <Board/>
     if not @own.is_empty() { <h2>"Your own appliances"</h2> }
   } else {
     <header>
       <hgroup>
-        <h1>"Your appliances"</h1><p>"Open one to report a fault, or to see its past repairs."</p>
+        <h1>"Your appliances"</h1><p>"Open one to see its warranties and its past repairs."</p>
       </hgroup>
     </header>
     if @own.is_empty() {

@@ -3,6 +3,7 @@ import avatar { Avatar }
 import icons { Icon }
 import router
 import widgets/toasts
+import ../../src/roles { Duty }
 import ../../src/account
 import ./sign_in { SignInAgain }
 
@@ -31,20 +32,7 @@ pub view Shell(children: view()) in Layout {
   <div class="shell">
     <header>
       <a class="brand" href="/"><Icon name={icons.shield_check}/>{@me.dealer_name}</a>
-      <nav>
-        <NavLink section="" icon={icons.house} label="Home"/>
-        if @me.duties.has(:serve) {
-          <NavLink section="repairs" icon={icons.wrench} label="Repairs"/>
-          <NavLink section="appliances" icon={icons.washing_machine} label="Appliances"/>
-        }
-        if @me.duties.has(:repair) {
-          <NavLink section="parts" icon={icons.package} label="Parts"/>
-        }
-        if @me.duties.has(:manage) {
-          <NavLink section="people" icon={icons.users} label="People"/>
-          <NavLink section="settings" icon={icons.settings} label="Settings"/>
-        }
-      </nav>
+      if @me.duties.has(:serve) { <StaffNav duties={@me.duties}/> }
       <div class="row">
         <a class="account" href="/account" aria-label="Your account">
           <Avatar name={@me.name}/>
@@ -55,6 +43,21 @@ pub view Shell(children: view()) in Layout {
     </header>
     <main class="flow">children()</main>
   </div>
+}
+
+view StaffNav(duties: [Duty]) {
+  <nav>
+    <NavLink section="" icon={icons.square_kanban} label="Board"/>
+    <NavLink section="repairs" icon={icons.wrench} label="Repairs"/>
+    <NavLink section="appliances" icon={icons.washing_machine} label="Appliances"/>
+    if duties.has(:repair) {
+      <NavLink section="parts" icon={icons.package} label="Parts"/>
+    }
+    if duties.has(:manage) {
+      <NavLink section="people" icon={icons.users} label="People"/>
+      <NavLink section="settings" icon={icons.settings} label="Settings"/>
+    }
+  </nav>
 }
 
 view NavLink(section: Str, icon: icons.Drawing, label: Str) {

@@ -3,15 +3,16 @@ import router
 import widgets/dialog
 import ../../src/repairs
 
-pub view ReportDialog(appliance_id: Text, on.close) {
+pub view ReportDialog(appliance_id: Text, model: Str, on.close) {
   <dialog.Dialog aria-label="New fault" on.close={on.close()}>
     <form
+      key={appliance_id}
       on.submit={
         id = await Server.repairs.report(appliance_id, form)
         router.push("/repairs/{id}")
       }
     >
-      <h2>"Report a fault"</h2>
+      <h2>"Report a fault in {model}"</h2>
       <div>
         <label>
           "What's wrong?" <textarea name="fault" rows="4" required autofocus></textarea>

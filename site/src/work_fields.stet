@@ -14,6 +14,7 @@ pub view PartPicker(parts: [ListedPart], basis: Basis, on.pick: ListedPart) {
   <combobox.Combobox
     aria-label="Add a part"
     placeholder="Type to add a part"
+    data-never-store=""
     mode={:auto_highlight}
     text={@search}
     options={parts.filter(listed => text_search.contains(listed.part.name, @search))}
