@@ -2,6 +2,7 @@
 // quotes are judged again.
 import calls { Edit }
 import server/backend { Tx, User }
+import ./rules
 import ./notices
 import ../share/sale { Sale }
 import ./access
@@ -33,7 +34,11 @@ export mutation correct_sale(
   appliance.sale = corrected
   db.put_appliance(id, appliance)
   if has_new_owner { notices.tell_owner(db, edit tx, :sale, id) }
-  reissue_quotes(user, edit db, edit tx, id, has_new_owner)
+  stamp = Stamp(tx, "The sale's record was corrected.")
+  for repair_id in reissue_quotes(user, edit db, id, has_new_owner, stamp) {
+    notices.tell_owner(db, edit tx, :quote, repair_id)
+  }
+
   corrected
 }
 
@@ -48,18 +53,41 @@ fn check_agrees(repair: Repair, was: Sale, corrected: Sale) {
   }
 }
 
-// A new owner hasn't seen the quote, so they get a new version even if no line changes.
-fn reissue_quotes(user: User, edit db: State, edit tx: Tx, appliance_id: Str, has_new_owner: Bool) {
-  for id in db.repair_ids(appliance_id) {
-    var repair = access.repair(db, user, id)
-    if repair.ending is not none { continue }
-    latest = repair.latest else continue
-    basis = access.appliance(db, user, repair.report.appliance_id).basis_for(repair.report)
-    judged = basis.judge_again(latest.quote)
-    if judged == latest.quote and not has_new_owner { continue }
+// Returns the ids of the repairs that have a new quote.
+fn reissue_quotes(
+  user: User,
+  edit db: State,
+  appliance_id: Str,
+  has_new_owner: Bool,
+  stamp: Stamp,
+) -> List<Text> {
+  claim db.differs_only_in_repairs(old db)
+  claim if succeeds { rules.only_reissues(old db, db) }
 
-    repair.offer(judged, Stamp(tx, "The sale's record was corrected."))
+  updates = db.repair_ids(appliance_id)
+    .filter_map(id => some((copy id, try reissued(db, user, id, has_new_owner, stamp))))
+  spec start = db
+  prove every update in updates { rules.is_reissue(start, update.0, update.1) }
+  for (id, repair) in updates {
+    invariant rules.only_reissues(start, db)
+
     db.put_repair(id, repair)
-    notices.tell_owner(db, edit tx, :quote, id)
   }
+
+  updates.map(update => update.0)
+}
+
+// A new owner hasn't seen the quote, so they get a new version even if no line changes.
+fn reissued(db: State, user: User, id: Str, has_new_owner: Bool, stamp: Stamp) -> Repair? {
+  claim if succeeds and result is some(made) { rules.is_reissue(db, id, made) }
+
+  var repair = access.repair(db, user, id)
+  if repair.ending is not none { return none }
+  latest = try repair.latest
+  basis = access.appliance(db, user, repair.report.appliance_id).basis_for(repair.report)
+  judged = basis.judge_again(latest.quote)
+  if judged == latest.quote and not has_new_owner { return none }
+
+  repair.offer(judged, stamp)
+  repair
 }

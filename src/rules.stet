@@ -164,3 +164,26 @@ pub fn fitted_parts_get_warranties(before: State, after: State, tx: Tx) -> Bool 
 pub fn endings_are_final(before: State, after: State) -> Bool {
   all_steps(before, after, (was, now) => was.ending is none or now == was)
 }
+
+// ## What correcting a sale does to repairs, from which the rules above are proved for it
+
+pub spec fn only_reissues(before: State, after: State) -> Bool {
+  every id: Text {
+    identical(after.repairs.row(id), before.repairs.row(id))
+      or (after.repairs.row(id) is some(stored) and is_reissue(before, id, opened(stored)))
+  }
+}
+
+pub spec fn is_reissue(state: State, id: Str, now: Repair) -> Bool {
+  stored = state.repairs.row(id) else return false
+  was = opened(stored)
+  (some(replaced), some(latest)) = (was.latest, now.latest) else return false
+  was.ending is none
+    and now.ending is none
+    and identical(now.report, was.report)
+    and now.earlier == was.earlier + [replaced]
+    and latest.accepted is none
+    and latest.declined is none
+    and latest.quote.items() == replaced.quote.items()
+    and is_judged_rightly(state, now)
+}

@@ -201,3 +201,7 @@ pub State is saved_state.Stored {
     proved require kept_endings
   }
 }
+
+pub spec fn State.differs_only_in_repairs(self, other: State) -> Bool {
+  identical(self, State { ..other, repairs: @repairs })
+}
