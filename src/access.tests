@@ -1,11 +1,13 @@
-import calls { Seen }
+import calls { Edit, Seen }
 import server/access_test { Customer }
+import server/request_search
 import server/scenarios { anonymous }
 import server/two_worlds
+import ./corrections
 import ../share/stage { Stage }
 import ./answers
 import ./cast { Cast }
-import ../share/sale { washer_for }
+import ../share/sale { Sale, washer_for }
 import ./account { joined, signed_in }
 import ./main { play }
 import ./people { invited }
@@ -24,8 +26,7 @@ test "each route keeps users apart" with scenarios {
 }
 
 // The test above lets a `:shared` route send anything. This one plays a scene twice, changing only
-// a secret, and fails if any route then sends an outsider something different. Copy it for each
-// thing that your app hides, such as a private title or a bid.
+// a secret, and fails if any route then sends an outsider something different.
 test "an owner can't tell what another's email address is" with scenarios {
   set_time_limit(5m)
   two_worlds.run(play, worlds => {
@@ -37,6 +38,23 @@ test "an owner can't tell what another's email address is" with scenarios {
       () => admin.post_call(Server.people.invite("Ann", "amy@example.com", :owner)),
     )
   })
+}
+
+test "an owner can't tell that another has an appliance or a repair" with scenarios {
+  set_time_limit(5m)
+  two_worlds.run(play, worlds => {
+    (cast, bo) = (Cast(), joined("bo"))
+    _ = cast.cleo.send(Server.sales.record(washer_for("bo")))
+    _ = worlds.secretly(owner: cast.ann, outsiders: [bo, anonymous()], () => {
+      _ = cast.completed(["Motor"])
+      cast.cleo.post_call(Server.sales.record(Sale { ..washer_for("ann"), serial: "Second" }))
+    })
+  })
+}
+
+test "no request breaks a rule or gets a 500" (seed: request_search.Seed) with scenarios {
+  set_time_limit(10m)
+  request_search.run(play, seed, set_up_users)
 }
 
 const only_for_staff: List<Text> = [
@@ -70,7 +88,10 @@ fn set_up_users(name: Str) -> Customer {
 // This leaves a repair at each stage, for the other owner to try.
 fn take_each_step(cast: Cast, name: Str) {
   _ = cast.ann.send(Server.repairs.report(cast.washer, "{name} says that it leaks."))
-  _ = (cast.quoted(["Motor"]), cast.accepted(["Motor"]))
+  _ = cast.quoted(["Motor"])
+  longer = Edit.of(washer_for(name), Sale { ..washer_for(name), labor_months: 24 })
+  _ = cast.cleo.send(Server.corrections.correct_sale(cast.washer, longer))
+  _ = cast.accepted(["Motor"])
   cast.ann.send(Server.answers.decline(cast.quoted(["Motor"]), Seen.of(1), "{name} says no."))
   cast.ann.send(Server.repairs.cancel(cast.report(), Seen.of(Stage.reported), "{name} fixed it."))
 }
