@@ -29,7 +29,7 @@
   padding: 1rem 1.25rem; border: 1px solid color-mix(in oklab, var(--stage) 35%, var(--card));
   border-radius: calc(var(--radius) * 1.5); background: color-mix(in oklab, var(--stage) 8%, var(--card));
 }
-.next-step .row > :not(.primary, .ghost) { border: 1px solid var(--border); background: var(--card) }
+.next-step .row > :is(a, button):not(.primary, .ghost) { border: 1px solid var(--border); background: var(--card) }
 
 .repairs .stage { justify-content: center; min-width: 9.5rem }
 .repairs .excerpt { font-weight: 500; text-decoration: none }

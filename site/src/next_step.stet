@@ -1,9 +1,7 @@
 // Where a repair stands, and the buttons that move it on.
 import calls
-import ../../src/access { Step }
-import ../../src/workshop
 import ../../src/answers
-import ./note_dialog { NoteDialog }
+import ./step_buttons { CancelButton, CompleteButton, DeclineButton }
 import ./wording { amount }
 import ../../src/repairs { ShownRepair }
 
@@ -35,14 +33,12 @@ fn guidance(repair: ShownRepair) -> Text {
 // Nothing can be decided while an earlier quote is on the screen in place of the latest.
 pub view NextStep(repair: ShownRepair, is_looking_back: Bool) {
   live decision = calls.deciding_on(Int(repair.quotes.size))
-  live cancellation = calls.deciding_on(repair.stage)
-  var asking: Step? = none
 
   <div class="next-step stage-{repair.stage.name}">
     <hgroup role="status"><h2>{repair.stage.label}</h2><p>{guidance(repair)}</p></hgroup>
     <div class="row">
       if repair.steps.has(:cancel) {
-        <button class="ghost" on.click={@asking = :cancel}>"Cancel the repair"</button>
+        <CancelButton repair={repair}/>
       }
       if repair.steps.has(:quote) {
         <a
@@ -54,7 +50,7 @@ pub view NextStep(repair: ShownRepair, is_looking_back: Bool) {
         </a>
       }
       if repair.steps.has(:decline) {
-        <button disabled={is_looking_back} on.click={@asking = :decline}>"Decline"</button>
+        <DeclineButton repair={repair} version={@decision.seen} disabled={is_looking_back}/>
       }
       if repair.steps.has(:accept) {
         <button
@@ -66,53 +62,8 @@ pub view NextStep(repair: ShownRepair, is_looking_back: Bool) {
         </button>
       }
       if repair.steps.has(:complete) {
-        <button class="primary" disabled={is_looking_back} on.click={@asking = :complete}>
-          "Complete the repair"
-        </button>
+        <CompleteButton repair={repair} version={@decision.seen} disabled={is_looking_back}/>
       }
     </div>
   </div>
-
-  if @asking == :decline {
-    <NoteDialog
-      title="Decline this quote?"
-      label="Your reason (optional)"
-      accept="Decline the quote"
-      on.accept={await Server.answers.decline(repair.id, @decision.seen, value)}
-      on.close={@asking = none}
-    >
-      <p>"No work will be done, even what's covered. A technician may send you another quote."</p>
-    </NoteDialog>
-  }
-
-  if @asking == :cancel {
-    <NoteDialog
-      title="Cancel this repair?"
-      label="The reason (optional)"
-      accept="Yes, cancel it"
-      on.accept={await Server.repairs.cancel(repair.id, @cancellation.seen, value)}
-      on.close={@asking = none}
-    >
-      <p>
-        "It can't be reopened. If the fault is reported again, its cover will be judged on that later day."
-      </p>
-    </NoteDialog>
-  }
-
-  if @asking == :complete {
-    <NoteDialog
-      title="Is all the work in quote {repair.quotes.size} done?"
-      label="A note for the owner (optional)"
-      accept="Yes, it's done"
-      on.accept={await Server.workshop.complete(repair.id, @decision.seen, value)}
-      on.close={@asking = none}
-    >
-      <p>"This can't be undone. If the work turned out differently, revise the quote first."</p>
-      <ul>
-        for part in repair.quotes.last()?.parts() else [] {
-          <li>"{part.name} starts its {part.warranty_days}-day warranty today."</li>
-        }
-      </ul>
-    </NoteDialog>
-  }
 }
