@@ -1,9 +1,9 @@
 // An entry in the dealer's parts list. Cover follows a part by its id there, so that it doesn't
 // depend on how a technician spells its name.
 import json { Json }
-import ./quote { Replacement }
 import ./cover { Days }
 import ./money { Price }
+import ./quote { Replacement }
 import ./sale { Kind, Name }
 
 // The price and the days only fill in a quote's line, which can differ from them.

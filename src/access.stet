@@ -2,10 +2,10 @@
 // test the user themselves.
 import calls
 import server/backend { User }
-import server/private_rows { Private }
+import server/private_rows
 import ../share/stage { Stage }
-import ./repair { Repair }
 import ./appliance { Appliance }
+import ./repair { Repair }
 import ./roles { Duty }
 import ./state { State }
 

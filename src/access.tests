@@ -3,17 +3,17 @@ import server/access_test { Customer }
 import server/request_search
 import server/scenarios { anonymous }
 import server/two_worlds
-import ./corrections
+import ../share/sale { Sale, washer_for }
 import ../share/stage { Stage }
+import ./account { joined, signed_in }
 import ./answers
 import ./cast { Cast }
-import ../share/sale { Sale, washer_for }
-import ./account { joined, signed_in }
+import ./corrections
 import ./main { play }
-import ./people { invited }
-import ./sales
-import ./repairs
 import ./parts
+import ./people { invited }
+import ./repairs
+import ./sales
 
 // This fails if a user can see or change what's another's, or use what's only for staff. It finds
 // each export by itself.

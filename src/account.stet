@@ -1,11 +1,11 @@
 // Joining, signing in, and a user's own account.
 import calls
 import server/backend { Password, Session, User }
-import ./dealer { Dealer }
-import ../share/money { Currency }
 import ../share/joining { anyone_may_join }
-import ./account_mail
+import ../share/money { Currency }
 import ./access
+import ./account_mail
+import ./dealer { Dealer }
 import ./roles { Duty }
 import ./state { database, State }
 

@@ -1,11 +1,11 @@
 // An appliance, as it's saved.
 import server/private_rows { Private }
 import server/store
+import ../share/cover { Fitting }
 import ../share/quote { Basis }
+import ../share/sale { Sale }
 import ./repair { Report, Stamp }
 import ./spelling
-import ../share/cover { Fitting }
-import ../share/sale { Sale }
 
 pub data Correction { was: Sale, made: Stamp }
 

@@ -1,10 +1,10 @@
 // What people are shown of appliances.
 import time { Date }
 import server/backend { Now, User }
-import ./history { SaleChange }
 import ../share/cover { Fitting }
 import ../share/sale { Sale }
 import ./access
+import ./history { SaleChange }
 import ./state { State }
 
 pub data ShownAppliance {

@@ -1,17 +1,17 @@
 // The people and the washer that most scenes begin with.
 import calls { Edit, Seen }
 import server/scenarios { TestClient }
-import ./answers
-import ../share/stage { Stage }
 import ../share/money { Money }
-import ../share/quote { Replacement, Work, fitting_work }
-import ./parts
-import ./workshop
+import ../share/quote { Work, fitting_work }
 import ../share/sale { washer_for }
+import ../share/stage { Stage }
 import ./account { joined }
+import ./answers
+import ./parts
 import ./people { invited }
 import ./repairs
 import ./sales
+import ./workshop
 
 // Ann owns the washer, Tom is a technician, and Cleo is a clerk.
 pub data Cast { ann: TestClient, tom: TestClient, cleo: TestClient, washer: Text }

@@ -2,12 +2,12 @@
 // quotes are judged again.
 import calls { Edit }
 import server/backend { Tx, User }
-import ./rules
-import ./notices
 import ../share/sale { Sale }
 import ./access
-import ./appliance { Appliance, Correction }
+import ./appliance { Correction }
+import ./notices
 import ./repair { Repair, Stamp }
+import ./rules
 import ./sales
 import ./state { State }
 

@@ -1,7 +1,7 @@
 import calls { Seen }
 import test_tabs { css }
 import server/scenarios
-import ../share/sale { day, washer_for }
+import ../share/sale { washer_for }
 import ./account { joined }
 import ./answers
 import ./appliances

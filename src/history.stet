@@ -1,7 +1,7 @@
 // What has been done to a repair or to a sale, in the order that it happened.
 import ../share/sale { Sale }
-import ./appliance { Appliance }
 import ./account
+import ./appliance { Appliance }
 import ./repair { Repair, Stamp }
 import ./state { State }
 

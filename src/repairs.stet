@@ -1,14 +1,14 @@
 // Reporting a fault, and what people are shown of a repair.
 import calls { Seen }
 import server/backend { Tx, User }
-import ./notices
-import ./summary { RepairSummary }
 import ../share/quote { Basis, Note, Quote }
 import ../share/stage { Stage }
 import ./access
 import ./history { Event }
-import ./repair { Repair, Report, Stamp }
+import ./notices
+import ./repair { Report, Stamp }
 import ./state { State }
+import ./summary { RepairSummary }
 
 pub type Remark = Text
   where not it.is_blank() and it.char_count() <= 2_000,

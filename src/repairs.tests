@@ -1,10 +1,10 @@
 import calls { Edit }
 import test_tabs { css }
 import server/scenarios { anonymous, wait }
-import ./answers
-import ./appliances
 import ../share/sale { day }
 import ./account { joined, signed_in }
+import ./answers
+import ./appliances
 import ./cast { Cast }
 import ./dealer { Dealer }
 import ./main { play }

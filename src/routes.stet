@@ -1,22 +1,22 @@
 // The server's routes.
 import server/backend
 import server/http
-import ./notices
-import ./corrections
-import ./search
-import ./desk
-import ./answers
-import ./workshop
-import ./repairs
-import ./parts
-import ./setup
-import ./sales
-import ./appliances
 import ./account
 import ./account_mail
+import ./answers
+import ./appliances
+import ./corrections
+import ./desk
+import ./notices
+import ./parts
 import ./people
+import ./repairs
 import ./reset
+import ./sales
+import ./search
+import ./setup
 import ./state { database }
+import ./workshop
 
 // To keep one user from filling the server, add `calls_per_tenant` (`stet doc OVERLOAD`).
 pub fn config() -> http.Config {

@@ -1,8 +1,8 @@
 // The tests behind `State.rules`. Each compares the saved data before a change and after it.
 import server/private_rows { Private }
 import server/saved_state { Tx }
-import ./repair { Repair }
 import ./appliance { Appliance }
+import ./repair { Repair }
 import ./roles
 import ./state { State }
 

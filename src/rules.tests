@@ -1,7 +1,7 @@
 // These break each rule about repairs on purpose, as state.tests does for the other tables.
 import ../share/quote { basis_on, quote_on }
 import ../share/sale { day, washer_for }
-import ./repair { Repair, Report, Version, quoted_repair, reported_repair, stamp_by }
+import ./repair { Repair, Report, quoted_repair, reported_repair, stamp_by }
 import ./state { broken_rule, state_with_people }
 
 // Ann has a washer, with this repair.

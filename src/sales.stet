@@ -2,10 +2,10 @@
 import calls
 import time
 import server/backend { Now, Tx, User }
-import ./notices
 import ../share/sale { Months, Sale }
 import ./access
-import ./appliance { Appliance, plate }
+import ./appliance { plate }
+import ./notices
 import ./state { State }
 
 // What the form for a new sale starts with.

@@ -4,14 +4,14 @@ import server/members
 import server/private_rows { Private }
 import server/saved_state
 import server/store
+import ../share/part { Part }
 import ../share/sale { Sale }
+import ./appliance { Appliance, ApplianceIndexes }
+import ./dealer { Dealer }
 import ./repair { Repair, RepairIndexes, Report }
+import ./roles { Role }
 import ./rules
 import ./spelling
-import ../share/part { Part }
-import ./dealer { Dealer }
-import ./appliance { Appliance, ApplianceIndexes }
-import ./roles { Role }
 
 pub type UserName = Text
   where not it.is_blank() and it.char_count() <= 100, "Enter a name of up to 100 characters."

@@ -1,11 +1,11 @@
 // What a technician does to a repair.
 import calls { Edit, Seen }
 import server/backend { Tx, User }
-import ./notices
 import ../share/money { Currency, Price }
-import ../share/quote { Basis, Note, Replacement, Work }
+import ../share/quote { Note, Replacement, Work }
 import ../share/sale { Kind }
 import ./access
+import ./notices
 import ./parts { ListedPart }
 import ./repair { Stamp }
 import ./state { State }

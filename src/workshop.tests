@@ -2,11 +2,11 @@ import tasks
 import test_tabs { css }
 import server/scenarios { wait }
 import ../share/quote { Labor, fitting_work }
+import ./answers
+import ./appliances
 import ./cast { Cast }
 import ./main { play }
 import ./repairs
-import ./answers
-import ./appliances
 
 with scenarios
 

@@ -2,19 +2,19 @@
 // import that file here.
 import calls { CallError }
 import site
+import ./account_screen
 import ./all_appliances_screen
 import ./all_repairs_screen
+import ./appliance_screen
+import ./home_screen
+import ./layout { Layout }
+import ./parts_screen
+import ./people_screen
 import ./quote_editor
 import ./repair_screen
-import ./parts_screen
-import ./appliance_screen
-import ./settings_screen
-import ./layout { Layout }
-import ./account_screen
-import ./home_screen
-import ./sale_screens
-import ./people_screen
 import ./reset_screens
+import ./sale_screens
+import ./settings_screen
 import ./welcome { Welcome }
 
 // The page's settings, which an ordinary app leaves as they are.

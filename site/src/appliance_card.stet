@@ -1,10 +1,10 @@
 // An appliance in brief, for its owner's first screen.
 import icons { Icon }
 import locale
-import ./report_dialog { ReportDialog }
 import ../../share/sale { Kind }
 import ../../src/appliances { ShownAppliance }
 import ./cover_chart { CoverStatus, tracks }
+import ./report_dialog { ReportDialog }
 
 table icon_for(kind: Kind) -> icons.Drawing {
   :washer     => icons.washing_machine

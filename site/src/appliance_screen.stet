@@ -1,14 +1,14 @@
 // One appliance, and what's still covered in it.
 import locale
 import ../../src/account
+import ../../src/appliances
 import ../../src/history { SaleChange }
 import ../../src/repairs
-import ./repair_list { RepairList }
-import ./report_dialog { ReportDialog }
-import ../../src/appliances
 import ./appliance_card { KindIcon }
 import ./cover_chart { CoverChart }
 import ./layout { Shell }
+import ./repair_list { RepairList }
+import ./report_dialog { ReportDialog }
 
 view ApplianceScreen(id: Text) at "/appliances/{id}" in Shell {
   live me = await Server.account.me()

@@ -1,7 +1,7 @@
 // What has happened to a repair, and who did it.
 import locale
-import ../../src/repairs
 import ../../src/history { Event, Happening }
+import ../../src/repairs
 
 fn describe(what: Happening) -> Text {
   match what {

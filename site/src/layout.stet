@@ -3,8 +3,8 @@ import avatar { Avatar }
 import icons { Icon }
 import router
 import widgets/toasts
-import ../../src/roles { Duty }
 import ../../src/account
+import ../../src/roles { Duty }
 import ./sign_in { SignInAgain }
 
 // Goes around every screen.

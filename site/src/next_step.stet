@@ -1,9 +1,9 @@
 // Where a repair stands, and the buttons that move it on.
 import calls
 import ../../src/answers
+import ../../src/repairs { ShownRepair }
 import ./step_buttons { CancelButton, CompleteButton, DeclineButton }
 import ./wording { amount }
-import ../../src/repairs { ShownRepair }
 
 fn guidance(repair: ShownRepair) -> Text {
   version = repair.quotes.size

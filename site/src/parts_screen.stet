@@ -2,7 +2,7 @@
 import fields
 import icons { Icon }
 import locale
-import extra/data_table { DataTable, FilterOption }
+import extra/data_table { DataTable }
 import ../../share/money { Money }
 import ../../src/account
 import ../../src/parts { ListedPart }

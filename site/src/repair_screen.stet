@@ -1,12 +1,12 @@
 // One repair: its fault, its quote and its history.
 import locale
-import ./next_step { NextStep }
-import ./quote_versions { QuoteVersions }
 import ../../src/account
 import ../../src/repairs
 import ./appliance_card { KindIcon }
 import ./history_list { HistoryList, MessageForm }
 import ./layout { Shell }
+import ./next_step { NextStep }
+import ./quote_versions { QuoteVersions }
 
 view RepairScreen(id: Text) at "/repairs/{id}" in Shell {
   live me = await Server.account.me()

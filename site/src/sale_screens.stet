@@ -2,9 +2,9 @@
 import editing { Draft }
 import router
 import widgets/toasts
+import ../../share/sale { Sale }
 import ../../src/appliances
 import ../../src/corrections
-import ../../share/sale { Kind, Sale }
 import ../../src/sales
 import ./form_fields { Field, KindField }
 import ./layout { Shell }

@@ -57,7 +57,9 @@ pub view CancelButton(repair: ShownRepair) {
       on.accept={await Server.repairs.cancel(repair.id, @decision.seen, value)}
       on.close={@is_asking = false}
     >
-      <p>"It can't be reopened. If the fault is reported again, its cover will be judged on that later day."</p>
+      <p>
+        "It can't be reopened. If the fault is reported again, its cover will be judged on that later day."
+      </p>
     </NoteDialog>
   }
 }
