@@ -104,11 +104,12 @@ test "if the quote changes under the owner's eyes, their next press is stopped" 
   })
 }
 
-test "changes are listed since the quote that was accepted, which can't be accepted again"
-    with test_tabs {
+test "changes are listed since the last answer, and an old quote can't be answered" with test_tabs {
   play(() => {
     cast = Cast()
-    id = cast.accepted(["Drain pump", "Motor", "Door seal"])
+    id = cast.accepted(["Door lock"])
+    cast.quote(id, ["Drain pump", "Motor", "Door seal"])
+    cast.ann.send(Server.answers.accept(id, Seen.of(2)))
     cast.quote(id, ["Drain pump", "Motor"])
     cast.quote(id, ["Drain pump"])
     tab = cast.ann.open_tab("/repairs/{id}")

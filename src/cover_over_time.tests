@@ -1,11 +1,13 @@
 // Scenes that follow a part for months, through several repairs.
 import calls { Seen }
 import test_tabs { css }
+import extra/data_table { Query }
 import server/scenarios { kill, start, wait }
 import ./account { signed_in }
 import ./appliances
 import ./cast { Cast }
 import ./main { play }
+import ./search
 import ./workshop
 
 with scenarios
@@ -16,6 +18,10 @@ fn let_days_pass(edit cast: Cast, days: Int) {
   wait(24h * days)
   start([])
   (cast.ann, cast.tom, cast.cleo) = (signed_in("ann"), signed_in("tom"), signed_in("cleo"))
+}
+
+fn covered_replacements(cast: Cast) -> Int {
+  cast.cleo.send(Server.search.appliances(Query {})).rows[0].covered_replacements
 }
 
 test "a fitted part is covered from the day of the repair, after the machine isn't" with test_tabs {
@@ -36,10 +42,16 @@ test "a fitted part is covered from the day of the repair, after the machine isn
     expect tab.texts(css(".track strong")) == ["Labor", "Original parts", "Drain pump"]
     expect tab.texts(css(".track .status"))
       == ["Ended Mar 20, 2026", "Ended Mar 20, 2027", "Covered through Jun 9, 2027"]
+
+    // The chart spans 812 days, and the pump's own warranty is the last 91 of them.
+    bar = tab.attribute(css(".bar.own"), "style") else ""
+    expect bar.contains("left: 88.79") and bar.contains("width: 11.20")
+    expect covered_replacements(cast) == 1
     tab.close()
 
     let_days_pass(edit cast, 1)
     expect cast.to_pay(cast.quoted(["Drain pump"])) == 184
+    expect covered_replacements(cast) == 0
   })
 }
 

@@ -1,6 +1,7 @@
-import test_tabs
+import test_tabs { css }
 import server/scenarios
 import ./account { signed_in }
+import ./cast { Cast }
 import ./main { play }
 import ./people { invited }
 
@@ -31,5 +32,18 @@ test "nobody else can read or change the settings" {
     change = Edit.of(Dealer {}, Dealer { time_zone: "Asia/Tokyo" })
     expect user.send(Server.setup.current()) fails e and e.kind is :forbidden
     expect user.send(Server.setup.change(change)) fails e and e.kind is :forbidden
+  })
+}
+
+test "a quote keeps the currency that it was sent in" with test_tabs {
+  play(() => {
+    cast = Cast()
+    in_dollars = cast.accepted(["Motor"])
+    _ = signed_in("admin").send(Server.setup.change(Edit.of(Dealer {}, Dealer { currency: :eur })))
+    _ = cast.quoted(["Motor"])
+    tab = cast.ann.open_tab("/")
+    expect tab.texts(css(".repairs .number")) == ["€120.00", "$120.00"]
+    tab.visit("/repairs/{in_dollars}")
+    expect tab.texts(css(".total dd")) == ["$120.00"]
   })
 }

@@ -180,3 +180,16 @@ test "a technician can complete a repair as soon as its owner accepts" with test
     expect tab.is_visible("Completed") and not tab.is_visible("Revise the quote")
   })
 }
+
+test "the editor marks the parts that are covered, and explains those that aren't" with test_tabs {
+  play(() => {
+    cast = Cast(sold_on: "2025-02-20")
+    _ = cast.completed(["Door seal"])
+    tab = cast.tom.open_tab("/repairs/{cast.report()}/quote")
+    tab.type("Add a part", "door")
+    expect tab.texts(css("[role=option] span")) == ["Door lock", "Door seal", "Covered"]
+    tab.press("enter")
+    expect tab.texts(css(".reason"))
+      == ["The sale's parts warranty ended on Feb 20, 2027, 9 days before this fault was reported."]
+  })
+}
