@@ -22,12 +22,12 @@ Of every change that the server can save:
 - A repair that has ended never changes.
 - Sales, the lines of work, the parts list and the settings are only changed by the roles that may, and a repair only by its owner and the staff. The table of what each role may do is only tested, except that owners have none of those rights.
 
-Of the functions that decide: an answer or a completion succeeds exactly when the repair is at the right stage and the version that it names is the latest. An appliance or a repair is only handed to its owner or the staff, and no query can read one any other way.
+Of the functions that decide: an answer or a completion succeeds exactly when the repair is at the right stage and the version that it names is the latest. An appliance or a repair is only handed to its owner or the staff, and no query can look inside one any other way. That leaves out what they're indexed by, such as addresses and serial numbers.
 
 ## What's only tested
 - That open quotes are judged again when a sale is corrected, and that nobody can change their account's address. Both are also checked on every save.
 - That a quote has just the work that was typed, and that the page sends the version that it shows.
-- That an owner learns nothing of another's appliances from a count or a refusal.
+- That an owner learns nothing of another's appliances from an index, a count or a refusal.
 - Everything on the page, including the sentences, the list of changes and the chart.
 - Canceling, messages, searches, mail and accounts, and what happens in races, lost replies and crashes.
 
