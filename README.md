@@ -25,7 +25,7 @@ Of every change that the server can save:
 Of the functions that decide: an answer or a completion succeeds exactly when the repair is at the right stage and the version that it names is the latest. An appliance or a repair is only handed to its owner or the staff, and no query can look inside one any other way. That leaves out what they're indexed by, such as addresses and serial numbers.
 
 ## What's only tested
-- That open quotes are judged again when a sale is corrected, and that nobody can change their account's address. Both are also checked on every save.
+- That open quotes are judged again when a sale is corrected, and that an owner can't swap their account's address for another's. Both are also checked on every save.
 - That a quote has just the work that was typed, and that the page sends the version that it shows.
 - That an owner learns nothing of another's appliances from an index, a count or a refusal.
 - Everything on the page, including the sentences, the list of changes and the chart.
