@@ -2,6 +2,7 @@ import tasks
 import test_tabs { css }
 import server/scenarios { becomes_true, wait }
 import ./account { joined, signed_in }
+import ./appliances
 import ./cast { Cast }
 import ./main { play }
 import ./repairs
@@ -64,6 +65,7 @@ test "an owner declines with a reason, and then changes their mind" with test_ta
     tab.type("Your reason (optional)", "Too dear.")
     tab.click("Decline the quote")
     expect tab.is_visible("Declined") and tab.is_visible("Too dear.")
+    expect cast.ann.send(Server.appliances.one(cast.washer)).fittings.is_empty()
     tab.click("Accept the quote")
     expect tab.is_visible("Ready to repair") and not tab.is_visible("Decline")
     expect tab.texts(css(".history span")) == [

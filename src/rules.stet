@@ -161,6 +161,32 @@ pub fn fitted_parts_get_warranties(before: State, after: State, tx: Tx) -> Bool 
   })
 }
 
+// The rule above then says which warranties those are.
+pub fn only_completions_start_warranties(before: State, after: State) -> Bool {
+  after.appliances.all_changes(before.appliances, (id, was, now) => {
+    fitting_count(now) <= fitting_count(was) or completes_a_repair(before, after, id)
+  })
+}
+
+fn completes_a_repair(before: State, after: State, appliance_id: Str) -> Bool {
+  claim result == any id: Text {
+    before.repairs.row(id) is some(was)
+      and after.repairs.row(id) is some(now)
+      and now.owner == appliance_id
+      and is_completion(opened(was), opened(now))
+  }
+
+  after.repair_ids(appliance_id).any(id => {
+    before.repairs.get(id) is some(was)
+      and after.repairs.get(id) is some(now)
+      and is_completion(opened(was), opened(now))
+  })
+}
+
+fn fitting_count(row: Private<Appliance>?) -> Size {
+  if row is some(stored) { opened(stored).fittings.size } else { 0 }
+}
+
 pub fn endings_are_final(before: State, after: State) -> Bool {
   all_steps(before, after, (was, now) => was.ending is none or now == was)
 }

@@ -62,6 +62,12 @@ fn accepted_repair() -> Repair {
   repair
 }
 
+fn declined_repair() -> Repair {
+  var repair = quoted_repair()
+  if edit repair.latest is some(latest) { latest.declined = stamp_by("ann") }
+  repair
+}
+
 test "a new version needs a fresh acceptance" {
   was = each(reported_repair(), accepted_repair())
   carried_over = Repair { ..accepted_repair(), earlier: was.versions() }
@@ -74,11 +80,16 @@ test "only the owner answers a quote" {
     == "only the owner answers a quote"
 }
 
-// Completes the repair without any checks, and adds the first `part_count` of its parts.
-fn force_completion(edit db: State, repair: Repair, part_count: Size) {
+// Gives the washer the first `part_count` of the quote's two parts.
+fn force_fittings(edit db: State, part_count: Size) {
   var washer = appliance_in(db, "washer") else never
   washer.fittings.extend(quote_on("2027-07-01").fittings(day("1970-01-01"))[..part_count])
   db.put_appliance("washer", washer)
+}
+
+// Completes the repair without any checks.
+fn force_completion(edit db: State, repair: Repair, part_count: Size) {
+  force_fittings(edit db, part_count)
   db.put_repair("repair", Repair { ..repair, ending: :completed(stamp_by("tom")) })
 }
 
@@ -96,6 +107,33 @@ test "every fitted part starts a warranty" {
   accepted = accepted_repair()
   expect broken_rule(state_with(accepted), "tom", db => force_completion(edit db, accepted, 1))
     == "every fitted part starts a warranty"
+}
+
+test "a quote that's declined, accepted, canceled or left alone starts no warranty" {
+  now = each(
+    declined_repair(),
+    accepted_repair(),
+    Repair { ..quoted_repair(), ending: :canceled(stamp_by("ann")) },
+    quoted_repair(),
+  )
+  broken = broken_rule(state_with(quoted_repair()), "ann", db => {
+    force_fittings(edit db, 2)
+    db.put_repair("repair", now)
+  })
+
+  expect broken == "only a completed repair starts a part's warranty"
+}
+
+test "completing a repair starts no warranty on another appliance, even a new one" {
+  var before = state_with(accepted_repair())
+  if each(true, false) { before.add_appliance("other", washer_for("bo")) }
+  other = Appliance { sale: washer_for("bo"), fittings: basis_on("2027-07-01").fittings }
+  broken = broken_rule(before, "meg", db => {
+    force_completion(edit db, accepted_repair(), 2)
+    db.put_appliance("other", other)
+  })
+
+  expect broken == "only a completed repair starts a part's warranty"
 }
 
 test "a fitted part's warranty is never changed or removed" {

@@ -196,6 +196,12 @@ pub State is saved_state.Stored {
     )
     proved require kept_warranties
 
+    kept_starts = tx.keeps_rule(
+      "only a completed repair starts a part's warranty",
+      rules.only_completions_start_warranties(before, after),
+    )
+    proved require kept_starts
+
     kept_endings =
       tx.keeps_rule("a repair that has ended never changes", rules.endings_are_final(before, after))
     proved require kept_endings
