@@ -21,16 +21,25 @@ export query list(user: User, db: State) -> List<ListedPart> {
 export mutation add(user: User, edit db: State, edit tx: Tx, part: Part) -> ListedPart {
   access.permit(user, :repair)
   id = tx.new_id()
-  save(edit db, id, part)
+  check_name_is_free(db, id, part)
+  db.parts.insert(id, part)
   ListedPart { id, part }
 }
 
 // allow(mass-assignment): the kind, which is the one field that's fixed, comes from the saved row.
 export mutation change(user: User, edit db: State, id: Text, part: Edit<Part>) -> Part {
+  // The entry keeps its id, and so its cover, and nothing else changes.
+  claim if succeeds {
+    db.parts.row(id) == result and db.parts.differs_only_at(old db.parts, id)
+  }
+
+  claim db.differs_only_in_parts(old db)
+
   access.permit(user, :repair)
   saved = db.parts.get(id) else fail calls.not_found("That part has been removed from the list.")
   changed = Part { ..part.over(saved), kind: saved.kind }
-  save(edit db, id, changed)
+  check_name_is_free(db, id, changed)
+  db.parts.put(id, changed)
   changed
 }
 
@@ -42,7 +51,7 @@ export mutation remove(user: User, edit db: State, seen: Seen<ListedPart>) {
   saved = db.parts.get(id) else return
   seen.check_unchanged(ListedPart { id, part: saved })
   for repair_id in db.repairs.all().keys() {
-    if access.repair(db, user, repair_id).work().parts.any(part => part.part_id == id) {
+    if access.repair(db, user, repair_id).quotes_part(id) {
       fail calls.invalid("This part is on a quote, so it has to stay in the list.")
     }
   }
@@ -54,14 +63,16 @@ export mutation remove(user: User, edit db: State, seen: Seen<ListedPart>) {
 export mutation add_common(user: User, edit db: State, edit tx: Tx) {
   access.permit(user, :repair)
   for part in common_parts.all() {
+    invariant every id: Text {
+      if (old db.parts).row(id) is some(kept) { db.parts.row(id) == kept }
+    }
+
     if db.parts.find(it => it.name, part_key(part)) is none { db.parts.insert(tx.new_id(), part) }
   }
 }
 
-fn save(edit db: State, id: Str, part: Part) {
+fn check_name_is_free(db: State, id: Str, part: Part) {
   if db.parts.find(it => it.name, part_key(part)) is some((other_id, _)) and other_id != id {
     fail calls.invalid("That part is already listed for this kind of appliance.", field: "name")
   }
-
-  db.parts.put(id, part)
 }

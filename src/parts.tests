@@ -65,3 +65,32 @@ test "a part can be removed, unless it's on a quote" with test_tabs {
     expect tab.is_visible("This part is on a quote, so it has to stay in the list.")
   })
 }
+
+test "a renamed part keeps its cover, and a new part with its old name has none" with test_tabs {
+  play(() => {
+    cast = Cast(sold_on: "2020-01-01")
+    _ = cast.completed(["Drain pump"])
+    tab = cast.tom.open_tab("/parts")
+    tab.click("Edit Drain pump (Washing machine)")
+    tab.type("Part name", "Outlet pump")
+    tab.click("Save")
+    _ = cast.tom.send(Server.parts.add(Part { kind: :washer, name: "Drain pump", price: 64 }))
+
+    expect cast.to_pay(cast.quoted(["Outlet pump"])) == 120
+    expect cast.to_pay(cast.quoted(["Drain pump"])) == 184
+  })
+}
+
+test "a part can be removed once it's only on a quote that has been replaced" {
+  play(() => {
+    cast = Cast()
+    id = cast.quoted(["Drain pump", "Motor"])
+    motor_id = cast.work(["Motor"]).parts[0].part_id
+    motor = cast.tom.send(Server.parts.list()).first_where(it => it.id == motor_id) else never
+    removing = Server.parts.remove(Seen.of(motor))
+    expect cast.tom.send(removing) fails e and e.message.contains("is on a quote")
+    cast.quote(id, ["Drain pump"])
+    cast.tom.send(removing)
+    expect not cast.tom.send(Server.parts.list()).has(motor)
+  })
+}

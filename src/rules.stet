@@ -27,6 +27,28 @@ fn all_steps(before: State, after: State, is_allowed: fn(Repair, Repair) -> Bool
   })
 }
 
+// ## The parts list
+
+// Cover follows a part's id, so a part that was listed again under another would lose it.
+pub fn quoted_parts_stay_listed(before: State, after: State) -> Bool {
+  after.parts.all_changes(before.parts, (id, was, now) => {
+    old_part = was else return true
+    if now is some(new_part) { new_part.kind == old_part.kind } else { not is_quoted(after, id) }
+  })
+}
+
+fn is_quoted(state: State, part_id: Str) -> Bool {
+  claim result == any id: Text { repair_quotes(state, id, part_id) }
+
+  state.repairs.all().keys().any(id => {
+    state.repairs.get(id) is some(stored) and opened(stored).quotes_part(part_id)
+  })
+}
+
+pub spec fn repair_quotes(state: State, id: Str, part_id: Str) -> Bool {
+  state.repairs.row(id) is some(stored) and opened(stored).quotes_part(part_id)
+}
+
 // ## Appliances
 
 pub fn only_clerks_record_sales(before: State, after: State, tx: Tx) -> Bool {

@@ -1,4 +1,5 @@
 // These break each rule about repairs on purpose, as state.tests does for the other tables.
+import ../share/part { Part }
 import ../share/quote { basis_on, quote_on }
 import ../share/sale { day, washer_for }
 import ./repair { Repair, Report, quoted_repair, reported_repair, stamp_by }
@@ -15,6 +16,31 @@ fn state_with(repair: Repair) -> State {
 
 fn rule_against(user_id: Str, was: Repair, now: Repair) -> Text? {
   broken_rule(state_with(was), user_id, db => db.put_repair("repair", now))
+}
+
+test "a part keeps its kind, and stays listed while it's on a quote" {
+  var before = state_with(each(quoted_repair(), Repair {
+    ..accepted_repair(),
+    ending: :completed(stamp_by("tom")),
+  }))
+
+  pump = Part { kind: :washer, name: "Pump", price: 64 }
+  before.parts.put("pump", pump)
+  before.parts.put("motor", Part { ..pump, name: "Motor" })
+
+  rule = "a part keeps its kind, and stays listed while it's on a quote"
+  renamed = Part { ..pump, name: "Outlet pump" }
+  expect broken_rule(before, "tom", db => db.parts.put("pump", renamed)) is none
+  expect broken_rule(before, "tom", db => db.parts.remove("motor")) is none
+  expect broken_rule(before, "tom", db => db.parts.put("pump", Part { ..pump, kind: :oven }))
+    == rule
+
+  relisting = broken_rule(before, "tom", db => {
+    db.parts.remove("pump")
+    db.parts.put("new", renamed)
+  })
+
+  expect relisting == rule
 }
 
 test "a fault is reported by its owner or the staff, as of today" {

@@ -123,6 +123,12 @@ pub State is saved_state.Stored {
     )
     proved require kept_parts
 
+    kept_listings = tx.keeps_rule(
+      "a part keeps its kind, and stays listed while it's on a quote",
+      rules.quoted_parts_stay_listed(before, after),
+    )
+    proved require kept_listings
+
     kept_sales = tx.keeps_rule(
       "only a clerk or a manager records a sale",
       rules.only_clerks_record_sales(before, after, tx),
@@ -210,4 +216,8 @@ pub State is saved_state.Stored {
 
 pub spec fn State.differs_only_in_repairs(self, other: State) -> Bool {
   identical(self, State { ..other, repairs: @repairs })
+}
+
+pub spec fn State.differs_only_in_parts(self, other: State) -> Bool {
+  identical(self, State { ..other, parts: @parts })
 }
