@@ -106,6 +106,36 @@ test "if the quote changes under the owner's eyes, their next press is stopped" 
   })
 }
 
+test "a quote that changes behind the dialog isn't declined unseen" with test_tabs {
+  play(() => {
+    cast = Cast()
+    id = cast.quoted(["Drain pump"])
+    tab = cast.ann.open_tab("/repairs/{id}")
+    tab.click("Decline")
+    cast.quote(id, ["Motor"])
+    expect becomes_true(15s, () => tab.has_text(css("body"), "Removed Drain pump."))
+    tab.click("Decline the quote")
+    expect cast.stage(id) is :quoted and tab.has_text(css("dialog"), "has changed since")
+    tab.click("Decline the quote")
+    expect cast.ann.send(Server.repairs.one(id)).events.last()?.what == :declined(2)
+  })
+}
+
+test "a refusal that arrives after a revision doesn't count for the new quote" with test_tabs {
+  play(() => {
+    cast = Cast()
+    id = cast.quoted(["Drain pump"])
+    tab = cast.ann.open_tab("/repairs/{id}")
+    tab.click("Decline")
+    tab.set_network(:late_request(5s))
+    tab.click("Decline the quote")
+    cast.quote(id, ["Motor"])
+    wait(10s)
+    expect tab.has_text(css("dialog"), "The quote has changed since you saw it.")
+    expect cast.stage(id) is :quoted
+  })
+}
+
 test "changes are listed since the last answer, and an old quote can't be answered" with test_tabs {
   play(() => {
     cast = Cast()

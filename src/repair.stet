@@ -53,9 +53,9 @@ pub fn Repair.work(self) -> Work { @latest?.quote.work() else Work {} }
 
 pub fn Repair.quotes_part(self, part_id: Str) -> Bool {
   // A rule and parts.remove both call this, so only this claim would notice a mistake in it.
-  claim result == (@latest is some(latest) and any line in latest.quote.lines {
-    line.item is :part(part) and part.part_id == part_id
-  })
+  claim result
+    == (@latest is some(latest)
+      and any line in latest.quote.lines { line.item is :part(part) and part.part_id == part_id })
 
   latest = @latest else return false
   latest.quote.lines.any(line => line.item is :part(part) and part.part_id == part_id)

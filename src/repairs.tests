@@ -87,6 +87,19 @@ test "an accepted repair is only canceled by staff who know that it's accepted" 
   })
 }
 
+test "a repair that's accepted behind the dialog isn't canceled unseen" with test_tabs {
+  play(() => {
+    cast = Cast()
+    id = cast.quoted(["Drain pump"])
+    tab = cast.cleo.open_tab("/repairs/{id}")
+    tab.click("Cancel the repair")
+    cast.ann.send(Server.answers.accept(id, Seen.of(1)))
+    expect scenarios.becomes_true(15s, () => tab.has_text(css("body"), "Ready to repair"))
+    tab.click("Yes, cancel it")
+    expect cast.stage(id) is :accepted and tab.has_text(css("dialog"), "has changed since")
+  })
+}
+
 test "messages take their place in the history, until the repair ends" with test_tabs {
   play(() => {
     cast = Cast()

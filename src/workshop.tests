@@ -181,6 +181,40 @@ test "a technician can complete a repair as soon as its owner accepts" with test
   })
 }
 
+test "a quote that's revised and accepted behind the dialog isn't completed unseen" with test_tabs {
+  play(() => {
+    cast = Cast()
+    id = cast.accepted(["Drain pump"])
+    tab = cast.tom.open_tab("/repairs/{id}")
+    tab.click("Complete the repair")
+
+    // The page hears of both steps at once. The revision alone would close the dialog.
+    tab.set_network(:offline)
+    cast.quote(id, ["Motor"])
+    cast.ann.send(Server.answers.accept(id, Seen.of(2)))
+    tab.set_network(:ok)
+    expect scenarios.becomes_true(1m, () => tab.is_visible("Is all the work in quote 2 done?"))
+
+    tab.click("Yes, it's done")
+    expect cast.stage(id) is :accepted and tab.has_text(css("dialog"), "has changed since")
+    tab.click("Yes, it's done")
+    expect cast.ann.send(Server.appliances.one(cast.washer)).fittings.map(it => it.name)
+      == ["Motor"]
+  })
+}
+
+test "a revision closes the dialog that would complete the repair" with test_tabs {
+  play(() => {
+    cast = Cast()
+    id = cast.accepted(["Drain pump"])
+    tab = cast.tom.open_tab("/repairs/{id}")
+    tab.click("Complete the repair")
+    cast.quote(id, ["Motor"])
+    expect scenarios.becomes_true(15s, () => tab.is_visible("Waiting for an answer"))
+    expect not tab.is_visible("Yes, it's done")
+  })
+}
+
 test "the editor marks the parts that are covered, and explains those that aren't" with test_tabs {
   play(() => {
     cast = Cast(sold_on: "2025-02-20")

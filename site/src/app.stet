@@ -17,6 +17,9 @@ import ./sale_screens
 import ./settings_screen
 import ./welcome { Welcome }
 
+// A decision has to say what the person saw, which only `calls.deciding_on` knows.
+claim never uses calls.Seen.of
+
 // The page's settings, which an ordinary app leaves as they are.
 const config = site.Config {}
 
