@@ -98,12 +98,11 @@ pub fn reports_are_kept(before: State, after: State) -> Bool {
 // ## Quotes
 
 pub fn only_technicians_list_work(before: State, after: State, tx: Tx) -> Bool {
-  roles.may(tx.role, :repair)
-    or all_steps(
-      before,
-      after,
-      (was, now) => now.latest?.quote.items() == was.latest?.quote.items(),
-    )
+  roles.may(tx.role, :repair) or all_steps(before, after, (was, now) => {
+    now.latest?.quote.items() == was.latest?.quote.items()
+      and now.latest?.quote.findings == was.latest?.quote.findings
+      and now.latest?.quote.currency == was.latest?.quote.currency
+  })
 }
 
 pub fn quotes_follow_the_cover(before: State, after: State) -> Bool {
@@ -153,6 +152,22 @@ pub fn only_the_owner_answers(before: State, after: State, tx: Tx) -> Bool {
   all_steps(before, after, (was, now) => {
     is_answer = is_same_version(was, now) and now.latest != was.latest
     not is_answer or before.owns(tx.user_id, was.report.appliance_id)
+  })
+}
+
+pub fn answers_are_kept(before: State, after: State) -> Bool {
+  all_steps(before, after, (was, now) => {
+    if not is_same_version(was, now) { return true }
+    if was.latest?.accepted is not none { return now.latest == was.latest }
+    was.latest?.declined is none or now.latest?.declined == was.latest?.declined
+  })
+}
+
+// Reissuing the same quote would get an owner out of it as surely as canceling would.
+pub fn only_staff_undo_an_acceptance(before: State, after: State, tx: Tx) -> Bool {
+  roles.may(tx.role, :serve) or all_steps(before, after, (was, now) => {
+    was.latest?.accepted is none
+      or (now.latest == was.latest and now.ending is not some(:canceled(_)))
   })
 }
 
@@ -233,5 +248,7 @@ pub spec fn is_reissue(state: State, id: Str, now: Repair) -> Bool {
     and latest.accepted is none
     and latest.declined is none
     and latest.quote.items() == replaced.quote.items()
+    and latest.quote.findings == replaced.quote.findings
+    and latest.quote.currency == replaced.quote.currency
     and is_judged_rightly(state, now)
 }

@@ -1,8 +1,8 @@
 // These break each rule about repairs on purpose, as state.tests does for the other tables.
 import ../share/part { Part }
-import ../share/quote { basis_on, quote_on }
+import ../share/quote { Quote, basis_on, quote_on }
 import ../share/sale { day, washer_for }
-import ./repair { Repair, Report, quoted_repair, reported_repair, stamp_by }
+import ./repair { Ending, Repair, Report, Version, quoted_repair, reported_repair, stamp_by }
 import ./state { broken_rule, state_with_people }
 
 // Ann has a washer, with this repair.
@@ -69,6 +69,17 @@ test "only a technician or a manager lists work" {
     == "only a technician or a manager lists work"
 }
 
+test "a clerk's new version can't change the findings or the currency" {
+  quote = quote_on("2027-07-01")
+  var reissued = quoted_repair()
+  reissued.offer(
+    each(Quote { ..quote, findings: "Misuse." }, Quote { ..quote, currency: :gbp }),
+    stamp_by("cleo"),
+  )
+  expect rule_against("cleo", quoted_repair(), reissued)
+    == "only a technician or a manager lists work"
+}
+
 test "cover is judged on the day of the report" {
   var misjudged = reported_repair()
   misjudged.offer(quote_on(each("2027-06-15", "2027-08-31")), stamp_by("tom"))
@@ -104,6 +115,36 @@ test "only the owner answers a quote" {
   expect rule_against("ann", quoted_repair(), accepted_repair()) is none
   expect rule_against(each("tom", "cleo", "meg"), quoted_repair(), accepted_repair())
     == "only the owner answers a quote"
+}
+
+test "an answer is never taken back" {
+  both = Repair {
+    ..declined_repair(),
+    latest: declined_repair().latest
+      .map(version => Version { ..version, accepted: stamp_by("ann") }),
+  }
+
+  expect rule_against("ann", declined_repair(), both) is none
+
+  (was, now) = each(
+    (accepted_repair(), quoted_repair()),
+    (accepted_repair(), declined_repair()),
+    (accepted_repair(), both),
+    (declined_repair(), quoted_repair()),
+  )
+  expect rule_against("ann", was, now) == "an answer is never taken back"
+}
+
+test "only the staff cancel or replace an accepted quote" {
+  ending = Ending.canceled(stamp_by("ann"))
+  for unaccepted in [reported_repair(), quoted_repair(), declined_repair()] {
+    expect rule_against("ann", unaccepted, Repair { ..unaccepted, ending }) is none
+  }
+
+  was = accepted_repair()
+  now = each(Repair { ..was, ending }, Repair { ..quoted_repair(), earlier: was.versions() })
+  expect rule_against(each("tom", "cleo", "meg"), was, now) is none
+  expect rule_against("ann", was, now) == "only the staff cancel or replace an accepted quote"
 }
 
 // Gives the washer the first `part_count` of the quote's two parts.

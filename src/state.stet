@@ -190,6 +190,18 @@ pub State is saved_state.Stored {
     )
     proved require kept_answers
 
+    kept_word = tx.keeps_rule(
+      "an answer is never taken back",
+      rules.answers_are_kept(before, after),
+    )
+    proved require kept_word
+
+    kept_acceptances = tx.keeps_rule(
+      "only the staff cancel or replace an accepted quote",
+      rules.only_staff_undo_an_acceptance(before, after, tx),
+    )
+    proved require kept_acceptances
+
     kept_consent = tx.keeps_rule(
       "only accepted work is completed, and by a technician",
       rules.only_accepted_work_is_completed(before, after, tx),
