@@ -55,11 +55,15 @@ pub fn for_part(sale: Sale, fittings: [Fitting], part_id: Str) -> Warranty? {
     covers(result, day) == is_part_covered(sale, fittings, part_id, day)
   }
 
+  claim explains_part(result, sale, fittings, part_id)
+
   var longest = for_all_parts(sale)
   for done, fitting in fittings {
     invariant every day: Date {
       covers(longest, day) == is_part_covered(sale, fittings[..done], part_id, day)
     }
+
+    invariant explains_part(longest, sale, fittings[..done], part_id)
 
     own = fitting.warranty()
     if fitting.part_id == part_id and not covers(longest, own.last_day) { longest = own }
@@ -82,6 +86,36 @@ pub spec fn is_part_covered(sale: Sale, fittings: [Fitting], part_id: Str, day: 
   is_within_months(day, sale.sold_on, sale.parts_months) or any fitting in fittings {
     fitting.part_id == part_id and is_within_days(day, fitting.fitted_on, fitting.warranty_days)
   }
+}
+
+// The owner is told of a warranty that this part really has, or of none only if it has none.
+pub spec fn explains_part(named: Warranty?, sale: Sale, fittings: [Fitting], part_id: Str) -> Bool {
+  warranty = named
+    else return sale.parts_months == 0 and every fitting in fittings { fitting.part_id != part_id }
+
+  match warranty.source {
+    :sale_parts => runs_for_months(warranty, sale.sold_on, sale.parts_months)
+    :sale_labor => false
+    :fitting => any fitting in fittings {
+      fitting.part_id == part_id
+        and runs_for_days(warranty, fitting.fitted_on, fitting.warranty_days)
+    }
+  }
+}
+
+pub spec fn explains_labor(named: Warranty?, sale: Sale) -> Bool {
+  warranty = named else return sale.labor_months == 0
+  warranty.source is :sale_labor and runs_for_months(warranty, sale.sold_on, sale.labor_months)
+}
+
+spec fn runs_for_months(warranty: Warranty, start: Date, months: Months) -> Bool {
+  months > 0
+    and warranty.first_day == start
+    and warranty.last_day == (start.plus_months(months) else end_of_calendar)
+}
+
+spec fn runs_for_days(warranty: Warranty, start: Date, days: Days) -> Bool {
+  warranty.first_day == start and warranty.last_day == (start.plus_days(days) else end_of_calendar)
 }
 
 // Whatever is fitted, each part stays covered on every day that it would have been.

@@ -43,6 +43,12 @@ test "a second fitting with a shorter warranty doesn't cut the first one's" {
   expect pump_cover([short, long]) == "fitting through 2028-05-31"
 }
 
+test "of two warranties that end on the same day, the one that was recorded first is named" {
+  expect pump_cover([fitted("pump", "2027-06-05", 10)]) == "sale_parts through 2027-06-15"
+  fittings = [fitted("pump", "2027-07-01", 30), fitted("pump", "2027-07-21", 10)]
+  expect for_part(washer_for("ann"), fittings, "pump")?.first_day == day("2027-07-01")
+}
+
 test "a warranty that would outrun the calendar covers all that's left of it" {
   expect pump_cover([fitted("pump", "9999-12-01", 90)]) == "fitting through 9999-12-31"
 }

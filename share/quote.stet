@@ -89,6 +89,10 @@ pub data Basis { sale: Sale, day: Date, fittings: List<Fitting> }
 pub fn Basis.judge(self, item: Item) -> Line {
   claim result.item == item and result.is_covered == @is_free(item)
   claim result.is_covered == cover.covers(result.warranty, @day)
+  claim match item {
+    :part(part) => cover.explains_part(result.warranty, @sale, @fittings, part.part_id)
+    :labor(_) => cover.explains_labor(result.warranty, @sale)
+  }
 
   warranty = match item {
     :part(part) => cover.for_part(@sale, @fittings, part.part_id)
