@@ -27,6 +27,23 @@ fn all_steps(before: State, after: State, is_allowed: fn(Repair, Repair) -> Bool
   })
 }
 
+// ## Whose rows are whose
+
+// Access, mail and the indexes go by the owner that a row is filed under, and not by its contents.
+pub fn appliances_are_filed_by_address(before: State, after: State) -> Bool {
+  after.appliances.all_changes(before.appliances, (_, _, now) => {
+    stored = now else return true
+    stored.owner == "{opened(stored).sale.owner_email}"
+  })
+}
+
+pub fn repairs_are_filed_by_appliance(before: State, after: State) -> Bool {
+  after.repairs.all_changes(before.repairs, (_, _, now) => {
+    stored = now else return true
+    stored.owner == opened(stored).report.appliance_id
+  })
+}
+
 // ## The parts list
 
 // Cover follows a part's id, so a part that was listed again under another would lose it.
@@ -233,7 +250,9 @@ pub fn endings_are_final(before: State, after: State) -> Bool {
 pub spec fn only_reissues(before: State, after: State) -> Bool {
   every id: Text {
     identical(after.repairs.row(id), before.repairs.row(id))
-      or (after.repairs.row(id) is some(stored) and is_reissue(before, id, opened(stored)))
+      or (after.repairs.row(id) is some(stored)
+        and stored.owner == opened(stored).report.appliance_id
+        and is_reissue(before, id, opened(stored)))
   }
 }
 

@@ -18,6 +18,19 @@ fn rule_against(user_id: Str, was: Repair, now: Repair) -> Text? {
   broken_rule(state_with(was), user_id, db => db.put_repair("repair", now))
 }
 
+test "an appliance belongs to the address on its sale" {
+  before = state_with(reported_repair())
+  taken = Private("bo@example.com", appliance_in(before, "washer") else never)
+  expect broken_rule(before, each("bo", "meg"), db => db.appliances.put("washer", taken))
+    == "an appliance belongs to the address on its sale"
+}
+
+test "a repair belongs to the appliance in its report" {
+  misfiled = Private("dryer", reported_repair())
+  expect broken_rule(state_with(reported_repair()), "meg", db => db.repairs.put("repair", misfiled))
+    == "a repair belongs to the appliance in its report"
+}
+
 test "a part keeps its kind, and stays listed while it's on a quote" {
   var before = state_with(each(quoted_repair(), Repair {
     ..accepted_repair(),

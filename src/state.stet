@@ -224,6 +224,21 @@ pub State is saved_state.Stored {
       tx.keeps_rule("a repair that has ended never changes", rules.endings_are_final(before, after))
     proved require kept_endings
   }
+
+  // A release also tests these on the rows that it starts with.
+  fn invariants(before: State, after: State, edit checks: saved_state.Checks) {
+    held_owners = checks.keeps_rule(
+      "an appliance belongs to the address on its sale",
+      rules.appliances_are_filed_by_address(before, after),
+    )
+    proved require held_owners
+
+    held_repairs = checks.keeps_rule(
+      "a repair belongs to the appliance in its report",
+      rules.repairs_are_filed_by_appliance(before, after),
+    )
+    proved require held_repairs
+  }
 }
 
 pub spec fn State.differs_only_in_repairs(self, other: State) -> Bool {
