@@ -18,6 +18,7 @@ export mutation correct_sale(
   id: Text,
   sale: Edit<Sale>,
 ) -> Sale {
+  spec start = db
   access.permit(user, :sell)
   var appliance = access.appliance(db, user, id)
   corrected = sale.over(appliance.sale)
@@ -39,6 +40,8 @@ export mutation correct_sale(
     notices.tell_owner(db, edit tx, :quote, repair_id)
   }
 
+  // The rules about appliances are proved from this.
+  prove rules.is_correction(start, db, id)
   corrected
 }
 
@@ -63,13 +66,19 @@ fn reissue_quotes(
 ) -> List<Text> {
   claim db.differs_only_in_repairs(old db)
   claim if succeeds { rules.only_reissues(old db, db) }
+  claim if succeeds { rules.has_current_quotes(db, appliance_id, has_new_owner) }
 
-  updates = db.repair_ids(appliance_id)
-    .filter_map(id => some((copy id, try reissued(db, user, id, has_new_owner, stamp))))
+  updates = all_reissued(db, user, appliance_id, has_new_owner, stamp)
   spec start = db
   prove every update in updates { rules.is_reissue(start, update.0, update.1) }
-  for (id, repair) in updates {
+  prove every update in updates { rules.is_current_in(start, update.1, has_new_owner) }
+  for done, (id, repair) in updates {
     invariant rules.only_reissues(start, db)
+    invariant every other: Text {
+      db.repairs.row(other)?.owner != appliance_id
+        or rules.needs_no_reissue(db, other, has_new_owner)
+        or any i in done..updates.size { updates[i].0 == other }
+    }
 
     db.put_repair(id, repair)
   }
@@ -77,9 +86,44 @@ fn reissue_quotes(
   updates.map(update => update.0)
 }
 
+fn all_reissued(
+  db: State,
+  user: User,
+  appliance_id: Str,
+  has_new_owner: Bool,
+  stamp: Stamp,
+) -> List<(Text, Repair)> {
+  claim if succeeds {
+    every update in result { rules.is_reissue(db, update.0, update.1) }
+  }
+
+  claim if succeeds {
+    every id: Text {
+      db.repairs.row(id)?.owner != appliance_id
+        or rules.needs_no_reissue(db, id, has_new_owner)
+        or any update in result { update.0 == id }
+    }
+  }
+
+  ids = db.repair_ids(appliance_id)
+  var updates = List<(Text, Repair)>()
+  for done, id in ids {
+    invariant every update in updates { rules.is_reissue(db, update.0, update.1) }
+    invariant every i in 0..done {
+      rules.needs_no_reissue(db, ids[i], has_new_owner)
+        or any update in updates { update.0 == ids[i] }
+    }
+
+    if reissued(db, user, id, has_new_owner, stamp) is some(repair) { updates.push((id, repair)) }
+  }
+
+  updates
+}
+
 // A new owner hasn't seen the quote, so they get a new version even if no line changes.
 fn reissued(db: State, user: User, id: Str, has_new_owner: Bool, stamp: Stamp) -> Repair? {
   claim if succeeds and result is some(made) { rules.is_reissue(db, id, made) }
+  claim if succeeds and result is none { rules.needs_no_reissue(db, id, has_new_owner) }
 
   var repair = access.repair(db, user, id)
   if repair.ending is not none { return none }

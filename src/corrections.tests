@@ -2,6 +2,7 @@ import calls { Seen }
 import test_tabs { css }
 import server/scenarios
 import ../share/sale { washer_for }
+import ../share/stage { Stage }
 import ./account { joined }
 import ./answers
 import ./appliances
@@ -28,6 +29,19 @@ test "a corrected warranty reopens an accepted quote, and leaves a completed one
       == ["cleo changed the labor warranty from 12 to 24 months."]
     expect cast.stage(open) is :quoted and cast.to_pay(open) == 0
     expect cast.stage(done) is :completed and cast.to_pay(done) == 120
+  })
+}
+
+test "a shortened warranty reaches every open quote, and no repair that has ended" {
+  play(() => {
+    cast = Cast()
+    (declined, canceled) = (cast.quoted(["Motor"]), cast.quoted(["Motor"]))
+    cast.ann.send(Server.answers.decline(declined, Seen.of(1), ""))
+    cast.ann.send(Server.repairs.cancel(canceled, Seen.of(Stage.quoted), ""))
+    open = [cast.quoted(["Motor"]), cast.accepted(["Motor"]), declined]
+    correct(cast, Sale { ..washer_for("ann"), parts_months: 12 })
+    for id in open { expect cast.stage(id) is :quoted and cast.to_pay(id) == 330 }
+    expect cast.to_pay(canceled) == 120
   })
 }
 

@@ -126,24 +126,73 @@ pub fn quotes_follow_the_cover(before: State, after: State) -> Bool {
   all_steps(
     before,
     after,
-    (was, now) => now.latest?.quote == was.latest?.quote or is_judged_rightly(after, now),
+    (was, now) => now.latest?.quote == was.latest?.quote
+      or is_judged_rightly(now, after.appliances.get(now.report.appliance_id)),
   )
 }
 
 pub fn open_quotes_follow_the_sale(before: State, after: State) -> Bool {
   after.appliances.all_changes(before.appliances, (id, was, now) => {
-    after.repairs.all_with_key(it => it.appliance, id).values().all(stored => {
-      repair = opened(stored)
-      has_anothers_answer = was?.owner != now?.owner and repair.stage() is :accepted | :declined
-      repair.ending is not none or (is_judged_rightly(after, repair) and not has_anothers_answer)
-    })
+    old_row = was else return true
+    new_row = now else return true
+    old_sale = opened(old_row).sale
+    new_sale = opened(new_row).sale
+    new_sale == old_sale or all_are_current(after, id, new_sale.owner_email != old_sale.owner_email)
   })
 }
 
-fn is_judged_rightly(state: State, repair: Repair) -> Bool {
+// This covers the other changes to an appliance too, such as a part that another repair fits.
+pub fn open_quotes_stay_right(before: State, after: State) -> Bool {
+  after.appliances.all_changes(before.appliances, (id, _, _) => all_are_current(after, id, false))
+}
+
+fn all_are_current(state: State, appliance_id: Str, has_new_owner: Bool) -> Bool {
+  claim result == has_current_quotes(state, appliance_id, has_new_owner)
+
+  state.repair_ids(appliance_id).all(id => {
+    stored = state.repairs.get(id) else return true
+    repair = opened(stored)
+    is_current(repair, state.appliances.get(repair.report.appliance_id), has_new_owner)
+  })
+}
+
+pub spec fn has_current_quotes(state: State, appliance_id: Str, has_new_owner: Bool) -> Bool {
+  rows_are_current(
+    state.repairs.contents(),
+    state.appliances.contents(),
+    appliance_id,
+    has_new_owner,
+  )
+}
+
+spec fn rows_are_current(
+  repairs: SpecMap<Text, Private<Repair>>,
+  appliances: SpecMap<Text, Private<Appliance>>,
+  appliance_id: Str,
+  has_new_owner: Bool,
+) -> Bool {
+  opaque
+
+  every id: Text {
+    if repairs.get(id) is some(stored) and stored.owner == appliance_id {
+      is_current(opened(stored), appliances.get(opened(stored).report.appliance_id), has_new_owner)
+    }
+  }
+}
+
+pub spec fn is_current_in(state: State, repair: Repair, has_new_owner: Bool) -> Bool {
+  is_current(repair, state.appliances.row(repair.report.appliance_id), has_new_owner)
+}
+
+fn is_current(repair: Repair, appliance: Private<Appliance>?, has_new_owner: Bool) -> Bool {
+  has_anothers_answer = has_new_owner and repair.stage() is :accepted | :declined
+  repair.ending is not none or (is_judged_rightly(repair, appliance) and not has_anothers_answer)
+}
+
+fn is_judged_rightly(repair: Repair, appliance: Private<Appliance>?) -> Bool {
   latest = repair.latest else return true
-  appliance = appliance_in(state, repair.report.appliance_id) else return false
-  basis = appliance.basis_for(repair.report)
+  stored = appliance else return false
+  basis = opened(stored).basis_for(repair.report)
   latest.quote.lines.all(line => line == basis.judge(line.item))
 }
 
@@ -269,5 +318,20 @@ pub spec fn is_reissue(state: State, id: Str, now: Repair) -> Bool {
     and latest.quote.items() == replaced.quote.items()
     and latest.quote.findings == replaced.quote.findings
     and latest.quote.currency == replaced.quote.currency
-    and is_judged_rightly(state, now)
+    and is_judged_rightly(now, state.appliances.row(now.report.appliance_id))
+}
+
+pub spec fn needs_no_reissue(state: State, id: Str, has_new_owner: Bool) -> Bool {
+  state.repairs.row(id) is some(stored) and is_current_in(state, opened(stored), has_new_owner)
+}
+
+pub spec fn is_correction(before: State, after: State, id: Str) -> Bool {
+  old_row = before.appliances.row(id) else return false
+  new_row = after.appliances.row(id) else return false
+  was = opened(old_row)
+  now = opened(new_row)
+  after.appliances.differs_only_at(before.appliances, id)
+    and new_row.owner == "{now.sale.owner_email}"
+    and identical(now.fittings, was.fittings)
+    and has_current_quotes(after, id, now.sale.owner_email != was.sale.owner_email)
 }

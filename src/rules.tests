@@ -236,3 +236,12 @@ test "open quotes follow a corrected sale" {
   expect broken_rule(before, "cleo", db => db.put_appliance("washer", washer))
     == "open quotes follow a corrected sale"
 }
+
+test "no change to an appliance leaves an open quote misjudged" {
+  var before = state_with(accepted_repair())
+  var misjudged = reported_repair()
+  misjudged.offer(quote_on("2027-08-31"), stamp_by("tom"))
+  before.put_repair("other", misjudged)
+  expect broken_rule(before, "tom", db => force_completion(edit db, accepted_repair(), 2))
+    == "no change to an appliance leaves an open quote misjudged"
+}

@@ -169,9 +169,15 @@ pub State is saved_state.Stored {
     )
     proved require kept_cover
 
-    tx.guard_rule(
+    kept_current = tx.keeps_rule(
       "open quotes follow a corrected sale",
       rules.open_quotes_follow_the_sale(before, after),
+    )
+    proved require kept_current
+
+    tx.guard_rule(
+      "no change to an appliance leaves an open quote misjudged",
+      rules.open_quotes_stay_right(before, after),
     )
 
     kept_versions =
@@ -190,10 +196,8 @@ pub State is saved_state.Stored {
     )
     proved require kept_answers
 
-    kept_word = tx.keeps_rule(
-      "an answer is never taken back",
-      rules.answers_are_kept(before, after),
-    )
+    kept_word =
+      tx.keeps_rule("an answer is never taken back", rules.answers_are_kept(before, after))
     proved require kept_word
 
     kept_acceptances = tx.keeps_rule(
