@@ -41,7 +41,12 @@ export mutation correct_sale(
   }
 
   // The rules about appliances are proved from this.
-  prove rules.is_correction(start, db, id)
+  prove rules.is_correction(start, db, id, tx.user_id)
+  prove not rules.is_moved_to(
+    start.appliances.row(id),
+    db.appliances.row(id),
+    start.address_of(user.id),
+  )
   corrected
 }
 

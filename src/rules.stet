@@ -76,6 +76,37 @@ pub fn only_clerks_record_sales(before: State, after: State, tx: Tx) -> Bool {
   )
 }
 
+pub fn corrections_are_recorded(before: State, after: State, tx: Tx) -> Bool {
+  after.appliances.all_changes(before.appliances, (_, was, now) => {
+    old_row = was else return true
+    new_row = now else return true
+    is_recorded(opened(old_row), opened(new_row), tx.user_id)
+  })
+}
+
+fn is_recorded(was: Appliance, now: Appliance, user_id: Str) -> Bool {
+  if now.sale == was.sale { return now.corrections == was.corrections }
+  count = was.corrections.size
+  now.corrections.size == count + 1
+    and now.corrections[..count] == was.corrections
+    and now.corrections[count].was == was.sale
+    and now.corrections[count].made.user_id == user_id
+}
+
+pub fn nobody_takes_an_appliance(before: State, after: State, tx: Tx) -> Bool {
+  own_address = before.address_of(tx.user_id)
+  after.appliances.all_changes(
+    before.appliances,
+    (_, was, now) => not is_moved_to(was, now, own_address),
+  )
+}
+
+pub fn is_moved_to(was: Private<Appliance>?, now: Private<Appliance>?, address: Text?) -> Bool {
+  old_row = was else return false
+  new_row = now else return false
+  address == new_row.owner and opened(new_row).sale.owner_email != opened(old_row).sale.owner_email
+}
+
 // With cover.replacing_never_shortens_cover, this means that no repair can take any cover away.
 pub fn fittings_are_kept(before: State, after: State) -> Bool {
   after.appliances.all_changes(before.appliances, (_, was, now) => {
@@ -325,7 +356,7 @@ pub spec fn needs_no_reissue(state: State, id: Str, has_new_owner: Bool) -> Bool
   state.repairs.row(id) is some(stored) and is_current_in(state, opened(stored), has_new_owner)
 }
 
-pub spec fn is_correction(before: State, after: State, id: Str) -> Bool {
+pub spec fn is_correction(before: State, after: State, id: Str, user_id: Str) -> Bool {
   old_row = before.appliances.row(id) else return false
   new_row = after.appliances.row(id) else return false
   was = opened(old_row)
@@ -333,5 +364,6 @@ pub spec fn is_correction(before: State, after: State, id: Str) -> Bool {
   after.appliances.differs_only_at(before.appliances, id)
     and new_row.owner == "{now.sale.owner_email}"
     and identical(now.fittings, was.fittings)
+    and is_recorded(was, now, user_id)
     and has_current_quotes(after, id, now.sale.owner_email != was.sale.owner_email)
 }

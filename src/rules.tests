@@ -1,7 +1,8 @@
 // These break each rule about repairs on purpose, as state.tests does for the other tables.
 import ../share/part { Part }
 import ../share/quote { Quote, basis_on, quote_on }
-import ../share/sale { day, washer_for }
+import ../share/sale { Sale, day, washer_for }
+import ./appliance { Correction }
 import ./repair { Ending, Repair, Report, Version, quoted_repair, reported_repair, stamp_by }
 import ./state { broken_rule, state_with_people }
 
@@ -244,4 +245,31 @@ test "no change to an appliance leaves an open quote misjudged" {
   before.put_repair("other", misjudged)
   expect broken_rule(before, "tom", db => force_completion(edit db, accepted_repair(), 2))
     == "no change to an appliance leaves an open quote misjudged"
+}
+
+// Cleo changes the washer's sale, and leaves this record of it.
+fn rule_against_correction(sale: Sale, corrections: [Correction]) -> Text? {
+  before = state_with(reported_repair())
+  washer = Appliance { ..appliance_in(before, "washer") else never, sale, corrections }
+  broken_rule(before, "cleo", db => db.put_appliance("washer", washer))
+}
+
+fn honest_correction() -> Correction {
+  Correction { was: washer_for("ann"), made: stamp_by("cleo") }
+}
+
+test "each correction of a sale is recorded" {
+  (honest, older) = (honest_correction(), washer_for("ann", "2020-01-01"))
+  rule = "each correction of a sale is recorded"
+  expect rule_against_correction(older, [honest]) is none
+  expect rule_against_correction(older, []) == rule
+  expect rule_against_correction(older, [Correction { ..honest, was: older }]) == rule
+  expect rule_against_correction(older, [Correction { ..honest, made: stamp_by("meg") }]) == rule
+  expect rule_against_correction(washer_for("ann"), [honest]) == rule
+}
+
+test "nobody moves an appliance to their own address" {
+  expect rule_against_correction(washer_for("bo"), [honest_correction()]) is none
+  expect rule_against_correction(washer_for("cleo"), [honest_correction()])
+    == "nobody moves an appliance to their own address"
 }

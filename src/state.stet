@@ -227,6 +227,18 @@ pub State is saved_state.Stored {
     kept_endings =
       tx.keeps_rule("a repair that has ended never changes", rules.endings_are_final(before, after))
     proved require kept_endings
+
+    kept_corrections = tx.keeps_rule(
+      "each correction of a sale is recorded",
+      rules.corrections_are_recorded(before, after, tx),
+    )
+    proved require kept_corrections
+
+    kept_owners = tx.keeps_rule(
+      "nobody moves an appliance to their own address",
+      rules.nobody_takes_an_appliance(before, after, tx),
+    )
+    proved require kept_owners
   }
 
   // A release also tests these on the rows that it starts with.
