@@ -12,6 +12,8 @@ import ./state { State }
 pub fn duties(user: User) -> List<Duty> { Duty.all.filter(duty => roles.may(user.role, duty)) }
 
 pub fn permit(user: User, duty: Duty) {
+  claim succeeds == roles.may(user.role, duty)
+
   if not roles.may(user.role, duty) { fail calls.forbidden(who_may(duty)) }
 }
 

@@ -2,11 +2,16 @@
 import calls { Seen }
 import server/backend { Tx, User }
 import ../share/quote { Note }
+import ../share/stage { Stage }
 import ./access
 import ./repair { Stamp }
+import ./rules
 import ./state { State }
 
 export mutation accept(user: User, edit db: State, edit tx: Tx, id: Text, version: Seen<Int>) {
+  claim succeeds
+    == (stage_seen_by_owner(old db, user, id, version.value) is some(:quoted | :declined))
+
   var repair = access.repair_to_answer(db, user, id)
   repair.accept(version, Stamp(tx))
   db.put_repair(id, repair)
@@ -20,7 +25,16 @@ export mutation decline(
   version: Seen<Int>,
   reason: Note,
 ) {
+  claim succeeds == (stage_seen_by_owner(old db, user, id, version.value) is some(:quoted))
+
   var repair = access.repair_to_answer(db, user, id)
   repair.decline(version, Stamp(tx, reason))
   db.put_repair(id, repair)
+}
+
+// This is none unless the repair is the user's own, and `version` is its latest.
+spec fn stage_seen_by_owner(db: State, user: User, id: Str, version: Int) -> Stage? {
+  repair = try rules.saved_repair(db, id)
+  if not db.owns(user.id, repair.report.appliance_id) or version != repair.version() { return none }
+  repair.stage()
 }

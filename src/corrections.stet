@@ -21,6 +21,7 @@ export mutation correct_sale(
   spec start = db
   access.permit(user, :sell)
   var appliance = access.appliance(db, user, id)
+  spec was = appliance
   corrected = sale.over(appliance.sale)
   if corrected == appliance.sale { return corrected }
 
@@ -33,6 +34,7 @@ export mutation correct_sale(
 
   appliance.corrections.push(Correction { was: appliance.sale, made: Stamp(tx) })
   appliance.sale = corrected
+  prove rules.is_recorded(was, appliance, tx.user_id)
   db.put_appliance(id, appliance)
   if has_new_owner { notices.tell_owner(db, edit tx, :sale, id) }
   stamp = Stamp(tx, "The sale's record was corrected.")

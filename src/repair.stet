@@ -125,6 +125,7 @@ pub fn Repair.decline(edit self, seen: Seen<Int>, stamp: Stamp) {
 pub fn Repair.complete(edit self, seen: Seen<Int>, stamp: Stamp) -> Quote {
   claim succeeds == (old @stage() is :accepted and seen.value == old @version())
   claim if succeeds { @stage() is :completed and @latest?.quote == result }
+  claim if succeeds { old @ending is none and @ending is some(:completed(_)) }
 
   version = @version_seen(seen)
   if version.accepted is none { fail calls.invalid("The owner hasn't accepted this quote.") }

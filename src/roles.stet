@@ -27,5 +27,15 @@ table Role.has(self, duty: Duty) -> Bool {
 pub fn may(rank: Int, duty: Duty) -> Bool {
   claim if rank == Role.owner.rank() { not result }
 
+  // This is the table in NOTES.md. The ranks are written out, since they're saved in accounts.
+  claim result == match duty {
+    :serve => rank is 1 | 2 | 5
+    :sell => rank is 2 | 5
+    :repair => rank is 1 | 5
+    :manage => rank == 5
+  }
+
   with_rank(rank).has(duty)
 }
+
+expect Role.all.map(role => role.rank()) == [0, 1, 2, 5]

@@ -15,6 +15,8 @@ fn opened<T>(stored: Private<T>) -> read T {
 
 fn appliance_in(state: State, id: Str) -> Appliance? { copy opened(try state.appliances.get(id)) }
 
+pub spec fn saved_repair(state: State, id: Str) -> Repair? { opened(try state.repairs.row(id)) }
+
 // Tests each repair that was added or edited. A new one is compared with its bare report.
 fn all_steps(before: State, after: State, is_allowed: fn(Repair, Repair) -> Bool) -> Bool {
   after.repairs.all_changes(before.repairs, (_, was, now) => {
@@ -84,7 +86,7 @@ pub fn corrections_are_recorded(before: State, after: State, tx: Tx) -> Bool {
   })
 }
 
-fn is_recorded(was: Appliance, now: Appliance, user_id: Str) -> Bool {
+pub fn is_recorded(was: Appliance, now: Appliance, user_id: Str) -> Bool {
   if now.sale == was.sale { return now.corrections == was.corrections }
   count = was.corrections.size
   now.corrections.size == count + 1
