@@ -27,6 +27,12 @@ pub fn Item.name(self) -> Text {
 }
 
 pub fn Item.price(self) -> Money {
+  // The totals and their claims both call this, so only these would notice a mistake in it.
+  claim if self is :part(part) { result == part.price }
+  claim if self is :labor(labor) {
+    -50 < result.units * 100 - labor.rate.units * labor.hours.units <= 50
+  }
+
   match self {
     :part(part) => part.price
     :labor(labor) => labor.price()
@@ -63,6 +69,12 @@ pub fn Quote.parts(self) -> List<Replacement> {
 pub fn Quote.fittings(self, fitted_on: Date) -> List<Fitting> {
   claim every line in @lines {
     if line.item is :part(part) { result.has(part.fitting(fitted_on)) }
+  }
+
+  claim every fitting in result {
+    any line in @lines {
+      line.item is :part(part) and fitting == part.fitting(fitted_on)
+    }
   }
 
   @parts().map(part => part.fitting(fitted_on))
@@ -111,6 +123,10 @@ spec fn Basis.is_free(self, item: Item) -> Bool {
 
 pub fn Basis.quote(self, work: Work, currency: Currency) -> Quote {
   claim every line in result.lines { line == @judge(line.item) }
+  claim result.findings == work.findings and result.currency == currency
+  claim result.lines.size == work.parts.size + work.labor.size
+  claim every i, part in work.parts { result.lines[i].item == :part(part) }
+  claim every i, labor in work.labor { result.lines[work.parts.size + i].item == :labor(labor) }
 
   items = work.parts.map(part => Item.part(part)) + work.labor.map(labor => Item.labor(labor))
   Quote { findings: work.findings, lines: items.map(item => @judge(item)), currency }
