@@ -1,6 +1,6 @@
 import test_tabs { open_tab }
 import server/scenarios { TestClient, anonymous, checkpoint }
-import ./account { mailed_code, signed_in }
+import ./account { joined, mailed_code, signed_in }
 import ./main { play }
 import ./people
 import ./reset
@@ -8,15 +8,21 @@ import ./roles { Role }
 
 // Returns someone whom the first manager has invited, and their account's id.
 pub fn invited(name: Str, role: Role = :owner) -> (TestClient, Text) {
-  (admin, since) = (signed_in("admin"), checkpoint())
-  admin.send(Server.people.invite(name, "{name}@example.com", role))
-  anonymous().send(Server.reset.set_password(mailed_code(name, since), "a-password"))
-  (signed_in(name), id_of(admin, name))
+  (id, code) = invitation(name, role)
+  anonymous().send(Server.reset.set_password(code, "a-password"))
+  (signed_in(name), id)
 }
 
 fn id_of(staff: TestClient, name: Str) -> Text {
   everyone = staff.send(Server.people.list())
   copy (everyone.first_where(it => it.email == "{name}@example.com") else panic("not listed")).id
+}
+
+// Returns the account's id, and the code that hasn't been used yet.
+fn invitation(name: Str, role: Role) -> (Text, Text) {
+  (admin, since) = (signed_in("admin"), checkpoint())
+  admin.send(Server.people.invite(name, "{name}@example.com", role))
+  (id_of(admin, name), mailed_code(name, since))
 }
 
 test "a manager invites another, demotes them, and disables them" with scenarios, test_tabs {
@@ -49,6 +55,8 @@ test "nobody but a manager can list, invite or change people" with scenarios {
       and e.kind is :forbidden
     expect ann.send(Server.people.set_role(bo_id, :technician)) fails e and e.kind is :forbidden
     expect ann.send(Server.people.set_disabled(bo_id, true)) fails e and e.kind is :forbidden
+    (di_id, _) = invitation("di", :owner)
+    expect ann.send(Server.people.withdraw(di_id)) fails e and e.kind is :forbidden
   })
 }
 
@@ -58,5 +66,42 @@ test "a manager can disable another, even the first, but not themselves" with sc
     ann.send(Server.people.set_disabled(id_of(ann, "admin"), true))
     expect first.send(Server.people.list()) fails e and e.kind is :signed_out
     expect ann.send(Server.people.set_disabled(ann_id, true)) fails e and e.kind is :forbidden
+  })
+}
+
+test "a withdrawn invitation's link is dead, and its address is free to join with no role"
+    with scenarios, test_tabs {
+  play(() => {
+    ((_, code), admin) = (invitation("ann", :manager), signed_in("admin"))
+    office = admin.open_tab("/people")
+    expect office.is_visible("Invited")
+    office.click("Change ann@example.com")
+    office.click("Withdraw the invitation")
+    expect not office.is_visible("ann@example.com")
+
+    using_link = Server.reset.set_password(code, "another-password")
+    expect anonymous().send(using_link) fails e and e.kind is :invalid
+    expect joined("ann").send(Server.account.me()).duties.is_empty()
+    expect anonymous().send(using_link) fails e and e.kind is :invalid
+  })
+}
+
+test "an invitation that has been accepted can't be withdrawn" with scenarios {
+  play(() => {
+    (ann, id) = invited("ann", :clerk)
+    expect signed_in("admin").post_call(Server.people.withdraw(id)).status() == 409
+    me = ann.send(Server.account.me())
+    expect me.name == "ann" and me.email == "ann@example.com" and me.duties == [:serve, :sell]
+  })
+}
+
+test "a second invitation replaces the first one's link and role" with scenarios {
+  play(() => {
+    (_, first_code) = invitation("ann", :manager)
+    (_, second_code) = invitation("ann", :technician)
+    expect anonymous().send(Server.reset.set_password(first_code, "a-password")) fails e
+      and e.kind is :invalid
+    anonymous().send(Server.reset.set_password(second_code, "a-password"))
+    expect signed_in("ann").send(Server.account.me()).duties == [:serve, :repair]
   })
 }
