@@ -22,7 +22,7 @@ fn id_of(staff: TestClient, name: Str) -> Text {
 fn invitation(name: Str, role: Role) -> (Text, Text) {
   (admin, since) = (signed_in("admin"), checkpoint())
   admin.send(Server.people.invite(name, "{name}@example.com", role))
-  (id_of(admin, name), mailed_code(name, since))
+  (id_of(admin, name.lower_ascii()), mailed_code(name, since))
 }
 
 test "a manager invites another, demotes them, and disables them" with scenarios, test_tabs {
@@ -98,7 +98,7 @@ test "an invitation that has been accepted can't be withdrawn" with scenarios {
 test "a second invitation replaces the first one's link and role" with scenarios {
   play(() => {
     (_, first_code) = invitation("ann", :manager)
-    (_, second_code) = invitation("ann", :technician)
+    (_, second_code) = invitation(each("ann", "ANN"), :technician)
     expect anonymous().send(Server.reset.set_password(first_code, "a-password")) fails e
       and e.kind is :invalid
     anonymous().send(Server.reset.set_password(second_code, "a-password"))

@@ -110,6 +110,11 @@ pub State is saved_state.Stored {
       only_own_account or roles.may(tx.role, :manage),
     )
 
+    // Whoever could would own that address's appliances. The rule above lets managers through.
+    same_addresses =
+      addresses.all_changes(before.addresses, (_, was, now) => was is none or now is none)
+    tx.guard_rule("an account's address never changes", same_addresses)
+
     kept_settings = tx.keeps_rule(
       "only a manager changes the settings",
       dealer == before.dealer or roles.may(tx.role, :manage),

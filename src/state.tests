@@ -39,6 +39,12 @@ test "nobody can swap their address for another" {
   expect broken_rule(before, "bo", db => db.add_person("bo", "Bo", "ann@example.com")) is not none
 }
 
+test "not even a manager can change an account's address" {
+  id = each("meg", "bo")
+  expect broken_rule(state_with_people(), "meg", db => db.add_person(id, "Ann", "ann@example.com"))
+    == "an account's address never changes"
+}
+
 test "only a clerk or a manager records a sale" {
   user_id = each("ann", "tom", "cleo", "meg")
   washer = Appliance { sale: washer_for("ann") }
