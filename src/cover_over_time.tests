@@ -13,7 +13,7 @@ import ./workshop
 with scenarios
 
 // The server is restarted, and everyone has to sign in again.
-fn let_days_pass(edit cast: Cast, days: Int) {
+pub fn let_days_pass(edit cast: Cast, days: Int) {
   kill()
   wait(24h * days)
   start([])
