@@ -1,0 +1,97 @@
+// Two people act at once. Whichever goes first, the other's step has to allow for it.
+import calls { Edit, Seen }
+import tasks
+import server/scenarios { Reply }
+import ../share/quote { Work }
+import ../share/sale { Sale, washer_for }
+import ../share/stage { Stage }
+import ./answers
+import ./appliances
+import ./cast { Cast }
+import ./corrections
+import ./main { play }
+import ./parts
+import ./repairs
+import ./workshop
+
+with scenarios
+
+// Returns whether each was saved.
+fn race(first: concurrent fn() -> Reply, second: concurrent fn() -> Reply) -> (Bool, Bool) {
+  statuses = simulate(only: [], () => {
+    tasks.map_index(2, i => if i == 0 { first().status() } else { second().status() })
+  })
+
+  expect statuses.all(status => status < 500)
+  (statuses[0] == 200, statuses[1] == 200)
+}
+
+fn fitted(cast: Cast) -> List<Text> {
+  cast.ann.send(Server.appliances.one(cast.washer)).fittings.map(it => Text(it.name))
+}
+
+test "an owner's acceptance and their cancellation aren't both saved" {
+  play(() => {
+    cast = Cast()
+    id = cast.quoted(["Motor"])
+    (is_accepted, is_canceled) = race(
+      () => cast.ann.post_call(Server.answers.accept(id, Seen.of(1))),
+      () => cast.ann.post_call(Server.repairs.cancel(id, Seen.of(Stage.quoted), "")),
+    )
+    expect is_accepted != is_canceled
+    expect cast.stage(id) == if is_accepted { Stage.accepted } else { Stage.canceled }
+  })
+}
+
+test "an acceptance that races a correction never counts for the higher price" {
+  play(() => {
+    cast = Cast()
+    id = cast.quoted(["Motor"])
+    shorter = Edit.of(washer_for("ann"), Sale { ..washer_for("ann"), parts_months: 12 })
+    _ = race(
+      () => cast.ann.post_call(Server.answers.accept(id, Seen.of(1))),
+      () => cast.cleo.post_call(Server.corrections.correct_sale(cast.washer, shorter)),
+    )
+    expect cast.stage(id) is :quoted and cast.to_pay(id) == 330
+  })
+}
+
+test "a completion that races a revision fits the accepted part, or nothing" {
+  play(() => {
+    cast = Cast()
+    id = cast.accepted(["Motor"])
+    revision = Edit.of(cast.work(["Motor"]), cast.work(["Door seal"]))
+    (is_completed, is_revised) = race(
+      () => cast.tom.post_call(Server.workshop.complete(id, Seen.of(1), "")),
+      () => cast.tom.post_call(Server.workshop.send_quote(id, revision)),
+    )
+    expect is_completed != is_revised
+    expect if is_completed { fitted(cast) == ["Motor"] } else { fitted(cast).is_empty() }
+  })
+}
+
+test "two repairs that are completed at once both start their warranties" {
+  play(() => {
+    cast = Cast()
+    (motor, seal) = (cast.accepted(["Motor"]), cast.accepted(["Door seal"]))
+    _ = race(
+      () => cast.tom.post_call(Server.workshop.complete(motor, Seen.of(1), "")),
+      () => cast.tom.post_call(Server.workshop.complete(seal, Seen.of(1), "")),
+    )
+    expect fitted(cast).sorted() == ["Door seal", "Motor"]
+  })
+}
+
+test "a part isn't both quoted and removed from the list" {
+  play(() => {
+    cast = Cast()
+    (id, work) = (cast.report(), cast.work(["Motor"]))
+    motor = cast.tom.send(Server.parts.list()).first_where(it => it.id == work.parts[0].part_id)
+      else never
+    (is_quoted, is_removed) = race(
+      () => cast.tom.post_call(Server.workshop.send_quote(id, Edit.of(Work {}, work))),
+      () => cast.tom.post_call(Server.parts.remove(Seen.of(motor))),
+    )
+    expect is_quoted != is_removed
+  })
+}
