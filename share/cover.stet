@@ -13,7 +13,8 @@ pub data Warranty { source: Source, first_day: Date, last_day: Date }
 
 const end_of_calendar = Date { year: 9999, month: 12, day: 31 }
 
-// A warranty includes its last day. No fault is judged by one that began after it was reported.
+// A warranty includes its last day. Its first isn't tested, since a fault is only judged by those
+// that were recorded before it, even if a new time zone has set the date back since.
 pub fn covers(warranty: Warranty?, day: Date) -> Bool {
   warranty is some(running) and day <= running.last_day
 }

@@ -1,3 +1,4 @@
+import calls { Edit }
 import tasks
 import test_tabs { css }
 import server/scenarios { becomes_true, wait }
@@ -6,6 +7,7 @@ import ./appliances
 import ./cast { Cast }
 import ./main { play }
 import ./repairs
+import ./workshop
 
 with scenarios
 
@@ -33,6 +35,23 @@ test "an acceptance survives the same quote being sent again, but not a free lin
     cast.quote(id, ["Drain pump"])
     expect cast.stage(id) is :accepted
     cast.quote(id, ["Drain pump", "Motor"])
+    expect cast.stage(id) is :quoted and cast.to_pay(id) == 120
+  })
+}
+
+test "any one change needs a fresh acceptance, even if it leaves the same to pay" {
+  play(() => {
+    cast = Cast()
+    (id, was) = (cast.accepted(["Drain pump"]), cast.work(["Drain pump"]))
+    var now = copy was
+    match each("findings", "price", "warranty", "task") {
+      "findings" => now.findings = "A coin jammed it."
+      "price" => now.parts[0].price = 65
+      "warranty" => now.parts[0].warranty_days = 30
+      else => now.labor[0].description = "Fit only"
+    }
+
+    _ = cast.tom.send(Server.workshop.send_quote(id, Edit.of(was, now)))
     expect cast.stage(id) is :quoted and cast.to_pay(id) == 120
   })
 }

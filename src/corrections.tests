@@ -81,6 +81,17 @@ test "a correction can't contradict a repair, or give the appliance to its clerk
   })
 }
 
+test "a canceled repair doesn't stand in a correction's way" {
+  play(() => {
+    cast = Cast()
+    cast.ann.send(Server.repairs.cancel(cast.quoted(["Motor"]), Seen.of(Stage.quoted), ""))
+    scenarios.wait(24h)
+    oven = Sale { ..washer_for("ann", "2027-03-02"), kind: :oven }
+    correct(cast, oven)
+    expect cast.ann.send(Server.appliances.one(cast.washer)).sale == oven
+  })
+}
+
 test "an owner or a technician can't lengthen a warranty" {
   play(() => {
     cast = Cast()

@@ -1,13 +1,16 @@
 // Scenes that follow a part for months, through several repairs.
-import calls { Seen }
+import calls { Edit, Seen }
 import test_tabs { css }
 import extra/data_table { Query }
 import server/scenarios { kill, start, wait }
 import ./account { signed_in }
 import ./appliances
 import ./cast { Cast }
+import ./dealer { Dealer }
 import ./main { play }
+import ./repairs
 import ./search
+import ./setup
 import ./workshop
 
 with scenarios
@@ -71,6 +74,18 @@ test "a part that's fitted after a fault was reported doesn't cover that fault" 
     _ = cast.completed(["Drain pump"])
     cast.quote(earlier, ["Drain pump"])
     expect cast.to_pay(earlier) == 184 and cast.to_pay(cast.quoted(["Drain pump"])) == 120
+  })
+}
+
+test "a fitted part stays covered if a new time zone sets the dealer's date back" {
+  play(() => {
+    cast = Cast(sold_on: "2020-01-01")
+    _ = cast.completed(["Drain pump"])
+    westward = Edit.of(Dealer {}, Dealer { time_zone: "Pacific/Pago_Pago" })
+    _ = signed_in("admin").send(Server.setup.change(westward))
+    id = cast.quoted(["Drain pump"])
+    expect "{cast.ann.send(Server.repairs.one(id)).basis.day}" == "2027-02-28"
+    expect cast.to_pay(id) == 120
   })
 }
 

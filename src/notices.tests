@@ -1,6 +1,9 @@
+import calls { Edit, Seen }
 import server/scenarios { Checkpoint, checkpoint, last_as_reply, wait }
 import ../share/sale { washer_for }
+import ../share/stage { Stage }
 import ./cast { Cast }
+import ./corrections
 import ./main { play }
 import ./repairs
 import ./sales
@@ -41,5 +44,20 @@ test "an owner is told of each new quote and of what the staff do, but not of th
     expect mail_count(since, "ann") == 3
     _ = cast.completed(["Door seal"])
     expect mail_count(since, "ann") == 5
+  })
+}
+
+test "after a move, the new owner gets the mail, and neither the old one nor the staff do" {
+  play(() => {
+    cast = Cast()
+    id = cast.accepted(["Motor"])
+    wait(20s)
+    since = checkpoint()
+    move = Edit.of(washer_for("ann"), washer_for("bo"))
+    _ = cast.cleo.send(Server.corrections.correct_sale(cast.washer, move))
+    expect mail_count(since, "bo") == 2  // for the sale, and for the quote
+    cast.tom.send(Server.repairs.cancel(id, Seen.of(Stage.quoted), ""))
+    expect mail_count(since, "bo") == 3
+    for name in ["ann", "tom", "cleo", "admin"] { expect mail_count(since, name) == 0 }
   })
 }

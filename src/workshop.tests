@@ -2,11 +2,13 @@ import tasks
 import test_tabs { css }
 import server/scenarios { wait }
 import ../share/quote { Labor, fitting_work }
+import ../share/sale { washer_for }
 import ./answers
 import ./appliances
 import ./cast { Cast }
 import ./main { play }
 import ./repairs
+import ./sales
 
 with scenarios
 
@@ -51,6 +53,13 @@ test "a quote that makes no sense is refused, with the reason" {
       expect cast.tom.send(Server.workshop.send_quote(id, Edit.of(Work {}, work))) fails e
         and e.message.contains(reason)
     }
+
+    longest = Work {
+      labor: List.filled_by(50, i => Labor { ..fitting_work, id: i, hours: 100, rate: 1_000_000 }),
+    }
+
+    _ = cast.tom.send(Server.workshop.send_quote(id, Edit.of(Work {}, longest)))
+    expect cast.to_pay(id) == 5_000_000_000
   })
 }
 
@@ -96,6 +105,15 @@ test "a repair is only completed by a technician, from the quote that the owner 
     expect cast.ann.send(Server.appliances.one(cast.washer)).fittings.map(it => it.name)
       == ["Motor"]
     expect cast.quote(id, ["Door seal"]) fails e and e.message.contains("already been completed")
+  })
+}
+
+test "a technician can accept and complete a repair of their own appliance" {
+  play(() => {
+    cast = Cast()
+    washer = cast.cleo.send(Server.sales.record(washer_for("tom")))
+    id = Cast { ..cast, ann: cast.tom, washer }.completed(["Motor"])
+    expect cast.stage(id) is :completed
   })
 }
 
