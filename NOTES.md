@@ -27,12 +27,14 @@ An owner learns nothing about anyone else's appliances, and a visitor sees nothi
 - Cover is judged on the day that the fault was reported, however long the repair takes. Nobody can choose or change that day.
 - A part is free if the sale's parts warranty was running on that day, or the warranty from an earlier fitting of the same part. Labor is free if the sale's labor warranty was.
 - Nobody is charged for a covered line.
-- Every fitted part starts a warranty of its own, on the day that its repair is completed.
+- The warranty that a line names is one that the appliance has for that part, or for labor.
+- Every fitted part starts a warranty of its own, on the day that its repair is completed. Nothing else starts one.
 - Replacing a part never shortens its cover, or any other part's.
 
 ### Quotes
 - Only the owner can accept or decline, and their answer applies only to the quote that they saw.
 - Any change makes a new version of the quote, which needs a fresh acceptance. Earlier versions are kept as they were.
+- An acceptance can't be taken back, except by asking the staff to cancel.
 - No repair is completed unless its latest quote has been accepted.
 - A repair that's completed or canceled never changes again.
 
@@ -46,7 +48,7 @@ An owner learns nothing about anyone else's appliances, and a visitor sees nothi
 - A quote has 1 to 50 lines. A technician sets each price and each part's warranty, of 1 to 730 days, but never what's covered. Labor is rounded to the nearest cent.
 - Sending an identical quote again keeps the owner's answer. A change to the findings alone is still a change.
 - A quote keeps the currency that it was sent in.
-- An owner who has declined can still accept, until the repair is canceled or the quote is revised. An acceptance can't be taken back, except by asking the staff to cancel.
+- An owner who has declined can still accept, until the repair is canceled or the quote is revised.
 - A clerk can correct a sale at any time, and the owner sees who changed what. An open quote whose lines or owner change becomes a new version. Completed repairs aren't judged again.
 - A correction can't date a sale after one of its faults, or change its kind once parts are quoted. Canceled repairs don't count there.
 - Correcting the address moves the appliance with all its history. Nobody can move one to their own address.
@@ -54,3 +56,4 @@ An owner learns nothing about anyone else's appliances, and a visitor sees nothi
 - An owner is mailed a link when a sale is recorded, a quote is sent, or the staff write, complete or cancel. The staff get no mail, and work from the board, which flags a repair whose last message is the owner's.
 - Renaming a part in the list keeps its cover. Names, models and serial numbers are compared without capitals, spaces or hyphens.
 - Staff may own appliances, and may record and repair their own.
+- A manager can withdraw an invitation until it's accepted, which ends its link and frees the address. A second invitation replaces the first one's link and role. An account's address never changes.

@@ -11,25 +11,40 @@ Open http://127.0.0.1:8081 and sign in as that manager. Choose a time zone in Se
 
 ## What's proved
 Of the arithmetic, for every sale, history and day:
-- A part is free exactly when the sale's parts warranty, or one of that part's own, hadn't ended on the day of the report. Labor is free exactly when the labor warranty hadn't.
+- A part is free exactly when the sale's parts warranty, or one of that part's own, hadn't ended on the day of the report. Labor is free exactly when the labor warranty hadn't. Adding months and days to a date is only tested.
+- The warranty that a line names, by its source and its first and last days, is one that the appliance has for that part or for labor. A line names none only if there was none.
 - Fitting more parts never takes a day of cover from any part.
-- The total to pay is the sum of the lines that aren't covered, and labor is priced to the nearest cent.
+- A quote has just the work that it's made from. The total to pay is the sum of the lines that aren't covered, and labor is priced to the nearest cent.
 
 Of every change that the server can save:
 - A report gets the dealer's date of that moment, and never changes. Each new quote is judged on that day. Finding the date in a time zone is only tested.
 - A changed quote is a new version with no answer, and the old one is kept. Only the account that has the sale's address can answer it.
-- A repair is only completed by a technician or a manager, with its latest quote accepted. Each of its parts then starts a warranty, which is never changed or removed.
+- An answer is never taken back. Once a quote is accepted, only the staff can replace it or cancel the repair.
+- A repair is only completed by a technician or a manager, with its latest quote accepted. Each of its parts then starts a warranty, which is never changed or removed. Nothing else starts a part's own warranty.
 - A repair that has ended never changes.
-- Sales, the lines of work, the parts list and the settings are only changed by the roles that may, and a repair only by its owner and the staff. The table of what each role may do is only tested, except that owners have none of those rights.
+- When a sale is corrected, each of its open quotes is judged by the new sale, and none keeps an earlier owner's answer. The old sale is recorded, with who changed it. Nobody moves an appliance to their own address.
+- An entry in the parts list keeps its kind, and stays there under the same id while it's on a repair's latest quote. Cover follows that id, so a rename keeps it.
+- Sales, a quote's work and currency, the parts list and the settings are only changed by the roles that NOTES.md's table allows, and a repair only by its owner and the staff.
 
-Of the functions that decide: an answer or a completion succeeds exactly when the repair is at the right stage and the version that it names is the latest. An appliance or a repair is only handed to its owner or the staff, and no query can look inside one any other way. That leaves out what they're indexed by, such as addresses and serial numbers.
+Those rules are also checked on every save. They're about changes, so they don't cover rows that another release saved. Of those, a start only checks that each appliance is filed under its sale's address, and each repair under its appliance.
+
+Of the calls that decide, as long as they don't panic:
+- Accepting or declining succeeds exactly when the caller is the owner, the repair is at the right stage, and the version that they name is the latest. The step that completes a repair succeeds exactly when it's given the latest version, and that's accepted. Passing it the technician's version is only tested, and so is working out a repair's stage and version number.
+- An appliance or a repair is only handed to its owner or the staff, and no query can look inside one any other way. That leaves out what they're indexed by, such as addresses and serial numbers.
+- An owner who names someone else's appliance or repair gets the very refusal that they would if it didn't exist. That covers the calls that are listed in src/privacy.stet.
+
+The compiler checks that the page never makes up what a person saw with `Seen.of`.
+
+## What's only checked on every save
+- That an account's address never changes, and that only a manager sets up or removes someone else's account.
+- That a change to an appliance which leaves its sale alone, such as a fitting, leaves no open quote misjudged.
 
 ## What's only tested
-- That open quotes are judged again when a sale is corrected, and that an owner can't swap their account's address for another's. Both are also checked on every save.
-- That a quote has just the work that was typed, and that the page sends the version that it shows.
-- That an owner learns nothing of another's appliances from an index, a count or a refusal.
-- Everything on the page, including the sentences, the list of changes and the chart.
-- Canceling, messages, searches, mail and accounts, and what happens in races, lost replies and crashes.
+- That other fair requests are taken, and do what they ask. src/model.tests compares the server with a plain desk, on generated reports, quotes, answers, completions, cancellations and corrections.
+- That the work that was typed reaches the quote, and that sending the same quote again keeps the answer.
+- That an owner learns nothing of another's appliances from a list, a count or an index.
+- Everything on the page, including the sentences, the list of changes and the chart, and that a press is stopped if the quote has changed behind it.
+- Messages, searches, mail, accounts and invitations, and what happens in races, lost replies and crashes. Each race is tried in only about ten orders.
 
 ## Where things are
 Start with share/cover.stet and share/quote.stet, which decide what's free, for both the server and the editor's preview. src/repair.stet has a repair's steps, src/state.stet and src/rules.stet the rules on saved data, and src/access.stet who may see what. The page is in site/src/.
