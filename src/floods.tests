@@ -1,9 +1,14 @@
 // One owner mustn't be able to pile up so much that the staff's lists stop loading.
+import calls { Seen }
+import extra/data_table { Query }
 import server/scenarios
+import ../share/stage { Stage }
 import ./cast { Cast }
+import ./cover_over_time { let_days_pass }
 import ./desk
 import ./main { play }
 import ./repairs
+import ./search
 
 with scenarios
 
@@ -15,5 +20,36 @@ test "an owner who keeps reporting can't bury the board" {
     }
 
     expect cast.tom.send(Server.desk.board()).repairs.size == 20
+  })
+}
+
+// The owner tries a dozen reports. Some days then pass, with a restart.
+data Burst { cancels_each: Bool, days_after: Pause }
+type Pause = Int where 0 <= it <= 40
+type Bursts = List<Burst> where 2 <= it.size <= 4
+
+test "however an owner goes about it, the desk takes just 20 reports in 30 days" (bursts: Bursts) {
+  set_time_limit(5m)
+  play(() => {
+    var cast = Cast(), today = 0, days_taken = List<Int>()
+    for burst in bursts {
+      for _ in 0..12 {
+        if days_taken.count(day => today - day < 30) == 20 {
+          expect cast.report() fails e and e.kind is :invalid
+          continue
+        }
+
+        id = cast.report()
+        days_taken.push(today)
+        if burst.cancels_each {
+          cast.ann.send(Server.repairs.cancel(id, Seen.of(Stage.reported), ""))
+        }
+      }
+
+      let_days_pass(edit cast, burst.days_after)
+      today += burst.days_after
+    }
+
+    expect cast.tom.send(Server.search.repairs(Query {})).total == days_taken.size
   })
 }
