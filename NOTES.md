@@ -44,6 +44,7 @@ An owner learns nothing about anyone else's appliances, and a visitor sees nothi
 - A sale can't be dated in the future, and the same model and serial number can't be recorded twice.
 - A warranty of 0 months is no warranty, even on the day of the sale.
 - An appliance can have several open repairs. A part that's fitted after a fault was reported doesn't cover that fault.
+- Once an appliance has had 20 reports in 30 days, including canceled ones, only the staff can add another.
 - A part is the same part if it's the same entry in the parts list. It appears once on a quote, so an oven's two elements are two entries. It can't be removed from the list while it's on any repair's latest quote.
 - A quote has 1 to 50 lines. A technician sets each price and each part's warranty, of 1 to 730 days, but never what's covered. Labor is rounded to the nearest cent.
 - Sending an identical quote again keeps the owner's answer. A change to the findings alone is still a change.

@@ -69,6 +69,20 @@ pub fn repair(db: State, user: User, id: Str) -> Repair {
   fail calls.not_found("We can't find that repair.")
 }
 
+// A report is never removed, even if it's canceled, and the staff's lists have to load them all.
+const max_reports_a_month = 20
+
+pub fn permit_report(db: State, user: User, appliance_id: Str, now: Moment) {
+  if roles.may(user.role, :serve) { return }
+  ids = db.repair_ids(appliance_id)
+  if ids.size < max_reports_a_month { return }
+  if now - repair(db, user, ids[ids.size - max_reports_a_month]).report.made.at < 24h * 30 {
+    fail calls.invalid(
+      "This appliance has had {max_reports_a_month} reports in 30 days. Ask the dealer to report this one for you."
+    )
+  }
+}
+
 pub fn repair_to_answer(db: State, user: User, id: Str) -> Repair {
   found = repair(db, user, id)
   if not db.owns(user.id, found.report.appliance_id) {

@@ -2,12 +2,14 @@
 import calls { Seen }
 import extra/data_table { Query }
 import server/scenarios
+import ../share/sale { Sale, washer_for }
 import ../share/stage { Stage }
 import ./cast { Cast }
 import ./cover_over_time { let_days_pass }
 import ./desk
 import ./main { play }
 import ./repairs
+import ./sales
 import ./search
 
 with scenarios
@@ -51,5 +53,19 @@ test "however an owner goes about it, the desk takes just 20 reports in 30 days"
     }
 
     expect cast.tom.send(Server.search.repairs(Query {})).total == days_taken.size
+  })
+}
+
+test "the limit holds back neither the staff nor a landlord with many appliances" {
+  play(() => {
+    cast = Cast()
+    for _ in 0..20 { _ = cast.report() }
+    _ = cast.cleo.send(Server.repairs.report(cast.washer, "She phoned."))
+    for flat in 0..25 {
+      washer = cast.cleo.send(Server.sales.record(Sale { ..washer_for("ann"), serial: "{flat}" }))
+      _ = cast.ann.send(Server.repairs.report(washer, "It leaks."))
+    }
+
+    expect cast.ann.send(Server.repairs.mine_open()).size == 46
   })
 }

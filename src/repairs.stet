@@ -63,6 +63,7 @@ export mutation report(
   fault: Remark,
 ) -> Text {
   appliance = access.appliance(db, user, appliance_id)
+  access.permit_report(db, user, appliance_id, tx.now)
   id = tx.new_id()
   new_report = Report {
     appliance_id,
