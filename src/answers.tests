@@ -180,3 +180,34 @@ test "an acceptance is saved once, whatever the network does" with test_tabs {
     expect tab.is_visible("Ready to repair") and not tab.has_text(css("body"), "already")
   })
 }
+
+test "pressing Accept again after a lost reply doesn't accept a newer quote" with test_tabs {
+  play(() => {
+    cast = Cast()
+    id = cast.quoted(["Drain pump"])
+    tab = cast.ann.open_tab("/repairs/{id}")
+    tab.set_network(:lost_reply(1))
+    tab.click("Accept the quote")
+    cast.quote(id, ["Motor"])
+    wait(45s)
+    tab.click("Accept the quote")
+    expect cast.stage(id) is :quoted and tab.has_text(css("body"), "has changed since")
+  })
+}
+
+test "a quote that arrives while the owner's message is being sent isn't accepted unseen"
+    with test_tabs {
+  play(() => {
+    cast = Cast()
+    id = cast.quoted(["Drain pump"])
+    tab = cast.ann.open_tab("/repairs/{id}")
+    tab.type("Message", "That's fine.")
+    tab.set_network(:late_request(5s))
+    tab.click("Send")
+    cast.quote(id, ["Motor"])
+    tab.set_network(:ok)
+    wait(10s)
+    tab.click("Accept the quote")
+    expect cast.stage(id) is :quoted and tab.has_text(css("body"), "has changed since")
+  })
+}

@@ -1,11 +1,12 @@
 import calls { Edit }
 import test_tabs { css }
 import server/scenarios { anonymous, wait }
-import ../share/sale { day }
+import ../share/sale { Sale, day, washer_for }
 import ./account { joined, signed_in }
 import ./answers
 import ./appliances
 import ./cast { Cast }
+import ./corrections
 import ./dealer { Dealer }
 import ./main { play }
 import ./setup
@@ -97,6 +98,20 @@ test "a repair that's accepted behind the dialog isn't canceled unseen" with tes
     expect scenarios.becomes_true(15s, () => tab.has_text(css("body"), "Ready to repair"))
     tab.click("Yes, cancel it")
     expect cast.stage(id) is :accepted and tab.has_text(css("dialog"), "has changed since")
+  })
+}
+
+test "a repair whose quote has become free behind the dialog isn't canceled unseen" with test_tabs {
+  play(() => {
+    cast = Cast()
+    id = cast.quoted(["Drain pump"])
+    tab = cast.ann.open_tab("/repairs/{id}")
+    tab.click("Cancel the repair")
+    longer = Edit.of(washer_for("ann"), Sale { ..washer_for("ann"), labor_months: 24 })
+    _ = cast.cleo.send(Server.corrections.correct_sale(cast.washer, longer))
+    expect scenarios.becomes_true(15s, () => tab.has_text(css("body"), "leaves $0.00 to pay"))
+    tab.click("Yes, cancel it")
+    expect cast.stage(id) is :quoted and tab.has_text(css("dialog"), "has changed since")
   })
 }
 
