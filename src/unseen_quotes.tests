@@ -1,0 +1,69 @@
+// No button counts for a quote that has replaced the one that the person was reading.
+import calls { Seen }
+import test_tabs { BrowserTab, css }
+import server/scenarios { wait }
+import ../share/stage { Stage }
+import ./account { signed_in }
+import ./answers
+import ./cast { Cast }
+import ./main { play }
+
+with scenarios
+
+table Decision  | who: Str | button: Str           | confirmation: Str?  | before: Stage | after: Stage {
+  accept        | "ann"    | "Accept the quote"    | none                | :quoted       | :accepted
+  decline       | "ann"    | "Decline"             | "Decline the quote" | :quoted       | :declined
+  owner_cancels | "ann"    | "Cancel the repair"   | "Yes, cancel it"    | :quoted       | :canceled
+  clerk_cancels | "cleo"   | "Cancel the repair"   | "Yes, cancel it"    | :accepted     | :canceled
+  complete      | "tom"    | "Complete the repair" | "Yes, it's done"    | :accepted     | :completed
+}
+
+// How the page hears of the new quote.
+type News = at_once | with_own_message | after_the_press
+
+test "a new quote stops the next press and no more, however it arrives" with test_tabs {
+  set_time_limit(5m)
+  (decision, news) = (each(Decision.all), each(News.all))
+  play(() => {
+    cast = Cast()
+    is_accepted = decision.before is :accepted
+    id = if is_accepted { cast.accepted(["Drain pump"]) } else { cast.quoted(["Drain pump"]) }
+    tab = signed_in(decision.who).open_tab("/repairs/{id}")
+    if news is :with_own_message {
+      tab.type("Message", "Hello.")
+      tab.set_network(:late_request(5s))
+      tab.click("Send")
+    }
+
+    if news is :after_the_press {
+      tab.set_network(:late_request(5s))
+      press(tab, decision)
+    }
+
+    cast.quote(id, ["Motor"])
+    if is_accepted { cast.ann.send(Server.answers.accept(id, Seen.of(2))) }
+    wait(10s)
+    if news is not :after_the_press { press(tab, decision) }
+    expect cast.stage(id) == decision.before and tab.has_text(css("body"), "has changed since")
+
+    tab.click(decision.confirmation else decision.button)
+    expect cast.stage(id) == decision.after
+  })
+}
+
+fn press(tab: BrowserTab, decision: Decision) {
+  tab.click(decision.button)
+  if decision.confirmation is some(label) { tab.click(label) }
+}
+
+test "a first quote replaces nothing, so it stops no press" with test_tabs {
+  play(() => {
+    cast = Cast()
+    id = cast.report()
+    tab = cast.ann.open_tab("/repairs/{id}")
+    cast.quote(id, ["Motor"])
+    wait(10s)
+    tab.click("Accept the quote")
+    expect cast.stage(id) is :accepted
+  })
+}
