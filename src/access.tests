@@ -93,5 +93,7 @@ fn take_each_step(cast: Cast, name: Str) {
   _ = cast.cleo.send(Server.corrections.correct_sale(cast.washer, longer))
   _ = cast.accepted(["Motor"])
   cast.ann.send(Server.answers.decline(cast.quoted(["Motor"]), Seen.of(1), "{name} says no."))
-  cast.ann.send(Server.repairs.cancel(cast.report(), Seen.of(Stage.reported), "{name} fixed it."))
+  cast.ann.send(
+    Server.repairs.cancel(cast.report(), Seen.of(Stage.reported), Seen.of(0), "{name} fixed it.")
+  )
 }

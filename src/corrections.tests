@@ -37,7 +37,7 @@ test "a shortened warranty reaches every open quote, and no repair that has ende
     cast = Cast()
     (declined, canceled) = (cast.quoted(["Motor"]), cast.quoted(["Motor"]))
     cast.ann.send(Server.answers.decline(declined, Seen.of(1), ""))
-    cast.ann.send(Server.repairs.cancel(canceled, Seen.of(Stage.quoted), ""))
+    cast.ann.send(Server.repairs.cancel(canceled, Seen.of(Stage.quoted), Seen.of(1), ""))
     open = [cast.quoted(["Motor"]), cast.accepted(["Motor"]), declined]
     correct(cast, Sale { ..washer_for("ann"), parts_months: 12 })
     for id in open { expect cast.stage(id) is :quoted and cast.to_pay(id) == 330 }
@@ -84,7 +84,9 @@ test "a correction can't contradict a repair, or give the appliance to its clerk
 test "a canceled repair doesn't stand in a correction's way" {
   play(() => {
     cast = Cast()
-    cast.ann.send(Server.repairs.cancel(cast.quoted(["Motor"]), Seen.of(Stage.quoted), ""))
+    cast.ann.send(
+      Server.repairs.cancel(cast.quoted(["Motor"]), Seen.of(Stage.quoted), Seen.of(1), "")
+    )
     scenarios.wait(24h)
     oven = Sale { ..washer_for("ann", "2027-03-02"), kind: :oven }
     correct(cast, oven)

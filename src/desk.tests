@@ -15,7 +15,9 @@ with scenarios
 pub fn busy_desk() -> Cast {
   cast = Cast()
   _ = (cast.completed(["Motor"]), cast.report())
-  cast.ann.send(Server.repairs.cancel(cast.quoted(["Motor"]), Seen.of(Stage.quoted), ""))
+  cast.ann.send(
+    Server.repairs.cancel(cast.quoted(["Motor"]), Seen.of(Stage.quoted), Seen.of(1), "")
+  )
   wait(48h)
   _ = (cast.report(), cast.quoted(["Drain pump"]))
 

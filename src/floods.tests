@@ -44,7 +44,7 @@ test "however an owner goes about it, the desk takes just 20 reports in 30 days"
         id = cast.report()
         days_taken.push(today)
         if burst.cancels_each {
-          cast.ann.send(Server.repairs.cancel(id, Seen.of(Stage.reported), ""))
+          cast.ann.send(Server.repairs.cancel(id, Seen.of(Stage.reported), Seen.of(0), ""))
         }
       }
 

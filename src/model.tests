@@ -89,13 +89,14 @@ fn Desk.correct_labor(edit self) {
 }
 
 table is_allowed(action: Action, stage: Stage, is_stale: Bool) -> Bool {
-  _                           | :completed or :canceled           | _     => false
-  :quote(_) or :clerk_cancels | _                                 | _     => true
-  :owner_cancels              | :reported or :quoted or :declined | _     => true
-  :accept                     | :quoted or :declined              | false => true
-  :decline                    | :quoted                           | false => true
-  :complete                   | :accepted                         | false => true
-  _                           | _                                 | _     => false
+  _              | :completed or :canceled           | _     => false
+  :quote(_)      | _                                 | _     => true
+  :clerk_cancels | _                                 | false => true
+  :owner_cancels | :reported or :quoted or :declined | false => true
+  :accept        | :quoted or :declined              | false => true
+  :decline       | :quoted                           | false => true
+  :complete      | :accepted                         | false => true
+  _              | _                                 | _     => false
 }
 
 fn Desk.act(edit self, index: Int, action: Action) {
@@ -124,7 +125,7 @@ fn sale_with(has_long_labor: Bool) -> Sale {
 
 fn send(cast: Cast, id: Str, fault: Fault, attempt: Attempt) -> Reply {
   seen = Seen.of(if attempt.is_stale { fault.version - 1 } else { fault.version })
-  canceling = Server.repairs.cancel(id, Seen.of(fault.stage), "")
+  canceling = Server.repairs.cancel(id, Seen.of(fault.stage), seen, "")
   match attempt.action {
     :quote(job) => {
       var work = cast.work([job.part])

@@ -56,7 +56,7 @@ test "after a move, the new owner gets the mail, and neither the old one nor the
     move = Edit.of(washer_for("ann"), washer_for("bo"))
     _ = cast.cleo.send(Server.corrections.correct_sale(cast.washer, move))
     expect mail_count(since, "bo") == 2  // for the sale, and for the quote
-    cast.tom.send(Server.repairs.cancel(id, Seen.of(Stage.quoted), ""))
+    cast.tom.send(Server.repairs.cancel(id, Seen.of(Stage.quoted), Seen.of(2), ""))
     expect mail_count(since, "bo") == 3
     for name in ["ann", "tom", "cleo", "admin"] { expect mail_count(since, name) == 0 }
   })

@@ -18,7 +18,7 @@ pub type RepairCall =
   | show
   | accept(Seen<Int>)
   | decline(Seen<Int>, Note)
-  | cancel(Seen<Stage>, Note)
+  | cancel(Seen<Stage>, Seen<Int>, Note)
   | write(Remark)
 
 pub fn hides_anothers_appliance(
@@ -85,7 +85,8 @@ fn repair_refusal(user: User, edit db: State, edit tx: Tx, id: Text, call: Repai
       :show => _ = repairs.one(user, db, id)
       :accept(version) => answers.accept(user, edit db, edit tx, id, version)
       :decline(version, reason) => answers.decline(user, edit db, edit tx, id, version, reason)
-      :cancel(stage, reason) => repairs.cancel(user, edit db, edit tx, id, stage, reason)
+      :cancel(stage, version, reason) =>
+        repairs.cancel(user, edit db, edit tx, id, stage, version, reason)
       :write(text) => repairs.send_message(user, edit db, edit tx, id, text)
     }
   } catch failure {

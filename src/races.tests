@@ -36,7 +36,7 @@ test "an owner's acceptance and their cancellation aren't both saved" {
     id = cast.quoted(["Motor"])
     (is_accepted, is_canceled) = race(
       () => cast.ann.post_call(Server.answers.accept(id, Seen.of(1))),
-      () => cast.ann.post_call(Server.repairs.cancel(id, Seen.of(Stage.quoted), "")),
+      () => cast.ann.post_call(Server.repairs.cancel(id, Seen.of(Stage.quoted), Seen.of(1), "")),
     )
     expect is_accepted != is_canceled
     expect cast.stage(id) == if is_accepted { Stage.accepted } else { Stage.canceled }

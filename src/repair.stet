@@ -89,14 +89,18 @@ pub fn Repair.offer(edit self, quote: Quote, sent: Stamp) {
   @latest = Version { quote, sent }
 }
 
-// Returns the latest quote, as long as it's the one that the person was looking at.
-fn Repair.version_seen(self, seen: Seen<Int>) -> Version {
-  @check_open()
-  latest = @latest else fail calls.invalid("There's no quote yet.")
+pub fn Repair.check_version(self, seen: Seen<Int>) {
   seen.check_unchanged(
     @version(),
     message: "The quote has changed since you saw it. Read the new one first.",
   )
+}
+
+// Returns the latest quote, as long as it's the one that the person was looking at.
+fn Repair.version_seen(self, seen: Seen<Int>) -> Version {
+  @check_open()
+  latest = @latest else fail calls.invalid("There's no quote yet.")
+  @check_version(seen)
   latest
 }
 

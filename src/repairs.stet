@@ -84,10 +84,12 @@ export mutation cancel(
   edit tx: Tx,
   id: Text,
   stage: Seen<Stage>,
+  version: Seen<Int>,
   reason: Note,
 ) {
   var repair = access.repair_to_cancel(db, user, id)
   stage.check_unchanged(repair.stage(), message: "This repair has moved on since you saw it.")
+  repair.check_version(version)
   repair.cancel(Stamp(tx, reason))
   db.put_repair(id, repair)
   notices.tell_owner(db, edit tx, :cancellation, id)

@@ -77,11 +77,11 @@ test "an accepted repair is only canceled by staff who know that it's accepted" 
   play(() => {
     cast = Cast()
     id = cast.accepted(["Drain pump"])
-    canceling = Server.repairs.cancel(id, Seen.of(Stage.accepted), "")
+    canceling = Server.repairs.cancel(id, Seen.of(Stage.accepted), Seen.of(1), "")
     expect cast.ann.send(Server.repairs.one(id)).steps.is_empty()
     expect cast.ann.send(canceling) fails e and e.kind is :forbidden
     expect joined("bo").send(canceling) fails e and e.kind is :not_found
-    expect cast.cleo.send(Server.repairs.cancel(id, Seen.of(Stage.quoted), "")) fails e
+    expect cast.cleo.send(Server.repairs.cancel(id, Seen.of(Stage.quoted), Seen.of(1), "")) fails e
       and e.message.contains("moved on")
     cast.cleo.send(canceling)
     expect cast.stage(id) is :canceled
@@ -125,7 +125,7 @@ test "messages take their place in the history, until the repair ends" with test
     tab.click("Send")
     wait(1m)
     cast.quote(id, ["Motor"])
-    cast.cleo.send(Server.repairs.cancel(id, Seen.of(Stage.quoted), ""))
+    cast.cleo.send(Server.repairs.cancel(id, Seen.of(Stage.quoted), Seen.of(1), ""))
     wait(15s)
     expect tab.texts(css(".history span"))[1..]
       == ["tom wrote", "ann wrote", "tom sent quote 1", "cleo canceled the repair"]

@@ -1,7 +1,9 @@
 // Where a repair stands, and the buttons that move it on.
 import calls
+import ../../share/quote { Note }
 import ../../src/answers
 import ../../src/repairs { ShownRepair }
+import ../../src/workshop
 import ./step_buttons { CancelButton, CompleteButton, DeclineButton }
 import ./wording { amount }
 
@@ -30,15 +32,40 @@ fn guidance(repair: ShownRepair) -> Text {
   }
 }
 
-// Nothing can be decided while an earlier quote is on the screen in place of the latest.
+type Decision = accept | decline(Note) | complete(Note) | cancel(Note)
+
+// A quote can't be answered or completed while an earlier one is on the screen in its place.
 pub view NextStep(repair: ShownRepair, is_looking_back: Bool) {
-  live decision = calls.deciding_on(Int(repair.quotes.size))
+  // This only moves on once the person has been told of a change. `deciding_on` alone wouldn't stop
+  // them if the new quote came with the reply to a save of their own.
+  var known_version: Int = max(1, repair.quotes.size)
+  live version = calls.deciding_on(min(@known_version, repair.quotes.size))
+  live stage = calls.deciding_on(repair.stage)
+
+  fn decide(decision: Decision) {
+    {
+      match decision {
+        :accept => await Server.answers.accept(repair.id, @version.seen)
+        :decline(reason) => await Server.answers.decline(repair.id, @version.seen, reason)
+        :complete(note) => await Server.workshop.complete(repair.id, @version.seen, note)
+        :cancel(reason) =>
+          await Server.repairs.cancel(repair.id, @stage.seen, @version.seen, reason)
+      }
+    } catch error {
+      if error.code == "changed_elsewhere" {
+        // The refusal can reach the page before the new quote does.
+        @known_version = (await Server.repairs.one(repair.id)).quotes.size
+      }
+
+      fail error
+    }
+  }
 
   <div class="next-step stage-{repair.stage.name}">
     <hgroup role="status"><h2>{repair.stage.label}</h2><p>{guidance(repair)}</p></hgroup>
     <div class="row">
       if repair.steps.has(:cancel) {
-        <CancelButton repair={repair}/>
+        <CancelButton on.confirm={await decide(:cancel(value))}/>
       }
       if repair.steps.has(:quote) {
         <a
@@ -50,19 +77,19 @@ pub view NextStep(repair: ShownRepair, is_looking_back: Bool) {
         </a>
       }
       if repair.steps.has(:decline) {
-        <DeclineButton repair={repair} version={@decision.seen} disabled={is_looking_back}/>
+        <DeclineButton disabled={is_looking_back} on.confirm={await decide(:decline(value))}/>
       }
       if repair.steps.has(:accept) {
-        <button
-          class="primary"
-          disabled={is_looking_back}
-          on.click={await Server.answers.accept(repair.id, @decision.seen)}
-        >
+        <button class="primary" disabled={is_looking_back} on.click={await decide(:accept)}>
           "Accept the quote"
         </button>
       }
       if repair.steps.has(:complete) {
-        <CompleteButton repair={repair} version={@decision.seen} disabled={is_looking_back}/>
+        <CompleteButton
+          repair={repair}
+          disabled={is_looking_back}
+          on.confirm={await decide(:complete(value))}
+        />
       }
     </div>
   </div>

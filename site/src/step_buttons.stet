@@ -1,11 +1,9 @@
 // The buttons that ask before they take a step.
-import calls { Seen }
-import ../../src/answers
+import ../../share/quote { Note }
 import ../../src/repairs { ShownRepair }
-import ../../src/workshop
 import ./note_dialog { NoteDialog }
 
-pub view DeclineButton(repair: ShownRepair, version: Seen<Int>, ...button) {
+pub view DeclineButton(on.confirm: Note, ...button) {
   var is_asking = false
 
   <button on.click={@is_asking = true} ...>"Decline"</button>
@@ -14,7 +12,7 @@ pub view DeclineButton(repair: ShownRepair, version: Seen<Int>, ...button) {
       title="Decline this quote?"
       label="Your reason (optional)"
       accept="Decline the quote"
-      on.accept={await Server.answers.decline(repair.id, version, value)}
+      on.accept={await on.confirm(value)}
       on.close={@is_asking = false}
     >
       <p>"No work will be done, even what's covered. A technician may send you another quote."</p>
@@ -22,16 +20,16 @@ pub view DeclineButton(repair: ShownRepair, version: Seen<Int>, ...button) {
   }
 }
 
-pub view CompleteButton(repair: ShownRepair, version: Seen<Int>, ...button) {
+pub view CompleteButton(repair: ShownRepair, on.confirm: Note, ...button) {
   var is_asking = false
 
   <button class="primary" on.click={@is_asking = true} ...>"Complete the repair"</button>
   if @is_asking {
     <NoteDialog
-      title="Is all the work in quote {version.value} done?"
+      title="Is all the work in quote {repair.quotes.size} done?"
       label="A note for the owner (optional)"
       accept="Yes, it's done"
-      on.accept={await Server.workshop.complete(repair.id, version, value)}
+      on.accept={await on.confirm(value)}
       on.close={@is_asking = false}
     >
       <p>"This can't be undone. If the work turned out differently, revise the quote first."</p>
@@ -44,8 +42,7 @@ pub view CompleteButton(repair: ShownRepair, version: Seen<Int>, ...button) {
   }
 }
 
-pub view CancelButton(repair: ShownRepair) {
-  live decision = calls.deciding_on(repair.stage)
+pub view CancelButton(on.confirm: Note) {
   var is_asking = false
 
   <button class="ghost" on.click={@is_asking = true}>"Cancel the repair"</button>
@@ -54,7 +51,7 @@ pub view CancelButton(repair: ShownRepair) {
       title="Cancel this repair?"
       label="The reason (optional)"
       accept="Yes, cancel it"
-      on.accept={await Server.repairs.cancel(repair.id, @decision.seen, value)}
+      on.accept={await on.confirm(value)}
       on.close={@is_asking = false}
     >
       <p>
