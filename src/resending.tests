@@ -2,11 +2,21 @@
 import calls { Edit }
 import test_tabs { css }
 import server/scenarios
+import ../share/money { Currency }
+import ../share/part { Part }
+import ../share/quote { Quote, Work }
+import ../share/sale { Sale }
 import ./account { signed_in }
+import ./appliances
 import ./cast { Cast }
+import ./corrections
+import ./cover_over_time { let_days_pass }
 import ./dealer { Dealer }
 import ./main { play }
+import ./parts
+import ./repairs
 import ./setup
+import ./workshop
 
 with scenarios
 
@@ -33,5 +43,66 @@ test "a quote for $120 isn't sent again as one for £120" with test_tabs {
     tab = cast.tom.open_tab("/repairs/{id}/quote")
     tab.click("Send the quote")
     expect tab.texts(css(".total dd")) == ["$120.00"] and cast.stage(id) is :accepted
+  })
+}
+
+type Elsewhere =
+  | pump_edited
+  | settings_changed(Currency)
+  | serial_corrected
+  | motor_fitted
+  | year_passed
+
+fn happen(edit cast: Cast, pump_id: Str, change: Elsewhere) {
+  match change {
+    :pump_edited => {
+      was = (cast.tom.send(Server.parts.list()).first_where(it => it.id == pump_id) else never).part
+      now = Part { ..was, name: "New {was.name}", price: 99, warranty_days: 7 }
+      _ = cast.tom.send(Server.parts.change(pump_id, Edit.of(was, now)))
+    }
+    :settings_changed(currency) => {
+      admin = signed_in("admin")
+      was = admin.send(Server.setup.current()).dealer
+      now = Dealer {
+        currency,
+        time_zone: "Asia/Tokyo",
+        hourly_rate: 95,
+        parts_months: 0,
+        labor_months: 60,
+      }
+
+      _ = admin.send(Server.setup.change(Edit.of(was, now)))
+    }
+    :serial_corrected => {
+      was = cast.cleo.send(Server.appliances.one(cast.washer)).sale
+      now = Sale { ..was, serial: "{was.serial}0" }
+      _ = cast.cleo.send(Server.corrections.correct_sale(cast.washer, Edit.of(was, now)))
+    }
+    :motor_fitted => _ = cast.completed(["Motor"])
+    :year_passed => let_days_pass(edit cast, 365)
+  }
+}
+
+type Changes = List<Elsewhere> where 1 <= it.size <= 6
+
+test "nothing that changes elsewhere finds its way into a quote" (changes: Changes) {
+  set_time_limit(5m)
+  play(() => {
+    var cast = Cast()
+    id = cast.accepted(["Drain pump"])
+    first = cast.ann.send(Server.repairs.one(id)).quotes[0]
+    work = cast.tom.send(Server.workshop.worksheet(id)).work
+    for change in changes { happen(edit cast, work.parts[0].part_id, change) }
+    expect cast.tom.send(Server.workshop.worksheet(id)).work == work
+
+    _ = cast.tom.send(Server.workshop.send_quote(id, Edit.of(work, work)))
+    expect cast.stage(id) is :accepted
+    _ = cast.tom.send(Server.workshop.send_quote(id, Edit.of(work, Work {
+      ..work,
+      findings: "A coin.",
+    })))
+
+    expect cast.ann.send(Server.repairs.one(id)).quotes
+      == [first, Quote { ..first, findings: "A coin." }]
   })
 }
