@@ -15,7 +15,12 @@ pub data Replacement { key part_id: Text, name: Name, price: Price, warranty_day
 pub data Labor { key id: Int, description: Name, hours: Hours, rate: Price }
 
 // What a technician writes. It says nothing about cover, which isn't theirs to decide.
-pub data Work { findings: Note = "", parts: List<Replacement> = [], labor: List<Labor> = [] }
+pub data Work {
+  findings: Note = "",
+  parts: List<Replacement> = [],
+  labor: List<Labor> = [],
+  currency: Currency = :usd,
+}
 
 pub type Item = part(Replacement) | labor(Labor)
 
@@ -91,7 +96,7 @@ fn Replacement.fitting(self, fitted_on: Date) -> Fitting {
 // What the technician wrote to get this quote.
 pub fn Quote.work(self) -> Work {
   labor = @lines.filter_map(line => if line.item is :labor(job) { some(copy job) } else { none })
-  Work { findings: @findings, parts: @parts(), labor }
+  Work { findings: @findings, parts: @parts(), labor, currency: @currency }
 }
 
 // All that a fault's cover is judged by: the sale, the day that the fault was reported, and the
@@ -121,15 +126,15 @@ spec fn Basis.is_free(self, item: Item) -> Bool {
   }
 }
 
-pub fn Basis.quote(self, work: Work, currency: Currency) -> Quote {
+pub fn Basis.quote(self, work: Work) -> Quote {
   claim every line in result.lines { line == @judge(line.item) }
-  claim result.findings == work.findings and result.currency == currency
+  claim result.findings == work.findings and result.currency == work.currency
   claim result.lines.size == work.parts.size + work.labor.size
   claim every i, part in work.parts { result.lines[i].item == :part(part) }
   claim every i, labor in work.labor { result.lines[work.parts.size + i].item == :labor(labor) }
 
   items = work.parts.map(part => Item.part(part)) + work.labor.map(labor => Item.labor(labor))
-  Quote { findings: work.findings, lines: items.map(item => @judge(item)), currency }
+  Quote { findings: work.findings, lines: items.map(item => @judge(item)), currency: work.currency }
 }
 
 pub fn Basis.judge_again(self, quote: Quote) -> Quote {

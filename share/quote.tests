@@ -23,7 +23,7 @@ pub fn basis_on(reported_on: Str) -> Basis {
 }
 
 pub fn quote_on(reported_on: Str) -> Quote {
-  basis_on(reported_on).quote(Work { parts: [pump, belt], labor: [fitting_work] }, :usd)
+  basis_on(reported_on).quote(Work { parts: [pump, belt], labor: [fitting_work] })
 }
 
 test "the same work costs more as each warranty ends" {
@@ -44,5 +44,5 @@ test "half a cent of labor is rounded up" {
 }
 
 test "a quote has just the work that was listed" (work: Work) {
-  expect basis_on("2027-07-01").quote(work, :eur).work() == work
+  expect basis_on("2027-07-01").quote(work).work() == work
 }

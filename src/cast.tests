@@ -39,7 +39,8 @@ pub fn Cast.work(self, part_names: [Str]) -> Work {
 }
 
 pub fn Cast.quote(self, id: Str, part_names: [Str]) {
-  change = Edit.of(@tom.send(Server.workshop.worksheet(id)).work, @work(part_names))
+  was = @tom.send(Server.workshop.worksheet(id)).work
+  change = Edit.of(was, Work { ..@work(part_names), currency: was.currency })
   _ = @tom.send(Server.workshop.send_quote(id, change))
 }
 

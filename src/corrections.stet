@@ -58,7 +58,9 @@ fn check_agrees(repair: Repair, was: Sale, corrected: Sale) {
     fail calls.invalid("A fault was reported before that day.", field: "sold_on")
   }
 
-  if corrected.kind != was.kind and not repair.work().parts.is_empty() {
+  if corrected.kind != was.kind
+      and repair.latest is some(latest)
+      and not latest.quote.parts().is_empty() {
     fail calls.invalid("Parts have been quoted for it, so its kind can't change.", field: "kind")
   }
 }

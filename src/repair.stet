@@ -4,7 +4,7 @@ import time { Date }
 import server/private_rows { Private }
 import server/saved_state { Tx }
 import server/store
-import ../share/quote { Quote, Work }
+import ../share/quote { Quote }
 import ../share/stage { Stage }
 
 // Who did something and when, and what they said about it.
@@ -48,8 +48,6 @@ pub fn Repair.versions(self) -> List<Version> {
 pub fn Repair.version(self) -> Int {
   if @latest is none { 0 } else { @earlier.size + 1 }
 }
-
-pub fn Repair.work(self) -> Work { @latest?.quote.work() else Work {} }
 
 pub fn Repair.quotes_part(self, part_id: Str) -> Bool {
   // A rule and parts.remove both call this, so only this claim would notice a mistake in it.

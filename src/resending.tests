@@ -46,6 +46,35 @@ test "a quote for $120 isn't sent again as one for £120" with test_tabs {
   })
 }
 
+test "a technician can still move a quote to the new currency, or a line to the new name"
+    with test_tabs {
+  play(() => {
+    var cast = Cast()
+    (id, pump_id) = (cast.accepted(["Drain pump"]), cast.work(["Drain pump"]).parts[0].part_id)
+    happen(edit cast, pump_id, :settings_changed(:gbp))
+    happen(edit cast, pump_id, :pump_edited)
+    tab = cast.tom.open_tab("/repairs/{id}/quote")
+    tab.type("Currency", "Pound sterling")
+    tab.click("Remove Drain pump")
+    tab.type("Add a part", "pump")
+    tab.press("enter")
+    expect tab.texts(css(".total dd")) == ["£120.00"]
+    tab.click("Send the quote")
+    expect tab.is_visible("Waiting for an answer") and tab.texts(css(".total dd")) == ["£120.00"]
+    expect tab.texts(css(".covered strong")) == ["New Drain pump"]
+  })
+}
+
+test "a revision can't give one of its parts another's name" {
+  play(() => {
+    cast = Cast()
+    (id, was) = (cast.quoted(["Drain pump", "Motor"]), cast.work(["Drain pump", "Motor"]))
+    var swapped = copy was
+    (swapped.parts[0].name, swapped.parts[1].name) = ("Motor", "Drain pump")
+    expect cast.tom.send(Server.workshop.send_quote(id, Edit.of(was, swapped))) == was
+  })
+}
+
 type Elsewhere =
   | pump_edited
   | settings_changed(Currency)

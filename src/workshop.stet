@@ -7,22 +7,31 @@ import ../share/sale { Kind }
 import ./access
 import ./notices
 import ./parts { ListedPart }
-import ./repair { Stamp }
+import ./repair { Repair, Stamp }
 import ./state { State }
 
 // What a quote is written from. `parts` are those that fit this kind of appliance.
-pub data Worksheet { work: Work, parts: List<ListedPart>, hourly_rate: Price, currency: Currency }
+pub data Worksheet {
+  work: Work,
+  parts: List<ListedPart>,
+  hourly_rate: Price,
+  usual_currency: Currency,
+}
 
 export query worksheet(user: User, db: State, id: Text) -> Worksheet {
   access.permit(user, :repair)
   repair = access.repair(db, user, id)
   kind = access.appliance(db, user, repair.report.appliance_id).sale.kind
   Worksheet {
-    work: repair.work(),
+    work: work_so_far(db, repair),
     parts: parts.listed(db).filter(it => it.part.kind == kind),
     hourly_rate: db.dealer.hourly_rate,
-    currency: db.dealer.currency,
+    usual_currency: db.dealer.currency,
   }
+}
+
+fn work_so_far(db: State, repair: Repair) -> Work {
+  repair.latest?.quote.work() else Work { currency: db.dealer.currency }
 }
 
 export mutation send_quote(
@@ -36,8 +45,9 @@ export mutation send_quote(
   var repair = access.repair(db, user, id)
   repair.check_open()
   appliance = access.appliance(db, user, repair.report.appliance_id)
-  new_work = checked(db, work.over(repair.work()), appliance.sale.kind)
-  new_quote = appliance.basis_for(repair.report).quote(new_work, db.dealer.currency)
+  old_work = work_so_far(db, repair)
+  new_work = checked(db, work.over(old_work), old_work, appliance.sale.kind)
+  new_quote = appliance.basis_for(repair.report).quote(new_work)
 
   // Sending the same quote again mustn't cost the owner's answer.
   if repair.latest?.quote != new_quote {
@@ -70,7 +80,7 @@ export mutation complete(
 
 const max_lines = 50
 
-fn checked(db: State, work: Work, kind: Kind) -> Work {
+fn checked(db: State, work: Work, old_work: Work, kind: Kind) -> Work {
   line_count = work.parts.size + work.labor.size
   if line_count == 0 { fail calls.invalid("Add a part or some labor first.") }
   if line_count > max_lines {
@@ -82,12 +92,18 @@ fn checked(db: State, work: Work, kind: Kind) -> Work {
     fail calls.invalid("The same line is on this quote twice.")
   }
 
-  Work { ..work, parts: work.parts.map(part => with_listed_name(db, part, kind)) }
+  if work.currency != old_work.currency and work.currency != db.dealer.currency {
+    fail calls.invalid("The desk doesn't quote in {work.currency.code}.")
+  }
+
+  Work { ..work, parts: work.parts.map(part => with_listed_name(db, part, old_work, kind)) }
 }
 
 // The name comes from the list, so that a quote can't show one part and be judged as another.
-fn with_listed_name(db: State, part: Replacement, kind: Kind) -> Replacement {
+// A line that's already on the quote keeps the name that it was listed under then.
+fn with_listed_name(db: State, part: Replacement, old_work: Work, kind: Kind) -> Replacement {
   if db.parts.get(part.part_id) is some(listed) and listed.kind == kind {
+    if old_work.parts.any(it => it.part_id == part.part_id and it.name == part.name) { return part }
     return Replacement { ..part, name: listed.name }
   }
 

@@ -43,6 +43,7 @@ test "a quote that makes no sense is refused, with the reason" {
     dishwasher_part = cast.tom.send(Server.parts.list())[0].id
     mistakes: List<(Work, Text)> = [
       (Work {}, "Add a part or some labor first."),
+      (Work { parts: [motor], currency: :gbp }, "doesn't quote in GBP"),
       (Work { parts: [motor, motor] }, "The same line is on this quote twice."),
       (Work { labor: List.filled_by(51, i => Labor { ..fitting_work, id: i }) }, "up to 50 lines"),
       (Work { parts: [Replacement { ..motor, part_id: "unknown" }] }, "Motor isn't listed"),

@@ -9,7 +9,7 @@ import ../../src/workshop
 import ./layout { Shell }
 import ./part_dialogs { NewPartDialog }
 import ./quote_sheet { QuoteSheet }
-import ./work_fields { LaborRows, PartPicker, PartRows }
+import ./work_fields { CurrencyField, LaborRows, PartPicker, PartRows }
 
 view QuoteEditor(id: Text) at "/repairs/{id}/quote" in Shell {
   live repair = await Server.repairs.one(id)
@@ -26,6 +26,7 @@ view QuoteEditor(id: Text) at "/repairs/{id}/quote" in Shell {
     findings: @draft.findings.value() else "",
     parts: @draft.parts.filter_map(row => row.value()),
     labor: @draft.labor.filter_map(row => row.value()),
+    currency: @draft.currency.value() else @sheet.work.currency,
   }
 
   fn add_part(listed: ListedPart) {
@@ -69,6 +70,12 @@ view QuoteEditor(id: Text) at "/repairs/{id}/quote" in Shell {
       </div>
       <h2>"Labor"</h2>
       <LaborRows work={edit @draft} hourly_rate={@sheet.hourly_rate}/>
+      if @sheet.work.currency != @sheet.usual_currency {
+        <CurrencyField
+          currency={edit @draft.currency}
+          choices={[@sheet.work.currency, @sheet.usual_currency]}
+        />
+      }
       <footer>
         <button class="primary">"Send the quote"</button>
         <button type="button" on.click={router.push("/repairs/{id}")}>"Cancel"</button>
@@ -77,7 +84,7 @@ view QuoteEditor(id: Text) at "/repairs/{id}/quote" in Shell {
 
     <aside class="card stack">
       <h2>"What the owner will see"</h2>
-      <QuoteSheet quote={@basis.quote(@typed, @sheet.currency)} reported_on={@basis.day}/>
+      <QuoteSheet quote={@basis.quote(@typed)} reported_on={@basis.day}/>
     </aside>
   </div>
 

@@ -19,7 +19,7 @@ test "each line says which warranty applies, or when the last one ended" {
 
 fn changes_between(was: Work, now: Work) -> List<Text> {
   basis = basis_on("2027-07-01")
-  changes(basis.quote(was, :usd), basis.quote(now, :usd))
+  changes(basis.quote(was), basis.quote(now))
 }
 
 test "a revision lists what was added, changed and removed" {

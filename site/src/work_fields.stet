@@ -3,7 +3,7 @@ import editing { Draft }
 import icons { Icon }
 import text_search
 import widgets/combobox
-import ../../share/money { Price }
+import ../../share/money { Currency, Price }
 import ../../share/quote { Basis, Work }
 import ../../src/parts { ListedPart }
 import ./form_fields { Field }
@@ -92,6 +92,20 @@ pub view LaborRows(edit work: Draft<Work>, hourly_rate: Price) {
   }
   <div>
     <button type="button" on.click={add_row()}><Icon name={icons.plus}/>"Add labor"</button>
+  </div>
+}
+
+pub view CurrencyField(edit currency: Draft<Currency>, choices: [Currency]) {
+  <div>
+    <label>
+      "Currency"
+      <select aria-label="Currency" value={edit @currency}>
+        for choice in choices { <option value={choice.name}>{choice.label}</option> }
+      </select>
+      <small>
+        "The desk's currency has changed since this was sent. Amounts aren't converted."
+      </small>
+    </label>
   </div>
 }
 
