@@ -39,6 +39,14 @@ test "a part is listed only once for each kind of appliance" {
   })
 }
 
+test "a pasted name can't list a part again, which would split its cover" {
+  play(() => {
+    pasted = Part { kind: :washer, name: "Drain\u{a0}pump", price: 64 }
+    expect Cast().tom.send(Server.parts.add(pasted)) fails e
+      and e.message.contains("already listed")
+  })
+}
+
 test "an owner or a clerk can't keep the parts list" {
   play(() => {
     pump = invited("tom", :technician).0

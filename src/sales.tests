@@ -38,6 +38,17 @@ test "the same machine isn't recorded twice, however it's typed" {
   })
 }
 
+test "nor is it if its model or serial number is pasted from a document" {
+  play(() => {
+    (clerk, _) = invited("cleo", :clerk)
+    sale = washer_for("ann")
+    _ = clerk.send(Server.sales.record(sale))
+    pasted = each(Sale { ..sale, serial: "W\u{2011}ann" }, Sale { ..sale, model: "Norda\u{a0}W8" })
+    expect clerk.send(Server.sales.record(pasted)) fails e
+      and e.message.contains("already recorded")
+  })
+}
+
 test "an owner or a technician can't record a sale" {
   play(() => {
     (user, _) = invited("ann", each(:owner, :technician))
