@@ -56,6 +56,6 @@ An owner learns nothing about anyone else's appliances, and a visitor sees nothi
 - Correcting the address moves the appliance with all its history. Nobody can move one to their own address.
 - A repair takes up to 200 messages while it's open. The owner and all the staff can read them.
 - An owner is mailed a link when a sale is recorded, a quote is sent, or the staff write, complete or cancel. The staff get no mail, and work from the board, which flags a repair whose last message is the owner's.
-- Renaming a part in the list keeps its cover. Names, models and serial numbers are compared without capitals, spaces or hyphens.
+- Renaming a part in the list keeps its cover. Names, models and serial numbers are compared without capitals, or any kind of space, dash or invisible character.
 - Staff may own appliances, and may record and repair their own.
 - A manager can withdraw an invitation until it's accepted, which ends its link and frees the address. A second invitation replaces the first one's link and role. An account's address never changes.
