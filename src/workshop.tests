@@ -1,5 +1,5 @@
 import tasks
-import test_tabs { css }
+import test_tabs { BrowserTab, css }
 import server/scenarios { wait }
 import ../share/quote { Labor, fitting_work }
 import ../share/sale { washer_for }
@@ -244,5 +244,35 @@ test "the editor marks the parts that are covered, and explains those that aren'
     tab.press("enter")
     expect tab.texts(css(".reason"))
       == ["The sale's parts warranty ended on Feb 20, 2027, 9 days before this fault was reported."]
+  })
+}
+
+// Tom has begun a quote for a motor at $199 and an hour's labor.
+fn half_written(cast: Cast, id: Str) -> BrowserTab {
+  tab = cast.tom.open_tab("/repairs/{id}/quote")
+  tab.type("What you found", "It's burnt out.")
+  tab.type("Add a part", "motor")
+  tab.press("enter")
+  tab.type("Price of Motor", "199")
+  tab.click("Add labor")
+  tab.type("Task 1", "Swap it")
+  tab
+}
+
+test "a half-written quote survives a look at the parts list, and a reload" with test_tabs {
+  play(() => {
+    cast = Cast()
+    id = cast.report()
+    tab = half_written(cast, id)
+    if each(true, false) {
+      tab.click(css("nav a", text: "Parts"))
+      tab.back()
+    } else {
+      tab.reload()
+    }
+
+    expect tab.texts(css(".totals dd")) == ["$279.00", "$199.00", "$80.00"]
+    tab.click("Send the quote")
+    expect tab.is_visible("It's burnt out.") and cast.to_pay(id) == 80
   })
 }
