@@ -276,3 +276,29 @@ test "a half-written quote survives a look at the parts list, and a reload" with
     expect tab.is_visible("It's burnt out.") and cast.to_pay(id) == 80
   })
 }
+
+test "a quote that's sent or canceled leaves no draft behind" with test_tabs {
+  play(() => {
+    cast = Cast()
+    id = cast.report()
+    tab = half_written(cast, id)
+    tab.click(each("Send the quote", "Cancel"))
+    cast.quote(id, ["Door seal"])
+    tab.visit("/repairs/{id}/quote")
+    expect tab.texts(css(".totals dd")) == ["$178.00", "$58.00", "$120.00"]
+    expect not tab.screen().contains("burnt out")
+  })
+}
+
+test "an old draft doesn't silently replace a colleague's quote" with test_tabs {
+  play(() => {
+    cast = Cast()
+    id = cast.report()
+    tab = half_written(cast, id)
+    tab.click(css("nav a", text: "Parts"))
+    cast.quote(id, ["Door seal"])
+    tab.back()
+    tab.click("Send the quote")
+    expect cast.ann.send(Server.repairs.one(id)).quotes.size == 1
+  })
+}

@@ -1,4 +1,5 @@
 // Where a technician writes a quote, beside a preview of what the owner will see.
+import drafts
 import editing { Draft }
 import locale
 import router
@@ -76,9 +77,10 @@ view QuoteEditor(id: Text) at "/repairs/{id}/quote" in Shell {
           choices={[@sheet.work.currency, @sheet.usual_currency]}
         />
       }
+      <drafts.Autosave name="quote"/>
       <footer>
         <button class="primary">"Send the quote"</button>
-        <button type="button" on.click={router.push("/repairs/{id}")}>"Cancel"</button>
+        <button type="button" on.click={form.reset(); router.push("/repairs/{id}")}>"Cancel"</button>
       </footer>
     </form>
 
