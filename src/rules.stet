@@ -270,6 +270,18 @@ pub fn only_staff_undo_an_acceptance(before: State, after: State, tx: Tx) -> Boo
   })
 }
 
+// ## Messages
+
+pub fn messages_are_kept(before: State, after: State, tx: Tx) -> Bool {
+  all_steps(before, after, (was, now) => {
+    count = was.messages.size
+    now.messages == was.messages
+      or (now.messages.size == count + 1
+        and now.messages[..count] == was.messages
+        and now.messages[count].user_id == tx.user_id)
+  })
+}
+
 // ## Endings
 
 fn is_completion(was: Repair, now: Repair) -> Bool {
@@ -345,6 +357,7 @@ pub spec fn is_reissue(state: State, id: Str, now: Repair) -> Bool {
   was.ending is none
     and now.ending is none
     and identical(now.report, was.report)
+    and identical(now.messages, was.messages)
     and now.earlier == was.earlier + [replaced]
     and latest.accepted is none
     and latest.declined is none

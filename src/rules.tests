@@ -3,7 +3,7 @@ import ../share/part { Part }
 import ../share/quote { Quote, basis_on, quote_on }
 import ../share/sale { Sale, day, washer_for }
 import ./appliance { Correction }
-import ./repair { Ending, Repair, Report, Version, quoted_repair, reported_repair, stamp_by }
+import ./repair { Ending, Repair, Report, Stamp, Version, quoted_repair, reported_repair, stamp_by }
 import ./state { broken_rule, state_with_people }
 
 // Ann has a washer, with this repair.
@@ -159,6 +159,19 @@ test "only the staff cancel or replace an accepted quote" {
   now = each(Repair { ..was, ending }, Repair { ..quoted_repair(), earlier: was.versions() })
   expect rule_against(each("tom", "cleo", "meg"), was, now) is none
   expect rule_against("ann", was, now) == "only the staff cancel or replace an accepted quote"
+}
+
+test "a message names its writer, and is never changed or removed" {
+  (from_ann, from_tom) = (stamp_by("ann"), stamp_by("tom"))
+  was = Repair { ..quoted_repair(), messages: [from_ann] }
+  expect rule_against("tom", was, Repair { ..was, messages: [from_ann, from_tom] }) is none
+
+  reworded = Stamp { ..from_ann, note: "I dropped it." }
+  forgeries: List<List<Stamp>> = [[], [reworded], [reworded, from_tom], [from_ann, from_ann]]
+  for messages in forgeries {
+    expect rule_against("tom", was, Repair { ..was, messages })
+      == "a message names its writer, and is never changed or removed"
+  }
 }
 
 // Gives the washer the first `part_count` of the quote's two parts.

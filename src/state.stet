@@ -211,6 +211,12 @@ pub State is saved_state.Stored {
     )
     proved require kept_acceptances
 
+    kept_messages = tx.keeps_rule(
+      "a message names its writer, and is never changed or removed",
+      rules.messages_are_kept(before, after, tx),
+    )
+    proved require kept_messages
+
     kept_consent = tx.keeps_rule(
       "only accepted work is completed, and by a technician",
       rules.only_accepted_work_is_completed(before, after, tx),
