@@ -37,6 +37,7 @@ The compiler checks that the page never makes up what a person saw with `Seen.of
 
 ## What's only checked on every save
 - That an account's address never changes, and that only a manager sets up or removes someone else's account.
+- That an appliance keeps its kind once a part is fitted, so that the part can still be quoted.
 - That a change to an appliance which leaves its sale alone, such as a fitting, leaves no open quote misjudged.
 
 ## What's only tested

@@ -70,7 +70,7 @@ test "a corrected address moves the appliance and its repairs, but not the accep
 test "a correction can't contradict a repair, or give the appliance to its clerk" {
   play(() => {
     cast = Cast()
-    _ = cast.quoted(["Drain pump"])
+    _ = if each(true, false) { cast.quoted(["Drain pump"]) } else { cast.completed(["Drain pump"]) }
     scenarios.wait(24h)
     expect correct(cast, Sale { ..washer_for("ann"), kind: :oven }) fails e
       and e.message.contains("kind can't change")

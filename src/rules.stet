@@ -119,6 +119,15 @@ pub fn fittings_are_kept(before: State, after: State) -> Bool {
   })
 }
 
+// Only its own kind's parts can be quoted for an appliance, so a new kind would strand their cover.
+pub fn fitted_appliances_keep_their_kind(before: State, after: State) -> Bool {
+  after.appliances.all_changes(before.appliances, (_, was, now) => {
+    old_row = was else return true
+    new_row = now else return true
+    opened(old_row).fittings.is_empty() or opened(new_row).sale.kind == opened(old_row).sale.kind
+  })
+}
+
 // ## Reports
 
 pub fn only_owner_or_staff_edits(before: State, after: State, tx: Tx) -> Bool {

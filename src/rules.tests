@@ -286,3 +286,8 @@ test "nobody moves an appliance to their own address" {
   expect rule_against_correction(washer_for("cleo"), [honest_correction()])
     == "nobody moves an appliance to their own address"
 }
+
+test "an appliance keeps its kind once a part is fitted" {
+  expect rule_against_correction(Sale { ..washer_for("ann"), kind: :oven }, [honest_correction()])
+    == "an appliance keeps its kind once a part is fitted"
+}

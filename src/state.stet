@@ -146,6 +146,11 @@ pub State is saved_state.Stored {
     )
     proved require kept_fittings
 
+    tx.guard_rule(
+      "an appliance keeps its kind once a part is fitted",
+      rules.fitted_appliances_keep_their_kind(before, after),
+    )
+
     kept_apart = tx.keeps_rule(
       "only its owner and the staff can touch a repair",
       rules.only_owner_or_staff_edits(before, after, tx),
