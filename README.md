@@ -29,7 +29,8 @@ Of every change that the server can save:
 Those rules are also checked on every save. They're about changes, so they don't cover rows that another release saved. Of those, a start only checks that each appliance is filed under its sale's address, and each repair under its appliance.
 
 Of the calls that decide, as long as they don't panic:
-- Accepting or declining succeeds exactly when the caller is the owner, the repair is at the right stage, and the version that they name is the latest. The step that completes a repair succeeds exactly when it's given the latest version, and that's accepted. Passing it the technician's version is only tested, and so is working out a repair's stage and version number.
+- Accepting or declining succeeds exactly when the caller is the owner, the repair is at the right stage, and the version that they name is the latest. The step that completes a repair succeeds exactly when it's given the latest version, and that's accepted. Working out a repair's stage is only tested.
+- Accepting, declining, completing and canceling only succeed for the latest version. That's the last of the quotes that the page is sent, and its number is their count.
 - An appliance or a repair is only handed to its owner or the staff, and no query can look inside one any other way. That leaves out what they're indexed by, such as addresses and serial numbers.
 - An owner who names someone else's appliance or repair gets the very refusal that they would if it didn't exist. That covers the calls that are listed in src/privacy.stet.
 

@@ -17,6 +17,7 @@ import ./people
 import ./privacy
 import ./routes
 import ./state { database }
+import ./unseen_quotes
 
 // Only these can look inside a saved appliance or repair.
 claim never uses private_rows.read_as except [

@@ -80,7 +80,15 @@ view QuoteEditor(id: Text) at "/repairs/{id}/quote" in Shell {
       <drafts.Autosave name="quote"/>
       <footer>
         <button class="primary">"Send the quote"</button>
-        <button type="button" on.click={form.reset(); router.push("/repairs/{id}")}>"Cancel"</button>
+        <button
+          type="button"
+          on.click={
+            form.reset()
+            router.push("/repairs/{id}")
+          }
+        >
+          "Cancel"
+        </button>
       </footer>
     </form>
 
