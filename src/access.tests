@@ -44,7 +44,8 @@ test "an owner can't tell that another has an appliance or a repair" with scenar
   set_time_limit(5m)
   two_worlds.run(play, worlds => {
     (cast, bo) = (Cast(), joined("bo"))
-    _ = cast.cleo.send(Server.sales.record(washer_for("bo")))
+    washer = cast.cleo.send(Server.sales.record(washer_for("bo")))
+    take_each_step(Cast { ..cast, ann: bo, washer }, "bo")
     _ = worlds.secretly(owner: cast.ann, outsiders: [bo, anonymous()], () => {
       _ = cast.completed(["Motor"])
       cast.cleo.post_call(Server.sales.record(Sale { ..washer_for("ann"), serial: "Second" }))

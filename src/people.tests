@@ -4,7 +4,7 @@ import ./account { joined, mailed_code, signed_in }
 import ./main { play }
 import ./people
 import ./reset
-import ./roles { Role }
+import ./roles { Duty, Role }
 
 // Returns someone whom the first manager has invited, and their account's id.
 pub fn invited(name: Str, role: Role = :owner) -> (TestClient, Text) {
@@ -103,5 +103,50 @@ test "a second invitation replaces the first one's link and role" with scenarios
       and e.kind is :invalid
     anonymous().send(Server.reset.set_password(second_code, "a-password"))
     expect signed_in("ann").send(Server.account.me()).duties == [:serve, :repair]
+  })
+}
+
+// The search in access.tests can't get these to save, since it can't follow an id or a mailed code.
+type AccountStep = give_role(Role) | disable | enable | withdraw | use_link
+type AccountSteps = List<AccountStep> where it.size <= 8
+
+test "an invitee has just the last role given, while they're neither withdrawn nor disabled" (
+  steps: AccountSteps,
+) with scenarios {
+  set_time_limit(5m)
+  play(() => {
+    (admin, (id, code)) = (signed_in("admin"), invitation("ann", :clerk))
+    var role = Role.clerk
+    var is_listed = true
+    var has_link = true
+    var has_joined = false
+    var is_disabled = false
+    for step in steps {
+      (reply, should_succeed) = match step {
+        :give_role(given) => (admin.post_call(Server.people.set_role(id, given)), is_listed)
+        :disable | :enable =>
+          (admin.post_call(Server.people.set_disabled(id, step is :disable)), is_listed)
+        :withdraw => (admin.post_call(Server.people.withdraw(id)), is_listed and not has_joined)
+        :use_link =>
+          (anonymous().post_call(Server.reset.set_password(code, "a-password")), has_link)
+      }
+
+      expect if should_succeed { reply.status() == 200 } else { 400 <= reply.status() < 500 }
+      if not should_succeed { continue }
+      match step {
+        :give_role(given) => role = given
+        :disable => (is_disabled, has_link) = (true, false)
+        :enable => is_disabled = false
+        :withdraw => (is_listed, has_link) = (false, false)
+        :use_link => (has_joined, has_link) = (true, false)
+      }
+    }
+
+    if has_joined and not is_disabled {
+      expect signed_in("ann").send(Server.account.me()).duties
+        == Duty.all.filter(duty => roles.may(role.rank(), duty))
+    } else {
+      expect anonymous().send(Server.account.sign_in("ann@example.com", "a-password")) fails _
+    }
   })
 }
