@@ -3,6 +3,19 @@
 ## Open questions
 The brief leaves these open. Each says what the app does until the owner decides otherwise.
 
+### To answer before a release
+The rules allow each of these, and each could harm an appliance's owner or the dealer.
+
+- **Should moving an appliance need a second person's consent?** It doesn't. So a clerk with a second mailbox can move one there, accept its quote in the owner's place, and move it back after the repair. Both moves are recorded, but the owner isn't told of the first. A manager or the old address could be asked instead.
+- **Should a new address see the earlier owner's name, faults and messages?** It does, including a door code that they gave the technician. That suits a buyer's new mailbox, but not a resale or a typo. They could be left to the staff instead.
+- **May a correction take cover from a fault that's already reported?** Yes, though the owner has to accept the new price, and the report's form says that what's covered stays covered. A correction could only ever add cover instead.
+- **Should a longer warranty reach a completed repair?** It doesn't, so an owner who paid because of a clerk's slip is shown no refund. The desk could flag those repairs.
+- **May staff decide their own cover?** Yes. A clerk can give their own appliance 30 years, and a technician can give their own parts 730 days. A colleague could be required.
+- **Should the time zone be fixed once there are reports?** It isn't. A manager can move the date by a day, or at most two, which can put a new report on either side of a warranty's end.
+- **Is a technician trusted to name the part?** Yes. If they list it again under another name, or write it as labor, its cover is missed. A manager could keep the list instead, which wouldn't stop the second.
+
+### Others
+- **Is 20 reports on one appliance in 30 days enough for an owner?** It's taken to be. Some limit is needed, or one owner could stop the board from loading.
 - **Does a fitted part's warranty pay for the labor of replacing it again?** No. It covers the part, and only the sale's labor warranty covers labor.
 - **Is the anniversary covered?** Yes. Twelve months from March 1 run through the next March 1, and 90 days through the 90th day after the fitting. If the last month is too short, cover runs through its last day.
 - **Does a part that was replaced for free start a warranty too?** Yes, every time, so a part that keeps failing stays covered.
@@ -24,7 +37,7 @@ The brief leaves these open. Each says what the app does until the owner decides
 An owner learns nothing about anyone else's appliances, and a visitor sees nothing at all.
 
 ### Cover
-- Cover is judged on the day that the fault was reported, however long the repair takes. Nobody can choose or change that day.
+- Cover is judged on the day that the fault was reported, however long the repair takes. That's the dealer's date at the time, and it never changes.
 - A part is free if the sale's parts warranty was running on that day, or the warranty from an earlier fitting of the same part. Labor is free if the sale's labor warranty was.
 - Nobody is charged for a covered line.
 - The warranty that a line names is one that the appliance has for that part, or for labor.

@@ -22,7 +22,7 @@ Of every change that the server can save:
 - An answer is never taken back. Once a quote is accepted, only the staff can replace it or cancel the repair.
 - A repair is only completed by a technician or a manager, with its latest quote accepted. Each of its parts then starts a warranty, which is never changed or removed. Nothing else starts a part's own warranty.
 - A repair that has ended never changes. A message names its writer, and is never changed or removed.
-- When a sale is corrected, each of its open quotes is judged by the new sale, and none keeps an earlier owner's answer. The old sale is recorded, with who changed it. Nobody moves an appliance to their own address.
+- When a sale is corrected, each of its open quotes is judged by the new sale, and none keeps an earlier owner's answer. The old sale is recorded, with who changed it. Nobody moves an appliance to the address of the account that they're using. They could to another of theirs.
 - An entry in the parts list keeps its kind, and stays there under the same id while it's on a repair's latest quote. Cover follows that id, so a rename keeps it.
 - Sales, a quote's work and currency, the parts list and the settings are only changed by the roles that NOTES.md's table allows, and a repair only by its owner and the staff.
 
@@ -34,7 +34,7 @@ Of the calls that decide, as long as they don't panic:
 - An appliance or a repair is only handed to its owner or the staff, and no query can look inside one any other way. That leaves out what they're indexed by, such as addresses and serial numbers.
 - An owner who names someone else's appliance or repair gets the very refusal that they would if it didn't exist. That covers the calls that are listed in src/privacy.stet.
 
-The compiler checks that the page never makes up what a person saw with `Seen.of`.
+The compiler checks that the page never uses `Seen.of`. Which version it names is only tested.
 
 ## What's only checked on every save
 - That an account's address never changes, and that only a manager sets up or removes someone else's account.
@@ -43,9 +43,10 @@ The compiler checks that the page never makes up what a person saw with `Seen.of
 
 ## What's only tested
 - That other fair requests are taken, and do what they ask. src/model.tests compares the server with a plain desk, on generated reports, quotes, answers, completions, cancellations and corrections.
-- That the work that was typed reaches the quote, and that sending the same quote again keeps the answer.
+- That the work that was typed reaches the quote, and that sending the same quote again keeps the answer, the currency and the parts' names.
 - That an owner learns nothing of another's appliances from a list, a count or an index.
 - Everything on the page, including the sentences, the list of changes and the chart, and that a press is stopped if the quote has changed behind it.
+- The limits on an owner's reports and messages, and which names count as the same.
 - Messages, searches, mail, accounts and invitations, and what happens in races, lost replies and crashes. Each race is tried in only about ten orders.
 
 ## Where things are
@@ -63,3 +64,5 @@ For a hosting service, run `stet release --verify --target x86_64-linux-gnu` and
 - DATA is the folder that it saves in, which has to be on a disk that lasts. After the first start, set DATA_THERE=1, so that it won't start empty if that disk is missing. Back it up with `out/backup --from FOLDER --to NEW_FOLDER`, and never with cp.
 - ADMIN_EMAIL and ADMIN_PASSWORD add a manager. Use an address that's yours, since its mail can reset the password. If no manager can sign in, a new address adds another. Any manager can demote or disable the others.
 - SMTP is the mail relay's HOST:PORT, and SMTP_LOGIN is user:password@HOST if it needs a login. MAIL_FROM is the sender's address, and SITE_URL is where a mail's links lead. Without them the server starts, but nobody can join or be invited, and mail to owners waits.
+
+A release won't start if two saved parts, or two appliances, count as the same by its rules for names. Its log gives their ids. Rename or correct one of each pair in the release that saved them.

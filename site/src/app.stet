@@ -17,7 +17,8 @@ import ./sale_screens
 import ./settings_screen
 import ./welcome { Welcome }
 
-// A decision has to say what the person saw, which only `calls.deciding_on` knows.
+// A decision has to go through `calls.deciding_on`, which stops a press after a change on the
+// screen.
 claim never uses calls.Seen.of
 
 // The page's settings, which an ordinary app leaves as they are.
