@@ -3,10 +3,12 @@ import calls { Edit, Seen }
 import server/scenarios { TestClient }
 import ../share/money { Money }
 import ../share/quote { Work, fitting_work }
-import ../share/sale { washer_for }
+import ../share/sale { Sale, washer_for }
 import ../share/stage { Stage }
 import ./account { joined }
 import ./answers
+import ./appliances
+import ./corrections
 import ./parts
 import ./people { invited }
 import ./repairs
@@ -49,6 +51,17 @@ pub fn Cast.to_pay(self, id: Str) -> Money? {
 }
 
 pub fn Cast.stage(self, id: Str) -> Stage { @cleo.send(Server.repairs.one(id)).stage }
+
+pub fn Cast.sale(self) -> Sale { @cleo.send(Server.appliances.one(@washer)).sale }
+
+pub fn Cast.correct(self, sale: Sale) {
+  _ = @cleo.send(Server.corrections.correct_sale(@washer, Edit.of(@sale(), sale)))
+}
+
+// Cleo corrects the owner's name and address, and nothing else.
+pub fn Cast.move_to(self, name: Str) {
+  @correct(Sale { ..@sale(), owner_name: name, owner_email: washer_for(name).owner_email })
+}
 
 // Each of these takes a new repair as far as its name says, and returns its id.
 
