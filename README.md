@@ -2,6 +2,8 @@
 
 A warranty desk for an appliance dealer. Clerks record sales, owners report faults, and technicians list the parts and the work. The desk splits each quote into covered and payable lines, says which warranty applies to each, and waits for the owner to accept. Every fitted part is then followed separately, with a warranty of its own. NOTES.md has the rules and the open questions.
 
+When a sale's address is corrected, the new address counts as another owner, since a buyer's new mailbox can't be told from a resale. It doesn't see the earlier descriptions of faults, messages, reasons or notes. Quotes stay visible with their findings, so keep anything private out of those.
+
 ## Starting it
     ADMIN_EMAIL=you@example.com ADMIN_PASSWORD=choose-a-password stet run --watch
 
@@ -64,5 +66,7 @@ For a hosting service, run `stet release --verify --target x86_64-linux-gnu` and
 - DATA is the folder that it saves in, which has to be on a disk that lasts. After the first start, set DATA_THERE=1, so that it won't start empty if that disk is missing. Back it up with `out/backup --from FOLDER --to NEW_FOLDER`, and never with cp.
 - ADMIN_EMAIL and ADMIN_PASSWORD add a manager. Use an address that's yours, since its mail can reset the password. If no manager can sign in, a new address adds another. Any manager can demote or disable the others.
 - SMTP is the mail relay's HOST:PORT, and SMTP_LOGIN is user:password@HOST if it needs a login. MAIL_FROM is the sender's address, and SITE_URL is where a mail's links lead. Without them the server starts, but nobody can join or be invited, and mail to owners waits.
+
+Each step records the address that its appliance had, and a release from before that won't start on such data. So take a backup before upgrading from one. Steps that it saved are given to an owner by their times.
 
 A release won't start if two saved parts, or two appliances, count as the same by its rules for names. Its log gives their ids. Rename or correct one of each pair in the release that saved them.

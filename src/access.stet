@@ -119,3 +119,17 @@ pub fn steps(db: State, user: User, saved: Repair) -> List<Step> {
     :complete => stage is :accepted and roles.may(user.role, :repair)
   })
 }
+
+// ## History
+// In these, `addresses` are those that the appliance may have had when something was done.
+
+pub fn may_read(db: State, user: User, addresses: [Text]) -> Bool {
+  roles.may(user.role, :serve) or addresses.all(address => db.address_of(user.id) == address)
+}
+
+// An owner isn't told who another was, even if that was one of the staff.
+pub fn may_name(db: State, user: User, author_id: Str, addresses: [Text]) -> Bool {
+  roles.may(user.role, :serve)
+    or author_id == user.id
+    or not addresses.any(address => db.address_of(author_id) == address)
+}

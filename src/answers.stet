@@ -4,7 +4,6 @@ import server/backend { Tx, User }
 import ../share/quote { Note }
 import ../share/stage { Stage }
 import ./access
-import ./repair { Stamp }
 import ./rules
 import ./state { State }
 
@@ -13,7 +12,7 @@ export mutation accept(user: User, edit db: State, edit tx: Tx, id: Text, versio
     == (stage_seen_by_owner(old db, user, id, version.value) is some(:quoted | :declined))
 
   var repair = access.repair_to_answer(db, user, id)
-  repair.accept(version, Stamp(tx))
+  repair.accept(version, db.stamp(tx, repair.report.appliance_id))
   db.put_repair(id, repair)
 }
 
@@ -28,7 +27,7 @@ export mutation decline(
   claim succeeds == (stage_seen_by_owner(old db, user, id, version.value) is some(:quoted))
 
   var repair = access.repair_to_answer(db, user, id)
-  repair.decline(version, Stamp(tx, reason))
+  repair.decline(version, db.stamp(tx, repair.report.appliance_id, reason))
   db.put_repair(id, repair)
 }
 

@@ -20,6 +20,27 @@ pub fn Appliance.basis_for(self, report: Report) -> Basis {
   Basis { sale: @sale, day: report.day, fittings: @fittings[..report.fitting_count] }
 }
 
+// The addresses that the appliance may have had when `stamp` was made. A stamp that doesn't say is
+// placed among the corrections by its time, and can fall on both sides of one.
+pub fn Appliance.addresses_at(self, stamp: Stamp) -> List<Text> {
+  claim not result.is_empty()
+  claim if stamp.address is some(address) { result == [address] }
+
+  if stamp.address is some(address) { return [address] }
+  var found = List<Text>(), may_be_after = true
+  for correction in @corrections {
+    invariant may_be_after or not found.is_empty()
+
+    is_by_later_release = correction.made.address is not none
+    may_be_before = is_by_later_release or stamp.at <= correction.made.at
+    if may_be_after and may_be_before { found.push("{correction.was.owner_email}") }
+    may_be_after = not is_by_later_release and stamp.at >= correction.made.at
+  }
+
+  if may_be_after { found.push("{@sale.owner_email}") }
+  found
+}
+
 pub data ApplianceIndexes { owner: store.Index<Text>, plate: store.Index<(Text, Text)> }
 
 pub ApplianceIndexes is store.Indexes<Text, Private<Appliance>> {

@@ -21,7 +21,7 @@ fn shown(db: State, user: User, id: Str, now: Moment) -> ShownAppliance {
     id,
     sale: saved.sale,
     fittings: saved.fittings,
-    corrections: history.of_sale(db, saved),
+    corrections: history.of_sale(db, user, saved),
     today: db.dealer.day_at(now),
   }
 }

@@ -8,7 +8,6 @@ import ./account { joined }
 import ./answers
 import ./appliances
 import ./cast { Cast }
-import ./corrections
 import ./main { play }
 import ./repairs
 import ./workshop

@@ -1,8 +1,11 @@
-// What has been done to a repair or to a sale, in the order that it happened.
+// What has been done to a repair or to a sale, in the order that it happened. An owner isn't shown
+// another owner's name, or the words that were written while the appliance was theirs.
+import server/backend { User }
 import ../share/sale { Sale }
+import ./access
 import ./account
 import ./appliance { Appliance }
-import ./repair { Repair, Stamp }
+import ./repair { Repair, Report, Stamp }
 import ./state { State }
 
 // The numbers are those of a quote's versions.
@@ -17,13 +20,32 @@ pub type Happening =
 
 pub data Event { what: Happening, who: Text, at: Moment, note: Text }
 
-pub fn of_repair(db: State, repair: Repair) -> List<Event> {
-  stamps(repair).map(((what, stamp)) => Event {
+pub fn fault(db: State, user: User, appliance: Appliance, report: Report) -> Text {
+  if access.may_read(db, user, appliance.addresses_at(report.made)) { return report.fault }
+  "Reported under another owner."
+}
+
+pub fn of_repair(db: State, user: User, appliance: Appliance, repair: Repair) -> List<Event> {
+  stamps(repair).filter_map(((what, stamp)) => event(db, user, appliance, what, stamp))
+}
+
+fn event(db: State, user: User, appliance: Appliance, what: Happening, stamp: Stamp) -> Event? {
+  addresses = appliance.addresses_at(stamp)
+
+  // A quote's note is the desk's own, and only says why there's a new version.
+  is_readable = what is :quoted(_) or access.may_read(db, user, addresses)
+  if what is :wrote and not is_readable { return none }
+  Event {
     what,
-    who: account.name_of(db, stamp.user_id),
+    who: author(db, user, stamp, addresses),
     at: stamp.at,
-    note: stamp.note,
-  })
+    note: if is_readable { stamp.note } else { "" },
+  }
+}
+
+fn author(db: State, user: User, stamp: Stamp, addresses: [Text]) -> Text {
+  if not access.may_name(db, user, stamp.user_id, addresses) { return "Another owner" }
+  account.name_of(db, stamp.user_id)
 }
 
 fn stamps(repair: Repair) -> List<(Happening, Stamp)> {
@@ -42,11 +64,11 @@ fn stamps(repair: Repair) -> List<(Happening, Stamp)> {
 
 pub data SaleChange { who: Text, at: Moment, changes: List<Text> }
 
-pub fn of_sale(db: State, appliance: Appliance) -> List<SaleChange> {
+pub fn of_sale(db: State, user: User, appliance: Appliance) -> List<SaleChange> {
   var found = List<SaleChange>()
   for i, correction in appliance.corrections {
     next = appliance.corrections.get(i + 1)?.was else appliance.sale
-    who = account.name_of(db, correction.made.user_id)
+    who = author(db, user, correction.made, ["{correction.was.owner_email}"])
     found.push(SaleChange {
       who,
       at: correction.made.at,

@@ -7,7 +7,6 @@ import ./account { joined }
 import ./answers
 import ./appliances
 import ./cast { Cast }
-import ./corrections
 import ./main { play }
 import ./people { invited }
 import ./repairs
@@ -108,7 +107,9 @@ test "a repair that another owner accepted leaves its warranty, but not its note
       == ["Another owner accepted quote 2", "tom completed the repair"]
     expect not tab.received_text().contains("Left with the neighbor")
     tab.click("Norda W8")
-    expect tab.has_text(css("main"), "May 30, 2027")
+    expect tab.texts(css(".track strong")) == ["Labor", "Original parts", "Drain pump"]
+    fittings = cast.ann.send(Server.appliances.one(cast.washer)).fittings
+    expect fittings.map(it => "{it.warranty().last_day}") == ["2027-05-30"]
   })
 }
 
@@ -125,5 +126,14 @@ test "a clerk who passes on her own appliance is another owner too" {
       == ["Another owner", "tom", "Another owner", "Another owner"]
     expect bo.send(Server.appliances.one(washer)).corrections.map(it => it.who) == ["Another owner"]
     expect cast.tom.send(Server.appliances.one(washer)).corrections.map(it => it.who) == ["dee"]
+  })
+}
+
+test "the correction form says what a new address will see" with test_tabs {
+  play(() => {
+    cast = Cast()
+    tab = cast.cleo.open_tab("/appliances/{cast.washer}/correct")
+    expect tab.has_text(css("form"), "another owner, even if it's the same buyer's new mailbox.")
+    expect tab.has_text(css("form"), "Quotes stay visible, with their findings.")
   })
 }

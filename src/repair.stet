@@ -2,17 +2,13 @@
 import calls { Seen }
 import time { Date }
 import server/private_rows { Private }
-import server/saved_state { Tx }
 import server/store
 import ../share/quote { Quote }
 import ../share/stage { Stage }
 
-// Who did something and when, and what they said about it.
-pub data Stamp { user_id: Text, at: Moment, note: Text = "" }
-
-pub fn Stamp.new(tx: Tx, note: Str = "") -> Stamp {
-  Stamp { user_id: tx.user_id, at: tx.now, note }
-}
+// Who did something and when, and what they said about it. `address` is the one that the appliance
+// had then, or none in a stamp from a release that didn't record it.
+pub data Stamp { user_id: Text, at: Moment, note: Text = "", address: Text? = none }
 
 // `day` is on the dealer's calendar, and the appliance had had `fitting_count` parts fitted then.
 pub data Report { appliance_id: Text, fault: Text, day: Date, fitting_count: Size, made: Stamp }

@@ -6,7 +6,7 @@ import ../share/stage { Stage }
 import ./access
 import ./history { Event }
 import ./notices
-import ./repair { Report, Stamp }
+import ./repair { Report }
 import ./state { State }
 import ./summary { RepairSummary }
 
@@ -28,14 +28,15 @@ pub data ShownRepair {
 export query one(user: User, db: State, id: Text) -> ShownRepair {
   repair = access.repair(db, user, id)
   report = repair.report
+  appliance = access.appliance(db, user, report.appliance_id)
   ShownRepair {
     id,
     appliance_id: report.appliance_id,
-    fault: report.fault,
-    basis: access.appliance(db, user, report.appliance_id).basis_for(report),
+    fault: history.fault(db, user, appliance, report),
+    basis: appliance.basis_for(report),
     stage: repair.stage(),
     quotes: repair.versions().map(version => version.quote),
-    events: history.of_repair(db, repair),
+    events: history.of_repair(db, user, appliance, repair),
     steps: access.steps(db, user, repair),
   }
 }
@@ -70,7 +71,7 @@ export mutation report(
     fault,
     day: db.dealer.day_at(tx.now),
     fitting_count: appliance.fittings.size,
-    made: Stamp(tx),
+    made: db.stamp(tx, appliance_id),
   }
 
   db.add_repair(id, new_report)
@@ -90,14 +91,14 @@ export mutation cancel(
   var repair = access.repair_to_cancel(db, user, id)
   stage.check_unchanged(repair.stage(), message: "This repair has moved on since you saw it.")
   repair.check_version(version)
-  repair.cancel(Stamp(tx, reason))
+  repair.cancel(db.stamp(tx, repair.report.appliance_id, reason))
   db.put_repair(id, repair)
   notices.tell_owner(db, edit tx, :cancellation, id)
 }
 
 export mutation send_message(user: User, edit db: State, edit tx: Tx, id: Text, text: Remark) {
   var repair = access.repair(db, user, id)
-  repair.add_message(Stamp(tx, text))
+  repair.add_message(db.stamp(tx, repair.report.appliance_id, text))
   db.put_repair(id, repair)
   notices.tell_owner(db, edit tx, :message, id)
 }

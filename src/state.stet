@@ -8,7 +8,7 @@ import ../share/part { Part }
 import ../share/sale { Sale }
 import ./appliance { Appliance, ApplianceIndexes }
 import ./dealer { Dealer }
-import ./repair { Repair, RepairIndexes, Report }
+import ./repair { Repair, RepairIndexes, Report, Stamp }
 import ./roles { Role }
 import ./rules
 import ./spelling
@@ -67,6 +67,10 @@ pub fn State.add_appliance(edit self, id: Str, sale: Sale) {
 
 pub fn State.put_appliance(edit self, id: Str, appliance: Appliance) {
   @appliances.put(id, Private("{appliance.sale.owner_email}", appliance))
+}
+
+pub fn State.stamp(self, tx: saved_state.Tx, appliance_id: Str, note: Str = "") -> Stamp {
+  Stamp { user_id: tx.user_id, at: tx.now, note, address: @appliances.get(appliance_id)?.owner }
 }
 
 // The oldest comes first.

@@ -5,6 +5,7 @@ import server/backend { User }
 import ../share/money { Currency, Money }
 import ../share/stage { Stage }
 import ./access
+import ./history
 import ./state { State }
 
 // The amounts are none before the first quote, and after a repair is canceled.
@@ -26,14 +27,15 @@ pub RepairSummary is fields.Fields
 
 pub fn RepairSummary.new(db: State, user: User, id: Str) -> RepairSummary {
   repair = access.repair(db, user, id)
-  sale = access.appliance(db, user, repair.report.appliance_id).sale
+  appliance = access.appliance(db, user, repair.report.appliance_id)
+  sale = appliance.sale
   quote = if repair.stage() is :canceled { none } else { repair.latest?.quote }
   RepairSummary {
     id,
     model: sale.model,
     serial: sale.serial,
     owner: sale.owner_name,
-    fault: repair.report.fault,
+    fault: history.fault(db, user, appliance, repair.report),
     reported_on: repair.report.day,
     stage: repair.stage(),
     covered: quote?.covered(),

@@ -7,7 +7,7 @@ import ../share/sale { Kind }
 import ./access
 import ./notices
 import ./parts { ListedPart }
-import ./repair { Repair, Stamp }
+import ./repair { Repair }
 import ./state { State }
 
 // What a quote is written from. `parts` are those that fit this kind of appliance.
@@ -51,7 +51,7 @@ export mutation send_quote(
 
   // Sending the same quote again mustn't cost the owner's answer.
   if repair.latest?.quote != new_quote {
-    repair.offer(new_quote, Stamp(tx))
+    repair.offer(new_quote, db.stamp(tx, repair.report.appliance_id))
     db.put_repair(id, repair)
     notices.tell_owner(db, edit tx, :quote, id)
   }
@@ -71,7 +71,7 @@ export mutation complete(
   access.permit(user, :repair)
   var repair = access.repair(db, user, id)
   var appliance = access.appliance(db, user, repair.report.appliance_id)
-  done = repair.complete(version, Stamp(tx, note))
+  done = repair.complete(version, db.stamp(tx, repair.report.appliance_id, note))
   appliance.fittings.append(done.fittings(db.dealer.day_at(tx.now)))
   db.put_appliance(repair.report.appliance_id, appliance)
   db.put_repair(id, repair)

@@ -56,6 +56,9 @@ view CorrectSaleScreen(id: Text) at "/appliances/{id}/correct" in Shell {
     <p class="alert">
       "The owner will see what you've changed. If it alters an open quote, they'll have to accept that again. Completed repairs stay as they were."
     </p>
+    <p class="alert">
+      "A new email address counts as another owner, even if it's the same buyer's new mailbox. They won't see the earlier descriptions of faults, messages, reasons or notes. Quotes stay visible, with their findings."
+    </p>
     <footer>
       <button class="primary">"Save the correction"</button>
       <button type="button" on.click={router.push("/appliances/{id}")}>"Cancel"</button>
