@@ -22,7 +22,7 @@ fn last_mail(since: Checkpoint, name: Str) -> Text {
   last_as_reply(since.outgoing_calls("MAIL {name}@example.com")).body
 }
 
-fn losses(since: Checkpoint, name: Str) -> List<OutgoingCall> {
+pub fn losses(since: Checkpoint, name: Str) -> List<OutgoingCall> {
   since.outgoing_calls("MAIL {name}@example.com")
     .filter(mail => mail.header("subject") == "An appliance is no longer recorded to your address")
 }
