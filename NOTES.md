@@ -6,7 +6,6 @@ The brief leaves these open. Each says what the app does until the owner decides
 ### To answer before a release
 The rules allow each of these, and each could harm an appliance's owner or the dealer.
 
-- **Should moving an appliance need a second person's consent?** It doesn't. So a clerk with a second mailbox can move one there, accept its quote in the owner's place, and move it back after the repair. Both moves are recorded, but the owner isn't told of the first. A manager or the old address could be asked instead.
 - **May a correction take cover from a fault that's already reported?** Yes, though the owner has to accept the new price, and the report's form says that what's covered stays covered. A correction could only ever add cover instead.
 - **Should a longer warranty reach a completed repair?** It doesn't, so an owner who paid because of a clerk's slip is shown no refund. The desk could flag those repairs.
 - **May staff decide their own cover?** Yes. A clerk can give their own appliance 30 years, and a technician can give their own parts 730 days. A colleague could be required.
@@ -36,6 +35,8 @@ The rules allow each of these, and each could harm an appliance's owner or the d
 An owner learns nothing about anyone else's appliances, and a visitor sees nothing at all.
 
 An owner who isn't staff is never sent a description, message, reason or note that was written while the appliance had another address, whoever wrote it, or another owner's name in its history.
+
+Nobody loses an appliance by someone else's hand without being mailed.
 
 ### Cover
 - Cover is judged on the day that the fault was reported, however long the repair takes. That's the dealer's date at the time, and it never changes.
@@ -68,11 +69,12 @@ An owner who isn't staff is never sent a description, message, reason or note th
 - An owner who has declined can still accept, until the repair is canceled or the quote is revised.
 - A clerk can correct a sale at any time, and the owner sees who changed what. An open quote whose lines or owner change becomes a new version. Completed repairs aren't judged again.
 - A correction can't date a sale after one of its faults, or change its kind once parts are quoted. Canceled repairs don't count there.
-- Correcting the address moves the appliance, with its dates, stages, quotes, findings and fitted parts. Nobody can move one to their own address.
+- Correcting the address moves the appliance, with its dates, stages, quotes, findings and fitted parts. A move needs no second person's consent, but nobody can move one to their own address.
+- Each move mails the address that loses the appliance, even if it's moved back at once, unless that address made the move. The mail names the dealer, and has no link and nothing about the appliance or its new owner. It's tried until the relay takes it.
 - A hidden description reads "Reported under another owner." Hidden messages, reasons and notes are left out, and come back if the appliance does. The desk's own note that a sale was corrected is never hidden.
 - Whatever someone did while the appliance was theirs is by "Another owner" to the other owners, including a quote or a correction by one of the staff.
 - A repair takes up to 200 messages while it's open. The owner at the time and all the staff can read them.
-- An owner is mailed a link when a sale is recorded, a quote is sent, or the staff write, complete or cancel. The staff get no mail, and work from the board, which flags a repair whose last message is the owner's.
+- An owner is mailed a link when a sale is recorded, a quote is sent, or the staff write, complete or cancel. The staff are only mailed as owners. They work from the board, which flags a repair whose last message is the owner's.
 - Renaming a part in the list keeps its cover. Names, models and serial numbers are compared without capitals, or any kind of space, dash or invisible character.
 - Staff may own appliances, and may record and repair their own.
 - A manager can withdraw an invitation until it's accepted, which ends its link and frees the address. A second invitation replaces the first one's link and role. An account's address never changes.

@@ -40,6 +40,7 @@ The compiler checks that the page never uses `Seen.of`. Which version it names i
 
 ## What's only checked on every save
 - That an account's address never changes, and that only a manager sets up or removes someone else's account.
+- That a mail is queued for whoever loses an appliance by another's hand. Sending it, once for each move, is only tested.
 - That an appliance keeps its kind once a part is fitted, so that the part can still be quoted.
 - That a change to an appliance which leaves its sale alone, such as a fitting, leaves no open quote misjudged.
 

@@ -32,6 +32,10 @@ export mutation correct_sale(
     check_agrees(access.repair(db, user, repair_id), appliance.sale, corrected)
   }
 
+  if has_new_owner {
+    notices.tell_former_owner(db, edit tx, "{appliance.sale.owner_email}")
+  }
+
   made = db.stamp(tx, id)
   appliance.corrections.push(Correction { was: appliance.sale, made })
   appliance.sale = corrected

@@ -1,5 +1,5 @@
-// The mail that tells an owner to come and look. A job holds only an id, and a mail only a link, so
-// nothing private reaches an address that was mistyped.
+// The mail that tells an owner to come and look, or that they've lost an appliance. A mail has at
+// most a link, so nothing private reaches an address that was mistyped.
 import error
 import json { Json }
 import smtp
@@ -50,23 +50,26 @@ pub fn send_all() {
 fn send(mailer: Mailer, site_url: Href, job: jobs.Job<Notice>) {
   notice = job.value
   (owner, dealer_name) = recipient_and_sender(database.state(), notice)
-  address = smtp.Address.parse(owner) else fail jobs.give_up(error.other("bad address"))
   link: Href = if notice.news is :sale {
     "{site_url}/appliances/{notice.id}"
   } else {
     "{site_url}/repairs/{notice.id}"
   }
 
+  text = "{notice.news.subject}:\n\n{link}\n\n{how_to_sign_in}\n\n{dealer_name}\n"
+  deliver(mailer, job.idempotency_key, owner, notice.news.subject, text)
+}
+
+fn deliver(mailer: Mailer, key: Str, to: Str, subject: Str, text: Str) {
+  address = smtp.Address.parse(to) else fail jobs.give_up(error.other("bad address"))
   message = smtp.Mail {
     sender: smtp.Mailbox { name: "", address: mailer.sender },
     to: [smtp.Mailbox { name: "", address }],
-    subject: notice.news.subject,
-    text: "{notice.news.subject}:\n\n{link}\n\n{how_to_sign_in}\n\n{dealer_name}\n",
+    subject,
+    text,
   }
 
-  with mail.Transport = mailer.relay {
-    jobs.require_sent(mail.try_send(job.idempotency_key, message))
-  }
+  with mail.Transport = mailer.relay { jobs.require_sent(mail.try_send(key, message)) }
 }
 
 fn recipient_and_sender(db: State, notice: Notice) -> (Text, Text) {
@@ -75,3 +78,29 @@ fn recipient_and_sender(db: State, notice: Notice) -> (Text, Text) {
 }
 
 const how_to_sign_in = "Sign in with this email address, or create an account with it."
+
+// ## Losing an appliance
+
+// A job holds the address itself, since the appliance may have moved again before it's sent.
+data Losses {}
+
+Losses is jobs.Queue { name = "losses" }
+
+pub fn tell_former_owner(db: State, edit tx: Tx, address: Str) {
+  if db.address_of(tx.user_id) != address { Losses {}.add(edit tx, address, address) }
+}
+
+pub fn is_loss_queued(tx: Tx, address: Str) -> Bool { Losses {}.count_for(tx, address) > 0 }
+
+// This mail is all that shows an owner that an appliance was taken, so it's never given up.
+pub fn send_losses() {
+  mailer = mail_settings.mailer() catch _ { return }
+  options = jobs.Options { give_up: :not_ever }
+  Losses {}.run_calls(database, :one_peer, job => send_loss(mailer, job), options: options)
+}
+
+fn send_loss(mailer: Mailer, job: jobs.Job<Text>) {
+  subject = "An appliance is no longer recorded to your address"
+  text = "{subject}. If that's unexpected, contact {database.state().dealer.name}.\n"
+  deliver(mailer, job.idempotency_key, job.value, subject, text)
+}

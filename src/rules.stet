@@ -2,6 +2,7 @@
 import server/private_rows { Private }
 import server/saved_state { Tx }
 import ./appliance { Appliance }
+import ./notices
 import ./repair { Repair }
 import ./roles
 import ./state { State }
@@ -107,6 +108,15 @@ pub fn is_moved_to(was: Private<Appliance>?, now: Private<Appliance>?, address: 
   old_row = was else return false
   new_row = now else return false
   address == new_row.owner and opened(new_row).sale.owner_email != opened(old_row).sale.owner_email
+}
+
+pub fn former_owners_are_mailed(before: State, after: State, tx: Tx) -> Bool {
+  after.appliances.all_changes(before.appliances, (_, was, now) => {
+    old_row = was else return true
+    now?.owner == old_row.owner
+      or before.address_of(tx.user_id) == old_row.owner
+      or notices.is_loss_queued(tx, old_row.owner)
+  })
 }
 
 // With cover.replacing_never_shortens_cover, this means that no repair can take any cover away.

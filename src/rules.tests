@@ -22,8 +22,12 @@ fn rule_against(user_id: Str, was: Repair, now: Repair) -> Text? {
 test "an appliance belongs to the address on its sale" {
   before = state_with(reported_repair())
   taken = Private("bo@example.com", appliance_in(before, "washer") else never)
-  expect broken_rule(before, each("bo", "meg"), db => db.appliances.put("washer", taken))
-    == "an appliance belongs to the address on its sale"
+  expect broken_rule(
+    before,
+    each("bo", "meg"),
+    db => db.appliances.put("washer", taken),
+    mailed: "ann@example.com",
+  ) == "an appliance belongs to the address on its sale"
 }
 
 test "a repair belongs to the appliance in its report" {
@@ -261,10 +265,14 @@ test "no change to an appliance leaves an open quote misjudged" {
 }
 
 // Cleo changes the washer's sale, and leaves this record of it.
-fn rule_against_correction(sale: Sale, corrections: [Correction]) -> Text? {
+fn rule_against_correction(
+  sale: Sale,
+  corrections: [Correction],
+  mailed: Str? = "ann@example.com",
+) -> Text? {
   before = state_with(reported_repair())
   washer = Appliance { ..appliance_in(before, "washer") else never, sale, corrections }
-  broken_rule(before, "cleo", db => db.put_appliance("washer", washer))
+  broken_rule(before, "cleo", db => db.put_appliance("washer", washer), mailed: mailed)
 }
 
 fn honest_correction() -> Correction {
@@ -285,6 +293,12 @@ test "nobody moves an appliance to their own address" {
   expect rule_against_correction(washer_for("bo"), [honest_correction()]) is none
   expect rule_against_correction(washer_for("cleo"), [honest_correction()])
     == "nobody moves an appliance to their own address"
+}
+
+test "nobody loses an appliance by another's hand without being mailed" {
+  mailed: Str? = each(none, some("bo@example.com"))
+  expect rule_against_correction(washer_for("bo"), [honest_correction()], mailed: mailed)
+    == "nobody loses an appliance by another's hand without being mailed"
 }
 
 test "an appliance keeps its kind once a part is fitted" {

@@ -259,6 +259,11 @@ pub State is saved_state.Stored {
       rules.nobody_takes_an_appliance(before, after, tx),
     )
     proved require kept_owners
+
+    tx.guard_rule(
+      "nobody loses an appliance by another's hand without being mailed",
+      rules.former_owners_are_mailed(before, after, tx),
+    )
   }
 
   // A release also tests these on the rows that it starts with.

@@ -1,6 +1,7 @@
 // These tests break each rule in `State.rules` on purpose. The mutations never do, so nothing else
 // would notice if a rule were weakened or removed.
 import ../share/sale { washer_for }
+import ./notices
 
 table role_of(user_id: Str) -> Role {
   "tom"  => :technician
@@ -18,11 +19,18 @@ pub fn state_with_people() -> State {
   db
 }
 
-// Returns the name of the rule that stops `user_id` from making this edit, if one does.
-pub fn broken_rule(before: State, user_id: Str, make_edit: fn(edit State)) -> Text? {
+// Returns the name of the rule that stops `user_id` from making this edit, if one does. `mailed`
+// is an address that the same change tells of a move.
+pub fn broken_rule(
+  before: State,
+  user_id: Str,
+  make_edit: fn(edit State),
+  mailed: Str? = none,
+) -> Text? {
   var after = copy before
   var tx = saved_state.fake_tx(user_id, Moment.epoch(), role_of(user_id).rank())
   make_edit(edit after)
+  if mailed is some(address) { notices.tell_former_owner(before, edit tx, address) }
   saved_state.run_rules(before, after, edit tx)
   tx.broken_rule.map(rule => "{rule.text()}")
 }
