@@ -1,9 +1,11 @@
-// One owner mustn't be able to pile up so much that the staff's lists stop loading.
+// One owner mustn't be able to pile up so much that the staff's lists stop loading, or that
+// anyone else can't write.
 import calls { Seen }
 import extra/data_table { Query }
 import server/scenarios
 import ../share/sale { Sale, washer_for }
 import ../share/stage { Stage }
+import ./account { joined }
 import ./cast { Cast }
 import ./cover_over_time { let_days_pass }
 import ./desk
@@ -67,5 +69,19 @@ test "the limit holds back neither the staff nor a landlord with many appliances
     }
 
     expect cast.ann.send(Server.repairs.mine_open()).size == 46
+  })
+}
+
+test "an owner's 200 messages leave room for the staff, and for the next owner" {
+  set_time_limit(2m)
+  play(() => {
+    cast = Cast()
+    writing = Server.repairs.send_message(cast.report(), "Hello?")
+    for _ in 0..200 { cast.ann.send(writing) }
+    expect cast.ann.send(writing) fails e and e.message.contains("no room")
+    cast.tom.send(writing)
+    cast.cleo.send(writing)
+    cast.move_to("bo")
+    joined("bo").send(writing)
   })
 }
