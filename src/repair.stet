@@ -140,6 +140,10 @@ pub fn Repair.cancel(edit self, stamp: Stamp) {
 const max_messages = 200
 
 pub fn Repair.add_message(edit self, message: Stamp) {
+  // Whether it's taken doesn't depend on what anyone else has written.
+  spec own = (old @messages).filter(it => it.user_id == message.user_id)
+  claim succeeds == (old @ending is none and own.size < 200)
+
   @check_open()
   if @messages.size >= max_messages {
     fail calls.invalid("This repair has no room for more messages.")
