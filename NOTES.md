@@ -38,6 +38,8 @@ An owner who isn't staff is never sent a description, message, reason or note th
 
 Nobody loses an appliance by someone else's hand without being mailed.
 
+Nobody's messages use up anyone else's room to write.
+
 ### Cover
 - Cover is judged on the day that the fault was reported, however long the repair takes. That's the dealer's date at the time, and it never changes.
 - A part is free if the sale's parts warranty was running on that day, or the warranty from an earlier fitting of the same part. Labor is free if the sale's labor warranty was.
@@ -73,7 +75,7 @@ Nobody loses an appliance by someone else's hand without being mailed.
 - Each move mails the address that loses the appliance, even if it's moved back at once, unless that address made the move. The mail names the dealer, and has no link and nothing about the appliance or its new owner. It's tried until the relay takes it.
 - A hidden description reads "Reported under another owner." Hidden messages, reasons and notes are left out, and come back if the appliance does. The desk's own note that a sale was corrected is never hidden.
 - Whatever someone did while the appliance was theirs is by "Another owner" to the other owners, including a quote or a correction by one of the staff.
-- A repair takes up to 200 messages while it's open. The owner at the time and all the staff can read them.
+- Each account can write up to 200 messages on a repair, while it's open. The owner at the time and all the staff can read them.
 - An owner is mailed a link when a sale is recorded, a quote is sent, or the staff write, complete or cancel. The staff are only mailed as owners. They work from the board, which flags a repair whose last message is the owner's.
 - Renaming a part in the list keeps its cover. Names, models and serial numbers are compared without capitals, or any kind of space, dash or invisible character.
 - Staff may own appliances, and may record and repair their own.

@@ -32,6 +32,7 @@ Those rules are also checked on every save. They're about changes, so they don't
 
 Of the calls that decide, as long as they don't panic:
 - Accepting or declining succeeds exactly when the caller is the owner, the repair is at the right stage, and the version that they name is the latest. The step that completes a repair succeeds exactly when it's given the latest version, and that's accepted. Working out a repair's stage is only tested.
+- A repair takes a message exactly when it's open, and that account has written fewer than 200 on it.
 - Accepting, declining, completing and canceling only succeed for the latest version. That's the last of the quotes that the page is sent, and its number is their count.
 - An appliance or a repair is only handed to its owner or the staff, and no query can look inside one any other way. That leaves out what they're indexed by, such as addresses and serial numbers.
 - An owner who names someone else's appliance or repair gets the very refusal that they would if it didn't exist. That covers the calls that are listed in src/privacy.stet.
@@ -49,7 +50,7 @@ The compiler checks that the page never uses `Seen.of`. Which version it names i
 - That the work that was typed reaches the quote, and that sending the same quote again keeps the answer, the currency and the parts' names.
 - That an owner learns nothing of another's appliances from a list, a count or an index.
 - Everything on the page, including the sentences, the list of changes and the chart, and that a press is stopped if the quote has changed behind it.
-- The limits on an owner's reports and messages, and which names count as the same.
+- The limit on an owner's reports, and which names count as the same.
 - Messages, searches, mail, accounts and invitations, and what happens in races, lost replies and crashes. Each race is tried in only about ten orders.
 
 ## Where things are

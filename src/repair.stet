@@ -137,7 +137,7 @@ pub fn Repair.cancel(edit self, stamp: Stamp) {
 }
 
 // Each message saves the whole repair again, so there has to be a limit.
-const max_messages = 200
+const max_messages_each = 200
 
 pub fn Repair.add_message(edit self, message: Stamp) {
   // Whether it's taken doesn't depend on what anyone else has written.
@@ -145,8 +145,8 @@ pub fn Repair.add_message(edit self, message: Stamp) {
   claim succeeds == (old @ending is none and own.size < 200)
 
   @check_open()
-  if @messages.size >= max_messages {
-    fail calls.invalid("This repair has no room for more messages.")
+  if @messages.count(it => it.user_id == message.user_id) >= max_messages_each {
+    fail calls.invalid("This repair has no room for more messages from you.")
   }
 
   @messages.push(message)
