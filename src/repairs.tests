@@ -33,6 +33,23 @@ test "an owner reports a fault" with test_tabs {
   })
 }
 
+test "the report form says that a correction can change the cover, as it does" with test_tabs {
+  play(() => {
+    cast = Cast()
+    tab = cast.ann.open_tab("/")
+    tab.click("Report a fault in Norda W8")
+    expect tab.texts(css("dialog .muted")) == [
+      "Cover is judged on today's date, however long the repair takes. It can change only if the dealer corrects the sale. No work is done until the owner accepts a quote.",
+    ]
+
+    id = cast.accepted(["Drain pump"])
+    expect cast.to_pay(id) == 120
+    cast.correct(Sale { ..cast.sale(), parts_months: 12 })
+    expect cast.stage(id) is :quoted and cast.to_pay(id) == 184
+    expect cast.ann.send(Server.repairs.one(id)).quotes.size == 2
+  })
+}
+
 test "a fault is dated by the dealer's calendar" {
   play(() => {
     cast = Cast()
