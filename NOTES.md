@@ -6,7 +6,6 @@ The brief leaves these open. Each says what the app does until the owner decides
 ### To answer before a release
 The rules allow each of these, and each could harm an appliance's owner or the dealer.
 
-- **May a correction take cover from a fault that's already reported?** Yes, though the owner has to accept the new price, and the report's form says that what's covered stays covered. A correction could only ever add cover instead.
 - **Should a longer warranty reach a completed repair?** It doesn't, so an owner who paid because of a clerk's slip is shown no refund. The desk could flag those repairs.
 - **May staff decide their own cover?** Yes. A clerk can give their own appliance 30 years, and a technician can give their own parts 730 days. A colleague could be required.
 - **Should the time zone be fixed once there are reports?** It isn't. A manager can move the date by a day, or at most two, which can put a new report on either side of a warranty's end.
@@ -70,6 +69,7 @@ Nobody's messages use up anyone else's room to write.
 - If a quote is replaced while someone has the repair open, their next press of Accept, Decline, Complete or Cancel is stopped, and they're told why.
 - An owner who has declined can still accept, until the repair is canceled or the quote is revised.
 - A clerk can correct a sale at any time, and the owner sees who changed what. An open quote whose lines or owner change becomes a new version. Completed repairs aren't judged again.
+- A correction may take cover from a reported fault, since a slip of 240 months for 24 has to be put right.
 - A correction can't date a sale after one of its faults, or change its kind once parts are quoted. Canceled repairs don't count there.
 - Correcting the address moves the appliance, with its dates, stages, quotes, findings and fitted parts. A move needs no second person's consent, but nobody can move one to their own address.
 - Each move mails the address that loses the appliance, even if it's moved back at once, unless that address made the move. The mail names the dealer, and has no link and nothing about the appliance or its new owner. It's tried until the relay takes it.
