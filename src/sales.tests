@@ -1,8 +1,9 @@
-import test_tabs
+import test_tabs { css }
 import server/scenarios
 import ../share/sale { washer_for }
 import ./account { joined }
 import ./appliances
+import ./cast { Cast }
 import ./main { play }
 import ./people { invited }
 
@@ -25,6 +26,26 @@ test "a clerk records a sale, which its owner finds when they join later" with t
     expect joined("Ann").send(Server.appliances.mine()).map(it => it.sale)
       == [washer_for("ann", "2027-03-01")]
     expect joined("bo").send(Server.appliances.mine()).is_empty()
+  })
+}
+
+test "a sale from before 1970 is refused beside its date, whether it's new or corrected"
+    with test_tabs {
+  play(() => {
+    cast = Cast()
+    for sold_on in ["0025-03-01", "1969-12-31"] {
+      expect cast.cleo.send(Server.sales.record(washer_for("bo", sold_on))) fails e
+        and e.message == "Check the year of the sale."
+        and e.field == "sold_on"
+    }
+
+    _ = cast.cleo.send(Server.sales.record(washer_for("bo", "1970-01-01")))
+
+    tab = cast.cleo.open_tab("/appliances/{cast.washer}/correct")
+    tab.type("Sold on", "0025-06-15")
+    tab.click("Save the correction")
+    expect tab.has_text(css("div:has(> label > input[type=date])"), "Check the year of the sale.")
+    expect cast.sale() == washer_for("ann")
   })
 }
 
