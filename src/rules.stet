@@ -79,6 +79,15 @@ pub fn only_clerks_record_sales(before: State, after: State, tx: Tx) -> Bool {
   )
 }
 
+// A date that's already saved may be earlier, so this can't be a `where` on Sale.
+pub fn new_sale_dates_are_likely(before: State, after: State) -> Bool {
+  after.appliances.all_new_values(
+    before.appliances,
+    stored => opened(stored).sale.sold_on,
+    sold_on => sold_on.year >= 1970,
+  )
+}
+
 pub fn corrections_are_recorded(before: State, after: State, tx: Tx) -> Bool {
   after.appliances.all_changes(before.appliances, (_, was, now) => {
     old_row = was else return true

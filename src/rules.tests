@@ -305,3 +305,23 @@ test "an appliance keeps its kind once a part is fitted" {
   expect rule_against_correction(Sale { ..washer_for("ann"), kind: :oven }, [honest_correction()])
     == "an appliance keeps its kind once a part is fitted"
 }
+
+// Cleo corrects the serial number of a sale that's saved with the date `was`, and dates it `now`.
+fn rule_against_date(was: Str, now: Str) -> Text? {
+  var before = state_with_people()
+  before.add_appliance("washer", washer_for("ann", was))
+  washer = Appliance {
+    sale: Sale { ..washer_for("ann", now), serial: "W-2" },
+    corrections: [Correction { was: washer_for("ann", was), made: stamp_by("cleo") }],
+  }
+
+  broken_rule(before, "cleo", db => db.put_appliance("washer", washer))
+}
+
+test "no sale is given a date before 1970, though it may keep one" {
+  rule = "no sale is given a date before 1970"
+  early = washer_for("bo", "1969-12-31")
+  expect broken_rule(state_with_people(), "cleo", db => db.add_appliance("new", early)) == rule
+  expect rule_against_date(each("2025-06-15", "0025-06-15"), "0026-06-15") == rule
+  expect rule_against_date("0025-06-15", each("0025-06-15", "1970-01-01")) is none
+}

@@ -144,6 +144,12 @@ pub State is saved_state.Stored {
     )
     proved require kept_sales
 
+    kept_dates = tx.keeps_rule(
+      "no sale is given a date before 1970",
+      rules.new_sale_dates_are_likely(before, after),
+    )
+    proved require kept_dates
+
     kept_fittings = tx.keeps_rule(
       "a fitted part's warranty is never changed or removed",
       rules.fittings_are_kept(before, after),
