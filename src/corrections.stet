@@ -27,7 +27,7 @@ export mutation correct_sale(
 
   has_new_owner = corrected.owner_email != appliance.sale.owner_email
   if has_new_owner { access.permit_move(db, user, "{corrected.owner_email}") }
-  sales.check_sale(db, id, corrected, db.dealer.day_at(tx.now))
+  sales.check_sale(db, id, corrected, db.dealer.day_at(tx.now), saved_date: appliance.sale.sold_on)
   for repair_id in db.repair_ids(id) {
     check_agrees(access.repair(db, user, repair_id), appliance.sale, corrected)
   }

@@ -30,7 +30,12 @@ export mutation record(user: User, edit db: State, edit tx: Tx, sale: Sale) -> T
   id
 }
 
-pub fn check_sale(db: State, id: Str, sale: Sale, today: time.Date) {
+// A correction passes the date that's saved, which the sale may keep however early it is.
+pub fn check_sale(db: State, id: Str, sale: Sale, today: time.Date, saved_date: time.Date? = none) {
+  if sale.sold_on.year < 1970 and sale.sold_on != saved_date {
+    fail calls.invalid("Check the year of the sale.", field: "sold_on")
+  }
+
   if sale.sold_on > today {
     fail calls.invalid("A sale can't be dated in the future.", field: "sold_on")
   }

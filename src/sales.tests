@@ -1,11 +1,12 @@
 import test_tabs { css }
 import server/scenarios
-import ../share/sale { washer_for }
+import ../share/sale { day, washer_for }
 import ./account { joined }
 import ./appliances
 import ./cast { Cast }
 import ./main { play }
 import ./people { invited }
+import ./state { state_with_people }
 
 with scenarios
 
@@ -20,6 +21,9 @@ test "a clerk records a sale, which its owner finds when they join later" with t
     tab.type("Sold on", "2027-03-02")
     tab.click("Record the sale")
     expect tab.is_visible("A sale can't be dated in the future.")
+    tab.type("Sold on", "0025-03-01")
+    tab.click("Record the sale")
+    expect tab.is_visible("Check the year of the sale.")
     tab.type("Sold on", "2027-03-01")
     tab.click("Record the sale")
 
@@ -47,6 +51,23 @@ test "a sale from before 1970 is refused beside its date, whether it's new or co
     expect tab.has_text(css("div:has(> label > input[type=date])"), "Check the year of the sale.")
     expect cast.sale() == washer_for("ann")
   })
+}
+
+test "a sale that's already saved with such a date can keep it, or be put right" {
+  (today, saved_date) = (day("2027-03-01"), day("0025-06-15"))
+  for sold_on in ["0025-06-15", "2025-06-15"] {
+    check_sale(
+      state_with_people(),
+      "washer",
+      washer_for("ann", sold_on),
+      today,
+      saved_date: saved_date,
+    )
+  }
+
+  slip = washer_for("ann", "0026-06-15")
+  expect check_sale(state_with_people(), "washer", slip, today, saved_date: saved_date) fails e
+    and e.message == "Check the year of the sale."
 }
 
 test "the same machine isn't recorded twice, however it's typed" {

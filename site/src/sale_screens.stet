@@ -87,7 +87,8 @@ view SaleFields(edit sale: Draft<Sale>) {
     <KindField kind={edit @sale.kind}/>
     <Field label="Make and model" value={edit @sale.model} required/>
     <Field label="Serial number" value={edit @sale.serial} required autocomplete="off"/>
-    <Field label="Sold on" type="date" value={edit @sale.sold_on} required/>
+    // Without `min`, the field would refuse the year 0025 itself, and not in the server's words.
+    <Field label="Sold on" type="date" min="0001-01-01" value={edit @sale.sold_on} required/>
   </div>
 
   <h2>"Warranty"</h2>
