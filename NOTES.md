@@ -59,6 +59,7 @@ Nobody's messages use up anyone else's room to write.
 - Days are the dealer's, in the time zone in the settings. That's UTC until a manager chooses one. If a new zone sets the date back, a warranty that has begun still covers a fault that's dated before its first day.
 - A sale can't be dated in the future, and the same model and serial number can't be recorded twice.
 - A new or changed sale date can't be before January 1, 1970. A sale that's already saved with such a date may keep it through other corrections.
+- An appliance's page gives the day that each part's cover ends. If a fitted part's own warranty ends sooner, it gives that day too.
 - A warranty of 0 months is no warranty, even on the day of the sale.
 - An appliance can have several open repairs. A part that's fitted after a fault was reported doesn't cover that fault.
 - Once an appliance has had 20 reports in 30 days, including canceled ones, only the staff can add another.

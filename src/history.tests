@@ -108,8 +108,9 @@ test "a repair that another owner accepted leaves its warranty, but not its note
     expect not tab.received_text().contains("Left with the neighbor")
     tab.click("Norda W8")
     expect tab.texts(css(".track strong")) == ["Labor", "Original parts", "Drain pump"]
-    fittings = cast.ann.send(Server.appliances.one(cast.washer)).fittings
-    expect fittings.map(it => "{it.warranty().last_day}") == ["2027-05-30"]
+    expect tab.texts(css(".track small"))[2..]
+      == ["Replaced on Mar 1, 2027", "Own warranty through May 30, 2027"]
+    expect tab.texts(css(".track .status"))[2] == "Covered through Jun 15, 2027"
   })
 }
 

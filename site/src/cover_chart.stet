@@ -4,8 +4,15 @@ import time { Date }
 import ../../share/cover { Fitting, Warranty, covers }
 import ../../share/sale { Sale }
 
-// One thing that has cover of its own. `longest` is the warranty that decides when that ends.
-pub data Track { label: Text, note: Text, longest: Warranty?, bars: List<Warranty> }
+// One thing that has cover of its own. `longest` is the warranty that decides when that ends, and
+// `newest` is the one that its last fitting started.
+pub data Track {
+  label: Text,
+  note: Text,
+  longest: Warranty?,
+  newest: Warranty? = none,
+  bars: List<Warranty>,
+}
 
 pub fn tracks(sale: Sale, fittings: [Fitting]) -> List<Track> {
   var all: List<Track> = [
@@ -33,6 +40,7 @@ fn part_track(sale: Sale, fittings: [Fitting], latest: Fitting) -> Track {
     label: latest.name,
     note: "Replaced {times}on {locale.date(latest.fitted_on)}",
     longest: cover.for_part(sale, fittings, latest.part_id),
+    newest: latest.warranty(),
     bars,
   }
 }
@@ -73,7 +81,13 @@ pub view CoverChart(sale: Sale, fittings: [Fitting], today: Date) {
     </div>
     for i, row in @rows key i {
       <div class="track">
-        <div class="track-name"><strong>{row.label}</strong><small>{row.note}</small></div>
+        <div class="track-name">
+          <strong>{row.label}</strong>
+          <small>{row.note}</small>
+          if row.newest is some(own) and own.last_day != row.longest?.last_day {
+            <small>"Own warranty through {locale.date(own.last_day)}"</small>
+          }
+        </div>
         <div class="lane" aria-hidden="true">
           for j, bar in row.bars key j {
             <span
