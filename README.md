@@ -24,6 +24,7 @@ Of every change that the server can save:
 - An answer is never taken back. Once a quote is accepted, only the staff can replace it or cancel the repair.
 - A repair is only completed by a technician or a manager, with its latest quote accepted. Each of its parts then starts a warranty, which is never changed or removed. Nothing else starts a part's own warranty.
 - A repair that has ended never changes. A message names its writer, and is never changed or removed.
+- Each description, message, answer, cancellation and completion is saved with the address that the appliance had then.
 - When a sale is corrected, each of its open quotes is judged by the new sale, and none keeps an earlier owner's answer. The old sale is recorded, with who changed it. Nobody moves an appliance to the address of the account that they're using. They could to another of theirs.
 - No sale is given a date before 1970, though one may keep such a date.
 - An entry in the parts list keeps its kind, and stays there under the same id while it's on a repair's latest quote. Cover follows that id, so a rename keeps it.
@@ -37,6 +38,7 @@ Of the calls that decide, as long as they don't panic:
 - Accepting, declining, completing and canceling only succeed for the latest version. That's the last of the quotes that the page is sent, and its number is their count.
 - An appliance or a repair is only handed to its owner or the staff, and no query can look inside one any other way. That leaves out what they're indexed by, such as addresses and serial numbers.
 - An owner who names someone else's appliance or repair gets the very refusal that they would if it didn't exist. That covers the calls that are listed in src/privacy.stet.
+- The two functions that show a description and a step of the history give an owner no words that were saved with another address, and call that address's account "Another owner". They give the staff all the words, and an owner those saved with their own address. That every reply goes through them is only tested.
 
 The compiler checks that the page never uses `Seen.of`. Which version it names is only tested.
 
@@ -50,6 +52,7 @@ The compiler checks that the page never uses `Seen.of`. Which version it names i
 - That other fair requests are taken, and do what they ask. src/model.tests compares the server with a plain desk, on generated reports, quotes, answers, completions, cancellations and corrections.
 - That the work that was typed reaches the quote, and that sending the same quote again keeps the answer, the currency and the parts' names.
 - That an owner learns nothing of another's appliances from a list, a count or an index.
+- Which owner is shown a step that was saved without an address, and whose name is on a quote or a correction that one of the staff made while they were the owner.
 - Everything on the page, including the sentences, the list of changes and the chart, and that a press is stopped if the quote has changed behind it.
 - The limit on an owner's reports, and which names count as the same.
 - Messages, searches, mail, accounts and invitations, and what happens in races, lost replies and crashes. Each race is tried in only about ten orders.

@@ -32,16 +32,17 @@ export mutation correct_sale(
     check_agrees(access.repair(db, user, repair_id), appliance.sale, corrected)
   }
 
-  if has_new_owner {
-    notices.tell_former_owner(db, edit tx, "{appliance.sale.owner_email}")
-  }
-
+  former_address = "{appliance.sale.owner_email}"
   made = db.stamp(tx, id)
   appliance.corrections.push(Correction { was: appliance.sale, made })
   appliance.sale = corrected
   prove rules.is_recorded(was, appliance, tx.user_id)
   db.put_appliance(id, appliance)
-  if has_new_owner { notices.tell_owner(db, edit tx, :sale, id) }
+  if has_new_owner {
+    notices.tell_former_owner(db, edit tx, former_address)
+    notices.tell_owner(db, edit tx, :sale, id)
+  }
+
   stamp = Stamp { ..made, note: "The sale's record was corrected." }
   for repair_id in reissue_quotes(user, edit db, id, has_new_owner, stamp) {
     notices.tell_owner(db, edit tx, :quote, repair_id)

@@ -6,6 +6,7 @@ import ./access
 import ./account
 import ./appliance { Appliance }
 import ./repair { Repair, Report, Stamp }
+import ./roles
 import ./state { State }
 
 // The numbers are those of a quote's versions.
@@ -21,6 +22,9 @@ pub type Happening =
 pub data Event { what: Happening, who: Text, at: Moment, note: Text }
 
 pub fn fault(db: State, user: User, appliance: Appliance, report: Report) -> Text {
+  claim if is_anothers(db, user, report.made) { result == "Reported under another owner." }
+  claim if is_own_or_staff(db, user, report.made) { result == report.fault }
+
   if access.may_read(db, user, appliance.addresses_at(report.made)) { return report.fault }
   "Reported under another owner."
 }
@@ -30,6 +34,17 @@ pub fn of_repair(db: State, user: User, appliance: Appliance, repair: Repair) ->
 }
 
 fn event(db: State, user: User, appliance: Appliance, what: Happening, stamp: Stamp) -> Event? {
+  claim if is_anothers(db, user, stamp) {
+    (result is none) == (what is :wrote)
+      and (if result is some(shown) and what is not :quoted(_) { shown.note == "" })
+  }
+
+  claim if is_anothers(db, user, stamp) and db.address_of(stamp.user_id) == stamp.address {
+    if result is some(shown) { shown.who == "Another owner" }
+  }
+
+  claim if is_own_or_staff(db, user, stamp) { result?.note == stamp.note }
+
   addresses = appliance.addresses_at(stamp)
 
   // A quote's note is the desk's own, and only says why there's a new version.
@@ -41,6 +56,17 @@ fn event(db: State, user: User, appliance: Appliance, what: Happening, stamp: St
     at: stamp.at,
     note: if is_readable { stamp.note } else { "" },
   }
+}
+
+spec fn is_anothers(db: State, user: User, stamp: Stamp) -> Bool {
+  not roles.may(user.role, :serve)
+    and stamp.address is not none
+    and stamp.address != db.address_of(user.id)
+}
+
+spec fn is_own_or_staff(db: State, user: User, stamp: Stamp) -> Bool {
+  roles.may(user.role, :serve)
+    or (stamp.address is not none and stamp.address == db.address_of(user.id))
 }
 
 fn author(db: State, user: User, stamp: Stamp, addresses: [Text]) -> Text {

@@ -3,7 +3,7 @@ import server/private_rows { Private }
 import server/saved_state { Tx }
 import ./appliance { Appliance }
 import ./notices
-import ./repair { Repair }
+import ./repair { Repair, Stamp }
 import ./roles
 import ./state { State }
 
@@ -310,6 +310,35 @@ pub fn messages_are_kept(before: State, after: State, tx: Tx) -> Bool {
   })
 }
 
+// ## Whose words are whose
+
+// Which owner may read something goes by the address in its stamp.
+pub fn stamps_have_the_address(before: State, after: State) -> Bool {
+  are_reports_right = after.repairs.all_new_values(
+    before.repairs,
+    stored => opened(stored).report,
+    report => report.made.address == before.appliances.get(report.appliance_id)?.owner,
+  )
+
+  are_reports_right and all_steps(before, after, (was, now) => {
+    address = before.appliances.get(was.report.appliance_id)?.owner
+    (now.messages == was.messages or now.messages.last()?.address == address)
+      and is_old_or_has(was.latest?.declined, now.latest?.declined, address)
+      and is_old_or_has(was.latest?.accepted, now.latest?.accepted, address)
+      and is_old_or_has(ending_stamp(was), ending_stamp(now), address)
+  })
+}
+
+fn is_old_or_has(was: Stamp?, now: Stamp?, address: Text?) -> Bool {
+  now is none or now == was or now?.address == address
+}
+
+fn ending_stamp(repair: Repair) -> Stamp? {
+  match try repair.ending {
+    :completed(stamp) | :canceled(stamp) => stamp
+  }
+}
+
 // ## Endings
 
 fn is_completion(was: Repair, now: Repair) -> Bool {
@@ -407,6 +436,7 @@ pub spec fn is_correction(before: State, after: State, id: Str, user_id: Str) ->
   after.appliances.differs_only_at(before.appliances, id)
     and new_row.owner == "{now.sale.owner_email}"
     and identical(now.fittings, was.fittings)
+    and (now.sale.sold_on == was.sale.sold_on or now.sale.sold_on.year >= 1970)
     and is_recorded(was, now, user_id)
     and has_current_quotes(after, id, now.sale.owner_email != was.sale.owner_email)
 }

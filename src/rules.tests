@@ -178,6 +178,23 @@ test "a message names its writer, and is never changed or removed" {
   }
 }
 
+test "what's written is stamped with the appliance's address" {
+  rule = "what's written is stamped with the appliance's address"
+  stamp = Stamp { ..stamp_by("ann"), address: each(none, some(Text("bo@example.com"))) }
+  was = quoted_repair()
+  latest = was.latest else never
+  now = each(
+    Repair { ..was, messages: [stamp] },
+    Repair { ..was, latest: Version { ..latest, declined: stamp } },
+    Repair { ..was, latest: Version { ..latest, accepted: stamp } },
+    Repair { ..was, ending: :canceled(stamp) },
+  )
+  expect rule_against("ann", was, now) == rule
+
+  report = Report { ..was.report, day: day("1970-01-01"), made: stamp }
+  expect broken_rule(state_with(was), "ann", db => db.add_repair("new", report)) == rule
+}
+
 // Gives the washer the first `part_count` of the quote's two parts.
 fn force_fittings(edit db: State, part_count: Size) {
   var washer = appliance_in(db, "washer") else never

@@ -232,6 +232,12 @@ pub State is saved_state.Stored {
     )
     proved require kept_messages
 
+    kept_addresses = tx.keeps_rule(
+      "what's written is stamped with the appliance's address",
+      rules.stamps_have_the_address(before, after),
+    )
+    proved require kept_addresses
+
     kept_consent = tx.keeps_rule(
       "only accepted work is completed, and by a technician",
       rules.only_accepted_work_is_completed(before, after, tx),
