@@ -5,6 +5,7 @@ import server/scenarios { Reply }
 import ../share/quote { Work }
 import ../share/sale { Sale, washer_for }
 import ../share/stage { Stage }
+import ./account { joined }
 import ./answers
 import ./appliances
 import ./cast { Cast }
@@ -79,6 +80,21 @@ test "two repairs that are completed at once both start their warranties" {
       () => cast.tom.post_call(Server.workshop.complete(seal, Seen.of(1), "")),
     )
     expect fitted(cast).sorted() == ["Door seal", "Motor"]
+  })
+}
+
+test "a message that races a move is never shown to the next owner" {
+  play(() => {
+    (cast, bo) = (Cast(), joined("bo"))
+    id = cast.report()
+    move = Edit.of(washer_for("ann"), washer_for("bo"))
+    (is_written, is_moved) = race(
+      () => cast.ann.post_call(Server.repairs.send_message(id, "Door code 4711")),
+      () => cast.cleo.post_call(Server.corrections.correct_sale(cast.washer, move)),
+    )
+    expect is_moved and bo.send(Server.repairs.one(id)).events.map(it => it.note) == [""]
+    cast.move_to("ann")
+    expect cast.ann.post_call(Server.repairs.one(id)).contains("Door code") == is_written
   })
 }
 
