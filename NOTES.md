@@ -1,24 +1,9 @@
 # Notes
 
 ## Open questions
-The brief leaves these open. Each says what the app does until the owner decides otherwise.
+Each says what the app does until the owner decides otherwise.
 
-### To answer before a release
-The rules allow each of these, and each could harm an appliance's owner or the dealer.
-
-- **Should a longer warranty reach a completed repair?** It doesn't, so an owner who paid because of a clerk's slip is shown no refund. The desk could flag those repairs.
-- **May staff decide their own cover?** Yes. A clerk can give their own appliance 30 years, and a technician can give their own parts 730 days. A colleague could be required.
-- **Should the time zone be fixed once there are reports?** It isn't. A manager can move the date by a day, or at most two, which can put a new report on either side of a warranty's end.
-- **Is a technician trusted to name the part?** Yes. If they list it again under another name, or write it as labor, its cover is missed. A manager could keep the list instead, which wouldn't stop the second.
-
-### Others
-- **Is 20 reports on one appliance in 30 days enough for an owner?** It's taken to be. Some limit is needed, or one owner could stop the board from loading.
-- **Does a fitted part's warranty pay for the labor of replacing it again?** No. It covers the part, and only the sale's labor warranty covers labor.
-- **Is the anniversary covered?** Yes. Twelve months from March 1 run through the next March 1, and 90 days through the 90th day after the fitting. If the last month is too short, cover runs through its last day.
-- **Does a part that was replaced for free start a warranty too?** Yes, every time, so a part that keeps failing stays covered.
-- **Does a quote with nothing to pay need accepting?** Yes. It's still the owner's appliance.
-- **May the desk accept for an owner who phones, or backdate a report?** No. An owner with no email address can't use the desk.
-- **Tax and payment** are left to the dealer's till. Prices are what the owner pays.
+- **Was the server's clock ever set back around a move, under a release that didn't save addresses with steps?** It's taken not to have been. Those steps can only be given to an owner by their times, so one could then go to the wrong side of the move. One from the very millisecond of a move is hidden from both owners. All such steps on a moved appliance could be left to the staff instead.
 
 ## Rules that must always hold
 ### Who may see and do what
@@ -60,6 +45,8 @@ Nobody's messages use up anyone else's room to write.
 - A sale can't be dated in the future, and the same model and serial number can't be recorded twice.
 - A new or changed sale date can't be before January 1, 1970. A sale that's already saved with such a date may keep it through other corrections.
 - An appliance's page gives the day that each part's cover ends. If a fitted part's own warranty ends sooner, it gives that day too.
+- The anniversary is covered. Twelve months from March 1 run through the next March 1, and 90 days through the 90th day after the fitting. If the last month is too short, cover runs through its last day.
+- A fitted part's warranty covers the part, and not the labor of replacing it again. A part that's replaced for free starts one too, every time.
 - A warranty of 0 months is no warranty, even on the day of the sale.
 - An appliance can have several open repairs. A part that's fitted after a fault was reported doesn't cover that fault.
 - Once an appliance has had 20 reports in 30 days, including canceled ones, only the staff can add another.
@@ -69,6 +56,9 @@ Nobody's messages use up anyone else's room to write.
 - Sending an identical quote again keeps the owner's answer. A change to the findings alone is still a change.
 - A quote keeps the currency and the parts' names that it was sent with, even when it's revised. A technician can choose the desk's new currency, which converts nothing, or add a part again to get its new name.
 - If a quote is replaced while someone has the repair open, their next press of Accept, Decline, Complete or Cancel is stopped, and they're told why.
+- A quote with nothing to pay still needs accepting.
+- The desk can't accept for an owner who phones, or backdate a report. An owner with no email address can't use it.
+- Refunds, tax and payment are left to the dealer's till. Prices are what the owner pays.
 - An owner who has declined can still accept, until the repair is canceled or the quote is revised.
 - A clerk can correct a sale at any time, and the owner sees who changed what. An open quote whose lines or owner change becomes a new version. Completed repairs aren't judged again.
 - A correction may take cover from a reported fault, since a slip of 240 months for 24 has to be put right.
@@ -80,5 +70,5 @@ Nobody's messages use up anyone else's room to write.
 - Each account can write up to 200 messages on a repair, while it's open. The owner at the time and all the staff can read them.
 - An owner is mailed a link when a sale is recorded, a quote is sent, or the staff write, complete or cancel. The staff are only mailed as owners. They work from the board, which flags a repair whose last message is the owner's.
 - Renaming a part in the list keeps its cover. Names, models and serial numbers are compared without capitals, or any kind of space, dash or invisible character.
-- Staff may own appliances, and may record and repair their own.
+- Staff may own appliances, and may record and repair their own. They're trusted with their own cover, a manager with the time zone, and a technician with naming the part.
 - A manager can withdraw an invitation until it's accepted, which ends its link and frees the address. A second invitation replaces the first one's link and role. An account's address never changes.

@@ -4,6 +4,8 @@ A warranty desk for an appliance dealer. Clerks record sales, owners report faul
 
 When a sale's address is corrected, the new address counts as another owner, since a buyer's new mailbox can't be told from a resale. It doesn't see the earlier descriptions of faults, messages, reasons or notes. Quotes stay visible with their findings, so keep anything private out of those.
 
+The desk trusts the staff with their own cover, a manager with the time zone, and a technician with naming the part. Completed repairs aren't judged again, and refunds, tax and payment are left to the till.
+
 ## Starting it
     ADMIN_EMAIL=you@example.com ADMIN_PASSWORD=choose-a-password stet run --watch
 
@@ -58,7 +60,7 @@ The compiler checks that the page never uses `Seen.of`. Which version it names i
 - Messages, searches, mail, accounts and invitations, and what happens in races, lost replies and crashes. Each race is tried in only about ten orders.
 
 ## Where things are
-Start with share/cover.stet and share/quote.stet, which decide what's free, for both the server and the editor's preview. src/repair.stet has a repair's steps, src/state.stet and src/rules.stet the rules on saved data, and src/access.stet who may see what. The page is in site/src/.
+Start with share/cover.stet and share/quote.stet, which decide what's free, for both the server and the editor's preview. src/repair.stet has a repair's steps, src/state.stet and src/rules.stet the rules on saved data, src/access.stet who may see what, and src/history.stet what an owner is shown of the past. The page is in site/src/.
 
 The page uses Stet's look, data tables, dialogs, tabs, menus, toasts, comboboxes and icons. Three parts that might fit were left:
 - A quote's lines are a list and not a data table, since each has a paragraph of explanation, and none should be sorted or hidden.
