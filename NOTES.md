@@ -4,6 +4,7 @@
 Each says what the app does until the owner decides otherwise.
 
 - **Was the server's clock ever set back around a move, under a release that didn't save addresses with steps?** It's taken not to have been. Those steps can only be given to an owner by their times, so one could then go to the wrong side of the move. One from the very millisecond of a move is hidden from both owners. All such steps on a moved appliance could be left to the staff instead.
+- **Will some 40 accounts ever write 200 of the longest messages on one repair?** It's taken that they won't, since only the staff and its owners can write there. A repair is saved whole, and the store takes 64 MiB in one change, so beyond that nobody could add to it. Messages could have a table of their own instead.
 
 ## Rules that must always hold
 ### Who may see and do what

@@ -36,11 +36,11 @@ Those rules are also checked on every save. They're about changes, so they don't
 
 Of the calls that decide, as long as they don't panic:
 - Accepting or declining succeeds exactly when the caller is the owner, the repair is at the right stage, and the version that they name is the latest. The step that completes a repair succeeds exactly when it's given the latest version, and that's accepted. Working out a repair's stage is only tested.
-- A repair takes a message exactly when it's open, and that account has written fewer than 200 on it.
+- The step that adds a message succeeds exactly when the repair is open, and that account has written fewer than 200 on it.
 - Accepting, declining, completing and canceling only succeed for the latest version. That's the last of the quotes that the page is sent, and its number is their count.
 - An appliance or a repair is only handed to its owner or the staff, and no query can look inside one any other way. That leaves out what they're indexed by, such as addresses and serial numbers.
 - An owner who names someone else's appliance or repair gets the very refusal that they would if it didn't exist. That covers the calls that are listed in src/privacy.stet.
-- The two functions that show a description and a step of the history give an owner no words that were saved with another address, and call that address's account "Another owner". They give the staff all the words, and an owner those saved with their own address. That every reply goes through them is only tested.
+- The two functions that show a description and a step of the history give an owner no words that were saved with another address, apart from the desk's own note on a quote, and call that address's account "Another owner". They give the staff all the words, and an owner those saved with their own address. That every reply goes through them is only tested.
 
 The compiler checks that the page never uses `Seen.of`. Which version it names is only tested.
 
