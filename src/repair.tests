@@ -1,7 +1,9 @@
 import ../share/quote { quote_on }
 import ../share/sale { day }
 
-pub fn stamp_by(user_id: Str) -> Stamp { Stamp { user_id, at: Moment.epoch(), address: "ann@example.com" } }
+pub fn stamp_by(user_id: Str) -> Stamp {
+  Stamp { user_id, at: Moment.epoch(), address: "ann@example.com" }
+}
 
 pub fn reported_repair() -> Repair {
   report = Report {
