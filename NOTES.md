@@ -1,10 +1,7 @@
 # Notes
 
 ## Open questions
-Each says what the app does until the owner decides otherwise.
-
-- **Was the server's clock ever set back around a move, under a release that didn't save addresses with steps?** It's taken not to have been. Those steps can only be given to an owner by their times, so one could then go to the wrong side of the move. One from the very millisecond of a move is hidden from both owners. All such steps on a moved appliance could be left to the staff instead.
-- **Will some 40 accounts ever write 200 of the longest messages on one repair?** It's taken that they won't, since only the staff and its owners can write there. A repair is saved whole, and the store takes 64 MiB in one change, so beyond that nobody could add to it. Messages could have a table of their own instead.
+There are none.
 
 ## Rules that must always hold
 ### Who may see and do what
@@ -13,7 +10,7 @@ Each says what the app does until the owner decides otherwise.
 | See appliances and repairs, report a fault, write a message | Their own | All | All | All |
 | Accept or decline a quote | Their own | Their own | Their own | Their own |
 | Cancel an open repair | Their own, until they accept | All | All | All |
-| Record or correct a sale | | | Yes | Yes |
+| Record or correct a sale, add or withdraw an extra warranty | | | Yes | Yes |
 | Write a quote, complete a repair, keep the parts list | | Yes | | Yes |
 | Give roles, change the settings | | | | Yes |
 
@@ -27,14 +24,19 @@ Nobody's messages use up anyone else's room to write.
 
 ### Cover
 - Cover is judged on the day that the fault was reported, however long the repair takes. That's the dealer's date at the time, and it never changes.
-- A part is free if the sale's parts warranty was running on that day, or the warranty from an earlier fitting of the same part. Labor is free if the sale's labor warranty was.
+- A part is free if the sale's parts warranty was running on that day, or the warranty from an earlier fitting of the same part, or an extra warranty that covers it. Labor is free if the sale's labor warranty was, or an extra that covers labor.
+- An extra is a maker's warranty or a plan. It's never edited, and covers nothing once it's withdrawn. Until then it *stands*.
+- A plan never pays for a fault that was reported before it was recorded, or dated before its first day.
+- Adding a warranty never makes a free line payable.
 - Nobody is charged for a covered line.
 - The warranty that a line names is one that the appliance has for that part, or for labor.
 - Every fitted part starts a warranty of its own, on the day that its repair is completed. Nothing else starts one.
-- Replacing a part never shortens its cover, or any other part's.
+- Replacing a part never shortens its cover, or any other part's, extras included.
+- While a standing extra names a part, that part stays in the parts list, and the appliance keeps its kind.
 
 ### Quotes
 - Only the owner can accept or decline, and their answer applies only to the quote that they saw.
+- Every open quote is judged by the warranties that stand.
 - Any change makes a new version of the quote, which needs a fresh acceptance. Earlier versions are kept as they were.
 - An acceptance can't be taken back, except by asking the staff to cancel.
 - No repair is completed unless its latest quote has been accepted.
@@ -42,10 +44,10 @@ Nobody's messages use up anyone else's room to write.
 
 ## Other rules that a user would notice
 - An appliance belongs to the email address on its sale. Whoever confirms that address sees it, whether they join before the sale or years after.
-- Days are the dealer's, in the time zone in the settings. That's UTC until a manager chooses one. If a new zone sets the date back, a warranty that has begun still covers a fault that's dated before its first day.
+- Days are the dealer's, in the time zone in the settings. That's UTC until a manager chooses one. If a new zone sets the date back, a warranty that has begun still covers a fault that's dated before its first day, unless it's a plan.
 - A sale can't be dated in the future, and the same model and serial number can't be recorded twice.
 - A new or changed sale date can't be before January 1, 1970. A sale that's already saved with such a date may keep it through other corrections.
-- An appliance's page gives the day that each part's cover ends. If a fitted part's own warranty ends sooner, it gives that day too.
+- An appliance's page and its owner's home page give the end of each row's unbroken cover from today, or the day it starts if it's all still to come. If a fitted part's own warranty ends on another day, the appliance's page gives that too. The staff's table of appliances goes by the same cover.
 - The anniversary is covered. Twelve months from March 1 run through the next March 1, and 90 days through the 90th day after the fitting. If the last month is too short, cover runs through its last day.
 - A fitted part's warranty covers the part, and not the labor of replacing it again. A part that's replaced for free starts one too, every time.
 - A warranty of 0 months is no warranty, even on the day of the sale.
@@ -66,10 +68,21 @@ Nobody's messages use up anyone else's room to write.
 - A correction can't date a sale after one of its faults, or change its kind once parts are quoted. Canceled repairs don't count there.
 - Correcting the address moves the appliance, with its dates, stages, quotes, findings and fitted parts. A move needs no second person's consent, but nobody can move one to their own address.
 - Each move mails the address that loses the appliance, even if it's moved back at once, unless that address made the move. The mail names the dealer, and has no link and nothing about the appliance or its new owner. It's tried until the relay takes it.
-- A hidden description reads "Reported under another owner." Hidden messages, reasons and notes are left out, and come back if the appliance does. The desk's own note that a sale was corrected is never hidden.
-- Whatever someone did while the appliance was theirs is by "Another owner" to the other owners, including a quote or a correction by one of the staff.
-- Each account can write up to 200 messages on a repair, while it's open. The owner at the time and all the staff can read them.
-- An owner is mailed a link when a sale is recorded, a quote is sent, or the staff write, complete or cancel. The staff are only mailed as owners. They work from the board, which flags a repair whose last message is the owner's.
+- A hidden description reads "Reported under another owner." Hidden messages, reasons and notes are left out, and come back if the appliance does. The desk's own note of why a quote has a new version is never hidden.
+- Whatever someone did while the appliance was theirs is by "Another owner" to the other owners, including a quote, a correction or a change of warranties by one of the staff.
+- A step from a release that didn't save addresses is given to an owner by its time, on the understanding that the clock was never set back around a move. One from the very millisecond of a move is hidden from both owners.
+- Each account can write up to 200 messages on a repair, while it's open. The owner at the time and all the staff can read them. A repair is saved whole, so nobody could add to one that had reached the store's 64 MiB, which would take some 40 accounts that each wrote 200 of the longest.
+- An owner is mailed a link when a sale is recorded, an extra is added or withdrawn, a quote is sent, or the staff write, complete or cancel, unless they did it themselves. The staff are only mailed as owners. They work from the board, which flags a repair whose last message is the owner's.
 - Renaming a part in the list keeps its cover. Names, models and serial numbers are compared without capitals, or any kind of space, dash or invisible character.
 - Staff may own appliances, and may record and repair their own. They're trusted with their own cover, a manager with the time zone, and a technician with naming the part.
 - A manager can withdraw an invitation until it's accepted, which ends its link and frees the address. A second invitation replaces the first one's link and role. An account's address never changes.
+
+### Extra warranties
+- Up to 20 stand on an appliance at once. Each has a name of up to 100 characters and 1 to 360 months. It covers chosen parts (one or more, listed for that kind), all parts, labor, or all parts and labor.
+- A maker's warranty runs from the sale date, follows a correction of it, and covers faults that are already open.
+- A plan runs from its own first day, from today to ten years ahead. It has no bearing on a report that was made before it was recorded, even that day.
+- A free line names the covering warranty that ends last. A payable line names the plan that starts soonest, if one was recorded before the report but hadn't begun, and otherwise the warranty that ended last. Ties go to the sale's, then a fitting's, then the extra that was added first.
+- Adding or withdrawing one judges open quotes again. One whose lines change becomes a new version, even if only the warranty that it names has changed. The others keep their answers, and repairs that have ended stay as they were.
+- The form offers to copy each maker's warranty that stands on another appliance of the same model and kind. Those with the same terms are offered once. A copy only fills in the form, and has no tie to its original.
+- The chart draws an extra on every row that it covers. A chosen part has one row, shared with its fittings, under the name that it now has in the parts list.
+- Extras move with the appliance, so later owners see their names, including those of withdrawn ones in its history.
