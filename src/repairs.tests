@@ -39,7 +39,7 @@ test "the report form says that a correction can change the cover, as it does" w
     tab = cast.ann.open_tab("/")
     tab.click("Report a fault in Norda W8")
     expect tab.texts(css("dialog .muted")) == [
-      "Cover is judged on today's date, however long the repair takes. It can change only if the dealer corrects the sale. No work is done until the owner accepts a quote.",
+      "Cover is judged on today's date, however long the repair takes. It can change only if the dealer corrects the sale or its warranties. No work is done until the owner accepts a quote.",
     ]
 
     id = cast.accepted(["Drain pump"])

@@ -137,7 +137,7 @@ test "the owner sees the quote split and explained, and can look back at the las
       "The sale's labor warranty ended on Jun 15, 2026, 259 days before this fault was reported.",
     ]
     expect tab.texts(css(".changes li"))
-      == ["Added Door seal: $58.00 covered (new part with a 90-day warranty)."]
+      == ["Added Door seal: $58.00 covered (new part, covered for at least 90 days)."]
 
     tab.click("Quote 1")
     expect tab.texts(css(".totals dd")) == ["$184.00", "$64.00", "$120.00"]

@@ -19,7 +19,7 @@ pub view ReportDialog(appliance_id: Text, model: Str, on.close) {
         </label>
       </div>
       <p class="muted">
-        "Cover is judged on today's date, however long the repair takes. It can change only if the dealer corrects the sale. No work is done until the owner accepts a quote."
+        "Cover is judged on today's date, however long the repair takes. It can change only if the dealer corrects the sale or its warranties. No work is done until the owner accepts a quote."
       </p>
       <footer>
         <button class="primary">"Send the report"</button>

@@ -9,7 +9,7 @@ pub fn amount(value: Money, currency: Currency) -> Text { locale.money(value, cu
 
 pub fn terms(item: Item, currency: Currency) -> Text {
   match item {
-    :part(part) => "new part with a {part.warranty_days}-day warranty"
+    :part(part) => "new part, covered for at least {part.warranty_days.with_noun("day", "days")}"
     :labor(labor) => "{locale.number(labor.hours)} h of labor at {amount(labor.rate, currency)}"
   }
 }

@@ -32,7 +32,7 @@ test "a revision lists what was added, changed and removed" {
 
   expect changes_between(was, was).is_empty()
   expect changes_between(was, now) == [
-    "Added Drive belt: $22.50 to pay (new part with a 30-day warranty).",
+    "Added Drive belt: $22.50 to pay (new part, covered for at least 30 days).",
     "Fit and test was $120.00 to pay (1.5 h of labor at $80.00), and is now $160.00 to pay (2 h of labor at $80.00).",
     "Removed Drain pump.",
     "The technician's findings have changed.",
@@ -46,4 +46,10 @@ test "no change to a part goes unmentioned, even if it's free" {
     Replacement { ..pump, name: "Used pump" },
   )
   expect not changes_between(Work { parts: [pump] }, Work { parts: [changed] }).is_empty()
+}
+
+test "a new part's own warranty is given as the least that it's covered for" {
+  expect terms(:part(pump), :usd) == "new part, covered for at least 90 days"
+  expect terms(:part(Replacement { ..pump, warranty_days: 1 }), :usd)
+    == "new part, covered for at least 1 day"
 }
