@@ -7,25 +7,29 @@ pub type Days = Int where 1 <= it <= 730, "Enter a number of days, from 1 to 730
 // A part that a repair has put in. `part_id` is its id in the parts list.
 pub data Fitting { part_id: Text, name: Name, fitted_on: Date, warranty_days: Days }
 
-pub type Source = sale_parts | sale_labor | fitting
+// An extra warranty goes by its name.
+pub type Source = sale_parts | sale_labor | fitting | maker(Name) | plan(Name)
 
 pub data Warranty { source: Source, first_day: Date, last_day: Date }
 
 const end_of_calendar = Date { year: 9999, month: 12, day: 31 }
 
-// A warranty includes its last day. Its first isn't tested, since a fault is only judged by those
-// that were recorded before it, even if a new time zone has set the date back since.
+// A warranty includes its last day.
 pub fn covers(warranty: Warranty?, day: Date) -> Bool {
-  warranty is some(running) and day <= running.last_day
+  warranty is some(running) and day <= running.last_day and not running.is_to_come(day)
+}
+
+// Only a plan can be. The others had begun when they were recorded, even if a new time zone has set
+// the date back since.
+pub fn Warranty.is_to_come(self, day: Date) -> Bool { @source is :plan(_) and day < @first_day }
+
+pub fn for_months(source: Source, first_day: Date, months: Months) -> Warranty {
+  Warranty { source, first_day, last_day: first_day.plus_months(months) else end_of_calendar }
 }
 
 fn from_sale(source: Source, sold_on: Date, months: Months) -> Warranty? {
   if months == 0 { return none }
-  Warranty {
-    source,
-    first_day: sold_on,
-    last_day: sold_on.plus_months(months) else end_of_calendar,
-  }
+  for_months(source, sold_on, months)
 }
 
 // This covers every part, whether or not it's been replaced.
@@ -50,7 +54,8 @@ pub fn Fitting.warranty(self) -> Warranty {
   Warranty { source: :fitting, first_day: @fitted_on, last_day }
 }
 
-// Returns whichever of the part's warranties ends last, which needn't be the newest.
+// Returns whichever ends last of the sale's warranty and the part's own, which needn't be the
+// newest.
 pub fn for_part(sale: Sale, fittings: [Fitting], part_id: Str) -> Warranty? {
   claim every day: Date {
     covers(result, day) == is_part_covered(sale, fittings, part_id, day)
@@ -71,6 +76,28 @@ pub fn for_part(sale: Sale, fittings: [Fitting], part_id: Str) -> Warranty? {
   }
 
   longest
+}
+
+// Returns the warranty that explains a day: the covering one that ends last, or else the plan that
+// starts soonest, or else the one that ended last. `usual` is the sale's or a fitting's, and wins a
+// tie. So does the earlier of two extras.
+pub fn to_name(usual: Warranty?, extras: [Warranty], day: Date) -> Warranty? {
+  var named = usual
+  for extra in extras {
+    if named is some(best) and not extra.outranks(best, day) { continue }
+    named = extra
+  }
+
+  named
+}
+
+fn Warranty.outranks(self, other: Warranty, day: Date) -> Bool {
+  match (@is_to_come(day), other.is_to_come(day)) {
+    (true, true) => @first_day < other.first_day
+    (true, false) => not covers(other, day)
+    (false, true) => covers(self, day)
+    (false, false) => @last_day > other.last_day
+  }
 }
 
 // ## The rules as the brief gives them, for the claims above
@@ -96,7 +123,7 @@ pub spec fn explains_part(named: Warranty?, sale: Sale, fittings: [Fitting], par
 
   match warranty.source {
     :sale_parts => runs_for_months(warranty, sale.sold_on, sale.parts_months)
-    :sale_labor => false
+    :sale_labor | :maker(_) | :plan(_) => false
     :fitting => any fitting in fittings {
       fitting.part_id == part_id
         and runs_for_days(warranty, fitting.fitted_on, fitting.warranty_days)
@@ -109,7 +136,7 @@ pub spec fn explains_labor(named: Warranty?, sale: Sale) -> Bool {
   warranty.source is :sale_labor and runs_for_months(warranty, sale.sold_on, sale.labor_months)
 }
 
-spec fn runs_for_months(warranty: Warranty, start: Date, months: Months) -> Bool {
+pub spec fn runs_for_months(warranty: Warranty, start: Date, months: Months) -> Bool {
   months > 0
     and warranty.first_day == start
     and warranty.last_day == (start.plus_months(months) else end_of_calendar)

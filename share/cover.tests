@@ -7,7 +7,16 @@ pub fn fitted(part_id: Str, on: Str, warranty_days: Days) -> Fitting {
 // The washer's parts are covered through 2027-06-15.
 fn pump_cover(fittings: [Fitting]) -> Text {
   warranty = for_part(washer_for("ann"), fittings, "pump") else return "none"
-  "{warranty.source.name} through {warranty.last_day}"
+  "{called(warranty.source)} through {warranty.last_day}"
+}
+
+pub fn called(source: Source) -> Text {
+  match source {
+    :sale_parts => "sale_parts"
+    :sale_labor => "sale_labor"
+    :fitting => "fitting"
+    :maker(name) | :plan(name) => name
+  }
 }
 
 test "a warranty includes its anniversary, and no more" {

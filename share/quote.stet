@@ -1,6 +1,7 @@
 // A quote: the work that a technician lists, split into covered and payable lines.
 import time { Date }
 import ./cover { Days, Fitting, Warranty }
+import ./extra { Extra, Target }
 import ./money { Currency, Money, Price }
 import ./sale { Name, Sale }
 
@@ -51,7 +52,14 @@ fn Labor.price(self) -> Money {
   Money.units((@rate.units * @hours.units + 50) / 100)
 }
 
-// `warranty` is the one that covers the item, or else the last that did.
+fn Item.target(self) -> Target {
+  match self {
+    :part(part) => :part(part.part_id)
+    :labor(_) => :labor
+  }
+}
+
+// `warranty` is the one that covers the item, or else the next that will, or the last that did.
 pub data Line { item: Item, warranty: Warranty?, is_covered: Bool }
 
 pub fn Line.charge(self) -> Money {
@@ -99,30 +107,66 @@ pub fn Quote.work(self) -> Work {
   Work { findings: @findings, parts: @parts(), labor, currency: @currency }
 }
 
-// All that a fault's cover is judged by: the sale, the day that the fault was reported, and the
-// parts that had been fitted by then.
-pub data Basis { sale: Sale, day: Date, fittings: List<Fitting> }
+// All that a fault's cover is judged by: the sale, the day that the fault was reported, the parts
+// that had been fitted by then, and the extras that bear on it, in the order that they were added.
+pub data Basis { sale: Sale, day: Date, fittings: List<Fitting>, extras: List<Extra> = [] }
 
 pub fn Basis.judge(self, item: Item) -> Line {
   claim result.item == item and result.is_covered == @is_free(item)
   claim result.is_covered == cover.covers(result.warranty, @day)
-  claim match item {
-    :part(part) => cover.explains_part(result.warranty, @sale, @fittings, part.part_id)
-    :labor(_) => cover.explains_labor(result.warranty, @sale)
-  }
+  claim @explains(item, result.warranty)
 
-  warranty = match item {
+  usual = match item {
     :part(part) => cover.for_part(@sale, @fittings, part.part_id)
     :labor(_) => cover.for_labor(@sale)
   }
 
+  warranty = cover.to_name(usual, extra.warranties_for(item.target(), @extras, @sale), @day)
   Line { item, warranty, is_covered: cover.covers(warranty, @day) }
 }
 
 spec fn Basis.is_free(self, item: Item) -> Bool {
-  match item {
+  is_free_as_usual = match item {
     :part(part) => cover.is_part_covered(@sale, @fittings, part.part_id, @day)
     :labor(_) => cover.is_within_months(@day, @sale.sold_on, @sale.labor_months)
+  }
+
+  is_free_as_usual or any added in @extras { is_for(added, item) and @is_running(added) }
+}
+
+spec fn is_for(added: Extra, item: Item) -> Bool {
+  match item {
+    :part(part) => added.scope is :all_parts | :parts_and_labor
+      or (added.scope is :chosen_parts(chosen) and any it in chosen { it.part_id == part.part_id })
+    :labor(_) => added.scope is :labor | :parts_and_labor
+  }
+}
+
+spec fn Basis.is_running(self, added: Extra) -> Bool {
+  match added.origin {
+    :maker => cover.is_within_months(@day, @sale.sold_on, added.months)
+    :plan(first_day) => first_day <= @day and cover.is_within_months(@day, first_day, added.months)
+  }
+}
+
+// The owner is told of a warranty that this item really has, or of none only if it has none.
+spec fn Basis.explains(self, item: Item, named: Warranty?) -> Bool {
+  if named is some(warranty) and warranty.source is :maker(_) | :plan(_) {
+    return any added in @extras { is_for(added, item) and @is_warranty_of(added, warranty) }
+  }
+
+  (named is not none or every added in @extras { not is_for(added, item) }) and match item {
+    :part(part) => cover.explains_part(named, @sale, @fittings, part.part_id)
+    :labor(_) => cover.explains_labor(named, @sale)
+  }
+}
+
+spec fn Basis.is_warranty_of(self, added: Extra, warranty: Warranty) -> Bool {
+  match added.origin {
+    :maker => warranty.source == :maker(added.name)
+      and cover.runs_for_months(warranty, @sale.sold_on, added.months)
+    :plan(first_day) => warranty.source == :plan(added.name)
+      and cover.runs_for_months(warranty, first_day, added.months)
   }
 }
 

@@ -1,7 +1,7 @@
 // The sentences that explain a quote.
 import locale
 import time { Date }
-import ../../share/cover { Warranty }
+import ../../share/cover { Source, Warranty }
 import ../../share/money { Currency, Money }
 import ../../share/quote { Item, Line, Quote }
 
@@ -20,6 +20,10 @@ pub fn reason(line: Line, reported_on: Date) -> Text {
     return "The sale included no {if line.item is :part(_) { "parts" } else { "labor" }} warranty."
   }
 
+  if warranty.is_to_come(reported_on) {
+    return "{subject(warranty)} starts on {locale.date(warranty.first_day)}, after this fault was reported."
+  }
+
   last_day = locale.date(warranty.last_day)
   if line.is_covered {
     return "{subject(warranty)} covers faults reported through {last_day}."
@@ -34,6 +38,7 @@ fn subject(warranty: Warranty) -> Text {
     :sale_parts => "The sale's parts warranty"
     :sale_labor => "The sale's labor warranty"
     :fitting => "This part was replaced on {locale.date(warranty.first_day)}. Its own warranty"
+    :maker(name) | :plan(name) => name
   }
 }
 
@@ -50,6 +55,8 @@ pub fn changes(was: Quote, now: Quote) -> List<Text> {
     old_summary = summarize(old_line, was.currency)
     if old_summary != summary {
       found.push("{line.item.name()} was {old_summary}, and is now {summary}.")
+    } else if named_extra(old_line) != named_extra(line) {
+      found.push("{line.item.name()} costs you the same, but its warranty has changed.")
     } else if old_line.warranty != line.warranty {
       found.push("{line.item.name()} costs you the same, but its warranty's dates have changed.")
     }
@@ -63,6 +70,11 @@ pub fn changes(was: Quote, now: Quote) -> List<Text> {
 
   if was.findings != now.findings { found.push("The technician's findings have changed.") }
   found
+}
+
+fn named_extra(line: Line) -> Source? {
+  source = try line.warranty?.source
+  if source is :maker(_) | :plan(_) { source } else { none }
 }
 
 fn summarize(line: Line, currency: Currency) -> Text {

@@ -1,5 +1,8 @@
 import messages
-import ../../share/quote { Labor, Replacement, Work, basis_on, belt, fitting_work, pump, quote_on }
+import ../../share/extra { maker, plan }
+import ../../share/quote {
+  Basis, Labor, Replacement, Work, basis_on, belt, fitting_work, pump, quote_on,
+}
 import ../../share/sale { day }
 
 with Intl = messages.English {}
@@ -52,4 +55,23 @@ test "a new part's own warranty is given as the least that it's covered for" {
   expect terms(:part(pump), :usd) == "new part, covered for at least 90 days"
   expect terms(:part(Replacement { ..pump, warranty_days: 1 }), :usd)
     == "new part, covered for at least 1 day"
+}
+
+test "an extra is called by its name, before, during and after its days" {
+  (reported_on, expected) = each(
+    ("2028-03-30", "Care Plus starts on Mar 31, 2028, after this fault was reported."),
+    ("2028-03-31", "Care Plus covers faults reported through Mar 31, 2029."),
+    ("2029-04-01", "Care Plus ended on Mar 31, 2029, 1 day before this fault was reported."),
+  )
+  basis = Basis { ..basis_on(reported_on), extras: [plan("Care Plus", "2028-03-31", 12)] }
+  expect reason(basis.judge(:part(pump)), basis.day) == expected
+}
+
+test "a line that names another warranty is a change, even if their dates are the same" {
+  (basis, work) = (basis_on("2027-07-01"), Work { parts: [pump] })
+  was = Basis { ..basis, extras: [maker("First", 60)] }.quote(work)
+  expect changes(was, Basis { ..basis, extras: [maker("Second", 60)] }.quote(work))
+    == ["Drain pump costs you the same, but its warranty has changed."]
+  expect changes(was, Basis { ..basis, extras: [maker("First", 61)] }.quote(work))
+    == ["Drain pump costs you the same, but its warranty's dates have changed."]
 }
