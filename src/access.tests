@@ -3,6 +3,7 @@ import server/access_test { Customer }
 import server/request_search
 import server/scenarios { anonymous }
 import server/two_worlds
+import ../share/extra { Extra }
 import ../share/sale { Sale, washer_for }
 import ../share/stage { Stage }
 import ./account { joined, signed_in }
@@ -61,6 +62,7 @@ test "no request breaks a rule or gets a 500" (seed: request_search.Seed) with s
 const only_for_staff: List<Text> = [
   "/_calls/people/*", "/_calls/sales/*", "/_calls/setup/*", "/_calls/parts/*",
   "/_calls/corrections/*", "/_calls/search/*", "/_calls/desk/*", "/_calls/workshop/*",
+  "/_calls/extras/*",
 ]
 
 // This is called for each of two owners, on one server.
@@ -81,6 +83,7 @@ fn set_up_users(name: Str) -> Customer {
       (signed_out, "/_calls/account/me"),
       (clerk, "/_calls/people/* /_calls/workshop/* /_calls/parts/* /_calls/setup/*"),
       (technician, "/_calls/people/* /_calls/setup/* /_calls/sales/* /_calls/corrections/*"),
+      (technician, "/_calls/extras/*"),
     ],
     leavers: [(leaver, manager.new_call(Server.people.set_disabled(leaver_id, true)))],
   }
@@ -90,6 +93,7 @@ fn set_up_users(name: Str) -> Customer {
 fn take_each_step(cast: Cast, name: Str) {
   _ = cast.ann.send(Server.repairs.report(cast.washer, "{name} says that it leaks."))
   _ = cast.quoted(["Motor"])
+  cast.add(Extra { ..cast.motor_guarantee(), name: "{name}'s guarantee" })
   longer = Edit.of(washer_for(name), Sale { ..washer_for(name), labor_months: 24 })
   _ = cast.cleo.send(Server.corrections.correct_sale(cast.washer, longer))
   _ = cast.accepted(["Motor"])

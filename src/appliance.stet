@@ -2,6 +2,7 @@
 import server/private_rows { Private }
 import server/store
 import ../share/cover { Fitting }
+import ../share/extra { Extra }
 import ../share/quote { Basis }
 import ../share/sale { Sale }
 import ./repair { Report, Stamp }
@@ -9,15 +10,39 @@ import ./spelling
 
 pub data Correction { was: Sale, made: Stamp }
 
-// Both lists begin with the oldest.
-pub data Appliance { sale: Sale, fittings: List<Fitting> = [], corrections: List<Correction> = [] }
+// An extra that's withdrawn is kept, for the history.
+pub data RecordedExtra { terms: Extra, added: Stamp, withdrawn: Stamp? = none }
 
-// A part that was fitted after a fault was reported has no bearing on that fault's cover.
+pub fn RecordedExtra.is_standing(self) -> Bool { @withdrawn is none }
+
+// Each list begins with the oldest.
+pub data Appliance {
+  sale: Sale,
+  fittings: List<Fitting> = [],
+  corrections: List<Correction> = [],
+  extras: List<RecordedExtra> = [],
+}
+
+pub fn Appliance.standing_extras(self) -> List<Extra> { standing(@extras) }
+
+fn standing(extras: [RecordedExtra]) -> List<Extra> {
+  extras.filter(it => it.is_standing()).map(it => it.terms)
+}
+
+// A part that was fitted after a fault was reported has no bearing on that fault's cover, and nor
+// has a plan that was recorded after it. A maker's warranty has, since it was there all along.
 pub fn Appliance.basis_for(self, report: Report) -> Basis {
   claim result.day == report.day and result.sale == @sale
   claim result.fittings == @fittings[..report.fitting_count]
 
-  Basis { sale: @sale, day: report.day, fittings: @fittings[..report.fitting_count] }
+  earlier = standing(@extras[..report.extra_count])
+  later = standing(@extras[report.extra_count..])
+  Basis {
+    sale: @sale,
+    day: report.day,
+    fittings: @fittings[..report.fitting_count],
+    extras: earlier + later.filter(it => it.origin is :maker),
+  }
 }
 
 // The addresses that the appliance may have had when `stamp` was made. A stamp that doesn't say is

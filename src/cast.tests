@@ -1,6 +1,7 @@
 // The people and the washer that most scenes begin with.
 import calls { Edit, Seen }
 import server/scenarios { TestClient }
+import ../share/extra { ChosenPart, Extra, ExtraMonths, Scope, maker }
 import ../share/money { Money }
 import ../share/quote { Work, fitting_work }
 import ../share/sale { Sale, washer_for }
@@ -9,6 +10,7 @@ import ./account { joined }
 import ./answers
 import ./appliances
 import ./corrections
+import ./extras
 import ./parts
 import ./people { invited }
 import ./repairs
@@ -62,6 +64,18 @@ pub fn Cast.correct(self, sale: Sale) {
 pub fn Cast.move_to(self, name: Str) {
   @correct(Sale { ..@sale(), owner_name: name, owner_email: washer_for(name).owner_email })
 }
+
+pub fn Cast.chosen(self, part_names: [Str]) -> Scope {
+  :chosen_parts(@work(part_names).parts.map(it => ChosenPart { part_id: it.part_id, name: it.name }))
+}
+
+pub fn Cast.motor_guarantee(self, months: ExtraMonths = 120) -> Extra {
+  maker("Motor guarantee", months, scope: @chosen(["Motor"]))
+}
+
+pub fn Cast.add(self, extra: Extra) { @cleo.send(Server.extras.add(@washer, extra)) }
+
+pub fn Cast.withdraw(self, index: Size) { @cleo.send(Server.extras.withdraw(@washer, index)) }
 
 // Each of these takes a new repair as far as its name says, and returns its id.
 

@@ -71,8 +71,8 @@ fn check_agrees(repair: Repair, was: Sale, corrected: Sale) {
   }
 }
 
-// Returns the ids of the repairs that have a new quote.
-fn reissue_quotes(
+// Judges the appliance's open quotes again. Returns the ids of the repairs that have a new one.
+pub fn reissue_quotes(
   user: User,
   edit db: State,
   appliance_id: Str,

@@ -15,9 +15,10 @@ pub table News | subject: Str {
   message      | "There's a message about your repair"
   completion   | "Your repair is completed"
   cancellation | "Your repair has been canceled"
+  warranties   | "Your appliance's warranties have changed"
 }
 
-// `id` is the appliance's for a sale, and otherwise the repair's.
+// `id` is the appliance's for a sale or its warranties, and otherwise the repair's.
 data Notice { news: News, id: Text }
 
 Notice is Json { is_saved = true }
@@ -37,7 +38,7 @@ pub fn tell_owner(db: State, edit tx: Tx, news: News, id: Str) {
 }
 
 fn Notice.appliance_id(self, db: State) -> Text {
-  if @news is :sale { return @id }
+  if @news is :sale | :warranties { return @id }
   db.repairs.get(@id)?.owner else panic("no repair is ever removed")
 }
 
@@ -50,7 +51,7 @@ pub fn send_all() {
 fn send(mailer: Mailer, site_url: Href, job: jobs.Job<Notice>) {
   notice = job.value
   (owner, dealer_name) = recipient_and_sender(database.state(), notice)
-  link: Href = if notice.news is :sale {
+  link: Href = if notice.news is :sale | :warranties {
     "{site_url}/appliances/{notice.id}"
   } else {
     "{site_url}/repairs/{notice.id}"

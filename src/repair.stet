@@ -10,8 +10,16 @@ import ../share/stage { Stage }
 // had then, or none in a stamp from a release that didn't record it.
 pub data Stamp { user_id: Text, at: Moment, note: Text = "", address: Text? = none }
 
-// `day` is on the dealer's calendar, and the appliance had had `fitting_count` parts fitted then.
-pub data Report { appliance_id: Text, fault: Text, day: Date, fitting_count: Size, made: Stamp }
+// `day` is on the dealer's calendar. By then the appliance had had `fitting_count` parts fitted,
+// and `extra_count` extras added, including any that were withdrawn.
+pub data Report {
+  appliance_id: Text,
+  fault: Text,
+  day: Date,
+  fitting_count: Size,
+  made: Stamp,
+  extra_count: Size = 0,
+}
 
 // An answer is kept with the quote that it was given to, so it can't carry over to another.
 pub data Version { quote: Quote, sent: Stamp, declined: Stamp? = none, accepted: Stamp? = none }

@@ -72,6 +72,7 @@ export mutation report(
     day: db.dealer.day_at(tx.now),
     fitting_count: appliance.fittings.size,
     made: db.stamp(tx, appliance_id),
+    extra_count: appliance.extras.size,
   }
 
   db.add_repair(id, new_report)

@@ -7,6 +7,7 @@ import ./answers
 import ./appliances
 import ./corrections
 import ./desk
+import ./extras
 import ./notices
 import ./parts
 import ./people
@@ -40,6 +41,7 @@ pub fn add(edit router: backend.Router) {
   desk.add_routes(edit router)
   search.add_routes(edit router)
   corrections.add_routes(edit router)
+  extras.add_routes(edit router)
   backend.add_sign_out(edit router, database)
   router.background(() => account_mail.send_codes(database))
   router.background(() => account_mail.send_links(database))

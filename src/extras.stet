@@ -1,0 +1,74 @@
+// Adding and withdrawing an appliance's extra warranties.
+import calls
+import time { Date }
+import server/backend { Tx, User }
+import ../share/extra { ChosenPart, Extra }
+import ../share/sale { Kind }
+import ./access
+import ./appliance { Appliance, RecordedExtra }
+import ./corrections
+import ./notices
+import ./state { State }
+
+const max_standing = 20
+
+export mutation add(user: User, edit db: State, edit tx: Tx, id: Text, extra: Extra) {
+  access.permit(user, :sell)
+  var appliance = access.appliance(db, user, id)
+  if appliance.standing_extras().size >= max_standing {
+    fail calls.invalid("An appliance can have up to {max_standing} extra warranties at once.")
+  }
+
+  terms = checked(db, extra, appliance.sale.kind, db.dealer.day_at(tx.now))
+  appliance.extras.push(RecordedExtra { terms, added: db.stamp(tx, id) })
+  save(user, edit db, edit tx, id, appliance)
+}
+
+// `index` is the extra's place among all that the appliance has had. Since none is ever edited or
+// removed, that's always the one that the person saw.
+export mutation withdraw(user: User, edit db: State, edit tx: Tx, id: Text, index: Size) {
+  access.permit(user, :sell)
+  var appliance = access.appliance(db, user, id)
+  if index >= appliance.extras.size { fail calls.not_found("We can't find that warranty.") }
+  if not appliance.extras[index].is_standing() {
+    fail calls.invalid("This warranty has already been withdrawn.")
+  }
+
+  appliance.extras[index].withdrawn = db.stamp(tx, id)
+  save(user, edit db, edit tx, id, appliance)
+}
+
+fn save(user: User, edit db: State, edit tx: Tx, id: Str, appliance: Appliance) {
+  db.put_appliance(id, appliance)
+  notices.tell_owner(db, edit tx, :warranties, id)
+  stamp = db.stamp(tx, id, "The appliance's warranties were changed.")
+  for repair_id in corrections.reissue_quotes(user, edit db, id, false, stamp) {
+    notices.tell_owner(db, edit tx, :quote, repair_id)
+  }
+}
+
+fn checked(db: State, extra: Extra, kind: Kind, today: Date) -> Extra {
+  if extra.origin is :plan(first_day) {
+    is_too_late = today.plus_months(120) is some(latest) and first_day > latest
+    if first_day < today or is_too_late {
+      fail calls.invalid("A plan's first day has to be from today to ten years ahead.")
+    }
+  }
+
+  :chosen_parts(chosen) = extra.scope else return extra
+  if chosen.is_empty() { fail calls.invalid("Choose at least one part.") }
+  if Set.of(chosen.map(part => part.part_id)).size < chosen.size {
+    fail calls.invalid("The same part is chosen twice.")
+  }
+
+  Extra { ..extra, scope: :chosen_parts(chosen.map(part => with_listed_name(db, part, kind))) }
+}
+
+// The name comes from the list, so that an extra can't show one part and cover another.
+fn with_listed_name(db: State, part: ChosenPart, kind: Kind) -> ChosenPart {
+  if db.parts.get(part.part_id) is some(listed) and listed.kind == kind {
+    return ChosenPart { ..part, name: listed.name }
+  }
+
+  fail calls.invalid("{part.name} isn't listed for this kind of appliance.")
+}
