@@ -25,6 +25,15 @@ pub data Appliance {
 
 pub fn Appliance.standing_extras(self) -> List<Extra> { standing(@extras) }
 
+// Whether a standing extra has this among its chosen parts.
+pub fn Appliance.names_part(self, part_id: Str) -> Bool {
+  @extras.any(it => it.is_standing() and it.terms.names_part(part_id))
+}
+
+pub fn Appliance.names_any_part(self) -> Bool {
+  @extras.any(it => it.is_standing() and it.terms.scope is :chosen_parts(_))
+}
+
 fn standing(extras: [RecordedExtra]) -> List<Extra> {
   extras.filter(it => it.is_standing()).map(it => it.terms)
 }

@@ -32,6 +32,13 @@ export mutation correct_sale(
     check_agrees(access.repair(db, user, repair_id), appliance.sale, corrected)
   }
 
+  if corrected.kind != appliance.sale.kind and appliance.names_any_part() {
+    fail calls.invalid(
+      "An extra warranty names its parts, so its kind can't change.",
+      field: "kind",
+    )
+  }
+
   former_address = "{appliance.sale.owner_email}"
   made = db.stamp(tx, id)
   appliance.corrections.push(Correction { was: appliance.sale, made })

@@ -1,15 +1,16 @@
 // Adding and withdrawing extras, and what that does to quotes.
-import calls { Seen }
+import calls { Edit, Seen }
 import test_tabs { css }
 import server/scenarios { Checkpoint, checkpoint, last_as_reply, wait }
 import ../share/extra { maker, only, plan }
-import ../share/sale { Sale, day, washer_for }
+import ../share/part { Part }
+import ../share/sale { Name, Sale, day, washer_for }
 import ../share/stage { Stage }
 import ./answers
 import ./cast { Cast }
 import ./cover_over_time { let_days_pass }
 import ./main { play }
-import ./parts
+import ./parts { ListedPart }
 import ./repairs
 import ./sales
 import ./workshop
@@ -30,6 +31,16 @@ pub fn reasons(cast: Cast, id: Str) -> List<Text> {
   found = tab.texts(css(".reason"))
   tab.close()
   found
+}
+
+pub fn listing(cast: Cast, name: Str) -> ListedPart {
+  cast.tom.send(Server.parts.list()).first_where(it => it.part.name == name) else never
+}
+
+pub fn rename(cast: Cast, name: Str, new_name: Name) {
+  was = listing(cast, name)
+  change = Edit.of(was.part, Part { ..was.part, name: new_name })
+  _ = cast.tom.send(Server.parts.change(was.id, change))
 }
 
 // These are sorted, since mail that's queued together is sent side by side.
@@ -197,8 +208,7 @@ test "an owner or a technician can neither add nor withdraw an extra" {
 test "chosen parts have to be listed for the kind, and a plan has to start within ten years" {
   play(() => {
     cast = Cast()
-    compressor =
-      cast.tom.send(Server.parts.list()).first_where(it => it.part.name == "Compressor") else never
+    compressor = listing(cast, "Compressor")
     refusals: List<(Extra, Text)> = [
       (maker("A", 12, scope: cast.chosen([])), "at least one part"),
       (maker("A", 12, scope: cast.chosen(["Motor", "Motor"])), "chosen twice"),
@@ -223,5 +233,31 @@ test "an appliance has up to 20 extras standing, and each is withdrawn once" {
     expect cast.withdraw(20) fails e and e.kind is :not_found
     cast.add(maker("B", 120))
     expect cast.add(maker("C", 120)) fails e and e.message.contains("up to 20")
+  })
+}
+
+test "a part stays listed and the kind stays put, for as long as a standing extra names it" {
+  play(() => {
+    cast = Cast()
+    cast.add(maker("All parts", 60))
+    cast.add(cast.motor_guarantee())
+    removing = Server.parts.remove(Seen.of(listing(cast, "Motor")))
+    dryer = Sale { ..cast.sale(), kind: :dryer }
+    expect cast.tom.send(removing) fails e and e.message.contains("has to stay in the list")
+    expect cast.correct(dryer) fails e and e.message.contains("kind can't change")
+    cast.tom.send(Server.parts.remove(Seen.of(listing(cast, "Door seal"))))
+
+    cast.withdraw(1)
+    cast.tom.send(removing)
+    cast.correct(dryer)
+  })
+}
+
+test "a chosen part that's renamed is still free" {
+  play(() => {
+    cast = out_of_warranty()
+    cast.add(cast.motor_guarantee())
+    rename(cast, "Motor", "Inverter motor")
+    expect cast.to_pay(cast.quoted(["Inverter motor"])) == 120
   })
 }

@@ -56,6 +56,12 @@ export mutation remove(user: User, edit db: State, seen: Seen<ListedPart>) {
     }
   }
 
+  for appliance_id in db.appliances.all().keys() {
+    if access.appliance(db, user, appliance_id).names_part(id) {
+      fail calls.invalid("An extra warranty names this part, so it has to stay in the list.")
+    }
+  }
+
   db.parts.remove(id)
 }
 
