@@ -66,7 +66,8 @@ pub fn Cast.move_to(self, name: Str) {
 }
 
 pub fn Cast.chosen(self, part_names: [Str]) -> Scope {
-  :chosen_parts(@work(part_names).parts.map(it => ChosenPart { part_id: it.part_id, name: it.name }))
+  :chosen_parts(@work(part_names).parts
+    .map(it => ChosenPart { part_id: it.part_id, name: it.name }))
 }
 
 pub fn Cast.motor_guarantee(self, months: ExtraMonths = 120) -> Extra {

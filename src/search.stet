@@ -5,12 +5,12 @@ import time { Date }
 import extra/data_table { Query, ServerPage }
 import extra/text_order
 import server/backend { Now, User }
-import ../share/cover
+import ../share/outlook
 import ./access
 import ./state { State }
 import ./summary { RepairSummary }
 
-// `parts_until` and `labor_until` are none unless that warranty is still running.
+// `parts_until` and `labor_until` are the ends of unbroken cover, or none if there's none today.
 pub data ApplianceRow {
   id: Text,
   model: Text,
@@ -27,7 +27,7 @@ pub ApplianceRow is fields.Fields
 
 fn appliance_row(db: State, user: User, id: Str, today: Date) -> ApplianceRow {
   appliance = access.appliance(db, user, id)
-  sale = appliance.sale
+  (sale, extras) = (appliance.sale, appliance.standing_extras())
   replaced = Set.of(appliance.fittings.map(fitting => fitting.part_id))
   ApplianceRow {
     id,
@@ -36,16 +36,12 @@ fn appliance_row(db: State, user: User, id: Str, today: Date) -> ApplianceRow {
     owner: sale.owner_name,
     email: "{sale.owner_email}",
     sold_on: sale.sold_on,
-    parts_until: running_until(cover.for_all_parts(sale), today),
-    labor_until: running_until(cover.for_labor(sale), today),
+    parts_until: outlook.of(:any_part, sale, [], extras, today).covered_through(),
+    labor_until: outlook.of(:labor, sale, [], extras, today).covered_through(),
     covered_replacements: replaced.count(
-      part_id => cover.covers(cover.for_part(sale, appliance.fittings, part_id), today)
+      part_id => outlook.of(:part(part_id), sale, appliance.fittings, extras, today) is :through(_)
     ),
   }
-}
-
-fn running_until(warranty: cover.Warranty?, today: Date) -> Date? {
-  if cover.covers(warranty, today) { warranty?.last_day } else { none }
 }
 
 export query appliances(user: User, db: State, now: Now, query: Query) -> ServerPage<ApplianceRow> {

@@ -33,10 +33,10 @@ pub view ApplianceCard(appliance: ShownAppliance) {
       </hgroup>
     </div>
     <dl class="ledger">
-      for i, track in tracks(@sale, appliance.fittings) key i {
+      for i, track in tracks(appliance) key i {
         <div>
           <dt>{track.label}</dt>
-          <dd><CoverStatus warranty={track.longest} today={appliance.today}/></dd>
+          <dd><CoverStatus outlook={track.outlook}/></dd>
         </div>
       }
     </dl>

@@ -39,7 +39,7 @@ view ApplianceScreen(id: Text) at "/appliances/{id}" in Shell {
   </dl>
   <div class="card stack">
     <h2>"What's still covered"</h2>
-    <CoverChart sale={@sale} fittings={@appliance.fittings} today={@appliance.today}/>
+    <CoverChart appliance={@appliance}/>
   </div>
   <div class="card stack">
     <h2>"Repairs"</h2>

@@ -1,16 +1,24 @@
-.chart { display: grid; grid-template-columns: fit-content(16rem) 1fr auto; column-gap: 1.5rem }
+.chart { display: grid; grid-template-columns: fit-content(16rem) minmax(0, 1fr) auto; column-gap: 1.5rem }
 .track { display: grid; grid-column: 1 / -1; grid-template-columns: subgrid; align-items: center }
 .track-name { display: grid; padding-block: 0.5rem; overflow-wrap: anywhere }
 .track-name small, .axis, .legend { color: var(--muted-foreground); font-size: 0.8125rem }
 
-.lane { position: relative; align-self: stretch; min-height: 1.75rem }
-.lane::before, .bar { position: absolute; top: 50%; translate: 0 -50%; border-radius: 0.25rem }
-.lane::before { content: ""; inset-inline: 0; height: 1px; background: var(--border) }
+.lane { position: relative; display: flex; flex-direction: column; align-self: stretch; min-width: 0 }
+.strip { position: relative; flex: 1; min-height: 1.75rem }
+.strip::before, .bar { position: absolute; top: 50%; translate: 0 -50%; border-radius: 0.25rem }
+.strip::before { content: ""; inset-inline: 0; height: 1px; background: var(--border) }
 .bar { height: 0.625rem; min-width: 4px }
 .bar.own { height: 1.125rem; outline: 2px solid var(--card) }
 .bar, .swatch { --hue: var(--primary); background: var(--hue) }
 .own { --hue: light-dark(#d9820b, #f0a63c) }
+.extra { --hue: light-dark(#7a4fc0, #b394ea) }
 .ended { background: color-mix(in oklab, var(--hue) 28%, var(--card)) }
+
+.extra-strip { position: relative; height: 1.625rem; margin-top: -0.375rem }
+.extra-strip small { display: block; overflow: hidden; color: var(--muted-foreground); font-size: 0.75rem; line-height: 1rem; white-space: nowrap; text-overflow: ellipsis }
+.extra-strip .late { text-align: right }
+.extra-strip + .extra-strip { margin-top: 0 }
+.bar.extra { top: 1.25rem; height: 0.375rem }
 
 .today { position: absolute; inset-block: 0; border-left: 2px solid var(--foreground); translate: -1px }
 .axis { position: relative; grid-column: 2; height: 1.5rem }
@@ -22,7 +30,7 @@
 .swatch { display: inline-block; width: 1rem; height: 0.5rem; margin-right: 0.375rem; border-radius: 0.25rem }
 
 @media (width < 48rem) {
-  .chart { grid-template-columns: 1fr }
+  .chart { grid-template-columns: minmax(0, 1fr) }
   .track { padding-bottom: 0.5rem }
   .track-name { padding-bottom: 0 }
   .lane { order: 1 }

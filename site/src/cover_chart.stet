@@ -1,47 +1,68 @@
 // An appliance's warranties, as bars along one calendar.
 import locale
 import time { Date }
-import ../../share/cover { Fitting, Warranty, covers }
-import ../../share/sale { Sale }
+import ../../share/cover { Fitting, Warranty }
+import ../../share/extra { Target }
+import ../../share/outlook { Outlook }
+import ../../src/appliances { ShownAppliance }
+import ./wording
 
-// One thing that has cover of its own. `longest` is the warranty that decides when that ends, and
+// One thing that has cover of its own. `bars` are the sale's warranty and its fittings', and
 // `newest` is the one that its last fitting started.
 pub data Track {
   label: Text,
-  note: Text,
-  longest: Warranty?,
+  note: Text = "",
+  outlook: Outlook,
   newest: Warranty? = none,
-  bars: List<Warranty>,
+  bars: List<Warranty> = [],
+  extras: List<Warranty>,
 }
 
-pub fn tracks(sale: Sale, fittings: [Fitting]) -> List<Track> {
+pub fn tracks(appliance: ShownAppliance) -> List<Track> {
+  sale = appliance.sale
+  (labor, parts) =
+    (track(appliance, "Labor", :labor), track(appliance, "Original parts", :any_part))
   var all: List<Track> = [
-    sale_track("Labor", sale.labor_months, cover.for_labor(sale)),
-    sale_track("Original parts", sale.parts_months, cover.for_all_parts(sale)),
+    labor.with_sale(sale.labor_months, cover.for_labor(sale)),
+    parts.with_sale(sale.parts_months, cover.for_all_parts(sale)),
   ]
 
-  var latest = Map<Text, Fitting>()
-  for fitting in fittings { latest[fitting.part_id] = fitting }
-  for _, fitting in latest { all.push(part_track(sale, fittings, fitting)) }
+  // A part that's both fitted and chosen has one track, under the name that its extra shows.
+  var names = Map<Text, Text>()
+  for fitting in appliance.fittings { names[fitting.part_id] = fitting.name }
+  for part in appliance.extras.flat_map(it => it.terms.chosen_parts()) {
+    names[part.part_id] = part.name
+  }
+
+  for part_id, name in names { all.push(part_track(appliance, part_id, name)) }
   all
 }
 
-fn sale_track(label: Str, months: Int, warranty: Warranty?) -> Track {
-  given = warranty else return Track { label, note: "", longest: none, bars: [] }
-  note = "{months.with_noun("month", "months")} from the sale"
-  Track { label, note, longest: given, bars: [given] }
+fn track(appliance: ShownAppliance, label: Str, target: Target) -> Track {
+  (sale, extras) = (appliance.sale, appliance.extras.map(it => it.terms))
+  Track {
+    label,
+    outlook: outlook.of(target, sale, appliance.fittings, extras, appliance.today),
+    extras: extra.warranties_for(target, extras, sale),
+  }
 }
 
-fn part_track(sale: Sale, fittings: [Fitting], latest: Fitting) -> Track {
-  var bars = fittings.filter(it => it.part_id == latest.part_id).map(it => it.warranty())
-  times = if bars.size > 1 { "{bars.size} times, last " } else { "" }
-  if cover.for_all_parts(sale) is some(original) { bars.insert(0, original) }
+fn Track.with_sale(self, months: Int, warranty: Warranty?) -> Track {
+  given = warranty else return self
+  Track { ..self, note: "{months.with_noun("month", "months")} from the sale", bars: [given] }
+}
+
+fn part_track(appliance: ShownAppliance, part_id: Str, name: Str) -> Track {
+  var row = track(appliance, name, :part(part_id))
+  fittings = appliance.fittings.filter(it => it.part_id == part_id)
+  row.bars = fittings.map(it => it.warranty())
+  if cover.for_all_parts(appliance.sale) is some(original) { row.bars.insert(0, original) }
+  latest = fittings.last() else return row
+  times = if fittings.size > 1 { "{fittings.size} times, last " } else { "" }
   Track {
-    label: latest.name,
+    ..row,
     note: "Replaced {times}on {locale.date(latest.fitted_on)}",
-    longest: cover.for_part(sale, fittings, latest.part_id),
     newest: latest.warranty(),
-    bars,
   }
 }
 
@@ -70,37 +91,43 @@ fn Span.new_years(self) -> List<Date> {
   days
 }
 
-pub view CoverChart(sale: Sale, fittings: [Fitting], today: Date) {
-  live rows = tracks(sale, fittings)
-  live last_day = @rows.filter_map(row => row.longest?.last_day).max() else today
-  live span = Span { first: min(sale.sold_on, today), last: max(@last_day, today) }
+fn span_of(rows: [Track], sold_on: Date, today: Date) -> Span {
+  var span = Span { first: min(sold_on, today), last: today }
+  for bar in rows.flat_map(row => row.bars + row.extras) {
+    span = Span { first: min(span.first, bar.first_day), last: max(span.last, bar.last_day) }
+  }
+
+  span
+}
+
+pub view CoverChart(appliance: ShownAppliance) {
+  live today = appliance.today
+  live rows = tracks(appliance)
+  live span = span_of(@rows, appliance.sale.sold_on, @today)
 
   <div class="chart">
     <div class="axis" aria-hidden="true">
-      <span class="today-label" style.left="{@span.start_of(today)}%">"Today"</span>
+      <span class="today-label" style.left="{@span.start_of(@today)}%">"Today"</span>
     </div>
     for i, row in @rows key i {
       <div class="track">
         <div class="track-name">
           <strong>{row.label}</strong>
           <small>{row.note}</small>
-          if row.newest is some(own) and own.last_day != row.longest?.last_day {
+          if row.newest is some(own) and not row.outlook.ends_on(own.last_day) {
             <small>"Own warranty through {locale.date(own.last_day)}"</small>
           }
         </div>
         <div class="lane" aria-hidden="true">
-          for j, bar in row.bars key j {
-            <span
-              class="bar"
-              class.own={bar.source is :fitting}
-              class.ended={not covers(bar, today)}
-              style.left="{@span.start_of(bar.first_day)}%"
-              style.width="{@span.width_of(bar)}%"
-            ></span>
+          <div class="strip">
+            for j, bar in row.bars key j { <Bar bar={bar} span={@span} today={@today}/> }
+          </div>
+          for j, bar in row.extras key j {
+            <ExtraStrip bar={bar} span={@span} today={@today}/>
           }
-          <span class="today" style.left="{@span.start_of(today)}%"></span>
+          <span class="today" style.left="{@span.start_of(@today)}%"></span>
         </div>
-        <CoverStatus warranty={row.longest} today={today}/>
+        <CoverStatus outlook={row.outlook}/>
       </div>
     }
     <div class="axis" aria-hidden="true">
@@ -111,17 +138,51 @@ pub view CoverChart(sale: Sale, fittings: [Fitting], today: Date) {
     <p class="legend" aria-hidden="true">
       <span><i class="swatch"></i>"From the sale"</span>
       <span><i class="swatch own"></i>"A fitted part's own"</span>
+      if not appliance.extras.is_empty() {
+        <span><i class="swatch extra"></i>"An extra warranty"</span>
+      }
       <span><i class="swatch ended"></i>"Ended"</span>
     </p>
   </div>
 }
 
-pub view CoverStatus(warranty: Warranty?, today: Date) {
-  <span class="status" class.success={covers(warranty, today)}>
-    match warranty {
-      some(running) if covers(running, today) => "Covered through {locale.date(running.last_day)}"
-      some(ended) => "Ended {locale.date(ended.last_day)}"
-      none => "No warranty"
+view Bar(bar: Warranty, span: Span, today: Date) {
+  <span
+    class="bar"
+    class.own={bar.source is :fitting}
+    class.extra={bar.source is :maker(_) | :plan(_)}
+    class.ended={bar.last_day < today}
+    style.left="{span.start_of(bar.first_day)}%"
+    style.width="{span.width_of(bar)}%"
+  ></span>
+}
+
+// Extras often overlap, so each has a line to itself. Its name begins where its bar does, or ends
+// where that does if there's more room on the left.
+view ExtraStrip(bar: Warranty, span: Span, today: Date) {
+  live before = span.start_of(bar.first_day)
+  live after = 100.0 - @before - span.width_of(bar)
+  live is_late = @before > 50.0
+
+  <div class="extra-strip">
+    <small
+      class.late={@is_late}
+      style.margin-left="{if @is_late { 0.0 } else { @before }}%"
+      style.margin-right="{if @is_late { @after } else { 0.0 }}%"
+    >
+      {wording.subject(bar)}
+    </small>
+    <Bar bar={bar} span={span} today={today}/>
+  </div>
+}
+
+pub view CoverStatus(outlook: Outlook) {
+  <span class="status" class.success={outlook is :through(_)}>
+    match outlook {
+      :through(last_day) => "Covered through {locale.date(last_day)}"
+      :starts(first_day) => "Starts {locale.date(first_day)}"
+      :ended(last_day) => "Ended {locale.date(last_day)}"
+      :no_warranty => "No warranty"
     }
   </span>
 }

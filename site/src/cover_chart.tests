@@ -9,13 +9,22 @@ test "each replaced part has one track, with a bar for each of its warranties" {
     fitted("pump", "2027-07-01", 30),
   ]
 
+  washer = ShownAppliance {
+    id: "washer",
+    sale: washer_for("ann"),
+    fittings,
+    extras: [],
+    corrections: [],
+    today: day("2027-07-01"),
+  }
+
   with Intl = messages.English {} {
-    rows = tracks(washer_for("ann"), fittings)
+    rows = tracks(washer)
     expect rows.map(row => row.bars.map(bar => "{bar.last_day}").join(" "))
       == ["2026-06-15", "2027-06-15", "2027-06-15 2028-05-31 2027-07-31", "2027-06-15 2026-01-31"]
     expect rows[2].note == "Replaced 2 times, last on Jul 1, 2027"
-    expect rows[2].longest?.last_day == day("2028-05-31")
-    expect rows[3].longest?.last_day == day("2027-06-15")
+    expect rows[2].outlook == :through(day("2028-05-31"))
+    expect rows[3].outlook == :ended(day("2027-06-15"))
   }
 }
 

@@ -33,7 +33,7 @@ pub fn reason(line: Line, reported_on: Date) -> Text {
   "{subject(warranty)} ended on {last_day}, {days_late} before this fault was reported."
 }
 
-fn subject(warranty: Warranty) -> Text {
+pub fn subject(warranty: Warranty) -> Text {
   match warranty.source {
     :sale_parts => "The sale's parts warranty"
     :sale_labor => "The sale's labor warranty"

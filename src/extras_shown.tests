@@ -1,0 +1,131 @@
+// What the pages show of an appliance's extras.
+import calls { Seen }
+import test_tabs { css }
+import server/scenarios
+import ../share/extra { maker, plan }
+import ./answers
+import ./cast { Cast }
+import ./cover_over_time { let_days_pass }
+import ./extras { out_of_warranty, reasons, rename }
+import ./main { play }
+import ./workshop
+
+with scenarios
+
+// Each row's name and its cover, which Ann's home page and her washer's page have to agree on.
+fn rows(cast: Cast) -> List<Text> {
+  tab = cast.ann.open_tab("/")
+  (names, statuses) = (tab.texts(css(".appliance-card dt")), tab.texts(css(".appliance-card dd")))
+  tab.visit("/appliances/{cast.washer}")
+  expect tab.texts(css(".track strong")) == names and tab.texts(css(".track .status")) == statuses
+  tab.close()
+  List.filled_by(names.size, i => "{names[i]}: {statuses[i]}")
+}
+
+test "a chosen part has one row, and replacing it doesn't shorten its extra" with test_tabs {
+  play(() => {
+    var cast = out_of_warranty()
+    id = cast.accepted(["Motor", "Drain pump"])
+    cast.add(cast.motor_guarantee())
+    expect rows(cast)[2..] == ["Motor: Covered through Jun 15, 2034"]
+    cast.ann.send(Server.answers.accept(id, Seen.of(2)))
+    cast.tom.send(Server.workshop.complete(id, Seen.of(2), ""))
+    expect rows(cast) == [
+      "Labor: Ended Jun 15, 2025",
+      "Original parts: Ended Jun 15, 2026",
+      "Motor: Covered through Jun 15, 2034",
+      "Drain pump: Covered through May 30, 2027",
+    ]
+    tab = cast.ann.open_tab("/appliances/{cast.washer}")
+    expect tab.texts(css(".track-name small")).filter(it => it.starts_with("Own"))
+      == ["Own warranty through May 30, 2027"]
+    tab.close()
+
+    let_days_pass(edit cast, 92)
+    later = cast.quoted(["Motor", "Drain pump"])
+    expect cast.to_pay(later) == 184
+      and reasons(cast, later)[..2] == [
+        "Motor guarantee covers faults reported through Jun 15, 2034.",
+        "This part was replaced on Mar 1, 2027. Its own warranty ended on May 30, 2027, 2 days before this fault was reported.",
+      ]
+  })
+}
+
+test "a chosen part's row follows its name in the list, and goes with its extra" with test_tabs {
+  play(() => {
+    cast = out_of_warranty()
+    cast.add(cast.motor_guarantee())
+    rename(cast, "Motor", "Inverter motor")
+    expect rows(cast)[2..] == ["Inverter motor: Covered through Jun 15, 2034"]
+    cast.withdraw(0)
+    expect rows(cast).size == 2
+  })
+}
+
+test "a row whose cover is all still to come says when it starts" with test_tabs {
+  play(() => {
+    cast = out_of_warranty()
+    cast.add(plan("Care Plus", "2027-03-31", 12))
+    expect rows(cast) == ["Labor: Ended Jun 15, 2025", "Original parts: Starts Mar 31, 2027"]
+  })
+}
+
+test "a row gives the end of unbroken cover, and so does the staff's table" with test_tabs {
+  play(() => {
+    (first_day, end) = each(("2027-06-16", "Jun 16, 2030"), ("2027-06-17", "Jun 15, 2027"))
+    cast = Cast()
+    cast.add(plan("Care Plus", first_day, 36))
+    expect rows(cast)[1] == "Original parts: Covered through {end}"
+    expect cast.cleo.open_tab("/appliances").texts(css("td .status"))
+      == ["Through {end}", "Not covered"]
+  })
+}
+
+test "the staff's table counts a replaced part that only an extra still covers" with test_tabs {
+  play(() => {
+    var cast = out_of_warranty()
+    _ = cast.completed(["Motor", "Drain pump"])
+    cast.add(cast.motor_guarantee())
+    let_days_pass(edit cast, 91)
+    expect cast.cleo.open_tab("/appliances").texts(css("tbody td:nth-child(6)")) == ["1"]
+  })
+}
+
+test "the chart draws an extra on every row that it covers" with test_tabs {
+  play(() => {
+    cast = out_of_warranty()
+    _ = cast.completed(["Drain pump"])
+    cast.add(cast.motor_guarantee())
+    cast.add(plan("Care Plus", "2029-06-15", 12))
+    cast.add(maker("Free fitting", 24, scope: :labor))
+    tab = cast.ann.open_tab("/appliances/{cast.washer}")
+    expect tab.texts(css(".track strong")) == ["Labor", "Original parts", "Drain pump", "Motor"]
+    expect [2, 3, 4, 5].map(n => tab.texts(css(".track:nth-child({n}) .extra-strip")).join(", "))
+      == ["Free fitting", "Care Plus", "Care Plus", "Motor guarantee, Care Plus"]
+    expect tab.count(css(".bar.extra")) == 5 and tab.count(css(".bar.extra.ended")) == 1
+
+    // The chart spans 3,653 days. Care Plus has 366 of them, and 1,826 come before it.
+    bar = tab.attribute(css(".track:nth-child(3) .bar.extra"), "style") else ""
+    expect bar.contains("left: 49.98") and bar.contains("width: 10.01")
+  })
+}
+
+test "the editor's badges and its preview agree with the quote" with test_tabs {
+  play(() => {
+    cast = out_of_warranty()
+    id = cast.report()
+    cast.add(cast.motor_guarantee())
+    cast.add(plan("Care Plus", "2027-03-01", 12))
+    tab = cast.tom.open_tab("/repairs/{id}/quote")
+    for (name, badges) in [("Drain pump", 0), ("Motor", 1)] {
+      tab.type("Add a part", name)
+      expect tab.count(css("[role=option] .badge")) == badges
+      tab.press("enter")
+    }
+
+    preview = tab.texts(css(".reason"))
+    expect tab.texts(css(".totals dd")) == ["$274.00", "$210.00", "$64.00"]
+    tab.click("Send the quote")
+    expect cast.to_pay(id) == 64 and reasons(cast, id) == preview
+  })
+}
