@@ -6,7 +6,7 @@ import ../share/extra { ChosenPart, Extra }
 import ../share/sale { Sale }
 import ./access
 import ./appliance { Appliance }
-import ./history { SaleChange }
+import ./history { ExtraChange, SaleChange }
 import ./state { State }
 
 // `index` is its place among all the extras that the appliance has had.
@@ -18,6 +18,7 @@ pub data ShownAppliance {
   fittings: List<Fitting>,
   extras: List<StandingExtra>,
   corrections: List<SaleChange>,
+  extra_changes: List<ExtraChange>,
   today: Date,
 }
 
@@ -29,6 +30,7 @@ fn shown(db: State, user: User, id: Str, now: Moment) -> ShownAppliance {
     fittings: saved.fittings,
     extras: standing_extras(db, saved),
     corrections: history.of_sale(db, user, saved),
+    extra_changes: history.of_extras(db, user, saved),
     today: db.dealer.day_at(now),
   }
 }

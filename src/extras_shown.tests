@@ -3,12 +3,17 @@ import calls { Seen }
 import test_tabs { css }
 import server/scenarios
 import ../share/extra { maker, plan }
+import ../share/sale { Sale }
+import ./account { joined }
 import ./answers
+import ./appliances
 import ./cast { Cast }
 import ./cover_over_time { let_days_pass }
 import ./extras { out_of_warranty, reasons, rename }
 import ./main { play }
+import ./people { invited }
 import ./workshop
+import ./repairs
 
 with scenarios
 
@@ -127,5 +132,80 @@ test "the editor's badges and its preview agree with the quote" with test_tabs {
     expect tab.texts(css(".totals dd")) == ["$274.00", "$210.00", "$64.00"]
     tab.click("Send the quote")
     expect cast.to_pay(id) == 64 and reasons(cast, id) == preview
+  })
+}
+
+test "a clerk withdraws an extra after confirming, and the history shows who did what"
+    with test_tabs {
+  play(() => {
+    cast = out_of_warranty()
+    cast.add(cast.motor_guarantee())
+    scenarios.wait(1m)
+    cast.correct(Sale { ..cast.sale(), serial: "W-2" })
+    scenarios.wait(1m)
+    for user in [copy cast.ann, copy cast.tom] {
+      theirs = user.open_tab("/appliances/{cast.washer}")
+      expect theirs.count(css(".extras li")) == 1 and theirs.count(css(".extras button")) == 0
+    }
+
+    tab = cast.cleo.open_tab("/appliances/{cast.washer}")
+    tab.click("Withdraw Motor guarantee")
+    tab.press("escape")
+    expect tab.count(css(".extras li")) == 1
+    tab.click("Withdraw Motor guarantee")
+    tab.click("Yes, withdraw it")
+    expect tab.count(css(".extras li")) == 0
+    expect tab.texts(css(".track strong")) == ["Labor", "Original parts"]
+    expect tab.texts(css(".corrections span")) == [
+      "cleo added Motor guarantee.",
+      "cleo changed the serial number from W-ann to W-2.",
+      "cleo withdrew Motor guarantee.",
+    ]
+    expect tab.texts(css(".corrections li:last-child small"))
+      == ["Maker's warranty of 120 months, for Motor", "Mar 1, 2027, 9:02 AM"]
+  })
+}
+
+test "extras move with the appliance" with test_tabs {
+  play(() => {
+    (cast, bo) = (out_of_warranty(), joined("bo"))
+    cast.add(cast.motor_guarantee())
+    cast.add(plan("Care Plus", "2027-03-31", 12, scope: :parts_and_labor))
+    cast.move_to("bo")
+    expect bo.open_tab("/appliances/{cast.washer}").texts(css(".extras li > div > *")) == [
+      "Motor guarantee",
+      "Jun 15, 2024 through Jun 15, 2034",
+      "Maker's warranty of 120 months, for Motor",
+      "Care Plus",
+      "Mar 31, 2027 through Mar 31, 2028",
+      "Plan of 12 months, for all parts and labor",
+    ]
+    expect cast.ann.send(Server.appliances.one(cast.washer)) fails e and e.kind is :not_found
+  })
+}
+
+test "a clerk who changed the warranties while they were the owner is another owner to the next" {
+  play(() => {
+    (cast, bo, (dee, _)) = (Cast(), joined("bo"), invited("dee", :clerk))
+    as_dee = Cast { ..cast, cleo: dee }
+    id = cast.quoted(["Motor"])
+    as_dee.add(maker("Before", 60))
+    cast.move_to("dee")
+    as_dee.withdraw(0)
+    as_dee.add(maker("During", 60))
+    cast.move_to("bo")
+    as_dee.withdraw(1)
+    expect bo.send(Server.appliances.one(cast.washer)).extra_changes.map(it => it.who)
+      == ["dee", "Another owner", "Another owner", "dee"]
+    expect cast.tom.send(Server.appliances.one(cast.washer)).extra_changes
+      .all(it => it.who == "dee")
+    expect bo.send(Server.repairs.one(id)).events.map(it => it.who)[2..]
+      == ["dee", "cleo", "Another owner", "Another owner", "cleo", "dee"]
+    for call in [
+      bo.post_call(Server.appliances.one(cast.washer)),
+      bo.post_call(Server.repairs.one(id)),
+    ] {
+      expect not call.contains("ann@example.com") and not call.contains("dee@example.com")
+    }
   })
 }

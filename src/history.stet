@@ -1,6 +1,7 @@
-// What has been done to a repair or to a sale, in the order that it happened. An owner isn't shown
-// another owner's name, or the words that were written while the appliance was theirs.
+// What has been done to a repair or an appliance, in the order that it happened. An owner isn't
+// shown another owner's name, or the words that were written while the appliance was theirs.
 import server/backend { User }
+import ../share/extra { Extra }
 import ../share/sale { Sale }
 import ./access
 import ./account
@@ -126,4 +127,20 @@ fn differences(was: Sale, now: Sale) -> List<Text> {
   }
 
   found
+}
+
+// `terms` has its parts under the names that they had when it was added.
+pub data ExtraChange { who: Text, at: Moment, terms: Extra, is_withdrawal: Bool }
+
+pub fn of_extras(db: State, user: User, appliance: Appliance) -> List<ExtraChange> {
+  var found = List<ExtraChange>()
+  for it in appliance.extras {
+    stamps: List<Stamp> = if it.withdrawn is some(stamp) { [it.added, stamp] } else { [it.added] }
+    for i, made in stamps {
+      who = author(db, user, made, appliance.addresses_at(made))
+      found.push(ExtraChange { who, at: made.at, terms: it.terms, is_withdrawal: i > 0 })
+    }
+  }
+
+  found.sorted_by(change => change.at)
 }

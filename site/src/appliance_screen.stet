@@ -1,14 +1,15 @@
 // One appliance, and what's still covered in it.
 import locale
 import ../../src/account
-import ../../src/appliances
-import ../../src/history { SaleChange }
+import ../../src/appliances { ShownAppliance }
 import ../../src/repairs
 import ./appliance_card { KindIcon }
 import ./cover_chart { CoverChart }
+import ./extra_list { ExtraList }
 import ./layout { Shell }
 import ./repair_list { RepairList }
 import ./report_dialog { ReportDialog }
+import ./wording
 
 view ApplianceScreen(id: Text) at "/appliances/{id}" in Shell {
   live me = await Server.account.me()
@@ -41,6 +42,7 @@ view ApplianceScreen(id: Text) at "/appliances/{id}" in Shell {
     <h2>"What's still covered"</h2>
     <CoverChart appliance={@appliance}/>
   </div>
+  <ExtraList appliance={@appliance} may_change={@me.duties.has(:sell)}/>
   <div class="card stack">
     <h2>"Repairs"</h2>
     if @reported.is_empty() {
@@ -49,20 +51,38 @@ view ApplianceScreen(id: Text) at "/appliances/{id}" in Shell {
       <RepairList repairs={@reported}/>
     }
   </div>
-  if not @appliance.corrections.is_empty() {
-    <Corrections corrections={@appliance.corrections} time_zone={@me.time_zone}/>
-  }
+  <History appliance={@appliance} time_zone={@me.time_zone}/>
 }
 
-view Corrections(corrections: [SaleChange], time_zone: Str) {
+data Entry { at: Moment, sentence: Text, detail: Text? = none }
+
+fn entries(appliance: ShownAppliance) -> List<Entry> {
+  corrections = appliance.corrections.map(it => {
+    Entry { at: it.at, sentence: "{it.who} changed {locale.list(it.changes)}." }
+  })
+
+  extras = appliance.extra_changes.map(it => Entry {
+    at: it.at,
+    sentence: "{it.who} {if it.is_withdrawal { "withdrew" } else { "added" }} {it.terms.name}.",
+    detail: wording.extra_terms(it.terms),
+  })
+
+  (corrections + extras).sorted_by(entry => entry.at)
+}
+
+view History(appliance: ShownAppliance, time_zone: Str) {
+  live all = entries(appliance)
+
+  if @all.is_empty() { return }
   <div class="card stack">
-    <h2>"Corrections to the sale"</h2>
+    <h2>"History"</h2>
     <ul class="list corrections">
-      for i, correction in corrections key i {
+      for i, entry in @all key i {
         <li>
           <div>
-            <span>"{correction.who} changed {locale.list(correction.changes)}."</span>
-            <small>{locale.date_time(correction.at, zone: time_zone)}</small>
+            <span>{entry.sentence}</span>
+            if entry.detail is some(detail) { <small>{detail}</small> }
+            <small>{locale.date_time(entry.at, zone: time_zone)}</small>
           </div>
         </li>
       }

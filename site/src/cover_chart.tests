@@ -15,6 +15,7 @@ test "each replaced part has one track, with a bar for each of its warranties" {
     fittings,
     extras: [],
     corrections: [],
+    extra_changes: [],
     today: day("2027-07-01"),
   }
 

@@ -3,6 +3,7 @@ import avatar { Avatar }
 import drafts
 import icons { Icon }
 import router
+import widgets/dialog
 import widgets/toasts
 import ../../src/account
 import ../../src/roles { Duty }
@@ -43,6 +44,7 @@ pub view Shell(children: view()) in Layout {
       </div>
     </header>
     <main class="flow"><drafts.UnsavedDrafts/> children()</main>
+    <dialog.ConfirmDialog/>
   </div>
 }
 

@@ -1,7 +1,8 @@
-// The sentences that explain a quote.
+// The sentences that explain a quote or a warranty.
 import locale
 import time { Date }
 import ../../share/cover { Source, Warranty }
+import ../../share/extra { Extra }
 import ../../share/money { Currency, Money }
 import ../../share/quote { Item, Line, Quote }
 
@@ -12,6 +13,18 @@ pub fn terms(item: Item, currency: Currency) -> Text {
     :part(part) => "new part, covered for at least {part.warranty_days.with_noun("day", "days")}"
     :labor(labor) => "{locale.number(labor.hours)} h of labor at {amount(labor.rate, currency)}"
   }
+}
+
+pub fn extra_terms(terms: Extra) -> Text {
+  origin = if terms.origin is :maker { "Maker's warranty" } else { "Plan" }
+  scope: Text = match terms.scope {
+    :chosen_parts(parts) => locale.list(parts.map(part => Text(part.name)))
+    :all_parts => "all parts"
+    :labor => "labor"
+    :parts_and_labor => "all parts and labor"
+  }
+
+  "{origin} of {terms.months.with_noun("month", "months")}, for {scope}"
 }
 
 // Says which warranty covers a line, or why none does.
