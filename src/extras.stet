@@ -8,7 +8,16 @@ import ./access
 import ./appliance { Appliance, RecordedExtra }
 import ./corrections
 import ./notices
+import ./parts
 import ./state { State }
+
+// The parts that an extra on this appliance can name.
+export query parts_for(user: User, db: State, id: Text) -> List<ChosenPart> {
+  access.permit(user, :sell)
+  kind = access.appliance(db, user, id).sale.kind
+  listed = parts.listed(db).filter(it => it.part.kind == kind)
+  listed.map(it => ChosenPart { part_id: it.id, name: it.part.name })
+}
 
 const max_standing = 20
 

@@ -1,16 +1,27 @@
 // The extra warranties that stand on an appliance.
+import icons { Icon }
 import locale
 import widgets/dialog
 import ../../share/sale { Sale }
 import ../../src/appliances { ShownAppliance, StandingExtra }
 import ../../src/extras
+import ./extra_dialog { ExtraDialog }
 import ./wording
 
 pub view ExtraList(appliance: ShownAppliance, may_change: Bool) {
+  var is_adding = false
+
   <div class="card stack">
-    <h2>"Extra warranties"</h2>
+    <div class="row">
+      <h2>"Extra warranties"</h2>
+      if may_change {
+        <button class="end" on.click={@is_adding = true}>
+          <Icon name={icons.plus}/>"Add a warranty"
+        </button>
+      }
+    </div>
     if appliance.extras.is_empty() {
-      <p class="muted">"There's no longer warranty from the maker, and no plan."</p>
+      <p class="muted">"No maker's warranty or plan stands on this appliance."</p>
     } else {
       <ul class="list extras">
         for standing in appliance.extras {
@@ -22,6 +33,7 @@ pub view ExtraList(appliance: ShownAppliance, may_change: Bool) {
       </ul>
     }
   </div>
+  if @is_adding { <ExtraDialog appliance={appliance} on.close={@is_adding = false}/> }
 }
 
 view ExtraDetails(standing: StandingExtra, sale: Sale) {

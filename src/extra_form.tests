@@ -1,0 +1,89 @@
+// The form that adds an extra.
+import test_tabs { css }
+import server/scenarios
+import ./account { signed_in }
+import ./appliances
+import ./cast { Cast }
+import ./extras { out_of_warranty }
+import ./main { play }
+
+with scenarios
+
+test "a clerk adds a maker's warranty on chosen parts" with test_tabs {
+  play(() => {
+    cast = out_of_warranty()
+    id = cast.accepted(["Motor", "Drain pump", "Door seal"])
+    tab = cast.cleo.open_tab("/appliances/{cast.washer}")
+    tab.click("Add a warranty")
+    expect tab.screen().contains("Later owners of this appliance will see the name")
+    tab.type("Name", "Motor guarantee")
+    tab.type("Months", "120")
+    tab.type("Parts", "Compressor")
+    expect tab.count(css("[role=option]")) == 0
+    for name in ["Motor", "seal"] {
+      tab.type("Parts", name)
+      tab.press("enter")
+    }
+
+    tab.click("Add the warranty")
+    expect tab.texts(css(".extras li > div > *")) == [
+      "Motor guarantee",
+      "Jun 15, 2024 through Jun 15, 2034",
+      "Maker's warranty of 120 months, for Door seal and Motor",
+    ]
+    expect cast.to_pay(id) == 184 and not tab.is_visible("Add the warranty")
+  })
+}
+
+test "a manager adds a plan, which starts today unless they say otherwise" with test_tabs {
+  play(() => {
+    tab = signed_in("admin").open_tab("/appliances/{Cast().washer}")
+    tab.click("Add a warranty")
+    tab.type("Name", "Care Plus")
+    tab.type("Type", "A plan")
+    expect tab.value("First day") == "2027-03-01"
+    tab.type("Months", "12")
+    tab.type("What it covers", "All parts and labor")
+    tab.type("First day", each("2027-02-28", "2037-03-02"))
+    tab.click("Add the warranty")
+    expect tab.is_visible("A plan's first day has to be from today to ten years ahead.")
+    tab.type("First day", "2027-03-31")
+    tab.click("Add the warranty")
+    expect tab.texts(css(".extras li > div > *")) == [
+      "Care Plus",
+      "Mar 31, 2027 through Mar 31, 2028",
+      "Plan of 12 months, for all parts and labor",
+    ]
+  })
+}
+
+test "the form refuses a blank or long name, 0 or 361 months, and no chosen part" with test_tabs {
+  play(() => {
+    (name, months, refusal) = each(
+      (Text(" "), "12", "Enter up to 100 characters."),
+      ("a".repeat(101), "12", "Enter up to 100 characters."),
+      (Text("A"), "0", "Enter a number of months, from 1 to 360."),
+      (Text("A"), "361", "Enter a number of months, from 1 to 360."),
+      (Text("A"), "12", "Choose at least one part."),
+    )
+    cast = Cast()
+    tab = cast.cleo.open_tab("/appliances/{cast.washer}")
+    tab.click("Add a warranty")
+    tab.type("Name", name)
+    tab.type("Months", months)
+    tab.click("Add the warranty")
+    expect tab.is_visible(refusal)
+    expect cast.cleo.send(Server.appliances.one(cast.washer)).extras.is_empty()
+  })
+}
+
+test "an owner or a technician isn't offered the form" with test_tabs {
+  play(() => {
+    cast = Cast()
+    for user in [copy cast.ann, copy cast.tom] {
+      tab = user.open_tab("/appliances/{cast.washer}")
+      expect tab.is_visible("No maker's warranty or plan stands on this appliance.")
+      expect not tab.is_visible("Add a warranty")
+    }
+  })
+}
