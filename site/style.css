@@ -76,6 +76,7 @@
 .sheet h2:not(:first-child) { margin-top: 0.75rem }
 .field { display: grid; gap: 0.375rem }
 .pair { display: grid; grid-template-columns: repeat(auto-fit, minmax(min(15rem, 100%), 1fr)); gap: 1rem; align-items: start }
+.copies { max-height: 12rem; overflow-y: auto }
 .picker { display: flex; gap: 0.25rem }
 .picker > input { flex: 1; min-width: 0 }
 .picker > button { flex: none }

@@ -1,11 +1,14 @@
 // The form that adds an extra.
 import test_tabs { css }
 import server/scenarios
-import ./account { signed_in }
+import ../share/extra { maker, plan }
+import ../share/sale { Sale, washer_for }
+import ./account { joined, signed_in }
 import ./appliances
 import ./cast { Cast }
-import ./extras { out_of_warranty }
+import ./extras { out_of_warranty, rename }
 import ./main { play }
+import ./sales
 
 with scenarios
 
@@ -85,5 +88,58 @@ test "an owner or a technician isn't offered the form" with test_tabs {
       expect tab.is_visible("No maker's warranty or plan stands on this appliance.")
       expect not tab.is_visible("Add a warranty")
     }
+  })
+}
+
+fn with_another(cast: Cast, sale: Sale) -> Cast {
+  Cast { ..cast, washer: cast.cleo.send(Server.sales.record(sale)) }
+}
+
+test "a maker's warranty is copied to another washer, where it runs from that one's sale"
+    with test_tabs {
+  play(() => {
+    (cast, bo) = (out_of_warranty(), joined("bo"))
+    cast.add(cast.motor_guarantee())
+    cast.add(plan("Care Plus", "2027-03-31", 12))
+    cast.move_to("bo")
+    his = bo.send(Server.appliances.one(cast.washer))
+
+    new = with_another(cast, washer_for("dee", "2027-03-01"))
+    tab = cast.cleo.open_tab("/appliances/{new.washer}")
+    tab.click("Add a warranty")
+    expect tab.texts(css(".copies span")) == ["Motor guarantee"]
+    tab.type("Type", "A plan")
+    tab.type("What it covers", "Labor")
+    tab.click("Copy Motor guarantee")
+    tab.click("Add the warranty")
+    expect tab.texts(css(".extras li > div > *")) == [
+      "Motor guarantee",
+      "Mar 1, 2027 through Mar 1, 2037",
+      "Maker's warranty of 120 months, for Motor",
+    ]
+    new.withdraw(0)
+    expect bo.send(Server.appliances.one(cast.washer)) == his
+  })
+}
+
+test "just what stands on others of the same model and kind is offered, and each only once" {
+  play(() => {
+    cast = Cast()
+    cast.add(maker("Its own", 12))
+    with_another(cast, Sale { ..washer_for("bo"), model: "Norda W80" }).add(maker("Model", 12))
+    with_another(cast, Sale { ..washer_for("cy"), kind: :dryer }).add(maker("Kind", 12))
+    twin = with_another(cast, Sale { ..washer_for("dee"), model: "NORDA w-8" })
+    twin.add(maker("Withdrawn", 12))
+    twin.withdraw(0)
+    twin.add(maker("Drive", 60, scope: cast.chosen(["Drive belt", "Motor"])))
+    twin.add(maker("Drive", 24))
+    rename(cast, "Motor", "Inverter motor")
+    with_another(cast, washer_for("eve"))
+      .add(maker("Drive", 60, scope: cast.chosen(["Inverter motor", "Drive belt"])))
+    expect cast.cleo.send(Server.extras.copies_for(cast.washer)) == [
+      maker("Drive", 24),
+      maker("Drive", 60, scope: cast.chosen(["Drive belt", "Inverter motor"])),
+    ]
+    expect cast.ann.send(Server.extras.copies_for(cast.washer)) fails e and e.kind is :forbidden
   })
 }

@@ -5,7 +5,8 @@ import server/backend { Tx, User }
 import ../share/extra { ChosenPart, Extra }
 import ../share/sale { Kind }
 import ./access
-import ./appliance { Appliance, RecordedExtra }
+import ./appliance { Appliance, RecordedExtra, plate }
+import ./appliances
 import ./corrections
 import ./notices
 import ./parts
@@ -17,6 +18,23 @@ export query parts_for(user: User, db: State, id: Text) -> List<ChosenPart> {
   kind = access.appliance(db, user, id).sale.kind
   listed = parts.listed(db).filter(it => it.part.kind == kind)
   listed.map(it => ChosenPart { part_id: it.id, name: it.part.name })
+}
+
+// The makers' warranties that stand on other appliances of this model and kind, each given once.
+export query copies_for(user: User, db: State, id: Text) -> List<Extra> {
+  access.permit(user, :sell)
+  sale = access.appliance(db, user, id).sale
+  (model, _) = plate(sale)
+  var found = Set<Extra>()
+  for other_id in db.appliances.all_by(it => it.plate).under(model).keys() {
+    other = access.appliance(db, user, other_id)
+    if other_id == id or other.sale.kind != sale.kind { continue }
+    for terms in other.standing_extras() {
+      if terms.origin is :maker { found.add(appliances.as_listed(db, terms)) }
+    }
+  }
+
+  found.into_list().sorted_by(terms => (terms.name, terms.months))
 }
 
 const max_standing = 20

@@ -8,9 +8,11 @@ import ../../share/extra { ChosenPart, Extra }
 import ../../src/appliances { ShownAppliance }
 import ../../src/extras
 import ./form_fields { Field }
+import ./wording
 
 pub view ExtraDialog(appliance: ShownAppliance, on.close) {
   live parts = Server.extras.parts_for(appliance.id)
+  live copies = Server.extras.copies_for(appliance.id)
   var draft = Draft<Extra>.blank().preset((edit extra) => {
     extra.origin.set(:maker)
     extra.origin.plan.set(appliance.today)
@@ -27,6 +29,9 @@ pub view ExtraDialog(appliance: ShownAppliance, on.close) {
       }
     >
       <h2>"Add an extra warranty"</h2>
+      if @copies is some(offered) and not offered.is_empty() {
+        <Copies offered={offered} model={appliance.sale.model} on.pick={@draft.set(value)}/>
+      }
       <div>
         <label>
           "Name"
@@ -77,6 +82,22 @@ pub view ExtraDialog(appliance: ShownAppliance, on.close) {
       </footer>
     </form>
   </dialog.Dialog>
+}
+
+view Copies(offered: [Extra], model: Str, on.pick: Extra) {
+  <div class="field">
+    <strong>"Copy from another {model}"</strong>
+    <ul class="list copies">
+      for i, terms in offered key i {
+        <li>
+          <div><span>{terms.name}</span><small>{wording.extra_terms(terms)}</small></div>
+          <button type="button" class="small" aria-label="Copy {terms.name}" on.click={on.pick(terms)}>
+            "Copy"
+          </button>
+        </li>
+      }
+    </ul>
+  </div>
 }
 
 fn as_option(part: ChosenPart) -> Option { Option { value: part.part_id, label: part.name } }
