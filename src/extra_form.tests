@@ -122,6 +122,21 @@ test "a maker's warranty is copied to another washer, where it runs from that on
   })
 }
 
+test "a copy can be altered before it's added" with test_tabs {
+  play(() => {
+    cast = Cast()
+    with_another(cast, washer_for("bo")).add(maker("Five years", 60))
+    tab = cast.cleo.open_tab("/appliances/{cast.washer}")
+    tab.click("Add a warranty")
+    tab.click("Copy Five years")
+    tab.type("What it covers", "Chosen parts")
+    tab.type("Parts", "Motor")
+    tab.press("enter")
+    tab.click("Add the warranty")
+    expect tab.texts(css(".extras small")) == ["Maker's warranty of 60 months, for Motor"]
+  })
+}
+
 test "just what stands on others of the same model and kind is offered, and each only once" {
   play(() => {
     cast = Cast()

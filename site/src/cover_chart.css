@@ -14,6 +14,8 @@
 .extra { --hue: light-dark(#7a4fc0, #b394ea) }
 .ended { background: color-mix(in oklab, var(--hue) 28%, var(--card)) }
 
+.lane:has(.extra-strip) { padding-bottom: 0.625rem }
+.track:has(.extra-strip), .track:has(.extra-strip) + .track { border-top: 1px solid var(--border) }
 .extra-strip { position: relative; height: 1.625rem; margin-top: -0.375rem }
 .extra-strip small { display: block; overflow: hidden; color: var(--muted-foreground); font-size: 0.75rem; line-height: 1rem; white-space: nowrap; text-overflow: ellipsis }
 .extra-strip .late { text-align: right }

@@ -86,7 +86,7 @@ pub view ExtraDialog(appliance: ShownAppliance, on.close) {
 
 view Copies(offered: [Extra], model: Str, on.pick: Extra) {
   <div class="field">
-    <strong>"Copy from another {model}"</strong>
+    <strong class="typed">"Copy from another {model}"</strong>
     <ul class="list copies">
       for i, terms in offered key i {
         <li>
