@@ -1,7 +1,8 @@
 // The tests behind `State.rules`. Each compares the saved data before a change and after it.
+import time { Date }
 import server/private_rows { Private }
 import server/saved_state { Tx }
-import ./appliance { Appliance }
+import ./appliance { Appliance, RecordedExtra }
 import ./notices
 import ./repair { Repair, Stamp }
 import ./roles
@@ -147,6 +148,108 @@ pub fn fitted_appliances_keep_their_kind(before: State, after: State) -> Bool {
   })
 }
 
+// ## Extra warranties
+
+// Tests each appliance whose extras have changed. A new one is compared with having none.
+fn all_extra_changes(
+  before: State,
+  after: State,
+  is_allowed: fn(Str, [RecordedExtra], [RecordedExtra]) -> Bool,
+) -> Bool {
+  after.appliances.all_changes(before.appliances, (_, was, now) => {
+    new_row = now else return true
+    extras = opened(new_row).extras
+    old_row = was else return extras.is_empty() or is_allowed(new_row.owner, [], extras)
+    extras == opened(old_row).extras or is_allowed(old_row.owner, opened(old_row).extras, extras)
+  })
+}
+
+pub fn only_clerks_change_extras(before: State, after: State, tx: Tx) -> Bool {
+  roles.may(tx.role, :sell) or all_extra_changes(before, after, (_, _, _) => false)
+}
+
+// A report counts the extras that came before it, so none may ever change its place.
+pub fn extras_are_kept(before: State, after: State, tx: Tx) -> Bool {
+  all_extra_changes(before, after, (address, was, now) => {
+    is_addition(was, now, tx.user_id, address) or is_withdrawal(was, now, tx.user_id, address)
+  })
+}
+
+fn is_addition(was: [RecordedExtra], now: [RecordedExtra], user_id: Str, address: Str) -> Bool {
+  count = was.size
+  now.size == count + 1
+    and now[..count] == was
+    and now[count].withdrawn is none
+    and is_made_by(now[count].added, user_id, address)
+}
+
+fn is_withdrawal(was: [RecordedExtra], now: [RecordedExtra], user_id: Str, address: Str) -> Bool {
+  claim result
+    == (now.size == was.size
+      and every i in 0..was.size { is_kept_or_withdrawn(was[i], now[i], user_id, address) })
+
+  if now.size != was.size { return false }
+  for i in 0..was.size {
+    invariant every j in 0..i { is_kept_or_withdrawn(was[j], now[j], user_id, address) }
+
+    if not is_kept_or_withdrawn(was[i], now[i], user_id, address) { return false }
+  }
+
+  true
+}
+
+fn is_kept_or_withdrawn(
+  was: RecordedExtra,
+  now: RecordedExtra,
+  user_id: Str,
+  address: Str,
+) -> Bool {
+  now == was
+    or (now.terms == was.terms
+      and now.added == was.added
+      and was.withdrawn is none
+      and now.withdrawn is some(stamp)
+      and is_made_by(stamp, user_id, address))
+}
+
+fn is_made_by(stamp: Stamp, user_id: Str, address: Str) -> Bool {
+  stamp.user_id == user_id and stamp.address == address
+}
+
+pub fn new_plans_are_not_backdated(before: State, after: State, tx: Tx) -> Bool {
+  all_extra_changes(before, after, (_, was, now) => {
+    now.size <= was.size or starts_no_sooner(now[was.size], before.dealer.day_at(tx.now))
+  })
+}
+
+fn starts_no_sooner(added: RecordedExtra, today: Date) -> Bool {
+  if added.terms.origin is :plan(first_day) { first_day >= today } else { true }
+}
+
+// Only a listed part of its own kind can be quoted for an appliance, so any other's cover is lost.
+pub fn chosen_parts_stay_listed(before: State, after: State) -> Bool {
+  are_listed = after.appliances.all_changes(before.appliances, (_, _, now) => {
+    stored = now else return true
+    opened(stored).standing_extras().all(terms => {
+      terms.chosen_parts().all(it => after.parts.get(it.part_id)?.kind == opened(stored).sale.kind)
+    })
+  })
+
+  are_listed and after.parts.all_changes(before.parts, (part_id, _, now) => {
+    now is not none or not after.appliances.all().keys().any(id => {
+      after.appliances.get(id) is some(stored) and opened(stored).names_part(part_id)
+    })
+  })
+}
+
+pub fn open_quotes_follow_the_extras(before: State, after: State) -> Bool {
+  after.appliances.all_changes(before.appliances, (id, was, now) => {
+    old_row = was else return true
+    new_row = now else return true
+    opened(new_row).extras == opened(old_row).extras or all_are_current(after, id, false)
+  })
+}
+
 // ## Reports
 
 pub fn only_owner_or_staff_edits(before: State, after: State, tx: Tx) -> Bool {
@@ -162,6 +265,7 @@ pub fn reports_are_dated_today(before: State, after: State, tx: Tx) -> Bool {
       report.day == before.dealer.day_at(tx.now)
         and appliance_in(before, report.appliance_id) is some(appliance)
         and report.fitting_count == appliance.fittings.size
+        and report.extra_count == appliance.extras.size
     },
   )
 }
@@ -436,6 +540,7 @@ pub spec fn is_correction(before: State, after: State, id: Str, user_id: Str) ->
   after.appliances.differs_only_at(before.appliances, id)
     and new_row.owner == "{now.sale.owner_email}"
     and identical(now.fittings, was.fittings)
+    and identical(now.extras, was.extras)
     and (now.sale.sold_on == was.sale.sold_on or now.sale.sold_on.year >= 1970)
     and is_recorded(was, now, user_id)
     and has_current_quotes(after, id, now.sale.owner_email != was.sale.owner_email)

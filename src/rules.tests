@@ -1,4 +1,5 @@
 // These break each rule about repairs on purpose, as state.tests does for the other tables.
+import ../share/extra { Extra, maker, only, plan }
 import ../share/part { Part }
 import ../share/quote { Quote, basis_on, quote_on }
 import ../share/sale { Sale, day, washer_for }
@@ -68,7 +69,11 @@ test "a fault is reported by its owner or the staff, as of today" {
   expect broken_rule(before, "bo", db => db.add_repair("new", honest))
     == "only its owner and the staff can touch a repair"
 
-  report = each(Report { ..honest, day: day("1969-12-31") }, Report { ..honest, fitting_count: 0 })
+  report = each(
+    Report { ..honest, day: day("1969-12-31") },
+    Report { ..honest, fitting_count: 0 },
+    Report { ..honest, extra_count: 1 },
+  )
   expect broken_rule(before, "meg", db => db.add_repair("new", report))
     == "nobody chooses the day of a report"
 }
@@ -341,4 +346,98 @@ test "no sale is given a date before 1970, though it may keep one" {
   expect broken_rule(state_with_people(), "cleo", db => db.add_appliance("new", early)) == rule
   expect rule_against_date(each("2025-06-15", "0025-06-15"), "0026-06-15") == rule
   expect rule_against_date("0025-06-15", each("0025-06-15", "1970-01-01")) is none
+}
+
+// ## Extra warranties
+
+fn added_by(user_id: Str, take terms: Extra = maker("A", 60)) -> RecordedExtra {
+  RecordedExtra { terms, added: stamp_by(user_id) }
+}
+
+fn with_extras(edit db: State, extras: [RecordedExtra]) {
+  db.put_appliance("washer", Appliance { ..appliance_in(db, "washer") else never, extras })
+}
+
+fn rule_against_extras(user_id: Str, was: [RecordedExtra], now: [RecordedExtra]) -> Text? {
+  var before = state_with(reported_repair())
+  with_extras(edit before, was)
+  broken_rule(before, user_id, db => with_extras(edit db, now))
+}
+
+test "only a clerk or a manager adds or withdraws an extra" {
+  user_id = each("ann", "tom", "cleo", "meg")
+  added = added_by(user_id)
+  withdrawn = RecordedExtra { ..added, withdrawn: stamp_by(user_id) }
+  for broken in [
+    rule_against_extras(user_id, [], [added]),
+    rule_against_extras(user_id, [added], [withdrawn]),
+  ] {
+    if user_id is "cleo" | "meg" {
+      expect broken is none
+    } else {
+      expect broken == "only a clerk or a manager adds or withdraws an extra"
+    }
+  }
+}
+
+test "an extra is never edited, and records who added and withdrew it" {
+  (first, second) = (added_by("meg"), added_by("cleo", terms: maker("B", 12)))
+  gone = RecordedExtra { ..second, withdrawn: stamp_by("meg") }
+  elsewhere = Stamp { ..stamp_by("cleo"), address: "bo@example.com" }
+  forgeries: List<List<RecordedExtra>> = [
+    [first],
+    [gone, first],
+    [first, second],
+    [second, first, gone],
+    [added_by("meg", terms: maker("A", 61)), gone],
+    [RecordedExtra { ..first, withdrawn: stamp_by("meg") }, gone],
+    [RecordedExtra { ..first, withdrawn: elsewhere }, gone],
+    [RecordedExtra { ..second, withdrawn: stamp_by("cleo") }, gone],
+    [first, RecordedExtra { ..gone, withdrawn: stamp_by("cleo") }],
+    [first, gone, first],
+    [first, gone, gone],
+    [first, gone, RecordedExtra { ..second, added: elsewhere }],
+  ]
+
+  expect rule_against_extras("cleo", [first, gone], [first, gone, second]) is none
+  for now in forgeries {
+    expect rule_against_extras("cleo", [first, gone], now)
+      == "an extra is never edited, and records who added and withdrew it"
+  }
+}
+
+test "a plan is never backdated" {
+  expect rule_against_extras("cleo", [], [added_by("cleo", terms: plan("A", "1970-01-01", 1))])
+    is none
+  expect rule_against_extras("cleo", [], [added_by("cleo", terms: plan("A", "1969-12-31", 1))])
+    == "a plan is never backdated"
+}
+
+test "a part that a standing extra names is listed for the appliance's kind" {
+  rule = "a part that a standing extra names is listed for the appliance's kind"
+  on_motor = added_by("cleo", terms: maker("A", 60, scope: only("motor")))
+  expect rule_against_extras("cleo", [], [on_motor]) == rule
+
+  var before = state_with_people()
+  before.parts.put("motor", Part { kind: :washer, name: "Motor", price: 210 })
+  is_standing = each(true, false)
+  extras = [
+    RecordedExtra { ..on_motor, withdrawn: if is_standing { none } else { stamp_by("cleo") } },
+  ]
+  before.put_appliance("washer", Appliance { sale: washer_for("ann"), extras })
+  dryer = Appliance {
+    sale: Sale { ..washer_for("ann"), kind: :dryer },
+    corrections: [honest_correction()],
+    extras,
+  }
+
+  expected: Text? = if is_standing { rule } else { none }
+  expect broken_rule(before, "tom", db => db.parts.remove("motor")) == expected
+  expect broken_rule(before, "cleo", db => db.put_appliance("washer", dryer)) == expected
+}
+
+test "open quotes follow the extras that stand" {
+  expect broken_rule(state_with(accepted_repair()), "cleo", db => with_extras(edit db, [
+    added_by("cleo"),
+  ])) == "open quotes follow the extras that stand"
 }

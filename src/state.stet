@@ -161,6 +161,29 @@ pub State is saved_state.Stored {
       rules.fitted_appliances_keep_their_kind(before, after),
     )
 
+    kept_clerks = tx.keeps_rule(
+      "only a clerk or a manager adds or withdraws an extra",
+      rules.only_clerks_change_extras(before, after, tx),
+    )
+    proved require kept_clerks
+
+    kept_extras = tx.keeps_rule(
+      "an extra is never edited, and records who added and withdrew it",
+      rules.extras_are_kept(before, after, tx),
+    )
+    proved require kept_extras
+
+    kept_plans = tx.keeps_rule(
+      "a plan is never backdated",
+      rules.new_plans_are_not_backdated(before, after, tx),
+    )
+    proved require kept_plans
+
+    tx.guard_rule(
+      "a part that a standing extra names is listed for the appliance's kind",
+      rules.chosen_parts_stay_listed(before, after),
+    )
+
     kept_apart = tx.keeps_rule(
       "only its owner and the staff can touch a repair",
       rules.only_owner_or_staff_edits(before, after, tx),
@@ -194,6 +217,12 @@ pub State is saved_state.Stored {
       rules.open_quotes_follow_the_sale(before, after),
     )
     proved require kept_current
+
+    kept_standing = tx.keeps_rule(
+      "open quotes follow the extras that stand",
+      rules.open_quotes_follow_the_extras(before, after),
+    )
+    proved require kept_standing
 
     tx.guard_rule(
       "no change to an appliance leaves an open quote misjudged",
