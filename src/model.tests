@@ -2,8 +2,10 @@
 // rules only limit what's saved, so this checks that each fair step is taken and shown.
 import calls { Edit, Seen }
 import server/scenarios { Reply, TestClient }
+import ../share/extra { Extra, ExtraMonths, Scope }
 import ../share/money { Money }
-import ../share/sale { Sale, washer_for }
+import ../share/quote { Line }
+import ../share/sale { Sale, day, washer_for }
 import ../share/stage { Stage }
 import ./answers
 import ./appliances
@@ -23,15 +25,31 @@ table Job    | part: Str    | dollars: Int | days: Int {
   motor      | "Motor"      | 210          | 2
 }
 
+// The extras. One of 24 months ties with the sale's parts warranty, and a plan lasts all of a
+// March.
+table Offer     | lines: Str               | months: ExtraMonths | starts_in: Int? {
+  tied_motor    | "Motor"                  | 24                  | none
+  longer_pump   | "Drain pump"             | 25                  | none
+  maker_labor   | "labor"                  | 24                  | none
+  plan_today    | "Drain pump Motor labor" | 1                   | 0
+  plan_tomorrow | "Drain pump Motor"       | 1                   | 1
+}
+
 type Action = quote(Job) | accept | decline | complete | owner_cancels | clerk_cancels
 
 // This is made on one of the two newest repairs. If it's stale, it names the quote before last.
 data Attempt { action: Action, is_on_older: Bool = false, is_stale: Bool = false }
 
-type Step = report | attempt(Attempt) | next_day | correct_labor
+type Step = report | attempt(Attempt) | next_day | correct_labor | add(Offer) | withdraw_oldest
 
 // Steps that are drawn one by one would seldom get a repair far.
-type Move = step(Step) | get_quoted(Job) | get_accepted(Job) | get_repaired(Job)
+type Move =
+  | step(Step)
+  | get_quoted(Job)
+  | get_accepted(Job)
+  | get_repaired(Job)
+  | try_extra(Offer, Job)
+
 type Moves = List<Move> where it.size <= 10
 
 fn Move.steps(self) -> List<Step> {
@@ -40,6 +58,7 @@ fn Move.steps(self) -> List<Step> {
     :get_quoted(job) => new_repair([:quote(job)])
     :get_accepted(job) => new_repair([:quote(job), :accept])
     :get_repaired(job) => new_repair([:quote(job), :accept, :complete]) + [Step.next_day]
+    :try_extra(offer, job) => [Step.add(offer)][..] + new_repair([:quote(job), :accept])
   }
 }
 
@@ -55,37 +74,98 @@ data Desk {
   has_long_labor: Bool = false,             // If so, labor is covered as long as parts are.
   covered_through: Map<Text, Int> = Map(),  // by the name of a part that has been fitted
   fitted: List<Text> = [],
+  extras: List<Added> = [],
   faults: List<Fault> = [],
 }
 
+data Added { offer: Offer, day: Int, faults_before: Int, is_withdrawn: Bool = false }
+
 data Fault {
   day: Int,
-  free_parts: List<Text>,
+  covered_through: Map<Text, Int>,
   stage: Stage = :reported,
   version: Int = 0,
   job: Job? = none,
   dollars: Int? = none,
+  named: List<Cover> = [],
 }
 
-fn Fault.requote(edit self, job: Job, has_long_labor: Bool) {
-  for_part = if @free_parts.has(job.part) { 0 } else { job.dollars }
-  for_labor = if has_long_labor and @day == 0 { 0 } else { 120 }
-  self = Fault { ..self, stage: :quoted, version: @version + 1, job, dollars: for_part + for_labor }
+// Only a plan has a `first` day.
+data Cover { name: Text, first: Int? = none, last: Int }
+
+// Every warranty that bears on a fault's line, in the order that breaks ties.
+fn Desk.covers_for(self, index: Int, line: Str) -> List<Cover> {
+  sale_last = if line == "labor" and not @has_long_labor { -365 } else { 0 }
+  var all: List<Cover> = [Cover { name: "usual", last: sale_last }]
+  if @faults[index].covered_through.get(line) is some(last) {
+    all.push(Cover { name: "usual", last })
+  }
+
+  for added in @extras {
+    offer = added.offer
+    if added.is_withdrawn or not offer.lines.contains(line) { continue }
+    if offer.starts_in is some(days) {
+      first = added.day + days
+      if index >= added.faults_before {
+        all.push(Cover { name: offer.name, first, last: first + 31 })
+      }
+    } else {
+      all.push(Cover { name: offer.name, last: if offer.months == 24 { 0 } else { 31 } })
+    }
+  }
+
+  all
+}
+
+// Returns the warranty that a line names, and whether the line is free.
+fn Desk.judge(self, index: Int, line: Str) -> (Cover, Bool) {
+  (all, day) = (@covers_for(index, line), @faults[index].day)
+  running = all.filter(it => (it.first else day) <= day <= it.last).sorted_by(it => -it.last)
+  to_come = all.filter(it => (it.first else day) > day).sorted_by(it => it.first else day)
+  ((running + to_come + all.sorted_by(it => -it.last))[0], not running.is_empty())
+}
+
+// A quote that comes out the same keeps its version and its answer.
+fn Desk.requote(edit self, index: Int, job: Job) {
+  ((part, is_part_free), (labor, is_labor_free)) = (@judge(index, job.part), @judge(index, "labor"))
+  dollars = (if is_part_free { 0 } else { job.dollars }) + (if is_labor_free { 0 } else { 120 })
+  edit fault = @faults[index]
+  if fault.job == job and fault.named == [part, labor] { return }
+  fault = Fault {
+    ..fault,
+    stage: :quoted,
+    version: fault.version + 1,
+    job,
+    dollars,
+    named: [part, labor],
+  }
+}
+
+fn Desk.requote_all(edit self) {
+  for index in 0..@faults.size {
+    if @faults[index].job is some(job) and @faults[index].stage is not :completed | :canceled {
+      @requote(index, job)
+    }
+  }
 }
 
 fn Desk.report(edit self) {
-  covered = Job.all.filter(job => @today <= (@covered_through.get(job.part) else 0))
-  @faults.push(Fault { day: @today, free_parts: covered.map(job => Text(job.part)) })
+  @faults.push(Fault { day: @today, covered_through: @covered_through })
 }
 
 fn Desk.correct_labor(edit self) {
-  has_long_labor = not @has_long_labor
-  @has_long_labor = has_long_labor
-  for edit fault in @faults {
-    if fault.job is some(job) and fault.stage is not :completed | :canceled {
-      fault.requote(job, has_long_labor)
-    }
-  }
+  @has_long_labor = not @has_long_labor
+  @requote_all()
+}
+
+fn Desk.add(edit self, offer: Offer) {
+  @extras.push(Added { offer, day: @today, faults_before: @faults.size })
+  @requote_all()
+}
+
+fn Desk.withdraw(edit self, index: Int) {
+  @extras[index].is_withdrawn = true
+  @requote_all()
 }
 
 table is_allowed(action: Action, stage: Stage, is_stale: Bool) -> Bool {
@@ -100,9 +180,10 @@ table is_allowed(action: Action, stage: Stage, is_stale: Bool) -> Bool {
 }
 
 fn Desk.act(edit self, index: Int, action: Action) {
+  if action is :quote(job) { @requote(index, job) }
   edit fault = @faults[index]
   match action {
-    :quote(job) => if fault.job != job { fault.requote(job, @has_long_labor) }
+    :quote(_) => {}
     :accept => fault.stage = :accepted
     :decline => fault.stage = :declined
     :owner_cancels | :clerk_cancels => fault.stage = :canceled
@@ -121,6 +202,19 @@ const sold_on = "2025-03-01"
 
 fn sale_with(has_long_labor: Bool) -> Sale {
   Sale { ..washer_for("ann", sold_on), labor_months: if has_long_labor { 24 } else { 12 } }
+}
+
+fn extra_for(cast: Cast, offer: Offer, today: Int) -> Extra {
+  scope: Scope = match offer {
+    :tied_motor | :longer_pump => cast.chosen([offer.lines])
+    :maker_labor => :labor
+    :plan_today => :parts_and_labor
+    :plan_tomorrow => :all_parts
+  }
+
+  from_sale = Extra { name: offer.name, origin: :maker, months: offer.months, scope }
+  days = offer.starts_in else return from_sale
+  Extra { ..from_sale, origin: :plan(day("2027-03-01").plus_days(today + days) else never) }
 }
 
 fn send(cast: Cast, id: Str, fault: Fault, attempt: Attempt) -> Reply {
@@ -169,10 +263,23 @@ fn compare(steps: [Step]) {
         _ = cast.cleo.send(Server.corrections.correct_sale(cast.washer, change))
         desk.correct_labor()
       }
+      :add(offer) => {
+        cast.add(extra_for(cast, offer, desk.today))
+        desk.add(offer)
+      }
+      :withdraw_oldest => {
+        index = desk.extras.find_where(it => not it.is_withdrawn) else continue
+        cast.withdraw(index)
+        desk.withdraw(index)
+      }
     }
 
     expect_same(cast, desk, ids)
   }
+}
+
+fn name_on(line: Line) -> Text {
+  if line.warranty?.source is some(:maker(name) | :plan(name)) { name } else { "usual" }
 }
 
 fn expect_same(cast: Cast, desk: Desk, ids: [Text]) {
@@ -182,6 +289,7 @@ fn expect_same(cast: Cast, desk: Desk, ids: [Text]) {
     shown = cast.ann.send(Server.repairs.one(ids[index]))
     expect shown.stage == fault.stage and shown.quotes.size == fault.version
     expect shown.quotes.last()?.to_pay() == fault.dollars.map(it => Money.units(it * 100))
+    expect (shown.quotes.last()?.lines else []).map(name_on) == fault.named.map(it => it.name)
   }
 }
 
@@ -196,5 +304,19 @@ test "they agree on each day after a short warranty follows a long one" {
     steps += Move.get_quoted(:long_pump).steps() + [Step.next_day]
   }
 
+  play(() => compare(steps))
+}
+
+test "they agree as each extra is added and withdrawn, with faults before and after it" {
+  set_time_limit(2m)
+  var steps = Move.get_accepted(:motor).steps()
+  for offer in Offer.all.reversed() {
+    steps += Move.try_extra(offer, if offer is :tied_motor { :motor } else { :long_pump }).steps()
+    if offer is :plan_tomorrow {
+      steps += [Step.next_day][..] + Move.get_quoted(:motor).steps()
+    }
+  }
+
+  steps += [Step.correct_labor][..] + List.filled(Offer.all.size, Step.withdraw_oldest)
   play(() => compare(steps))
 }

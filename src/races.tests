@@ -2,6 +2,7 @@
 import calls { Edit, Seen }
 import tasks
 import server/scenarios { Reply }
+import ../share/extra { maker, plan }
 import ../share/quote { Work }
 import ../share/sale { Sale, washer_for }
 import ../share/stage { Stage }
@@ -10,6 +11,7 @@ import ./answers
 import ./appliances
 import ./cast { Cast }
 import ./corrections
+import ./extras { listing }
 import ./main { play }
 import ./parts
 import ./repairs
@@ -109,5 +111,55 @@ test "a part isn't both quoted and removed from the list" {
       () => cast.tom.post_call(Server.parts.remove(Seen.of(motor))),
     )
     expect is_quoted != is_removed
+  })
+}
+
+test "an acceptance that races a withdrawal never counts for the higher price" {
+  play(() => {
+    cast = Cast(sold_on: "2024-06-15")
+    cast.add(cast.motor_guarantee())
+    id = cast.quoted(["Motor"])
+    _ = race(
+      () => cast.ann.post_call(Server.answers.accept(id, Seen.of(1))),
+      () => cast.cleo.post_call(Server.extras.withdraw(cast.washer, 0)),
+    )
+    expect cast.stage(id) is :quoted and cast.to_pay(id) == 330
+  })
+}
+
+test "a completion that races a new warranty ends the accepted quote, or waits for the new one" {
+  play(() => {
+    cast = Cast(sold_on: "2024-06-15")
+    (id, guarantee) = (cast.accepted(["Motor"]), cast.motor_guarantee())
+    (is_completed, is_added) = race(
+      () => cast.tom.post_call(Server.workshop.complete(id, Seen.of(1), "")),
+      () => cast.cleo.post_call(Server.extras.add(cast.washer, guarantee)),
+    )
+    expect is_added and cast.stage(id) == if is_completed { Stage.completed } else { Stage.quoted }
+    expect if is_completed { cast.to_pay(id) == 330 } else { cast.to_pay(id) == 120 }
+  })
+}
+
+test "a part isn't both chosen and removed from the list" {
+  play(() => {
+    cast = Cast()
+    (guarantee, motor) = (cast.motor_guarantee(), listing(cast, "Motor"))
+    (is_added, is_removed) = race(
+      () => cast.cleo.post_call(Server.extras.add(cast.washer, guarantee)),
+      () => cast.tom.post_call(Server.parts.remove(Seen.of(motor))),
+    )
+    expect is_added != is_removed
+  })
+}
+
+test "of two extras that are added at once, only one can be the 20th" {
+  play(() => {
+    cast = Cast()
+    for _ in 0..19 { cast.add(maker("A", 12)) }
+    (first, second) = race(
+      () => cast.cleo.post_call(Server.extras.add(cast.washer, maker("B", 12))),
+      () => cast.cleo.post_call(Server.extras.add(cast.washer, plan("C", "2027-03-01", 12))),
+    )
+    expect first != second
   })
 }
