@@ -82,8 +82,12 @@ pub fn for_part(sale: Sale, fittings: [Fitting], part_id: Str) -> Warranty? {
 // starts soonest, or else the one that ended last. `usual` is the sale's or a fitting's, and wins a
 // tie. So does the earlier of two extras.
 pub fn to_name(usual: Warranty?, extras: [Warranty], day: Date) -> Warranty? {
+  claim is_most_apt(result, usual, extras, day)
+
   var named = usual
-  for extra in extras {
+  for done, extra in extras {
+    invariant is_most_apt(named, usual, extras[..done], day)
+
     if named is some(best) and not extra.outranks(best, day) { continue }
     named = extra
   }
@@ -134,6 +138,28 @@ pub spec fn explains_part(named: Warranty?, sale: Sale, fittings: [Fitting], par
 pub spec fn explains_labor(named: Warranty?, sale: Sale) -> Bool {
   warranty = named else return sale.labor_months == 0
   warranty.source is :sale_labor and runs_for_months(warranty, sale.sold_on, sale.labor_months)
+}
+
+spec fn is_most_apt(named: Warranty?, usual: Warranty?, extras: [Warranty], day: Date) -> Bool {
+  (named == usual or any extra in extras { named == extra })
+    and is_as_apt(named, usual, day)
+    and every extra in extras { is_as_apt(named, extra, day) }
+}
+
+// Whether it's right to name `named` for a fault on this day, although there's `other` too.
+pub spec fn is_as_apt(named: Warranty?, other: Warranty?, day: Date) -> Bool {
+  rival = other else return true
+  chosen = named else return false
+  if covers(rival, day) {
+    return covers(chosen, day) and rival.last_day <= chosen.last_day
+  }
+
+  if covers(chosen, day) { return true }
+  if rival.is_to_come(day) {
+    return chosen.is_to_come(day) and chosen.first_day <= rival.first_day
+  }
+
+  chosen.is_to_come(day) or rival.last_day <= chosen.last_day
 }
 
 pub spec fn runs_for_months(warranty: Warranty, start: Date, months: Months) -> Bool {

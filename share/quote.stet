@@ -115,14 +115,23 @@ pub fn Basis.judge(self, item: Item) -> Line {
   claim result.item == item and result.is_covered == @is_free(item)
   claim result.is_covered == cover.covers(result.warranty, @day)
   claim @explains(item, result.warranty)
+  claim cover.is_as_apt(result.warranty, @usual_warranty(item), @day)
+  claim every added in @extras {
+    if is_for(added, item) {
+      cover.is_as_apt(result.warranty, added.warranty(@sale), @day)
+    }
+  }
 
-  usual = match item {
+  from_extras = extra.warranties_for(item.target(), @extras, @sale)
+  warranty = cover.to_name(@usual_warranty(item), from_extras, @day)
+  Line { item, warranty, is_covered: cover.covers(warranty, @day) }
+}
+
+fn Basis.usual_warranty(self, item: Item) -> Warranty? {
+  match item {
     :part(part) => cover.for_part(@sale, @fittings, part.part_id)
     :labor(_) => cover.for_labor(@sale)
   }
-
-  warranty = cover.to_name(usual, extra.warranties_for(item.target(), @extras, @sale), @day)
-  Line { item, warranty, is_covered: cover.covers(warranty, @day) }
 }
 
 spec fn Basis.is_free(self, item: Item) -> Bool {
@@ -193,4 +202,12 @@ pub proof fn nobody_pays_for_a_covered_line(quote: Quote) {
     == quote.lines.sum(line => if line.is_covered { Money.units(0) } else { line.item.price() })
   claim quote.to_pay() >= 0 and quote.covered() >= 0
   claim quote.to_pay() + quote.covered() == quote.lines.sum(line => line.item.price())
+}
+
+// Whatever is fitted or added, a line that would have been free without it still is.
+pub proof fn more_warranties_never_cost_more(was: Basis, now: Basis, item: Item) {
+  require now.sale == was.sale and now.day == was.day
+  require every fitting in was.fittings { now.fittings.has(fitting) }
+  require every added in was.extras { now.extras.has(added) }
+  claim if was.judge(item).is_covered { now.judge(item).is_covered }
 }

@@ -13,7 +13,6 @@ export mutation accept(user: User, edit db: State, edit tx: Tx, id: Text, versio
 
   var repair = access.repair_to_answer(db, user, id)
   repair.accept(version, db.stamp(tx, repair.report.appliance_id))
-  prove rules.saved_repair(db, id)?.report == repair.report  // for the rule about a report's day
   db.put_repair(id, repair)
 }
 

@@ -3,7 +3,7 @@ import server/private_rows { Private }
 import server/store
 import ../share/cover { Fitting }
 import ../share/extra { Extra }
-import ../share/quote { Basis }
+import ../share/quote { Basis, Item }
 import ../share/sale { Sale }
 import ./repair { Report, Stamp }
 import ./spelling
@@ -43,6 +43,13 @@ fn standing(extras: [RecordedExtra]) -> List<Extra> {
 pub fn Appliance.basis_for(self, report: Report) -> Basis {
   claim result.day == report.day and result.sale == @sale
   claim result.fittings == @fittings[..report.fitting_count]
+  claim every terms in result.extras {
+    any i, it in @extras { it.terms == terms and bears_on(report, i, it) }
+  }
+
+  claim every i, it in @extras {
+    if bears_on(report, i, it) { result.extras.has(it.terms) }
+  }
 
   earlier = standing(@extras[..report.extra_count])
   later = standing(@extras[report.extra_count..])
@@ -52,6 +59,44 @@ pub fn Appliance.basis_for(self, report: Report) -> Basis {
     fittings: @fittings[..report.fitting_count],
     extras: earlier + later.filter(it => it.origin is :maker),
   }
+}
+
+spec fn bears_on(report: Report, index: Int, it: RecordedExtra) -> Bool {
+  it.withdrawn is none and (it.terms.origin is :maker or index < report.extra_count)
+}
+
+// A free line is paid for by the warranty that it names. If that's a plan, it was recorded before
+// the fault was reported, had begun by that day, and still stands.
+pub proof fn a_plan_never_pays_early(appliance: Appliance, report: Report, item: Item) {
+  claim if appliance.basis_for(report) returns basis {
+    if basis.judge(item).is_covered and basis.judge(item).warranty?.source is some(:plan(name)) {
+      any i, it in appliance.extras {
+        i < report.extra_count
+          and it.withdrawn is none
+          and it.terms.name == name
+          and it.terms.origin is :plan(first_day)
+          and first_day <= report.day
+      }
+    }
+  }
+}
+
+// Nothing calls this.
+pub fn adding_never_makes_a_line_payable(
+  was: Appliance,
+  now: Appliance,
+  report: Report,
+  item: Item,
+) -> ProofOnly<Bool> {
+  proved require now.sale == was.sale and now.fittings == was.fittings
+  proved require was.extras.size <= now.extras.size and now.extras[..was.extras.size] == was.extras
+  claim result
+
+  (before, after) = (was.basis_for(report), now.basis_for(report))
+  prove every i, it in was.extras { now.extras[i] == it }
+  prove every terms in before.extras { after.extras.has(terms) }
+  proof quote.more_warranties_never_cost_more(before, after, item)
+  proof_only(not before.judge(item).is_covered or after.judge(item).is_covered)
 }
 
 // The addresses that the appliance may have had when `stamp` was made. A stamp that doesn't say is

@@ -10,6 +10,7 @@ import ./appliances
 import ./corrections
 import ./notices
 import ./parts
+import ./rules
 import ./state { State }
 
 // The parts that an extra on this appliance can name.
@@ -61,7 +62,9 @@ export mutation withdraw(user: User, edit db: State, edit tx: Tx, id: Text, inde
     fail calls.invalid("This warranty has already been withdrawn.")
   }
 
+  spec was = appliance.extras
   appliance.extras[index].withdrawn = db.stamp(tx, id)
+  prove rules.is_withdrawal(was, appliance.extras, tx.user_id, db.appliances.row(id)?.owner else "")
   save(user, edit db, edit tx, id, appliance)
 }
 

@@ -183,7 +183,12 @@ fn is_addition(was: [RecordedExtra], now: [RecordedExtra], user_id: Str, address
     and is_made_by(now[count].added, user_id, address)
 }
 
-fn is_withdrawal(was: [RecordedExtra], now: [RecordedExtra], user_id: Str, address: Str) -> Bool {
+pub fn is_withdrawal(
+  was: [RecordedExtra],
+  now: [RecordedExtra],
+  user_id: Str,
+  address: Str,
+) -> Bool {
   claim result
     == (now.size == was.size
       and every i in 0..was.size { is_kept_or_withdrawn(was[i], now[i], user_id, address) })
@@ -257,17 +262,16 @@ pub fn only_owner_or_staff_edits(before: State, after: State, tx: Tx) -> Bool {
     or all_steps(before, after, (was, _) => before.owns(tx.user_id, was.report.appliance_id))
 }
 
+// This tests each new report, and the next rule keeps it as it is.
 pub fn reports_are_dated_today(before: State, after: State, tx: Tx) -> Bool {
-  after.repairs.all_new_values(
-    before.repairs,
-    stored => opened(stored).report,
-    report => {
-      report.day == before.dealer.day_at(tx.now)
-        and appliance_in(before, report.appliance_id) is some(appliance)
-        and report.fitting_count == appliance.fittings.size
-        and report.extra_count == appliance.extras.size
-    },
-  )
+  after.repairs.all_changes(before.repairs, (_, was, now) => {
+    (none, some(stored)) = (was, now) else return true
+    report = opened(stored).report
+    report.day == before.dealer.day_at(tx.now)
+      and appliance_in(before, report.appliance_id) is some(appliance)
+      and report.fitting_count == appliance.fittings.size
+      and report.extra_count == appliance.extras.size
+  })
 }
 
 pub fn reports_are_kept(before: State, after: State) -> Bool {

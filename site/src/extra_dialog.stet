@@ -71,7 +71,11 @@ pub view ExtraDialog(appliance: ShownAppliance, on.close) {
         </label>
       </div>
       if @draft.scope.value() is some(:chosen_parts(chosen)) {
-        <PartChoice chosen={chosen} listed={@parts} on.change={@draft.scope.set(:chosen_parts(value))}/>
+        <PartChoice
+          chosen={chosen}
+          listed={@parts}
+          on.change={@draft.scope.set(:chosen_parts(value))}
+        />
       }
       <p class="muted">
         "It can't be edited afterwards, only withdrawn. If it alters an open quote, the owner will have to accept that again."
@@ -91,7 +95,12 @@ view Copies(offered: [Extra], model: Str, on.pick: Extra) {
       for i, terms in offered key i {
         <li>
           <div><span>{terms.name}</span><small>{wording.extra_terms(terms)}</small></div>
-          <button type="button" class="small" aria-label="Copy {terms.name}" on.click={on.pick(terms)}>
+          <button
+            type="button"
+            class="small"
+            aria-label="Copy {terms.name}"
+            on.click={on.pick(terms)}
+          >
             "Copy"
           </button>
         </li>

@@ -27,13 +27,17 @@ pub view ExtraList(appliance: ShownAppliance, may_change: Bool) {
         for standing in appliance.extras {
           <li>
             <ExtraDetails standing={standing} sale={appliance.sale}/>
-            if may_change { <WithdrawButton appliance_id={appliance.id} standing={standing}/> }
+            if may_change {
+              <WithdrawButton appliance_id={appliance.id} standing={standing}/>
+            }
           </li>
         }
       </ul>
     }
   </div>
-  if @is_adding { <ExtraDialog appliance={appliance} on.close={@is_adding = false}/> }
+  if @is_adding {
+    <ExtraDialog appliance={appliance} on.close={@is_adding = false}/>
+  }
 }
 
 view ExtraDetails(standing: StandingExtra, sale: Sale) {
@@ -58,7 +62,11 @@ view WithdrawButton(appliance_id: Text, standing: StandingExtra) {
     if is_sure { await Server.extras.withdraw(appliance_id, standing.index) }
   }
 
-  <button class="ghost small" aria-label="Withdraw {standing.terms.name}" on.click={await withdraw()}>
+  <button
+    class="ghost small"
+    aria-label="Withdraw {standing.terms.name}"
+    on.click={await withdraw()}
+  >
     "Withdraw"
   </button>
 }
