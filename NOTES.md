@@ -1,7 +1,9 @@
 # Notes
 
 ## Open questions
-There are none.
+Each says what the app does until the owner decides otherwise.
+
+- **Should there be a way to put right a plan that was mistyped, or withdrawn by mistake?** There's none. Adding it again makes a new plan, which can't start before today and has no bearing on the faults that the old one covered. Those become payable, unless they're canceled and reported again. A withdrawal could be made undoable instead.
 
 ## Rules that must always hold
 ### Who may see and do what

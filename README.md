@@ -2,7 +2,9 @@
 
 A warranty desk for an appliance dealer. Clerks record sales, owners report faults, and technicians list the parts and the work. The desk splits each quote into covered and payable lines, says which warranty applies to each, and waits for the owner to accept. Every fitted part is then followed separately, with a warranty of its own. NOTES.md has the rules and the open questions.
 
-When a sale's address is corrected, the new address counts as another owner, since a buyer's new mailbox can't be told from a resale. It doesn't see the earlier descriptions of faults, messages, reasons or notes. Quotes stay visible with their findings, so keep anything private out of those.
+A clerk or a manager can add extra warranties on an appliance's page. A maker's warranty runs from the sale, and also covers faults that are already open. A plan runs from its own first day, and covers only faults that are reported after it's recorded. A fault that's canceled and reported again counts as new, so a plan that was bought in between can cover it. An extra can't be edited, so withdraw a wrong one and add it again. A plan that's added again is a new plan, with no bearing on the faults that were reported under the old one.
+
+When a sale's address is corrected, the new address counts as another owner, since a buyer's new mailbox can't be told from a resale. It doesn't see the earlier descriptions of faults, messages, reasons or notes. Quotes stay visible with their findings, and extras with their names, so keep anything private out of those.
 
 The desk trusts the staff with their own cover, a manager with the time zone, and a technician with naming the part. Completed repairs aren't judged again, and refunds, tax and payment are left to the till.
 
@@ -15,22 +17,25 @@ Open http://127.0.0.1:8081 and sign in as that manager. Choose a time zone in Se
 
 ## What's proved
 Of the arithmetic, for every sale, history and day:
-- A part is free exactly when the sale's parts warranty, or one of that part's own, hadn't ended on the day of the report. Labor is free exactly when the labor warranty hadn't. Adding months and days to a date is only tested.
-- The warranty that a line names, by its source and its first and last days, is one that the appliance has for that part or for labor. A line names none only if there was none.
-- Fitting more parts never takes a day of cover from any part.
+- A part is free exactly when the sale's parts warranty, or one of that part's own, hadn't ended on the day of the report, or an extra for it was running then. Labor is free exactly when the labor warranty hadn't, or an extra for labor was running. Adding months and days to a date is only tested.
+- The extras that count for a fault are just the makers' warranties that stand, and the standing plans that were recorded before its report. So a plan never pays for a fault that was reported before it was recorded, or dated before its first day.
+- The warranty that a line names, by its source or name and its first and last days, is one that the appliance has for that part or for labor. A line names none only if there was none.
+- A free line names the covering warranty that ends last. A payable one names the plan that starts soonest, or if none is to come, the warranty that ended last. Which wins a tie is only tested.
+- Fitting more parts never takes a day of cover from any part, extras included. Adding an extra never makes a free line payable.
 - A quote has just the work that it's made from. The total to pay is the sum of the lines that aren't covered, and labor is priced to the nearest cent.
 
 Of every change that the server can save:
-- A report gets the dealer's date of that moment, and never changes. Each new quote is judged on that day. Finding the date in a time zone is only tested.
+- A report gets the dealer's date of that moment and the count of the extras before it, and never changes. Each new quote is judged on that day. Finding the date in a time zone is only tested.
 - A changed quote is a new version with no answer, and the old one is kept. Only the account that has the sale's address can answer it.
 - An answer is never taken back. Once a quote is accepted, only the staff can replace it or cancel the repair.
 - A repair is only completed by a technician or a manager, with its latest quote accepted. Each of its parts then starts a warranty, which is never changed or removed. Nothing else starts a part's own warranty.
 - A repair that has ended never changes. A message names its writer, and is never changed or removed.
 - Each description, message, answer, cancellation and completion is saved with the address that the appliance had then.
 - When a sale is corrected, each of its open quotes is judged by the new sale, and none keeps an earlier owner's answer. The old sale is recorded, with who changed it. Nobody moves an appliance to the address of the account that they're using. They could to another of theirs.
+- When an extra is added or withdrawn, each of that appliance's open quotes is judged by those that then stand. An extra is never edited, removed or restored, and records who added or withdrew it. No plan is given a first day before the dealer's date.
 - No sale is given a date before 1970, though one may keep such a date.
 - An entry in the parts list keeps its kind, and stays there under the same id while it's on a repair's latest quote. Cover follows that id, so a rename keeps it.
-- Sales, a quote's work and currency, the parts list and the settings are only changed by the roles that NOTES.md's table allows, and a repair only by its owner and the staff.
+- Sales, extras, a quote's work and currency, the parts list and the settings are only changed by the roles that NOTES.md's table allows, and a repair only by its owner and the staff.
 
 Those rules are also checked on every save. They're about changes, so they don't cover rows that another release saved. Of those, a start only checks that each appliance is filed under its sale's address, and each repair under its appliance.
 
@@ -48,21 +53,26 @@ The compiler checks that the page never uses `Seen.of`. Which version it names i
 - That an account's address never changes, and that only a manager sets up or removes someone else's account.
 - That a mail is queued for whoever loses an appliance by another's hand. Sending it, once for each move, is only tested.
 - That an appliance keeps its kind once a part is fitted, so that the part can still be quoted.
-- That a change to an appliance which leaves its sale alone, such as a fitting, leaves no open quote misjudged.
+- That each part which a standing extra names is in the parts list, for the appliance's kind.
+- That a change to an appliance which leaves its sale and its extras alone, such as a fitting, leaves no open quote misjudged.
 
 ## What's only tested
-- That other fair requests are taken, and do what they ask. src/model.tests compares the server with a plain desk, on generated reports, quotes, answers, completions, cancellations and corrections.
+- That other fair requests are taken, and do what they ask. src/model.tests compares the server with a plain desk, on generated reports, quotes, answers, completions, cancellations, corrections and extras.
+- That a quote whose lines an extra doesn't change keeps its version and its answer.
+- The limits of 20 extras and ten years ahead, which warranties are offered for copying, and the end of unbroken cover.
+- That data from before extras opens as it was. test/before_extras has some that the last release saved.
 - That the work that was typed reaches the quote, and that sending the same quote again keeps the answer, the currency and the parts' names.
 - That an owner learns nothing of another's appliances from a list, a count or an index.
-- Which owner is shown a step that was saved without an address, and whose name is on a quote or a correction that one of the staff made while they were the owner.
+- Which owner is shown a step that was saved without an address, and whose name is on a quote, a correction or an extra that one of the staff made while they were the owner.
 - Everything on the page, including the sentences, the list of changes and the chart, and that a press is stopped if the quote has changed behind it.
 - The limit on an owner's reports, and which names count as the same.
 - Messages, searches, mail, accounts and invitations, and what happens in races, lost replies and crashes. Each race is tried in only about ten orders.
 
 ## Where things are
-Start with share/cover.stet and share/quote.stet, which decide what's free, for both the server and the editor's preview. src/repair.stet has a repair's steps, src/state.stet and src/rules.stet the rules on saved data, src/access.stet who may see what, and src/history.stet what an owner is shown of the past. The page is in site/src/.
+Start with share/cover.stet, share/extra.stet and share/quote.stet, which decide what's free, for both the server and the editor's preview. src/repair.stet has a repair's steps, src/extras.stet the changes to extras, src/state.stet and src/rules.stet the rules on saved data, src/access.stet who may see what, and src/history.stet what an owner is shown of the past. The page is in site/src/.
 
-The page uses Stet's look, data tables, dialogs, tabs, menus, toasts, comboboxes and icons. Three parts that might fit were left:
+The page uses Stet's look, data tables, dialogs, tabs, menus, toasts, comboboxes and icons. Four parts that might fit were left:
+- An appliance's extras are a list and not a data table, since there are at most 20, and their order decides ties.
 - A quote's lines are a list and not a data table, since each has a paragraph of explanation, and none should be sorted or hidden.
 - Changes between quotes are sentences and not extra/diff_view, which compares words and knows nothing of which line is which.
 - The board isn't extra/sortable, since a repair moves only when the right person takes a step.
@@ -75,6 +85,6 @@ For a hosting service, run `stet release --verify --target x86_64-linux-gnu` and
 - ADMIN_EMAIL and ADMIN_PASSWORD add a manager. Use an address that's yours, since its mail can reset the password. If no manager can sign in, a new address adds another. Any manager can demote or disable the others.
 - SMTP is the mail relay's HOST:PORT, and SMTP_LOGIN is user:password@HOST if it needs a login. MAIL_FROM is the sender's address, and SITE_URL is where a mail's links lead. Without them the server starts, but nobody can join or be invited, and mail to owners waits.
 
-Each step records the address that its appliance had, and a release from before that won't start on such data. So take a backup before upgrading from one. Steps that it saved are given to an owner by their times.
+Take a backup before upgrading. A release from before extra warranties won't start once one has been added. Nor will one from before steps recorded their appliance's address, once a new step is saved. Steps that it saved are given to an owner by their times.
 
 A release won't start if two saved parts, or two appliances, count as the same by its rules for names. Its log gives their ids. Rename or correct one of each pair in the release that saved them.
