@@ -3,7 +3,7 @@
 ## Open questions
 Each says what the app does until the owner decides otherwise.
 
-- **Should there be a way to put right a plan that was mistyped, or withdrawn by mistake?** There's none. Adding it again makes a new plan, which can't start before today and has no bearing on the faults that the old one covered. Those become payable, unless they're canceled and reported again. A withdrawal could be made undoable instead.
+- **Should a withdrawn extra's chosen parts have to stay in the parts list, so that it can always be put back?** They don't. Once one has been removed, putting the extra back is refused for good, since a part that's listed again is another part, and a standing extra's parts have to be listed. It can only be added again as a new one, and a new plan has no bearing on earlier faults.
 
 ## Rules that must always hold
 ### Who may see and do what
@@ -12,7 +12,7 @@ Each says what the app does until the owner decides otherwise.
 | See appliances and repairs, report a fault, write a message | Their own | All | All | All |
 | Accept or decline a quote | Their own | Their own | Their own | Their own |
 | Cancel an open repair | Their own, until they accept | All | All | All |
-| Record or correct a sale, add or withdraw an extra warranty | | | Yes | Yes |
+| Record or correct a sale, add, withdraw or put back an extra warranty | | | Yes | Yes |
 | Write a quote, complete a repair, keep the parts list | | Yes | | Yes |
 | Give roles, change the settings | | | | Yes |
 
@@ -27,9 +27,11 @@ Nobody's messages use up anyone else's room to write.
 ### Cover
 - Cover is judged on the day that the fault was reported, however long the repair takes. That's the dealer's date at the time, and it never changes.
 - A part is free if the sale's parts warranty was running on that day, or the warranty from an earlier fitting of the same part, or an extra warranty that covers it. Labor is free if the sale's labor warranty was, or an extra that covers labor.
-- An extra is a maker's warranty or a plan. It's never edited, and covers nothing once it's withdrawn. Until then it *stands*.
+- An extra is a maker's warranty or a plan. It's never edited, and covers nothing while it's withdrawn. Otherwise it *stands*.
+- An extra that's put back covers just the faults that it would have covered had it never been withdrawn, apart from repairs that have ended.
+- The history keeps every withdrawal and every putting back, with who did it and when.
 - A plan never pays for a fault that was reported before it was recorded, or dated before its first day.
-- Adding a warranty never makes a free line payable.
+- Adding a warranty, or putting one back, never makes a free line payable.
 - Nobody is charged for a covered line.
 - The warranty that a line names is one that the appliance has for that part, or for labor.
 - Every fitted part starts a warranty of its own, on the day that its repair is completed. Nothing else starts one.
@@ -74,7 +76,7 @@ Nobody's messages use up anyone else's room to write.
 - Whatever someone did while the appliance was theirs is by "Another owner" to the other owners, including a quote, a correction or a change of warranties by one of the staff.
 - A step from a release that didn't save addresses is given to an owner by its time, on the understanding that the clock was never set back around a move. One from the very millisecond of a move is hidden from both owners.
 - Each account can write up to 200 messages on a repair, while it's open. The owner at the time and all the staff can read them. A repair is saved whole, so nobody could add to one that had reached the store's 64 MiB, which would take some 40 accounts that each wrote 200 of the longest.
-- An owner is mailed a link when a sale is recorded, an extra is added or withdrawn, a quote is sent, or the staff write, complete or cancel, unless they did it themselves. The staff are only mailed as owners. They work from the board, which flags a repair whose last message is the owner's.
+- An owner is mailed a link when a sale is recorded, an extra is added, withdrawn or put back, a quote is sent, or the staff write, complete or cancel, unless they did it themselves. The staff are only mailed as owners. They work from the board, which flags a repair whose last message is the owner's.
 - Renaming a part in the list keeps its cover. Names, models and serial numbers are compared without capitals, or any kind of space, dash or invisible character.
 - Staff may own appliances, and may record and repair their own. They're trusted with their own cover, a manager with the time zone, and a technician with naming the part.
 - A manager can withdraw an invitation until it's accepted, which ends its link and frees the address. A second invitation replaces the first one's link and role. An account's address never changes.
@@ -84,7 +86,11 @@ Nobody's messages use up anyone else's room to write.
 - A maker's warranty runs from the sale date, follows a correction of it, and covers faults that are already open.
 - A plan runs from its own first day, from today to ten years ahead. It has no bearing on a report that was made before it was recorded, even that day.
 - A free line names the covering warranty that ends last. A payable line names the plan that starts soonest, if one was recorded before the report but hadn't begun, and otherwise the warranty that ended last. Ties go to the sale's, then a fitting's, then the extra that was added first.
-- Adding or withdrawing one judges open quotes again. One whose lines change becomes a new version, even if only the warranty that it names has changed. The others keep their answers, and repairs that have ended stay as they were.
+- Adding, withdrawing or putting back one judges open quotes again. One whose lines change becomes a new version, even if only the warranty that it names has changed. The others keep their answers, and repairs that have ended stay as they were.
+- In the history, the latest withdrawal of an extra that's still withdrawn has a "Put back" button, which asks first. An extra can be withdrawn and put back any number of times.
+- One that's put back has its old terms, and its old place in the list and in ties. A plan keeps its first day, even if that has passed, and a maker's warranty runs from the sale date as it now is.
+- Putting one back is refused if it already stands, if 20 do, or if one of its chosen parts is no longer listed for the appliance's kind. If only the kind has changed, it's taken once that's corrected.
+- A mistyped extra is withdrawn and added again, as a new one.
 - The form offers to copy each maker's warranty that stands on another appliance of the same model and kind. Those with the same terms are offered once. A copy only fills in the form, and has no tie to its original.
 - The chart draws an extra on every row that it covers. A chosen part has one row, shared with its fittings, under the name that it now has in the parts list.
 - Extras move with the appliance, so later owners see their names, including those of withdrawn ones in its history.
