@@ -10,8 +10,17 @@ import ./spelling
 
 pub data Correction { was: Sale, made: Stamp }
 
-// An extra that's withdrawn is kept, for the history.
-pub data RecordedExtra { terms: Extra, added: Stamp, withdrawn: Stamp? = none }
+// A withdrawal that has been undone.
+pub data Reversal { withdrawn: Stamp, put_back: Stamp }
+
+// An extra that's withdrawn keeps its place, for the history and so that it can be put back. Its
+// `reversals` begin with the oldest, and all come before `withdrawn`.
+pub data RecordedExtra {
+  terms: Extra,
+  added: Stamp,
+  withdrawn: Stamp? = none,
+  reversals: List<Reversal> = [],
+}
 
 pub fn RecordedExtra.is_standing(self) -> Bool { @withdrawn is none }
 

@@ -78,6 +78,8 @@ pub fn Cast.add(self, extra: Extra) { @cleo.send(Server.extras.add(@washer, extr
 
 pub fn Cast.withdraw(self, index: Size) { @cleo.send(Server.extras.withdraw(@washer, index)) }
 
+pub fn Cast.put_back(self, index: Size) { @cleo.send(Server.extras.put_back(@washer, index)) }
+
 // Each of these takes a new repair as far as its name says, and returns its id.
 
 pub fn Cast.quoted(self, part_names: [Str]) -> Text {

@@ -1,11 +1,11 @@
-// Adding and withdrawing an appliance's extra warranties.
+// Adding, withdrawing and putting back an appliance's extra warranties.
 import calls
 import time { Date }
 import server/backend { Tx, User }
 import ../share/extra { ChosenPart, Extra }
 import ../share/sale { Kind }
 import ./access
-import ./appliance { Appliance, RecordedExtra, plate }
+import ./appliance { Appliance, RecordedExtra, Reversal, plate }
 import ./appliances
 import ./corrections
 import ./notices
@@ -38,15 +38,10 @@ export query copies_for(user: User, db: State, id: Text) -> List<Extra> {
   found.into_list().sorted_by(terms => (terms.name, terms.months))
 }
 
-const max_standing = 20
-
 export mutation add(user: User, edit db: State, edit tx: Tx, id: Text, extra: Extra) {
   access.permit(user, :sell)
   var appliance = access.appliance(db, user, id)
-  if appliance.standing_extras().size >= max_standing {
-    fail calls.invalid("An appliance can have up to {max_standing} extra warranties at once.")
-  }
-
+  check_has_room(appliance)
   terms = checked(db, extra, appliance.sale.kind, db.dealer.day_at(tx.now))
   appliance.extras.push(RecordedExtra { terms, added: db.stamp(tx, id) })
   save(user, edit db, edit tx, id, appliance)
@@ -64,8 +59,46 @@ export mutation withdraw(user: User, edit db: State, edit tx: Tx, id: Text, inde
 
   spec was = appliance.extras
   appliance.extras[index].withdrawn = db.stamp(tx, id)
-  prove rules.is_withdrawal(was, appliance.extras, tx.user_id, db.appliances.row(id)?.owner else "")
+  prove rules.keeps_places(was, appliance.extras, db.stamp(tx, id))
   save(user, edit db, edit tx, id, appliance)
+}
+
+// The extra keeps its `index`, and so its place in ties and among the appliance's reports.
+export mutation put_back(user: User, edit db: State, edit tx: Tx, id: Text, index: Size) {
+  access.permit(user, :sell)
+  var appliance = access.appliance(db, user, id)
+  if index >= appliance.extras.size { fail calls.not_found("We can't find that warranty.") }
+  withdrawn =
+    appliance.extras[index].withdrawn else fail calls.invalid("This warranty already stands.")
+  check_still_listed(db, appliance.extras[index].terms, appliance.sale.kind)
+  check_has_room(appliance)
+
+  appliance.extras[index].reversals.push(Reversal { withdrawn, put_back: db.stamp(tx, id) })
+  appliance.extras[index].withdrawn = none
+  save(user, edit db, edit tx, id, appliance)
+}
+
+const max_standing = 20
+
+fn check_has_room(appliance: Appliance) {
+  if appliance.standing_extras().size >= max_standing {
+    fail calls.invalid("An appliance can have up to {max_standing} extra warranties at once.")
+  }
+}
+
+// While an extra is withdrawn, its parts can be removed and the appliance can change its kind.
+fn check_still_listed(db: State, terms: Extra, kind: Kind) {
+  for part in terms.chosen_parts() {
+    listed = db.parts.get(part.part_id) else fail calls.invalid(
+      "This warranty can't be put back, since {part.name} was removed from the parts list."
+    )
+
+    if listed.kind != kind {
+      fail calls.invalid(
+        "This warranty can't be put back, since {listed.name} is for another kind of appliance."
+      )
+    }
+  }
 }
 
 fn save(user: User, edit db: State, edit tx: Tx, id: Str, appliance: Appliance) {

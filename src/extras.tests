@@ -44,7 +44,7 @@ pub fn rename(cast: Cast, name: Str, new_name: Name) {
 }
 
 // These are sorted, since mail that's queued together is sent side by side.
-fn subjects(since: Checkpoint, name: Str) -> List<Text> {
+pub fn subjects(since: Checkpoint, name: Str) -> List<Text> {
   wait(20s)
   since.outgoing_calls("MAIL {name}@example.com").map(mail => mail.header("subject")).sorted()
 }

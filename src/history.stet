@@ -5,7 +5,7 @@ import ../share/extra { Extra }
 import ../share/sale { Sale }
 import ./access
 import ./account
-import ./appliance { Appliance }
+import ./appliance { Appliance, RecordedExtra }
 import ./repair { Repair, Report, Stamp }
 import ./roles
 import ./state { State }
@@ -129,18 +129,30 @@ fn differences(was: Sale, now: Sale) -> List<Text> {
   found
 }
 
+pub type ExtraStep = added | withdrawn | put_back
+
 // `terms` has its parts under the names that they had when it was added.
-pub data ExtraChange { who: Text, at: Moment, terms: Extra, is_withdrawal: Bool }
+pub data ExtraChange { who: Text, at: Moment, terms: Extra, what: ExtraStep }
 
 pub fn of_extras(db: State, user: User, appliance: Appliance) -> List<ExtraChange> {
   var found = List<ExtraChange>()
   for it in appliance.extras {
-    stamps: List<Stamp> = if it.withdrawn is some(stamp) { [it.added, stamp] } else { [it.added] }
-    for i, made in stamps {
+    for (what, made) in extra_stamps(it) {
       who = author(db, user, made, appliance.addresses_at(made))
-      found.push(ExtraChange { who, at: made.at, terms: it.terms, is_withdrawal: i > 0 })
+      found.push(ExtraChange { who, at: made.at, terms: it.terms, what })
     }
   }
 
   found.sorted_by(change => change.at)
+}
+
+fn extra_stamps(extra: RecordedExtra) -> List<(ExtraStep, Stamp)> {
+  var found: List<(ExtraStep, Stamp)> = [(:added, extra.added)]
+  for reversal in extra.reversals {
+    found.push((:withdrawn, reversal.withdrawn))
+    found.push((:put_back, reversal.put_back))
+  }
+
+  if extra.withdrawn is some(stamp) { found.push((:withdrawn, stamp)) }
+  found
 }

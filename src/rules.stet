@@ -2,7 +2,7 @@
 import time { Date }
 import server/private_rows { Private }
 import server/saved_state { Tx }
-import ./appliance { Appliance, RecordedExtra }
+import ./appliance { Appliance, RecordedExtra, Reversal }
 import ./notices
 import ./repair { Repair, Stamp }
 import ./roles
@@ -171,54 +171,41 @@ pub fn only_clerks_change_extras(before: State, after: State, tx: Tx) -> Bool {
 // A report counts the extras that came before it, so none may ever change its place.
 pub fn extras_are_kept(before: State, after: State, tx: Tx) -> Bool {
   all_extra_changes(before, after, (address, was, now) => {
-    is_addition(was, now, tx.user_id, address) or is_withdrawal(was, now, tx.user_id, address)
+    made = Stamp { user_id: tx.user_id, at: tx.now, address }
+    is_addition(was, now, made) or keeps_places(was, now, made)
   })
 }
 
-fn is_addition(was: [RecordedExtra], now: [RecordedExtra], user_id: Str, address: Str) -> Bool {
+fn is_addition(was: [RecordedExtra], now: [RecordedExtra], made: Stamp) -> Bool {
   count = was.size
   now.size == count + 1
     and now[..count] == was
     and now[count].withdrawn is none
-    and is_made_by(now[count].added, user_id, address)
+    and now[count].reversals.is_empty()
+    and now[count].added == made
 }
 
-pub fn is_withdrawal(
-  was: [RecordedExtra],
-  now: [RecordedExtra],
-  user_id: Str,
-  address: Str,
-) -> Bool {
+pub fn keeps_places(was: [RecordedExtra], now: [RecordedExtra], made: Stamp) -> Bool {
   claim result
-    == (now.size == was.size
-      and every i in 0..was.size { is_kept_or_withdrawn(was[i], now[i], user_id, address) })
+    == (now.size == was.size and every i in 0..was.size { keeps_history(was[i], now[i], made) })
 
   if now.size != was.size { return false }
   for i in 0..was.size {
-    invariant every j in 0..i { is_kept_or_withdrawn(was[j], now[j], user_id, address) }
+    invariant every j in 0..i { keeps_history(was[j], now[j], made) }
 
-    if not is_kept_or_withdrawn(was[i], now[i], user_id, address) { return false }
+    if not keeps_history(was[i], now[i], made) { return false }
   }
 
   true
 }
 
-fn is_kept_or_withdrawn(
-  was: RecordedExtra,
-  now: RecordedExtra,
-  user_id: Str,
-  address: Str,
-) -> Bool {
-  now == was
-    or (now.terms == was.terms
-      and now.added == was.added
-      and was.withdrawn is none
-      and now.withdrawn is some(stamp)
-      and is_made_by(stamp, user_id, address))
-}
-
-fn is_made_by(stamp: Stamp, user_id: Str, address: Str) -> Bool {
-  stamp.user_id == user_id and stamp.address == address
+// The extra is left alone, or else `made` withdraws it or puts it back.
+fn keeps_history(was: RecordedExtra, now: RecordedExtra, made: Stamp) -> Bool {
+  if now == was { return true }
+  if now.terms != was.terms or now.added != was.added { return false }
+  withdrawn = was.withdrawn else return now.withdrawn == made and now.reversals == was.reversals
+  now.withdrawn is none
+    and now.reversals == was.reversals + [Reversal { withdrawn, put_back: made }]
 }
 
 pub fn new_plans_are_not_backdated(before: State, after: State, tx: Tx) -> Bool {

@@ -364,23 +364,25 @@ fn rule_against_extras(user_id: Str, was: [RecordedExtra], now: [RecordedExtra])
   broken_rule(before, user_id, db => with_extras(edit db, now))
 }
 
-test "only a clerk or a manager adds or withdraws an extra" {
+test "only a clerk or a manager adds, withdraws or puts back an extra" {
   user_id = each("ann", "tom", "cleo", "meg")
   added = added_by(user_id)
   withdrawn = RecordedExtra { ..added, withdrawn: stamp_by(user_id) }
+  reversal = Reversal { withdrawn: stamp_by(user_id), put_back: stamp_by(user_id) }
   for broken in [
     rule_against_extras(user_id, [], [added]),
     rule_against_extras(user_id, [added], [withdrawn]),
+    rule_against_extras(user_id, [withdrawn], [RecordedExtra { ..added, reversals: [reversal] }]),
   ] {
     if user_id is "cleo" | "meg" {
       expect broken is none
     } else {
-      expect broken == "only a clerk or a manager adds or withdraws an extra"
+      expect broken == "only a clerk or a manager adds, withdraws or puts back an extra"
     }
   }
 }
 
-test "an extra is never edited, and records who added and withdrew it" {
+test "an extra is never edited, and records who changed it and when" {
   (first, second) = (added_by("meg"), added_by("cleo", terms: maker("B", 12)))
   gone = RecordedExtra { ..second, withdrawn: stamp_by("meg") }
   elsewhere = Stamp { ..stamp_by("cleo"), address: "bo@example.com" }
@@ -402,8 +404,45 @@ test "an extra is never edited, and records who added and withdrew it" {
   expect rule_against_extras("cleo", [first, gone], [first, gone, second]) is none
   for now in forgeries {
     expect rule_against_extras("cleo", [first, gone], now)
-      == "an extra is never edited, and records who added and withdrew it"
+      == "an extra is never edited, and records who changed it and when"
   }
+}
+
+test "every withdrawal and putting back is kept, with who did it and when" {
+  (by_meg, by_cleo) = (stamp_by("meg"), stamp_by("cleo"))
+  (first, second) = (
+    Reversal { withdrawn: by_cleo, put_back: by_meg },
+    Reversal { withdrawn: by_meg, put_back: by_cleo },
+  )
+  standing = RecordedExtra { ..added_by("cleo"), reversals: [first] }
+  gone = RecordedExtra { ..standing, withdrawn: by_meg }
+  back = RecordedExtra { ..standing, reversals: [first, second] }
+  expect rule_against_extras("meg", [standing], [gone]) is none
+  expect rule_against_extras("cleo", [gone], [back]) is none
+
+  rule = "an extra is never edited, and records who changed it and when"
+  (later, elsewhere) =
+    (Stamp { ..by_cleo, at: by_cleo.at + 1s }, Stamp { ..by_cleo, address: "bo@example.com" })
+  forgeries: List<(RecordedExtra, RecordedExtra)> = [
+    (standing, RecordedExtra { ..standing, withdrawn: later }),
+    (standing, RecordedExtra { ..standing, withdrawn: by_cleo, reversals: [] }),
+    (standing, back),
+    (gone, standing),
+    (gone, RecordedExtra { ..back, withdrawn: by_meg }),
+    (gone, RecordedExtra { ..back, terms: maker("A", 61) }),
+    (gone, RecordedExtra { ..back, added: by_meg }),
+    (gone, RecordedExtra { ..back, reversals: [second] }),
+    (gone, RecordedExtra { ..back, reversals: [second, first] }),
+    (gone, RecordedExtra { ..back, reversals: [first, Reversal { ..second, withdrawn: by_cleo }] }),
+  ]
+
+  for (was, now) in forgeries { expect rule_against_extras("cleo", [was], [now]) == rule }
+  for put_back in [copy by_meg, later, elsewhere] {
+    forged = RecordedExtra { ..back, reversals: [first, Reversal { ..second, put_back }] }
+    expect rule_against_extras("cleo", [gone], [forged]) == rule
+  }
+
+  expect rule_against_extras("cleo", [], [standing]) == rule
 }
 
 test "a plan is never backdated" {

@@ -162,13 +162,13 @@ pub State is saved_state.Stored {
     )
 
     kept_clerks = tx.keeps_rule(
-      "only a clerk or a manager adds or withdraws an extra",
+      "only a clerk or a manager adds, withdraws or puts back an extra",
       rules.only_clerks_change_extras(before, after, tx),
     )
     proved require kept_clerks
 
     kept_extras = tx.keeps_rule(
-      "an extra is never edited, and records who added and withdrew it",
+      "an extra is never edited, and records who changed it and when",
       rules.extras_are_kept(before, after, tx),
     )
     proved require kept_extras

@@ -2,6 +2,7 @@
 import locale
 import ../../src/account
 import ../../src/appliances { ShownAppliance }
+import ../../src/history { ExtraStep }
 import ../../src/repairs
 import ./appliance_card { KindIcon }
 import ./cover_chart { CoverChart }
@@ -56,6 +57,12 @@ view ApplianceScreen(id: Text) at "/appliances/{id}" in Shell {
 
 data Entry { at: Moment, sentence: Text, detail: Text? = none }
 
+table verb(step: ExtraStep) -> Str {
+  :added     => "added"
+  :withdrawn => "withdrew"
+  :put_back  => "put back"
+}
+
 fn entries(appliance: ShownAppliance) -> List<Entry> {
   corrections = appliance.corrections.map(it => {
     Entry { at: it.at, sentence: "{it.who} changed {locale.list(it.changes)}." }
@@ -63,7 +70,7 @@ fn entries(appliance: ShownAppliance) -> List<Entry> {
 
   extras = appliance.extra_changes.map(it => Entry {
     at: it.at,
-    sentence: "{it.who} {if it.is_withdrawal { "withdrew" } else { "added" }} {it.terms.name}.",
+    sentence: "{it.who} {verb(it.what)} {it.terms.name}.",
     detail: wording.extra_terms(it.terms),
   })
 

@@ -1,0 +1,175 @@
+// Putting back an extra that was withdrawn.
+import calls { Seen }
+import test_tabs { css }
+import server/scenarios { checkpoint, wait }
+import ../share/extra { Extra, maker, plan }
+import ../share/sale { Sale, washer_for }
+import ./account { joined }
+import ./appliances
+import ./cast { Cast }
+import ./cover_over_time { let_days_pass }
+import ./extras { listing, out_of_warranty, reasons, rename, standing_of, subjects }
+import ./main { play }
+import ./parts
+import ./repairs
+import ./workshop
+
+with scenarios
+
+pub fn care_plus() -> Extra { plan("Care Plus", "2027-03-01", 12, scope: :parts_and_labor) }
+
+pub fn standing_names(cast: Cast) -> List<Text> {
+  cast.cleo.send(Server.appliances.one(cast.washer)).extras.map(it => Text(it.terms.name))
+}
+
+// The refusal has these words, and neither changes the washer nor mails Ann.
+fn expect_refusal(cast: Cast, index: Size, words: Str) {
+  wait(20s)
+  (was, since) = (cast.cleo.send(Server.appliances.one(cast.washer)), checkpoint())
+  expect cast.put_back(index) fails e and e.message.contains(words)
+  expect cast.cleo.send(Server.appliances.one(cast.washer)) == was
+  expect subjects(since, "ann").is_empty()
+}
+
+test "a plan that's put back keeps its first day, and covers its fault again" with test_tabs {
+  play(() => {
+    var cast = out_of_warranty()
+    cast.add(care_plus())
+    id = cast.quoted(["Drain pump"])
+    expect standing_of(cast, id) == "quote 1 quoted at 0.00"
+    cast.withdraw(0)
+    expect standing_of(cast, id) == "quote 2 quoted at 184.00"
+    wait(20s)
+    let_days_pass(edit cast, 10)
+    since = checkpoint()
+    cast.put_back(0)
+    expect subjects(since, "ann")
+      == ["A repair quote is waiting for your answer", "Your appliance's warranties have changed"]
+    expect standing_of(cast, id) == "quote 3 quoted at 0.00"
+    expect cast.ann.send(Server.repairs.one(id)).events.last()?.note
+      == "The appliance's warranties were changed."
+    covered = "Care Plus covers faults reported through Mar 1, 2028."
+    expect reasons(cast, id) == [covered, covered]
+
+    tab = cast.ann.open_tab("/appliances/{cast.washer}")
+    expect tab.texts(css(".extras span")) == ["Mar 1, 2027 through Mar 1, 2028"]
+    expect tab.texts(css(".corrections li:last-child > div > *")) == [
+      "cleo put back Care Plus.",
+      "Plan of 12 months, for all parts and labor",
+      "Mar 11, 2027, 9:00 AM",
+    ]
+  })
+}
+
+test "it covers a fault that was reported while it was withdrawn, unless that repair has ended" {
+  play(() => {
+    var cast = out_of_warranty()
+    cast.add(care_plus())
+    cast.withdraw(0)
+    let_days_pass(edit cast, 4)
+    (pump, motor) = (cast.completed(["Drain pump"]), cast.accepted(["Motor"]))
+    expect standing_of(cast, motor) == "quote 1 accepted at 330.00"
+    cast.put_back(0)
+    expect standing_of(cast, pump) == "quote 1 completed at 184.00"
+    expect standing_of(cast, motor) == "quote 2 quoted at 0.00"
+    expect cast.tom.send(Server.workshop.complete(motor, Seen.of(2), "")) fails e
+      and e.message.contains("hasn't accepted")
+  })
+}
+
+test "a plan that's put back still has no bearing on a fault from before it was added" {
+  play(() => {
+    cast = out_of_warranty()
+    id = cast.accepted(["Drain pump"])
+    cast.add(care_plus())
+    cast.withdraw(0)
+    cast.put_back(0)
+    expect standing_of(cast, id) == "quote 1 accepted at 184.00"
+  })
+}
+
+test "it has its old place in the list and in ties" with test_tabs {
+  play(() => {
+    cast = out_of_warranty()
+    pump = cast.accepted(["Drain pump"])
+    cast.add(cast.motor_guarantee())
+    cast.add(Extra { ..cast.motor_guarantee(), name: "Motor promise" })
+    motor = cast.quoted(["Motor"])
+    expect reasons(cast, motor)[0].starts_with("Motor guarantee covers")
+    cast.withdraw(0)
+    expect standing_of(cast, motor) == "quote 2 quoted at 120.00"
+    expect reasons(cast, motor)[0].starts_with("Motor promise covers")
+    cast.put_back(0)
+    expect standing_names(cast) == ["Motor guarantee", "Motor promise"]
+    expect standing_of(cast, motor) == "quote 3 quoted at 120.00"
+    expect reasons(cast, motor)[0].starts_with("Motor guarantee covers")
+    expect standing_of(cast, pump) == "quote 1 accepted at 184.00"
+  })
+}
+
+test "a maker's warranty comes back to the sale and the owner as they now are" with test_tabs {
+  play(() => {
+    (cast, bo) = (out_of_warranty(), joined("bo"))
+    cast.add(cast.motor_guarantee())
+    cast.withdraw(0)
+    cast.correct(washer_for("ann", "2024-02-28"))
+    cast.move_to("bo")
+    wait(20s)
+    since = checkpoint()
+    cast.put_back(0)
+    expect subjects(since, "bo") == ["Your appliance's warranties have changed"]
+    expect subjects(since, "ann").is_empty()
+    expect bo.open_tab("/").texts(css(".appliance-card :is(dt, dd)"))[4..]
+      == ["Motor", "Covered through Feb 28, 2034"]
+  })
+}
+
+test "it's refused if it stands, or if 20 do" {
+  play(() => {
+    cast = out_of_warranty()
+    cast.add(care_plus())
+    expect_refusal(cast, 0, "already stands")
+    expect_refusal(cast, 1, "can't find")
+    cast.withdraw(0)
+    for _ in 0..20 { cast.add(maker("A", 120)) }
+    expect_refusal(cast, 0, "up to 20")
+    cast.withdraw(7)
+    cast.put_back(0)
+    expect standing_names(cast)[0] == "Care Plus" and standing_names(cast).size == 20
+    expect_refusal(cast, 0, "already stands")
+  })
+}
+
+test "it's refused once one of its parts is removed, even if that name is listed again" {
+  play(() => {
+    cast = out_of_warranty()
+    cast.add(maker("Both", 120, scope: cast.chosen(["Motor", "Door seal"])))
+    cast.withdraw(0)
+    seal = listing(cast, "Door seal")
+    cast.tom.send(Server.parts.remove(Seen.of(seal)))
+    expect_refusal(cast, 0, "Door seal was removed from the parts list")
+    _ = cast.tom.send(Server.parts.add(seal.part))
+    expect_refusal(cast, 0, "Door seal was removed from the parts list")
+  })
+}
+
+test "one with chosen parts waits until the kind is as it was, and then holds them again" {
+  play(() => {
+    cast = out_of_warranty()
+    cast.add(cast.motor_guarantee())
+    cast.add(care_plus())
+    for index in 0..2 { cast.withdraw(index) }
+    rename(cast, "Motor", "Inverter motor")
+    (washer, dryer) = (cast.sale(), Sale { ..cast.sale(), kind: :dryer })
+    cast.correct(dryer)
+    expect_refusal(cast, 0, "Inverter motor is for another kind of appliance")
+    cast.put_back(1)
+    cast.correct(washer)
+    cast.put_back(0)
+    expect standing_names(cast) == ["Motor guarantee", "Care Plus"]
+
+    expect cast.correct(dryer) fails e and e.message.contains("kind can't change")
+    expect cast.tom.send(Server.parts.remove(Seen.of(listing(cast, "Inverter motor")))) fails e
+      and e.message.contains("has to stay in the list")
+  })
+}
