@@ -131,15 +131,18 @@ fn differences(was: Sale, now: Sale) -> List<Text> {
 
 pub type ExtraStep = added | withdrawn | put_back
 
-// `terms` has its parts under the names that they had when it was added.
-pub data ExtraChange { who: Text, at: Moment, terms: Extra, what: ExtraStep }
+// `terms` has its parts under the names that they had when it was added. Only the latest withdrawal of
+// an extra that's still withdrawn has `to_put_back`, which is that extra's index.
+pub data ExtraChange { who: Text, at: Moment, terms: Extra, what: ExtraStep, to_put_back: Size? }
 
 pub fn of_extras(db: State, user: User, appliance: Appliance) -> List<ExtraChange> {
   var found = List<ExtraChange>()
-  for it in appliance.extras {
-    for (what, made) in extra_stamps(it) {
+  for index, it in appliance.extras {
+    steps = extra_stamps(it)
+    for i, (what, made) in steps {
       who = author(db, user, made, appliance.addresses_at(made))
-      found.push(ExtraChange { who, at: made.at, terms: it.terms, what })
+      to_put_back: Size? = if what is :withdrawn and i == steps.size - 1 { index } else { none }
+      found.push(ExtraChange { who, at: made.at, terms: it.terms, what, to_put_back })
     }
   }
 

@@ -1,16 +1,17 @@
 // Putting back an extra that was withdrawn.
 import calls { Seen }
-import test_tabs { css }
-import server/scenarios { checkpoint, wait }
+import test_tabs { BrowserTab, css }
+import server/scenarios { checkpoint, move_clock, wait }
 import ../share/extra { Extra, maker, plan }
 import ../share/sale { Sale, washer_for }
-import ./account { joined }
+import ./account { joined, signed_in }
 import ./appliances
 import ./cast { Cast }
 import ./cover_over_time { let_days_pass }
 import ./extras { listing, out_of_warranty, reasons, rename, standing_of, subjects }
 import ./main { play }
 import ./parts
+import ./people { invited }
 import ./repairs
 import ./workshop
 
@@ -171,5 +172,102 @@ test "one with chosen parts waits until the kind is as it was, and then holds th
     expect cast.correct(dryer) fails e and e.message.contains("kind can't change")
     expect cast.tom.send(Server.parts.remove(Seen.of(listing(cast, "Inverter motor")))) fails e
       and e.message.contains("has to stay in the list")
+  })
+}
+
+// ## The history and its button
+
+// Each entry's sentence, and then its button if it has one.
+fn history(tab: BrowserTab) -> List<Text> { tab.texts(css(".corrections :is(span, button)")) }
+
+test "only the latest withdrawal has the button, and only for a clerk or a manager" with test_tabs {
+  play(() => {
+    (cast, (meg, _)) = (out_of_warranty(), invited("meg", :manager))
+    cast.add(care_plus())
+    tab = cast.cleo.open_tab("/appliances/{cast.washer}")
+    tab.click("Withdraw Care Plus")
+    expect not tab.screen().contains("can't be undone")
+    tab.click("Yes, withdraw it")
+    tab.click("Put back Care Plus")
+    tab.press("escape")
+    expect standing_names(cast).is_empty()
+    tab.click("Put back Care Plus")
+    tab.click("Yes, put it back")
+    expect tab.texts(css(".extras strong")) == ["Care Plus"]
+    tab.click("Withdraw Care Plus")
+    tab.click("Yes, withdraw it")
+    four: List<Text> = [
+      "cleo added Care Plus.",
+      "cleo withdrew Care Plus.",
+      "cleo put back Care Plus.",
+      "cleo withdrew Care Plus.",
+    ]
+    expect history(tab) == four + ["Put back"]
+
+    for user in [copy cast.ann, copy cast.tom] {
+      expect history(user.open_tab("/appliances/{cast.washer}")) == four
+      expect user.send(Server.extras.put_back(cast.washer, 0)) fails e and e.kind is :forbidden
+    }
+
+    // Cleo is still being asked when the manager puts it back, so her question goes away.
+    tab.click("Put back Care Plus")
+    megs = meg.open_tab("/appliances/{cast.washer}")
+    megs.click("Put back Care Plus")
+    megs.click("Yes, put it back")
+    wait(5s)
+    expect not tab.is_visible("Yes, put it back")
+    expect_refusal(cast, 0, "already stands")
+    expect tab.texts(css(".extras strong")) == ["Care Plus"]
+    expect history(tab) == four + ["meg put back Care Plus."]
+  })
+}
+
+test "the page says why an extra can't be put back" with test_tabs {
+  play(() => {
+    cast = out_of_warranty()
+    cast.add(cast.motor_guarantee())
+    cast.withdraw(0)
+    cast.tom.send(Server.parts.remove(Seen.of(listing(cast, "Motor"))))
+    tab = cast.cleo.open_tab("/appliances/{cast.washer}")
+    tab.click("Put back Motor guarantee")
+    tab.click("Yes, put it back")
+    expect tab.screen().contains("since Motor was removed from the parts list.")
+    expect history(tab)[1..] == ["cleo withdrew Motor guarantee.", "Put back"]
+  })
+}
+
+test "a button puts back its own extra, even if the history shifts while the clerk is asked"
+    with test_tabs {
+  play(() => {
+    cast = out_of_warranty()
+    for months in [12, 24] { cast.add(maker("Same name", months)) }
+    wait(10m)
+    for index in [1, 0] { cast.withdraw(index) }
+    tab = cast.cleo.open_tab("/appliances/{cast.washer}")
+    tab.click(css(".corrections li:nth-child(4) button"))
+    move_clock(-5m)
+    cast.correct(Sale { ..cast.sale(), serial: "W-2" })
+    wait(5s)
+    expect history(tab)[2].starts_with("cleo changed")
+    tab.click("Yes, put it back")
+    expect tab.texts(css(".extras small")) == ["Maker's warranty of 12 months, for all parts"]
+    expect tab.count(css(".corrections button")) == 1
+  })
+}
+
+test "a clerk who put one back while they were the owner is another owner to the next" {
+  play(() => {
+    (cast, bo, (dee, _)) = (Cast(), joined("bo"), invited("dee", :clerk))
+    as_dee = Cast { ..cast, cleo: dee }
+    cast.add(care_plus())
+    as_dee.withdraw(0)
+    cast.move_to("dee")
+    as_dee.put_back(0)
+    as_dee.withdraw(0)
+    cast.move_to("bo")
+    as_dee.put_back(0)
+    expect bo.send(Server.appliances.one(cast.washer)).extra_changes.map(it => it.who)
+      == ["cleo", "dee", "Another owner", "Another owner", "dee"]
+    expect not bo.post_call(Server.appliances.one(cast.washer)).contains("dee@example.com")
   })
 }

@@ -2,11 +2,11 @@
 import locale
 import ../../src/account
 import ../../src/appliances { ShownAppliance }
-import ../../src/history { ExtraStep }
+import ../../src/history { ExtraChange, ExtraStep }
 import ../../src/repairs
 import ./appliance_card { KindIcon }
 import ./cover_chart { CoverChart }
-import ./extra_list { ExtraList }
+import ./extra_list { ExtraList, PutBackButton }
 import ./layout { Shell }
 import ./repair_list { RepairList }
 import ./report_dialog { ReportDialog }
@@ -52,10 +52,10 @@ view ApplianceScreen(id: Text) at "/appliances/{id}" in Shell {
       <RepairList repairs={@reported}/>
     }
   </div>
-  <History appliance={@appliance} time_zone={@me.time_zone}/>
+  <History appliance={@appliance} time_zone={@me.time_zone} may_change={@me.duties.has(:sell)}/>
 }
 
-data Entry { at: Moment, sentence: Text, detail: Text? = none }
+data Entry { at: Moment, sentence: Text, detail: Text? = none, change: ExtraChange? = none }
 
 table verb(step: ExtraStep) -> Str {
   :added     => "added"
@@ -72,12 +72,13 @@ fn entries(appliance: ShownAppliance) -> List<Entry> {
     at: it.at,
     sentence: "{it.who} {verb(it.what)} {it.terms.name}.",
     detail: wording.extra_terms(it.terms),
+    change: it,
   })
 
   (corrections + extras).sorted_by(entry => entry.at)
 }
 
-view History(appliance: ShownAppliance, time_zone: Str) {
+view History(appliance: ShownAppliance, time_zone: Str, may_change: Bool) {
   live all = entries(appliance)
 
   if @all.is_empty() { return }
@@ -91,6 +92,9 @@ view History(appliance: ShownAppliance, time_zone: Str) {
             if entry.detail is some(detail) { <small>{detail}</small> }
             <small>{locale.date_time(entry.at, zone: time_zone)}</small>
           </div>
+          if may_change and entry.change is some(change) and change.to_put_back is some(index) {
+            <PutBackButton appliance_id={appliance.id} index={index} terms={change.terms}/>
+          }
         </li>
       }
     </ul>

@@ -1,7 +1,8 @@
-// The extra warranties that stand on an appliance.
+// The extra warranties that stand on an appliance, and the buttons that withdraw and put back one.
 import icons { Icon }
 import locale
 import widgets/dialog
+import ../../share/extra { Extra }
 import ../../share/sale { Sale }
 import ../../src/appliances { ShownAppliance, StandingExtra }
 import ../../src/extras
@@ -54,7 +55,7 @@ view WithdrawButton(appliance_id: Text, standing: StandingExtra) {
   fn withdraw() {
     is_sure = await dialog.confirm(
       "Withdraw {standing.terms.name}?",
-      detail: "It will cover nothing, not even faults that are already reported. An open quote that changes will need accepting again. This can't be undone.",
+      detail: "It will cover nothing, not even faults that are already reported. An open quote that changes will need accepting again.",
       accept: "Yes, withdraw it",
       is_destructive: true,
     )
@@ -68,5 +69,21 @@ view WithdrawButton(appliance_id: Text, standing: StandingExtra) {
     on.click={await withdraw()}
   >
     "Withdraw"
+  </button>
+}
+
+pub view PutBackButton(appliance_id: Text, index: Size, terms: Extra) {
+  fn put_back() {
+    is_sure = await dialog.confirm(
+      "Put back {terms.name}?",
+      detail: "It will stand as it did before, and also cover faults that were reported while it was withdrawn. An open quote that changes will need accepting again.",
+      accept: "Yes, put it back",
+    )
+
+    if is_sure { await Server.extras.put_back(appliance_id, index) }
+  }
+
+  <button class="ghost small" aria-label="Put back {terms.name}" on.click={await put_back()}>
+    "Put back"
   </button>
 }
