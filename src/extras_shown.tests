@@ -115,6 +115,29 @@ test "the chart draws an extra on every row that it covers" with test_tabs {
   })
 }
 
+test "the Today line crosses every bar that's running, and no extra's name" with test_tabs {
+  play(() => {
+    cast = Cast(sold_on: "2025-03-20")
+    cast.add(cast.motor_guarantee())
+    if each(false, true) {
+      cast.add(maker("A name so long that it's cut off ".repeat(3), 60))
+    }
+
+    tab = cast.ann.open_tab("/appliances/{cast.washer}")
+    for width in [390, 1200] {
+      tab.resize(width, 800)
+      pieces = tab.bounding_boxes(css(".today"))
+      for name in tab.bounding_boxes(css(".extra-strip small")) {
+        expect not pieces.any(piece => piece.overlaps(name))
+      }
+
+      for bar in tab.bounding_boxes(css(".bar:not(.ended)")) {
+        expect pieces.any(piece => piece.overlaps(bar))
+      }
+    }
+  })
+}
+
 test "the editor's badges and its preview agree with the quote" with test_tabs {
   play(() => {
     cast = out_of_warranty()

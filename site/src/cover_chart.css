@@ -23,6 +23,9 @@
 .bar.extra { top: 1.25rem; height: 0.375rem }
 
 .today { position: absolute; inset-block: 0; border-left: 2px solid var(--foreground); translate: -1px }
+.strip:not(:last-child) .today { bottom: 0.375rem }
+.extra-strip .today { top: 1rem }
+.extra-strip:last-child .today { bottom: -0.625rem }
 .axis { position: relative; grid-column: 2; height: 1.5rem }
 .axis span { position: absolute; translate: -50% }
 .today-label { color: var(--foreground); font-weight: 600 }

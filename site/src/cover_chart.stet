@@ -121,11 +121,11 @@ pub view CoverChart(appliance: ShownAppliance) {
         <div class="lane" aria-hidden="true">
           <div class="strip">
             for j, bar in row.bars key j { <Bar bar={bar} span={@span} today={@today}/> }
+            <TodayLine span={@span} today={@today}/>
           </div>
           for j, bar in row.extras key j {
             <ExtraStrip bar={bar} span={@span} today={@today}/>
           }
-          <span class="today" style.left="{@span.start_of(@today)}%"></span>
         </div>
         <CoverStatus outlook={row.outlook}/>
       </div>
@@ -173,7 +173,13 @@ view ExtraStrip(bar: Warranty, span: Span, today: Date) {
       {wording.subject(bar)}
     </small>
     <Bar bar={bar} span={span} today={today}/>
+    <TodayLine span={span} today={today}/>
   </div>
+}
+
+// Each strip draws its own piece, so that the line can skip the extras' names.
+view TodayLine(span: Span, today: Date) {
+  <span class="today" style.left="{span.start_of(today)}%"></span>
 }
 
 pub view CoverStatus(outlook: Outlook) {
