@@ -1,5 +1,4 @@
-// Data that the release before extras saved, in a scene. Ann's washer of 2024-06-15 has had a pump
-// fitted. On a second repair, she has declined a motor, and then accepted it with another pump.
+// Data that earlier releases saved, in scenes.
 import server/scenarios { kill, start, wait, write_file }
 import ../share/extra { Extra, plan }
 import ./account { signed_in }
@@ -7,20 +6,23 @@ import ./appliances
 import ./cast { Cast }
 import ./extras { standing_of }
 import ./main { play }
+import ./putting_back { care_plus, standing_names }
 import ./repairs
 
 with scenarios
 
-const journal: [u8] = embed "../test/before_extras/state.0"
-const spare_journal: [u8] = embed "../test/before_extras/state.1"
-const repeats: [u8] = embed "../test/before_extras/state.repeats"
+// Ann's washer of 2024-06-15 has had a pump fitted. On a second repair, she has declined a motor,
+// and then accepted it with another pump.
+const before_extras = embed "../test/before_extras/"
 
-fn upgraded() -> Cast {
+// The same washer was given Care Plus and Motor guarantee, and Ann accepted a free pump. Cleo then
+// withdrew the plan, and Ann declined the new quote.
+const before_putting_back = embed "../test/before_putting_back/"
+
+fn upgraded(files: [(Str, [u8])]) -> Cast {
   kill()
   wait(1h)
-  write_file("data/state.0", journal)
-  write_file("data/state.1", spare_journal)
-  write_file("data/state.repeats", repeats)
+  for (name, contents) in files { write_file("data/{name}", contents) }
   start([])
   ann = signed_in("ann")
   washer = ann.send(Server.appliances.mine())[0].id
@@ -35,7 +37,7 @@ fn add(cast: Cast, extra: Extra) {
 
 test "old data opens with no extras, and with every quote and answer as it was" {
   play(() => {
-    cast = upgraded()
+    cast = upgraded(before_extras)
     washer = cast.ann.send(Server.appliances.one(cast.washer))
     expect washer.extras.is_empty() and washer.extra_changes.is_empty()
     [open, done] =
@@ -52,5 +54,29 @@ test "old data opens with no extras, and with every quote and answer as it was" 
     expect standing_of(cast, open) == "quote 2 accepted at 330.00"
     add(cast, cast.motor_guarantee())
     expect standing_of(cast, open) == "quote 3 quoted at 120.00"
+  })
+}
+
+test "old extras open with their history, and a plan that was withdrawn then can be put back" {
+  play(() => {
+    cast = upgraded(before_putting_back)
+    was = cast.ann.send(Server.appliances.one(cast.washer))
+    expect was.extras.map(it => it.terms) == [cast.motor_guarantee()]
+    expect was.extra_changes.map(it => "{it.who} {it.what.name} {it.terms.name}")
+      == ["cleo added Care Plus", "cleo added Motor guarantee", "cleo withdrawn Care Plus"]
+    expect was.extra_changes.map(it => it.to_put_back) == [none, none, some(0)]
+    [id] = cast.ann.send(Server.repairs.of_appliance(cast.washer)).map(it => it.id) else never
+    shown = cast.ann.send(Server.repairs.one(id))
+    expect shown.events.map(it => it.what)
+      == [:reported, :quoted(1), :accepted(1), :quoted(2), :declined(2)]
+    expect shown.quotes.map(it => "{it.to_pay()}") == ["0.00", "184.00"]
+    expect standing_of(cast, id) == "quote 2 declined at 184.00"
+
+    cast.cleo.with_header("idempotency-key", "put-back")
+      .send(Server.extras.put_back(cast.washer, 0))
+    now = cast.ann.send(Server.appliances.one(cast.washer))
+    expect now.extras.map(it => it.terms) == [care_plus(), cast.motor_guarantee()]
+    expect now.extra_changes.map(it => it.at)[..3] == was.extra_changes.map(it => it.at)
+    expect standing_of(cast, id) == "quote 3 quoted at 0.00"
   })
 }
