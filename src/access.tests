@@ -3,7 +3,7 @@ import server/access_test { Customer }
 import server/request_search
 import server/scenarios { anonymous }
 import server/two_worlds
-import ../share/extra { Extra }
+import ../share/extra { Extra, maker }
 import ../share/sale { Sale, washer_for }
 import ../share/stage { Stage }
 import ./account { joined, signed_in }
@@ -94,6 +94,8 @@ fn take_each_step(cast: Cast, name: Str) {
   _ = cast.ann.send(Server.repairs.report(cast.washer, "{name} says that it leaks."))
   _ = cast.quoted(["Motor"])
   cast.add(Extra { ..cast.motor_guarantee(), name: "{name}'s guarantee" })
+  cast.add(maker("{name}'s mistake", 60))
+  cast.withdraw(1)
   longer = Edit.of(washer_for(name), Sale { ..washer_for(name), labor_months: 24 })
   _ = cast.cleo.send(Server.corrections.correct_sale(cast.washer, longer))
   _ = cast.accepted(["Motor"])

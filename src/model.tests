@@ -40,7 +40,14 @@ type Action = quote(Job) | accept | decline | complete | owner_cancels | clerk_c
 // This is made on one of the two newest repairs. If it's stale, it names the quote before last.
 data Attempt { action: Action, is_on_older: Bool = false, is_stale: Bool = false }
 
-type Step = report | attempt(Attempt) | next_day | correct_labor | add(Offer) | withdraw_oldest
+type Step =
+  | report
+  | attempt(Attempt)
+  | next_day
+  | correct_labor
+  | add(Offer)
+  | withdraw_oldest
+  | put_back_newest
 
 // Steps that are drawn one by one would seldom get a repair far.
 type Move =
@@ -49,6 +56,7 @@ type Move =
   | get_accepted(Job)
   | get_repaired(Job)
   | try_extra(Offer, Job)
+  | withdraw_by_mistake(Job)
 
 type Moves = List<Move> where it.size <= 10
 
@@ -59,6 +67,8 @@ fn Move.steps(self) -> List<Step> {
     :get_accepted(job) => new_repair([:quote(job), :accept])
     :get_repaired(job) => new_repair([:quote(job), :accept, :complete]) + [Step.next_day]
     :try_extra(offer, job) => [Step.add(offer)][..] + new_repair([:quote(job), :accept])
+    :withdraw_by_mistake(job) =>
+      [Step.withdraw_oldest][..] + new_repair([:quote(job), :accept]) + [Step.put_back_newest]
   }
 }
 
@@ -168,6 +178,12 @@ fn Desk.withdraw(edit self, index: Int) {
   @requote_all()
 }
 
+// It's as if the extra had never been withdrawn.
+fn Desk.put_back(edit self, index: Int) {
+  @extras[index].is_withdrawn = false
+  @requote_all()
+}
+
 table is_allowed(action: Action, stage: Stage, is_stale: Bool) -> Bool {
   _              | :completed or :canceled           | _     => false
   :quote(_)      | _                                 | _     => true
@@ -272,6 +288,11 @@ fn compare(steps: [Step]) {
         cast.withdraw(index)
         desk.withdraw(index)
       }
+      :put_back_newest => {
+        index = desk.extras.find_last_where(it => it.is_withdrawn) else continue
+        cast.put_back(index)
+        desk.put_back(index)
+      }
     }
 
     expect_same(cast, desk, ids)
@@ -307,7 +328,7 @@ test "they agree on each day after a short warranty follows a long one" {
   play(() => compare(steps))
 }
 
-test "they agree as each extra is added and withdrawn, with faults before and after it" {
+test "they agree as each extra is added, withdrawn and put back, with faults in between" {
   set_time_limit(2m)
   var steps = Move.get_accepted(:motor).steps()
   for offer in Offer.all.reversed() {
@@ -318,5 +339,7 @@ test "they agree as each extra is added and withdrawn, with faults before and af
   }
 
   steps += [Step.correct_labor][..] + List.filled(Offer.all.size, Step.withdraw_oldest)
+  steps += Move.get_repaired(:motor).steps() + Move.get_accepted(:long_pump).steps()
+  steps += List.filled(Offer.all.size, Step.put_back_newest)
   play(() => compare(steps))
 }

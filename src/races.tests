@@ -6,7 +6,7 @@ import ../share/extra { maker, plan }
 import ../share/quote { Work }
 import ../share/sale { Sale, washer_for }
 import ../share/stage { Stage }
-import ./account { joined }
+import ./account { joined, signed_in }
 import ./answers
 import ./appliances
 import ./cast { Cast }
@@ -161,5 +161,61 @@ test "of two extras that are added at once, only one can be the 20th" {
       () => cast.cleo.post_call(Server.extras.add(cast.washer, plan("C", "2027-03-01", 12))),
     )
     expect first != second
+  })
+}
+
+test "of two people who put an extra back at once, only one is in the history" {
+  play(() => {
+    (cast, manager) = (Cast(), signed_in("admin"))
+    cast.add(maker("A", 12))
+    cast.withdraw(0)
+    (first, second) = race(
+      () => cast.cleo.post_call(Server.extras.put_back(cast.washer, 0)),
+      () => manager.post_call(Server.extras.put_back(cast.washer, 0)),
+    )
+    changes = cast.ann.send(Server.appliances.one(cast.washer)).extra_changes
+    expect first != second and changes.size == 3 and (changes[2].who == "cleo") == first
+  })
+}
+
+test "an extra that's put back and one that's added can't both be the 20th" {
+  play(() => {
+    cast = Cast()
+    for _ in 0..20 { cast.add(maker("A", 12)) }
+    cast.withdraw(0)
+    (is_back, is_added) = race(
+      () => cast.cleo.post_call(Server.extras.put_back(cast.washer, 0)),
+      () => cast.cleo.post_call(Server.extras.add(cast.washer, maker("B", 12))),
+    )
+    expect is_back != is_added
+  })
+}
+
+test "an extra isn't put back while its part is removed from the list" {
+  play(() => {
+    cast = Cast()
+    cast.add(cast.motor_guarantee())
+    cast.withdraw(0)
+    motor = listing(cast, "Motor")
+    (is_back, is_removed) = race(
+      () => cast.cleo.post_call(Server.extras.put_back(cast.washer, 0)),
+      () => cast.tom.post_call(Server.parts.remove(Seen.of(motor))),
+    )
+    expect is_back != is_removed
+  })
+}
+
+test "a completion that races a putting back ends the accepted quote, or waits for the new one" {
+  play(() => {
+    cast = Cast(sold_on: "2024-06-15")
+    cast.add(cast.motor_guarantee())
+    cast.withdraw(0)
+    id = cast.accepted(["Motor"])
+    (is_completed, is_back) = race(
+      () => cast.tom.post_call(Server.workshop.complete(id, Seen.of(1), "")),
+      () => cast.cleo.post_call(Server.extras.put_back(cast.washer, 0)),
+    )
+    expect is_back and cast.stage(id) == if is_completed { Stage.completed } else { Stage.quoted }
+    expect if is_completed { cast.to_pay(id) == 330 } else { cast.to_pay(id) == 120 }
   })
 }
