@@ -59,7 +59,11 @@ export mutation withdraw(user: User, edit db: State, edit tx: Tx, id: Text, inde
 
   spec was = appliance.extras
   appliance.extras[index].withdrawn = db.stamp(tx, id)
-  prove rules.keeps_places(was, appliance.extras, db.stamp(tx, id))
+  prove rules.keeps_places(
+    was,
+    appliance.extras,
+    rules.stamp_of(tx, db.appliances.row(id)?.owner else ""),
+  )
   save(user, edit db, edit tx, id, appliance)
 }
 
@@ -73,8 +77,14 @@ export mutation put_back(user: User, edit db: State, edit tx: Tx, id: Text, inde
   check_still_listed(db, appliance.extras[index].terms, appliance.sale.kind)
   check_has_room(appliance)
 
+  spec was = appliance.extras
   appliance.extras[index].reversals.push(Reversal { withdrawn, put_back: db.stamp(tx, id) })
   appliance.extras[index].withdrawn = none
+  prove rules.keeps_places(
+    was,
+    appliance.extras,
+    rules.stamp_of(tx, db.appliances.row(id)?.owner else ""),
+  )
   save(user, edit db, edit tx, id, appliance)
 }
 

@@ -131,15 +131,27 @@ fn differences(was: Sale, now: Sale) -> List<Text> {
 
 pub type ExtraStep = added | withdrawn | put_back
 
-// `terms` has its parts under the names that they had when it was added. Only the latest withdrawal of
-// an extra that's still withdrawn has `to_put_back`, which is that extra's index.
+// `terms` has its parts under the names that they had when it was added. Only the latest withdrawal
+// of an extra that's still withdrawn has `to_put_back`, which is that extra's index.
 pub data ExtraChange { who: Text, at: Moment, terms: Extra, what: ExtraStep, to_put_back: Size? }
 
 pub fn of_extras(db: State, user: User, appliance: Appliance) -> List<ExtraChange> {
+  claim every it in appliance.extras {
+    every step in extra_stamps(it) { lists(result, db, user, appliance, it.terms, step) }
+  }
+
   var found = List<ExtraChange>()
   for index, it in appliance.extras {
+    invariant every done in appliance.extras[..index] {
+      every step in extra_stamps(done) { lists(found, db, user, appliance, done.terms, step) }
+    }
+
     steps = extra_stamps(it)
+    spec earlier = found
     for i, (what, made) in steps {
+      invariant every change in earlier { found.has(change) }
+      invariant every step in steps[..i] { lists(found, db, user, appliance, it.terms, step) }
+
       who = author(db, user, made, appliance.addresses_at(made))
       to_put_back: Size? = if what is :withdrawn and i == steps.size - 1 { index } else { none }
       found.push(ExtraChange { who, at: made.at, terms: it.terms, what, to_put_back })
@@ -150,6 +162,12 @@ pub fn of_extras(db: State, user: User, appliance: Appliance) -> List<ExtraChang
 }
 
 fn extra_stamps(extra: RecordedExtra) -> List<(ExtraStep, Stamp)> {
+  claim result.has((:added, extra.added))
+  claim if extra.withdrawn is some(stamp) { result.has((:withdrawn, stamp)) }
+  claim every it in extra.reversals {
+    result.has((:withdrawn, it.withdrawn)) and result.has((:put_back, it.put_back))
+  }
+
   var found: List<(ExtraStep, Stamp)> = [(:added, extra.added)]
   for reversal in extra.reversals {
     found.push((:withdrawn, reversal.withdrawn))
@@ -158,4 +176,21 @@ fn extra_stamps(extra: RecordedExtra) -> List<(ExtraStep, Stamp)> {
 
   if extra.withdrawn is some(stamp) { found.push((:withdrawn, stamp)) }
   found
+}
+
+spec fn lists(
+  changes: [ExtraChange],
+  db: State,
+  user: User,
+  appliance: Appliance,
+  terms: Extra,
+  step: (ExtraStep, Stamp),
+) -> Bool {
+  (what, made) = step
+  any change in changes {
+    change.what == what
+      and change.terms == terms
+      and change.at == made.at
+      and change.who == author(db, user, made, appliance.addresses_at(made))
+  }
 }

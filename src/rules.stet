@@ -171,9 +171,13 @@ pub fn only_clerks_change_extras(before: State, after: State, tx: Tx) -> Bool {
 // A report counts the extras that came before it, so none may ever change its place.
 pub fn extras_are_kept(before: State, after: State, tx: Tx) -> Bool {
   all_extra_changes(before, after, (address, was, now) => {
-    made = Stamp { user_id: tx.user_id, at: tx.now, address }
+    made = stamp_of(tx, address)
     is_addition(was, now, made) or keeps_places(was, now, made)
   })
+}
+
+pub fn stamp_of(tx: Tx, address: Str) -> Stamp {
+  Stamp { user_id: tx.user_id, at: tx.now, address }
 }
 
 fn is_addition(was: [RecordedExtra], now: [RecordedExtra], made: Stamp) -> Bool {
