@@ -2,7 +2,7 @@
 
 A warranty desk for an appliance dealer. Clerks record sales, owners report faults, and technicians list the parts and the work. The desk splits each quote into covered and payable lines, says which warranty applies to each, and waits for the owner to accept. Every fitted part is then followed separately, with a warranty of its own. NOTES.md has the rules and the open questions.
 
-A clerk or a manager can add extra warranties on an appliance's page. A maker's warranty runs from the sale, and also covers faults that are already open. A plan runs from its own first day, and covers only faults that are reported after it's recorded. A fault that's canceled and reported again counts as new, so a plan that was bought in between can cover it. An extra can't be edited, so withdraw a wrong one and add it again. A plan that's added again is a new plan, with no bearing on the faults that were reported under the old one.
+A clerk or a manager can add extra warranties on an appliance's page. A maker's warranty runs from the sale, and also covers faults that are already open. A plan runs from its own first day, and covers only faults that are reported after it's recorded. A fault that's canceled and reported again counts as new, so a plan that was bought in between can cover it. An extra that was withdrawn by mistake can be put back from the appliance's history, unless 20 stand or one of its chosen parts is no longer listed for that kind. None can be edited, so withdraw a mistyped one and add it again. A plan that's added again is a new plan, with no bearing on the faults that were reported under the old one.
 
 When a sale's address is corrected, the new address counts as another owner, since a buyer's new mailbox can't be told from a resale. It doesn't see the earlier descriptions of faults, messages, reasons or notes. Quotes stay visible with their findings, and extras with their names, so keep anything private out of those.
 
@@ -21,7 +21,8 @@ Of the arithmetic, for every sale, history and day:
 - The extras that count for a fault are just the makers' warranties that stand, and the standing plans that were recorded before its report. So a plan never pays for a fault that was reported before it was recorded, or dated before its first day.
 - The warranty that a line names, by its source or name and its first and last days, is one that the appliance has for that part or for labor. A line names none only if there was none.
 - A free line names the covering warranty that ends last. A payable one names the plan that starts soonest, or if none is to come, the warranty that ended last. Which wins a tie is only tested.
-- Fitting more parts never takes a day of cover from any part, extras included. Adding an extra never makes a free line payable.
+- Fitting more parts never takes a day of cover from any part, extras included. Adding an extra, or putting one back, never makes a free line payable.
+- Once an extra stands again, every fault is judged just as if it had never been withdrawn, ties included. Repairs that have ended aren't judged again.
 - A quote has just the work that it's made from. The total to pay is the sum of the lines that aren't covered, and labor is priced to the nearest cent.
 
 Of every change that the server can save:
@@ -32,7 +33,7 @@ Of every change that the server can save:
 - A repair that has ended never changes. A message names its writer, and is never changed or removed.
 - Each description, message, answer, cancellation and completion is saved with the address that the appliance had then.
 - When a sale is corrected, each of its open quotes is judged by the new sale, and none keeps an earlier owner's answer. The old sale is recorded, with who changed it. Nobody moves an appliance to the address of the account that they're using. They could to another of theirs.
-- When an extra is added or withdrawn, each of that appliance's open quotes is judged by those that then stand. An extra is never edited, removed or restored, and records who added or withdrew it. No plan is given a first day before the dealer's date.
+- When an extra is added, withdrawn or put back, each of that appliance's open quotes is judged by those that then stand. An extra is never edited or removed, and keeps its place. Its adding, and every withdrawal and putting back, is saved with who did it and when, and is never changed or dropped. No plan is given a first day before the dealer's date.
 - No sale is given a date before 1970, though one may keep such a date.
 - An entry in the parts list keeps its kind, and stays there under the same id while it's on a repair's latest quote. Cover follows that id, so a rename keeps it.
 - Sales, extras, a quote's work and currency, the parts list and the settings are only changed by the roles that NOTES.md's table allows, and a repair only by its owner and the staff.
@@ -46,6 +47,7 @@ Of the calls that decide, as long as they don't panic:
 - An appliance or a repair is only handed to its owner or the staff, and no query can look inside one any other way. That leaves out what they're indexed by, such as addresses and serial numbers.
 - An owner who names someone else's appliance or repair gets the very refusal that they would if it didn't exist. That covers the calls that are listed in src/privacy.stet.
 - The two functions that show a description and a step of the history give an owner no words that were saved with another address, apart from the desk's own note on a quote, and call that address's account "Another owner". They give the staff all the words, and an owner those saved with their own address. That every reply goes through them is only tested.
+- The function that lists the changes to an appliance's extras leaves out no adding, withdrawal or putting back, and gives each its terms and its time. Their order, and which has the button, are only tested.
 
 The compiler checks that the page never uses `Seen.of`. Which version it names is only tested.
 
@@ -57,10 +59,11 @@ The compiler checks that the page never uses `Seen.of`. Which version it names i
 - That a change to an appliance which leaves its sale and its extras alone, such as a fitting, leaves no open quote misjudged.
 
 ## What's only tested
-- That other fair requests are taken, and do what they ask. src/model.tests compares the server with a plain desk, on generated reports, quotes, answers, completions, cancellations, corrections and extras.
+- That other fair requests are taken, and do what they ask. src/model.tests compares the server with a plain desk, on generated reports, quotes, answers, completions, cancellations, corrections, and extras that are added, withdrawn and put back.
 - That a quote whose lines an extra doesn't change keeps its version and its answer.
+- That a putting back is taken, for the extra that was asked for, unless NOTES.md says to refuse it.
 - The limits of 20 extras and ten years ahead, which warranties are offered for copying, and the end of unbroken cover.
-- That data from before extras opens as it was. test/before_extras has some that the last release saved.
+- That older data opens as it was. test/before_extras and test/before_putting_back have some that earlier releases saved.
 - That the work that was typed reaches the quote, and that sending the same quote again keeps the answer, the currency and the parts' names.
 - That an owner learns nothing of another's appliances from a list, a count or an index.
 - Which owner is shown a step that was saved without an address, and whose name is on a quote, a correction or an extra that one of the staff made while they were the owner.
@@ -85,6 +88,6 @@ For a hosting service, run `stet release --verify --target x86_64-linux-gnu` and
 - ADMIN_EMAIL and ADMIN_PASSWORD add a manager. Use an address that's yours, since its mail can reset the password. If no manager can sign in, a new address adds another. Any manager can demote or disable the others.
 - SMTP is the mail relay's HOST:PORT, and SMTP_LOGIN is user:password@HOST if it needs a login. MAIL_FROM is the sender's address, and SITE_URL is where a mail's links lead. Without them the server starts, but nobody can join or be invited, and mail to owners waits.
 
-Take a backup before upgrading. A release from before extra warranties won't start once one has been added. Nor will one from before steps recorded their appliance's address, once a new step is saved. Steps that it saved are given to an owner by their times.
+Take a backup before upgrading. Once an extra has been put back, a release from before that was possible won't start. Nor will one from before extra warranties, once one has been added. Nor will one from before steps recorded their appliance's address, once a new step is saved. Steps that it saved are given to an owner by their times.
 
 A release won't start if two saved parts, or two appliances, count as the same by its rules for names. Its log gives their ids. Rename or correct one of each pair in the release that saved them.
