@@ -16,40 +16,47 @@ Open http://127.0.0.1:8081 and sign in as that manager. Choose a time zone in Se
     stet prove --thorough && stet test --thorough --scripts    # checks everything
 
 ## What's proved
-Of the arithmetic, for every sale, history and day:
-- A part is free exactly when the sale's parts warranty, or one of that part's own, hadn't ended on the day of the report, or an extra for it was running then. Labor is free exactly when the labor warranty hadn't, or an extra for labor was running. Adding months and days to a date is only tested.
-- The extras that count for a fault are just the makers' warranties that stand, and the standing plans that were recorded before its report. So a plan never pays for a fault that was reported before it was recorded, or dated before its first day.
-- The warranty that a line names, by its source or name and its first and last days, is one that the appliance has for that part or for labor. A line names none only if there was none.
-- A free line names the covering warranty that ends last. A payable one names the plan that starts soonest, or if none is to come, the warranty that ended last. Which wins a tie is only tested.
-- Fitting more parts never takes a day of cover from any part, extras included. Adding an extra, or putting one back, never makes a free line payable.
-- Once an extra stands again, every fault is judged just as if it had never been withdrawn, ties included. Repairs that have ended aren't judged again.
-- A quote has just the work that it's made from. The total to pay is the sum of the lines that aren't covered, and labor is priced to the nearest cent.
+These hold for every input. They all rest on four things that are only tested:
+- Adding months and days to a date, and finding the dealer's date in a time zone.
+- That an account has the right address and role. The *owner* is the account with the sale's address.
+- That a request saves what was asked for, and nothing else. The proofs say what can be saved, so they wouldn't notice if an acceptance or a putting back were dropped.
+- That the proved answers reach the screen unchanged, and that a button names the quote that the person was reading.
 
-Of every change that the server can save:
-- A report gets the dealer's date of that moment and the count of the extras before it, and never changes. Each new quote is judged on that day. Finding the date in a time zone is only tested.
-- A changed quote is a new version with no answer, and the old one is kept. Only the account that has the sale's address can answer it.
-- An answer is never taken back. Once a quote is accepted, only the staff can replace it or cancel the repair.
-- A repair is only completed by a technician or a manager, with its latest quote accepted. Each of its parts then starts a warranty, which is never changed or removed. Nothing else starts a part's own warranty.
-- A repair that has ended never changes. A message names its writer, and is never changed or removed.
+### What's free
+- A part is free exactly when a warranty for it was running on the day of the report. That can be the sale's, an extra, or the part's own from a fitting before the report. Labor is free exactly when the sale's labor warranty was running, or an extra for labor.
+- An extra counts for a fault if it stands, and is either a maker's warranty or a plan that was recorded before the report. So a plan never pays for a report that was made before it was recorded, or before its first day. Nothing checks whether that report repeats an older one.
+- Each line names one of the warranties that count for it, with the right dates, unless there are none. A free line names the covering one that ends last. A payable line names the plan that starts soonest, or if none is to come, the warranty that ended last. Which wins a tie is only tested.
+- Fitting a part never takes a day of cover from any part. Adding an extra, or putting one back, never makes a free line payable.
+- Once an extra stands again, every open repair is judged as if it had never been withdrawn, ties included.
+- The total to pay is the sum of the lines that aren't covered, and labor is priced to the nearest cent.
+
+### Reports, quotes and answers
+- A quote's lines are just the parts and labor that it's made from.
+- A report gets the dealer's date of that moment, and never changes. Each of its quotes is judged on that day.
+- A changed quote is a new version with no answer, and the old one is kept.
+- Only the owner can answer. They can accept or decline the latest quote while it's waiting for an answer, and can still accept it after declining. Any other answer is refused. Working out whether it's waiting or declined is only tested.
+- Accepting, declining, completing and canceling are refused unless they name the latest quote, which is the last one that the page is sent.
+- An answer is never erased. Once a quote is accepted, only the staff can replace it or cancel the repair.
+- Only a technician or a manager completes a repair, and only with its latest quote accepted. Each of its parts then starts a warranty, which is never changed or removed. Nothing else starts a part's own warranty.
+- A repair that's completed or canceled never changes, even if its warranties do.
+- A message is saved with its writer, and is never changed or removed. Each account can write 200 on an open repair, whatever others have written.
+
+### Sales, extras and the parts list
+- Only the roles in NOTES.md's table can change a sale, an extra, a quote's work or currency, the parts list or the settings. Only its owner and the staff can change a repair.
+- When a sale is corrected, or an extra is added, withdrawn or put back, that appliance's open quotes are judged again. None keeps an earlier owner's answer.
+- A correction is saved with the old sale, and with who made it. Nobody moves an appliance to the address that they're signed in with, though they could to another of theirs.
+- No sale is given a date before 1970, though one may keep such a date. No new plan starts before the dealer's date.
+- An extra is never edited or removed, and keeps its place. Its adding, and every withdrawal and putting back, is saved for good, with who did it and when.
+- The appliance's history lists each of those steps, with its terms and its time. Their order, the name beside each, and which has the button are only tested.
+- A part in the list keeps its kind, and can't be removed while it's on a repair's latest quote. Renaming it keeps its cover.
+
+### Who sees what
+- Only its owner and the staff can open an appliance or a repair. That lists and searches give away no other owner's address or serial number is only tested.
+- An owner who asks for someone else's appliance or repair gets the same refusal as if it didn't exist. That covers the calls that are listed in src/privacy.stet.
 - Each description, message, answer, cancellation and completion is saved with the address that the appliance had then.
-- When a sale is corrected, each of its open quotes is judged by the new sale, and none keeps an earlier owner's answer. The old sale is recorded, with who changed it. Nobody moves an appliance to the address of the account that they're using. They could to another of theirs.
-- When an extra is added, withdrawn or put back, each of that appliance's open quotes is judged by those that then stand. An extra is never edited or removed, and keeps its place. Its adding, and every withdrawal and putting back, is saved with who did it and when, and is never changed or dropped. No plan is given a first day before the dealer's date.
-- No sale is given a date before 1970, though one may keep such a date.
-- An entry in the parts list keeps its kind, and stays there under the same id while it's on a repair's latest quote. Cover follows that id, so a rename keeps it.
-- Sales, extras, a quote's work and currency, the parts list and the settings are only changed by the roles that NOTES.md's table allows, and a repair only by its owner and the staff.
+- In a repair's description and history, an owner isn't shown words that were saved with another address, and that address's account is called "Another owner". Words that were saved with their own address aren't hidden, and nothing is hidden from the staff. Quotes aren't hidden, and nor are their findings or the desk's note of why each was sent. That hidden words get out by no other way is only tested.
 
-Those rules are also checked on every save. They're about changes, so they don't cover rows that another release saved. Of those, a start only checks that each appliance is filed under its sale's address, and each repair under its appliance.
-
-Of the calls that decide, as long as they don't panic:
-- Accepting or declining succeeds exactly when the caller is the owner, the repair is at the right stage, and the version that they name is the latest. The step that completes a repair succeeds exactly when it's given the latest version, and that's accepted. Working out a repair's stage is only tested.
-- The step that adds a message succeeds exactly when the repair is open, and that account has written fewer than 200 on it.
-- Accepting, declining, completing and canceling only succeed for the latest version. That's the last of the quotes that the page is sent, and its number is their count.
-- An appliance or a repair is only handed to its owner or the staff, and no query can look inside one any other way. That leaves out what they're indexed by, such as addresses and serial numbers.
-- An owner who names someone else's appliance or repair gets the very refusal that they would if it didn't exist. That covers the calls that are listed in src/privacy.stet.
-- The two functions that show a description and a step of the history give an owner no words that were saved with another address, apart from the desk's own note on a quote, and call that address's account "Another owner". They give the staff all the words, and an owner those saved with their own address. That every reply goes through them is only tested.
-- The function that lists the changes to an appliance's extras leaves out no adding, withdrawal or putting back, and gives each its terms and its time. Their order, and which has the button, are only tested.
-
-The compiler checks that the page never uses `Seen.of`. Which version it names is only tested.
+The rules about what can be saved are also checked on every save. They don't cover data that another release saved. Of that, a start only checks that each appliance is filed under its sale's address, and each repair under its appliance. What's proved of a request also says nothing about one that panics.
 
 ## What's only checked on every save
 - That an account's address never changes, and that only a manager sets up or removes someone else's account.
@@ -59,7 +66,7 @@ The compiler checks that the page never uses `Seen.of`. Which version it names i
 - That a change to an appliance which leaves its sale and its extras alone, such as a fitting, leaves no open quote misjudged.
 
 ## What's only tested
-- That other fair requests are taken, and do what they ask. src/model.tests compares the server with a plain desk, on generated reports, quotes, answers, completions, cancellations, corrections, and extras that are added, withdrawn and put back.
+- That fair requests are taken, and do what they ask. src/model.tests compares the server with a plain desk, on generated reports, quotes, answers, completions, cancellations, corrections, and extras that are added, withdrawn and put back.
 - That a quote whose lines an extra doesn't change keeps its version and its answer.
 - That a putting back is taken, for the extra that was asked for, unless NOTES.md says to refuse it.
 - The limits of 20 extras and ten years ahead, which warranties are offered for copying, and the end of unbroken cover.
@@ -67,7 +74,7 @@ The compiler checks that the page never uses `Seen.of`. Which version it names i
 - That the work that was typed reaches the quote, and that sending the same quote again keeps the answer, the currency and the parts' names.
 - That an owner learns nothing of another's appliances from a list, a count or an index.
 - Which owner is shown a step that was saved without an address, and whose name is on a quote, a correction or an extra that one of the staff made while they were the owner.
-- Everything on the page, including the sentences, the list of changes and the chart, and that a press is stopped if the quote has changed behind it.
+- Everything on the page, including the sentences, the list of changes and the chart, and that a press is stopped if the quote has changed behind it. The compiler does check that the page never uses `Seen.of`, which would skip that stop.
 - The limit on an owner's reports, and which names count as the same.
 - Messages, searches, mail, accounts and invitations, and what happens in races, lost replies and crashes. Each race is tried in only about ten orders.
 
