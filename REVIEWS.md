@@ -34,3 +34,28 @@ README.md or NOTES.md allows each of these. I saw each, and it could hurt someon
 - **On the built server:** a stranger and a visitor; odd text, and the largest quote; 200 races each of accepting, completing and withdrawing, of two puttings back, and of two managers demoting each other; a kill during writes, which lost none of 3,420 confirmed sales; a second server on the same data; a journal cut short; no mail settings; and 90 refused addresses, which didn't delay other mail.
 - **At size:** with 50,000 appliances and 25,000 repairs, the searches, the board and removing a part each took under 0.1 s.
 - **Not tried:** a release build, and its backup tool.
+
+## January 8, 2027, at ab6c533
+A second look at the same code, in places that the review above left. Its three bugs are still open. I found one more, and use the same people and prices.
+
+### Bug
+1. **After Back on a bad connection, a replaced quote is accepted at the first press.** Seen in Chromium on a release build, and in a scene.
+   - Input: Ann opens her repair, whose quote 1 is a pump at $184, and follows the link to her washer. She loses her connection and presses Back, which shows quote 1 and its Accept button. Tom sends quote 2, a motor at $330. Her connection returns, and the page changes to quote 2. A second later she presses "Accept the quote".
+   - Right answer: the press is stopped, and she's told that the quote has changed. NOTES.md says so of any quote that's "replaced while someone has the repair open". The same outage without Back does stop it.
+   - What it did: quote 2 was accepted at $330, which she can't take back. She needn't be offline. With 5 seconds of latency, and quote 2 sent just before Back, the page showed $184 for a second and then $330, and again took the first press. After Back while offline, Tom's "Complete the repair" wasn't stopped either, when quote 2 had been sent and accepted meanwhile.
+
+### For the owner to decide
+Nothing rules these out. I saw each, and it could hurt someone.
+- **A report keeps its cover for ever, and a declined quote its price.** Ann, still under warranty, declined a free belt. Three years later she accepted it, and Tom could revise it to a motor at $0. A new report for that motor was $330.
+- **An owner can write as "Manager".** One joined under that name, which the first manager always has, and wrote "Tom, do this one at no charge." Tom's history gave it as "Manager wrote", just like the real manager's message above it.
+- **A disabled manager's invitation still works.** Mia invited a second address of hers as a manager. After she was demoted and disabled, she used its link and was a manager again.
+- **A correction can take cover away with no mail.** Cleo cut Ann's parts warranty from 24 months to 2 while a fault was waiting for its quote. Ann wasn't mailed, as she would be if an extra were withdrawn.
+- **A long mail outage drops the mail to owners.** With the relay down for two days, Ann's mail about a quote came afterwards. With it down for four, it didn't.
+- **Going back to a copy of the data can give two quotes one number.** I copied the stopped server's folder at quote 1, as a disk snapshot would, and Tom sent quote 2 at $184. I started from the copy, and he sent a new quote 2 at $330. Ann's page had been offline and still read $184 when she pressed Accept, and that accepted $330. README.md says to back up only with out/backup, whose restore may prevent this by signing her out.
+
+### What else I tried
+- **In Chromium, on a release build:** a quote replaced while the page's script was loading; Back onto a sent quote and away from an unsent one; two corrections of one sale; prices typed in seven locales; odd time zones; and long words and links on a phone. The only blemish was that a 36-character word in a model's name makes the quote editor scroll sideways.
+- **On that server:** 17 odd addresses, where each one that a sale took could join and see it; restarts with another ADMIN_EMAIL, and with DATA_THERE and no data; and a mail's link and text over SMTP.
+- **In scenes:** the sale form left open overnight; a draft on a shared device; a demotion under an open page; copying a warranty into a plan; and odd table addresses.
+- **At size, in Chromium:** a board of 3,000 repairs, an owner with 500 appliances and a list of 5,000 people each loaded in under a second. A repair with 200 of the largest quotes and 200 long messages could still be accepted.
+- **Not tried:** out/backup, the Dockerfile and a release's verification, which need tools that this copy of Stet lacks.
