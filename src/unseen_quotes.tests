@@ -1,11 +1,13 @@
 // No button counts for a quote that has replaced the one that the person was reading.
 import calls { Seen }
 import test_tabs { BrowserTab, css }
-import server/scenarios { wait }
+import server/scenarios { becomes_true, wait }
 import ../share/stage { Stage }
 import ./account { signed_in }
 import ./answers
+import ./appliances
 import ./cast { Cast }
+import ./extras { out_of_warranty, standing_of }
 import ./main { play }
 
 with scenarios
@@ -65,5 +67,67 @@ test "a first quote replaces nothing, so it stops no press" with test_tabs {
     wait(10s)
     tab.click("Accept the quote")
     expect cast.stage(id) is :accepted
+  })
+}
+
+// ## After Back
+
+const quote_has_changed = "The quote has changed since you saw it."
+
+fn Decision.quote(self, cast: Cast, id: Str, part_name: Str) {
+  cast.quote(id, [part_name])
+  if @before is :accepted {
+    version = cast.ann.send(Server.repairs.one(id)).quotes.size
+    cast.ann.send(Server.answers.accept(id, Seen.of(version)))
+  }
+}
+
+fn total_on(tab: BrowserTab) -> Text { tab.texts(css(".total dd")).join(" ") }
+
+test "a quote that replaces the one that Back showed stops the next press" with test_tabs {
+  set_time_limit(5m)
+  (decision, is_offline) = (each(Decision.all), each(true, false))
+  play(() => {
+    cast = out_of_warranty()
+    id = cast.report()
+    decision.quote(cast, id, "Drain pump")
+    tab = signed_in(decision.who).open_tab("/repairs/{id}")
+    tab.click("Norda W8")
+    if is_offline {
+      tab.set_network(:offline)
+      tab.back()
+      decision.quote(cast, id, "Motor")
+    } else {
+      decision.quote(cast, id, "Motor")
+      tab.set_network(:late_reply(5s), only: "/repairs/one")
+      tab.back()
+    }
+
+    expect becomes_true(10s, () => total_on(tab) == "$184.00")
+    if is_offline { tab.set_network(:ok) }
+    expect becomes_true(1m, () => total_on(tab) == "$330.00")
+    wait(1s)
+
+    press(tab, decision)
+    expect cast.stage(id) == decision.before and tab.has_text(css("body"), quote_has_changed)
+    expect fitted(cast).is_empty()
+    tab.click(decision.confirmation else decision.button)
+    expect cast.stage(id) == decision.after
+    expect fitted(cast).has("Motor") == (decision is :complete)
+  })
+}
+
+fn fitted(cast: Cast) -> List<Text> {
+  cast.ann.send(Server.appliances.one(cast.washer)).fittings.map(it => Text(it.name))
+}
+
+test "a tab that's opened after the new quote stops no press" with test_tabs {
+  play(() => {
+    cast = out_of_warranty()
+    id = cast.quoted(["Drain pump"])
+    cast.ann.open_tab("/repairs/{id}").click("Norda W8")
+    cast.quote(id, ["Motor"])
+    cast.ann.open_tab("/repairs/{id}").click("Accept the quote")
+    expect standing_of(cast, id) == "quote 2 accepted at 330.00"
   })
 }
