@@ -1,5 +1,5 @@
 // No button counts for a quote that has replaced the one that the person was reading.
-import calls { Seen }
+import calls { Edit, Seen }
 import test_tabs { BrowserTab, css }
 import server/scenarios { becomes_true, wait }
 import ../share/stage { Stage }
@@ -76,6 +76,11 @@ const quote_has_changed = "The quote has changed since you saw it."
 
 fn Decision.quote(self, cast: Cast, id: Str, part_name: Str) {
   cast.quote(id, [part_name])
+  @answer(cast, id)
+}
+
+// Ann accepts the latest quote, if this is a decision about an accepted one.
+fn Decision.answer(self, cast: Cast, id: Str) {
   if @before is :accepted {
     version = cast.ann.send(Server.repairs.one(id)).quotes.size
     cast.ann.send(Server.answers.accept(id, Seen.of(version)))
@@ -129,5 +134,130 @@ test "a tab that's opened after the new quote stops no press" with test_tabs {
     cast.quote(id, ["Motor"])
     cast.ann.open_tab("/repairs/{id}").click("Accept the quote")
     expect standing_of(cast, id) == "quote 2 accepted at 330.00"
+  })
+}
+
+// ## However the person moves about
+
+type Move =
+  | follow_link
+  | look_at_editor
+  | back(is_slow: Bool)
+  | forward(is_slow: Bool)
+  | new_quote
+  | switch_connection
+  | wait_a_while
+
+type Moves = List<Move> where it.size <= 6
+
+// Every quote has its own total, so `totals` says which ones the tab has shown. `place` and
+// `last_place` are in the tab's history.
+data Visit {
+  cast: Cast,
+  id: Text,
+  decision: Decision,
+  tab: BrowserTab,
+  totals: Set<Text> = Set(),
+  is_offline: Bool = false,
+  place: Int = 0,
+  last_place: Int = 0,
+}
+
+fn Visit.look(edit self) {
+  for total in @tab.texts(css(".total dd")) { _ = @totals.add(total) }
+}
+
+fn Visit.go(edit self, target: Str) {
+  wait(1s)
+  @tab.click(target)
+  @place += 1
+  @last_place = @place
+  @look()
+}
+
+fn Visit.is_at_repair(self) -> Bool { @tab.address() == "/repairs/{@id}" }
+
+fn Visit.follow_link(edit self) {
+  if @is_at_repair() { return @go("Norda W8") }
+  @go(if @tab.is_visible("Send the quote") { "Cancel" } else { "It won't drain." })
+}
+
+fn Visit.travel(edit self, places: Int, is_slow: Bool) {
+  if not (0 <= @place + places <= @last_place) { return }
+  if is_slow and not @is_offline {
+    @tab.set_network(:late_reply(1s), only: "/_calls/", optional: true)
+  }
+
+  if places < 0 { @tab.back() } else { @tab.forward() }
+  @place += places
+  @look()
+  wait(2s)
+}
+
+fn Visit.send_new_quote(self) {
+  was = @cast.tom.send(Server.workshop.worksheet(@id)).work
+  var now = @cast.work(["Motor"])
+  now.parts[0].price = was.parts[0].price + 1
+  _ = @cast.tom.send(Server.workshop.send_quote(@id, Edit.of(was, now)))
+  @decision.answer(@cast, @id)
+}
+
+fn Visit.make(edit self, move: Move) {
+  match move {
+    :follow_link => if not @is_offline { @follow_link() }
+    :look_at_editor => if not @is_offline and @tab.is_visible("Revise the quote") {
+      @go("Revise the quote")
+    }
+    :back(is_slow) => @travel(-1, is_slow)
+    :forward(is_slow) => @travel(1, is_slow)
+    :new_quote => @send_new_quote()
+    :switch_connection => {
+      @is_offline = not @is_offline
+      @tab.set_network(if @is_offline { :offline } else { :ok })
+    }
+    :wait_a_while => wait(10s)
+  }
+
+  @look()
+}
+
+// Leaves the tab online, and showing the latest quote on the repair's screen.
+fn Visit.settle(edit self) {
+  if @is_offline { @make(:switch_connection) }
+  @make(:wait_a_while)
+  if not @is_at_repair() { @follow_link() }
+}
+
+type Start = at_repair | at_appliance | at_editor
+
+test "a press is stopped once if the tab has shown an earlier quote, and otherwise counts" (
+  decision: Decision,
+  start: Start,
+  before: Moves,
+  after: Moves,
+) with test_tabs {
+  set_time_limit(5m)
+  play(() => {
+    cast = out_of_warranty()
+    id = cast.report()
+    decision.quote(cast, id, "Drain pump")
+    tab = signed_in(decision.who).open_tab(match start {
+      :at_editor if decision.who == "tom" => "/repairs/{id}/quote"
+      :at_appliance => "/appliances/{cast.washer}"
+      else => "/repairs/{id}"
+    })
+
+    var visit = Visit { cast, id, decision, tab }
+    visit.look()
+    for move in before + [Move.new_quote] + after { visit.make(move) }
+    visit.settle()
+
+    press(tab, decision)
+    if visit.totals.size > 1 {
+      expect cast.stage(id) == decision.before and tab.has_text(css("body"), "has changed since")
+      tab.click(decision.confirmation else decision.button)
+    }
+
+    expect cast.stage(id) == decision.after
   })
 }
