@@ -40,6 +40,7 @@ Nobody's messages use up anyone else's room to write.
 
 ### Quotes
 - Only the owner can accept or decline, and their answer applies only to the quote that they saw.
+- Once a page has shown a quote, no press counts for its replacement until the person has been told of the change.
 - Every open quote is judged by the warranties that stand.
 - Any change makes a new version of the quote, which needs a fresh acceptance. Earlier versions are kept as they were.
 - An acceptance can't be taken back, except by asking the staff to cancel.
@@ -62,7 +63,7 @@ Nobody's messages use up anyone else's room to write.
 - A half-written quote stays on the technician's device, for their account, until they send or cancel it.
 - Sending an identical quote again keeps the owner's answer. A change to the findings alone is still a change.
 - A quote keeps the currency and the parts' names that it was sent with, even when it's revised. A technician can choose the desk's new currency, which converts nothing, or add a part again to get its new name.
-- If a quote is replaced while someone has the repair open, their next press of Accept, Decline, Complete or Cancel is stopped, and they're told why.
+- If a tab has shown a quote, on the repair's screen or in the editor, and it's replaced, the next press of Accept, Decline, Complete or Cancel there is stopped with the reason, whatever screens came between. The press after that counts. A revision that was sent from that tab stops nothing, a price in a list isn't a quote, and a new tab or a reload starts afresh.
 - A quote with nothing to pay still needs accepting.
 - The desk can't accept for an owner who phones, or backdate a report. An owner with no email address can't use it.
 - Refunds, tax and payment are left to the dealer's till. Prices are what the owner pays.

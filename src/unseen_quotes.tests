@@ -89,26 +89,33 @@ fn Decision.answer(self, cast: Cast, id: Str) {
 
 fn total_on(tab: BrowserTab) -> Text { tab.texts(css(".total dd")).join(" ") }
 
+// Back has shown a pump, and a motor has replaced it. The tab hasn't heard, since its connection is
+// down or slow.
+fn back_at_replaced_quote(decision: Decision, is_offline: Bool) -> (Cast, Text, BrowserTab) {
+  cast = out_of_warranty()
+  id = cast.report()
+  decision.quote(cast, id, "Drain pump")
+  tab = signed_in(decision.who).open_tab("/repairs/{id}")
+  tab.click("Norda W8")
+  if is_offline {
+    tab.set_network(:offline)
+    tab.back()
+    decision.quote(cast, id, "Motor")
+  } else {
+    decision.quote(cast, id, "Motor")
+    tab.set_network(:late_reply(5s), only: "/repairs/one")
+    tab.back()
+  }
+
+  expect becomes_true(10s, () => total_on(tab) == "$184.00")
+  (cast, id, tab)
+}
+
 test "a quote that replaces the one that Back showed stops the next press" with test_tabs {
   set_time_limit(5m)
   (decision, is_offline) = (each(Decision.all), each(true, false))
   play(() => {
-    cast = out_of_warranty()
-    id = cast.report()
-    decision.quote(cast, id, "Drain pump")
-    tab = signed_in(decision.who).open_tab("/repairs/{id}")
-    tab.click("Norda W8")
-    if is_offline {
-      tab.set_network(:offline)
-      tab.back()
-      decision.quote(cast, id, "Motor")
-    } else {
-      decision.quote(cast, id, "Motor")
-      tab.set_network(:late_reply(5s), only: "/repairs/one")
-      tab.back()
-    }
-
-    expect becomes_true(10s, () => total_on(tab) == "$184.00")
+    (cast, id, tab) = back_at_replaced_quote(decision, is_offline)
     if is_offline { tab.set_network(:ok) }
     expect becomes_true(1m, () => total_on(tab) == "$330.00")
     wait(1s)
@@ -134,6 +141,77 @@ test "a tab that's opened after the new quote stops no press" with test_tabs {
     cast.quote(id, ["Motor"])
     cast.ann.open_tab("/repairs/{id}").click("Accept the quote")
     expect standing_of(cast, id) == "quote 2 accepted at 330.00"
+  })
+}
+
+test "a press that's on its way as the screen starts over is stopped, and no more" with test_tabs {
+  set_time_limit(5m)
+  (decision, is_offline) = (each(Decision.all), each(true, false))
+  play(() => {
+    (cast, id, tab) = back_at_replaced_quote(decision, is_offline)
+    press(tab, decision)
+    if is_offline { tab.set_network(:ok) }
+    wait(20s)
+    expect cast.stage(id) == decision.before and tab.has_text(css("body"), quote_has_changed)
+    expect total_on(tab) == "$330.00"
+
+    is_asking = decision.confirmation is some(label) and tab.is_visible(label)
+    if is_asking { tab.click(decision.confirmation else never) } else { press(tab, decision) }
+    expect cast.stage(id) == decision.after
+  })
+}
+
+test "someone who has been told isn't stopped again after a link, until the next quote"
+    with test_tabs {
+  is_replaced_again = each(false, true)
+  play(() => {
+    cast = out_of_warranty()
+    id = cast.quoted(["Drain pump"])
+    tab = cast.ann.open_tab("/repairs/{id}")
+    cast.quote(id, ["Motor"])
+    wait(10s)
+    tab.click("Accept the quote")
+    tab.click("Norda W8")
+    if is_replaced_again { cast.quote(id, ["Door seal"]) }
+    tab.back()
+    wait(10s)
+    tab.click("Accept the quote")
+    expect cast.stage(id) == if is_replaced_again { Stage.quoted } else { Stage.accepted }
+  })
+}
+
+test "quotes that came and went while the person was elsewhere stop no press" with test_tabs {
+  play(() => {
+    cast = out_of_warranty()
+    id = cast.report()
+    tab = cast.ann.open_tab("/repairs/{id}")
+    tab.click("Norda W8")
+    cast.quote(id, ["Drain pump"])
+    cast.quote(id, ["Motor"])
+    wait(10s)
+    tab.click("It won't drain.")
+    tab.click("Accept the quote")
+    expect standing_of(cast, id) == "quote 2 accepted at 330.00"
+  })
+}
+
+test "a technician isn't stopped by their own revision, but is by one that follows it"
+    with test_tabs {
+  is_replaced = each(false, true)
+  play(() => {
+    cast = out_of_warranty()
+    id = cast.accepted(["Drain pump"])
+    tab = cast.tom.open_tab("/repairs/{id}")
+    tab.click("Revise the quote")
+    tab.type("Price of Drain pump", "70")
+    tab.set_network(:late_reply(5s))
+    tab.click("Send the quote")
+    if is_replaced { cast.quote(id, ["Motor"]) }
+    wait(10s)
+    Decision.complete.answer(cast, id)
+    wait(10s)
+    press(tab, :complete)
+    expect cast.stage(id) == if is_replaced { Stage.accepted } else { Stage.completed }
   })
 }
 

@@ -4,6 +4,7 @@ import ../../share/quote { Note }
 import ../../src/answers
 import ../../src/repairs { ShownRepair }
 import ../../src/workshop
+import ./known_quotes { known_quote }
 import ./step_buttons { CancelButton, CompleteButton, DeclineButton }
 import ./wording { amount }
 
@@ -36,10 +37,10 @@ type Decision = accept | decline(Note) | complete(Note) | cancel(Note)
 
 // A quote can't be answered or completed while an earlier one is on the screen in its place.
 pub view NextStep(repair: ShownRepair, is_looking_back: Bool) {
-  // This only moves on once the person has been told of a change. `deciding_on` alone wouldn't stop
-  // them if the new quote came with the reply to a save of their own.
-  var known_version: Int = max(1, repair.quotes.size)
-  live version = calls.deciding_on(min(@known_version, repair.quotes.size))
+  // `deciding_on` alone wouldn't stop a press if the screen had started over, or if the new quote
+  // came with the reply to a save of the person's own.
+  live known = known_quote(repair)
+  live version = calls.deciding_on(@known.version)
   live stage = calls.deciding_on(repair.stage)
 
   fn decide(decision: Decision) {
@@ -54,7 +55,7 @@ pub view NextStep(repair: ShownRepair, is_looking_back: Bool) {
     } catch error {
       if error.code == "changed_elsewhere" {
         // The refusal can reach the page before the new quote does.
-        @known_version = (await Server.repairs.one(repair.id)).quotes.size
+        @known.move_on((await Server.repairs.one(repair.id)).quotes.size)
       }
 
       fail error

@@ -7,6 +7,7 @@ import ../../share/quote { Work }
 import ../../src/parts { ListedPart }
 import ../../src/repairs
 import ../../src/workshop
+import ./known_quotes { known_quote }
 import ./layout { Shell }
 import ./part_dialogs { NewPartDialog }
 import ./quote_sheet { QuoteSheet }
@@ -15,6 +16,7 @@ import ./work_fields { CurrencyField, LaborRows, PartPicker, PartRows }
 view QuoteEditor(id: Text) at "/repairs/{id}/quote" in Shell {
   live repair = await Server.repairs.one(id)
   live sheet = await Server.workshop.worksheet(id)
+  live known = known_quote(@repair)
   var draft = Draft.of(@sheet.work)
   var is_listing_part = false
 
@@ -54,7 +56,11 @@ view QuoteEditor(id: Text) at "/repairs/{id}/quote" in Shell {
       edits={edit @draft}
       key={id}
       on.submit={
+        written = @basis.quote(@typed)
         await Server.workshop.send_quote(id, form)
+
+        // A colleague may have replaced it already.
+        if @repair.quotes.last() == written { @known.move_on(@repair.quotes.size) }
         router.push("/repairs/{id}")
       }
     >
