@@ -3,7 +3,7 @@ import test_tabs { css }
 import server/scenarios { TestClient, anonymous, checkpoint }
 import ./account { joined, mailed_code, signed_in }
 import ./main { play }
-import ./people { invited }
+import ./people { Person, invited }
 import ./reset
 import ./roles { Role }
 
@@ -53,5 +53,92 @@ test "disabling or demoting a manager withdraws their invitations, and says so" 
     expect not use_link(max)
     expect roll(admin) == ["Manager manager", "ed clerk", "flo clerk", "mia manager"]
     expect joined("max").send(Server.account.me()).duties.is_empty()
+  })
+}
+
+// ## Whatever the managers do
+
+type Sender = mia | meg
+type Guest = max | di | ed
+
+// The first manager takes each step but the first two.
+type Step =
+  | invite(Sender, Guest, Role)
+  | accept(Guest)
+  | withdraw(Guest)
+  | promote(Guest)
+  | give_role(Sender, Role)
+  | disable(Sender)
+  | enable(Sender)
+
+type Steps = List<Step> where it.size <= 12
+
+data Link { sender: Sender, code: Text }
+
+// A plain record of who's waiting to accept, and who has.
+data Office {
+  admin: TestClient,
+  waiting: Map<Text, Link> = Map(),
+  accepted: List<Text> = [],
+  ended_codes: List<Text> = [],
+}
+
+fn Office.person(self, name: Str) -> Person {
+  copy (@admin.send(Server.people.list()).first_where(it => it.name == name) else never)
+}
+
+fn Office.is_manager(self, sender: Sender) -> Bool {
+  person = @person(sender.name)
+  person.role is :manager and not person.is_disabled
+}
+
+fn Office.end_link(edit self, name: Str) {
+  if @waiting.swap_remove(name) is some(link) { @ended_codes.push(link.code) }
+}
+
+fn Office.run(edit self, step: Step) {
+  match step {
+    :invite(sender, guest, role) => if @is_manager(sender) and not @accepted.has(guest.name) {
+      @end_link(guest.name)
+      @waiting[guest.name] = Link { sender, code: invite(signed_in(sender.name), guest.name, role) }
+    }
+    :accept(guest) => if @waiting.swap_remove(guest.name) is some(link) {
+      expect use_link(link.code)
+      @accepted.push(guest.name)
+    }
+    :withdraw(guest) => if @waiting.has(guest.name) {
+      @admin.send(Server.people.withdraw(@person(guest.name).id))
+      @end_link(guest.name)
+    }
+    :promote(guest) => if @waiting.has(guest.name) {
+      _ = @admin.send(Server.people.set_role(@person(guest.name).id, :manager))
+    }
+    :give_role(sender, role) =>
+      _ = @admin.send(Server.people.set_role(@person(sender.name).id, role))
+    :disable(sender) | :enable(sender) =>
+      _ = @admin.send(Server.people.set_disabled(@person(sender.name).id, step is :disable(_)))
+  }
+
+  for name in @waiting.keys() {
+    if not @is_manager(@waiting[name].sender) { @end_link(name) }
+  }
+}
+
+test "an invitation lasts just while whoever last sent it stays a manager" (steps: Steps) {
+  set_time_limit(5m)
+  play(() => {
+    for sender in Sender.all { _ = invited(sender.name, :manager) }
+    var office = Office { admin: signed_in("admin") }
+    opening: List<Step> = [:invite(:mia, :max, :manager), :invite(:meg, :di, :clerk)]
+    for step in opening + steps {
+      office.run(step)
+      everyone = office.admin.send(Server.people.list())
+      expect everyone.filter(it => it.is_invited).map(it => Text(it.name)).sorted()
+        == office.waiting.keys().sorted()
+      expect everyone.size == 3 + office.waiting.size + office.accepted.size
+    }
+
+    for code in office.ended_codes { expect not use_link(code) }
+    for _, link in office.waiting { expect use_link(link.code) }
   })
 }
