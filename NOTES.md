@@ -24,6 +24,8 @@ Nobody loses an appliance by someone else's hand without being mailed.
 
 Nobody's messages use up anyone else's room to write.
 
+No new invitation outlasts its sender's time as a manager.
+
 ### Cover
 - Cover is judged on the day that the fault was reported, however long the repair takes. That's the dealer's date at the time, and it never changes.
 - A part is free if the sale's parts warranty was running on that day, or the warranty from an earlier fitting of the same part, or an extra warranty that covers it. Labor is free if the sale's labor warranty was, or an extra that covers labor.
@@ -81,6 +83,7 @@ Nobody's messages use up anyone else's room to write.
 - Renaming a part in the list keeps its cover. Names, models and serial numbers are compared without capitals, or any kind of space, dash or invisible character.
 - Staff may own appliances, and may record and repair their own. They're trusted with their own cover, a manager with the time zone, and a technician with naming the part.
 - A manager can withdraw an invitation until it's accepted, which ends its link and frees the address. A second invitation replaces the first one's link and role. An account's address never changes.
+- Demoting or disabling a manager withdraws each invitation of theirs that hasn't been accepted, even an expired one, and whoever does it is told how many. Restoring the manager brings none back. An invitation is that of whoever last sent it, and changing the invitee's role isn't sending it.
 
 ### Extra warranties
 - Up to 20 stand on an appliance at once. Each has a name of up to 100 characters and 1 to 360 months. It covers chosen parts (one or more, listed for that kind), all parts, labor, or all parts and labor.

@@ -1,23 +1,23 @@
 // An invitation ends with its sender's time as a manager.
 import test_tabs { css }
-import server/scenarios { TestClient, anonymous, checkpoint }
+import server/scenarios { TestClient, anonymous, checkpoint, kill, start, wait }
 import ./account { joined, mailed_code, signed_in }
 import ./main { play }
-import ./people { Person, invited }
+import ./people { Person, id_of, invited }
 import ./reset
 import ./roles { Role }
 
 with scenarios
 
 // Returns the code in the link.
-fn invite(sender: TestClient, name: Str, role: Role) -> Text {
+pub fn invite_by(sender: TestClient, name: Str, role: Role) -> Text {
   since = checkpoint()
   sender.send(Server.people.invite(name, "{name}@example.com", role))
   mailed_code(name, since)
 }
 
 // Returns false if the link is dead.
-fn use_link(code: Str) -> Bool {
+pub fn use_link(code: Str) -> Bool {
   anonymous().send(Server.reset.set_password(code, "a-password")) catch error {
     expect error.kind is :invalid
     return false
@@ -34,10 +34,10 @@ test "disabling or demoting a manager withdraws their invitations, and says so" 
   (ending, restoring) = each(("Disable", "Enable"), ("Make clerk", "Make manager"))
   play(() => {
     ((mia, _), admin) = (invited("mia", :manager), signed_in("admin"))
-    (max, di) = (invite(mia, "max", :manager), invite(mia, "di", :clerk))
-    expect use_link(invite(mia, "ed", :clerk))
-    _ = invite(mia, "flo", :clerk)
-    flo = invite(admin, "flo", :clerk)
+    (max, di) = (invite_by(mia, "max", :manager), invite_by(mia, "di", :clerk))
+    expect use_link(invite_by(mia, "ed", :clerk))
+    _ = invite_by(mia, "flo", :clerk)
+    flo = invite_by(admin, "flo", :clerk)
 
     office = admin.open_tab("/people")
     office.click("Change mia@example.com")
@@ -53,6 +53,47 @@ test "disabling or demoting a manager withdraws their invitations, and says so" 
     expect not use_link(max)
     expect roll(admin) == ["Manager manager", "ed clerk", "flo clerk", "mia manager"]
     expect joined("max").send(Server.account.me()).duties.is_empty()
+  })
+}
+
+test "nobody is told of withdrawals when there were none" with test_tabs {
+  play(() => {
+    ((mia, _), admin) = (invited("mia", :manager), signed_in("admin"))
+    office = admin.open_tab("/people")
+    office.click("Change mia@example.com")
+    office.click("Make clerk")
+    expect not office.screen().contains("withdrawn")
+
+    office.click("Change mia@example.com")
+    office.click("Make manager")
+    _ = invite_by(mia, "max", :manager)
+    office.click("Change mia@example.com")
+    office.click("Disable")
+    expect office.is_visible("1 invitation from mia was withdrawn.")
+  })
+}
+
+test "an invitation is withdrawn after a restart, though it's expired, disabled or mailed again" {
+  fate = each("expired", "disabled", "mailed again")
+  play(() => {
+    (mia, mia_id) = invited("mia", :manager)
+    var code = invite_by(mia, "max", :manager)
+    match fate {
+      "expired" => wait(24h * 8)
+      "disabled" => _ = mia.send(Server.people.set_disabled(id_of(mia, "max"), true))
+      else => {
+        wait(1h)
+        since = checkpoint()
+        anonymous().send(Server.reset.send_link("max@example.com"))
+        code = mailed_code("max", since)
+      }
+    }
+
+    kill()
+    start([])
+    admin = signed_in("admin")
+    expect admin.send(Server.people.set_role(mia_id, :owner)) == 1
+    expect not use_link(code) and roll(admin) == ["Manager manager", "mia owner"]
   })
 }
 
@@ -100,7 +141,10 @@ fn Office.run(edit self, step: Step) {
   match step {
     :invite(sender, guest, role) => if @is_manager(sender) and not @accepted.has(guest.name) {
       @end_link(guest.name)
-      @waiting[guest.name] = Link { sender, code: invite(signed_in(sender.name), guest.name, role) }
+      @waiting[guest.name] = Link {
+        sender,
+        code: invite_by(signed_in(sender.name), guest.name, role),
+      }
     }
     :accept(guest) => if @waiting.swap_remove(guest.name) is some(link) {
       expect use_link(link.code)

@@ -65,30 +65,47 @@ Invitation is backend.Change {
     member = password_reset.invite(edit tx, @email, members.as_staff(staff), database)
     members.set_role(edit tx, member.id, @role.rank(), members.as_staff(staff), database)
     db.add_person(member.id, @name, member.name)
+    db.inviters.put(member.id, staff.id)
   }
 }
 
-// Removes someone who hasn't accepted, which ends their link and frees their address.
 export mutation withdraw(staff: Staff, edit db: State, edit tx: Tx, id: Text) {
+  remove_invitee(staff, edit db, edit tx, id)
+}
+
+// Removes someone who hasn't accepted, which ends their link and frees their address.
+fn remove_invitee(staff: Staff, edit db: State, edit tx: Tx, id: Str) {
   members.withdraw_invitation(edit tx, id, members.as_staff(staff), database)
   db.remove_person(id)
 }
 
-export mutation set_role(staff: Staff, edit _db: State, edit tx: Tx, id: Text, role: Role) {
-  members.set_role(edit tx, id, role.rank(), members.as_staff(staff), database)
+// A manager who's removed could otherwise get back in, by a link to another address of theirs.
+fn withdraw_sent_by(staff: Staff, edit db: State, edit tx: Tx, sender_id: Str) -> Int {
+  ids = db.inviters.all().keys().filter(id => db.inviters.get(id) == sender_id)
+  for id in ids { remove_invitee(staff, edit db, edit tx, id) }
+  ids.size
 }
 
-// For someone who has left. They're signed out and can't sign in, and their rows stay.
+// Returns how many of the person's invitations this withdrew.
+export mutation set_role(staff: Staff, edit db: State, edit tx: Tx, id: Text, role: Role) -> Int {
+  members.set_role(edit tx, id, role.rank(), members.as_staff(staff), database)
+  if role is :manager { 0 } else { withdraw_sent_by(staff, edit db, edit tx, id) }
+}
+
+// For someone who has left. They're signed out and can't sign in, and their rows stay. Returns how
+// many of their invitations this withdrew.
 export mutation set_disabled(
   staff: Staff,
-  edit _db: State,
+  edit db: State,
   edit tx: Tx,
   id: Text,
   is_disabled: Bool,
-) {
-  if is_disabled {
-    members.disable(edit tx, id, members.as_staff(staff), database)
-  } else {
+) -> Int {
+  if not is_disabled {
     members.enable(edit tx, id, members.as_staff(staff), database)
+    return 0
   }
+
+  members.disable(edit tx, id, members.as_staff(staff), database)
+  withdraw_sent_by(staff, edit db, edit tx, id)
 }

@@ -1,7 +1,7 @@
 // Two people act at once. Whichever goes first, the other's step has to allow for it.
 import calls { Edit, Seen }
 import tasks
-import server/scenarios { Reply }
+import server/scenarios { Reply, anonymous }
 import ../share/extra { maker, plan }
 import ../share/quote { Work }
 import ../share/sale { Sale, washer_for }
@@ -12,9 +12,12 @@ import ./appliances
 import ./cast { Cast }
 import ./corrections
 import ./extras { listing }
+import ./invitations { invite_by }
 import ./main { play }
 import ./parts
+import ./people { invited }
 import ./repairs
+import ./reset
 import ./workshop
 
 with scenarios
@@ -217,5 +220,37 @@ test "a completion that races a putting back ends the accepted quote, or waits f
     )
     expect is_back and cast.stage(id) == if is_completed { Stage.completed } else { Stage.quoted }
     expect if is_completed { cast.to_pay(id) == 330 } else { cast.to_pay(id) == 120 }
+  })
+}
+
+test "an invitation that races its sender's removal doesn't outlast it" {
+  is_demoted = each(false, true)
+  play(() => {
+    ((mia, id), admin) = (invited("mia", :manager), signed_in("admin"))
+    removal = if is_demoted {
+      Server.people.set_role(id, :clerk)
+    } else {
+      Server.people.set_disabled(id, true)
+    }
+
+    (_, is_removed) = race(
+      () => mia.post_call(Server.people.invite("max", "max@example.com", :manager)),
+      () => admin.post_call(removal),
+    )
+    expect is_removed and admin.send(Server.people.list()).size == 2
+  })
+}
+
+test "an invitee who accepts as their sender is disabled either stays or never joins" {
+  play(() => {
+    ((mia, id), admin) = (invited("mia", :manager), signed_in("admin"))
+    code = invite_by(mia, "max", :clerk)
+    (has_joined, is_disabled) = race(
+      () => anonymous().post_call(Server.reset.set_password(code, "a-password")),
+      () => admin.post_call(Server.people.set_disabled(id, true)),
+    )
+    everyone = admin.send(Server.people.list())
+    expect is_disabled and not everyone.any(it => it.is_invited)
+    expect everyone.any(it => it.name == "max") == has_joined
   })
 }

@@ -48,6 +48,29 @@ pub fn repairs_are_filed_by_appliance(before: State, after: State) -> Bool {
   })
 }
 
+// ## Invitations
+
+pub fn inviters_are_recorded(before: State, after: State, tx: Tx) -> Bool {
+  are_new_ones_recorded = after.names.all_changes(
+    before.names,
+    (id, _, _) => not is_invited(tx, id) or after.inviters.get(id) == tx.user_id,
+  )
+
+  are_new_ones_recorded and after.inviters.all_changes(
+    before.inviters,
+    (id, _, now) => if is_invited(tx, id) { now == tx.user_id } else { now is none },
+  )
+}
+
+fn is_invited(tx: Tx, id: Str) -> Bool { tx.members.get(id)?.invited == true }
+
+// Only a manager can demote or disable one, so other people's changes are spared the search.
+pub fn inviters_are_managers(after: State, tx: Tx) -> Bool {
+  not roles.may(tx.role, :manage) or Set.of(after.inviters.all().values()).all(id => {
+    tx.members.get(id) is some(sender) and roles.may(sender.role, :manage) and not sender.disabled
+  })
+}
+
 // ## The parts list
 
 // Cover follows a part's id, so a part that was listed again under another would lose it.

@@ -26,6 +26,10 @@ pub type State {
   pub appliances: store.Table<Text, Private<Appliance>, store.InMemory, ApplianceIndexes> =
     store.Table(),
   pub repairs: store.Table<Text, Private<Repair>, store.InMemory, RepairIndexes> = store.Table(),
+
+  // Who last sent each invitation that hasn't been accepted, by the invitee's id. One from a
+  // release that didn't record this has no row.
+  pub inviters: store.Table<Text, Text> = store.Table(),
 }
 
 pub State is store.Tables
@@ -48,6 +52,7 @@ pub fn State.add_person(edit self, id: Str, name: UserName, address: Str) {
 pub fn State.remove_person(edit self, id: Str) {
   @names.remove(id)
   @addresses.remove(id)
+  @inviters.remove(id)
 }
 
 pub fn State.address_of(self, user_id: Str) -> Text? { @addresses.get(user_id) }
@@ -105,7 +110,7 @@ pub State is saved_state.Stored {
   // This runs after every change, and nothing is saved if a rule is broken. Each `proved require`
   // also has the prover show that no mutation could break its rule.
   fn rules(before: State, after: State, edit tx: saved_state.Tx) {
-    State { dealer, names, addresses, parts, appliances: _, repairs: _ } = after
+    State { dealer, names, addresses, parts, appliances: _, repairs: _, inviters: _ } = after
 
     only_own_account = names.all_changes(before.names, (id, _, _) => id == tx.user_id)
       and addresses.all_changes(before.addresses, (id, was, _) => id == tx.user_id and was is none)
@@ -118,6 +123,16 @@ pub State is saved_state.Stored {
     same_addresses =
       addresses.all_changes(before.addresses, (_, was, now) => was is none or now is none)
     tx.guard_rule("an account's address never changes", same_addresses)
+
+    tx.guard_rule(
+      "an invitation records its sender until it's accepted or withdrawn",
+      rules.inviters_are_recorded(before, after, tx),
+    )
+
+    tx.guard_rule(
+      "no invitation outlasts its sender's time as a manager",
+      rules.inviters_are_managers(after, tx),
+    )
 
     kept_settings = tx.keeps_rule(
       "only a manager changes the settings",

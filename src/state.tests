@@ -72,3 +72,49 @@ test "only a technician or a manager keeps the parts list" {
   broken = broken_rule(State {}, user_id, db => db.parts.put("pump", pump))
   expect (broken is none) == (user_id is "tom" | "meg")
 }
+
+// ## Invitations
+
+fn add_member(edit tx: saved_state.Tx, name: Str, role: Role) -> Text {
+  id = members.add_account(edit tx, "{name}@example.com", members.no_password(), database).id
+  members.set_role(edit tx, id, role.rank(), members.allowed_by_app(), database)
+  id
+}
+
+fn rule_broken_by(before: State, after: State, edit tx: saved_state.Tx) -> Text? {
+  saved_state.run_rules(before, after, edit tx)
+  tx.broken_rule.map(rule => "{rule.text()}")
+}
+
+test "no invitation outlasts its sender's time as a manager" {
+  var tx = saved_state.fake_tx("meg", Moment.epoch(), Role.manager.rank())
+  (role, is_disabled) = (each(Role.all), each(false, true))
+  (mia, max) = (add_member(edit tx, "mia", role), add_member(edit tx, "max", :manager))
+  if is_disabled {
+    members.disable(edit tx, mia, members.allowed_by_app(), database)
+  }
+
+  var db = State {}
+  db.inviters.put(max, mia)
+  expect rule_broken_by(db, db, edit tx)
+    == if role is :manager and not is_disabled {
+      none
+    } else {
+      some("no invitation outlasts its sender's time as a manager")
+    }
+}
+
+test "an invitation records its sender until it's accepted or withdrawn" {
+  var tx = saved_state.fake_tx("meg", Moment.epoch(), Role.manager.rank())
+  (mia, max) = (add_member(edit tx, "mia", :manager), add_member(edit tx, "max", :manager))
+  var before = State {}, after = State {}
+  match each("no sender", "another's name", "forgotten", "not invited") {
+    "no sender" => after.add_person(max, "Max", "max@example.com")
+    "another's name" => after.inviters.put(max, mia)
+    "forgotten" => before.inviters.put(max, mia)
+    else => after.inviters.put("bo", "meg")
+  }
+
+  expect rule_broken_by(before, after, edit tx)
+    == "an invitation records its sender until it's accepted or withdrawn"
+}

@@ -5,7 +5,9 @@ import ./account { signed_in }
 import ./appliances
 import ./cast { Cast }
 import ./extras { standing_of }
+import ./invitations { use_link }
 import ./main { play }
+import ./people { id_of }
 import ./putting_back { care_plus, standing_names }
 import ./repairs
 
@@ -19,11 +21,19 @@ const before_extras = embed "../test/before_extras/"
 // withdrew the plan, and Ann declined the new quote.
 const before_putting_back = embed "../test/before_putting_back/"
 
-fn upgraded(files: [(Str, [u8])]) -> Cast {
+// Mia is a manager, and has invited Max and Di as clerks.
+const before_inviters = embed "../test/before_inviters/"
+const code_mailed_to_max = "f298811f907c5f6dcef0fd164d99e37n"
+
+fn start_from(files: [(Str, [u8])]) {
   kill()
   wait(1h)
   for (name, contents) in files { write_file("data/{name}", contents) }
   start([])
+}
+
+fn upgraded(files: [(Str, [u8])]) -> Cast {
+  start_from(files)
   ann = signed_in("ann")
   washer = ann.send(Server.appliances.mine())[0].id
   Cast { ann, tom: signed_in("tom"), cleo: signed_in("cleo"), washer }
@@ -78,5 +88,19 @@ test "old extras open with their history, and a plan that was withdrawn then can
     expect now.extras.map(it => it.terms) == [care_plus(), cast.motor_guarantee()]
     expect now.extra_changes.map(it => it.at)[..3] == was.extra_changes.map(it => it.at)
     expect standing_of(cast, id) == "quote 3 quoted at 0.00"
+  })
+}
+
+test "an old invitation outlasts its sender, unless it's sent again" {
+  play(() => {
+    start_from(before_inviters)
+    signed_in("mia")
+      .with_header("idempotency-key", "invite")
+      .send(Server.people.invite("di", "di@example.com", :clerk))
+    admin = signed_in("admin").with_header("idempotency-key", "disable")
+    expect admin.send(Server.people.set_disabled(id_of(admin, "mia"), true)) == 1
+    expect admin.send(Server.people.list()).filter(it => it.is_invited).map(it => it.name)
+      == ["max"]
+    expect use_link(code_mailed_to_max)
   })
 }

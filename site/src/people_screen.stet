@@ -50,15 +50,24 @@ view RoleCell(person: Person) {
   </span>
 }
 
+// This stays until it's dismissed, since some of those people may need inviting again.
+fn tell_of_withdrawals(sender: Person, count: Int) {
+  if count == 0 { return }
+  toasts.show(
+    "{count.with_noun("invitation", "invitations")} from {sender.name} {if count == 1 { "was" } else { "were" }} withdrawn.",
+    duration: 0s,
+  )
+}
+
 view PersonMenu(person: Person) {
   <Menu class="ghost icon small" aria-label="Change {person.email}">
     view label() { <Icon name={icons.ellipsis}/> }
     for role in Role.all if role != person.role {
-      <MenuItem on.click={await Server.people.set_role(person.id, role)}>
+      <MenuItem on.click={tell_of_withdrawals(person, await Server.people.set_role(person.id, role))}>
         "Make {role.name}"
       </MenuItem>
     }
-    <MenuItem on.click={await Server.people.set_disabled(person.id, not person.is_disabled)}>
+    <MenuItem on.click={tell_of_withdrawals(person, await Server.people.set_disabled(person.id, not person.is_disabled))}>
       if person.is_disabled { "Enable" } else { "Disable" }
     </MenuItem>
     if person.is_invited {
