@@ -1,0 +1,69 @@
+// The two fields where a part is picked by typing never send their form.
+import test_tabs { BrowserTab, css }
+import server/scenarios { checkpoint, wait }
+import ./appliances
+import ./cast { Cast }
+import ./extras { out_of_warranty, standing_of }
+import ./main { play }
+
+with scenarios
+
+const pick_or_clear = "Pick a part from the list, or clear this text."
+
+test "a mistyped part doesn't send the quote" with test_tabs {
+  play(() => {
+    cast = out_of_warranty()
+    id = cast.accepted(["Drain pump"])
+    wait(20s)
+    (since, tab) = (checkpoint(), cast.tom.open_tab("/repairs/{id}/quote"))
+    tab.click("Remove Drain pump")
+    tab.click("Add a part")
+    tab.press("enter")
+    tab.type("Add a part", "moter")
+    tab.press("enter")
+    expect standing_of(cast, id) == "quote 1 accepted at 184.00"
+
+    tab.click("Send the quote")
+    wait(20s)
+    expect tab.is_visible(pick_or_clear) and tab.value("Add a part") == "moter"
+    expect standing_of(cast, id) == "quote 1 accepted at 184.00"
+    expect since.outgoing_calls("MAIL ann@example.com").is_empty()
+
+    tab.type("Add a part", "motor")
+    tab.press("enter")
+    expect not tab.is_visible(pick_or_clear)
+    tab.click("Send the quote")
+    expect standing_of(cast, id) == "quote 2 quoted at 330.00"
+  })
+}
+
+fn new_warranty(cast: Cast) -> BrowserTab {
+  tab = cast.cleo.open_tab("/appliances/{cast.washer}")
+  tab.click("Add a warranty")
+  tab.type("Name", "Motor guarantee")
+  tab.type("Months", "120")
+  tab.type("Parts", "Motor")
+  tab.press("enter")
+  tab
+}
+
+test "a mistyped part doesn't add the warranty" with test_tabs {
+  play(() => {
+    cast = out_of_warranty()
+    tab = new_warranty(cast)
+    tab.press("enter")
+    expect cast.cleo.send(Server.appliances.one(cast.washer)).extras.is_empty()
+    tab.type("Parts", "Drain pmup")
+    tab.press("enter")
+    tab.click("Add the warranty")
+    expect cast.cleo.send(Server.appliances.one(cast.washer)).extras.is_empty()
+    expect tab.is_visible(pick_or_clear)
+    expect ["Name", "Months", "Parts"].map(label => tab.value(label))
+      == ["Motor guarantee", "120", "Drain pmup"]
+
+    tab.type("Parts", "")
+    tab.click("Add the warranty")
+    expect cast.cleo.send(Server.appliances.one(cast.washer)).extras.map(it => it.terms)
+      == [cast.motor_guarantee()]
+  })
+}
