@@ -67,3 +67,74 @@ test "a mistyped part doesn't add the warranty" with test_tabs {
       == [cast.motor_guarantee()]
   })
 }
+
+// ## Whatever is typed and pressed
+
+table Picker | field: Str   | other_field: Str | button: Str {
+  quote      | "Add a part" | "Task 1"         | "Send the quote"
+  warranty   | "Parts"      | "Months"         | "Add the warranty"
+}
+
+table Typing | text: Str {
+  nothing    | ""
+  space      | " "
+  typo       | "moter"
+  prefix     | "door"
+}
+
+table Key     | combination: Str {
+  enter       | "enter"
+  shift_enter | "shift+enter"
+  ctrl_enter  | "ctrl+enter"
+  down        | "down"
+  escape      | "escape"
+}
+
+type Touch = fill(Typing) | press(Key) | click
+type Touches = List<Touch> where it.size <= 8
+
+test "no key in a picker sends its form, which is sent just when the picker is empty" (
+  touches: Touches,
+) with test_tabs {
+  set_time_limit(5m)
+  picker = each(Picker.all)
+  play(() => {
+    cast = out_of_warranty()
+    id = cast.accepted(["Drain pump"])
+    tab = if picker is :warranty { new_warranty(cast) } else { revision(cast, id) }
+    for touch in touches {
+      match touch {
+        :fill(typing) => tab.type(picker.field, typing.text)
+        // With no list to close, Escape would close the dialog.
+        :press(:escape) if tab.attribute(picker.field, "aria-expanded") != "true" => {}
+        :press(key) => tab.press_in(picker.field, key.combination)
+        :click => tab.click(picker.field)
+      }
+
+      expect not is_saved(cast, id)
+    }
+
+    text = tab.value(picker.field)
+    if not text.is_empty() {
+      tab.press_in(picker.other_field, "enter")
+      tab.press_in(picker.button, "enter")
+      expect not is_saved(cast, id) and tab.is_visible(pick_or_clear)
+      expect tab.value(picker.field) == text
+      tab.type(picker.field, "")
+    }
+
+    tab.press_in(picker.button, "enter")
+    expect is_saved(cast, id)
+  })
+}
+
+fn revision(cast: Cast, id: Str) -> BrowserTab {
+  tab = cast.tom.open_tab("/repairs/{id}/quote")
+  tab.click("Remove Drain pump")
+  tab
+}
+
+fn is_saved(cast: Cast, id: Str) -> Bool {
+  cast.stage(id) is not :accepted
+    or not cast.cleo.send(Server.appliances.one(cast.washer)).extras.is_empty()
+}
