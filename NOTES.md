@@ -62,6 +62,7 @@ No new invitation outlasts its sender's time as a manager.
 - Once an appliance has had 20 reports in 30 days, including canceled ones, only the staff can add another.
 - A part is the same part if it's the same entry in the parts list. It appears once on a quote, so an oven's two elements are two entries. It can't be removed from the list while it's on any repair's latest quote.
 - A quote has 1 to 50 lines. A technician sets each price and each part's warranty, of 1 to 730 days, but never what's covered. Labor is rounded to the nearest cent.
+- In a quote's "Add a part" and an extra's "Parts", Enter picks the highlighted part or does nothing. While either holds any text, its form isn't sent, and says to pick a part or clear the text.
 - A half-written quote stays on the technician's device, for their account, until they send or cancel it.
 - Sending an identical quote again keeps the owner's answer. A change to the findings alone is still a change.
 - A quote keeps the currency and the parts' names that it was sent with, even when it's revised. A technician can choose the desk's new currency, which converts nothing, or add a part again to get its new name.

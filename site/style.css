@@ -79,9 +79,10 @@
 .field { display: grid; gap: 0.375rem }
 .pair { display: grid; grid-template-columns: repeat(auto-fit, minmax(min(15rem, 100%), 1fr)); gap: 1rem; align-items: start }
 .copies { max-height: 12rem; overflow-y: auto }
-.picker { display: flex; gap: 0.25rem }
+.picker { display: flex; flex-wrap: wrap; gap: 0.25rem }
 .picker > input { flex: 1; min-width: 0 }
 .picker > button { flex: none }
+.picker > .field-error { order: 1; flex-basis: 100% }
 .work-row { display: grid; grid-template-columns: minmax(0, 1fr) 6.5rem 6.5rem auto; gap: 0.5rem; align-items: start }
 .work-row > strong { align-self: end; padding-block: 0.375rem; overflow-wrap: anywhere }
 .work-row > button { margin-top: 1.625rem }

@@ -68,6 +68,45 @@ test "a mistyped part doesn't add the warranty" with test_tabs {
   })
 }
 
+test "an empty picker still offers every part, to the pointer and to the arrows" with test_tabs {
+  (picker, is_by_pointer) = (each(Picker.all), each(false, true))
+  play(() => {
+    cast = out_of_warranty()
+    id = cast.accepted(["Drain pump"])
+    tab = if picker is :warranty { new_warranty(cast) } else { revision(cast, id) }
+    tab.type(picker.field, "moter")
+    tab.type(picker.field, "")
+    tab.press("enter")
+    if is_by_pointer {
+      tab.click(picker.field)
+      tab.click(css("[role=option]", text: "Control board"))
+    } else {
+      tab.press("down")
+      tab.press("enter")
+    }
+
+    tab.click(picker.button)
+    if picker is :warranty {
+      expect cast.cleo.send(Server.appliances.one(cast.washer)).extras.map(it => it.terms.scope)
+        == [cast.chosen(["Control board", "Motor"])]
+    } else {
+      expect standing_of(cast, id) == "quote 2 quoted at 285.00"
+    }
+  })
+}
+
+test "text that's left in the picker doesn't hold up a warranty for all parts" with test_tabs {
+  play(() => {
+    cast = out_of_warranty()
+    tab = new_warranty(cast)
+    tab.type("Parts", "Drain pmup")
+    tab.type("What it covers", "All parts")
+    tab.click("Add the warranty")
+    expect cast.cleo.send(Server.appliances.one(cast.washer)).extras.map(it => it.terms.scope)
+      == [:all_parts]
+  })
+}
+
 // ## Whatever is typed and pressed
 
 table Picker | field: Str   | other_field: Str | button: Str {

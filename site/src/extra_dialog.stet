@@ -4,10 +4,11 @@ import locale
 import text_search
 import widgets/combobox { Option }
 import widgets/dialog
-import ../../share/extra { ChosenPart, Extra }
+import ../../share/extra { ChosenPart, Extra, Scope }
 import ../../src/appliances { ShownAppliance }
 import ../../src/extras
 import ./form_fields { Field }
+import ./part_picking
 import ./wording
 
 pub view ExtraDialog(appliance: ShownAppliance, on.close) {
@@ -72,9 +73,9 @@ pub view ExtraDialog(appliance: ShownAppliance, on.close) {
       </div>
       if @draft.scope.value() is some(:chosen_parts(chosen)) {
         <PartChoice
+          scope={edit @draft.scope}
           chosen={chosen}
           listed={@parts}
-          on.change={@draft.scope.set(:chosen_parts(value))}
         />
       }
       <p class="muted">
@@ -112,21 +113,35 @@ view Copies(offered: [Extra], model: Str, on.pick: Extra) {
 fn as_option(part: ChosenPart) -> Option { Option { value: part.part_id, label: part.name } }
 
 // `listed` is none until the list has come.
-view PartChoice(chosen: [ChosenPart], listed: List<ChosenPart>?, on.change: List<ChosenPart>) {
+view PartChoice(edit scope: Draft<Scope>, chosen: [ChosenPart], listed: List<ChosenPart>?) {
   var search = ""
-  live options =
-    listed.map(all => all.filter(part => text_search.contains(part.name, @search)).map(as_option))
+
+  // Clearing the text would otherwise open the whole list, over the button that's pressed next.
+  var is_just_cleared = false
+  live options = listed.map(all => {
+    all.filter(part => not @is_just_cleared and text_search.contains(part.name, @search)).map(as_option)
+  })
 
   <div class="field">
     <label for="chosen-parts">"Parts"</label>
     <combobox.MultiSelect
       id="chosen-parts"
       placeholder="Type to choose a part"
+      form-part={edit @scope}
+      form-problem={part_picking.problem(@search)}
       chosen={chosen.map(as_option)}
       options={@options}
       no_options="No such part is listed for this kind of appliance."
-      on.search={@search = value}
-      on.change={on.change(value.map(it => ChosenPart { part_id: it.value, name: it.label }))}
+      on.click={@is_just_cleared = false}
+      on.keydown={
+        if event.key is "ArrowDown" | "ArrowUp" { @is_just_cleared = false }
+        part_picking.hold_enter(event)
+      }
+      on.search={
+        @is_just_cleared = value.is_empty() and not @search.is_empty()
+        @search = value
+      }
+      on.change={@scope.set(:chosen_parts(value.map(it => ChosenPart { part_id: it.value, name: it.label })))}
     />
   </div>
 }

@@ -70,7 +70,7 @@ view QuoteEditor(id: Text) at "/repairs/{id}/quote" in Shell {
       <h2>"Parts"</h2>
       <PartRows work={edit @draft}/>
       <div class="picker">
-        <PartPicker parts={@unused_parts} basis={@basis} on.pick={add_part(value)}/>
+        <PartPicker work={edit @draft} parts={@unused_parts} basis={@basis} on.pick={add_part(value)}/>
         <button type="button" class="ghost" on.click={@is_listing_part = true}>
           "Not listed?"
         </button>

@@ -7,17 +7,24 @@ import ../../share/money { Currency, Price }
 import ../../share/quote { Basis, Work }
 import ../../src/parts { ListedPart }
 import ./form_fields { Field }
+import ./part_picking
 
-pub view PartPicker(parts: [ListedPart], basis: Basis, on.pick: ListedPart) {
+pub view PartPicker(edit work: Draft<Work>, parts: [ListedPart], basis: Basis, on.pick: ListedPart) {
   var search = ""
+
+  // In the empty field, the first part is no likelier to be meant than any other.
+  live mode: combobox.Mode = if @search.is_empty() { :suggest } else { :auto_highlight }
 
   <combobox.Combobox
     aria-label="Add a part"
     placeholder="Type to add a part"
     data-never-store=""
-    mode={:auto_highlight}
+    form-part={edit @work.parts}
+    form-problem={part_picking.problem(@search)}
+    mode={@mode}
     text={@search}
     options={parts.filter(listed => text_search.contains(listed.part.name, @search))}
+    on.keydown={part_picking.hold_enter(event)}
     on.input={@search = value}
     on.pick={
       @search = ""
