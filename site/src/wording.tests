@@ -75,3 +75,39 @@ test "a line that names another warranty is a change, even if their dates are th
   expect changes(was, Basis { ..basis, extras: [maker("First", 61)] }.quote(work))
     == ["Drain pump costs you the same, but its warranty's dates have changed."]
 }
+
+// Few values, so that ids, names and hours often coincide. No two tasks of a quote share an id.
+type Small = Int where 1 <= it <= 2
+data Job { is_check: Bool, hours: Small }
+type Jobs = List<Job?> where it.size <= 5
+
+fn work_of(jobs: Jobs) -> Work {
+  var work = Work {}
+  for id, slot in jobs {
+    job = slot else continue
+    description = if job.is_check { "Check" } else { "Fit" }
+    work.labor.push(Labor { id, description, hours: if job.hours == 1 { 1 } else { 2 }, rate: 80 })
+  }
+
+  work
+}
+
+test "the changes are just the lines that one quote has more of than the other" (
+  was: Jobs,
+  now: Jobs,
+) {
+  listed = changes_between(work_of(was), work_of(now))
+  for is_check in [false, true] {
+    surpluses = [1, 2].map(hours => {
+      job = Job { is_check, hours }
+      Int(now.count(it => it == job)) - was.count(it => it == job)
+    })
+
+    name = if is_check { "Check" } else { "Fit" }
+    edited = listed.count(it => it.starts_with("{name} was"))
+    expect listed.count(it => it.starts_with("Added {name}")) + edited
+      == surpluses.sum(it => max(0, it))
+    expect listed.count(it => it.starts_with("Removed {name}")) + edited
+      == surpluses.sum(it => max(0, -it))
+  }
+}
