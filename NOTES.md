@@ -45,6 +45,7 @@ No new invitation outlasts its sender's time as a manager.
 - Once a page has shown a quote, no press counts for its replacement until the person has been told of the change.
 - Every open quote is judged by the warranties that stand.
 - Any change makes a new version of the quote, which needs a fresh acceptance. Earlier versions are kept as they were.
+- An acceptance is kept when a technician sends the same quote again, and is lost when any line changes.
 - An acceptance can't be taken back, except by asking the staff to cancel.
 - No repair is completed unless its latest quote has been accepted.
 - A repair that's completed or canceled never changes again.
@@ -64,7 +65,7 @@ No new invitation outlasts its sender's time as a manager.
 - A quote has 1 to 50 lines. A technician sets each price and each part's warranty, of 1 to 730 days, but never what's covered. Labor is rounded to the nearest cent.
 - In a quote's "Add a part" and an extra's "Parts", Enter picks the highlighted part or does nothing. While either holds any text, its form isn't sent, and says to pick a part or clear the text.
 - A half-written quote stays on the technician's device, for their account, until they send or cancel it.
-- Sending an identical quote again keeps the owner's answer. A change to the findings alone is still a change.
+- A quote with the same lines in any order, and the same findings and currency, is the same quote. Sending it again keeps its version, its order and its answer, and mails nobody. A task that's there twice counts twice. In a real revision, a line that's retyped as it was isn't listed as a change.
 - A quote keeps the currency and the parts' names that it was sent with, even when it's revised. A technician can choose the desk's new currency, which converts nothing, or add a part again to get its new name.
 - If a tab has shown a quote, on the repair's screen or in the editor, and it's replaced, the next press of Accept, Decline, Complete or Cancel there is stopped with the reason, whatever screens came between. The press after that counts. A revision that was sent from that tab stops nothing, a price in a list isn't a quote, and a new tab or a reload starts afresh.
 - A quote with nothing to pay still needs accepting.

@@ -52,6 +52,11 @@ fn Labor.price(self) -> Money {
   Money.units((@rate.units * @hours.units + 50) / 100)
 }
 
+// A task that's typed again has a new id, and is the same to whoever reads it.
+pub fn Item.as_read(self) -> Item {
+  if self is :labor(labor) { :labor(Labor { ..labor, id: 0 }) } else { self }
+}
+
 fn Item.target(self) -> Target {
   match self {
     :part(part) => :part(part.part_id)
@@ -73,6 +78,23 @@ pub fn Quote.to_pay(self) -> Money { @lines.sum(line => line.charge()) }
 pub fn Quote.covered(self) -> Money { @lines.sum(line => line.item.price() - line.charge()) }
 
 pub fn Quote.items(self) -> List<Item> { @lines.map(line => line.item) }
+
+// The lines may be in any order, and one that's there twice counts twice.
+pub fn Quote.reads_like(self, other: Quote) -> Bool {
+  claim result
+    == (@findings == other.findings
+      and @currency == other.currency
+      and is_permutation(@lines_as_read(), other.lines_as_read()))
+
+  (mine, theirs) = (@lines_as_read(), other.lines_as_read())
+  @findings == other.findings
+    and @currency == other.currency
+    and (mine + theirs).all(line => mine.count(it => it == line) == theirs.count(it => it == line))
+}
+
+fn Quote.lines_as_read(self) -> List<Line> {
+  @lines.map(line => Line { ..line, item: line.item.as_read() })
+}
 
 pub fn Quote.parts(self) -> List<Replacement> {
   @lines.filter_map(line => if line.item is :part(part) { some(copy part) } else { none })

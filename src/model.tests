@@ -240,7 +240,9 @@ fn send(cast: Cast, id: Str, fault: Fault, attempt: Attempt) -> Reply {
     :quote(job) => {
       var work = cast.work([job.part])
       work.parts[0].warranty_days = job.days
-      work.labor[0].id = fault.version  // The task is typed afresh each time, which changes nothing.
+
+      // The task is typed afresh each time, which changes nothing.
+      work.labor[0].id = fault.version
       change = Edit.of(cast.tom.send(Server.workshop.worksheet(id)).work, work)
       cast.tom.post_call(Server.workshop.send_quote(id, change))
     }

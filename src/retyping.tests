@@ -73,6 +73,18 @@ test "a task that's there twice counts twice" with test_tabs {
   })
 }
 
+test "a quote that's sent as it was leaves no draft behind" with test_tabs {
+  play(() => {
+    cast = out_of_warranty()
+    tab = cast.tom.open_tab("/repairs/{cast.accepted(["Drain pump", "Motor"])}")
+    retype_pump_and_task(tab)
+    expect tab.texts(css(".work-row > strong")) == ["Motor", "Drain pump"]
+    tab.click("Send the quote")
+    tab.click("Revise the quote")
+    expect tab.texts(css(".work-row > strong")) == ["Drain pump", "Motor"]
+  })
+}
+
 // ## Whatever the technician does in the editor
 
 type Row = Int where 0 <= it < 4

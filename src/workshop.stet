@@ -50,12 +50,10 @@ export mutation send_quote(
   new_quote = appliance.basis_for(repair.report).quote(new_work)
 
   // Sending the same quote again mustn't cost the owner's answer.
-  if repair.latest?.quote != new_quote {
-    repair.offer(new_quote, db.stamp(tx, repair.report.appliance_id))
-    db.put_repair(id, repair)
-    notices.tell_owner(db, edit tx, :quote, id)
-  }
-
+  if repair.latest is some(latest) and latest.quote.reads_like(new_quote) { return old_work }
+  repair.offer(new_quote, db.stamp(tx, repair.report.appliance_id))
+  db.put_repair(id, repair)
+  notices.tell_owner(db, edit tx, :quote, id)
   new_work
 }
 

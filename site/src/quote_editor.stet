@@ -60,7 +60,7 @@ view QuoteEditor(id: Text) at "/repairs/{id}/quote" in Shell {
         await Server.workshop.send_quote(id, form)
 
         // A colleague may have replaced it already.
-        if @repair.quotes.last() == written { @known.move_on(@repair.quotes.size) }
+        if @repair.quotes.last() is some(latest) and latest.reads_like(written) { @known.move_on(@repair.quotes.size) }
         router.push("/repairs/{id}")
       }
     >

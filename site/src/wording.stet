@@ -58,13 +58,15 @@ pub fn subject(warranty: Warranty) -> Text {
 // Lists each way in which `now` differs from `was`.
 pub fn changes(was: Quote, now: Quote) -> List<Text> {
   var found = List<Text>()
-  for line in now.lines {
+  origins = origins_of(was.items(), now.items())
+  for i, line in now.lines {
     summary = summarize(line, now.currency)
-    old_line = was.lines.first_where(it => is_same_item(it.item, line.item)) else {
+    origin = origins[i] else {
       found.push("Added {line.item.name()}: {summary}.")
       continue
     }
 
+    old_line = was.lines[origin]
     old_summary = summarize(old_line, was.currency)
     if old_summary != summary {
       found.push("{line.item.name()} was {old_summary}, and is now {summary}.")
@@ -75,10 +77,8 @@ pub fn changes(was: Quote, now: Quote) -> List<Text> {
     }
   }
 
-  for line in was.lines {
-    if not now.lines.any(it => is_same_item(it.item, line.item)) {
-      found.push("Removed {line.item.name()}.")
-    }
+  for i, line in was.lines {
+    if not origins.has(i) { found.push("Removed {line.item.name()}.") }
   }
 
   if was.findings != now.findings { found.push("The technician's findings have changed.") }
@@ -93,6 +93,29 @@ fn named_extra(line: Line) -> Source? {
 fn summarize(line: Line, currency: Currency) -> Text {
   verdict = if line.is_covered { "covered" } else { "to pay" }
   "{amount(line.item.price(), currency)} {verdict} ({terms(line.item, currency)})"
+}
+
+// How a line can carry on from an old one, starting with the closest.
+type Likeness = untouched | retyped | edited
+
+// Gives each new item's position among the old ones, if it has one. No two get the same.
+fn origins_of(was: [Item], now: [Item]) -> List<Size?> {
+  var origins = List<Size?>.filled(now.size, none)
+  for likeness in Likeness.all {
+    for i, item in now {
+      for j, old_item in was {
+        is_alike = match likeness {
+          :untouched => old_item == item
+          :retyped => old_item.as_read() == item.as_read()
+          :edited => is_same_item(old_item, item)
+        }
+
+        if is_alike and origins[i] is none and not origins.has(j) { origins[i] = j }
+      }
+    }
+  }
+
+  origins
 }
 
 // An item that's been renamed counts as a new one.

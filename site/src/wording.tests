@@ -111,3 +111,12 @@ test "the changes are just the lines that one quote has more of than the other" 
       == surpluses.sum(it => max(0, -it))
   }
 }
+
+test "an edit to one of two like tasks is listed as an edit" {
+  was = Work { labor: [fitting_work, Labor { ..fitting_work, id: 2 }] }
+  var now = copy was
+  now.labor[each(0, 1)].hours = 2
+  expect changes_between(was, now) == [
+    "Fit and test was $120.00 to pay (1.5 h of labor at $80.00), and is now $160.00 to pay (2 h of labor at $80.00).",
+  ]
+}
