@@ -1,8 +1,12 @@
 import test_tabs { css }
 import server/scenarios
+import ../share/sale { Sale, washer_for }
 import ./account { signed_in }
+import ./cast { Cast }
 import ./desk { busy_desk }
 import ./main { play }
+import ./repairs
+import ./sales
 
 with scenarios
 
@@ -44,5 +48,53 @@ test "a new desk says that its tables are empty" with test_tabs {
     expect tab.is_visible("No faults have been reported yet.")
     tab.visit("/appliances")
     expect tab.is_visible("No sales have been recorded yet.")
+  })
+}
+
+// ## Models and serial numbers
+
+fn sell_with_repair(cast: Cast, sale: Sale) {
+  id = cast.cleo.send(Server.sales.record(sale))
+  _ = cast.cleo.send(Server.repairs.report(id, "It leaks."))
+}
+
+// Returns the owners in each table.
+fn found(cast: Cast, search: Str) -> (List<Text>, List<Text>) {
+  (
+    cast.cleo.send(Server.search.appliances(Query { search })).rows.map(it => it.owner).sorted(),
+    cast.cleo.send(Server.search.repairs(Query { search })).rows.map(it => it.owner).sorted(),
+  )
+}
+
+fn three_washers() -> Cast {
+  cast = Cast()
+  sell_with_repair(cast, Sale { ..washer_for("bo"), serial: "SN-4471-22" })
+  sell_with_repair(cast, Sale { ..washer_for("cy"), serial: "SN558833" })
+  cast
+}
+
+test "a model or a serial number is found without its spaces and dashes, or with more" {
+  play(() => {
+    cast = three_washers()
+    for search in ["SN447122", "sn 4471 22", "447122"] {
+      expect found(cast, search) == (["bo"], ["bo"])
+    }
+
+    expect found(cast, "SN-5588-33") == (["cy"], ["cy"])
+    expect found(cast, "SN447123") == ([], [])
+    for search in ["NordaW8", "norda-w8"] {
+      expect found(cast, search) == (["ann", "bo", "cy"], ["bo", "cy"])
+    }
+
+    expect found(cast, "bo@ SN447122").0 == ["bo"]
+  })
+}
+
+test "each table shows the row that's found that way" with test_tabs {
+  play(() => {
+    tab = three_washers().cleo.open_tab(each("/appliances", "/repairs"))
+    tab.type(css("input[type=search]"), "SN447122")
+    scenarios.wait(2s)
+    expect tab.count(css(".row-link")) == 1 and tab.is_visible("bo")
   })
 }
