@@ -98,3 +98,53 @@ test "each table shows the row that's found that way" with test_tabs {
     expect tab.count(css(".row-link")) == 1 and tab.is_visible("bo")
   })
 }
+
+table Gap    | text: Str {
+  no_gap     | ""
+  space      | " "
+  hyphen     | "-"
+  wide_dash  | " – "
+  hard_space | "\u{a0}"
+  invisible  | "\u{200b}"
+}
+
+table Letter | small: Str | capital: Str {
+  plain      | "q"        | "Q"
+  accented   | "é"        | "E\u{301}"
+  sharp      | "ß"        | "SS"
+  barred     | "ɫ"        | "Ɫ"
+  digit      | "5"        | "5"
+  slash      | "/"        | "/"
+}
+
+data Spelling { is_capital: Bool, gap: Gap }
+data Mark { letter: Letter, recorded: Spelling, typed: Spelling }
+type Marks = List<Mark> where 1 <= it.size <= 6
+
+fn Spelling.of(self, letter: Letter) -> Text {
+  "{if @is_capital { letter.capital } else { letter.small }}{@gap.text}"
+}
+
+test "any stretch of a model or a serial number is found, however either is spelled" (
+  marks: Marks,
+  is_model: Bool,
+) {
+  set_time_limit(5m)
+  play(() => {
+    cast = Cast()
+    recorded = marks.map(it => it.recorded.of(it.letter)).join("")
+    var sale = washer_for("bo")
+    if is_model { sale.model = recorded } else { sale.serial = recorded }
+    sell_with_repair(cast, sale)
+
+    pieces = marks.map(it => it.typed.of(it.letter))
+    for start in 0..pieces.size {
+      for end in start + 1..=pieces.size {
+        (appliances, repairs) = found(cast, pieces[start..end].join(""))
+        expect appliances.has("bo") and repairs == ["bo"]
+      }
+    }
+
+    expect found(cast, "{pieces.join("")}7") == ([], [])
+  })
+}
