@@ -83,6 +83,7 @@ No new invitation outlasts its sender's time as a manager.
 - Each account can write up to 200 messages on a repair, while it's open. The owner at the time and all the staff can read them. A repair is saved whole, so nobody could add to one that had reached the store's 64 MiB, which would take some 40 accounts that each wrote 200 of the longest.
 - An owner is mailed a link when a sale is recorded, an extra is added, withdrawn or put back, a quote is sent, or the staff write, complete or cancel, unless they did it themselves. The staff are only mailed as owners. They work from the board, which flags a repair whose last message is the owner's.
 - Renaming a part in the list keeps its cover. Names, models and serial numbers are compared without capitals, or any kind of space, dash or invisible character.
+- A search of Appliances or Repairs finds the rows that have each of its words. A word may be any stretch of a model or a serial number, compared in that way and without accents.
 - Staff may own appliances, and may record and repair their own. They're trusted with their own cover, a manager with the time zone, and a technician with naming the part.
 - A manager can withdraw an invitation until it's accepted, which ends its link and frees the address. A second invitation replaces the first one's link and role. An account's address never changes.
 - Demoting or disabling a manager withdraws each invitation of theirs that hasn't been accepted, even an expired one, and whoever does it is told how many. Restoring the manager brings none back. An invitation is that of whoever last sent it, and changing the invitee's role isn't sending it.

@@ -7,6 +7,7 @@ import extra/text_order
 import server/backend { Now, User }
 import ../share/outlook
 import ./access
+import ./spelling
 import ./state { State }
 import ./summary { RepairSummary }
 
@@ -46,9 +47,9 @@ fn appliance_row(db: State, user: User, id: Str, today: Date) -> ApplianceRow {
 
 export query appliances(user: User, db: State, now: Now, query: Query) -> ServerPage<ApplianceRow> {
   access.permit(user, :serve)
-  (today, words) = (db.dealer.day_at(now), query.search_words())
+  (today, words) = (db.dealer.day_at(now), words_in(query))
   var rows = db.appliances.all().keys().map(id => appliance_row(db, user, id, today))
-  rows.retain(row => has_words("{row.model} {row.serial} {row.owner} {row.email}", words))
+  rows.retain(row => has_words(row.model, row.serial, "{row.owner} {row.email}", words))
 
   order = query.order("-sold_on")
   match order.field {
@@ -63,10 +64,10 @@ export query appliances(user: User, db: State, now: Now, query: Query) -> Server
 
 export query repairs(user: User, db: State, query: Query) -> ServerPage<RepairSummary> {
   access.permit(user, :serve)
-  (stages, words) = (query.filter_values("stage"), query.search_words())
+  (stages, words) = (query.filter_values("stage"), words_in(query))
   var rows = db.repairs.all().keys().map(id => RepairSummary(db, user, id))
   rows.retain(row => stages.is_empty() or stages.has(row.stage.name))
-  rows.retain(row => has_words("{row.model} {row.serial} {row.owner} {row.fault}", words))
+  rows.retain(row => has_words(row.model, row.serial, "{row.owner} {row.fault}", words))
 
   order = query.order("-reported_on")
   match order.field {
@@ -82,6 +83,25 @@ export query repairs(user: User, db: State, query: Query) -> ServerPage<RepairSu
   query.page_of(rows)
 }
 
-fn has_words(text: Str, words: [Text]) -> Bool {
-  words.all(word => text_search.contains(text, word))
+// `bare` is the word as models and serial numbers are compared.
+data Word { typed: Text, bare: Text }
+
+// A dash between words is only a gap, but a search for nothing else is taken as it was typed.
+fn words_in(query: Query) -> List<Word> {
+  words = query.search_words().map(typed => Word { typed, bare: spelling.key(typed) })
+  if words.all(word => word.bare.is_empty()) { return words }
+  words.filter(word => not word.bare.is_empty())
+}
+
+fn has_words(model: Str, serial: Str, other_text: Str, words: [Word]) -> Bool {
+  text = "{model} {serial} {other_text}"
+  first_missing =
+    words.find_where(word => not text_search.contains(text, word.typed)) else return true
+
+  // No word has a space, so none can run on from the model into the serial number.
+  names = "{spelling.key(model)} {spelling.key(serial)}"
+  words[first_missing..].all(word => {
+    (not word.bare.is_empty() and text_search.contains(names, word.bare))
+      or text_search.contains(text, word.typed)
+  })
 }

@@ -90,6 +90,22 @@ test "a model or a serial number is found without its spaces and dashes, or with
   })
 }
 
+test "a lone dash is a gap between words, and by itself finds only what has one" {
+  play(() => {
+    cast = three_washers()
+    expect found(cast, "SN - 5588 – 33") == (["cy"], ["cy"])
+    expect found(cast, "-") == (["ann", "bo"], ["bo"])
+  })
+}
+
+test "a word doesn't run on from the model into the serial number, or across other words" {
+  play(() => {
+    cast = three_washers()
+    expect found(cast, "it leaks").1 == ["bo", "cy"]
+    for search in ["W8SN", "itleaks"] { expect found(cast, search) == ([], []) }
+  })
+}
+
 test "each table shows the row that's found that way" with test_tabs {
   play(() => {
     tab = three_washers().cleo.open_tab(each("/appliances", "/repairs"))
