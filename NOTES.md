@@ -3,7 +3,7 @@
 ## Open questions
 Each says what the app does until the owner decides otherwise.
 
-- **Should a withdrawn extra's chosen parts have to stay in the parts list, so that it can always be put back?** They don't. Once one has been removed, putting the extra back is refused for good, since a part that's listed again is another part, and a standing extra's parts have to be listed. It can only be added again as a new one, and a new plan has no bearing on earlier faults.
+- **Should Cancel be stopped after Back when the quote is the same, but its owner has accepted it since?** It isn't. That press is only stopped if the repair's screen stayed open, since a tab remembers which quote it has shown, and not its answer.
 
 ## Rules that must always hold
 ### Who may see and do what
@@ -96,7 +96,7 @@ No new invitation outlasts its sender's time as a manager.
 - Adding, withdrawing or putting back one judges open quotes again. One whose lines change becomes a new version, even if only the warranty that it names has changed. The others keep their answers, and repairs that have ended stay as they were.
 - In the history, the latest withdrawal of an extra that's still withdrawn has a "Put back" button, which asks first. An extra can be withdrawn and put back any number of times.
 - One that's put back has its old terms, and its old place in the list and in ties. A plan keeps its first day, even if that has passed, and a maker's warranty runs from the sale date as it now is.
-- Putting one back is refused if it already stands, if 20 do, or if one of its chosen parts is no longer listed for the appliance's kind. If only the kind has changed, it's taken once that's corrected.
+- Putting one back is refused if it already stands, if 20 do, or if one of its chosen parts is no longer listed for the appliance's kind. If only the kind has changed, it's taken once that's corrected. A withdrawn extra's parts needn't stay listed, and one that's listed again is another part.
 - A mistyped extra is withdrawn and added again, as a new one.
 - The form offers to copy each maker's warranty that stands on another appliance of the same model and kind. Those with the same terms are offered once. A copy only fills in the form, and has no tie to its original.
 - The chart draws an extra on every row that it covers. A chosen part has one row, shared with its fittings, under the name that it now has in the parts list.

@@ -6,6 +6,8 @@ A clerk or a manager can add extra warranties on an appliance's page. A maker's 
 
 When a sale's address is corrected, the new address counts as another owner, since a buyer's new mailbox can't be told from a resale. It doesn't see the earlier descriptions of faults, messages, reasons or notes. Quotes stay visible with their findings, and extras with their names, so keep anything private out of those.
 
+Demoting or disabling a manager withdraws the invitations that they sent and nobody has accepted. Accounts that have accepted stay, so look through People too. Invitations from a release that didn't record their sender aren't withdrawn, and may run their week.
+
 The desk trusts the staff with their own cover, a manager with the time zone, and a technician with naming the part. Completed repairs aren't judged again, and refunds, tax and payment are left to the till.
 
 ## Starting it
@@ -34,6 +36,7 @@ These hold for every input. They all rest on four things that are only tested:
 - A quote's lines are just the parts and labor that it's made from.
 - A report gets the dealer's date of that moment, and never changes. Each of its quotes is judged on that day.
 - A changed quote is a new version with no answer, and the old one is kept.
+- The comparison of two quotes finds them the same exactly when they have the same findings and currency, and each line as many times, in any order. That it overlooks only a task's id, and that sending a quote goes by it, is only tested.
 - Only the owner can answer. They can accept or decline the latest quote while it's waiting for an answer, and can still accept it after declining. Any other answer is refused. Working out whether it's waiting or declined is only tested.
 - Accepting, declining, completing and canceling are refused unless they name the latest quote, which is the last one that the page is sent.
 - An answer is never erased. Once a quote is accepted, only the staff can replace it or cancel the repair.
@@ -60,6 +63,7 @@ The rules about what can be saved are also checked on every save. They don't cov
 
 ## What's only checked on every save
 - That an account's address never changes, and that only a manager sets up or removes someone else's account.
+- That a new invitation records who sent it, and that no change by a manager leaves one waiting whose sender is demoted or disabled.
 - That a mail is queued for whoever loses an appliance by another's hand. Sending it, once for each move, is only tested.
 - That an appliance keeps its kind once a part is fitted, so that the part can still be quoted.
 - That each part which a standing extra names is in the parts list, for the appliance's kind.
@@ -70,11 +74,11 @@ The rules about what can be saved are also checked on every save. They don't cov
 - That a quote whose lines an extra doesn't change keeps its version and its answer.
 - That a putting back is taken, for the extra that was asked for, unless NOTES.md says to refuse it.
 - The limits of 20 extras and ten years ahead, which warranties are offered for copying, and the end of unbroken cover.
-- That older data opens as it was. test/before_extras and test/before_putting_back have some that earlier releases saved.
-- That the work that was typed reaches the quote, and that sending the same quote again keeps the answer, the currency and the parts' names.
+- That older data opens as it was. test/before_extras, test/before_putting_back and test/before_inviters have some that earlier releases saved.
+- That the work that was typed reaches the quote, and that sending the same quote again keeps the answer, the currency and the parts' names, even if its lines are retyped.
 - That an owner learns nothing of another's appliances from a list, a count or an index.
 - Which owner is shown a step that was saved without an address, and whose name is on a quote, a correction or an extra that one of the staff made while they were the owner.
-- Everything on the page, including the sentences, the list of changes and the chart, and that a press is stopped if the quote has changed behind it. The compiler does check that the page never uses `Seen.of`, which would skip that stop.
+- Everything on the page, including the sentences, the list of changes and the chart, that a part which is typed and not picked stops its form, and that a press is stopped if the tab has shown an earlier quote. src/unseen_quotes.tests tries that on generated links, Backs and outages. The compiler does check that the page never uses `Seen.of`, which would skip that stop.
 - The limit on an owner's reports, and which names count as the same.
 - Messages, searches, mail, accounts and invitations, and what happens in races, lost replies and crashes. Each race is tried in only about ten orders.
 
@@ -95,6 +99,6 @@ For a hosting service, run `stet release --verify --target x86_64-linux-gnu` and
 - ADMIN_EMAIL and ADMIN_PASSWORD add a manager. Use an address that's yours, since its mail can reset the password. If no manager can sign in, a new address adds another. Any manager can demote or disable the others.
 - SMTP is the mail relay's HOST:PORT, and SMTP_LOGIN is user:password@HOST if it needs a login. MAIL_FROM is the sender's address, and SITE_URL is where a mail's links lead. Without them the server starts, but nobody can join or be invited, and mail to owners waits.
 
-Take a backup before upgrading. Once an extra has been put back, a release from before that was possible won't start. Nor will one from before extra warranties, once one has been added. Nor will one from before steps recorded their appliance's address, once a new step is saved. Steps that it saved are given to an owner by their times.
+Take a backup before upgrading. While a new invitation is waiting, a release that didn't record their senders won't start. Once an extra has been put back, a release from before that was possible won't start. Nor will one from before extra warranties, once one has been added. Nor will one from before steps recorded their appliance's address, once a new step is saved. Steps that it saved are given to an owner by their times.
 
 A release won't start if two saved parts, or two appliances, count as the same by its rules for names. Its log gives their ids. Rename or correct one of each pair in the release that saved them.
