@@ -215,6 +215,19 @@ test "a technician isn't stopped by their own revision, but is by one that follo
   })
 }
 
+test "sending a colleague's revision untouched doesn't count as knowing of it" with test_tabs {
+  play(() => {
+    cast = out_of_warranty()
+    id = cast.accepted(["Drain pump"])
+    tab = cast.tom.open_tab("/repairs/{id}/quote")
+    Decision.complete.quote(cast, id, "Motor")
+    wait(10s)
+    tab.click("Send the quote")
+    press(tab, :complete)
+    expect cast.stage(id) is :accepted and tab.has_text(css("body"), quote_has_changed)
+  })
+}
+
 // ## However the person moves about
 
 type Move =

@@ -56,11 +56,11 @@ view QuoteEditor(id: Text) at "/repairs/{id}/quote" in Shell {
       edits={edit @draft}
       key={id}
       on.submit={
-        written = @basis.quote(@typed)
+        (written, next) = (@basis.quote(@typed), @repair.quotes.size)
         await Server.workshop.send_quote(id, form)
 
-        // A colleague may have replaced it already.
-        if @repair.quotes.last() is some(latest) and latest.reads_like(written) { @known.move_on(@repair.quotes.size) }
+        // It's their own only if it made a new version, and a colleague may have made another since.
+        if @repair.quotes.get(next) == written { @known.move_on(next + 1) }
         router.push("/repairs/{id}")
       }
     >
