@@ -56,10 +56,12 @@ pub fn inviters_are_recorded(before: State, after: State, tx: Tx) -> Bool {
     (id, _, _) => not is_invited(tx, id) or after.inviters.get(id) == tx.user_id,
   )
 
-  are_new_ones_recorded and after.inviters.all_changes(
-    before.inviters,
-    (id, _, now) => if is_invited(tx, id) { now == tx.user_id } else { now is none },
-  )
+  are_new_ones_recorded
+    and after.inviters.all_changes(before.inviters, (id, _, now) => if is_invited(tx, id) {
+      now == tx.user_id
+    } else {
+      now is none
+    })
 }
 
 fn is_invited(tx: Tx, id: Str) -> Bool { tx.members.get(id)?.invited == true }

@@ -72,11 +72,7 @@ pub view ExtraDialog(appliance: ShownAppliance, on.close) {
         </label>
       </div>
       if @draft.scope.value() is some(:chosen_parts(chosen)) {
-        <PartChoice
-          scope={edit @draft.scope}
-          chosen={chosen}
-          listed={@parts}
-        />
+        <PartChoice scope={edit @draft.scope} chosen={chosen} listed={@parts}/>
       }
       <p class="muted">
         "It can't be edited afterwards, only withdrawn. If it alters an open quote, the owner will have to accept that again."
@@ -119,7 +115,9 @@ view PartChoice(edit scope: Draft<Scope>, chosen: [ChosenPart], listed: List<Cho
   // Clearing the text would otherwise open the whole list, over the button that's pressed next.
   var is_just_cleared = false
   live options = listed.map(all => {
-    all.filter(part => not @is_just_cleared and text_search.contains(part.name, @search)).map(as_option)
+    all
+      .filter(part => not @is_just_cleared and text_search.contains(part.name, @search))
+      .map(as_option)
   })
 
   <div class="field">
@@ -141,7 +139,10 @@ view PartChoice(edit scope: Draft<Scope>, chosen: [ChosenPart], listed: List<Cho
         @is_just_cleared = value.is_empty() and not @search.is_empty()
         @search = value
       }
-      on.change={@scope.set(:chosen_parts(value.map(it => ChosenPart { part_id: it.value, name: it.label })))}
+      on.change={@scope.set(:chosen_parts(value.map(it => ChosenPart {
+        part_id: it.value,
+        name: it.label,
+      })))}
     />
   </div>
 }

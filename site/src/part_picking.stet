@@ -1,8 +1,8 @@
 // What the two fields that pick a part by typing have in common. Sending either one's form can't be
 // taken back, so it mustn't happen in place of a pick.
 
-// A combobox leaves Enter to its form if no option is active. `on.keydown.enter` would miss it while
-// Shift is held.
+// A combobox leaves Enter to its form if no option is active. `on.keydown.enter` would miss it
+// while Shift is held.
 pub fn hold_enter(event: KeyEvent) {
   if event.key == "Enter" { event.prevent_default() }
 }

@@ -63,11 +63,18 @@ view PersonMenu(person: Person) {
   <Menu class="ghost icon small" aria-label="Change {person.email}">
     view label() { <Icon name={icons.ellipsis}/> }
     for role in Role.all if role != person.role {
-      <MenuItem on.click={tell_of_withdrawals(person, await Server.people.set_role(person.id, role))}>
+      <MenuItem
+        on.click={tell_of_withdrawals(person, await Server.people.set_role(person.id, role))}
+      >
         "Make {role.name}"
       </MenuItem>
     }
-    <MenuItem on.click={tell_of_withdrawals(person, await Server.people.set_disabled(person.id, not person.is_disabled))}>
+    <MenuItem
+      on.click={tell_of_withdrawals(
+        person,
+        await Server.people.set_disabled(person.id, not person.is_disabled),
+      )}
+    >
       if person.is_disabled { "Enable" } else { "Disable" }
     </MenuItem>
     if person.is_invited {

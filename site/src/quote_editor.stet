@@ -59,7 +59,8 @@ view QuoteEditor(id: Text) at "/repairs/{id}/quote" in Shell {
         (written, next) = (@basis.quote(@typed), @repair.quotes.size)
         await Server.workshop.send_quote(id, form)
 
-        // It's their own only if it made a new version, and a colleague may have made another since.
+        // It's their own only if it made a new version, and a colleague may have made another
+        // since.
         if @repair.quotes.get(next) == written { @known.move_on(next + 1) }
         router.push("/repairs/{id}")
       }
@@ -70,7 +71,12 @@ view QuoteEditor(id: Text) at "/repairs/{id}/quote" in Shell {
       <h2>"Parts"</h2>
       <PartRows work={edit @draft}/>
       <div class="picker">
-        <PartPicker work={edit @draft} parts={@unused_parts} basis={@basis} on.pick={add_part(value)}/>
+        <PartPicker
+          work={edit @draft}
+          parts={@unused_parts}
+          basis={@basis}
+          on.pick={add_part(value)}
+        />
         <button type="button" class="ghost" on.click={@is_listing_part = true}>
           "Not listed?"
         </button>

@@ -9,7 +9,12 @@ import ../../src/parts { ListedPart }
 import ./form_fields { Field }
 import ./part_picking
 
-pub view PartPicker(edit work: Draft<Work>, parts: [ListedPart], basis: Basis, on.pick: ListedPart) {
+pub view PartPicker(
+  edit work: Draft<Work>,
+  parts: [ListedPart],
+  basis: Basis,
+  on.pick: ListedPart,
+) {
   var search = ""
 
   // In the empty field, the first part is no likelier to be meant than any other.
