@@ -133,10 +133,10 @@ type Touch = fill(Typing) | press(Key) | click
 type Touches = List<Touch> where it.size <= 8
 
 test "no key in a picker sends its form, which is sent just when the picker is empty" (
+  picker: Picker,
   touches: Touches,
 ) with test_tabs {
   set_time_limit(5m)
-  picker = each(Picker.all)
   play(() => {
     cast = out_of_warranty()
     id = cast.accepted(["Drain pump"])
