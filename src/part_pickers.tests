@@ -107,6 +107,17 @@ test "text that's left in the picker doesn't hold up a warranty for all parts" w
   })
 }
 
+test "Shift and Enter in an empty picker doesn't send its form either" with test_tabs {
+  picker = each(Picker.all)
+  play(() => {
+    cast = out_of_warranty()
+    id = cast.accepted(["Drain pump"])
+    tab = if picker is :warranty { new_warranty(cast) } else { revision(cast, id) }
+    tab.press_in(picker.field, "shift+enter")
+    expect not is_saved(cast, id)
+  })
+}
+
 // ## Whatever is typed and pressed
 
 table Picker | field: Str   | other_field: Str | button: Str {
