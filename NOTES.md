@@ -1,10 +1,5 @@
 # Notes
 
-## Open questions
-Each says what the app does until the owner decides otherwise.
-
-- **Should Cancel be stopped after Back when the quote is the same, but its owner has accepted it since?** It isn't. That press is only stopped if the repair's screen stayed open, since a tab remembers which quote it has shown, and not its answer.
-
 ## Rules that must always hold
 ### Who may see and do what
 | | Owner | Technician | Clerk | Manager |

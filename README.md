@@ -1,6 +1,6 @@
 # Which Part Is Still Covered
 
-A warranty desk for an appliance dealer. Clerks record sales, owners report faults, and technicians list the parts and the work. The desk splits each quote into covered and payable lines, says which warranty applies to each, and waits for the owner to accept. Every fitted part is then followed separately, with a warranty of its own. NOTES.md has the rules and the open questions.
+A warranty desk for an appliance dealer. Clerks record sales, owners report faults, and technicians list the parts and the work. The desk splits each quote into covered and payable lines, says which warranty applies to each, and waits for the owner to accept. Every fitted part is then followed separately, with a warranty of its own. NOTES.md has the rules.
 
 A clerk or a manager can add extra warranties on an appliance's page. A maker's warranty runs from the sale, and also covers faults that are already open. A plan runs from its own first day, and covers only faults that are reported after it's recorded. A fault that's canceled and reported again counts as new, so a plan that was bought in between can cover it. An extra that was withdrawn by mistake can be put back from the appliance's history, unless 20 stand or one of its chosen parts is no longer listed for that kind. None can be edited, so withdraw a mistyped one and add it again. A plan that's added again is a new plan, with no bearing on the faults that were reported under the old one.
 
@@ -9,6 +9,8 @@ When a sale's address is corrected, the new address counts as another owner, sin
 Demoting or disabling a manager withdraws the invitations that they sent and nobody has accepted. Accounts that have accepted stay, so look through People too. Invitations from a release that didn't record their sender aren't withdrawn, and may run their week.
 
 The desk trusts the staff with their own cover, a manager with the time zone, and a technician with naming the part. Completed repairs aren't judged again, and refunds, tax and payment are left to the till.
+
+After Back, a Cancel isn't stopped if the quote is the same and only its answer has changed.
 
 ## Starting it
     ADMIN_EMAIL=you@example.com ADMIN_PASSWORD=choose-a-password stet run --watch
