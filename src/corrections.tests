@@ -12,10 +12,6 @@ import ./repairs
 
 with scenarios
 
-fn correct(cast: Cast, to: Sale) {
-  _ = cast.cleo.send(Server.corrections.correct_sale(cast.washer, Edit.of(washer_for("ann"), to)))
-}
-
 test "a corrected warranty reopens an accepted quote, and leaves a completed one alone"
     with test_tabs {
   play(() => {
@@ -39,7 +35,7 @@ test "a shortened warranty reaches every open quote, and no repair that has ende
     cast.ann.send(Server.answers.decline(declined, Seen.of(1), ""))
     cast.ann.send(Server.repairs.cancel(canceled, Seen.of(Stage.quoted), Seen.of(1), ""))
     open = [cast.quoted(["Motor"]), cast.accepted(["Motor"]), declined]
-    correct(cast, Sale { ..washer_for("ann"), parts_months: 12 })
+    cast.correct(Sale { ..washer_for("ann"), parts_months: 12 })
     for id in open { expect cast.stage(id) is :quoted and cast.to_pay(id) == 330 }
     expect cast.to_pay(canceled) == 120
   })
@@ -49,7 +45,7 @@ test "a correction that changes no line keeps the acceptance" {
   play(() => {
     cast = Cast()
     id = cast.accepted(["Drain pump"])
-    correct(cast, Sale { ..washer_for("ann"), serial: "W-2" })
+    cast.correct(Sale { ..washer_for("ann"), serial: "W-2" })
     expect cast.stage(id) is :accepted
   })
 }
@@ -58,7 +54,7 @@ test "a corrected address moves the appliance and its repairs, but not the accep
   play(() => {
     (cast, bo) = (Cast(), joined("bo"))
     id = cast.accepted(["Drain pump"])
-    correct(cast, washer_for("bo"))
+    cast.correct(washer_for("bo"))
     expect cast.ann.send(Server.appliances.mine()).is_empty()
     expect cast.ann.send(Server.repairs.one(id)) fails e and e.kind is :not_found
     expect not bo.post_call(Server.appliances.one(cast.washer)).contains("ann@example.com")
@@ -72,12 +68,13 @@ test "a correction can't contradict a repair, or give the appliance to its clerk
     cast = Cast()
     _ = if each(true, false) { cast.quoted(["Drain pump"]) } else { cast.completed(["Drain pump"]) }
     scenarios.wait(24h)
-    expect correct(cast, Sale { ..washer_for("ann"), kind: :oven }) fails e
+    expect cast.correct(Sale { ..washer_for("ann"), kind: :oven }) fails e
       and e.message.contains("kind can't change")
-    expect correct(cast, washer_for("ann", "2027-03-02")) fails e
+    expect cast.correct(washer_for("ann", "2027-03-02")) fails e
       and e.message.contains("reported before")
-    expect correct(cast, washer_for("ann", "2027-03-03")) fails e and e.message.contains("future")
-    expect correct(cast, washer_for("cleo")) fails e and e.kind is :forbidden
+    expect cast.correct(washer_for("ann", "2027-03-03")) fails e and e.message.contains("future")
+    expect cast.correct(washer_for("cleo")) fails e and e.kind is :forbidden
+    expect cast.sale() == washer_for("ann")
   })
 }
 
@@ -89,7 +86,7 @@ test "a canceled repair doesn't stand in a correction's way" {
     )
     scenarios.wait(24h)
     oven = Sale { ..washer_for("ann", "2027-03-02"), kind: :oven }
-    correct(cast, oven)
+    cast.correct(oven)
     expect cast.ann.send(Server.appliances.one(cast.washer)).sale == oven
   })
 }

@@ -2,7 +2,7 @@
 import calls { Edit, Seen }
 import test_tabs { css }
 import extra/data_table { Query }
-import server/scenarios { kill, start, wait }
+import server/scenarios
 import ./account { signed_in }
 import ./appliances
 import ./cast { Cast }
@@ -15,14 +15,6 @@ import ./workshop
 
 with scenarios
 
-// The server is restarted, and everyone has to sign in again.
-pub fn let_days_pass(edit cast: Cast, days: Int) {
-  kill()
-  wait(24h * days)
-  start([])
-  (cast.ann, cast.tom, cast.cleo) = (signed_in("ann"), signed_in("tom"), signed_in("cleo"))
-}
-
 fn covered_replacements(cast: Cast) -> Int {
   cast.cleo.send(Server.search.appliances(Query {})).rows[0].covered_replacements
 }
@@ -32,10 +24,10 @@ test "a fitted part is covered from the day of the repair, after the machine isn
     // The sale covers parts through March 20. The pump goes in on March 11, for 90 days.
     var cast = Cast(sold_on: "2025-03-20")
     first = cast.accepted(["Drain pump"])
-    let_days_pass(edit cast, 10)
+    cast.let_days_pass(10)
     cast.tom.send(Server.workshop.complete(first, Seen.of(1), ""))
 
-    let_days_pass(edit cast, 90)
+    cast.let_days_pass(90)
     tab = cast.ann.open_tab("/repairs/{cast.quoted(["Drain pump", "Door seal"])}")
     expect tab.texts(css(".totals dd")) == ["$242.00", "$64.00", "$178.00"]
     expect tab.texts(css(".covered .reason")) == [
@@ -52,7 +44,7 @@ test "a fitted part is covered from the day of the repair, after the machine isn
     expect covered_replacements(cast) == 1
     tab.close()
 
-    let_days_pass(edit cast, 1)
+    cast.let_days_pass(1)
     expect cast.to_pay(cast.quoted(["Drain pump"])) == 184
     expect covered_replacements(cast) == 0
   })
@@ -62,7 +54,7 @@ test "a part that's replaced early is still covered once its own warranty has en
   play(() => {
     var cast = Cast(sold_on: "2027-02-01")
     _ = cast.completed(["Drain pump"])
-    let_days_pass(edit cast, 400)
+    cast.let_days_pass(400)
     expect cast.to_pay(cast.quoted(["Drain pump"])) == 120
   })
 }

@@ -1,35 +1,11 @@
-import calls { Seen }
+import calls
 import test_tabs { css }
 import server/scenarios { wait }
-import ../share/sale { Sale, washer_for }
-import ../share/stage { Stage }
-import ./account { joined }
-import ./cast { Cast }
+import ./cast { Cast, busy_desk }
 import ./main { play }
 import ./repairs
-import ./sales
 
 with scenarios
-
-// Ann has one repair completed, one canceled and three open. Bo's newer machine has one accepted.
-pub fn busy_desk() -> Cast {
-  cast = Cast()
-  _ = (cast.completed(["Motor"]), cast.report())
-  cast.ann.send(
-    Server.repairs.cancel(cast.quoted(["Motor"]), Seen.of(Stage.quoted), Seen.of(1), "")
-  )
-  wait(48h)
-  _ = (cast.report(), cast.quoted(["Drain pump"]))
-
-  bo = joined("bo")
-  machine = cast.cleo.send(Server.sales.record(Sale {
-    ..washer_for("bo", "2027-01-05"),
-    model: "Halden 7",
-  }))
-
-  _ = Cast { ..cast, ann: bo, washer: machine }.accepted(["Door seal"])
-  cast
-}
 
 test "the board has each open repair under its stage, oldest first" with test_tabs {
   play(() => {

@@ -5,10 +5,10 @@ import ../share/extra { maker, plan }
 import ../share/sale { Sale, washer_for }
 import ./account { joined, signed_in }
 import ./appliances
-import ./cast { Cast }
-import ./extras { out_of_warranty, rename }
+import ./cast { Cast, out_of_warranty }
 import ./main { play }
 import ./sales
+import ./extras
 
 with scenarios
 
@@ -148,7 +148,7 @@ test "just what stands on others of the same model and kind is offered, and each
     twin.withdraw(0)
     twin.add(maker("Drive", 60, scope: cast.chosen(["Drive belt", "Motor"])))
     twin.add(maker("Drive", 24))
-    rename(cast, "Motor", "Inverter motor")
+    cast.rename("Motor", "Inverter motor")
     with_another(cast, washer_for("eve"))
       .add(maker("Drive", 60, scope: cast.chosen(["Inverter motor", "Drive belt"])))
     expect cast.cleo.send(Server.extras.copies_for(cast.washer)) == [

@@ -1,76 +1,42 @@
 // Adding and withdrawing extras, and what that does to quotes.
-import calls { Edit, Seen }
+import calls { Seen }
 import test_tabs { css }
-import server/scenarios { Checkpoint, checkpoint, last_as_reply, wait }
+import server/scenarios { checkpoint, last_as_reply, wait }
 import ../share/extra { maker, only, plan }
-import ../share/part { Part }
-import ../share/sale { Name, Sale, day, washer_for }
+import ../share/sale { Sale, day, washer_for }
 import ../share/stage { Stage }
 import ./answers
-import ./cast { Cast }
-import ./cover_over_time { let_days_pass }
+import ./cast { Cast, care_plus, out_of_warranty, subjects }
 import ./main { play }
-import ./parts { ListedPart }
+import ./parts
 import ./repairs
 import ./sales
 import ./workshop
 
 with scenarios
 
-// Both of the sale's warranties have ended.
-pub fn out_of_warranty() -> Cast { Cast(sold_on: "2024-06-15") }
-
-pub fn standing_of(cast: Cast, id: Str) -> Text {
-  shown = cast.cleo.send(Server.repairs.one(id))
-  "quote {shown.quotes.size} {shown.stage.name} at {cast.to_pay(id) else panic("there's no quote")}"
-}
-
-// What Ann is told of each line, with the covered ones first.
-pub fn reasons(cast: Cast, id: Str) -> List<Text> {
-  tab = cast.ann.open_tab("/repairs/{id}")
-  found = tab.texts(css(".reason"))
-  tab.close()
-  found
-}
-
-pub fn listing(cast: Cast, name: Str) -> ListedPart {
-  cast.tom.send(Server.parts.list()).first_where(it => it.part.name == name) else never
-}
-
-pub fn rename(cast: Cast, name: Str, new_name: Name) {
-  was = listing(cast, name)
-  change = Edit.of(was.part, Part { ..was.part, name: new_name })
-  _ = cast.tom.send(Server.parts.change(was.id, change))
-}
-
-// These are sorted, since mail that's queued together is sent side by side.
-pub fn subjects(since: Checkpoint, name: Str) -> List<Text> {
-  wait(20s)
-  since.outgoing_calls("MAIL {name}@example.com").map(mail => mail.header("subject")).sorted()
-}
-
 test "a maker's warranty reaches an open quote that has its part, and no other" with test_tabs {
   play(() => {
     cast = out_of_warranty()
     done = cast.completed(["Door seal"])
     (both, pump) = (cast.accepted(["Motor", "Drain pump"]), cast.accepted(["Drain pump"]))
-    expect standing_of(cast, both) == "quote 1 accepted at 394.00"
+    expect cast.quote_status(both) == "quote 1 accepted at 394.00"
     wait(20s)
     since = checkpoint()
     cast.add(cast.motor_guarantee())
-    expect standing_of(cast, both) == "quote 2 quoted at 184.00"
-    expect reasons(cast, both)[0] == "Motor guarantee covers faults reported through Jun 15, 2034."
+    expect cast.quote_status(both) == "quote 2 quoted at 184.00"
+    expect cast.reasons(both)[0] == "Motor guarantee covers faults reported through Jun 15, 2034."
     expect cast.ann.send(Server.repairs.one(both)).events.last()?.note
       == "The appliance's warranties were changed."
     expect cast.tom.send(Server.workshop.complete(both, Seen.of(each(1, 2)), "")) fails _
     expect cast.ann.send(Server.answers.accept(both, Seen.of(1))) fails e
       and e.message.contains("has changed")
-    expect standing_of(cast, pump) == "quote 1 accepted at 184.00"
+    expect cast.quote_status(pump) == "quote 1 accepted at 184.00"
     expect subjects(since, "ann")
       == ["A repair quote is waiting for your answer", "Your appliance's warranties have changed"]
 
     cast.add(maker("Everything", 120, scope: :parts_and_labor))
-    expect standing_of(cast, done) == "quote 1 completed at 178.00"
+    expect cast.quote_status(done) == "quote 1 completed at 178.00"
   })
 }
 
@@ -78,16 +44,16 @@ test "a plan has no bearing on a fault that was reported before it, even that da
   play(() => {
     cast = out_of_warranty()
     first = cast.accepted(["Drain pump"])
-    cast.add(plan("Care Plus", "2027-03-01", 12, scope: :parts_and_labor))
+    cast.add(care_plus())
     second = cast.quoted(["Drain pump"])
     covered = "Care Plus covers faults reported through Mar 1, 2028."
-    expect cast.to_pay(second) == 0 and reasons(cast, second) == [covered, covered]
+    expect cast.to_pay(second) == 0 and cast.reasons(second) == [covered, covered]
 
     cast.correct(Sale { ..cast.sale(), serial: "W-2" })
-    expect standing_of(cast, first) == "quote 1 accepted at 184.00"
+    expect cast.quote_status(first) == "quote 1 accepted at 184.00"
     cast.quote(first, ["Drain pump", "Motor"])
-    expect standing_of(cast, first) == "quote 2 quoted at 394.00"
-    expect reasons(cast, first).map(it => it.contains("Care Plus")) == [false, false, false]
+    expect cast.quote_status(first) == "quote 2 quoted at 394.00"
+    expect cast.reasons(first).map(it => it.contains("Care Plus")) == [false, false, false]
 
     // A fault that's canceled and reported again counts as new.
     cast.ann.send(Server.repairs.cancel(first, Seen.of(Stage.quoted), Seen.of(2), ""))
@@ -102,11 +68,11 @@ test "withdrawing an older extra doesn't bring a plan to bear on an earlier repo
     id = cast.accepted(["Drain pump"])
     cast.add(plan("Care Plus", "2027-03-01", 12))
     cast.withdraw(0)
-    expect standing_of(cast, id) == "quote 1 accepted at 184.00"
+    expect cast.quote_status(id) == "quote 1 accepted at 184.00"
     later = cast.accepted(["Drain pump"])
-    expect standing_of(cast, later) == "quote 1 accepted at 120.00"
+    expect cast.quote_status(later) == "quote 1 accepted at 120.00"
     cast.withdraw(1)
-    expect standing_of(cast, later) == "quote 2 quoted at 184.00"
+    expect cast.quote_status(later) == "quote 2 quoted at 184.00"
   })
 }
 
@@ -114,23 +80,23 @@ test "a plan covers only the faults that are dated within its days" with test_ta
   play(() => {
     var cast = out_of_warranty()
     cast.add(plan("Care Plus", "2027-03-31", 12))
-    let_days_pass(edit cast, 29)
+    cast.let_days_pass(29)
     early = cast.report()
-    let_days_pass(edit cast, 1)
+    cast.let_days_pass(1)
     expect cast.to_pay(cast.quoted(["Drain pump"])) == 120
 
-    let_days_pass(edit cast, 1)
+    cast.let_days_pass(1)
     cast.quote(early, ["Drain pump"])
     expect cast.to_pay(early) == 184
-    expect reasons(cast, early)[0]
+    expect cast.reasons(early)[0]
       == "Care Plus starts on Mar 31, 2027, after this fault was reported."
 
-    let_days_pass(edit cast, 365)
+    cast.let_days_pass(365)
     expect cast.to_pay(cast.quoted(["Drain pump"])) == 120
-    let_days_pass(edit cast, 1)
+    cast.let_days_pass(1)
     late = cast.quoted(["Drain pump"])
     expect cast.to_pay(late) == 184
-    expect reasons(cast, late)[0]
+    expect cast.reasons(late)[0]
       == "Care Plus ended on Mar 31, 2028, 1 day before this fault was reported."
   })
 }
@@ -140,13 +106,13 @@ test "a free line needs accepting again only if it names another warranty" with 
     cast = Cast()
     cast.add(plan("Care Plus", each("2027-06-16", "2027-06-17"), 36))
     id = cast.accepted(["Drain pump"])
-    expect reasons(cast, id)[0]
+    expect cast.reasons(id)[0]
       == "The sale's parts warranty covers faults reported through Jun 15, 2027."
     cast.add(maker("Two years", 24, scope: cast.chosen(["Drain pump"])))
-    expect standing_of(cast, id) == "quote 1 accepted at 120.00"
+    expect cast.quote_status(id) == "quote 1 accepted at 120.00"
     cast.add(maker("Three years", 36, scope: cast.chosen(["Drain pump"])))
-    expect standing_of(cast, id) == "quote 2 quoted at 120.00"
-    expect reasons(cast, id)[0] == "Three years covers faults reported through Jun 15, 2028."
+    expect cast.quote_status(id) == "quote 2 quoted at 120.00"
+    expect cast.reasons(id)[0] == "Three years covers faults reported through Jun 15, 2028."
   })
 }
 
@@ -156,17 +122,17 @@ test "a maker's warranty follows a corrected sale, and covers nothing once it's 
     cast = out_of_warranty()
     cast.add(cast.motor_guarantee(months: 36))
     id = cast.accepted(["Motor"])
-    expect standing_of(cast, id) == "quote 1 accepted at 120.00"
+    expect cast.quote_status(id) == "quote 1 accepted at 120.00"
     cast.correct(washer_for("ann", "2024-02-28"))
-    expect standing_of(cast, id) == "quote 2 quoted at 330.00"
-    expect reasons(cast, id)[0]
+    expect cast.quote_status(id) == "quote 2 quoted at 330.00"
+    expect cast.reasons(id)[0]
       == "Motor guarantee ended on Feb 28, 2027, 1 day before this fault was reported."
     cast.correct(washer_for("ann", "2024-06-15"))
     cast.ann.send(Server.answers.accept(id, Seen.of(3)))
-    expect standing_of(cast, id) == "quote 3 accepted at 120.00"
+    expect cast.quote_status(id) == "quote 3 accepted at 120.00"
 
     cast.withdraw(0)
-    expect standing_of(cast, id) == "quote 4 quoted at 330.00"
+    expect cast.quote_status(id) == "quote 4 quoted at 330.00"
     tab = cast.ann.open_tab("/repairs/{id}")
     expect tab.texts(css(".reason"))[0]
       .starts_with("The sale's parts warranty ended on Jun 15, 2026")
@@ -208,7 +174,7 @@ test "an owner or a technician can neither add nor withdraw an extra" {
 test "chosen parts have to be listed for the kind, and a plan has to start within ten years" {
   play(() => {
     cast = Cast()
-    compressor = listing(cast, "Compressor")
+    compressor = cast.listing("Compressor")
     refusals: List<(Extra, Text)> = [
       (maker("A", 12, scope: cast.chosen([])), "at least one part"),
       (maker("A", 12, scope: cast.chosen(["Motor", "Motor"])), "chosen twice"),
@@ -241,11 +207,11 @@ test "a part stays listed and the kind stays put, for as long as a standing extr
     cast = Cast()
     cast.add(maker("All parts", 60))
     cast.add(cast.motor_guarantee())
-    removing = Server.parts.remove(Seen.of(listing(cast, "Motor")))
+    removing = Server.parts.remove(Seen.of(cast.listing("Motor")))
     dryer = Sale { ..cast.sale(), kind: :dryer }
     expect cast.tom.send(removing) fails e and e.message.contains("has to stay in the list")
     expect cast.correct(dryer) fails e and e.message.contains("kind can't change")
-    cast.tom.send(Server.parts.remove(Seen.of(listing(cast, "Door seal"))))
+    cast.tom.send(Server.parts.remove(Seen.of(cast.listing("Door seal"))))
 
     cast.withdraw(1)
     cast.tom.send(removing)
@@ -257,7 +223,7 @@ test "a chosen part that's renamed is still free" {
   play(() => {
     cast = out_of_warranty()
     cast.add(cast.motor_guarantee())
-    rename(cast, "Motor", "Inverter motor")
+    cast.rename("Motor", "Inverter motor")
     expect cast.to_pay(cast.quoted(["Inverter motor"])) == 120
   })
 }

@@ -7,9 +7,7 @@ import ../share/sale { Sale }
 import ./account { joined }
 import ./answers
 import ./appliances
-import ./cast { Cast }
-import ./cover_over_time { let_days_pass }
-import ./extras { out_of_warranty, reasons, rename }
+import ./cast { Cast, out_of_warranty }
 import ./main { play }
 import ./people { invited }
 import ./workshop
@@ -46,10 +44,10 @@ test "a chosen part has one row, and replacing it doesn't shorten its extra" wit
       == ["Own warranty through May 30, 2027"]
     tab.close()
 
-    let_days_pass(edit cast, 92)
+    cast.let_days_pass(92)
     later = cast.quoted(["Motor", "Drain pump"])
     expect cast.to_pay(later) == 184
-      and reasons(cast, later)[..2] == [
+      and cast.reasons(later)[..2] == [
         "Motor guarantee covers faults reported through Jun 15, 2034.",
         "This part was replaced on Mar 1, 2027. Its own warranty ended on May 30, 2027, 2 days before this fault was reported.",
       ]
@@ -60,7 +58,7 @@ test "a chosen part's row follows its name in the list, and goes with its extra"
   play(() => {
     cast = out_of_warranty()
     cast.add(cast.motor_guarantee())
-    rename(cast, "Motor", "Inverter motor")
+    cast.rename("Motor", "Inverter motor")
     expect rows(cast)[2..] == ["Inverter motor: Covered through Jun 15, 2034"]
     cast.withdraw(0)
     expect rows(cast).size == 2
@@ -91,7 +89,7 @@ test "the staff's table counts a replaced part that only an extra still covers" 
     var cast = out_of_warranty()
     _ = cast.completed(["Motor", "Drain pump"])
     cast.add(cast.motor_guarantee())
-    let_days_pass(edit cast, 91)
+    cast.let_days_pass(91)
     expect cast.cleo.open_tab("/appliances").texts(css("tbody td:nth-child(6)")) == ["1"]
   })
 }
@@ -154,7 +152,7 @@ test "the editor's badges and its preview agree with the quote" with test_tabs {
     preview = tab.texts(css(".reason"))
     expect tab.texts(css(".totals dd")) == ["$274.00", "$210.00", "$64.00"]
     tab.click("Send the quote")
-    expect cast.to_pay(id) == 64 and reasons(cast, id) == preview
+    expect cast.to_pay(id) == 64 and cast.reasons(id) == preview
   })
 }
 

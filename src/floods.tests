@@ -7,7 +7,6 @@ import ../share/sale { Sale, washer_for }
 import ../share/stage { Stage }
 import ./account { joined }
 import ./cast { Cast }
-import ./cover_over_time { let_days_pass }
 import ./desk
 import ./main { play }
 import ./repairs
@@ -50,7 +49,7 @@ test "however an owner goes about it, the desk takes just 20 reports in 30 days"
         }
       }
 
-      let_days_pass(edit cast, burst.days_after)
+      cast.let_days_pass(burst.days_after)
       today += burst.days_after
     }
 

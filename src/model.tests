@@ -1,7 +1,7 @@
 // A plain version of the desk, written from NOTES.md, which shares no logic with the server. The
 // rules only limit what's saved, so this checks that each fair step is taken and shown.
 import calls { Edit, Seen }
-import server/scenarios { Reply, TestClient }
+import server/scenarios { Reply }
 import ../share/extra { Extra, ExtraMonths, Scope }
 import ../share/money { Money }
 import ../share/quote { Line }
@@ -11,7 +11,6 @@ import ./answers
 import ./appliances
 import ./cast { Cast }
 import ./corrections
-import ./cover_over_time { let_days_pass }
 import ./main { play }
 import ./repairs
 import ./workshop
@@ -274,7 +273,7 @@ fn compare(steps: [Step]) {
         }
       }
       :next_day => {
-        let_days_pass(edit cast, 1)
+        cast.let_days_pass(1)
         desk.today += 1
       }
       :correct_labor => {

@@ -2,10 +2,9 @@
 import calls { Edit }
 import server/scenarios { checkpoint, power_loss, set_peer, start, wait }
 import ../share/sale { Sale, washer_for }
-import ./cast { Cast }
+import ./cast { Cast, losses }
 import ./corrections
 import ./main { play }
-import ./notices { losses }
 import ./people { invited }
 
 with scenarios

@@ -1,10 +1,10 @@
 import calls { Edit, Seen }
-import server/scenarios { Checkpoint, OutgoingCall, checkpoint, last_as_reply, set_peer, wait }
+import server/scenarios { Checkpoint, checkpoint, last_as_reply, set_peer, wait }
 import ../share/sale { Sale, washer_for }
 import ../share/stage { Stage }
 import ./account { joined }
 import ./answers
-import ./cast { Cast }
+import ./cast { Cast, losses }
 import ./corrections
 import ./main { play }
 import ./repairs
@@ -20,11 +20,6 @@ fn mail_count(since: Checkpoint, name: Str) -> Int {
 
 fn last_mail(since: Checkpoint, name: Str) -> Text {
   last_as_reply(since.outgoing_calls("MAIL {name}@example.com")).body
-}
-
-pub fn losses(since: Checkpoint, name: Str) -> List<OutgoingCall> {
-  since.outgoing_calls("MAIL {name}@example.com")
-    .filter(mail => mail.header("subject") == "An appliance is no longer recorded to your address")
 }
 
 test "a buyer who has no account is mailed a link to their appliance" {

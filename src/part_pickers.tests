@@ -2,8 +2,7 @@
 import test_tabs { BrowserTab, css }
 import server/scenarios { checkpoint, wait }
 import ./appliances
-import ./cast { Cast }
-import ./extras { out_of_warranty, standing_of }
+import ./cast { Cast, out_of_warranty }
 import ./main { play }
 
 with scenarios
@@ -21,19 +20,19 @@ test "a mistyped part doesn't send the quote" with test_tabs {
     tab.press("enter")
     tab.type("Add a part", "moter")
     tab.press("enter")
-    expect standing_of(cast, id) == "quote 1 accepted at 184.00"
+    expect cast.quote_status(id) == "quote 1 accepted at 184.00"
 
     tab.click("Send the quote")
     wait(20s)
     expect tab.is_visible(pick_or_clear) and tab.value("Add a part") == "moter"
-    expect standing_of(cast, id) == "quote 1 accepted at 184.00"
+    expect cast.quote_status(id) == "quote 1 accepted at 184.00"
     expect since.outgoing_calls("MAIL ann@example.com").is_empty()
 
     tab.type("Add a part", "motor")
     tab.press("enter")
     expect not tab.is_visible(pick_or_clear)
     tab.click("Send the quote")
-    expect standing_of(cast, id) == "quote 2 quoted at 330.00"
+    expect cast.quote_status(id) == "quote 2 quoted at 330.00"
   })
 }
 
@@ -90,7 +89,7 @@ test "an empty picker still offers every part, to the pointer and to the arrows"
       expect cast.cleo.send(Server.appliances.one(cast.washer)).extras.map(it => it.terms.scope)
         == [cast.chosen(["Control board", "Motor"])]
     } else {
-      expect standing_of(cast, id) == "quote 2 quoted at 285.00"
+      expect cast.quote_status(id) == "quote 2 quoted at 285.00"
     }
   })
 }

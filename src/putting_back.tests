@@ -4,24 +4,17 @@ import test_tabs { BrowserTab, css }
 import server/scenarios { checkpoint, move_clock, wait }
 import ../share/extra { Extra, maker, plan }
 import ../share/sale { Sale, washer_for }
-import ./account { joined, signed_in }
+import ./account { joined }
 import ./appliances
-import ./cast { Cast }
-import ./cover_over_time { let_days_pass }
-import ./extras { listing, out_of_warranty, reasons, rename, standing_of, subjects }
+import ./cast { Cast, care_plus, out_of_warranty, subjects }
 import ./main { play }
 import ./parts
 import ./people { invited }
 import ./repairs
 import ./workshop
+import ./extras
 
 with scenarios
-
-pub fn care_plus() -> Extra { plan("Care Plus", "2027-03-01", 12, scope: :parts_and_labor) }
-
-pub fn standing_names(cast: Cast) -> List<Text> {
-  cast.cleo.send(Server.appliances.one(cast.washer)).extras.map(it => Text(it.terms.name))
-}
 
 // The refusal has these words, and neither changes the washer nor mails Ann.
 fn expect_refusal(cast: Cast, index: Size, words: Str) {
@@ -37,20 +30,20 @@ test "a plan that's put back keeps its first day, and covers its fault again" wi
     var cast = out_of_warranty()
     cast.add(care_plus())
     id = cast.quoted(["Drain pump"])
-    expect standing_of(cast, id) == "quote 1 quoted at 0.00"
+    expect cast.quote_status(id) == "quote 1 quoted at 0.00"
     cast.withdraw(0)
-    expect standing_of(cast, id) == "quote 2 quoted at 184.00"
+    expect cast.quote_status(id) == "quote 2 quoted at 184.00"
     wait(20s)
-    let_days_pass(edit cast, 10)
+    cast.let_days_pass(10)
     since = checkpoint()
     cast.put_back(0)
     expect subjects(since, "ann")
       == ["A repair quote is waiting for your answer", "Your appliance's warranties have changed"]
-    expect standing_of(cast, id) == "quote 3 quoted at 0.00"
+    expect cast.quote_status(id) == "quote 3 quoted at 0.00"
     expect cast.ann.send(Server.repairs.one(id)).events.last()?.note
       == "The appliance's warranties were changed."
     covered = "Care Plus covers faults reported through Mar 1, 2028."
-    expect reasons(cast, id) == [covered, covered]
+    expect cast.reasons(id) == [covered, covered]
 
     tab = cast.ann.open_tab("/appliances/{cast.washer}")
     expect tab.texts(css(".extras span")) == ["Mar 1, 2027 through Mar 1, 2028"]
@@ -67,12 +60,12 @@ test "it covers a fault that was reported while it was withdrawn, unless that re
     var cast = out_of_warranty()
     cast.add(care_plus())
     cast.withdraw(0)
-    let_days_pass(edit cast, 4)
+    cast.let_days_pass(4)
     (pump, motor) = (cast.completed(["Drain pump"]), cast.accepted(["Motor"]))
-    expect standing_of(cast, motor) == "quote 1 accepted at 330.00"
+    expect cast.quote_status(motor) == "quote 1 accepted at 330.00"
     cast.put_back(0)
-    expect standing_of(cast, pump) == "quote 1 completed at 184.00"
-    expect standing_of(cast, motor) == "quote 2 quoted at 0.00"
+    expect cast.quote_status(pump) == "quote 1 completed at 184.00"
+    expect cast.quote_status(motor) == "quote 2 quoted at 0.00"
     expect cast.tom.send(Server.workshop.complete(motor, Seen.of(2), "")) fails e
       and e.message.contains("hasn't accepted")
   })
@@ -85,7 +78,7 @@ test "a plan that's put back still has no bearing on a fault from before it was 
     cast.add(care_plus())
     cast.withdraw(0)
     cast.put_back(0)
-    expect standing_of(cast, id) == "quote 1 accepted at 184.00"
+    expect cast.quote_status(id) == "quote 1 accepted at 184.00"
   })
 }
 
@@ -96,15 +89,15 @@ test "it has its old place in the list and in ties" with test_tabs {
     cast.add(cast.motor_guarantee())
     cast.add(Extra { ..cast.motor_guarantee(), name: "Motor promise" })
     motor = cast.quoted(["Motor"])
-    expect reasons(cast, motor)[0].starts_with("Motor guarantee covers")
+    expect cast.reasons(motor)[0].starts_with("Motor guarantee covers")
     cast.withdraw(0)
-    expect standing_of(cast, motor) == "quote 2 quoted at 120.00"
-    expect reasons(cast, motor)[0].starts_with("Motor promise covers")
+    expect cast.quote_status(motor) == "quote 2 quoted at 120.00"
+    expect cast.reasons(motor)[0].starts_with("Motor promise covers")
     cast.put_back(0)
-    expect standing_names(cast) == ["Motor guarantee", "Motor promise"]
-    expect standing_of(cast, motor) == "quote 3 quoted at 120.00"
-    expect reasons(cast, motor)[0].starts_with("Motor guarantee covers")
-    expect standing_of(cast, pump) == "quote 1 accepted at 184.00"
+    expect cast.standing_names() == ["Motor guarantee", "Motor promise"]
+    expect cast.quote_status(motor) == "quote 3 quoted at 120.00"
+    expect cast.reasons(motor)[0].starts_with("Motor guarantee covers")
+    expect cast.quote_status(pump) == "quote 1 accepted at 184.00"
   })
 }
 
@@ -136,7 +129,7 @@ test "it's refused if it stands, or if 20 do" {
     expect_refusal(cast, 0, "up to 20")
     cast.withdraw(7)
     cast.put_back(0)
-    expect standing_names(cast)[0] == "Care Plus" and standing_names(cast).size == 20
+    expect cast.standing_names()[0] == "Care Plus" and cast.standing_names().size == 20
     expect_refusal(cast, 0, "already stands")
   })
 }
@@ -146,7 +139,7 @@ test "it's refused once one of its parts is removed, even if that name is listed
     cast = out_of_warranty()
     cast.add(maker("Both", 120, scope: cast.chosen(["Motor", "Door seal"])))
     cast.withdraw(0)
-    seal = listing(cast, "Door seal")
+    seal = cast.listing("Door seal")
     cast.tom.send(Server.parts.remove(Seen.of(seal)))
     expect_refusal(cast, 0, "Door seal was removed from the parts list")
     _ = cast.tom.send(Server.parts.add(seal.part))
@@ -160,17 +153,17 @@ test "one with chosen parts waits until the kind is as it was, and then holds th
     cast.add(cast.motor_guarantee())
     cast.add(care_plus())
     for index in 0..2 { cast.withdraw(index) }
-    rename(cast, "Motor", "Inverter motor")
+    cast.rename("Motor", "Inverter motor")
     (washer, dryer) = (cast.sale(), Sale { ..cast.sale(), kind: :dryer })
     cast.correct(dryer)
     expect_refusal(cast, 0, "Inverter motor is for another kind of appliance")
     cast.put_back(1)
     cast.correct(washer)
     cast.put_back(0)
-    expect standing_names(cast) == ["Motor guarantee", "Care Plus"]
+    expect cast.standing_names() == ["Motor guarantee", "Care Plus"]
 
     expect cast.correct(dryer) fails e and e.message.contains("kind can't change")
-    expect cast.tom.send(Server.parts.remove(Seen.of(listing(cast, "Inverter motor")))) fails e
+    expect cast.tom.send(Server.parts.remove(Seen.of(cast.listing("Inverter motor")))) fails e
       and e.message.contains("has to stay in the list")
   })
 }
@@ -190,7 +183,7 @@ test "only the latest withdrawal has the button, and only for a clerk or a manag
     tab.click("Yes, withdraw it")
     tab.click("Put back Care Plus")
     tab.press("escape")
-    expect standing_names(cast).is_empty()
+    expect cast.standing_names().is_empty()
     tab.click("Put back Care Plus")
     tab.click("Yes, put it back")
     expect tab.texts(css(".extras strong")) == ["Care Plus"]
@@ -227,7 +220,7 @@ test "the page says why an extra can't be put back" with test_tabs {
     cast = out_of_warranty()
     cast.add(cast.motor_guarantee())
     cast.withdraw(0)
-    cast.tom.send(Server.parts.remove(Seen.of(listing(cast, "Motor"))))
+    cast.tom.send(Server.parts.remove(Seen.of(cast.listing("Motor"))))
     tab = cast.cleo.open_tab("/appliances/{cast.washer}")
     tab.click("Put back Motor guarantee")
     tab.click("Yes, put it back")

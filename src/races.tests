@@ -9,9 +9,8 @@ import ../share/stage { Stage }
 import ./account { joined, signed_in }
 import ./answers
 import ./appliances
-import ./cast { Cast }
+import ./cast { Cast, out_of_warranty }
 import ./corrections
-import ./extras { listing }
 import ./invitations { invite_by }
 import ./main { play }
 import ./parts
@@ -19,6 +18,7 @@ import ./people { invited }
 import ./repairs
 import ./reset
 import ./workshop
+import ./extras
 
 with scenarios
 
@@ -30,10 +30,6 @@ fn race(first: concurrent fn() -> Reply, second: concurrent fn() -> Reply) -> (B
 
   expect statuses.all(status => status < 500)
   (statuses[0] == 200, statuses[1] == 200)
-}
-
-fn fitted(cast: Cast) -> List<Text> {
-  cast.ann.send(Server.appliances.one(cast.washer)).fittings.map(it => Text(it.name))
 }
 
 test "an owner's acceptance and their cancellation aren't both saved" {
@@ -72,7 +68,7 @@ test "a completion that races a revision fits the accepted part, or nothing" {
       () => cast.tom.post_call(Server.workshop.send_quote(id, revision)),
     )
     expect is_completed != is_revised
-    expect if is_completed { fitted(cast) == ["Motor"] } else { fitted(cast).is_empty() }
+    expect if is_completed { cast.fitted() == ["Motor"] } else { cast.fitted().is_empty() }
   })
 }
 
@@ -84,7 +80,7 @@ test "two repairs that are completed at once both start their warranties" {
       () => cast.tom.post_call(Server.workshop.complete(motor, Seen.of(1), "")),
       () => cast.tom.post_call(Server.workshop.complete(seal, Seen.of(1), "")),
     )
-    expect fitted(cast).sorted() == ["Door seal", "Motor"]
+    expect cast.fitted().sorted() == ["Door seal", "Motor"]
   })
 }
 
@@ -119,7 +115,7 @@ test "a part isn't both quoted and removed from the list" {
 
 test "an acceptance that races a withdrawal never counts for the higher price" {
   play(() => {
-    cast = Cast(sold_on: "2024-06-15")
+    cast = out_of_warranty()
     cast.add(cast.motor_guarantee())
     id = cast.quoted(["Motor"])
     _ = race(
@@ -132,7 +128,7 @@ test "an acceptance that races a withdrawal never counts for the higher price" {
 
 test "a completion that races a new warranty ends the accepted quote, or waits for the new one" {
   play(() => {
-    cast = Cast(sold_on: "2024-06-15")
+    cast = out_of_warranty()
     (id, guarantee) = (cast.accepted(["Motor"]), cast.motor_guarantee())
     (is_completed, is_added) = race(
       () => cast.tom.post_call(Server.workshop.complete(id, Seen.of(1), "")),
@@ -146,7 +142,7 @@ test "a completion that races a new warranty ends the accepted quote, or waits f
 test "a part isn't both chosen and removed from the list" {
   play(() => {
     cast = Cast()
-    (guarantee, motor) = (cast.motor_guarantee(), listing(cast, "Motor"))
+    (guarantee, motor) = (cast.motor_guarantee(), cast.listing("Motor"))
     (is_added, is_removed) = race(
       () => cast.cleo.post_call(Server.extras.add(cast.washer, guarantee)),
       () => cast.tom.post_call(Server.parts.remove(Seen.of(motor))),
@@ -199,7 +195,7 @@ test "an extra isn't put back while its part is removed from the list" {
     cast = Cast()
     cast.add(cast.motor_guarantee())
     cast.withdraw(0)
-    motor = listing(cast, "Motor")
+    motor = cast.listing("Motor")
     (is_back, is_removed) = race(
       () => cast.cleo.post_call(Server.extras.put_back(cast.washer, 0)),
       () => cast.tom.post_call(Server.parts.remove(Seen.of(motor))),
@@ -210,7 +206,7 @@ test "an extra isn't put back while its part is removed from the list" {
 
 test "a completion that races a putting back ends the accepted quote, or waits for the new one" {
   play(() => {
-    cast = Cast(sold_on: "2024-06-15")
+    cast = out_of_warranty()
     cast.add(cast.motor_guarantee())
     cast.withdraw(0)
     id = cast.accepted(["Motor"])

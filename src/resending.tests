@@ -10,7 +10,6 @@ import ./account { signed_in }
 import ./appliances
 import ./cast { Cast }
 import ./corrections
-import ./cover_over_time { let_days_pass }
 import ./dealer { Dealer }
 import ./main { play }
 import ./parts
@@ -108,7 +107,7 @@ fn happen(edit cast: Cast, pump_id: Str, change: Elsewhere) {
       _ = cast.cleo.send(Server.corrections.correct_sale(cast.washer, Edit.of(was, now)))
     }
     :motor_fitted => _ = cast.completed(["Motor"])
-    :year_passed => let_days_pass(edit cast, 365)
+    :year_passed => cast.let_days_pass(365)
   }
 }
 

@@ -4,8 +4,7 @@ import test_tabs { BrowserTab, css }
 import server/scenarios { checkpoint, wait }
 import ../share/quote { Labor, Work }
 import ./answers
-import ./cast { Cast }
-import ./extras { out_of_warranty, standing_of }
+import ./cast { Cast, out_of_warranty }
 import ./main { play }
 import ./repairs
 import ./workshop
@@ -37,14 +36,14 @@ test "a retyped line costs no acceptance, and isn't listed as a change" with tes
     retype_pump_and_task(tab)
     tab.click("Send the quote")
     wait(20s)
-    expect standing_of(cast, id) == "quote 1 accepted at 394.00"
+    expect cast.quote_status(id) == "quote 1 accepted at 394.00"
     expect tab.texts(css(".payable strong")) == ["Drain pump", "Motor", "Fit and test"]
     expect since.outgoing_calls("MAIL ann@example.com").is_empty()
 
     retype_pump_and_task(tab)
     tab.type("Price of Motor", "200")
     tab.click("Send the quote")
-    expect standing_of(cast, id) == "quote 2 quoted at 384.00"
+    expect cast.quote_status(id) == "quote 2 quoted at 384.00"
     terms = "to pay (new part, covered for at least 90 days)"
     expect tab.texts(css(".changes li"))
       == ["Motor was $210.00 {terms}, and is now $200.00 {terms}."]
@@ -59,7 +58,7 @@ test "a task that's there twice counts twice" with test_tabs {
     tab = cast.tom.open_tab("/repairs/{id}/quote")
     add_task(tab, 2)
     tab.click("Send the quote")
-    expect standing_of(cast, id) == "quote 2 quoted at 304.00"
+    expect cast.quote_status(id) == "quote 2 quoted at 304.00"
     expect tab.texts(css(".changes li"))
       == ["Added Fit and test: $120.00 to pay (1.5 h of labor at $80.00)."]
 
@@ -68,7 +67,7 @@ test "a task that's there twice counts twice" with test_tabs {
     tab.click("Revise the quote")
     tab.click("Remove task {removed}")
     tab.click("Send the quote")
-    expect standing_of(cast, id) == "quote 3 quoted at 184.00"
+    expect cast.quote_status(id) == "quote 3 quoted at 184.00"
     expect tab.texts(css(".changes li")) == ["Removed Fit and test."]
   })
 }

@@ -2,8 +2,7 @@ import test_tabs { css }
 import server/scenarios
 import ../share/sale { Sale, washer_for }
 import ./account { signed_in }
-import ./cast { Cast }
-import ./desk { busy_desk }
+import ./cast { Cast, busy_desk }
 import ./main { play }
 import ./repairs
 import ./sales

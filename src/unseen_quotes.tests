@@ -5,9 +5,7 @@ import server/scenarios { becomes_true, wait }
 import ../share/stage { Stage }
 import ./account { signed_in }
 import ./answers
-import ./appliances
-import ./cast { Cast }
-import ./extras { out_of_warranty, standing_of }
+import ./cast { Cast, out_of_warranty }
 import ./main { play }
 
 with scenarios
@@ -122,15 +120,11 @@ test "a quote that replaces the one that Back showed stops the next press" with 
 
     press(tab, decision)
     expect cast.stage(id) == decision.before and tab.has_text(css("body"), quote_has_changed)
-    expect fitted(cast).is_empty()
+    expect cast.fitted().is_empty()
     tab.click(decision.confirmation else decision.button)
     expect cast.stage(id) == decision.after
-    expect fitted(cast).has("Motor") == (decision is :complete)
+    expect cast.fitted().has("Motor") == (decision is :complete)
   })
-}
-
-fn fitted(cast: Cast) -> List<Text> {
-  cast.ann.send(Server.appliances.one(cast.washer)).fittings.map(it => Text(it.name))
 }
 
 test "a tab that's opened after the new quote stops no press" with test_tabs {
@@ -140,7 +134,7 @@ test "a tab that's opened after the new quote stops no press" with test_tabs {
     cast.ann.open_tab("/repairs/{id}").click("Norda W8")
     cast.quote(id, ["Motor"])
     cast.ann.open_tab("/repairs/{id}").click("Accept the quote")
-    expect standing_of(cast, id) == "quote 2 accepted at 330.00"
+    expect cast.quote_status(id) == "quote 2 accepted at 330.00"
   })
 }
 
@@ -191,7 +185,7 @@ test "quotes that came and went while the person was elsewhere stop no press" wi
     wait(10s)
     tab.click("It won't drain.")
     tab.click("Accept the quote")
-    expect standing_of(cast, id) == "quote 2 accepted at 330.00"
+    expect cast.quote_status(id) == "quote 2 accepted at 330.00"
   })
 }
 

@@ -3,13 +3,12 @@ import server/scenarios { kill, start, wait, write_file }
 import ../share/extra { Extra, plan }
 import ./account { signed_in }
 import ./appliances
-import ./cast { Cast }
-import ./extras { standing_of }
+import ./cast { Cast, care_plus }
 import ./invitations { use_link }
 import ./main { play }
 import ./people { id_of }
-import ./putting_back { care_plus, standing_names }
 import ./repairs
+import ./extras
 
 with scenarios
 
@@ -52,18 +51,18 @@ test "old data opens with no extras, and with every quote and answer as it was" 
     expect washer.extras.is_empty() and washer.extra_changes.is_empty()
     [open, done] =
       cast.ann.send(Server.repairs.of_appliance(cast.washer)).map(it => it.id) else never
-    expect standing_of(cast, done) == "quote 1 completed at 184.00"
-    expect standing_of(cast, open) == "quote 2 accepted at 330.00"
+    expect cast.quote_status(done) == "quote 1 completed at 184.00"
+    expect cast.quote_status(open) == "quote 2 accepted at 330.00"
     shown = cast.ann.send(Server.repairs.one(open))
     expect shown.events.map(it => it.what)
       == [:reported, :quoted(1), :declined(1), :quoted(2), :accepted(2)]
     expect shown.quotes.all(quote => shown.basis.judge_again(quote) == quote)
 
     // An old report came before every plan, but a maker's warranty reaches it.
-    add(cast, plan("Care Plus", "2027-03-01", 12, scope: :parts_and_labor))
-    expect standing_of(cast, open) == "quote 2 accepted at 330.00"
+    add(cast, care_plus())
+    expect cast.quote_status(open) == "quote 2 accepted at 330.00"
     add(cast, cast.motor_guarantee())
-    expect standing_of(cast, open) == "quote 3 quoted at 120.00"
+    expect cast.quote_status(open) == "quote 3 quoted at 120.00"
   })
 }
 
@@ -80,14 +79,14 @@ test "old extras open with their history, and a plan that was withdrawn then can
     expect shown.events.map(it => it.what)
       == [:reported, :quoted(1), :accepted(1), :quoted(2), :declined(2)]
     expect shown.quotes.map(it => "{it.to_pay()}") == ["0.00", "184.00"]
-    expect standing_of(cast, id) == "quote 2 declined at 184.00"
+    expect cast.quote_status(id) == "quote 2 declined at 184.00"
 
     cast.cleo.with_header("idempotency-key", "put-back")
       .send(Server.extras.put_back(cast.washer, 0))
     now = cast.ann.send(Server.appliances.one(cast.washer))
     expect now.extras.map(it => it.terms) == [care_plus(), cast.motor_guarantee()]
     expect now.extra_changes.map(it => it.at)[..3] == was.extra_changes.map(it => it.at)
-    expect standing_of(cast, id) == "quote 3 quoted at 0.00"
+    expect cast.quote_status(id) == "quote 3 quoted at 0.00"
   })
 }
 
