@@ -1,30 +1,13 @@
 // An invitation ends with its sender's time as a manager.
-import test_tabs { css }
+import test_tabs
 import server/scenarios { TestClient, anonymous, checkpoint, kill, start, wait }
 import ./account { joined, mailed_code, signed_in }
 import ./main { play }
-import ./people { Person, id_of, invited }
+import ./people { Person, id_of, invite_by, invited, use_link }
 import ./reset
 import ./roles { Role }
 
 with scenarios
-
-// Returns the code in the link.
-pub fn invite_by(sender: TestClient, name: Str, role: Role) -> Text {
-  since = checkpoint()
-  sender.send(Server.people.invite(name, "{name}@example.com", role))
-  mailed_code(name, since)
-}
-
-// Returns false if the link is dead.
-pub fn use_link(code: Str) -> Bool {
-  anonymous().send(Server.reset.set_password(code, "a-password")) catch error {
-    expect error.kind is :invalid
-    return false
-  }
-
-  true
-}
 
 fn roll(manager: TestClient) -> List<Text> {
   manager.send(Server.people.list()).map(it => "{it.name} {it.role.name}").sorted()

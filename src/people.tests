@@ -1,4 +1,4 @@
-import test_tabs { open_tab }
+import test_tabs
 import server/scenarios { TestClient, anonymous, checkpoint }
 import ./account { joined, mailed_code, signed_in }
 import ./main { play }
@@ -8,21 +8,31 @@ import ./roles { Duty, Role }
 
 // Returns someone whom the first manager has invited, and their account's id.
 pub fn invited(name: Str, role: Role = :owner) -> (TestClient, Text) {
-  (id, code) = invitation(name, role)
-  anonymous().send(Server.reset.set_password(code, "a-password"))
-  (signed_in(name), id)
+  admin = signed_in("admin")
+  expect use_link(invite_by(admin, name, role))
+  (signed_in(name), id_of(admin, name.lower_ascii()))
+}
+
+// Returns the code in the link.
+pub fn invite_by(sender: TestClient, name: Str, role: Role) -> Text {
+  since = checkpoint()
+  sender.send(Server.people.invite(name, "{name}@example.com", role))
+  mailed_code(name, since)
+}
+
+// Returns false if the link is dead.
+pub fn use_link(code: Str) -> Bool {
+  anonymous().send(Server.reset.set_password(code, "a-password")) catch error {
+    expect error.kind is :invalid
+    return false
+  }
+
+  true
 }
 
 pub fn id_of(staff: TestClient, name: Str) -> Text {
   everyone = staff.send(Server.people.list())
   copy (everyone.first_where(it => it.email == "{name}@example.com") else panic("not listed")).id
-}
-
-// Returns the account's id, and the code that hasn't been used yet.
-fn invitation(name: Str, role: Role) -> (Text, Text) {
-  (admin, since) = (signed_in("admin"), checkpoint())
-  admin.send(Server.people.invite(name, "{name}@example.com", role))
-  (id_of(admin, name.lower_ascii()), mailed_code(name, since))
 }
 
 test "a manager invites another, demotes them, and disables them" with scenarios, test_tabs {
@@ -55,8 +65,9 @@ test "nobody but a manager can list, invite or change people" with scenarios {
       and e.kind is :forbidden
     expect ann.send(Server.people.set_role(bo_id, :technician)) fails e and e.kind is :forbidden
     expect ann.send(Server.people.set_disabled(bo_id, true)) fails e and e.kind is :forbidden
-    (di_id, _) = invitation("di", :owner)
-    expect ann.send(Server.people.withdraw(di_id)) fails e and e.kind is :forbidden
+    admin = signed_in("admin")
+    _ = invite_by(admin, "di", :owner)
+    expect ann.send(Server.people.withdraw(id_of(admin, "di"))) fails e and e.kind is :forbidden
   })
 }
 
@@ -72,7 +83,8 @@ test "a manager can disable another, even the first, but not themselves" with sc
 test "a withdrawn invitation's link is dead, and its address is free to join with no role"
     with scenarios, test_tabs {
   play(() => {
-    ((_, code), admin) = (invitation("ann", :manager), signed_in("admin"))
+    admin = signed_in("admin")
+    code = invite_by(admin, "ann", :manager)
     office = admin.open_tab("/people")
     expect office.is_visible("Invited")
     office.click("Change ann@example.com")
@@ -97,8 +109,10 @@ test "an invitation that has been accepted can't be withdrawn" with scenarios {
 
 test "a second invitation replaces the first one's link and role" with scenarios {
   play(() => {
-    (_, first_code) = invitation("ann", :manager)
-    (_, second_code) = invitation(each("ann", "ANN"), :technician)
+    admin = signed_in("admin")
+    first_code = invite_by(admin, "ann", :manager)
+    second_code = invite_by(admin, each("ann", "ANN"), :technician)
+    expect admin.send(Server.people.list()).count(it => it.email == "ann@example.com") == 1
     expect anonymous().send(Server.reset.set_password(first_code, "a-password")) fails e
       and e.kind is :invalid
     anonymous().send(Server.reset.set_password(second_code, "a-password"))
@@ -115,7 +129,9 @@ test "an invitee has just the last role given, while they're neither withdrawn n
 ) with scenarios {
   set_time_limit(5m)
   play(() => {
-    (admin, (id, code)) = (signed_in("admin"), invitation("ann", :clerk))
+    admin = signed_in("admin")
+    code = invite_by(admin, "ann", :clerk)
+    id = id_of(admin, "ann")
     var role = Role.clerk
     var is_listed = true
     var has_link = true

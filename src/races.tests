@@ -11,10 +11,9 @@ import ./answers
 import ./appliances
 import ./cast { Cast, out_of_warranty }
 import ./corrections
-import ./invitations { invite_by }
 import ./main { play }
 import ./parts
-import ./people { invited }
+import ./people { invite_by, invited }
 import ./repairs
 import ./reset
 import ./workshop

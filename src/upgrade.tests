@@ -4,9 +4,8 @@ import ../share/extra { Extra, plan }
 import ./account { signed_in }
 import ./appliances
 import ./cast { Cast, care_plus }
-import ./invitations { use_link }
 import ./main { play }
-import ./people { id_of }
+import ./people { id_of, use_link }
 import ./repairs
 import ./extras
 
