@@ -99,6 +99,12 @@ pub fn Cast.accepted(self, part_names: [Str]) -> Text {
   id
 }
 
+pub fn Cast.declined(self, part_names: [Str]) -> Text {
+  id = @quoted(part_names)
+  @ann.send(Server.answers.decline(id, Seen.of(1), ""))
+  id
+}
+
 pub fn Cast.completed(self, part_names: [Str]) -> Text {
   id = @accepted(part_names)
   @tom.send(Server.workshop.complete(id, Seen.of(1), ""))

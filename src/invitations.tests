@@ -80,6 +80,36 @@ test "an invitation is withdrawn after a restart, though it's expired, disabled 
   })
 }
 
+test "an invitee can't join by themselves, so their invitation is still withdrawn" {
+  play(() => {
+    ((mia, mia_id), admin) = (invited("mia", :manager), signed_in("admin"))
+    _ = invite_by(mia, "max", :manager)
+    since = checkpoint()
+    anonymous().send(Server.account.join("max", "max@example.com", "a-password", none))
+    code = mailed_code("max", since)
+    expect anonymous()
+        .send(Server.account.join("max", "max@example.com", "a-password", code)) fails e
+      and e.kind is :invalid
+    expect admin.send(Server.people.list()).filter(it => it.is_invited).map(it => it.name)
+      == ["max"]
+    expect admin.send(Server.people.set_disabled(mia_id, true)) == 1
+    expect roll(admin) == ["Manager manager", "mia manager"]
+  })
+}
+
+test "an invitee who asks for a new password, and uses that link, has accepted" {
+  play(() => {
+    ((mia, mia_id), admin) = (invited("mia", :manager), signed_in("admin"))
+    _ = invite_by(mia, "max", :manager)
+    wait(1h)
+    since = checkpoint()
+    anonymous().send(Server.reset.send_link("max@example.com"))
+    expect use_link(mailed_code("max", since))
+    expect admin.send(Server.people.set_disabled(mia_id, true)) == 0
+    expect roll(admin) == ["Manager manager", "max manager", "mia manager"]
+  })
+}
+
 // ## Whatever the managers do
 
 type Sender = mia | meg

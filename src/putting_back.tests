@@ -147,6 +147,21 @@ test "it's refused once one of its parts is removed, even if that name is listed
   })
 }
 
+test "a removed part is the reason that's given, even if 20 stand too" {
+  play(() => {
+    cast = out_of_warranty()
+    cast.add(cast.motor_guarantee())
+    cast.withdraw(0)
+    for _ in 0..20 { cast.add(maker("A", 120)) }
+    expect cast.put_back(0) fails e
+      and e.message == "An appliance can have up to 20 extra warranties at once."
+    cast.tom.send(Server.parts.remove(Seen.of(cast.listing("Motor"))))
+    expect cast.put_back(0) fails e
+      and e.message
+        == "This warranty can't be put back, since Motor was removed from the parts list."
+  })
+}
+
 test "one with chosen parts waits until the kind is as it was, and then holds them again" {
   play(() => {
     cast = out_of_warranty()

@@ -50,6 +50,21 @@ test "a retyped line costs no acceptance, and isn't listed as a change" with tes
   })
 }
 
+test "a task that's renamed is listed as added and removed" with test_tabs {
+  play(() => {
+    cast = out_of_warranty()
+    id = cast.accepted(["Drain pump"])
+    tab = cast.tom.open_tab("/repairs/{id}/quote")
+    tab.type("Task 1", "Fit, test and level")
+    tab.click("Send the quote")
+    expect cast.quote_status(id) == "quote 2 quoted at 184.00"
+    expect tab.texts(css(".changes li")) == [
+      "Added Fit, test and level: $120.00 to pay (1.5 h of labor at $80.00).",
+      "Removed Fit and test.",
+    ]
+  })
+}
+
 test "a task that's there twice counts twice" with test_tabs {
   removed = each(1, 2)
   play(() => {
