@@ -4,7 +4,6 @@ import server/backend { Tx, User }
 import ../share/quote { Note }
 import ../share/stage { Stage }
 import ./access
-import ./rules
 import ./state { State }
 
 export mutation accept(user: User, edit db: State, edit tx: Tx, id: Text, version: Seen<Int>) {
@@ -33,7 +32,7 @@ export mutation decline(
 
 // This is none unless the repair is the user's own, and `version` is its latest.
 spec fn stage_seen_by_owner(db: State, user: User, id: Str, version: Int) -> Stage? {
-  repair = try rules.saved_repair(db, id)
+  repair = try db.saved_repair(id)
   if not db.owns(user.id, repair.report.appliance_id) or version != repair.version() { return none }
   repair.stage()
 }

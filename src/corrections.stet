@@ -6,7 +6,8 @@ import ../share/sale { Sale }
 import ./access
 import ./appliance { Correction }
 import ./notices
-import ./repair { Repair, Stamp }
+import ./reissuing { Cause, reissue_quotes }
+import ./repair { Repair }
 import ./rules
 import ./sales
 import ./state { State }
@@ -40,8 +41,7 @@ export mutation correct_sale(
   }
 
   former_address = "{appliance.sale.owner_email}"
-  made = db.stamp(tx, id)
-  appliance.corrections.push(Correction { was: appliance.sale, made })
+  appliance.corrections.push(Correction { was: appliance.sale, made: db.stamp(tx, id) })
   appliance.sale = corrected
   prove rules.is_recorded(was, appliance, tx.user_id)
   db.put_appliance(id, appliance)
@@ -50,15 +50,13 @@ export mutation correct_sale(
     notices.tell_owner(db, edit tx, :sale, id)
   }
 
-  stamp = Stamp { ..made, note: "The sale's record was corrected." }
-  for repair_id in reissue_quotes(user, edit db, id, has_new_owner, stamp) {
-    notices.tell_owner(db, edit tx, :quote, repair_id)
-  }
+  cause: Cause = if has_new_owner { :move(former_address) } else { :correction }
+  reissue_quotes(user, edit db, edit tx, id, cause)
 
   // The rules about appliances are proved from this.
   prove rules.has_current_quotes(db, id, corrected.owner_email != was.sale.owner_email)
   prove db.appliances.differs_only_at(start.appliances, id)
-  prove rules.is_correction(start, db, id, tx.user_id)
+  prove is_correction(start, db, id, tx.user_id)
   prove not rules.is_moved_to(
     start.appliances.row(id),
     db.appliances.row(id),
@@ -80,82 +78,15 @@ fn check_agrees(repair: Repair, was: Sale, corrected: Sale) {
   }
 }
 
-// Judges the appliance's open quotes again. Returns the ids of the repairs that have a new one.
-pub fn reissue_quotes(
-  user: User,
-  edit db: State,
-  appliance_id: Str,
-  has_new_owner: Bool,
-  stamp: Stamp,
-) -> List<Text> {
-  claim db.differs_only_in_repairs(old db)
-  claim if succeeds { rules.only_reissues(old db, db) }
-  claim if succeeds { rules.has_current_quotes(db, appliance_id, has_new_owner) }
-
-  updates = all_reissued(db, user, appliance_id, has_new_owner, stamp)
-  spec start = db
-  prove every update in updates { rules.is_reissue(start, update.0, update.1) }
-  prove every update in updates { rules.is_current_in(start, update.1, has_new_owner) }
-  for done, (id, repair) in updates {
-    invariant rules.only_reissues(start, db)
-    invariant every other: Text {
-      db.repairs.row(other)?.owner != appliance_id
-        or rules.needs_no_reissue(db, other, has_new_owner)
-        or any i in done..updates.size { updates[i].0 == other }
-    }
-
-    db.put_repair(id, repair)
-  }
-
-  updates.map(update => update.0)
-}
-
-fn all_reissued(
-  db: State,
-  user: User,
-  appliance_id: Str,
-  has_new_owner: Bool,
-  stamp: Stamp,
-) -> List<(Text, Repair)> {
-  claim if succeeds {
-    every update in result { rules.is_reissue(db, update.0, update.1) }
-  }
-
-  claim if succeeds {
-    every id: Text {
-      db.repairs.row(id)?.owner != appliance_id
-        or rules.needs_no_reissue(db, id, has_new_owner)
-        or any update in result { update.0 == id }
-    }
-  }
-
-  ids = db.repair_ids(appliance_id)
-  var updates = List<(Text, Repair)>()
-  for done, id in ids {
-    invariant every update in updates { rules.is_reissue(db, update.0, update.1) }
-    invariant every i in 0..done {
-      rules.needs_no_reissue(db, ids[i], has_new_owner)
-        or any update in updates { update.0 == ids[i] }
-    }
-
-    if reissued(db, user, id, has_new_owner, stamp) is some(repair) { updates.push((id, repair)) }
-  }
-
-  updates
-}
-
-// A new owner hasn't seen the quote, so they get a new version even if no line changes.
-fn reissued(db: State, user: User, id: Str, has_new_owner: Bool, stamp: Stamp) -> Repair? {
-  claim if succeeds and result is some(made) { rules.is_reissue(db, id, made) }
-  claim if succeeds and result is none { rules.needs_no_reissue(db, id, has_new_owner) }
-
-  var repair = access.repair(db, user, id)
-  if repair.ending is not none { return none }
-  latest = try repair.latest
-  basis = access.appliance(db, user, repair.report.appliance_id).basis_for(repair.report)
-  judged = basis.judge_again(latest.quote)
-  if judged == latest.quote and not has_new_owner { return none }
-
-  repair.offer(judged, stamp)
-  repair
+// Just this appliance has changed, and only by a correction that's recorded.
+spec fn is_correction(before: State, after: State, id: Str, user_id: Str) -> Bool {
+  was = before.saved_appliance(id) else return false
+  now = after.saved_appliance(id) else return false
+  after.appliances.differs_only_at(before.appliances, id)
+    and after.appliances.row(id)?.owner == "{now.sale.owner_email}"
+    and identical(now.fittings, was.fittings)
+    and identical(now.extras, was.extras)
+    and (now.sale.sold_on == was.sale.sold_on or now.sale.sold_on.year >= 1970)
+    and rules.is_recorded(was, now, user_id)
+    and rules.has_current_quotes(after, id, now.sale.owner_email != was.sale.owner_email)
 }

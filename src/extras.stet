@@ -7,9 +7,9 @@ import ../share/sale { Kind }
 import ./access
 import ./appliance { Appliance, RecordedExtra, Reversal, plate }
 import ./appliances
-import ./corrections
 import ./notices
 import ./parts
+import ./reissuing { reissue_quotes }
 import ./rules
 import ./state { State }
 
@@ -114,10 +114,7 @@ fn check_still_listed(db: State, terms: Extra, kind: Kind) {
 fn save(user: User, edit db: State, edit tx: Tx, id: Str, appliance: Appliance) {
   db.put_appliance(id, appliance)
   notices.tell_owner(db, edit tx, :warranties, id)
-  stamp = db.stamp(tx, id, "The appliance's warranties were changed.")
-  for repair_id in corrections.reissue_quotes(user, edit db, id, false, stamp) {
-    notices.tell_owner(db, edit tx, :quote, repair_id)
-  }
+  reissue_quotes(user, edit db, edit tx, id, :extras)
 }
 
 fn checked(db: State, extra: Extra, kind: Kind, today: Date) -> Extra {

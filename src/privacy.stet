@@ -8,7 +8,6 @@ import ./answers
 import ./appliances
 import ./repairs { Remark }
 import ./roles { Role }
-import ./rules
 import ./state { State }
 
 // Every export that an owner may call with an id. Add a case for each new one.
@@ -45,7 +44,7 @@ pub fn hides_anothers_repair(
   call: RepairCall,
 ) -> ProofOnly<Bool> fails nothing {
   proved require user.role == Role.owner.rank()
-  proved require rules.saved_repair(db, id) is some(repair)
+  proved require db.saved_repair(id) is some(repair)
     and not db.owns(user.id, repair.report.appliance_id)
   claim result
 

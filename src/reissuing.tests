@@ -3,7 +3,6 @@ import calls { Seen }
 import test_tabs { css }
 import server/scenarios { checkpoint, wait }
 import ../share/sale { Sale, washer_for }
-import ./answers
 import ./cast { Cast, out_of_warranty, subjects }
 import ./main { play }
 import ./repairs

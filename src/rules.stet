@@ -17,8 +17,6 @@ fn opened<T>(stored: Private<T>) -> read T {
 
 fn appliance_in(state: State, id: Str) -> Appliance? { copy opened(try state.appliances.get(id)) }
 
-pub spec fn saved_repair(state: State, id: Str) -> Repair? { opened(try state.repairs.row(id)) }
-
 // Tests each repair that was added or edited. A new one is compared with its bare report.
 fn all_steps(before: State, after: State, is_allowed: fn(Repair, Repair) -> Bool) -> Bool {
   after.repairs.all_changes(before.repairs, (_, was, now) => {
@@ -365,16 +363,12 @@ spec fn rows_are_current(
   }
 }
 
-pub spec fn is_current_in(state: State, repair: Repair, has_new_owner: Bool) -> Bool {
-  is_current(repair, state.appliances.row(repair.report.appliance_id), has_new_owner)
-}
-
-fn is_current(repair: Repair, appliance: Private<Appliance>?, has_new_owner: Bool) -> Bool {
+pub fn is_current(repair: Repair, appliance: Private<Appliance>?, has_new_owner: Bool) -> Bool {
   has_anothers_answer = has_new_owner and repair.stage() is :accepted | :declined
   repair.ending is not none or (is_judged_rightly(repair, appliance) and not has_anothers_answer)
 }
 
-fn is_judged_rightly(repair: Repair, appliance: Private<Appliance>?) -> Bool {
+pub fn is_judged_rightly(repair: Repair, appliance: Private<Appliance>?) -> Bool {
   latest = repair.latest else return true
   stored = appliance else return false
   basis = opened(stored).basis_for(repair.report)
@@ -518,50 +512,4 @@ fn fitting_count(row: Private<Appliance>?) -> Size {
 
 pub fn endings_are_final(before: State, after: State) -> Bool {
   all_steps(before, after, (was, now) => was.ending is none or now == was)
-}
-
-// ## What correcting a sale does to repairs, from which the rules above are proved for it
-
-pub spec fn only_reissues(before: State, after: State) -> Bool {
-  every id: Text {
-    identical(after.repairs.row(id), before.repairs.row(id))
-      or (after.repairs.row(id) is some(stored)
-        and stored.owner == opened(stored).report.appliance_id
-        and is_reissue(before, id, opened(stored)))
-  }
-}
-
-pub spec fn is_reissue(state: State, id: Str, now: Repair) -> Bool {
-  stored = state.repairs.row(id) else return false
-  was = opened(stored)
-  (some(replaced), some(latest)) = (was.latest, now.latest) else return false
-  was.ending is none
-    and now.ending is none
-    and identical(now.report, was.report)
-    and identical(now.messages, was.messages)
-    and now.earlier == was.earlier + [replaced]
-    and latest.accepted is none
-    and latest.declined is none
-    and latest.quote.items() == replaced.quote.items()
-    and latest.quote.findings == replaced.quote.findings
-    and latest.quote.currency == replaced.quote.currency
-    and is_judged_rightly(now, state.appliances.row(now.report.appliance_id))
-}
-
-pub spec fn needs_no_reissue(state: State, id: Str, has_new_owner: Bool) -> Bool {
-  state.repairs.row(id) is some(stored) and is_current_in(state, opened(stored), has_new_owner)
-}
-
-pub spec fn is_correction(before: State, after: State, id: Str, user_id: Str) -> Bool {
-  old_row = before.appliances.row(id) else return false
-  new_row = after.appliances.row(id) else return false
-  was = opened(old_row)
-  now = opened(new_row)
-  after.appliances.differs_only_at(before.appliances, id)
-    and new_row.owner == "{now.sale.owner_email}"
-    and identical(now.fittings, was.fittings)
-    and identical(now.extras, was.extras)
-    and (now.sale.sold_on == was.sale.sold_on or now.sale.sold_on.year >= 1970)
-    and is_recorded(was, now, user_id)
-    and has_current_quotes(after, id, now.sale.owner_email != was.sale.owner_email)
 }

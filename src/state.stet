@@ -338,6 +338,18 @@ pub State is saved_state.Stored {
   }
 }
 
+// ## For claims and proofs
+
+pub spec fn State.saved_appliance(self, id: Str) -> Appliance? {
+  stored = try @appliances.row(id)
+  stored.read(private_rows.read_as(stored.owner))
+}
+
+pub spec fn State.saved_repair(self, id: Str) -> Repair? {
+  stored = try @repairs.row(id)
+  stored.read(private_rows.read_as(stored.owner))
+}
+
 pub spec fn State.differs_only_in_repairs(self, other: State) -> Bool {
   identical(self, State { ..other, repairs: @repairs })
 }

@@ -6,7 +6,6 @@ import ../share/quote { Note }
 import ../share/stage { Stage }
 import ./answers
 import ./repairs
-import ./rules
 import ./state { State }
 import ./workshop
 
@@ -16,7 +15,7 @@ pub fn shows_the_latest_quote(user: User, db: State, id: Text) -> ProofOnly<Bool
 
   shown = repairs.one(user, db, id).quotes
   proof_only(
-    if rules.saved_repair(db, id) is some(saved) and saved.latest is some(latest) {
+    if db.saved_repair(id) is some(saved) and saved.latest is some(latest) {
       shown.last() == latest.quote and shown.size == saved.version()
     } else {
       true
@@ -34,7 +33,7 @@ pub fn takes_only_the_latest_version(
   version: Seen<Int>,
   step: Step,
 ) {
-  claim if succeeds { rules.saved_repair(old db, id)?.version() == version.value }
+  claim if succeeds { (old db).saved_repair(id)?.version() == version.value }
 
   match step {
     :accept => answers.accept(user, edit db, edit tx, id, version)
