@@ -1,7 +1,12 @@
-// The tests behind `State.rules`. Each compares the saved data before a change and after it.
+// The rules on saved data, which `State.rules` lists. Each is a function that compares the data
+// before a change and after it, and nothing is saved if it doesn't hold.
+//
+// A rule that ends in `keeps_rule` and `proved require` is also proved of every mutation. One that
+// ends in `guard_rule` is only checked. A rule's helpers follow it, and are public if a mutation's
+// proof cites them.
 import time { Date }
 import server/private_rows { Private }
-import server/saved_state { Tx }
+import server/saved_state { Checks, Tx }
 import ./appliance { Appliance, RecordedExtra, Reversal }
 import ./notices
 import ./repair { Repair, Stamp }
@@ -32,53 +37,99 @@ fn all_steps(before: State, after: State, is_allowed: fn(Repair, Repair) -> Bool
 // ## Whose rows are whose
 
 // Access, mail and the indexes go by the owner that a row is filed under, and not by its contents.
-pub fn appliances_are_filed_by_address(before: State, after: State) -> Bool {
-  after.appliances.all_changes(before.appliances, (_, _, now) => {
+pub fn appliances_are_filed_by_address(before: State, after: State, edit checks: Checks) {
+  holds = after.appliances.all_changes(before.appliances, (_, _, now) => {
     stored = now else return true
     stored.owner == "{opened(stored).sale.owner_email}"
   })
+
+  kept = checks.keeps_rule("an appliance belongs to the address on its sale", holds)
+  proved require kept
 }
 
-pub fn repairs_are_filed_by_appliance(before: State, after: State) -> Bool {
-  after.repairs.all_changes(before.repairs, (_, _, now) => {
+pub fn repairs_are_filed_by_appliance(before: State, after: State, edit checks: Checks) {
+  holds = after.repairs.all_changes(before.repairs, (_, _, now) => {
     stored = now else return true
     stored.owner == opened(stored).report.appliance_id
   })
+
+  kept = checks.keeps_rule("a repair belongs to the appliance in its report", holds)
+  proved require kept
 }
 
-// ## Invitations
+// ## Accounts
 
-pub fn inviters_are_recorded(before: State, after: State, tx: Tx) -> Bool {
+pub fn only_managers_set_up_accounts(before: State, after: State, edit tx: Tx) {
+  is_own_account = after.names.all_changes(before.names, (id, _, _) => id == tx.user_id)
+    and after.addresses.all_changes(
+      before.addresses,
+      (id, was, _) => id == tx.user_id and was is none,
+    )
+  holds = is_own_account or roles.may(tx.role, :manage)
+
+  tx.guard_rule("only a manager can set up someone else's account", holds)
+}
+
+// Whoever could change one would own that address's appliances. The rule above lets managers
+// through.
+pub fn addresses_never_change(before: State, after: State, edit tx: Tx) {
+  holds = after.addresses.all_changes(before.addresses, (_, was, now) => was is none or now is none)
+
+  tx.guard_rule("an account's address never changes", holds)
+}
+
+pub fn inviters_are_recorded(before: State, after: State, edit tx: Tx) {
   are_new_ones_recorded = after.names.all_changes(
     before.names,
     (id, _, _) => not is_invited(tx, id) or after.inviters.get(id) == tx.user_id,
   )
 
-  are_new_ones_recorded
+  holds = are_new_ones_recorded
     and after.inviters.all_changes(before.inviters, (id, _, now) => if is_invited(tx, id) {
       now == tx.user_id
     } else {
       now is none
     })
+
+  tx.guard_rule("an invitation records its sender until it's accepted or withdrawn", holds)
 }
 
 fn is_invited(tx: Tx, id: Str) -> Bool { tx.members.get(id)?.invited == true }
 
 // Only a manager can demote or disable one, so other people's changes are spared the search.
-pub fn inviters_are_managers(after: State, tx: Tx) -> Bool {
-  not roles.may(tx.role, :manage) or Set.of(after.inviters.all().values()).all(id => {
+pub fn inviters_are_managers(after: State, edit tx: Tx) {
+  holds = not roles.may(tx.role, :manage) or Set.of(after.inviters.all().values()).all(id => {
     tx.members.get(id) is some(sender) and roles.may(sender.role, :manage) and not sender.disabled
   })
+
+  tx.guard_rule("no invitation outlasts its sender's time as a manager", holds)
 }
 
-// ## The parts list
+// ## The settings and the parts list
+
+pub fn only_managers_change_settings(before: State, after: State, edit tx: Tx) {
+  holds = after.dealer == before.dealer or roles.may(tx.role, :manage)
+
+  kept = tx.keeps_rule("only a manager changes the settings", holds)
+  proved require kept
+}
+
+pub fn only_technicians_list_parts(before: State, after: State, edit tx: Tx) {
+  holds = after.parts.all_changes(before.parts, (_, _, _) => false) or roles.may(tx.role, :repair)
+
+  kept = tx.keeps_rule("only a technician or a manager keeps the parts list", holds)
+  proved require kept
+}
 
 // Cover follows a part's id, so a part that was listed again under another would lose it.
-pub fn quoted_parts_stay_listed(before: State, after: State) -> Bool {
-  after.parts.all_changes(before.parts, (id, was, now) => {
+pub fn quoted_parts_stay_listed(before: State, after: State, edit tx: Tx) {
+  holds = after.parts.all_changes(before.parts, (id, was, now) => {
     old_part = was else return true
     if now is some(new_part) { new_part.kind == old_part.kind } else { not is_quoted(after, id) }
   })
+
+  kept = tx.keeps_rule("a part keeps its kind, and stays listed while it's on a quote", holds)
+  proved require kept
 }
 
 fn is_quoted(state: State, part_id: Str) -> Bool {
@@ -95,29 +146,38 @@ pub spec fn repair_quotes(state: State, id: Str, part_id: Str) -> Bool {
 
 // ## Appliances
 
-pub fn only_clerks_record_sales(before: State, after: State, tx: Tx) -> Bool {
-  after.appliances.all_new_values(
+pub fn only_clerks_record_sales(before: State, after: State, edit tx: Tx) {
+  holds = after.appliances.all_new_values(
     before.appliances,
     stored => opened(stored).sale,
     _ => roles.may(tx.role, :sell),
   )
+
+  kept = tx.keeps_rule("only a clerk or a manager records a sale", holds)
+  proved require kept
 }
 
 // A date that's already saved may be earlier, so this can't be a `where` on Sale.
-pub fn new_sale_dates_are_likely(before: State, after: State) -> Bool {
-  after.appliances.all_new_values(
+pub fn new_sale_dates_are_likely(before: State, after: State, edit tx: Tx) {
+  holds = after.appliances.all_new_values(
     before.appliances,
     stored => opened(stored).sale.sold_on,
     sold_on => sold_on.year >= 1970,
   )
+
+  kept = tx.keeps_rule("no sale is given a date before 1970", holds)
+  proved require kept
 }
 
-pub fn corrections_are_recorded(before: State, after: State, tx: Tx) -> Bool {
-  after.appliances.all_changes(before.appliances, (_, was, now) => {
+pub fn corrections_are_recorded(before: State, after: State, edit tx: Tx) {
+  holds = after.appliances.all_changes(before.appliances, (_, was, now) => {
     old_row = was else return true
     new_row = now else return true
     is_recorded(opened(old_row), opened(new_row), tx.user_id)
   })
+
+  kept = tx.keeps_rule("each correction of a sale is recorded", holds)
+  proved require kept
 }
 
 pub fn is_recorded(was: Appliance, now: Appliance, user_id: Str) -> Bool {
@@ -129,12 +189,15 @@ pub fn is_recorded(was: Appliance, now: Appliance, user_id: Str) -> Bool {
     and now.corrections[count].made.user_id == user_id
 }
 
-pub fn nobody_takes_an_appliance(before: State, after: State, tx: Tx) -> Bool {
+pub fn nobody_takes_an_appliance(before: State, after: State, edit tx: Tx) {
   own_address = before.address_of(tx.user_id)
-  after.appliances.all_changes(
+  holds = after.appliances.all_changes(
     before.appliances,
     (_, was, now) => not is_moved_to(was, now, own_address),
   )
+
+  kept = tx.keeps_rule("nobody moves an appliance to their own address", holds)
+  proved require kept
 }
 
 pub fn is_moved_to(was: Private<Appliance>?, now: Private<Appliance>?, address: Text?) -> Bool {
@@ -143,32 +206,39 @@ pub fn is_moved_to(was: Private<Appliance>?, now: Private<Appliance>?, address: 
   address == new_row.owner and opened(new_row).sale.owner_email != opened(old_row).sale.owner_email
 }
 
-pub fn former_owners_are_mailed(before: State, after: State, tx: Tx) -> Bool {
-  after.appliances.all_changes(before.appliances, (_, was, now) => {
+pub fn former_owners_are_mailed(before: State, after: State, edit tx: Tx) {
+  holds = after.appliances.all_changes(before.appliances, (_, was, now) => {
     old_row = was else return true
     now?.owner == old_row.owner
       or before.address_of(tx.user_id) == old_row.owner
       or notices.is_loss_queued(tx, old_row.owner)
   })
+
+  tx.guard_rule("nobody loses an appliance by another's hand without being mailed", holds)
 }
 
 // With cover.replacing_never_shortens_cover, this means that no repair can take any cover away.
-pub fn fittings_are_kept(before: State, after: State) -> Bool {
-  after.appliances.all_changes(before.appliances, (_, was, now) => {
+pub fn fittings_are_kept(before: State, after: State, edit tx: Tx) {
+  holds = after.appliances.all_changes(before.appliances, (_, was, now) => {
     old_row = was else return true
     new_row = now else return false
     (kept, all) = (opened(old_row).fittings, opened(new_row).fittings)
     kept.size <= all.size and all[..kept.size] == kept
   })
+
+  kept = tx.keeps_rule("a fitted part's warranty is never changed or removed", holds)
+  proved require kept
 }
 
 // Only its own kind's parts can be quoted for an appliance, so a new kind would strand their cover.
-pub fn fitted_appliances_keep_their_kind(before: State, after: State) -> Bool {
-  after.appliances.all_changes(before.appliances, (_, was, now) => {
+pub fn fitted_appliances_keep_their_kind(before: State, after: State, edit tx: Tx) {
+  holds = after.appliances.all_changes(before.appliances, (_, was, now) => {
     old_row = was else return true
     new_row = now else return true
     opened(old_row).fittings.is_empty() or opened(new_row).sale.kind == opened(old_row).sale.kind
   })
+
+  tx.guard_rule("an appliance keeps its kind once a part is fitted", holds)
 }
 
 // ## Extra warranties
@@ -187,16 +257,22 @@ fn all_extra_changes(
   })
 }
 
-pub fn only_clerks_change_extras(before: State, after: State, tx: Tx) -> Bool {
-  roles.may(tx.role, :sell) or all_extra_changes(before, after, (_, _, _) => false)
+pub fn only_clerks_change_extras(before: State, after: State, edit tx: Tx) {
+  holds = roles.may(tx.role, :sell) or all_extra_changes(before, after, (_, _, _) => false)
+
+  kept = tx.keeps_rule("only a clerk or a manager adds, withdraws or puts back an extra", holds)
+  proved require kept
 }
 
 // A report counts the extras that came before it, so none may ever change its place.
-pub fn extras_are_kept(before: State, after: State, tx: Tx) -> Bool {
-  all_extra_changes(before, after, (address, was, now) => {
+pub fn extras_are_kept(before: State, after: State, edit tx: Tx) {
+  holds = all_extra_changes(before, after, (address, was, now) => {
     made = stamp_of(tx, address)
     is_addition(was, now, made) or keeps_places(was, now, made)
   })
+
+  kept = tx.keeps_rule("an extra is never edited, and records who changed it and when", holds)
+  proved require kept
 }
 
 pub fn stamp_of(tx: Tx, address: Str) -> Stamp {
@@ -235,10 +311,13 @@ fn keeps_history(was: RecordedExtra, now: RecordedExtra, made: Stamp) -> Bool {
     and now.reversals == was.reversals + [Reversal { withdrawn, put_back: made }]
 }
 
-pub fn new_plans_are_not_backdated(before: State, after: State, tx: Tx) -> Bool {
-  all_extra_changes(before, after, (_, was, now) => {
+pub fn new_plans_are_not_backdated(before: State, after: State, edit tx: Tx) {
+  holds = all_extra_changes(before, after, (_, was, now) => {
     now.size <= was.size or starts_no_sooner(now[was.size], before.dealer.day_at(tx.now))
   })
+
+  kept = tx.keeps_rule("a plan is never backdated", holds)
+  proved require kept
 }
 
 fn starts_no_sooner(added: RecordedExtra, today: Date) -> Bool {
@@ -246,7 +325,7 @@ fn starts_no_sooner(added: RecordedExtra, today: Date) -> Bool {
 }
 
 // Only a listed part of its own kind can be quoted for an appliance, so any other's cover is lost.
-pub fn chosen_parts_stay_listed(before: State, after: State) -> Bool {
+pub fn chosen_parts_stay_listed(before: State, after: State, edit tx: Tx) {
   are_listed = after.appliances.all_changes(before.appliances, (_, _, now) => {
     stored = now else return true
     opened(stored).standing_extras().all(terms => {
@@ -254,31 +333,39 @@ pub fn chosen_parts_stay_listed(before: State, after: State) -> Bool {
     })
   })
 
-  are_listed and after.parts.all_changes(before.parts, (part_id, _, now) => {
+  holds = are_listed and after.parts.all_changes(before.parts, (part_id, _, now) => {
     now is not none or not after.appliances.all().keys().any(id => {
       after.appliances.get(id) is some(stored) and opened(stored).names_part(part_id)
     })
   })
+
+  tx.guard_rule("a part that a standing extra names is listed for the appliance's kind", holds)
 }
 
-pub fn open_quotes_follow_the_extras(before: State, after: State) -> Bool {
-  after.appliances.all_changes(before.appliances, (id, was, now) => {
+pub fn open_quotes_follow_the_extras(before: State, after: State, edit tx: Tx) {
+  holds = after.appliances.all_changes(before.appliances, (id, was, now) => {
     old_row = was else return true
     new_row = now else return true
     opened(new_row).extras == opened(old_row).extras or all_are_current(after, id, false)
   })
+
+  kept = tx.keeps_rule("open quotes follow the extras that stand", holds)
+  proved require kept
 }
 
 // ## Reports
 
-pub fn only_owner_or_staff_edits(before: State, after: State, tx: Tx) -> Bool {
-  roles.may(tx.role, :serve)
+pub fn only_owner_or_staff_edits(before: State, after: State, edit tx: Tx) {
+  holds = roles.may(tx.role, :serve)
     or all_steps(before, after, (was, _) => before.owns(tx.user_id, was.report.appliance_id))
+
+  kept = tx.keeps_rule("only its owner and the staff can touch a repair", holds)
+  proved require kept
 }
 
 // This tests each new report, and the next rule keeps it as it is.
-pub fn reports_are_dated_today(before: State, after: State, tx: Tx) -> Bool {
-  after.repairs.all_changes(before.repairs, (_, was, now) => {
+pub fn reports_are_dated_today(before: State, after: State, edit tx: Tx) {
+  holds = after.repairs.all_changes(before.repairs, (_, was, now) => {
     (none, some(stored)) = (was, now) else return true
     report = opened(stored).report
     report.day == before.dealer.day_at(tx.now)
@@ -286,47 +373,65 @@ pub fn reports_are_dated_today(before: State, after: State, tx: Tx) -> Bool {
       and report.fitting_count == appliance.fittings.size
       and report.extra_count == appliance.extras.size
   })
+
+  kept = tx.keeps_rule("nobody chooses the day of a report", holds)
+  proved require kept
 }
 
-pub fn reports_are_kept(before: State, after: State) -> Bool {
-  after.repairs.all_changes(before.repairs, (_, was, now) => {
+pub fn reports_are_kept(before: State, after: State, edit tx: Tx) {
+  holds = after.repairs.all_changes(before.repairs, (_, was, now) => {
     old_row = was else return true
     now is some(new_row) and opened(new_row).report == opened(old_row).report
   })
+
+  kept = tx.keeps_rule("a report is never changed or removed", holds)
+  proved require kept
 }
 
 // ## Quotes
 
-pub fn only_technicians_list_work(before: State, after: State, tx: Tx) -> Bool {
-  roles.may(tx.role, :repair) or all_steps(before, after, (was, now) => {
+pub fn only_technicians_list_work(before: State, after: State, edit tx: Tx) {
+  holds = roles.may(tx.role, :repair) or all_steps(before, after, (was, now) => {
     now.latest?.quote.items() == was.latest?.quote.items()
       and now.latest?.quote.findings == was.latest?.quote.findings
       and now.latest?.quote.currency == was.latest?.quote.currency
   })
+
+  kept = tx.keeps_rule("only a technician or a manager lists work", holds)
+  proved require kept
 }
 
-pub fn quotes_follow_the_cover(before: State, after: State) -> Bool {
-  all_steps(
+pub fn quotes_follow_the_cover(before: State, after: State, edit tx: Tx) {
+  holds = all_steps(
     before,
     after,
     (was, now) => now.latest?.quote == was.latest?.quote
       or is_judged_rightly(now, after.appliances.get(now.report.appliance_id)),
   )
+
+  kept = tx.keeps_rule("cover is judged on the day of the report", holds)
+  proved require kept
 }
 
-pub fn open_quotes_follow_the_sale(before: State, after: State) -> Bool {
-  after.appliances.all_changes(before.appliances, (id, was, now) => {
+pub fn open_quotes_follow_the_sale(before: State, after: State, edit tx: Tx) {
+  holds = after.appliances.all_changes(before.appliances, (id, was, now) => {
     old_row = was else return true
     new_row = now else return true
     old_sale = opened(old_row).sale
     new_sale = opened(new_row).sale
     new_sale == old_sale or all_are_current(after, id, new_sale.owner_email != old_sale.owner_email)
   })
+
+  kept = tx.keeps_rule("open quotes follow a corrected sale", holds)
+  proved require kept
 }
 
 // This covers the other changes to an appliance too, such as a part that another repair fits.
-pub fn open_quotes_stay_right(before: State, after: State) -> Bool {
-  after.appliances.all_changes(before.appliances, (id, _, _) => all_are_current(after, id, false))
+pub fn open_quotes_stay_right(before: State, after: State, edit tx: Tx) {
+  holds =
+    after.appliances.all_changes(before.appliances, (id, _, _) => all_are_current(after, id, false))
+
+  tx.guard_rule("no change to an appliance leaves an open quote misjudged", holds)
 }
 
 fn all_are_current(state: State, appliance_id: Str, has_new_owner: Bool) -> Bool {
@@ -379,72 +484,93 @@ fn is_same_version(was: Repair, now: Repair) -> Bool {
   now.earlier == was.earlier and now.latest?.quote == was.latest?.quote
 }
 
-pub fn versions_are_kept(before: State, after: State) -> Bool {
-  all_steps(before, after, (was, now) => {
+pub fn versions_are_kept(before: State, after: State, edit tx: Tx) {
+  holds = all_steps(before, after, (was, now) => {
     is_same_version(was, now) or (now.earlier == was.versions() and now.latest is not none)
   })
+
+  kept = tx.keeps_rule("a changed quote is a new version", holds)
+  proved require kept
 }
 
 // ## Answers
 
-pub fn new_versions_are_unanswered(before: State, after: State) -> Bool {
-  all_steps(before, after, (was, now) => {
+pub fn new_versions_are_unanswered(before: State, after: State, edit tx: Tx) {
+  holds = all_steps(before, after, (was, now) => {
     is_same_version(was, now) or (now.latest?.accepted is none and now.latest?.declined is none)
   })
+
+  kept = tx.keeps_rule("a new version needs a fresh acceptance", holds)
+  proved require kept
 }
 
-pub fn only_the_owner_answers(before: State, after: State, tx: Tx) -> Bool {
-  all_steps(before, after, (was, now) => {
+pub fn only_the_owner_answers(before: State, after: State, edit tx: Tx) {
+  holds = all_steps(before, after, (was, now) => {
     is_answer = is_same_version(was, now) and now.latest != was.latest
     not is_answer or before.owns(tx.user_id, was.report.appliance_id)
   })
+
+  kept = tx.keeps_rule("only the owner answers a quote", holds)
+  proved require kept
 }
 
-pub fn answers_are_kept(before: State, after: State) -> Bool {
-  all_steps(before, after, (was, now) => {
+pub fn answers_are_kept(before: State, after: State, edit tx: Tx) {
+  holds = all_steps(before, after, (was, now) => {
     if not is_same_version(was, now) { return true }
     if was.latest?.accepted is not none { return now.latest == was.latest }
     was.latest?.declined is none or now.latest?.declined == was.latest?.declined
   })
+
+  kept = tx.keeps_rule("an answer is never taken back", holds)
+  proved require kept
 }
 
 // Reissuing the same quote would get an owner out of it as surely as canceling would.
-pub fn only_staff_undo_an_acceptance(before: State, after: State, tx: Tx) -> Bool {
-  roles.may(tx.role, :serve) or all_steps(before, after, (was, now) => {
+pub fn only_staff_undo_an_acceptance(before: State, after: State, edit tx: Tx) {
+  holds = roles.may(tx.role, :serve) or all_steps(before, after, (was, now) => {
     was.latest?.accepted is none
       or (now.latest == was.latest and now.ending is not some(:canceled(_)))
   })
+
+  kept = tx.keeps_rule("only the staff cancel or replace an accepted quote", holds)
+  proved require kept
 }
 
 // ## Messages
 
-pub fn messages_are_kept(before: State, after: State, tx: Tx) -> Bool {
-  all_steps(before, after, (was, now) => {
+pub fn messages_are_kept(before: State, after: State, edit tx: Tx) {
+  holds = all_steps(before, after, (was, now) => {
     count = was.messages.size
     now.messages == was.messages
       or (now.messages.size == count + 1
         and now.messages[..count] == was.messages
         and now.messages[count].user_id == tx.user_id)
   })
+
+  kept = tx.keeps_rule("a message names its writer, and is never changed or removed", holds)
+  proved require kept
 }
 
 // ## Whose words are whose
 
 // Which owner may read something goes by the address in its stamp.
-pub fn stamps_have_the_address(before: State, after: State) -> Bool {
+pub fn stamps_have_the_address(before: State, after: State, edit tx: Tx) {
   are_reports_right = after.repairs.all_new_values(
     before.repairs,
     stored => opened(stored).report,
     report => report.made.address == before.appliances.get(report.appliance_id)?.owner,
   )
 
-  are_reports_right and all_steps(before, after, (was, now) => {
+  holds = are_reports_right and all_steps(before, after, (was, now) => {
     address = before.appliances.get(was.report.appliance_id)?.owner
     (now.messages == was.messages or now.messages.last()?.address == address)
       and is_old_or_has(was.latest?.declined, now.latest?.declined, address)
       and is_old_or_has(was.latest?.accepted, now.latest?.accepted, address)
       and is_old_or_has(ending_stamp(was), ending_stamp(now), address)
   })
+
+  kept = tx.keeps_rule("what's written is stamped with the appliance's address", holds)
+  proved require kept
 }
 
 fn is_old_or_has(was: Stamp?, now: Stamp?, address: Text?) -> Bool {
@@ -463,17 +589,20 @@ fn is_completion(was: Repair, now: Repair) -> Bool {
   was.ending is none and now.ending is some(:completed(_))
 }
 
-pub fn only_accepted_work_is_completed(before: State, after: State, tx: Tx) -> Bool {
-  all_steps(before, after, (was, now) => {
+pub fn only_accepted_work_is_completed(before: State, after: State, edit tx: Tx) {
+  holds = all_steps(before, after, (was, now) => {
     not is_completion(was, now)
       or (roles.may(tx.role, :repair)
         and was.latest?.accepted is not none
         and now.latest == was.latest)
   })
+
+  kept = tx.keeps_rule("only accepted work is completed, and by a technician", holds)
+  proved require kept
 }
 
-pub fn fitted_parts_get_warranties(before: State, after: State, tx: Tx) -> Bool {
-  all_steps(before, after, (was, now) => {
+pub fn fitted_parts_get_warranties(before: State, after: State, edit tx: Tx) {
+  holds = all_steps(before, after, (was, now) => {
     if not is_completion(was, now) { return true }
     latest = now.latest else return false
     old_appliance = appliance_in(before, now.report.appliance_id) else return false
@@ -482,13 +611,19 @@ pub fn fitted_parts_get_warranties(before: State, after: State, tx: Tx) -> Bool 
     new_appliance.sale == old_appliance.sale
       and new_appliance.fittings == old_appliance.fittings + fitted
   })
+
+  kept = tx.keeps_rule("every fitted part starts a warranty", holds)
+  proved require kept
 }
 
 // The rule above then says which warranties those are.
-pub fn only_completions_start_warranties(before: State, after: State) -> Bool {
-  after.appliances.all_changes(before.appliances, (id, was, now) => {
+pub fn only_completions_start_warranties(before: State, after: State, edit tx: Tx) {
+  holds = after.appliances.all_changes(before.appliances, (id, was, now) => {
     fitting_count(now) <= fitting_count(was) or completes_a_repair(before, after, id)
   })
+
+  kept = tx.keeps_rule("only a completed repair starts a part's warranty", holds)
+  proved require kept
 }
 
 fn completes_a_repair(before: State, after: State, appliance_id: Str) -> Bool {
@@ -510,6 +645,9 @@ fn fitting_count(row: Private<Appliance>?) -> Size {
   if row is some(stored) { opened(stored).fittings.size } else { 0 }
 }
 
-pub fn endings_are_final(before: State, after: State) -> Bool {
-  all_steps(before, after, (was, now) => was.ending is none or now == was)
+pub fn endings_are_final(before: State, after: State, edit tx: Tx) {
+  holds = all_steps(before, after, (was, now) => was.ending is none or now == was)
+
+  kept = tx.keeps_rule("a repair that has ended never changes", holds)
+  proved require kept
 }

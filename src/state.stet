@@ -20,8 +20,8 @@ pub type UserName = Text
 // A repair belongs to its appliance.
 pub type State {
   pub dealer: Dealer = Dealer {},
-  pub names: store.Table<Text, UserName> = store.Table(),  // by user id
-  addresses: store.Table<Text, Text> = store.Table(),      // by user id
+  pub names: store.Table<Text, UserName> = store.Table(),           // by user id
+  pub readonly addresses: store.Table<Text, Text> = store.Table(),  // by user id
   pub parts: store.Table<Text, Part, store.InMemory, PartIndexes> = store.Table(),
   pub appliances: store.Table<Text, Private<Appliance>, store.InMemory, ApplianceIndexes> =
     store.Table(),
@@ -107,234 +107,61 @@ pub State is saved_state.Stored {
   keeps_jobs = true
   staff_role = Role.manager.rank()  // Only a manager may call an export that takes `Staff`.
 
-  // This runs after every change, and nothing is saved if a rule is broken. Each `proved require`
-  // also has the prover show that no mutation could break its rule.
+  // This runs after every change, and nothing is saved if a rule is broken.
   fn rules(before: State, after: State, edit tx: saved_state.Tx) {
-    State { dealer, names, addresses, parts, appliances: _, repairs: _, inviters: _ } = after
+    // A new table won't compile until it's listed here, as a reminder to give it rules.
+    State { dealer: _, names: _, addresses: _, parts: _, appliances: _, repairs: _, inviters: _ } =
+      after
 
-    only_own_account = names.all_changes(before.names, (id, _, _) => id == tx.user_id)
-      and addresses.all_changes(before.addresses, (id, was, _) => id == tx.user_id and was is none)
-    tx.guard_rule(
-      "only a manager can set up someone else's account",
-      only_own_account or roles.may(tx.role, :manage),
-    )
+    rules.only_managers_set_up_accounts(before, after, edit tx)
+    rules.addresses_never_change(before, after, edit tx)
+    rules.inviters_are_recorded(before, after, edit tx)
+    rules.inviters_are_managers(after, edit tx)
+    rules.only_managers_change_settings(before, after, edit tx)
+    rules.only_technicians_list_parts(before, after, edit tx)
+    rules.quoted_parts_stay_listed(before, after, edit tx)
+    rules.only_clerks_record_sales(before, after, edit tx)
+    rules.new_sale_dates_are_likely(before, after, edit tx)
+    rules.fittings_are_kept(before, after, edit tx)
+    rules.fitted_appliances_keep_their_kind(before, after, edit tx)
+    rules.only_clerks_change_extras(before, after, edit tx)
+    rules.extras_are_kept(before, after, edit tx)
+    rules.new_plans_are_not_backdated(before, after, edit tx)
+    rules.chosen_parts_stay_listed(before, after, edit tx)
+    rules.only_owner_or_staff_edits(before, after, edit tx)
+    rules.reports_are_dated_today(before, after, edit tx)
+    rules.reports_are_kept(before, after, edit tx)
+    rules.only_technicians_list_work(before, after, edit tx)
+    rules.quotes_follow_the_cover(before, after, edit tx)
+    rules.open_quotes_follow_the_sale(before, after, edit tx)
+    rules.open_quotes_follow_the_extras(before, after, edit tx)
+    rules.open_quotes_stay_right(before, after, edit tx)
+    rules.versions_are_kept(before, after, edit tx)
+    rules.new_versions_are_unanswered(before, after, edit tx)
+    rules.only_the_owner_answers(before, after, edit tx)
+    rules.answers_are_kept(before, after, edit tx)
+    rules.only_staff_undo_an_acceptance(before, after, edit tx)
+    rules.messages_are_kept(before, after, edit tx)
+    rules.stamps_have_the_address(before, after, edit tx)
+    rules.only_accepted_work_is_completed(before, after, edit tx)
+    rules.fitted_parts_get_warranties(before, after, edit tx)
+    rules.only_completions_start_warranties(before, after, edit tx)
+    rules.endings_are_final(before, after, edit tx)
+    rules.corrections_are_recorded(before, after, edit tx)
+    rules.nobody_takes_an_appliance(before, after, edit tx)
+    rules.former_owners_are_mailed(before, after, edit tx)
 
-    // Whoever could would own that address's appliances. The rule above lets managers through.
-    same_addresses =
-      addresses.all_changes(before.addresses, (_, was, now) => was is none or now is none)
-    tx.guard_rule("an account's address never changes", same_addresses)
-
-    tx.guard_rule(
-      "an invitation records its sender until it's accepted or withdrawn",
-      rules.inviters_are_recorded(before, after, tx),
-    )
-
-    tx.guard_rule(
-      "no invitation outlasts its sender's time as a manager",
-      rules.inviters_are_managers(after, tx),
-    )
-
-    kept_settings = tx.keeps_rule(
-      "only a manager changes the settings",
-      dealer == before.dealer or roles.may(tx.role, :manage),
-    )
-    proved require kept_settings
-
-    same_parts = parts.all_changes(before.parts, (_, _, _) => false)
-    kept_parts = tx.keeps_rule(
-      "only a technician or a manager keeps the parts list",
-      same_parts or roles.may(tx.role, :repair),
-    )
-    proved require kept_parts
-
-    kept_listings = tx.keeps_rule(
-      "a part keeps its kind, and stays listed while it's on a quote",
-      rules.quoted_parts_stay_listed(before, after),
-    )
-    proved require kept_listings
-
-    kept_sales = tx.keeps_rule(
-      "only a clerk or a manager records a sale",
-      rules.only_clerks_record_sales(before, after, tx),
-    )
-    proved require kept_sales
-
-    kept_dates = tx.keeps_rule(
-      "no sale is given a date before 1970",
-      rules.new_sale_dates_are_likely(before, after),
-    )
-    proved require kept_dates
-
-    kept_fittings = tx.keeps_rule(
-      "a fitted part's warranty is never changed or removed",
-      rules.fittings_are_kept(before, after),
-    )
-    proved require kept_fittings
-
-    tx.guard_rule(
-      "an appliance keeps its kind once a part is fitted",
-      rules.fitted_appliances_keep_their_kind(before, after),
-    )
-
-    kept_clerks = tx.keeps_rule(
-      "only a clerk or a manager adds, withdraws or puts back an extra",
-      rules.only_clerks_change_extras(before, after, tx),
-    )
-    proved require kept_clerks
-
-    kept_extras = tx.keeps_rule(
-      "an extra is never edited, and records who changed it and when",
-      rules.extras_are_kept(before, after, tx),
-    )
-    proved require kept_extras
-
-    kept_plans = tx.keeps_rule(
-      "a plan is never backdated",
-      rules.new_plans_are_not_backdated(before, after, tx),
-    )
-    proved require kept_plans
-
-    tx.guard_rule(
-      "a part that a standing extra names is listed for the appliance's kind",
-      rules.chosen_parts_stay_listed(before, after),
-    )
-
-    kept_apart = tx.keeps_rule(
-      "only its owner and the staff can touch a repair",
-      rules.only_owner_or_staff_edits(before, after, tx),
-    )
-    proved require kept_apart
-
-    kept_days = tx.keeps_rule(
-      "nobody chooses the day of a report",
-      rules.reports_are_dated_today(before, after, tx),
-    )
-    proved require kept_days
-
-    kept_reports =
-      tx.keeps_rule("a report is never changed or removed", rules.reports_are_kept(before, after))
-    proved require kept_reports
-
-    kept_work = tx.keeps_rule(
-      "only a technician or a manager lists work",
-      rules.only_technicians_list_work(before, after, tx),
-    )
-    proved require kept_work
-
-    kept_cover = tx.keeps_rule(
-      "cover is judged on the day of the report",
-      rules.quotes_follow_the_cover(before, after),
-    )
-    proved require kept_cover
-
-    kept_current = tx.keeps_rule(
-      "open quotes follow a corrected sale",
-      rules.open_quotes_follow_the_sale(before, after),
-    )
-    proved require kept_current
-
-    kept_standing = tx.keeps_rule(
-      "open quotes follow the extras that stand",
-      rules.open_quotes_follow_the_extras(before, after),
-    )
-    proved require kept_standing
-
-    tx.guard_rule(
-      "no change to an appliance leaves an open quote misjudged",
-      rules.open_quotes_stay_right(before, after),
-    )
-
-    kept_versions =
-      tx.keeps_rule("a changed quote is a new version", rules.versions_are_kept(before, after))
-    proved require kept_versions
-
-    kept_fresh = tx.keeps_rule(
-      "a new version needs a fresh acceptance",
-      rules.new_versions_are_unanswered(before, after),
-    )
-    proved require kept_fresh
-
-    kept_answers = tx.keeps_rule(
-      "only the owner answers a quote",
-      rules.only_the_owner_answers(before, after, tx),
-    )
-    proved require kept_answers
-
-    kept_word =
-      tx.keeps_rule("an answer is never taken back", rules.answers_are_kept(before, after))
-    proved require kept_word
-
-    kept_acceptances = tx.keeps_rule(
-      "only the staff cancel or replace an accepted quote",
-      rules.only_staff_undo_an_acceptance(before, after, tx),
-    )
-    proved require kept_acceptances
-
-    kept_messages = tx.keeps_rule(
-      "a message names its writer, and is never changed or removed",
-      rules.messages_are_kept(before, after, tx),
-    )
-    proved require kept_messages
-
-    kept_addresses = tx.keeps_rule(
-      "what's written is stamped with the appliance's address",
-      rules.stamps_have_the_address(before, after),
-    )
-    proved require kept_addresses
-
-    kept_consent = tx.keeps_rule(
-      "only accepted work is completed, and by a technician",
-      rules.only_accepted_work_is_completed(before, after, tx),
-    )
-    proved require kept_consent
-
-    kept_warranties = tx.keeps_rule(
-      "every fitted part starts a warranty",
-      rules.fitted_parts_get_warranties(before, after, tx),
-    )
-    proved require kept_warranties
-
-    kept_starts = tx.keeps_rule(
-      "only a completed repair starts a part's warranty",
-      rules.only_completions_start_warranties(before, after),
-    )
-    proved require kept_starts
-
-    kept_endings =
-      tx.keeps_rule("a repair that has ended never changes", rules.endings_are_final(before, after))
-    proved require kept_endings
-
-    kept_corrections = tx.keeps_rule(
-      "each correction of a sale is recorded",
-      rules.corrections_are_recorded(before, after, tx),
-    )
-    proved require kept_corrections
-
-    kept_owners = tx.keeps_rule(
-      "nobody moves an appliance to their own address",
-      rules.nobody_takes_an_appliance(before, after, tx),
-    )
-    proved require kept_owners
-
-    tx.guard_rule(
-      "nobody loses an appliance by another's hand without being mailed",
-      rules.former_owners_are_mailed(before, after, tx),
-    )
+    // A function needs such a line of its own to pass on those of the functions that it calls.
+    // Without this one, each rule would have to hold for any two states, and not just for
+    // mutations.
+    proved require true
   }
 
   // A release also tests these on the rows that it starts with.
   fn invariants(before: State, after: State, edit checks: saved_state.Checks) {
-    held_owners = checks.keeps_rule(
-      "an appliance belongs to the address on its sale",
-      rules.appliances_are_filed_by_address(before, after),
-    )
-    proved require held_owners
-
-    held_repairs = checks.keeps_rule(
-      "a repair belongs to the appliance in its report",
-      rules.repairs_are_filed_by_appliance(before, after),
-    )
-    proved require held_repairs
+    rules.appliances_are_filed_by_address(before, after, edit checks)
+    rules.repairs_are_filed_by_appliance(before, after, edit checks)
+    proved require true  // as in `rules`
   }
 }
 
