@@ -342,17 +342,6 @@ pub fn chosen_parts_stay_listed(before: State, after: State, edit tx: Tx) {
   tx.guard_rule("a part that a standing extra names is listed for the appliance's kind", holds)
 }
 
-pub fn open_quotes_follow_the_extras(before: State, after: State, edit tx: Tx) {
-  holds = after.appliances.all_changes(before.appliances, (id, was, now) => {
-    old_row = was else return true
-    new_row = now else return true
-    opened(new_row).extras == opened(old_row).extras or all_are_current(after, id, false)
-  })
-
-  kept = tx.keeps_rule("open quotes follow the extras that stand", holds)
-  proved require kept
-}
-
 // ## Reports
 
 pub fn only_owner_or_staff_edits(before: State, after: State, edit tx: Tx) {
@@ -413,27 +402,32 @@ pub fn quotes_follow_the_cover(before: State, after: State, edit tx: Tx) {
   proved require kept
 }
 
-pub fn open_quotes_follow_the_sale(before: State, after: State, edit tx: Tx) {
+// Whatever changes the sale or the extras has to call reissuing.reissue_quotes.
+pub fn open_quotes_follow_the_sale_and_extras(before: State, after: State, edit tx: Tx) {
   holds = after.appliances.all_changes(before.appliances, (id, was, now) => {
     old_row = was else return true
     new_row = now else return true
     old_sale = opened(old_row).sale
     new_sale = opened(new_row).sale
-    new_sale == old_sale or all_are_current(after, id, new_sale.owner_email != old_sale.owner_email)
+    (new_sale == old_sale and opened(new_row).extras == opened(old_row).extras)
+      or all_are_current(after, id, new_sale.owner_email != old_sale.owner_email)
   })
 
-  kept = tx.keeps_rule("open quotes follow a corrected sale", holds)
+  kept = tx.keeps_rule("open quotes follow a corrected sale, and the extras that stand", holds)
   proved require kept
 }
 
-// This covers the other changes to an appliance too, such as a part that another repair fits.
-pub fn open_quotes_stay_right(before: State, after: State, edit tx: Tx) {
+// This covers the changes that judge nothing again too, such as a part that another repair fits.
+// After one of those, a quote is only right if it was right before. A proof can't assume that of
+// the saved rows, so this is checked, and is kept apart from the rule above, which is proved.
+pub fn no_open_quote_is_left_misjudged(before: State, after: State, edit tx: Tx) {
   holds =
     after.appliances.all_changes(before.appliances, (id, _, _) => all_are_current(after, id, false))
 
   tx.guard_rule("no change to an appliance leaves an open quote misjudged", holds)
 }
 
+// Each open quote is judged rightly. If `has_new_owner`, none may have an answer either.
 fn all_are_current(state: State, appliance_id: Str, has_new_owner: Bool) -> Bool {
   claim result == has_current_quotes(state, appliance_id, has_new_owner)
 

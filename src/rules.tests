@@ -274,7 +274,7 @@ test "open quotes follow a corrected sale" {
   var washer = appliance_in(before, "washer") else never
   washer.sale = each(washer_for("ann", "2027-01-01"), washer_for("bo"))
   expect broken_rule(before, "cleo", db => db.put_appliance("washer", washer))
-    == "open quotes follow a corrected sale"
+    == "open quotes follow a corrected sale, and the extras that stand"
 }
 
 test "no change to an appliance leaves an open quote misjudged" {
@@ -478,5 +478,5 @@ test "a part that a standing extra names is listed for the appliance's kind" {
 test "open quotes follow the extras that stand" {
   expect broken_rule(state_with(accepted_repair()), "cleo", db => with_extras(edit db, [
     added_by("cleo"),
-  ])) == "open quotes follow the extras that stand"
+  ])) == "open quotes follow a corrected sale, and the extras that stand"
 }

@@ -133,9 +133,8 @@ pub State is saved_state.Stored {
     rules.reports_are_kept(before, after, edit tx)
     rules.only_technicians_list_work(before, after, edit tx)
     rules.quotes_follow_the_cover(before, after, edit tx)
-    rules.open_quotes_follow_the_sale(before, after, edit tx)
-    rules.open_quotes_follow_the_extras(before, after, edit tx)
-    rules.open_quotes_stay_right(before, after, edit tx)
+    rules.open_quotes_follow_the_sale_and_extras(before, after, edit tx)
+    rules.no_open_quote_is_left_misjudged(before, after, edit tx)
     rules.versions_are_kept(before, after, edit tx)
     rules.new_versions_are_unanswered(before, after, edit tx)
     rules.only_the_owner_answers(before, after, edit tx)
