@@ -24,6 +24,18 @@ pub fn quoted_repair() -> Repair {
   }
 }
 
+pub fn accepted_repair() -> Repair {
+  var repair = quoted_repair()
+  if edit repair.latest is some(latest) { latest.accepted = stamp_by("ann") }
+  repair
+}
+
+pub fn declined_repair() -> Repair {
+  var repair = quoted_repair()
+  if edit repair.latest is some(latest) { latest.declined = stamp_by("ann") }
+  repair
+}
+
 test "nothing can be answered or completed before there's a quote" {
   var repair = reported_repair()
   expect repair.accept(Seen.of(0), stamp_by("ann")) fails e and e.message == "There's no quote yet."

@@ -113,42 +113,57 @@ pub State is saved_state.Stored {
     State { dealer: _, names: _, addresses: _, parts: _, appliances: _, repairs: _, inviters: _ } =
       after
 
+    // rules/accounts.stet
     rules.only_managers_set_up_accounts(before, after, edit tx)
     rules.addresses_never_change(before, after, edit tx)
     rules.inviters_are_recorded(before, after, edit tx)
     rules.inviters_are_managers(after, edit tx)
+
+    // rules/desk.stet
     rules.only_managers_change_settings(before, after, edit tx)
     rules.only_technicians_list_parts(before, after, edit tx)
     rules.quoted_parts_stay_listed(before, after, edit tx)
+
+    // rules/sales.stet
     rules.only_clerks_record_sales(before, after, edit tx)
     rules.new_sale_dates_are_likely(before, after, edit tx)
-    rules.fittings_are_kept(before, after, edit tx)
-    rules.fitted_appliances_keep_their_kind(before, after, edit tx)
+    rules.corrections_are_recorded(before, after, edit tx)
+    rules.nobody_takes_an_appliance(before, after, edit tx)
+    rules.former_owners_are_mailed(before, after, edit tx)
+
+    // rules/extras.stet
     rules.only_clerks_change_extras(before, after, edit tx)
     rules.extras_are_kept(before, after, edit tx)
     rules.new_plans_are_not_backdated(before, after, edit tx)
     rules.chosen_parts_stay_listed(before, after, edit tx)
+
+    // rules/repairs.stet
     rules.only_owner_or_staff_edits(before, after, edit tx)
     rules.reports_are_dated_today(before, after, edit tx)
     rules.reports_are_kept(before, after, edit tx)
+    rules.messages_are_kept(before, after, edit tx)
+    rules.stamps_have_the_address(before, after, edit tx)
+    rules.endings_are_final(before, after, edit tx)
+
+    // rules/quotes.stet
     rules.only_technicians_list_work(before, after, edit tx)
     rules.quotes_follow_the_cover(before, after, edit tx)
     rules.open_quotes_follow_the_sale_and_extras(before, after, edit tx)
     rules.no_open_quote_is_left_misjudged(before, after, edit tx)
+
+    // rules/answers.stet
     rules.versions_are_kept(before, after, edit tx)
     rules.new_versions_are_unanswered(before, after, edit tx)
     rules.only_the_owner_answers(before, after, edit tx)
     rules.answers_are_kept(before, after, edit tx)
     rules.only_staff_undo_an_acceptance(before, after, edit tx)
-    rules.messages_are_kept(before, after, edit tx)
-    rules.stamps_have_the_address(before, after, edit tx)
+
+    // rules/fittings.stet
     rules.only_accepted_work_is_completed(before, after, edit tx)
     rules.fitted_parts_get_warranties(before, after, edit tx)
     rules.only_completions_start_warranties(before, after, edit tx)
-    rules.endings_are_final(before, after, edit tx)
-    rules.corrections_are_recorded(before, after, edit tx)
-    rules.nobody_takes_an_appliance(before, after, edit tx)
-    rules.former_owners_are_mailed(before, after, edit tx)
+    rules.fittings_are_kept(before, after, edit tx)
+    rules.fitted_appliances_keep_their_kind(before, after, edit tx)
 
     // A function needs such a line of its own to pass on those of the functions that it calls.
     // Without this one, each rule would have to hold for any two states, and not just for
