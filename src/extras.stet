@@ -47,44 +47,40 @@ export mutation add(user: User, edit db: State, edit tx: Tx, id: Text, extra: Ex
   save(user, edit db, edit tx, id, appliance)
 }
 
-// `index` is the extra's place among all that the appliance has had. Since none is ever edited or
-// removed, that's always the one that the person saw.
 export mutation withdraw(user: User, edit db: State, edit tx: Tx, id: Text, index: Size) {
-  access.permit(user, :sell)
-  var appliance = access.appliance(db, user, id)
-  if index >= appliance.extras.size { fail calls.not_found("We can't find that warranty.") }
-  if not appliance.extras[index].is_standing() {
-    fail calls.invalid("This warranty has already been withdrawn.")
-  }
-
-  spec was = appliance.extras
-  appliance.extras[index].withdrawn = db.stamp(tx, id)
-  prove rules.keeps_places(
-    was,
-    appliance.extras,
-    rules.stamp_of(tx, db.appliances.row(id)?.owner else ""),
-  )
-  save(user, edit db, edit tx, id, appliance)
+  take_step(user, edit db, edit tx, id, index, :withdraw)
 }
 
-// The extra keeps its `index`, and so its place in ties and among the appliance's reports.
 export mutation put_back(user: User, edit db: State, edit tx: Tx, id: Text, index: Size) {
+  take_step(user, edit db, edit tx, id, index, :put_back)
+}
+
+type Step = withdraw | put_back
+
+// `index` is the extra's place among all that the appliance has had. Since none is ever edited or
+// removed, that's always the one that the person saw. The extra keeps that place, and so its place
+// in ties and among the appliance's reports.
+fn take_step(user: User, edit db: State, edit tx: Tx, id: Str, index: Size, step: Step) {
   access.permit(user, :sell)
   var appliance = access.appliance(db, user, id)
   if index >= appliance.extras.size { fail calls.not_found("We can't find that warranty.") }
-  withdrawn =
-    appliance.extras[index].withdrawn else fail calls.invalid("This warranty already stands.")
-  check_still_listed(db, appliance.extras[index].terms, appliance.sale.kind)
-  check_has_room(appliance)
 
   spec was = appliance.extras
-  appliance.extras[index].reversals.push(Reversal { withdrawn, put_back: db.stamp(tx, id) })
-  appliance.extras[index].withdrawn = none
-  prove rules.keeps_places(
-    was,
-    appliance.extras,
-    rules.stamp_of(tx, db.appliances.row(id)?.owner else ""),
-  )
+  match (step, appliance.extras[index].withdrawn) {
+    (:withdraw, some(_)) => fail calls.invalid("This warranty has already been withdrawn.")
+    (:withdraw, none) => appliance.extras[index].withdrawn = db.stamp(tx, id)
+    (:put_back, none) => fail calls.invalid("This warranty already stands.")
+    (:put_back, some(withdrawn)) => {
+      check_still_listed(db, appliance.extras[index].terms, appliance.sale.kind)
+      check_has_room(appliance)
+      appliance.extras[index].reversals.push(Reversal { withdrawn, put_back: db.stamp(tx, id) })
+      appliance.extras[index].withdrawn = none
+    }
+  }
+
+  // The prover can't get to `rules.extras_are_kept` without this step, in that rule's own terms.
+  prove db.appliances.row(id) is some(stored)
+    and rules.keeps_places(was, appliance.extras, rules.stamp_of(tx, stored.owner))
   save(user, edit db, edit tx, id, appliance)
 }
 
