@@ -56,12 +56,9 @@ view QuoteEditor(id: Text) at "/repairs/{id}/quote" in Shell {
       edits={edit @draft}
       key={id}
       on.submit={
-        (written, next) = (@basis.quote(@typed), @repair.quotes.size)
+        (written, count_before) = (@basis.quote(@typed), @repair.quotes.size)
         await Server.workshop.send_quote(id, form)
-
-        // It's their own only if it made a new version, and a colleague may have made another
-        // since.
-        if @repair.quotes.get(next) == written { @known.move_on(next + 1) }
+        @known.after_sending(written, count_before, @repair.quotes)
         router.push("/repairs/{id}")
       }
     >
