@@ -93,15 +93,21 @@ fn words_in(query: Query) -> List<Word> {
   words.filter(word => not word.bare.is_empty())
 }
 
+// Each word has to be in the row as it was typed, or else in its model or serial number without
+// gaps.
 fn has_words(model: Str, serial: Str, other_text: Str, words: [Word]) -> Bool {
   text = "{model} {serial} {other_text}"
-  first_missing =
-    words.find_where(word => not text_search.contains(text, word.typed)) else return true
 
-  // No word has a space, so none can run on from the model into the serial number.
-  names = "{spelling.key(model)} {spelling.key(serial)}"
-  words[first_missing..].all(word => {
-    (not word.bare.is_empty() and text_search.contains(names, word.bare))
-      or text_search.contains(text, word.typed)
-  })
+  // Taking out the gaps is slow, so that waits until a word needs it.
+  var bare_names = ""
+  for word in words {
+    if text_search.contains(text, word.typed) { continue }
+    if word.bare.is_empty() { return false }
+
+    // No word has a space, so none can run on from the model into the serial number.
+    if bare_names.is_empty() { bare_names = "{spelling.key(model)} {spelling.key(serial)}" }
+    if not text_search.contains(bare_names, word.bare) { return false }
+  }
+
+  true
 }
