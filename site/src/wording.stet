@@ -5,6 +5,7 @@ import ../../share/cover { Source, Warranty }
 import ../../share/extra { Extra }
 import ../../share/money { Currency, Money }
 import ../../share/quote { Item, Line, Quote }
+import ./line_pairing
 
 pub fn amount(value: Money, currency: Currency) -> Text { locale.money(value, currency.code) }
 
@@ -58,7 +59,7 @@ pub fn subject(warranty: Warranty) -> Text {
 // Lists each way in which `now` differs from `was`.
 pub fn changes(was: Quote, now: Quote) -> List<Text> {
   var found = List<Text>()
-  origins = origins_of(was.items(), now.items())
+  origins = line_pairing.origins(was.items(), now.items())
   for i, line in now.lines {
     summary = summarize(line, now.currency)
     origin = origins[i] else {
@@ -93,36 +94,4 @@ fn named_extra(line: Line) -> Source? {
 fn summarize(line: Line, currency: Currency) -> Text {
   verdict = if line.is_covered { "covered" } else { "to pay" }
   "{amount(line.item.price(), currency)} {verdict} ({terms(line.item, currency)})"
-}
-
-// How a line can carry on from an old one, starting with the closest.
-type Likeness = untouched | retyped | edited
-
-// Gives each new item's position among the old ones, if it has one. No two get the same.
-fn origins_of(was: [Item], now: [Item]) -> List<Size?> {
-  var origins = List<Size?>.filled(now.size, none)
-  for likeness in Likeness.all {
-    for i, item in now {
-      for j, old_item in was {
-        is_alike = match likeness {
-          :untouched => old_item == item
-          :retyped => old_item.as_read() == item.as_read()
-          :edited => is_same_item(old_item, item)
-        }
-
-        if is_alike and origins[i] is none and not origins.has(j) { origins[i] = j }
-      }
-    }
-  }
-
-  origins
-}
-
-// An item that's been renamed counts as a new one.
-fn is_same_item(first: Item, second: Item) -> Bool {
-  first.name() == second.name() and match (first, second) {
-    (:part(a), :part(b)) => a.part_id == b.part_id
-    (:labor(a), :labor(b)) => a.id == b.id
-    else => false
-  }
 }
