@@ -2,10 +2,11 @@
 import icons { Icon }
 import locale
 import time { Date }
-import extra/data_table { DataTable, Query }
+import extra/data_table { DataTable }
 import ../../src/account
 import ../../src/search
 import ./layout { Shell }
+import ./table_queries { table_query }
 
 view AllAppliances(
   edit words: Text = "",
@@ -15,21 +16,8 @@ view AllAppliances(
   edit page_size: Int = 25,
 ) at "/appliances" in Shell {
   live me = await Server.account.me()
-  live found = await Server.search.appliances(Query {
-    search: @words,
-    filter: @filter,
-    sort: @sort,
-    page: @page,
-    page_size: @page_size,
-  })
-
-  live query = Query {
-    search: @words,
-    filter: @filter,
-    sort: @sort,
-    page: @page,
-    page_size: @page_size,
-  }
+  live found = await Server.search.appliances(table_query(@words, @filter, @sort, @page, @page_size))
+  live query = table_query(@words, @filter, @sort, @page, @page_size)
 
   live columns = [
     data_table.column("model", "Appliance"),

@@ -1,11 +1,12 @@
 // Every repair, open or not.
 import locale
-import extra/data_table { DataTable, FilterOption, Query }
+import extra/data_table { DataTable, FilterOption }
 import ../../share/money { Currency, Money }
 import ../../share/stage { Stage }
 import ../../src/search
 import ./layout { Shell }
 import ./repair_list { StageBadge }
+import ./table_queries { table_query }
 import ./wording
 
 fn amount_if_any(amount: Money?, currency: Currency) -> Text {
@@ -19,21 +20,8 @@ view AllRepairs(
   edit page: Int = 1,
   edit page_size: Int = 25,
 ) at "/repairs" in Shell {
-  live found = await Server.search.repairs(Query {
-    search: @words,
-    filter: @filter,
-    sort: @sort,
-    page: @page,
-    page_size: @page_size,
-  })
-
-  live query = Query {
-    search: @words,
-    filter: @filter,
-    sort: @sort,
-    page: @page,
-    page_size: @page_size,
-  }
+  live found = await Server.search.repairs(table_query(@words, @filter, @sort, @page, @page_size))
+  live query = table_query(@words, @filter, @sort, @page, @page_size)
 
   live stages = Stage.all.map(stage => FilterOption { value: stage.name, label: stage.label })
   live columns = [
