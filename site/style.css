@@ -67,8 +67,8 @@
 .ledger > div { display: flex; align-items: center; flex-wrap: wrap; justify-content: space-between; gap: 0 1rem }
 .ledger dt { font-size: inherit }
 .ledger dd { display: flex; margin: 0; font-variant-numeric: tabular-nums }
-:is(.extras, .copies, .corrections) > li > div { display: grid; overflow-wrap: anywhere }
-:is(.extras, .copies, .corrections) small { white-space: normal }
+:is(.extras, .copies, .appliance-history) > li > div { display: grid; overflow-wrap: anywhere }
+:is(.extras, .copies, .appliance-history) small { white-space: normal }
 .two-lines { display: grid }
 .two-lines small { color: var(--muted-foreground); font-weight: 400 }
 

@@ -21,7 +21,7 @@ test "a corrected warranty reopens an accepted quote, and leaves a completed one
     tab.click("Correct the sale")
     tab.type("Months for labor", "24")
     tab.click("Save the correction")
-    expect tab.texts(css(".corrections span"))
+    expect tab.texts(css(".appliance-history span"))
       == ["cleo changed the labor warranty from 12 to 24 months."]
     expect cast.stage(open) is :quoted and cast.to_pay(open) == 0
     expect cast.stage(done) is :completed and cast.to_pay(done) == 120

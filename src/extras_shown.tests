@@ -177,12 +177,12 @@ test "a clerk withdraws an extra after confirming, and the history shows who did
     tab.click("Yes, withdraw it")
     expect tab.count(css(".extras li")) == 0
     expect tab.texts(css(".track strong")) == ["Labor", "Original parts"]
-    expect tab.texts(css(".corrections span")) == [
+    expect tab.texts(css(".appliance-history span")) == [
       "cleo added Motor guarantee.",
       "cleo changed the serial number from W-ann to W-2.",
       "cleo withdrew Motor guarantee.",
     ]
-    expect tab.texts(css(".corrections li:last-child small"))
+    expect tab.texts(css(".appliance-history li:last-child small"))
       == ["Maker's warranty of 120 months, for Motor", "Mar 1, 2027, 9:02 AM"]
   })
 }

@@ -47,7 +47,7 @@ test "a plan that's put back keeps its first day, and covers its fault again" wi
 
     tab = cast.ann.open_tab("/appliances/{cast.washer}")
     expect tab.texts(css(".extras span")) == ["Mar 1, 2027 through Mar 1, 2028"]
-    expect tab.texts(css(".corrections li:last-child > div > *")) == [
+    expect tab.texts(css(".appliance-history li:last-child > div > *")) == [
       "cleo put back Care Plus.",
       "Plan of 12 months, for all parts and labor",
       "Mar 11, 2027, 9:00 AM",
@@ -186,7 +186,7 @@ test "one with chosen parts waits until the kind is as it was, and then holds th
 // ## The history and its button
 
 // Each entry's sentence, and then its button if it has one.
-fn history(tab: BrowserTab) -> List<Text> { tab.texts(css(".corrections :is(span, button)")) }
+fn history(tab: BrowserTab) -> List<Text> { tab.texts(css(".appliance-history :is(span, button)")) }
 
 test "only the latest withdrawal has the button, and only for a clerk or a manager" with test_tabs {
   play(() => {
@@ -252,14 +252,14 @@ test "a button puts back its own extra, even if the history shifts while the cle
     wait(10m)
     for index in [1, 0] { cast.withdraw(index) }
     tab = cast.cleo.open_tab("/appliances/{cast.washer}")
-    tab.click(css(".corrections li:nth-child(4) button"))
+    tab.click(css(".appliance-history li:nth-child(4) button"))
     move_clock(-5m)
     cast.correct(Sale { ..cast.sale(), serial: "W-2" })
     wait(5s)
     expect history(tab)[2].starts_with("cleo changed")
     tab.click("Yes, put it back")
     expect tab.texts(css(".extras small")) == ["Maker's warranty of 12 months, for all parts"]
-    expect tab.count(css(".corrections button")) == 1
+    expect tab.count(css(".appliance-history button")) == 1
   })
 }
 

@@ -3,10 +3,10 @@ import locale
 import ../../src/account
 import ../../src/repairs
 import ./appliance_card { KindIcon }
-import ./history_list { HistoryList, MessageForm }
 import ./layout { Shell }
 import ./next_step { NextStep }
 import ./quote_versions { QuoteVersions }
+import ./repair_history { MessageForm, RepairHistory }
 
 view RepairScreen(id: Text) at "/repairs/{id}" in Shell {
   live me = await Server.account.me()
@@ -44,7 +44,7 @@ view RepairScreen(id: Text) at "/repairs/{id}" in Shell {
     </div>
     <aside class="card stack">
       <h2>"History"</h2>
-      <HistoryList events={@repair.events} time_zone={@me.time_zone}/>
+      <RepairHistory events={@repair.events} time_zone={@me.time_zone}/>
       if @repair.stage.is_open { <MessageForm repair_id={id}/> }
     </aside>
   </div>

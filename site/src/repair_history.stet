@@ -16,7 +16,7 @@ fn describe(what: Happening) -> Text {
 }
 
 // Times are in the dealer's zone, so that they agree with the day that cover is judged on.
-pub view HistoryList(events: [Event], time_zone: Str) {
+pub view RepairHistory(events: [Event], time_zone: Str) {
   <ol class="history">
     for i, entry in events key i {
       <li>
