@@ -1,6 +1,7 @@
 import calls
 import test_tabs { css }
 import server/scenarios { wait }
+import ./account { signed_in }
 import ./cast { Cast, busy_desk }
 import ./main { play }
 import ./repairs
@@ -16,6 +17,22 @@ test "the board has each open repair under its stage, oldest first" with test_ta
     expect tab.texts(css(".stage-accepted strong")) == ["Nothing to pay"]
     tab.click("Halden 7")
     expect tab.is_visible("Complete the repair")
+  })
+}
+
+test "each link in the staff's bar leads to its screen, and is then marked" with test_tabs {
+  play(() => {
+    tab = signed_in("admin").open_tab("/account")
+    links: List<(Text, Text)> = [
+      ("Board", "/"), ("Repairs", "/repairs"), ("Appliances", "/appliances"),
+      ("Parts", "/parts"), ("People", "/people"), ("Settings", "/settings"),
+    ]
+
+    for (label, address) in links {
+      tab.click(label)
+      expect tab.address() == address
+        and tab.texts(css(".shell > header [aria-current=page]")) == [label]
+    }
   })
 }
 

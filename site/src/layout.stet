@@ -64,7 +64,9 @@ view StaffNav(duties: [Duty]) {
 }
 
 view NavLink(section: Str, icon: icons.Drawing, label: Str) {
-  <a href="/{section}" aria-current={if (router.segments().first() else "") == section { "page" }}>
+  // A hole in an address can't be empty.
+  href: Href = if section.is_empty() { "/" } else { "/{section}" }
+  <a href={href} aria-current={if (router.segments().first() else "") == section { "page" }}>
     <Icon name={icon}/>
     {label}
   </a>
