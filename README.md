@@ -37,7 +37,7 @@ This command runs every proof and test, and can take 20 minutes:
 - Only the owner can answer a quote. Accepting, declining, completing and canceling are refused unless they name the latest version.
 - A repair is only completed once its latest quote is accepted, and each of its parts then starts a warranty. A repair that has ended never changes.
 - Only the roles in NOTES.md's table can complete a repair, or change a sale, an extra, a quote's work, the parts list or the settings.
-- Only its owner and the staff can open an appliance or a repair. Its description and history don't show an owner the words that people saved with another owner's address.
+- Only its owner and the staff can open an appliance or a repair. A repair's description and history don't show an owner the words that people saved with another owner's address.
 
 The proofs rest on four things that are only tested: the arithmetic of dates, that an account has the right address and role, that a request saves just what was asked for, and that the page shows the server's answers and names the quote that was read. They don't cover data that another release saved, or a request that panics.
 
@@ -64,7 +64,7 @@ The proofs rest on four things that are only tested: the arithmetic of dates, th
 - The desk trusts the staff with the cover of their own appliances, a manager with the time zone, and a technician with naming the part.
 - It can't accept for an owner who phones, or backdate a report. An owner with no email address can't use it.
 - A new address on a sale counts as another owner, even if it's the same buyer's new mailbox.
-- The next owner can read a quote's findings and an extra's name, and the forms for those don't warn of it. Keep anything private out of them.
+- The next owner can read a quote's findings and an extra's name, so keep anything private out of those. The quote editor doesn't warn of this.
 - A clerk can take an appliance by moving it to a second address of theirs. Its owner is mailed that they've lost it.
 - Names aren't checked, so an owner can join as "Manager", and their messages then read like the real manager's.
 - Demoting or disabling a manager leaves the accounts that have already accepted their invitations, so look through People too.
