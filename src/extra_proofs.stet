@@ -1,5 +1,5 @@
-// Proves what adding, withdrawing and putting back an extra can do to a fault's cover. Nothing calls
-// this code.
+// Proves what adding, withdrawing and putting back an extra can do to a fault's cover. Nothing
+// calls this code.
 import ../share/quote { Item }
 import ./appliance { Appliance, RecordedExtra }
 import ./repair { Report }

@@ -16,7 +16,8 @@ view AllAppliances(
   edit page_size: Int = 25,
 ) at "/appliances" in Shell {
   live me = await Server.account.me()
-  live found = await Server.search.appliances(table_query(@words, @filter, @sort, @page, @page_size))
+  live found =
+    await Server.search.appliances(table_query(@words, @filter, @sort, @page, @page_size))
   live query = table_query(@words, @filter, @sort, @page, @page_size)
 
   live columns = [

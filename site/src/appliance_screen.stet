@@ -51,5 +51,9 @@ view ApplianceScreen(id: Text) at "/appliances/{id}" in Shell {
       <RepairList repairs={@reported}/>
     }
   </div>
-  <ApplianceHistory appliance={@appliance} time_zone={@me.time_zone} may_change={@me.duties.has(:sell)}/>
+  <ApplianceHistory
+    appliance={@appliance}
+    time_zone={@me.time_zone}
+    may_change={@me.duties.has(:sell)}
+  />
 }

@@ -66,6 +66,7 @@ view StaffNav(duties: [Duty]) {
 view NavLink(section: Str, icon: icons.Drawing, label: Str) {
   // A hole in an address can't be empty.
   href: Href = if section.is_empty() { "/" } else { "/{section}" }
+
   <a href={href} aria-current={if (router.segments().first() else "") == section { "page" }}>
     <Icon name={icon}/>
     {label}
