@@ -56,6 +56,8 @@ export mutation correct_sale(
   // The rules about appliances are proved from this.
   prove rules.has_current_quotes(db, id, corrected.owner_email != was.sale.owner_email)
   prove db.appliances.differs_only_at(start.appliances, id)
+  prove start.saved_appliance(id) is some(saved) and identical(saved, was)
+  prove db.saved_appliance(id) is some(saved) and identical(saved, appliance)
   prove is_correction(start, db, id, tx.user_id)
   prove not rules.is_moved_to(
     start.appliances.row(id),
